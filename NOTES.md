@@ -1,0 +1,22 @@
+# Notes
+
+## Open questions about the spec
+- **What is a share?** It's taken to be a weight. A flow's refill is the tunnel's rate times its share, over the sum of the shares on that tunnel. So a flow is never turned away because a tunnel is fully booked, but an idle flow's part isn't lent to the others.
+- **What counts as gradual?** Each clean report adds the tunnel's `step`, however soon it follows the last one. The far end's reporting interval sets the speed of the climb.
+- **Is it stale allowance if a moved flow gets a fresh burst?** It's taken to be, since a flow could then beat its limit by hopping between tunnels. A moved flow starts with an empty bucket.
+
+## What must always hold
+1. A tunnel's rate is never above its ceiling or below its floor.
+2. A loss report leaves the rate at exactly half of what it was, rounded down, but not below the floor.
+3. In any interval, a flow never sends more than its bucket size plus its refill over that interval.
+4. A tunnel is never flooded: in any interval, all its flows together never send more than its bucket size plus its rate over that interval.
+5. A flow that has been removed is never admitted again.
+6. A flow that moves to another tunnel takes no allowance with it.
+7. A datagram that's told when it may go can go then, and no sooner, if nothing else happens meanwhile.
+
+## Other rules
+- A floor is at least 1 byte per second, since a tunnel that sent nothing would never get a clean report.
+- A flow's rate is rounded down, but never to 0. The tunnel's own bucket holds back any excess.
+- A report, or a flow that comes or goes, changes rates from then on. What the buckets have already earned stays in them.
+- Moving a flow to the tunnel that it's already on changes nothing.
+- A datagram of 0 bytes can always go.

@@ -1,0 +1,2 @@
+# pacer
+Paces datagrams from flows that share a tunnel, with token buckets. SPEC.md describes it.

@@ -1,0 +1,4 @@
+stet 55
+
+limits
+  must be proved
