@@ -1,0 +1,41 @@
+// The settings that an operator chooses, checked once where they come in.
+
+// Whole bytes per second. It's never 0, so every wait comes to an end.
+pub type Rate = Int where it >= 1
+
+// The size of a token bucket in bytes, which is the most that can be sent at one instant.
+pub type Burst = Int where it >= 1
+
+// A clean report raises the tunnel's rate by `step`.
+pub type TunnelConfig {
+  pub readonly ceiling: Rate,
+  pub readonly floor: Rate,
+  pub readonly step: Rate,
+  pub readonly burst: Burst,
+} where floor <= ceiling
+
+pub type ConfigError = bad_floor | floor_above_ceiling | bad_step | bad_burst
+
+ConfigError is Shown {
+  fn text(self) -> Text {
+    match self {
+      :bad_floor => "the floor must be at least 1 byte per second"
+      :floor_above_ceiling => "the floor must not be above the ceiling"
+      :bad_step => "the step must be at least 1 byte per second"
+      :bad_burst => "the burst must be at least 1 byte"
+    }
+  }
+}
+
+// Checks an operator's numbers. The first three are in bytes per second, and `burst` is in bytes.
+pub fn TunnelConfig.new(ceiling: Int, floor: Int, step: Int, burst: Int) -> TunnelConfig
+    fails ConfigError {
+  claim succeeds == (1 <= floor <= ceiling and step >= 1 and burst >= 1)
+  claim if succeeds { result == TunnelConfig { ceiling, floor, step, burst } }
+
+  if floor < 1 { fail :bad_floor }
+  if floor > ceiling { fail :floor_above_ceiling }
+  if step < 1 { fail :bad_step }
+  if burst < 1 { fail :bad_burst }
+  TunnelConfig { ceiling, floor, step, burst }
+}

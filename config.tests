@@ -1,0 +1,7 @@
+test "tunnel settings that make no sense are refused" {
+  expect TunnelConfig(ceiling: 9, floor: each(0, -1), step: 1, burst: 1) fails :bad_floor
+  expect TunnelConfig(ceiling: each(8, 0), floor: 9, step: 1, burst: 1) fails :floor_above_ceiling
+  expect TunnelConfig(ceiling: 9, floor: 1, step: each(0, -1), burst: 1) fails :bad_step
+  expect TunnelConfig(ceiling: 9, floor: 1, step: 1, burst: each(0, -1)) fails :bad_burst
+  expect TunnelConfig(ceiling: 9, floor: 9, step: 1, burst: 1).floor == 9
+}
