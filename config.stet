@@ -6,6 +6,9 @@ pub type Rate = Int where it >= 1
 // The size of a token bucket in bytes, which is the most that can be sent at one instant.
 pub type Burst = Int where it >= 1
 
+// A weight. A flow with a share of 2 gets twice as much of its tunnel's rate as one with 1.
+pub type Share = Int where it >= 1
+
 // A clean report raises the tunnel's rate by `step`.
 pub type TunnelConfig {
   pub readonly ceiling: Rate,
@@ -14,7 +17,9 @@ pub type TunnelConfig {
   pub readonly burst: Burst,
 } where floor <= ceiling
 
-pub type ConfigError = bad_floor | floor_above_ceiling | bad_step | bad_burst
+pub data FlowConfig { share: Share, burst: Burst }
+
+pub type ConfigError = bad_floor | floor_above_ceiling | bad_step | bad_burst | bad_share
 
 ConfigError is Shown {
   fn text(self) -> Text {
@@ -23,6 +28,7 @@ ConfigError is Shown {
       :floor_above_ceiling => "the floor must not be above the ceiling"
       :bad_step => "the step must be at least 1 byte per second"
       :bad_burst => "the burst must be at least 1 byte"
+      :bad_share => "the share must be at least 1"
     }
   }
 }
@@ -38,4 +44,14 @@ pub fn TunnelConfig.new(ceiling: Int, floor: Int, step: Int, burst: Int) -> Tunn
   if step < 1 { fail :bad_step }
   if burst < 1 { fail :bad_burst }
   TunnelConfig { ceiling, floor, step, burst }
+}
+
+// Checks an operator's numbers. `burst` is in bytes.
+pub fn FlowConfig.new(share: Int, burst: Int) -> FlowConfig fails ConfigError {
+  claim succeeds == (share >= 1 and burst >= 1)
+  claim if succeeds { result == FlowConfig { share, burst } }
+
+  if share < 1 { fail :bad_share }
+  if burst < 1 { fail :bad_burst }
+  FlowConfig { share, burst }
 }

@@ -5,3 +5,9 @@ test "tunnel settings that make no sense are refused" {
   expect TunnelConfig(ceiling: 9, floor: 1, step: 1, burst: each(0, -1)) fails :bad_burst
   expect TunnelConfig(ceiling: 9, floor: 9, step: 1, burst: 1).floor == 9
 }
+
+test "flow settings that make no sense are refused" {
+  expect FlowConfig(share: each(0, -1), burst: 1) fails :bad_share
+  expect FlowConfig(share: 1, burst: each(0, -1)) fails :bad_burst
+  expect FlowConfig(share: 1, burst: 2) == FlowConfig { share: 1, burst: 2 }
+}

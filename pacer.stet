@@ -16,6 +16,8 @@ import ./tunnel
 pub type Rate = config.Rate
 pub type Burst = config.Burst
 pub type TunnelConfig = config.TunnelConfig
+pub type Share = config.Share
+pub type FlowConfig = config.FlowConfig
 pub type ConfigError = config.ConfigError
 pub type Report = rate.Report
 

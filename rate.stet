@@ -1,6 +1,6 @@
 // The rules that decide a rate.
 
-import ./config { Rate, TunnelConfig }
+import ./config { Rate, Share, TunnelConfig }
 
 // What the far end of a tunnel says about the datagrams since its last report.
 pub type Report = loss | clean
@@ -19,4 +19,15 @@ pub fn rate_after(report: Report, rate: Rate, config: TunnelConfig) -> Rate {
     :loss => max(rate / 2, config.floor)
     :clean => rate + min(config.step, config.ceiling - rate)
   }
+}
+
+// Returns a flow's part of its tunnel's rate. It's never rounded down to 0, or a flow on a crowded
+// tunnel would wait forever.
+pub fn rate_for_share(tunnel_rate: Rate, share: Share, total_shares: i128) -> Rate {
+  require share <= total_shares
+
+  claim result == max(tunnel_rate * share / total_shares, 1)
+  claim result <= tunnel_rate
+
+  max(Int(i128(tunnel_rate) * share / total_shares), 1)
 }

@@ -18,3 +18,9 @@ test "the largest step doesn't overflow" {
   widest = TunnelConfig(ceiling: most, floor: 1, step: most, burst: 1)
   expect rate_after(:clean, each(1, most - 1, most), widest) == most
 }
+
+test "a flow's part of the rate is rounded down, but not to 0" {
+  expect rate_for_share(1000, 2, 3) == 666
+  expect rate_for_share(1000, 1, 1001) == 1
+  expect rate_for_share(Int.max_value(), Int.max_value(), Int.max_value()) == Int.max_value()
+}
