@@ -7,8 +7,8 @@ pub module
 
 must be proved
 
-import idmap { Id, IdMap }
-import ./bucket { Tick }
+import idmap { Groups, Id, IdMap }
+import ./bucket { Bucket, Tick, last_tick }
 import ./config
 import ./rate
 import ./tunnel
@@ -21,11 +21,24 @@ pub type FlowConfig = config.FlowConfig
 pub type ConfigError = config.ConfigError
 pub type Report = rate.Report
 
-// Only the Pacer can see inside a Tunnel. Callers refer to one by its id.
+// Only the Pacer can see inside a Tunnel or a Flow. Callers refer to them by id.
 pub type Tunnel = tunnel.Tunnel
+pub type Flow { share: Share, bucket: Bucket }
 
 // An id only means something to the Pacer that gave it out, which never gives it out again.
 pub type TunnelId = Id<Tunnel>
+pub type FlowId = Id<Flow>
+
+// The answer to whether a datagram may go.
+pub type Verdict =
+  // Send it now. It has been charged to its flow and its tunnel.
+  | send
+  // Ask again at this time. Nothing is reserved, so other calls meanwhile can change the answer.
+  | wait_until(MonotonicTime)
+  // It's larger than its flow's burst or its tunnel's, so waiting wouldn't help.
+  | too_large
+  // Its flow has been removed.
+  | no_such_flow
 
 // The id's tunnel has been removed. A call that fails with this changes nothing.
 pub type NotFound = no_such_tunnel
@@ -38,9 +51,15 @@ NotFound is Shown {
   }
 }
 
-pub type Pacer { tunnels: IdMap<Tunnel>, clock: Tick }
+pub type Pacer {
+  tunnels: IdMap<Tunnel> = IdMap.new(),
+  flows: IdMap<Flow> = IdMap.new(),
+  routes: Groups<Tunnel, Flow> = Groups.new(),
+  clock: Tick = 0,
+}
+  claim @routes.joins(@tunnels, @flows)
 
-pub fn Pacer.new() -> Pacer { Pacer { tunnels: IdMap.new(), clock: 0 } }
+pub fn Pacer.new() -> Pacer { Pacer {} }
 
 // Adds a tunnel, which starts at its ceiling with a full bucket.
 pub fn Pacer.add_tunnel(edit self, config: TunnelConfig) -> TunnelId {
@@ -55,10 +74,57 @@ pub fn Pacer.report(edit self, tunnel: TunnelId, report: Report, now: MonotonicT
   @tunnels.at(tunnel).report(report, @clock)
 }
 
+// Adds a flow to a tunnel. It starts with a full bucket.
+pub fn Pacer.add_flow(edit self, tunnel: TunnelId, config: FlowConfig, now: MonotonicTime) -> FlowId
+    fails NotFound {
+  if not @tunnels.has(tunnel) { fail :no_such_tunnel }
+  @advance(now)
+
+  @tunnels.at(tunnel).join(config.share, @clock)
+  reading = @tunnels.at(tunnel).meter_for(config.share).reading(@clock)
+  flow = @flows.add(Flow { share: config.share, bucket: Bucket.full(config.burst, reading) })
+  @routes.put(tunnel, flow)
+  flow
+}
+
+// Says whether a datagram of this many bytes may go now, or else when it may. It has to fit in both
+// its flow's bucket and its tunnel's, and neither is charged unless the answer is `:send`.
+pub fn Pacer.admit(edit self, flow: FlowId, bytes: Size, now: MonotonicTime) -> Verdict {
+  @advance(now)
+  edit tunnel = @tunnels.at(@routes.owner_of(flow) else return :no_such_flow)
+  edit sender = @flows.at(flow)
+  if bytes > min(sender.bucket.size, tunnel.config.burst) { return :too_large }
+
+  meter = tunnel.meter_for(sender.share)
+  wait = max(sender.bucket.wait_for(bytes, meter, @clock), tunnel.wait_for(bytes, @clock))
+  if wait > 0 { return :wait_until(time_of(@clock + wait)) }
+
+  sender.bucket.spend(bytes, meter.reading(@clock))
+  tunnel.spend(bytes, @clock)
+  :send
+}
+
 // Returns a tunnel's current rate, or none if it has been removed.
 pub fn Pacer.tunnel_rate(self, tunnel: TunnelId) -> Rate? { (try @tunnels.get(tunnel)).rate() }
+
+// Returns the rate at which a flow's bucket is refilling, or none if it has been removed.
+pub fn Pacer.flow_rate(self, flow: FlowId) -> Rate? {
+  @tunnels.at(try @tunnel_of(flow)).meter_for(@flows.at(flow).share).rate
+}
+
+// Returns the tunnel that a flow is on, or none if the flow has been removed.
+pub fn Pacer.tunnel_of(self, flow: FlowId) -> TunnelId? { @routes.owner_of(flow) }
+
+// Returns a tunnel's flows, in no particular order.
+pub fn Pacer.flows_of(self, tunnel: TunnelId) -> [FlowId] { @routes.members_of(tunnel) }
 
 // The clock never goes back, or the same stretch of time would be earned twice.
 fn Pacer.advance(edit self, now: MonotonicTime) { @clock = max(@clock, tick_of(now)) }
 
 fn tick_of(time: MonotonicTime) -> Tick { (time - MonotonicTime.distant_past()).micros() }
+
+// A huge datagram on a slow tunnel may be due later than any MonotonicTime.
+fn time_of(tick: i128) -> MonotonicTime {
+  if tick > last_tick { return MonotonicTime.distant_future() }
+  MonotonicTime.distant_past() + Int(tick) * 1us
+}

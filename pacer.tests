@@ -23,3 +23,73 @@ test "a report only affects its own tunnel" {
   pacer.report(east, :loss, at(0s))
   expect pacer.tunnel_rate(east) == 500 and pacer.tunnel_rate(west) == 1000
 }
+
+fn flow_config(share: Int = 1, burst: Int = 500) -> FlowConfig { FlowConfig(share, burst) }
+
+test "a flow sends its burst at once, and is then told exactly when it may send more" {
+  var pacer = Pacer()
+  flow = pacer.add_flow(pacer.add_tunnel(tunnel_config()), flow_config(), at(0s))
+  expect pacer.admit(flow, 500, at(0s)) == :send
+  expect pacer.admit(flow, 0, at(0s)) == :send
+  expect pacer.admit(flow, 250, at(0s)) == :wait_until(at(250ms))
+  expect pacer.admit(flow, 250, at(250ms - 1us)) == :wait_until(at(250ms))
+  expect pacer.admit(flow, 250, at(250ms)) == :send
+}
+
+test "flows refill in proportion to their shares" {
+  var pacer = Pacer()
+  east = pacer.add_tunnel(tunnel_config())
+  small = pacer.add_flow(east, flow_config(share: 1), at(0s))
+  large = pacer.add_flow(east, flow_config(share: 4), at(0s))
+  expect pacer.flows_of(east) == [small, large] and pacer.tunnel_of(small) == east
+  expect pacer.flow_rate(small) == 200 and pacer.flow_rate(large) == 800
+  expect pacer.admit(small, 500, at(0s)) == :send and pacer.admit(large, 500, at(0s)) == :send
+  expect pacer.admit(small, 400, at(0s)) == :wait_until(at(2s))
+  expect pacer.admit(large, 400, at(0s)) == :wait_until(at(500ms))
+}
+
+test "flows that burst together are held back by their tunnel, at no cost to their own buckets" {
+  var pacer = Pacer()
+  east = pacer.add_tunnel(tunnel_config(burst: 600))
+  first = pacer.add_flow(east, flow_config(), at(0s))
+  second = pacer.add_flow(east, flow_config(), at(0s))
+  expect pacer.admit(first, 500, at(0s)) == :send
+  expect pacer.admit(second, 500, at(0s)) == :wait_until(at(400ms))
+  expect pacer.admit(second, 500, at(400ms)) == :send
+}
+
+test "loss slows a flow from the time of the report" {
+  var pacer = Pacer()
+  east = pacer.add_tunnel(tunnel_config())
+  flow = pacer.add_flow(east, flow_config(), at(0s))
+  expect pacer.admit(flow, 500, at(0s)) == :send
+  pacer.report(east, :loss, at(300ms))
+  expect pacer.admit(flow, 500, at(300ms)) == :wait_until(at(700ms))
+}
+
+test "a datagram that could never fit isn't told to wait" {
+  var pacer = Pacer()
+  east = pacer.add_tunnel(tunnel_config())
+  flow = pacer.add_flow(east, flow_config(), at(0s))
+  expect pacer.admit(flow, 501, at(0s)) == :too_large
+
+  narrow = pacer.add_tunnel(tunnel_config(burst: 499))
+  expect pacer.admit(pacer.add_flow(narrow, flow_config(), at(0s)), 500, at(0s)) == :too_large
+}
+
+test "time that goes back isn't earned twice" {
+  var pacer = Pacer()
+  flow = pacer.add_flow(pacer.add_tunnel(tunnel_config()), flow_config(), at(0s))
+  expect pacer.admit(flow, 500, at(10s)) == :send
+  expect pacer.admit(flow, 500, at(0s)) == :wait_until(at(10.5s))
+  expect pacer.admit(flow, 500, at(10s)) == :wait_until(at(10.5s))
+}
+
+test "a wait that outlasts the clock ends in the distant future" {
+  var pacer = Pacer()
+  huge = 1 << 56
+  slow = pacer.add_tunnel(TunnelConfig(ceiling: 1, floor: 1, step: 1, burst: huge))
+  flow = pacer.add_flow(slow, flow_config(burst: huge), at(0s))
+  expect pacer.admit(flow, huge, at(0s)) == :send
+  expect pacer.admit(flow, huge, at(0s)) == :wait_until(MonotonicTime.distant_future())
+}

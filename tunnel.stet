@@ -32,6 +32,14 @@ internal fn Tunnel.report(edit self, report: Report, now: Tick) {
   divide(edit @lanes, @meter.rate, now)
 }
 
+internal fn Tunnel.wait_for(self, bytes: Size, now: Tick) -> i128 {
+  @bucket.wait_for(bytes, @meter, now)
+}
+
+internal fn Tunnel.spend(edit self, bytes: Size, now: Tick) {
+  @bucket.spend(bytes, @meter.reading(now))
+}
+
 // Returns the meter that fills the bucket of each flow with this share.
 internal fn Tunnel.meter_for(self, share: Share) -> Meter { @lanes[share].meter }
 
