@@ -40,13 +40,14 @@ pub type Verdict =
   // Its flow has been removed.
   | no_such_flow
 
-// The id's tunnel has been removed. A call that fails with this changes nothing.
-pub type NotFound = no_such_tunnel
+// The id's tunnel or flow has been removed. A call that fails with this changes nothing.
+pub type NotFound = no_such_tunnel | no_such_flow
 
 NotFound is Shown {
   fn text(self) -> Text {
     match self {
       :no_such_tunnel => "no such tunnel"
+      :no_such_flow => "no such flow"
     }
   }
 }
@@ -64,6 +65,16 @@ pub fn Pacer.new() -> Pacer { Pacer {} }
 // Adds a tunnel, which starts at its ceiling with a full bucket.
 pub fn Pacer.add_tunnel(edit self, config: TunnelConfig) -> TunnelId {
   @tunnels.add(Tunnel(config, @clock))
+}
+
+// Removes a tunnel and all of its flows, and returns those flows.
+pub fn Pacer.remove_tunnel(edit self, tunnel: TunnelId) -> List<FlowId> fails NotFound {
+  if not @tunnels.has(tunnel) { fail :no_such_tunnel }
+
+  removed = @routes.remove_owner(tunnel)
+  for flow in removed { _ = @flows.remove(flow) }
+  _ = @tunnels.remove(tunnel)
+  removed
 }
 
 // Applies a report from a tunnel's far end. Loss halves the rate, and a clean report adds a step.
@@ -85,6 +96,16 @@ pub fn Pacer.add_flow(edit self, tunnel: TunnelId, config: FlowConfig, now: Mono
   flow = @flows.add(Flow { share: config.share, bucket: Bucket.full(config.burst, reading) })
   @routes.put(tunnel, flow)
   flow
+}
+
+// Removes a flow for good. Its part of the rate goes to the other flows on its tunnel.
+pub fn Pacer.remove_flow(edit self, flow: FlowId, now: MonotonicTime) fails NotFound {
+  tunnel = @tunnel_of(flow) else fail :no_such_flow
+  @advance(now)
+
+  @tunnels.at(tunnel).leave(@flows.at(flow).share, @clock)
+  _ = @routes.remove_member(flow)
+  _ = @flows.remove(flow)
 }
 
 // Says whether a datagram of this many bytes may go now, or else when it may. It has to fit in both

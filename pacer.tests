@@ -93,3 +93,44 @@ test "a wait that outlasts the clock ends in the distant future" {
   expect pacer.admit(flow, huge, at(0s)) == :send
   expect pacer.admit(flow, huge, at(0s)) == :wait_until(MonotonicTime.distant_future())
 }
+
+test "a removed flow is never admitted again, however many flows take its place" {
+  var pacer = Pacer()
+  east = pacer.add_tunnel(tunnel_config())
+  gone = pacer.add_flow(east, flow_config(), at(0s))
+  pacer.remove_flow(gone, at(0s))
+  for _ in 0..1000 {
+    next = pacer.add_flow(east, flow_config(), at(1s))
+    expect pacer.admit(gone, 0, at(1s)) == :no_such_flow
+    pacer.remove_flow(next, at(1s))
+  }
+
+  expect pacer.flow_rate(gone) is none and pacer.tunnel_of(gone) is none
+  expect pacer.remove_flow(gone, at(1s)) fails :no_such_flow
+}
+
+test "a flow refills more slowly for just as long as another is on its tunnel" {
+  var pacer = Pacer()
+  east = pacer.add_tunnel(tunnel_config())
+  stays = pacer.add_flow(east, flow_config(), at(0s))
+  expect pacer.admit(stays, 500, at(0s)) == :send
+  visitor = pacer.add_flow(east, flow_config(), at(100ms))
+  pacer.remove_flow(visitor, at(300ms))
+  expect pacer.admit(stays, 500, at(300ms)) == :wait_until(at(600ms))
+}
+
+test "removing a tunnel removes its flows and no others" {
+  var pacer = Pacer()
+  east = pacer.add_tunnel(tunnel_config())
+  west = pacer.add_tunnel(tunnel_config())
+  lost = pacer.add_flow(east, flow_config(), at(0s))
+  kept = pacer.add_flow(west, flow_config(), at(0s))
+  expect pacer.remove_tunnel(east) == [lost]
+
+  _ = pacer.add_flow(pacer.add_tunnel(tunnel_config()), flow_config(), at(0s))
+  expect pacer.admit(lost, 1, at(0s)) == :no_such_flow and pacer.admit(kept, 1, at(0s)) == :send
+  expect pacer.tunnel_rate(east) is none and pacer.flows_of(east).is_empty()
+  expect pacer.report(east, :loss, at(0s)) fails :no_such_tunnel
+  expect pacer.add_flow(east, flow_config(), at(0s)) fails :no_such_tunnel
+  expect pacer.remove_tunnel(east) fails :no_such_tunnel
+}
