@@ -98,6 +98,22 @@ pub fn Pacer.add_flow(edit self, tunnel: TunnelId, config: FlowConfig, now: Mono
   flow
 }
 
+// Moves a flow to another tunnel, where it keeps its id and its settings, and starts with an empty
+// bucket. If it's on that tunnel already, nothing changes.
+pub fn Pacer.move_flow(edit self, flow: FlowId, to: TunnelId, now: MonotonicTime) fails NotFound {
+  from = @tunnel_of(flow) else fail :no_such_flow
+  if not @tunnels.has(to) { fail :no_such_tunnel }
+  if from == to { return }
+  @advance(now)
+
+  edit moved = @flows.at(flow)
+  @tunnels.at(from).leave(moved.share, @clock)
+  @tunnels.at(to).join(moved.share, @clock)
+  reading = @tunnels.at(to).meter_for(moved.share).reading(@clock)
+  moved.bucket = Bucket(moved.bucket.size, 0, reading)
+  @routes.put(to, flow)
+}
+
 // Removes a flow for good. Its part of the rate goes to the other flows on its tunnel.
 pub fn Pacer.remove_flow(edit self, flow: FlowId, now: MonotonicTime) fails NotFound {
   tunnel = @tunnel_of(flow) else fail :no_such_flow

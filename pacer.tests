@@ -134,3 +134,35 @@ test "removing a tunnel removes its flows and no others" {
   expect pacer.add_flow(east, flow_config(), at(0s)) fails :no_such_tunnel
   expect pacer.remove_tunnel(east) fails :no_such_tunnel
 }
+
+test "a moved flow takes no allowance with it, and finds none waiting" {
+  var pacer = Pacer()
+  east = pacer.add_tunnel(tunnel_config())
+  west = pacer.add_tunnel(tunnel_config())
+  mover = pacer.add_flow(east, flow_config(), at(0s))
+  left_behind = pacer.add_flow(east, flow_config(), at(0s))
+  for _ in 0..3 { _ = pacer.add_flow(west, flow_config(), at(0s)) }
+
+  pacer.move_flow(mover, west, at(1h))
+  expect pacer.tunnel_of(mover) == west and pacer.flows_of(east) == [left_behind]
+  expect pacer.flow_rate(mover) == 250 and pacer.flow_rate(left_behind) == 1000
+  expect pacer.admit(mover, 1, at(1h)) == :wait_until(at(1h + 4ms))
+
+  pacer.move_flow(mover, east, at(2h))
+  expect pacer.admit(mover, 1, at(2h)) == :wait_until(at(2h + 2ms))
+}
+
+test "a move that goes nowhere leaves the flow's allowance alone" {
+  var pacer = Pacer()
+  east = pacer.add_tunnel(tunnel_config())
+  closed = pacer.add_tunnel(tunnel_config())
+  _ = pacer.remove_tunnel(closed)
+  flow = pacer.add_flow(east, flow_config(), at(0s))
+
+  pacer.move_flow(flow, east, at(0s))
+  expect pacer.move_flow(flow, closed, at(0s)) fails :no_such_tunnel
+  expect pacer.admit(flow, 500, at(0s)) == :send
+
+  pacer.remove_flow(flow, at(0s))
+  expect pacer.move_flow(flow, east, at(0s)) fails :no_such_flow
+}
