@@ -67,6 +67,14 @@ pub fn Pacer.add_tunnel(edit self, config: TunnelConfig) -> TunnelId {
   @tunnels.add(Tunnel(config, @clock))
 }
 
+// Changes a tunnel's settings. It keeps its rate and its allowance, as far as the new ones permit.
+pub fn Pacer.configure_tunnel(edit self, tunnel: TunnelId, config: TunnelConfig, now: MonotonicTime)
+    fails NotFound {
+  if not @tunnels.has(tunnel) { fail :no_such_tunnel }
+  @advance(now)
+  @tunnels.at(tunnel).configure(config, @clock)
+}
+
 // Removes a tunnel and all of its flows, and returns those flows.
 pub fn Pacer.remove_tunnel(edit self, tunnel: TunnelId) -> List<FlowId> fails NotFound {
   if not @tunnels.has(tunnel) { fail :no_such_tunnel }
@@ -96,6 +104,21 @@ pub fn Pacer.add_flow(edit self, tunnel: TunnelId, config: FlowConfig, now: Mono
   flow = @flows.add(Flow { share: config.share, bucket: Bucket.full(config.burst, reading) })
   @routes.put(tunnel, flow)
   flow
+}
+
+// Changes a flow's settings. It keeps as much of its allowance as fits in its new bucket.
+pub fn Pacer.configure_flow(edit self, flow: FlowId, config: FlowConfig, now: MonotonicTime)
+    fails NotFound {
+  home = @tunnel_of(flow) else fail :no_such_flow
+  @advance(now)
+
+  edit tunnel = @tunnels.at(home)
+  edit changed = @flows.at(flow)
+  level = changed.bucket.level(tunnel.meter_for(changed.share).reading(@clock))
+  tunnel.leave(changed.share, @clock)
+  tunnel.join(config.share, @clock)
+  reading = tunnel.meter_for(config.share).reading(@clock)
+  changed = Flow { share: config.share, bucket: Bucket(config.burst, level, reading) }
 }
 
 // Moves a flow to another tunnel, where it keeps its id and its settings, and starts with an empty

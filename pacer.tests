@@ -166,3 +166,35 @@ test "a move that goes nowhere leaves the flow's allowance alone" {
   pacer.remove_flow(flow, at(0s))
   expect pacer.move_flow(flow, east, at(0s)) fails :no_such_flow
 }
+
+test "new limits move a tunnel's rate no further than they have to" {
+  var pacer = Pacer()
+  east = pacer.add_tunnel(tunnel_config())
+  flow = pacer.add_flow(east, flow_config(), at(0s))
+  for (floor, ceiling, expected) in [(1, 5000, 1000), (1, 300, 300), (700, 900, 700)] {
+    pacer.configure_tunnel(east, TunnelConfig(ceiling, floor, step: 1, burst: 1), at(0s))
+    expect pacer.tunnel_rate(east) == expected and pacer.flow_rate(flow) == expected
+  }
+}
+
+test "a larger bucket for a tunnel isn't filled by time that has already passed" {
+  var pacer = Pacer()
+  east = pacer.add_tunnel(tunnel_config(burst: 100))
+  flow = pacer.add_flow(east, flow_config(), at(0s))
+  pacer.configure_tunnel(east, tunnel_config(burst: 500), at(1h))
+  expect pacer.admit(flow, 500, at(1h)) == :wait_until(at(1h + 400ms))
+}
+
+test "a flow keeps its allowance when its settings change, and refills at its new share" {
+  var pacer = Pacer()
+  east = pacer.add_tunnel(tunnel_config())
+  flow = pacer.add_flow(east, flow_config(), at(0s))
+  other = pacer.add_flow(east, flow_config(), at(0s))
+  pacer.configure_flow(flow, flow_config(share: 4, burst: 900), at(1h))
+  expect pacer.flow_rate(flow) == 800 and pacer.flow_rate(other) == 200
+  expect pacer.admit(flow, 900, at(1h)) == :wait_until(at(1h + 500ms))
+
+  pacer.configure_flow(flow, flow_config(share: 4, burst: 80), at(1h))
+  expect pacer.admit(flow, 80, at(1h)) == :send
+  expect pacer.admit(flow, 80, at(1h)) == :wait_until(at(1h + 100ms))
+}

@@ -32,6 +32,15 @@ internal fn Tunnel.report(edit self, report: Report, now: Tick) {
   divide(edit @lanes, @meter.rate, now)
 }
 
+// The rate is only moved as far as the new limits need, so what loss has shown isn't forgotten.
+internal fn Tunnel.configure(edit self, config: TunnelConfig, now: Tick) {
+  reading = @meter.reading(now)
+  @config = config
+  @bucket = Bucket(config.burst, @bucket.level(reading), reading)
+  @meter.set_rate(@meter.rate.clamp(config.floor, config.ceiling), now)
+  divide(edit @lanes, @meter.rate, now)
+}
+
 internal fn Tunnel.wait_for(self, bytes: Size, now: Tick) -> i128 {
   @bucket.wait_for(bytes, @meter, now)
 }
