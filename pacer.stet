@@ -59,17 +59,44 @@ pub type Pacer {
   clock: Tick = 0,
 }
   claim @routes.joins(@tunnels, @flows)
+  claim every flow: FlowId {
+    if @flows.has(flow) { @routes.owner_of(flow) is not none }
+  }
+
+  // Nothing else changes a tunnel's rate or its settings.
+  claim every pub method except [report, configure_tunnel] {
+    every tunnel: TunnelId {
+      if (old self).has_tunnel(tunnel) and @has_tunnel(tunnel) {
+        same_rate_and_config(old self, self, tunnel)
+      }
+    }
+  }
+
+  // Nothing else brings a flow into being.
+  claim every pub method except [add_flow] {
+    every flow: FlowId {
+      if @has_flow(flow) { (old self).has_flow(flow) }
+    }
+  }
 
 pub fn Pacer.new() -> Pacer { Pacer {} }
 
 // Adds a tunnel, which starts at its ceiling with a full bucket.
 pub fn Pacer.add_tunnel(edit self, config: TunnelConfig) -> TunnelId {
+  claim @tunnel_config(result) == config and @tunnel_rate(result) == config.ceiling
+
   @tunnels.add(Tunnel(config, @clock))
 }
 
 // Changes a tunnel's settings. It keeps its rate and its allowance, as far as the new ones permit.
 pub fn Pacer.configure_tunnel(edit self, tunnel: TunnelId, config: TunnelConfig, now: MonotonicTime)
     fails NotFound {
+  claim succeeds == (old self).has_tunnel(tunnel)
+  claim if succeeds { @tunnel_config(tunnel) == config }
+  claim every other: TunnelId {
+    other == tunnel or same_rate_and_config(old self, self, other)
+  }
+
   if not @tunnels.has(tunnel) { fail :no_such_tunnel }
   @advance(now)
   @tunnels.at(tunnel).configure(config, @clock)
@@ -77,6 +104,12 @@ pub fn Pacer.configure_tunnel(edit self, tunnel: TunnelId, config: TunnelConfig,
 
 // Removes a tunnel and all of its flows, and returns those flows.
 pub fn Pacer.remove_tunnel(edit self, tunnel: TunnelId) -> List<FlowId> fails NotFound {
+  claim succeeds == (old self).has_tunnel(tunnel)
+  claim not @has_tunnel(tunnel)
+  claim every flow: FlowId {
+    @has_flow(flow) == ((old self).has_flow(flow) and (old self).tunnel_of(flow) != tunnel)
+  }
+
   if not @tunnels.has(tunnel) { fail :no_such_tunnel }
 
   removed = @routes.remove_owner(tunnel)
@@ -88,6 +121,20 @@ pub fn Pacer.remove_tunnel(edit self, tunnel: TunnelId) -> List<FlowId> fails No
 // Applies a report from a tunnel's far end. Loss halves the rate, and a clean report adds a step.
 pub fn Pacer.report(edit self, tunnel: TunnelId, report: Report, now: MonotonicTime)
     fails NotFound {
+  claim succeeds == (old self).has_tunnel(tunnel)
+  claim @tunnel_config(tunnel) == (old self).tunnel_config(tunnel)
+  claim if (old self).tunnel_rate(tunnel) is some(before)
+      and @tunnel_config(tunnel) is some(config) {
+    match report {
+      :loss => @tunnel_rate(tunnel) == max(before / 2, config.floor)
+      :clean => @tunnel_rate(tunnel) == min(before + config.step, config.ceiling)
+    }
+  }
+
+  claim every other: TunnelId {
+    other == tunnel or same_rate_and_config(old self, self, other)
+  }
+
   if not @tunnels.has(tunnel) { fail :no_such_tunnel }
   @advance(now)
   @tunnels.at(tunnel).report(report, @clock)
@@ -96,6 +143,15 @@ pub fn Pacer.report(edit self, tunnel: TunnelId, report: Report, now: MonotonicT
 // Adds a flow to a tunnel. It starts with a full bucket.
 pub fn Pacer.add_flow(edit self, tunnel: TunnelId, config: FlowConfig, now: MonotonicTime) -> FlowId
     fails NotFound {
+  claim succeeds == (old self).has_tunnel(tunnel)
+  claim if succeeds {
+    @tunnel_of(result) == tunnel and @flow_config(result) == config
+  }
+
+  claim every flow: FlowId {
+    @has_flow(flow) == ((old self).has_flow(flow) or (succeeds and flow == result))
+  }
+
   if not @tunnels.has(tunnel) { fail :no_such_tunnel }
   @advance(now)
 
@@ -139,6 +195,11 @@ pub fn Pacer.move_flow(edit self, flow: FlowId, to: TunnelId, now: MonotonicTime
 
 // Removes a flow for good. Its part of the rate goes to the other flows on its tunnel.
 pub fn Pacer.remove_flow(edit self, flow: FlowId, now: MonotonicTime) fails NotFound {
+  claim succeeds == (old self).has_flow(flow)
+  claim every other: FlowId {
+    @has_flow(other) == ((old self).has_flow(other) and other != flow)
+  }
+
   tunnel = @tunnel_of(flow) else fail :no_such_flow
   @advance(now)
 
@@ -150,6 +211,8 @@ pub fn Pacer.remove_flow(edit self, flow: FlowId, now: MonotonicTime) fails NotF
 // Says whether a datagram of this many bytes may go now, or else when it may. It has to fit in both
 // its flow's bucket and its tunnel's, and neither is charged unless the answer is `:send`.
 pub fn Pacer.admit(edit self, flow: FlowId, bytes: Size, now: MonotonicTime) -> Verdict {
+  claim (result is :no_such_flow) == not (old self).has_flow(flow)
+
   @advance(now)
   edit tunnel = @tunnels.at(@routes.owner_of(flow) else return :no_such_flow)
   edit sender = @flows.at(flow)
@@ -165,7 +228,23 @@ pub fn Pacer.admit(edit self, flow: FlowId, bytes: Size, now: MonotonicTime) -> 
 }
 
 // Returns a tunnel's current rate, or none if it has been removed.
-pub fn Pacer.tunnel_rate(self, tunnel: TunnelId) -> Rate? { (try @tunnels.get(tunnel)).rate() }
+pub fn Pacer.tunnel_rate(self, tunnel: TunnelId) -> Rate? {
+  claim (result is not none) == @has_tunnel(tunnel)
+  claim if result is some(rate) {
+    @tunnel_config(tunnel) is some(config) and config.floor <= rate <= config.ceiling
+  }
+
+  (try @tunnels.get(tunnel)).rate()
+}
+
+// Returns a tunnel's settings, or none if it has been removed.
+pub fn Pacer.tunnel_config(self, tunnel: TunnelId) -> TunnelConfig? { @tunnels.get(tunnel)?.config }
+
+// Returns a flow's settings, or none if it has been removed.
+pub fn Pacer.flow_config(self, flow: FlowId) -> FlowConfig? {
+  found = try @flows.get(flow)
+  FlowConfig { share: found.share, burst: found.bucket.size }
+}
 
 // Returns the rate at which a flow's bucket is refilling, or none if it has been removed.
 pub fn Pacer.flow_rate(self, flow: FlowId) -> Rate? {
@@ -187,4 +266,14 @@ fn tick_of(time: MonotonicTime) -> Tick { (time - MonotonicTime.distant_past()).
 fn time_of(tick: i128) -> MonotonicTime {
   if tick > last_tick { return MonotonicTime.distant_future() }
   MonotonicTime.distant_past() + Int(tick) * 1us
+}
+
+// The claims are written in these terms, which are never compiled.
+
+pub spec fn Pacer.has_tunnel(self, tunnel: TunnelId) -> Bool { @tunnels.has(tunnel) }
+pub spec fn Pacer.has_flow(self, flow: FlowId) -> Bool { @flows.has(flow) }
+
+spec fn same_rate_and_config(before: Pacer, after: Pacer, tunnel: TunnelId) -> Bool {
+  after.tunnel_rate(tunnel) == before.tunnel_rate(tunnel)
+    and after.tunnel_config(tunnel) == before.tunnel_config(tunnel)
 }

@@ -181,11 +181,13 @@ test "the pacer gives the same answers as the model" (seed: u64) {
     trial.step()
     for id in trial.tunnel_ids {
       expect trial.real.tunnel_rate(id) == trial.model.tunnels.get(id)?.rate
+      expect trial.real.tunnel_config(id) == trial.model.tunnels.get(id)?.config
       expect Set.of(trial.real.flows_of(id)) == trial.model.flows_of(id)
     }
 
     for id in trial.flow_ids {
       expect trial.real.flow_rate(id) == trial.model.flow_rate(id)
+      expect trial.real.flow_config(id) == trial.model.flows.get(id)?.config
       expect trial.real.tunnel_of(id) == trial.model.flows.get(id)?.tunnel
     }
   }
