@@ -31,6 +31,8 @@ pub fn Meter.new(rate: Rate, now: Tick) -> Meter { Meter { rate, since: now, ear
 pub fn Meter.reading(self, now: Tick) -> Credit {
   require @since <= now
 
+  claim result == @earned_by(now)
+
   @earned_before + i128(@rate) * (now - @since)
 }
 
@@ -85,4 +87,17 @@ pub fn Bucket.spend(edit self, bytes: Size, reading: Credit) {
   claim @level(reading) == (old self).level(reading) - bytes * credit_per_byte
 
   self = Bucket(@size, @level(reading) - credit_for(bytes), reading)
+}
+
+// The claims are written in these terms, which are exact and have a value at any time.
+
+pub spec fn Meter.earned_by(self, now: Int) -> Int { @earned_before + @rate * (now - @since) }
+
+pub spec fn Bucket.level_at(self, meter: Meter, now: Int) -> Int {
+  min(meter.earned_by(now) - @empty_at, @size * credit_per_byte)
+}
+
+// True if the meter's last change and the bucket's last use were no later than `now`.
+pub spec fn Bucket.is_valid_at(self, meter: Meter, now: Int) -> Bool {
+  meter.since <= now and @empty_at <= meter.earned_by(now)
 }

@@ -10,6 +10,7 @@ must be proved
 import idmap { Groups, Id, IdMap }
 import ./bucket { Bucket, Tick, last_tick }
 import ./config
+import ./flow
 import ./rate
 import ./tunnel
 
@@ -23,7 +24,7 @@ pub type Report = rate.Report
 
 // Only the Pacer can see inside a Tunnel or a Flow. Callers refer to them by id.
 pub type Tunnel = tunnel.Tunnel
-pub type Flow { share: Share, bucket: Bucket }
+pub type Flow = flow.Flow
 
 // An id only means something to the Pacer that gave it out, which never gives it out again.
 pub type TunnelId = Id<Tunnel>
@@ -59,8 +60,16 @@ pub type Pacer {
   clock: Tick = 0,
 }
   claim @routes.joins(@tunnels, @flows)
-  claim every flow: FlowId {
-    if @flows.has(flow) { @routes.owner_of(flow) is not none }
+  claim every id: TunnelId {
+    if @tunnels.get(id) is some(tunnel) { tunnel.is_valid_at(@clock) }
+  }
+  claim every id: FlowId {
+    if @flows.get(id) is some(flow) {
+      @routes.owner_of(id) is some(home)
+        and @tunnels.get(home) is some(tunnel)
+        and tunnel.carries(id, flow.share)
+        and flow.bucket.is_valid_at(tunnel.meter_for(flow.share), @clock)
+    }
   }
 
   // Nothing else changes a tunnel's rate or its settings.
@@ -113,7 +122,14 @@ pub fn Pacer.remove_tunnel(edit self, tunnel: TunnelId) -> List<FlowId> fails No
   if not @tunnels.has(tunnel) { fail :no_such_tunnel }
 
   removed = @routes.remove_owner(tunnel)
-  for flow in removed { _ = @flows.remove(flow) }
+  for index, flow in removed {
+    invariant every id: FlowId {
+      identical(@flows.get(id), if removed[..index].has(id) { none } else { (old @flows).get(id) })
+    }
+
+    _ = @flows.remove(flow)
+  }
+
   _ = @tunnels.remove(tunnel)
   removed
 }
@@ -155,9 +171,12 @@ pub fn Pacer.add_flow(edit self, tunnel: TunnelId, config: FlowConfig, now: Mono
   if not @tunnels.has(tunnel) { fail :no_such_tunnel }
   @advance(now)
 
-  @tunnels.at(tunnel).join(config.share, @clock)
-  reading = @tunnels.at(tunnel).meter_for(config.share).reading(@clock)
-  flow = @flows.add(Flow { share: config.share, bucket: Bucket.full(config.burst, reading) })
+  flow = @flows.add_by(id => {
+    @tunnels.at(tunnel).join(id, config.share, @clock)
+    reading = @tunnels.at(tunnel).meter_for(config.share).reading(@clock)
+    Flow { share: config.share, bucket: Bucket.full(config.burst, reading) }
+  })
+
   @routes.put(tunnel, flow)
   flow
 }
@@ -171,8 +190,8 @@ pub fn Pacer.configure_flow(edit self, flow: FlowId, config: FlowConfig, now: Mo
   edit tunnel = @tunnels.at(home)
   edit changed = @flows.at(flow)
   level = changed.bucket.level(tunnel.meter_for(changed.share).reading(@clock))
-  tunnel.leave(changed.share, @clock)
-  tunnel.join(config.share, @clock)
+  tunnel.leave(flow, changed.share, @clock)
+  tunnel.join(flow, config.share, @clock)
   reading = tunnel.meter_for(config.share).reading(@clock)
   changed = Flow { share: config.share, bucket: Bucket(config.burst, level, reading) }
 }
@@ -186,8 +205,8 @@ pub fn Pacer.move_flow(edit self, flow: FlowId, to: TunnelId, now: MonotonicTime
   @advance(now)
 
   edit moved = @flows.at(flow)
-  @tunnels.at(from).leave(moved.share, @clock)
-  @tunnels.at(to).join(moved.share, @clock)
+  @tunnels.at(from).leave(flow, moved.share, @clock)
+  @tunnels.at(to).join(flow, moved.share, @clock)
   reading = @tunnels.at(to).meter_for(moved.share).reading(@clock)
   moved.bucket = Bucket(moved.bucket.size, 0, reading)
   @routes.put(to, flow)
@@ -203,7 +222,7 @@ pub fn Pacer.remove_flow(edit self, flow: FlowId, now: MonotonicTime) fails NotF
   tunnel = @tunnel_of(flow) else fail :no_such_flow
   @advance(now)
 
-  @tunnels.at(tunnel).leave(@flows.at(flow).share, @clock)
+  @tunnels.at(tunnel).leave(flow, @flows.at(flow).share, @clock)
   _ = @routes.remove_member(flow)
   _ = @flows.remove(flow)
 }
