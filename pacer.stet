@@ -8,7 +8,7 @@ pub module
 must be proved
 
 import idmap { Groups, Id, IdMap }
-import ./bucket { Bucket, Tick, last_tick }
+import ./bucket { Bucket, Tick, credit_per_byte, last_tick }
 import ./config
 import ./flow
 import ./rate
@@ -79,6 +79,12 @@ pub type Pacer {
         same_rate_and_config(old self, self, tunnel)
       }
     }
+  }
+
+  // Only time adds to an allowance. `admit` has a stronger form of this.
+  claim every pub method except [admit] {
+    (every flow: FlowId { flow_is_paced(old self, self, flow, 0) })
+      and every tunnel: TunnelId { tunnel_is_paced(old self, self, tunnel, 0) }
   }
 
   // Nothing else brings a flow into being.
@@ -199,6 +205,12 @@ pub fn Pacer.configure_flow(edit self, flow: FlowId, config: FlowConfig, now: Mo
 // Moves a flow to another tunnel, where it keeps its id and its settings, and starts with an empty
 // bucket. If it's on that tunnel already, nothing changes.
 pub fn Pacer.move_flow(edit self, flow: FlowId, to: TunnelId, now: MonotonicTime) fails NotFound {
+  claim succeeds == ((old self).has_flow(flow) and (old self).has_tunnel(to))
+  claim if succeeds { @tunnel_of(flow) == to }
+  claim if succeeds and (old self).tunnel_of(flow) != to {
+    @flow_allowance(flow) == 0 and @time() == max((old self).time(), micros_of(now))
+  }
+
   from = @tunnel_of(flow) else fail :no_such_flow
   if not @tunnels.has(to) { fail :no_such_tunnel }
   if from == to { return }
@@ -231,6 +243,16 @@ pub fn Pacer.remove_flow(edit self, flow: FlowId, now: MonotonicTime) fails NotF
 // its flow's bucket and its tunnel's, and neither is charged unless the answer is `:send`.
 pub fn Pacer.admit(edit self, flow: FlowId, bytes: Size, now: MonotonicTime) -> Verdict {
   claim (result is :no_such_flow) == not (old self).has_flow(flow)
+  claim @time() == max((old self).time(), micros_of(now))
+
+  spec sent = if result is :send { bytes } else { 0 }
+  claim every id: FlowId {
+    flow_is_paced(old self, self, id, if id == flow { sent } else { 0 })
+  }
+
+  claim every id: TunnelId {
+    tunnel_is_paced(old self, self, id, if (old self).tunnel_of(flow) == id { sent } else { 0 })
+  }
 
   @advance(now)
   edit tunnel = @tunnels.at(@routes.owner_of(flow) else return :no_such_flow)
@@ -295,4 +317,39 @@ pub spec fn Pacer.has_flow(self, flow: FlowId) -> Bool { @flows.has(flow) }
 spec fn same_rate_and_config(before: Pacer, after: Pacer, tunnel: TunnelId) -> Bool {
   after.tunnel_rate(tunnel) == before.tunnel_rate(tunnel)
     and after.tunnel_config(tunnel) == before.tunnel_config(tunnel)
+}
+
+pub spec fn micros_of(time: MonotonicTime) -> Int { (time - MonotonicTime.distant_past()).micros() }
+
+// The pacer's own time, in microseconds.
+pub spec fn Pacer.time(self) -> Int { @clock }
+
+// What a flow's bucket holds at the pacer's time, in millionths of a byte.
+pub spec fn Pacer.flow_allowance(self, id: FlowId) -> Int {
+  flow = @flows.get(id) else return 0
+  home = @tunnel_of(id) else return 0
+  tunnel = @tunnels.get(home) else return 0
+  flow.bucket.level_at(tunnel.meter_for(flow.share), @clock)
+}
+
+pub spec fn Pacer.tunnel_allowance(self, id: TunnelId) -> Int {
+  tunnel = @tunnels.get(id) else return 0
+  tunnel.allowance(@clock)
+}
+
+// True if what a flow sent in a call, and what it has left, came out of its bucket and its refill.
+pub spec fn flow_is_paced(before: Pacer, after: Pacer, flow: FlowId, sent: Int) -> Bool {
+  rate = before.flow_rate(flow) else return sent == 0
+  config = before.flow_config(flow) else return sent == 0
+  held = before.flow_allowance(flow) + rate * (after.time() - before.time())
+  sent * credit_per_byte + after.flow_allowance(flow) <= min(held, config.burst * credit_per_byte)
+}
+
+// The same, for all that a tunnel sent.
+pub spec fn tunnel_is_paced(before: Pacer, after: Pacer, tunnel: TunnelId, sent: Int) -> Bool {
+  rate = before.tunnel_rate(tunnel) else return sent == 0
+  config = before.tunnel_config(tunnel) else return sent == 0
+  held = before.tunnel_allowance(tunnel) + rate * (after.time() - before.time())
+  sent * credit_per_byte + after.tunnel_allowance(tunnel)
+    <= min(held, config.burst * credit_per_byte)
 }

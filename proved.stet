@@ -1,0 +1,109 @@
+// The rules that span several calls. Each is a function that makes the calls, and is proved to
+// return true. Nothing runs them, and the package's users can't import them.
+
+must be proved
+
+import ./bucket { credit_per_byte }
+import ./pacer { FlowConfig, FlowId, Pacer, Report, TunnelConfig, TunnelId, micros_of }
+
+// Every call that can change a Pacer.
+pub type Call =
+  | add_tunnel(TunnelConfig)
+  | configure_tunnel(TunnelId, TunnelConfig)
+  | remove_tunnel(TunnelId)
+  | report(TunnelId, Report)
+  | add_flow(TunnelId, FlowConfig)
+  | configure_flow(FlowId, FlowConfig)
+  | move_flow(FlowId, TunnelId)
+  | remove_flow(FlowId)
+  | admit(FlowId, Size)
+
+// Makes a call, and returns true if it admitted a datagram.
+fn make(edit pacer: Pacer, call: Call, now: MonotonicTime) -> Bool {
+  // The pacer's time never goes back, and never runs ahead of its caller's.
+  claim (old pacer).time() <= pacer.time() <= max((old pacer).time(), micros_of(now))
+
+  {
+    match call {
+      :add_tunnel(config) => _ = pacer.add_tunnel(config)
+      :configure_tunnel(tunnel, config) => pacer.configure_tunnel(tunnel, config, now)
+      :remove_tunnel(tunnel) => _ = pacer.remove_tunnel(tunnel)
+      :report(tunnel, report) => pacer.report(tunnel, report, now)
+      :add_flow(tunnel, config) => _ = pacer.add_flow(tunnel, config, now)
+      :configure_flow(flow, config) => pacer.configure_flow(flow, config, now)
+      :move_flow(flow, tunnel) => pacer.move_flow(flow, tunnel, now)
+      :remove_flow(flow) => pacer.remove_flow(flow, now)
+      :admit(flow, bytes) => return pacer.admit(flow, bytes, now) is :send
+    }
+  } catch _ {}  // The rules hold after a call that fails, too.
+
+  false
+}
+
+// From the first of any run of calls to the last, or until it's removed, a flow sends no more than
+// its bucket size plus its refill. The refill follows its rate through every report, move and
+// change.
+pub fn flow_keeps_to_its_limit(
+  edit pacer: Pacer,
+  flow: FlowId,
+  calls: [(Call, MonotonicTime)],
+) -> ProofOnly<Bool> {
+  claim result
+
+  config = pacer.flow_config(flow) else return proof_only(true)
+  spec var sent = 0
+  spec var limit = config.burst * credit_per_byte
+  for index, (call, now) in calls {
+    invariant if index == 0 {
+      sent == 0 and limit == config.burst * credit_per_byte and pacer.flow_config(flow) == config
+    } else {
+      sent + pacer.flow_allowance(flow) <= limit
+    }
+
+    rate = pacer.flow_rate(flow) else break
+    spec earlier = pacer.time()
+    is_sent = make(edit pacer, call, now)
+    spec limit += if index == 0 { 0 } else { rate * (pacer.time() - earlier) }
+    spec sent += if is_sent and call is :admit(sender, bytes) and sender == flow {
+      bytes * credit_per_byte
+    } else {
+      0
+    }
+  }
+
+  proof_only(sent <= limit)
+}
+
+// The same holds for a tunnel, counting each datagram of a flow that was on it at the time.
+pub fn tunnel_keeps_to_its_limit(
+  edit pacer: Pacer,
+  tunnel: TunnelId,
+  calls: [(Call, MonotonicTime)],
+) -> ProofOnly<Bool> {
+  claim result
+
+  config = pacer.tunnel_config(tunnel) else return proof_only(true)
+  spec var sent = 0
+  spec var limit = config.burst * credit_per_byte
+  for index, (call, now) in calls {
+    invariant if index == 0 {
+      sent == 0
+        and limit == config.burst * credit_per_byte
+        and pacer.tunnel_config(tunnel) == config
+    } else {
+      sent + pacer.tunnel_allowance(tunnel) <= limit
+    }
+
+    rate = pacer.tunnel_rate(tunnel) else break
+    spec before = pacer
+    is_sent = make(edit pacer, call, now)
+    spec limit += if index == 0 { 0 } else { rate * (pacer.time() - before.time()) }
+    spec sent += if is_sent and call is :admit(flow, bytes) and before.tunnel_of(flow) == tunnel {
+      bytes * credit_per_byte
+    } else {
+      0
+    }
+  }
+
+  proof_only(sent <= limit)
+}
