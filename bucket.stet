@@ -76,6 +76,10 @@ pub fn Bucket.wait_for(self, bytes: Size, meter: Meter, now: Tick) -> i128 {
   claim result >= 0 and result * meter.rate >= missing
   claim result == 0 or (result - 1) * meter.rate < missing
 
+  claim every later in now..=last_tick {
+    (@level_at(meter, later) >= bytes * credit_per_byte) == (later >= now + result)
+  }
+
   shortfall = credit_for(bytes) - @level(meter.reading(now))
   if shortfall <= 0 { 0 } else { (shortfall - 1) / meter.rate + 1 }
 }

@@ -245,6 +245,20 @@ pub fn Pacer.admit(edit self, flow: FlowId, bytes: Size, now: MonotonicTime) -> 
   claim (result is :no_such_flow) == not (old self).has_flow(flow)
   claim @time() == max((old self).time(), micros_of(now))
 
+  claim if @flow_config(flow) is some(own)
+      and @tunnel_of(flow) is some(home)
+      and @tunnel_config(home) is some(shared) {
+    (result is :too_large) == (bytes > own.burst or bytes > shared.burst)
+  }
+
+  claim (result is :send) == (old self).has_room(flow, bytes, @time())
+  claim result is :send or identical(self, Pacer { ..old self, clock: @clock })
+  claim if result is :wait_until(due) and due != MonotonicTime.distant_future() {
+    micros_of(due) > @time()
+      and @has_room(flow, bytes, micros_of(due))
+      and not @has_room(flow, bytes, micros_of(due) - 1)
+  }
+
   spec sent = if result is :send { bytes } else { 0 }
   claim every id: FlowId {
     flow_is_paced(old self, self, id, if id == flow { sent } else { 0 })
@@ -289,6 +303,11 @@ pub fn Pacer.flow_config(self, flow: FlowId) -> FlowConfig? {
 
 // Returns the rate at which a flow's bucket is refilling, or none if it has been removed.
 pub fn Pacer.flow_rate(self, flow: FlowId) -> Rate? {
+  claim (result is not none) == @has_flow(flow)
+  claim if result is some(rate) {
+    @tunnel_of(flow) is some(home) and @tunnel_rate(home) is some(whole) and rate <= whole
+  }
+
   @tunnels.at(try @tunnel_of(flow)).meter_for(@flows.at(flow).share).rate
 }
 
@@ -335,6 +354,15 @@ pub spec fn Pacer.flow_allowance(self, id: FlowId) -> Int {
 pub spec fn Pacer.tunnel_allowance(self, id: TunnelId) -> Int {
   tunnel = @tunnels.get(id) else return 0
   tunnel.allowance(@clock)
+}
+
+// True if a flow's bucket and its tunnel's would both hold `bytes` at this time, if left alone.
+pub spec fn Pacer.has_room(self, id: FlowId, bytes: Int, time: Int) -> Bool {
+  flow = @flows.get(id) else return false
+  home = @tunnel_of(id) else return false
+  tunnel = @tunnels.get(home) else return false
+  own = flow.bucket.level_at(tunnel.meter_for(flow.share), time)
+  bytes * credit_per_byte <= min(own, tunnel.bucket.level_at(tunnel.meter, time))
 }
 
 // True if what a flow sent in a call, and what it has left, came out of its bucket and its refill.

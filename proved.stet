@@ -107,3 +107,20 @@ pub fn tunnel_keeps_to_its_limit(
 
   proof_only(sent <= limit)
 }
+
+// A datagram that's told to wait can go at that time or later, and no sooner, if no other call
+// comes between. The distant future stands for any time past the end of the clock, so it's left
+// out.
+pub fn wait_is_exact(
+  edit pacer: Pacer,
+  flow: FlowId,
+  bytes: Size,
+  now: MonotonicTime,
+  retry: MonotonicTime,
+) -> Bool {
+  claim result
+
+  :wait_until(due) = pacer.admit(flow, bytes, now) else return true
+  if due == MonotonicTime.distant_future() { return true }
+  due > now and (pacer.admit(flow, bytes, retry) is :send) == (retry >= due)
+}

@@ -23,6 +23,7 @@ pub type Tunnel {
   // A tunnel's rate is never above its ceiling or below its floor.
   claim @config.floor <= @meter.rate <= @config.ceiling
   claim @bucket.size == @config.burst
+  claim every _, lane in @lanes { lane.meter.rate <= @meter.rate }
 
 // A tunnel starts at its ceiling, with a full bucket.
 internal fn Tunnel.new(config: TunnelConfig, now: Tick) -> Tunnel {
@@ -114,6 +115,7 @@ internal fn Tunnel.leave(edit self, flow: Id<Flow>, share: Share, now: Tick) {
 // Gives each lane its part of `rate`, from `now` on.
 fn divide(edit lanes: Map<Share, Lane>, rate: Rate, now: Tick) {
   proved require every _, lane in lanes { lane.meter.since <= now }
+  claim every _, lane in lanes { lane.meter.rate <= rate }
   claim every share: Share { lanes.has(share) == (old lanes).has(share) }
   claim every share, lane in lanes {
     before = (old lanes)[share]
