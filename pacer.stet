@@ -6,6 +6,7 @@
 pub module
 
 must be proved
+must only panic explicitly
 
 import idmap { Groups, Id, IdMap }
 import ./bucket { Bucket, Tick, credit_per_byte, last_tick }
@@ -324,6 +325,8 @@ fn tick_of(time: MonotonicTime) -> Tick { (time - MonotonicTime.distant_past()).
 
 // A huge datagram on a slow tunnel may be due later than any MonotonicTime.
 fn time_of(tick: i128) -> MonotonicTime {
+  require tick >= 0
+
   if tick > last_tick { return MonotonicTime.distant_future() }
   MonotonicTime.distant_past() + Int(tick) * 1us
 }

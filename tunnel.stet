@@ -4,7 +4,7 @@
 // flow comes or goes, every other flow's rate changes, but only the lanes have to be visited.
 
 import idmap { Id }
-import ./bucket { Bucket, Meter, Tick }
+import ./bucket { Bucket, Meter, Tick, credit_per_byte }
 import ./config { Rate, Share, TunnelConfig }
 import ./flow { Flow }
 import ./rate { Report, rate_after, rate_for_share }
@@ -60,10 +60,14 @@ internal fn Tunnel.configure(edit self, config: TunnelConfig, now: Tick) {
 }
 
 internal fn Tunnel.wait_for(self, bytes: Size, now: Tick) -> i128 {
+  proved require @is_valid_at(now) and bytes <= @config.burst
+
   @bucket.wait_for(bytes, @meter, now)
 }
 
 internal fn Tunnel.spend(edit self, bytes: Size, now: Tick) {
+  proved require @is_valid_at(now) and bytes * credit_per_byte <= @allowance(now)
+
   @bucket.spend(bytes, @meter.reading(now))
 }
 
@@ -125,7 +129,11 @@ fn divide(edit lanes: Map<Share, Lane>, rate: Rate, now: Tick) {
   }
 
   var total_shares: i128 = 0
-  for share, lane in lanes { total_shares += i128(share) * lane.flow_count }
+  for share, lane in lanes {
+    total_shares = total_shares.checked_add(i128(share) * lane.flow_count)
+      else panic("a pacer holds fewer than 2^32 flows")
+  }
+
   for share, edit lane in lanes {
     lane.meter.set_rate(rate_for_share(rate, share, total_shares), now)
   }
