@@ -61,6 +61,8 @@ pub type Pacer {
   clock: Tick = 0,
 }
   claim @routes.joins(@tunnels, @flows)
+
+  // Each flow has a lane on its tunnel, and no bucket is overdrawn.
   claim every id: TunnelId {
     if @tunnels.get(id) is some(tunnel) { tunnel.is_valid_at(@clock) }
   }
@@ -78,6 +80,15 @@ pub type Pacer {
     every tunnel: TunnelId {
       if (old self).has_tunnel(tunnel) and @has_tunnel(tunnel) {
         same_rate_and_config(old self, self, tunnel)
+      }
+    }
+  }
+
+  // Nothing else changes a flow's settings.
+  claim every pub method except [configure_flow] {
+    every flow: FlowId {
+      if (old self).has_flow(flow) and @has_flow(flow) {
+        @flow_config(flow) == (old self).flow_config(flow)
       }
     }
   }
@@ -108,6 +119,7 @@ pub fn Pacer.add_tunnel(edit self, config: TunnelConfig) -> TunnelId {
 pub fn Pacer.configure_tunnel(edit self, tunnel: TunnelId, config: TunnelConfig, now: MonotonicTime)
     fails NotFound {
   claim succeeds == (old self).has_tunnel(tunnel)
+  claim if succeeds { took_effect_at(old self, self, now) } else { identical(self, old self) }
   claim if succeeds { @tunnel_config(tunnel) == config }
   claim every other: TunnelId {
     other == tunnel or same_rate_and_config(old self, self, other)
@@ -145,6 +157,7 @@ pub fn Pacer.remove_tunnel(edit self, tunnel: TunnelId) -> List<FlowId> fails No
 pub fn Pacer.report(edit self, tunnel: TunnelId, report: Report, now: MonotonicTime)
     fails NotFound {
   claim succeeds == (old self).has_tunnel(tunnel)
+  claim if succeeds { took_effect_at(old self, self, now) } else { identical(self, old self) }
   claim @tunnel_config(tunnel) == (old self).tunnel_config(tunnel)
   claim if (old self).tunnel_rate(tunnel) is some(before)
       and @tunnel_config(tunnel) is some(config) {
@@ -167,6 +180,7 @@ pub fn Pacer.report(edit self, tunnel: TunnelId, report: Report, now: MonotonicT
 pub fn Pacer.add_flow(edit self, tunnel: TunnelId, config: FlowConfig, now: MonotonicTime) -> FlowId
     fails NotFound {
   claim succeeds == (old self).has_tunnel(tunnel)
+  claim if succeeds { took_effect_at(old self, self, now) } else { identical(self, old self) }
   claim if succeeds {
     @tunnel_of(result) == tunnel and @flow_config(result) == config
   }
@@ -191,6 +205,13 @@ pub fn Pacer.add_flow(edit self, tunnel: TunnelId, config: FlowConfig, now: Mono
 // Changes a flow's settings. It keeps as much of its allowance as fits in its new bucket.
 pub fn Pacer.configure_flow(edit self, flow: FlowId, config: FlowConfig, now: MonotonicTime)
     fails NotFound {
+  claim succeeds == (old self).has_flow(flow)
+  claim if succeeds { took_effect_at(old self, self, now) } else { identical(self, old self) }
+  claim if succeeds { @flow_config(flow) == config }
+  claim every other: FlowId {
+    other == flow or @flow_config(other) == (old self).flow_config(other)
+  }
+
   home = @tunnel_of(flow) else fail :no_such_flow
   @advance(now)
 
@@ -207,9 +228,9 @@ pub fn Pacer.configure_flow(edit self, flow: FlowId, config: FlowConfig, now: Mo
 // bucket. If it's on that tunnel already, nothing changes.
 pub fn Pacer.move_flow(edit self, flow: FlowId, to: TunnelId, now: MonotonicTime) fails NotFound {
   claim succeeds == ((old self).has_flow(flow) and (old self).has_tunnel(to))
-  claim if succeeds { @tunnel_of(flow) == to }
+  claim if succeeds { @tunnel_of(flow) == to } else { identical(self, old self) }
   claim if succeeds and (old self).tunnel_of(flow) != to {
-    @flow_allowance(flow) == 0 and @time() == max((old self).time(), micros_of(now))
+    @flow_allowance(flow) == 0 and took_effect_at(old self, self, now)
   }
 
   from = @tunnel_of(flow) else fail :no_such_flow
@@ -228,6 +249,7 @@ pub fn Pacer.move_flow(edit self, flow: FlowId, to: TunnelId, now: MonotonicTime
 // Removes a flow for good. Its part of the rate goes to the other flows on its tunnel.
 pub fn Pacer.remove_flow(edit self, flow: FlowId, now: MonotonicTime) fails NotFound {
   claim succeeds == (old self).has_flow(flow)
+  claim if succeeds { took_effect_at(old self, self, now) } else { identical(self, old self) }
   claim every other: FlowId {
     @has_flow(other) == ((old self).has_flow(other) and other != flow)
   }
@@ -244,7 +266,7 @@ pub fn Pacer.remove_flow(edit self, flow: FlowId, now: MonotonicTime) fails NotF
 // its flow's bucket and its tunnel's, and neither is charged unless the answer is `:send`.
 pub fn Pacer.admit(edit self, flow: FlowId, bytes: Size, now: MonotonicTime) -> Verdict {
   claim (result is :no_such_flow) == not (old self).has_flow(flow)
-  claim @time() == max((old self).time(), micros_of(now))
+  claim took_effect_at(old self, self, now)
 
   claim if @flow_config(flow) is some(own)
       and @tunnel_of(flow) is some(home)
@@ -252,6 +274,7 @@ pub fn Pacer.admit(edit self, flow: FlowId, bytes: Size, now: MonotonicTime) -> 
     (result is :too_large) == (bytes > own.burst or bytes > shared.burst)
   }
 
+  // It goes as soon as there's room, and being refused costs it nothing.
   claim (result is :send) == (old self).has_room(flow, bytes, @time())
   claim result is :send or identical(self, Pacer { ..old self, clock: @clock })
   claim if result is :wait_until(due) and due != MonotonicTime.distant_future() {
@@ -260,6 +283,7 @@ pub fn Pacer.admit(edit self, flow: FlowId, bytes: Size, now: MonotonicTime) -> 
       and not @has_room(flow, bytes, micros_of(due) - 1)
   }
 
+  // What's sent is charged to its flow and its tunnel.
   spec sent = if result is :send { bytes } else { 0 }
   claim every id: FlowId {
     flow_is_paced(old self, self, id, if id == flow { sent } else { 0 })
@@ -345,6 +369,11 @@ pub spec fn micros_of(time: MonotonicTime) -> Int { (time - MonotonicTime.distan
 
 // The pacer's own time, in microseconds.
 pub spec fn Pacer.time(self) -> Int { @clock }
+
+// True if a call acted at `now`, or at the pacer's own time if that was later.
+spec fn took_effect_at(before: Pacer, after: Pacer, now: MonotonicTime) -> Bool {
+  after.time() == max(before.time(), micros_of(now))
+}
 
 // What a flow's bucket holds at the pacer's time, in millionths of a byte.
 pub spec fn Pacer.flow_allowance(self, id: FlowId) -> Int {

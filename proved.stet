@@ -3,8 +3,10 @@
 
 must be proved
 
-import ./bucket { credit_per_byte }
 import ./pacer { FlowConfig, FlowId, Pacer, Report, TunnelConfig, TunnelId, micros_of }
+
+// A rate times a number of microseconds is this many times a number of bytes.
+const micros_per_second = 1_000_000
 
 // Every call that can change a Pacer.
 pub type Call =
@@ -41,8 +43,8 @@ fn make(edit pacer: Pacer, call: Call, now: MonotonicTime) -> Bool {
 }
 
 // From the first of any run of calls to the last, or until it's removed, a flow sends no more than
-// its bucket size plus its refill. The refill follows its rate through every report, move and
-// change.
+// the bucket size that it began with, plus its refill. The refill follows its rate through every
+// report, move and change. Time before the first call isn't counted.
 pub fn flow_keeps_to_its_limit(
   edit pacer: Pacer,
   flow: FlowId,
@@ -52,10 +54,10 @@ pub fn flow_keeps_to_its_limit(
 
   config = pacer.flow_config(flow) else return proof_only(true)
   spec var sent = 0
-  spec var limit = config.burst * credit_per_byte
+  spec var limit = config.burst * micros_per_second
   for index, (call, now) in calls {
     invariant if index == 0 {
-      sent == 0 and limit == config.burst * credit_per_byte and pacer.flow_config(flow) == config
+      sent == 0 and limit == config.burst * micros_per_second and pacer.flow_config(flow) == config
     } else {
       sent + pacer.flow_allowance(flow) <= limit
     }
@@ -65,7 +67,7 @@ pub fn flow_keeps_to_its_limit(
     is_sent = make(edit pacer, call, now)
     spec limit += if index == 0 { 0 } else { rate * (pacer.time() - earlier) }
     spec sent += if is_sent and call is :admit(sender, bytes) and sender == flow {
-      bytes * credit_per_byte
+      bytes * micros_per_second
     } else {
       0
     }
@@ -84,11 +86,11 @@ pub fn tunnel_keeps_to_its_limit(
 
   config = pacer.tunnel_config(tunnel) else return proof_only(true)
   spec var sent = 0
-  spec var limit = config.burst * credit_per_byte
+  spec var limit = config.burst * micros_per_second
   for index, (call, now) in calls {
     invariant if index == 0 {
       sent == 0
-        and limit == config.burst * credit_per_byte
+        and limit == config.burst * micros_per_second
         and pacer.tunnel_config(tunnel) == config
     } else {
       sent + pacer.tunnel_allowance(tunnel) <= limit
@@ -99,7 +101,7 @@ pub fn tunnel_keeps_to_its_limit(
     is_sent = make(edit pacer, call, now)
     spec limit += if index == 0 { 0 } else { rate * (pacer.time() - before.time()) }
     spec sent += if is_sent and call is :admit(flow, bytes) and before.tunnel_of(flow) == tunnel {
-      bytes * credit_per_byte
+      bytes * micros_per_second
     } else {
       0
     }
@@ -109,8 +111,7 @@ pub fn tunnel_keeps_to_its_limit(
 }
 
 // A datagram that's told to wait can go at that time or later, and no sooner, if no other call
-// comes between. The distant future stands for any time past the end of the clock, so it's left
-// out.
+// comes between. A wait that outlasts the clock is left out.
 pub fn wait_is_exact(
   edit pacer: Pacer,
   flow: FlowId,
