@@ -198,3 +198,36 @@ test "a flow keeps its allowance when its settings change, and refills at its ne
   expect pacer.admit(flow, 80, at(1h)) == :send
   expect pacer.admit(flow, 80, at(1h)) == :wait_until(at(1h + 100ms))
 }
+
+test "small datagrams don't crowd out large ones at a busy tunnel" {
+  var pacer = Pacer(), large_sent = 0
+  east = pacer.add_tunnel(tunnel_config(burst: 500))
+  small = pacer.add_flow(east, flow_config(), at(0s))
+  large = pacer.add_flow(east, flow_config(), at(0s))
+  for ms in 0..=60_000 by 10 {
+    while pacer.admit(small, 10, at(ms * 1ms)) == :send {}
+    if pacer.admit(large, 250, at(ms * 1ms)) == :send { large_sent += 250 }
+  }
+
+  // Half the tunnel's rate, for the whole minute.
+  expect large_sent == 30_000
+}
+
+test "a tunnel with more flows than bytes per second still serves them, within its rate" {
+  var pacer = Pacer(), flows = List<FlowId>(), sent = 0
+  east = pacer.add_tunnel(tunnel_config())
+  for n in 0..50_000 {
+    flows.push(pacer.add_flow(east, flow_config(share: 1 + n % 8), at(0s)))
+  }
+
+  expect flows.all(flow => pacer.flow_rate(flow) == 1)
+  for now in [at(0s), at(5s)] {
+    for flow in flows {
+      if pacer.admit(flow, 100, now) == :send { sent += 100 }
+    }
+  }
+
+  expect sent == 10_000 + 5 * 1000
+  for flow in flows[1..] { pacer.remove_flow(flow, at(5s)) }
+  expect pacer.flow_rate(flows[0]) == 1000
+}
