@@ -55,8 +55,8 @@ demo/main.stet runs two flows through a tunnel that loses datagrams and recovers
 | | 8 different shares | 1,000 different shares |
 |-|-|-|
 | `admit`, with 1,000 flows busy | 40 ns | 40 ns |
-| `admit`, with all of them busy | 0.4 µs | 0.4 µs |
-| A report, or adding, moving or removing a flow | under 0.2 µs | 4 to 8 µs |
+| `admit`, with all of them busy | 0.4 µs | 0.5 µs |
+| A report, or adding, moving or removing a flow | under 0.2 µs | 4 to 9 µs |
 
 ## What's proved
 - A tunnel's rate is never above its ceiling or below its floor.
