@@ -277,10 +277,11 @@ pub fn Pacer.admit(edit self, flow: FlowId, bytes: Size, now: MonotonicTime) -> 
   // It goes as soon as there's room, and being refused costs it nothing.
   claim (result is :send) == (old self).has_room(flow, bytes, @time())
   claim result is :send or identical(self, Pacer { ..old self, clock: @clock })
-  claim if result is :wait_until(due) and due != MonotonicTime.distant_future() {
-    micros_of(due) > @time()
-      and @has_room(flow, bytes, micros_of(due))
-      and not @has_room(flow, bytes, micros_of(due) - 1)
+
+  // No wait is too long. The only one that's too short is one that the end of the clock cuts off.
+  claim if result is :wait_until(due) {
+    not @has_room(flow, bytes, micros_of(due) - 1)
+      and (@has_room(flow, bytes, micros_of(due)) or due == MonotonicTime.distant_future())
   }
 
   // What's sent is charged to its flow and its tunnel.

@@ -85,13 +85,30 @@ test "time that goes back isn't earned twice" {
   expect pacer.admit(flow, 500, at(10s)) == :wait_until(at(10.5s))
 }
 
+test "a long wait is exact, up to the end of the clock" {
+  end = MonotonicTime.distant_future()
+  seconds = each(61, 3600, 86_400, 1_000_000_000)
+  due = end - each(1h, 1us, 0us)
+  start = due - seconds * 1s
+
+  var pacer = Pacer()
+  slow = pacer.add_tunnel(TunnelConfig(ceiling: 1, floor: 1, step: 1, burst: seconds))
+  flow = pacer.add_flow(slow, flow_config(burst: seconds), start)
+  expect pacer.admit(flow, seconds, start) == :send
+  expect pacer.admit(flow, seconds, start) == :wait_until(due)
+  expect pacer.admit(flow, seconds, due - 1us) == :wait_until(due)
+  expect pacer.admit(flow, seconds, due) == :send
+}
+
 test "a wait that outlasts the clock ends in the distant future" {
   var pacer = Pacer()
   huge = 1 << 56
   slow = pacer.add_tunnel(TunnelConfig(ceiling: 1, floor: 1, step: 1, burst: huge))
   flow = pacer.add_flow(slow, flow_config(burst: huge), at(0s))
   expect pacer.admit(flow, huge, at(0s)) == :send
-  expect pacer.admit(flow, huge, at(0s)) == :wait_until(MonotonicTime.distant_future())
+  end = MonotonicTime.distant_future()
+  expect pacer.admit(flow, huge, at(0s)) == :wait_until(end)
+  expect pacer.admit(flow, huge, end) == :wait_until(end)
 }
 
 test "a removed flow is never admitted again, however many flows take its place" {

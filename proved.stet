@@ -111,7 +111,8 @@ pub fn tunnel_keeps_to_its_limit(
 }
 
 // A datagram that's told to wait can go at that time or later, and no sooner, if no other call
-// comes between. A wait that outlasts the clock is left out.
+// comes between. If it's told the distant future, it can't go before the clock's last instant, and
+// perhaps not even then.
 pub fn wait_is_exact(
   edit pacer: Pacer,
   flow: FlowId,
@@ -122,6 +123,7 @@ pub fn wait_is_exact(
   claim result
 
   :wait_until(due) = pacer.admit(flow, bytes, now) else return true
-  if due == MonotonicTime.distant_future() { return true }
-  due > now and (pacer.admit(flow, bytes, retry) is :send) == (retry >= due)
+  is_sent = pacer.admit(flow, bytes, retry) is :send
+  if due == MonotonicTime.distant_future() { return retry == due or not is_sent }
+  due > now and is_sent == (retry >= due)
 }
