@@ -121,6 +121,15 @@ pub fn Pacer.configure_tunnel(edit self, tunnel: TunnelId, config: TunnelConfig,
   claim succeeds == (old self).has_tunnel(tunnel)
   claim if succeeds { took_effect_at(old self, self, now) } else { identical(self, old self) }
   claim if succeeds { @tunnel_config(tunnel) == config }
+  claim if (old self).tunnel_rate(tunnel) is some(before) {
+    @tunnel_rate(tunnel) == max(min(before, config.ceiling), config.floor)
+  }
+
+  // New settings never undo a loss. Only a floor that's above the rate can speed a tunnel up.
+  claim if (old self).tunnel_rate(tunnel) is some(before) and @tunnel_rate(tunnel) is some(after) {
+    after <= before or after == config.floor
+  }
+
   claim every other: TunnelId {
     other == tunnel or same_rate_and_config(old self, self, other)
   }

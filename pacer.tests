@@ -194,6 +194,17 @@ test "new limits move a tunnel's rate no further than they have to" {
   }
 }
 
+test "new limits don't make a fast tunnel forget its losses" {
+  var pacer = Pacer()
+  gigabit = TunnelConfig(ceiling: 125_000_000, floor: 125_000, step: 1_250_000, burst: 65_536)
+  east = pacer.add_tunnel(gigabit)
+  for _ in 0..2 { pacer.report(east, :loss, at(0s)) }
+
+  ceiling = each(100_000_000, 125_000_000, 1_250_000_000, Int.max_value())
+  pacer.configure_tunnel(east, TunnelConfig(ceiling, floor: 1, step: 1, burst: 1500), at(1s))
+  expect pacer.tunnel_rate(east) == 31_250_000
+}
+
 test "a larger bucket for a tunnel isn't filled by time that has already passed" {
   var pacer = Pacer()
   east = pacer.add_tunnel(tunnel_config(burst: 100))

@@ -50,7 +50,7 @@ internal fn Tunnel.configure(edit self, config: TunnelConfig, now: Tick) {
   proved require @is_valid_at(now)
   claim @is_valid_at(now) and @allowance(now) <= (old self).allowance(now)
   claim keeps_flows(old self, self, now, none)
-  claim @config == config
+  claim @config == config and @meter.rate == max(min(old @meter.rate, config.ceiling), config.floor)
 
   reading = @meter.reading(now)
   @config = config
