@@ -19,4 +19,5 @@
 - A flow's rate is rounded down, but never to 0. The tunnel's own bucket holds back any excess.
 - A report, or a flow that comes or goes, changes rates from then on. What the buckets have already earned stays in them.
 - Moving a flow to the tunnel that it's already on changes nothing.
+- Every `admit` moves the pacer's time on to its `now`, whatever the answer. A change that fails doesn't.
 - A datagram of 0 bytes can always go.

@@ -5,10 +5,11 @@ import pacer { FlowConfig, FlowId, Pacer, TunnelConfig, TunnelId, Verdict }
 import random
 
 // Levels are in millionths of a byte, and times are in microseconds.
-const million = 1_000_000
+const million: i128 = 1_000_000
+const end_of_time = (MonotonicTime.distant_future() - MonotonicTime.distant_past()).micros()
 
-data ModelTunnel { config: TunnelConfig, rate: Int, level: Int }
-data ModelFlow { tunnel: TunnelId, config: FlowConfig, level: Int }
+data ModelTunnel { config: TunnelConfig, rate: Int, level: i128 }
+data ModelFlow { tunnel: TunnelId, config: FlowConfig, level: i128 }
 
 data Model {
   tunnels: Map<TunnelId, ModelTunnel> = Map(),
@@ -16,16 +17,25 @@ data Model {
   micros: Int = 0,
 }
 
-fn time_at(micros: Int) -> MonotonicTime { MonotonicTime.distant_past() + micros * 1us }
+fn time_at(micros: i128) -> MonotonicTime {
+  MonotonicTime.distant_past() + Int(min(micros, end_of_time)) * 1us
+}
 
 fn Model.flow_rate(self, id: FlowId) -> Int? {
   flow = try @flows.get(id)
-  total = @flows.values().filter(f => f.tunnel == flow.tunnel).sum(f => f.config.share)
-  max(@tunnels[flow.tunnel].rate * flow.config.share / total, 1)
+  var total: i128 = 0
+  for _, other in @flows {
+    if other.tunnel == flow.tunnel { total += other.config.share }
+  }
+
+  max(Int(i128(@tunnels[flow.tunnel].rate) * flow.config.share / total), 1)
 }
 
-fn Model.pass(edit self, micros: Int) {
-  @micros += micros
+// A time that the model has already passed counts as the latest one.
+fn Model.reach(edit self, now: Int) {
+  if now <= @micros { return }
+  micros: i128 = now - @micros
+  @micros = now
   for _, edit tunnel in @tunnels {
     tunnel.level = min(tunnel.level + tunnel.rate * micros, tunnel.config.burst * million)
   }
@@ -36,7 +46,8 @@ fn Model.pass(edit self, micros: Int) {
   }
 }
 
-fn Model.admit(edit self, id: FlowId, bytes: Int) -> Verdict {
+fn Model.admit(edit self, id: FlowId, bytes: Int, now: Int) -> Verdict {
+  @reach(now)
   rate = @flow_rate(id) else return :no_such_flow
   edit flow = @flows[id]
   edit tunnel = @tunnels[flow.tunnel]
@@ -44,7 +55,8 @@ fn Model.admit(edit self, id: FlowId, bytes: Int) -> Verdict {
 
   cost = bytes * million
   if cost > flow.level or cost > tunnel.level {
-    wait = max((cost - flow.level).ceil_div(rate), (cost - tunnel.level).ceil_div(tunnel.rate))
+    wait =
+      max(time_to_earn(cost - flow.level, rate), time_to_earn(cost - tunnel.level, tunnel.rate))
     return :wait_until(time_at(@micros + wait))
   }
 
@@ -53,26 +65,98 @@ fn Model.admit(edit self, id: FlowId, bytes: Int) -> Verdict {
   :send
 }
 
+fn time_to_earn(amount: i128, rate: Int) -> i128 { (amount + rate - 1) / rate }
+
+// The least and the most that a trial draws for each number. `headroom` is from floor to ceiling.
+data Scale {
+  floor: (Int, Int),
+  headroom: (Int, Int),
+  step: (Int, Int),
+  tunnel_burst: (Int, Int),
+  share: (Int, Int),
+  flow_burst: (Int, Int),
+  datagram: (Int, Int),
+  pause: (Int, Int),
+  // If false, each order of magnitude in a range is about as likely as any other.
+  is_uniform: Bool = false,
+}
+
+// Small numbers make ties, shared lanes and rates that round down to 0 common.
+const tiny = Scale {
+  floor: (1, 5),
+  headroom: (0, 39),
+  step: (1, 9),
+  tunnel_burst: (1, 20),
+  share: (1, 4),
+  flow_burst: (1, 12),
+  datagram: (0, 7),
+  pause: (0, 999_999),
+  is_uniform: true,
+}
+
+// From a modem's rate to 100 gigabits a second, with pauses of up to an hour.
+const realistic = Scale {
+  floor: (1000, 1_000_000),
+  headroom: (5000, 12_500_000_000),
+  step: (1000, 125_000_000),
+  tunnel_burst: (9000, 1 << 20),
+  share: (1, 10_000),
+  flow_burst: (1500, 1 << 17),
+  datagram: (1000, 65_535),
+  pause: (0, 3_600_000_000),
+}
+
+// Anything that the package accepts, with waits that outlast the clock.
+const extreme = Scale {
+  floor: (1, 1 << 62),
+  headroom: (0, (1 << 62) - 1),
+  step: (1, Int.max_value()),
+  tunnel_burst: (1, Int.max_value()),
+  share: (1, Int.max_value()),
+  flow_burst: (1, Int.max_value()),
+  datagram: (0, 1 << 56),
+  pause: (0, end_of_time),
+}
+
 // The ids include those that have been removed, so that steps try them too.
 data Trial {
   rng: random.Rng,
+  scale: Scale,
   real: Pacer = Pacer(),
   model: Model = Model {},
   tunnel_ids: List<TunnelId> = [],
   flow_ids: List<FlowId> = [],
+  // The true time, and the time that this step's call is given, which may be earlier.
+  clock: Int = 0,
+  now: Int = 0,
 }
 
-fn Trial.now(self) -> MonotonicTime { time_at(@model.micros) }
+fn Trial.draw(edit self, range: (Int, Int)) -> Int {
+  (least, most) = range
+  if @scale.is_uniform { return @rng.between(least, most) }
 
-// Small numbers make ties, shared lanes and rates that round down to 0 common.
+  var halvings = 0
+  while (most >> (halvings + 1)) > least { halvings += 1 }
+  @rng.between(least, most >> @rng.between(0, halvings))
+}
+
 fn Trial.any_tunnel_config(edit self) -> TunnelConfig {
-  floor = 1 + @rng.below(5)
-  ceiling = floor + @rng.below(40)
-  TunnelConfig(ceiling, floor, step: 1 + @rng.below(9), burst: 1 + @rng.below(20))
+  floor = @draw(@scale.floor)
+  ceiling = floor + @draw(@scale.headroom)
+  TunnelConfig(ceiling, floor, step: @draw(@scale.step), burst: @draw(@scale.tunnel_burst))
 }
 
 fn Trial.any_flow_config(edit self) -> FlowConfig {
-  FlowConfig(share: 1 + @rng.below(4), burst: 1 + @rng.below(12))
+  FlowConfig(share: @draw(@scale.share), burst: @draw(@scale.flow_burst))
+}
+
+// Some datagrams are as large as the buckets allow, or large buckets would seldom run dry.
+fn Trial.any_size(edit self, id: FlowId) -> Int {
+  if @model.flows.get(id) is some(flow) and @rng.below(4) == 0 {
+    min(min(flow.config.burst, @model.tunnels[flow.tunnel].config.burst), @scale.datagram.1)
+  } else {
+    @draw(@scale.datagram)
+  }
 }
 
 fn Trial.add_tunnel(edit self) {
@@ -85,7 +169,8 @@ fn Trial.add_tunnel(edit self) {
 
 fn Trial.configure_tunnel(edit self, id: TunnelId) {
   config = @any_tunnel_config()
-  @real.configure_tunnel(id, config, @now())
+  @real.configure_tunnel(id, config, time_at(@now))
+  @model.reach(@now)
   edit tunnel = @model.tunnels[id]
   tunnel.config = config
   tunnel.rate = max(min(tunnel.rate, config.ceiling), config.floor)
@@ -100,18 +185,20 @@ fn Trial.remove_tunnel(edit self, id: TunnelId) {
 }
 
 fn Trial.report(edit self, id: TunnelId, is_loss: Bool) {
-  @real.report(id, if is_loss { :loss } else { :clean }, @now())
+  @real.report(id, if is_loss { :loss } else { :clean }, time_at(@now))
+  @model.reach(@now)
   edit tunnel = @model.tunnels[id]
   tunnel.rate = if is_loss {
     max(tunnel.rate / 2, tunnel.config.floor)
   } else {
-    min(tunnel.rate + tunnel.config.step, tunnel.config.ceiling)
+    Int(min(i128(tunnel.rate) + tunnel.config.step, tunnel.config.ceiling))
   }
 }
 
 fn Trial.add_flow(edit self, tunnel: TunnelId) {
   config = @any_flow_config()
-  id = @real.add_flow(tunnel, config, @now())
+  id = @real.add_flow(tunnel, config, time_at(@now))
+  @model.reach(@now)
   expect @model.tunnels.has(tunnel) and not @flow_ids.has(id)
   @flow_ids.push(id)
   @model.flows[id] = ModelFlow { tunnel, config, level: config.burst * million }
@@ -119,37 +206,49 @@ fn Trial.add_flow(edit self, tunnel: TunnelId) {
 
 fn Trial.configure_flow(edit self, id: FlowId) {
   config = @any_flow_config()
-  @real.configure_flow(id, config, @now())
+  @real.configure_flow(id, config, time_at(@now))
+  @model.reach(@now)
   @model.flows[id].config = config
   @model.flows[id].level = min(@model.flows[id].level, config.burst * million)
 }
 
 fn Trial.move_flow(edit self, id: FlowId, tunnel: TunnelId) {
-  @real.move_flow(id, tunnel, @now())
-  edit flow = @model.flows[id]
-  if flow.tunnel != tunnel { flow = ModelFlow { tunnel, config: flow.config, level: 0 } }
+  @real.move_flow(id, tunnel, time_at(@now))
+  expect @model.tunnels.has(tunnel)
+  if @model.flows[id].tunnel == tunnel { return }
+  @model.reach(@now)
+  @model.flows[id] = ModelFlow { tunnel, config: @model.flows[id].config, level: 0 }
 }
 
 fn Trial.remove_flow(edit self, id: FlowId) {
-  @real.remove_flow(id, @now())
+  @real.remove_flow(id, time_at(@now))
+  @model.reach(@now)
   expect @model.flows.swap_remove(id) is not none
 }
 
 // Half of the datagrams that are told to wait do so, to check that they can go then and no sooner.
 fn Trial.admit(edit self, id: FlowId) {
-  bytes = @rng.below(8)
-  verdict = @real.admit(id, bytes, @now())
-  expect verdict == @model.admit(id, bytes)
-  if verdict is :wait_until(due) and @rng.below(2) == 0 {
+  bytes = @any_size(id)
+  verdict = @real.admit(id, bytes, time_at(@now))
+  expect verdict == @model.admit(id, bytes, @now)
+  if verdict is :wait_until(due) and due != time_at(end_of_time) and @rng.below(2) == 0 {
+    micros = (due - time_at(0)).micros()
     expect @real.admit(id, bytes, due - 1us) == verdict
-    @model.pass((due - @now()).micros())
-    expect @real.admit(id, bytes, due) == :send and @model.admit(id, bytes) == :send
+    expect @real.admit(id, bytes, due) == :send and @model.admit(id, bytes, micros) == :send
+    @clock = max(@clock, micros)
   }
 }
 
 fn Trial.step(edit self) {
-  tunnel = @rng.choice(@tunnel_ids.last_items(3)) else return @add_tunnel()
-  flow = @rng.choice(@flow_ids.last_items(8)) else return @add_flow(tunnel)
+  // One call in five is late, as if another thread had read the clock and then been held up.
+  @now = if @rng.below(5) == 0 { max(@clock - @draw(@scale.pause), 0) } else { @clock }
+
+  // Most steps leave out the removed ids, which would otherwise take up half of the calls.
+  is_any = @rng.below(4) == 0
+  tunnels = if is_any { copy @tunnel_ids } else { @model.tunnels.keys() }
+  flows = if is_any { copy @flow_ids } else { @model.flows.keys() }
+  tunnel = @rng.choice(tunnels.last_items(3)) else return @add_tunnel()
+  flow = @rng.choice(flows.last_items(8)) else return @add_flow(tunnel)
   {
     match @rng.below(100) {
       0..=1 => @add_tunnel()
@@ -160,7 +259,7 @@ fn Trial.step(edit self) {
       23..=26 => @remove_flow(flow)
       27..=30 => @configure_flow(flow)
       31..=35 => @move_flow(flow, tunnel)
-      36..=50 => @model.pass(@rng.below(million))
+      36..=50 => @clock = min(@clock + @draw(@scale.pause), end_of_time)
       else => @admit(flow)
     }
   } catch pacer.NotFound(missing) {
@@ -175,8 +274,8 @@ fn Model.flows_of(self, tunnel: TunnelId) -> Set<FlowId> {
   Set.of(@flows.keys().filter(id => @flows[id].tunnel == tunnel))
 }
 
-test "the pacer gives the same answers as the model" (seed: u64) {
-  var trial = Trial { rng: random.new(seed) }
+fn run_trial(seed: u64, scale: Scale) {
+  var trial = Trial { rng: random.new(seed), scale }
   for _ in 0..400 {
     trial.step()
     for id in trial.tunnel_ids {
@@ -192,3 +291,11 @@ test "the pacer gives the same answers as the model" (seed: u64) {
     }
   }
 }
+
+test "the pacer agrees with the model on tiny numbers" (seed: u64) { run_trial(seed, tiny) }
+
+test "the pacer agrees with the model on a real tunnel's numbers" (seed: u64) {
+  run_trial(seed, realistic)
+}
+
+test "the pacer agrees with the model on extreme numbers" (seed: u64) { run_trial(seed, extreme) }
