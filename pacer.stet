@@ -99,6 +99,12 @@ pub type Pacer {
       and every tunnel: TunnelId { tunnel_is_paced(old self, self, tunnel, 0) }
   }
 
+  // No allowance is lost either, unless a flow moves or a bucket shrinks.
+  claim every pub method except [admit] {
+    (every flow: FlowId { flow_loses_nothing(old self, self, flow, 0) })
+      and every tunnel: TunnelId { tunnel_loses_nothing(old self, self, tunnel, 0) }
+  }
+
   // Nothing else brings a flow into being.
   claim every pub method except [add_flow] {
     every flow: FlowId {
@@ -111,6 +117,7 @@ pub fn Pacer.new() -> Pacer { Pacer {} }
 // Adds a tunnel, which starts at its ceiling with a full bucket.
 pub fn Pacer.add_tunnel(edit self, config: TunnelConfig) -> TunnelId {
   claim @tunnel_config(result) == config and @tunnel_rate(result) == config.ceiling
+  claim @tunnel_allowance(result) == config.burst * credit_per_byte
 
   @tunnels.add(Tunnel(config, @clock))
 }
@@ -191,7 +198,9 @@ pub fn Pacer.add_flow(edit self, tunnel: TunnelId, config: FlowConfig, now: Mono
   claim succeeds == (old self).has_tunnel(tunnel)
   claim if succeeds { took_effect_at(old self, self, now) } else { identical(self, old self) }
   claim if succeeds {
-    @tunnel_of(result) == tunnel and @flow_config(result) == config
+    @tunnel_of(result) == tunnel
+      and @flow_config(result) == config
+      and @flow_allowance(result) == config.burst * credit_per_byte
   }
 
   claim every flow: FlowId {
@@ -293,14 +302,18 @@ pub fn Pacer.admit(edit self, flow: FlowId, bytes: Size, now: MonotonicTime) -> 
       and (@has_room(flow, bytes, micros_of(due)) or due == MonotonicTime.distant_future())
   }
 
-  // What's sent is charged to its flow and its tunnel.
+  claim if bytes == 0 and @has_flow(flow) { result is :send }
+
+  // What's sent is charged to its flow and its tunnel, and nothing more is.
   spec sent = if result is :send { bytes } else { 0 }
   claim every id: FlowId {
-    flow_is_paced(old self, self, id, if id == flow { sent } else { 0 })
+    charge = if id == flow { sent } else { 0 }
+    flow_is_paced(old self, self, id, charge) and flow_loses_nothing(old self, self, id, charge)
   }
 
   claim every id: TunnelId {
-    tunnel_is_paced(old self, self, id, if (old self).tunnel_of(flow) == id { sent } else { 0 })
+    charge = if (old self).tunnel_of(flow) == id { sent } else { 0 }
+    tunnel_is_paced(old self, self, id, charge) and tunnel_loses_nothing(old self, self, id, charge)
   }
 
   @advance(now)
@@ -422,4 +435,26 @@ pub spec fn tunnel_is_paced(before: Pacer, after: Pacer, tunnel: TunnelId, sent:
   held = before.tunnel_allowance(tunnel) + rate * (after.time() - before.time())
   sent * credit_per_byte + after.tunnel_allowance(tunnel)
     <= min(held, config.burst * credit_per_byte)
+}
+
+// True if a flow that stayed on its tunnel sent or kept all of its allowance and its refill, as far
+// as those fit in its bucket.
+spec fn flow_loses_nothing(before: Pacer, after: Pacer, flow: FlowId, sent: Int) -> Bool {
+  if after.tunnel_of(flow) != before.tunnel_of(flow) { return true }
+  rate = before.flow_rate(flow) else return true
+  was = before.flow_config(flow) else return true
+  config = after.flow_config(flow) else return true
+  held = before.flow_allowance(flow) + rate * (after.time() - before.time())
+  sent * credit_per_byte + after.flow_allowance(flow)
+    >= min(held, min(was.burst, config.burst) * credit_per_byte)
+}
+
+// The same, for a tunnel.
+spec fn tunnel_loses_nothing(before: Pacer, after: Pacer, tunnel: TunnelId, sent: Int) -> Bool {
+  rate = before.tunnel_rate(tunnel) else return true
+  was = before.tunnel_config(tunnel) else return true
+  config = after.tunnel_config(tunnel) else return true
+  held = before.tunnel_allowance(tunnel) + rate * (after.time() - before.time())
+  sent * credit_per_byte + after.tunnel_allowance(tunnel)
+    >= min(held, min(was.burst, config.burst) * credit_per_byte)
 }

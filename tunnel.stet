@@ -27,7 +27,7 @@ pub type Tunnel {
 
 // A tunnel starts at its ceiling, with a full bucket.
 internal fn Tunnel.new(config: TunnelConfig, now: Tick) -> Tunnel {
-  claim result.is_valid_at(now)
+  claim result.is_valid_at(now) and result.allowance(now) == config.burst * credit_per_byte
 
   meter = Meter(config.ceiling, now)
   Tunnel { config, meter, bucket: Bucket.full(config.burst, meter.reading(now)) }
@@ -48,7 +48,8 @@ internal fn Tunnel.report(edit self, report: Report, now: Tick) {
 // The rate is only moved as far as the new limits need, so what loss has shown isn't forgotten.
 internal fn Tunnel.configure(edit self, config: TunnelConfig, now: Tick) {
   proved require @is_valid_at(now)
-  claim @is_valid_at(now) and @allowance(now) <= (old self).allowance(now)
+  claim @is_valid_at(now)
+  claim @allowance(now) == min((old self).allowance(now), config.burst * credit_per_byte)
   claim keeps_flows(old self, self, now, none)
   claim @config == config and @meter.rate == max(min(old @meter.rate, config.ceiling), config.floor)
 
