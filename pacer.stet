@@ -112,12 +112,27 @@ pub type Pacer {
     }
   }
 
+  // Nothing else moves a flow or removes one.
+  claim every pub method except [move_flow, remove_flow, remove_tunnel] {
+    every flow: FlowId {
+      if (old self).has_flow(flow) { stays_put(old self, self, flow) }
+    }
+  }
+
+  // Nothing else adds a tunnel or removes one.
+  claim every pub method except [add_tunnel, remove_tunnel] {
+    every tunnel: TunnelId { @has_tunnel(tunnel) == (old self).has_tunnel(tunnel) }
+  }
+
 pub fn Pacer.new() -> Pacer { Pacer {} }
 
 // Adds a tunnel, which starts at its ceiling with a full bucket.
 pub fn Pacer.add_tunnel(edit self, config: TunnelConfig) -> TunnelId {
   claim @tunnel_config(result) == config and @tunnel_rate(result) == config.ceiling
   claim @tunnel_allowance(result) == config.burst * credit_per_byte
+  claim every tunnel: TunnelId {
+    (old self).has_tunnel(tunnel) == (@has_tunnel(tunnel) and tunnel != result)
+  }
 
   @tunnels.add(Tunnel(config, @clock))
 }
@@ -149,10 +164,20 @@ pub fn Pacer.configure_tunnel(edit self, tunnel: TunnelId, config: TunnelConfig,
 // Removes a tunnel and all of its flows, and returns those flows.
 pub fn Pacer.remove_tunnel(edit self, tunnel: TunnelId) -> List<FlowId> fails NotFound {
   claim succeeds == (old self).has_tunnel(tunnel)
-  claim not @has_tunnel(tunnel)
-  claim every flow: FlowId {
-    @has_flow(flow) == ((old self).has_flow(flow) and (old self).tunnel_of(flow) != tunnel)
+  claim if fails { identical(self, old self) }
+  claim every other: TunnelId {
+    @has_tunnel(other) == ((old self).has_tunnel(other) and other != tunnel)
   }
+
+  claim every flow: FlowId {
+    if (old self).tunnel_of(flow) == tunnel {
+      not @has_flow(flow)
+    } else {
+      stays_put(old self, self, flow)
+    }
+  }
+
+  claim if succeeds { result == (old self).flows_of(tunnel) }
 
   if not @tunnels.has(tunnel) { fail :no_such_tunnel }
 
@@ -246,10 +271,14 @@ pub fn Pacer.configure_flow(edit self, flow: FlowId, config: FlowConfig, now: Mo
 // bucket. If it's on that tunnel already, nothing changes.
 pub fn Pacer.move_flow(edit self, flow: FlowId, to: TunnelId, now: MonotonicTime) fails NotFound {
   claim succeeds == ((old self).has_flow(flow) and (old self).has_tunnel(to))
-  claim if succeeds { @tunnel_of(flow) == to } else { identical(self, old self) }
+  claim if succeeds { @tunnel_of(flow) == to }
   claim if succeeds and (old self).tunnel_of(flow) != to {
     @flow_allowance(flow) == 0 and took_effect_at(old self, self, now)
+  } else {
+    identical(self, old self)
   }
+
+  claim every other: FlowId { other == flow or stays_put(old self, self, other) }
 
   from = @tunnel_of(flow) else fail :no_such_flow
   if not @tunnels.has(to) { fail :no_such_tunnel }
@@ -269,7 +298,7 @@ pub fn Pacer.remove_flow(edit self, flow: FlowId, now: MonotonicTime) fails NotF
   claim succeeds == (old self).has_flow(flow)
   claim if succeeds { took_effect_at(old self, self, now) } else { identical(self, old self) }
   claim every other: FlowId {
-    @has_flow(other) == ((old self).has_flow(other) and other != flow)
+    if other == flow { not @has_flow(other) } else { stays_put(old self, self, other) }
   }
 
   tunnel = @tunnel_of(flow) else fail :no_such_flow
@@ -386,6 +415,10 @@ pub spec fn Pacer.has_flow(self, flow: FlowId) -> Bool { @flows.has(flow) }
 spec fn same_rate_and_config(before: Pacer, after: Pacer, tunnel: TunnelId) -> Bool {
   after.tunnel_rate(tunnel) == before.tunnel_rate(tunnel)
     and after.tunnel_config(tunnel) == before.tunnel_config(tunnel)
+}
+
+spec fn stays_put(before: Pacer, after: Pacer, flow: FlowId) -> Bool {
+  after.has_flow(flow) == before.has_flow(flow) and after.tunnel_of(flow) == before.tunnel_of(flow)
 }
 
 pub spec fn micros_of(time: MonotonicTime) -> Int { (time - MonotonicTime.distant_past()).micros() }
