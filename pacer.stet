@@ -8,6 +8,8 @@ pub module
 must be proved
 must only panic explicitly
 
+part proofs/pacer
+
 import idmap { Groups, Id, IdMap }
 import ./bucket { Bucket, Tick, credit_per_byte, last_tick }
 import ./config
@@ -70,8 +72,17 @@ pub type Pacer {
     if @flows.get(id) is some(flow) {
       @routes.owner_of(id) is some(home)
         and @tunnels.get(home) is some(tunnel)
-        and tunnel.carries(id, flow.share)
+        and tunnel.shares.get(id) == flow.share
         and flow.bucket.is_valid_at(tunnel.meter_for(flow.share), @clock)
+    }
+  }
+
+  // A tunnel keeps no part of its rate for a flow that has gone.
+  claim every id: TunnelId {
+    every flow: FlowId {
+      if @tunnels.get(id) is some(tunnel) and tunnel.shares.has(flow) {
+        @routes.owner_of(flow) == id
+      }
     }
   }
 
@@ -385,6 +396,10 @@ pub fn Pacer.flow_rate(self, flow: FlowId) -> Rate? {
     @tunnel_of(flow) is some(home) and @tunnel_rate(home) is some(whole) and rate <= whole
   }
 
+  claim if result is some(rate) { rate == @fair_rate(flow) } by {
+    if @tunnel_of(flow) is some(home) { shares_add_up(self, home) }
+  }
+
   @tunnels.at(try @tunnel_of(flow)).meter_for(@flows.at(flow).share).rate
 }
 
@@ -430,6 +445,18 @@ pub spec fn Pacer.time(self) -> Int { @clock }
 spec fn took_effect_at(before: Pacer, after: Pacer, now: MonotonicTime) -> Bool {
   after.time() == max(before.time(), micros_of(now))
 }
+
+// A flow's part of its tunnel's rate, worked out from nothing but what a caller can read.
+pub spec fn Pacer.fair_rate(self, flow: FlowId) -> Int {
+  home = @tunnel_of(flow) else return 0
+  rate.part_of(@tunnel_rate(home) else 0, @share_of(flow), @total_shares(home))
+}
+
+pub spec fn Pacer.total_shares(self, tunnel: TunnelId) -> Int {
+  @flows_of(tunnel).sum(flow => @share_of(flow))
+}
+
+pub spec fn Pacer.share_of(self, flow: FlowId) -> Int { @flow_config(flow)?.share else 0 }
 
 // What a flow's bucket holds at the pacer's time, in millionths of a byte.
 pub spec fn Pacer.flow_allowance(self, id: FlowId) -> Int {

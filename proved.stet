@@ -43,8 +43,8 @@ fn make(edit pacer: Pacer, call: Call, now: MonotonicTime) -> Bool {
 }
 
 // From the first of any run of calls to the last, or until it's removed, a flow sends no more than
-// the bucket size that it began with, plus its refill. The refill follows its rate through every
-// report, move and change. Time before the first call isn't counted.
+// the bucket size that it began with, plus its refill. The refill is its share of its tunnel's
+// rate, through every report, move and change. Time before the first call isn't counted.
 pub fn flow_keeps_to_its_limit(
   edit pacer: Pacer,
   flow: FlowId,
@@ -62,7 +62,8 @@ pub fn flow_keeps_to_its_limit(
       sent + pacer.flow_allowance(flow) <= limit
     }
 
-    rate = pacer.flow_rate(flow) else break
+    if pacer.flow_rate(flow) is none { break }
+    spec rate = pacer.fair_rate(flow)
     spec earlier = pacer.time()
     is_sent = make(edit pacer, call, now)
     spec limit += if index == 0 { 0 } else { rate * (pacer.time() - earlier) }

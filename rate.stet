@@ -26,8 +26,14 @@ pub fn rate_after(report: Report, rate: Rate, config: TunnelConfig) -> Rate {
 pub fn rate_for_share(tunnel_rate: Rate, share: Share, total_shares: i128) -> Rate {
   require share <= total_shares
 
-  claim result == max(tunnel_rate * share / total_shares, 1)
+  claim result == part_of(tunnel_rate, share, total_shares)
   claim result <= tunnel_rate
 
   max(Int(i128(tunnel_rate) * share / total_shares), 1)
+}
+
+// A flow's part of a rate, in the exact terms that the claims use.
+pub spec fn part_of(rate: Int, share: Int, total_shares: Int) -> Int {
+  opaque
+  max(rate * share / max(total_shares, 1), 1)
 }

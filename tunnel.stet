@@ -7,26 +7,41 @@ import idmap { Id }
 import ./bucket { Bucket, Meter, Tick, credit_per_byte }
 import ./config { Rate, Share, TunnelConfig }
 import ./flow { Flow }
-import ./rate { Report, rate_after, rate_for_share }
+import ./rate { Report, part_of, rate_after, rate_for_share }
 
-// `flows` is there to prove that a lane stays open until its last flow has left.
-type Lane { meter: Meter, flow_count: Int, flows: ProofOnly<SpecSet<Id<Flow>>> }
-  where flow_count >= 1
-  claim @flows.size() <= @flow_count
+type Lane { meter: Meter, flow_count: Int } where flow_count >= 1
 
 pub type Tunnel {
   internal readonly config: TunnelConfig,
   internal readonly meter: Meter,
   internal readonly bucket: Bucket,
   lanes: Map<Share, Lane> = Map(),
+  // Each flow's share, which is there to prove that the lanes' counts are right.
+  internal readonly shares: ProofOnly<SpecMap<Id<Flow>, Share>> = proof_only(SpecMap()),
 }
   // A tunnel's rate is never above its ceiling or below its floor.
   claim @config.floor <= @meter.rate <= @config.ceiling
   claim @bucket.size == @config.burst
   claim every _, lane in @lanes { lane.meter.rate <= @meter.rate }
 
+  // The lanes count every flow once.
+  claim every flow: Id<Flow> {
+    if @shares.get(flow) is some(share) { @lanes.has(share) }
+  }
+  claim every share: Share {
+    (@lanes.get(share)?.flow_count else 0)
+      == @shares.entry_list().count(entry => entry.value == share)
+  }
+  claim shares_in(@lanes) == @shares.entry_list().sum(entry => entry.value)
+
+  // Each lane has just its part of the rate.
+  claim every share, lane in @lanes {
+    lane.meter.rate == part_of(@meter.rate, share, shares_in(@lanes))
+  }
+
 // A tunnel starts at its ceiling, with a full bucket.
 internal fn Tunnel.new(config: TunnelConfig, now: Tick) -> Tunnel {
+  claim result.shares.is_empty()
   claim result.is_valid_at(now) and result.allowance(now) == config.burst * credit_per_byte
 
   meter = Meter(config.ceiling, now)
@@ -38,7 +53,7 @@ internal fn Tunnel.rate(self) -> Rate { @meter.rate }
 internal fn Tunnel.report(edit self, report: Report, now: Tick) {
   proved require @is_valid_at(now)
   claim @is_valid_at(now) and @allowance(now) == (old self).allowance(now)
-  claim keeps_flows(old self, self, now, none)
+  claim identical(@shares, old @shares) and keeps_earnings(old self, self, now)
   claim @config == old @config and @meter.rate == rate_after(report, old @meter.rate, @config)
 
   @meter.set_rate(rate_after(report, @rate(), @config), now)
@@ -50,7 +65,7 @@ internal fn Tunnel.configure(edit self, config: TunnelConfig, now: Tick) {
   proved require @is_valid_at(now)
   claim @is_valid_at(now)
   claim @allowance(now) == min((old self).allowance(now), config.burst * credit_per_byte)
-  claim keeps_flows(old self, self, now, none)
+  claim identical(@shares, old @shares) and keeps_earnings(old self, self, now)
   claim @config == config and @meter.rate == max(min(old @meter.rate, config.ceiling), config.floor)
 
   reading = @meter.reading(now)
@@ -80,38 +95,32 @@ internal fn Tunnel.meter_for(self, share: Share) -> Meter {
 }
 
 internal fn Tunnel.join(edit self, flow: Id<Flow>, share: Share, now: Tick) {
-  proved require @is_valid_at(now)
-  claim @is_valid_at(now) and identical(self, Tunnel { ..old self, lanes: @lanes })
-  claim @carries(flow, share) and keeps_flows(old self, self, now, none)
+  proved require @is_valid_at(now) and not @shares.has(flow)
+  claim @is_valid_at(now) and identical(self, Tunnel { ..old self, lanes: @lanes, shares: @shares })
+  claim identical(@shares, (old @shares).with_entry(flow, share))
+  claim keeps_earnings(old self, self, now)
 
+  @shares = proof_only(@shares.with_entry(flow, share))
   if edit @lanes.get(share) is some(lane) {
     lane.flow_count += 1
-    lane.flows = proof_only(lane.flows.with_key(flow))
   } else {
-    @lanes[share] = Lane {
-      meter: Meter(@meter.rate, now),
-      flow_count: 1,
-      flows: proof_only(SpecSet<Id<Flow>>().with_key(flow)),
-    }
+    @lanes[share] = Lane { meter: Meter(@meter.rate, now), flow_count: 1 }
   }
 
   divide(edit @lanes, @meter.rate, now)
 }
 
 internal fn Tunnel.leave(edit self, flow: Id<Flow>, share: Share, now: Tick) {
-  proved require @is_valid_at(now) and @carries(flow, share)
-  claim @is_valid_at(now) and identical(self, Tunnel { ..old self, lanes: @lanes })
-  claim keeps_flows(old self, self, now, flow)
+  proved require @is_valid_at(now) and @shares.get(flow) == share
+  claim @is_valid_at(now) and identical(self, Tunnel { ..old self, lanes: @lanes, shares: @shares })
+  claim identical(@shares, (old @shares).without(flow))
+  claim keeps_earnings(old self, self, now)
 
+  @shares = proof_only(@shares.without(flow))
   if @lanes[share].flow_count == 1 {
     @lanes.swap_remove(share)
   } else {
-    lane = @lanes[share]
-    @lanes[share] = Lane {
-      ..lane,
-      flow_count: lane.flow_count - 1,
-      flows: proof_only(lane.flows.without(flow)),
-    }
+    @lanes[share].flow_count -= 1
   }
 
   divide(edit @lanes, @meter.rate, now)
@@ -121,10 +130,12 @@ internal fn Tunnel.leave(edit self, flow: Id<Flow>, share: Share, now: Tick) {
 fn divide(edit lanes: Map<Share, Lane>, rate: Rate, now: Tick) {
   proved require every _, lane in lanes { lane.meter.since <= now }
   claim every _, lane in lanes { lane.meter.rate <= rate }
+  claim shares_in(lanes) == shares_in(old lanes)
   claim every share: Share { lanes.has(share) == (old lanes).has(share) }
   claim every share, lane in lanes {
     before = (old lanes)[share]
-    lane.flows == before.flows
+    lane.flow_count == before.flow_count
+      and lane.meter.rate == part_of(rate, share, shares_in(old lanes))
       and lane.meter.since == now
       and lane.meter.reading(now) == before.meter.reading(now)
   }
@@ -135,7 +146,12 @@ fn divide(edit lanes: Map<Share, Lane>, rate: Rate, now: Tick) {
       else panic("a pacer holds fewer than 2^32 flows")
   }
 
+  prove total_shares == shares_in(lanes)
   for share, edit lane in lanes {
+    invariant every done, divided in lanes {
+      _rest.has(done) or divided.meter.rate == part_of(rate, done, total_shares)
+    }
+
     lane.meter.set_rate(rate_for_share(rate, share, total_shares), now)
   }
 }
@@ -149,18 +165,15 @@ internal spec fn Tunnel.is_valid_at(self, now: Tick) -> Bool {
 
 internal spec fn Tunnel.allowance(self, now: Tick) -> Int { @bucket.level_at(@meter, now) }
 
-internal spec fn Tunnel.carries(self, flow: Id<Flow>, share: Share) -> Bool {
-  @lanes.get(share) is some(lane) and lane.flows.has(flow)
+spec fn shares_in(lanes: Map<Share, Lane>) -> Int {
+  lanes.entry_list().sum(entry => entry.key * entry.value.flow_count)
 }
 
-// True if every flow but `leaving` is still carried, and has earned just what it had by `now`.
-internal spec fn keeps_flows(before: Tunnel, after: Tunnel, now: Tick, leaving: Id<Flow>?) -> Bool {
-  every flow: Id<Flow> {
-    every share: Share {
-      if before.carries(flow, share) and leaving != flow {
-        after.carries(flow, share)
-          and after.meter_for(share).earned_by(now) == before.meter_for(share).earned_by(now)
-      }
+// True if every lane that stayed open has earned just what it had by `now`.
+spec fn keeps_earnings(before: Tunnel, after: Tunnel, now: Tick) -> Bool {
+  every share: Share {
+    if before.lanes.get(share) is some(was) and after.lanes.get(share) is some(lane) {
+      lane.meter.earned_by(now) == was.meter.earned_by(now)
     }
   }
 }
