@@ -4,6 +4,7 @@
 must be proved
 
 import ./pacer { FlowConfig, FlowId, Pacer, Report, TunnelConfig, TunnelId, micros_of }
+import ./rate { part_of }
 
 // A rate times a number of microseconds is this many times a number of bytes.
 const micros_per_second = 1_000_000
@@ -111,6 +112,26 @@ pub fn tunnel_keeps_to_its_limit(
   proof_only(sent <= limit)
 }
 
+// A tunnel is neither overbooked nor left idle: its flows' rates add up to its own, apart from
+// rounding. Each may lose up to a byte per second to that, and only a rate of 1 can have gained.
+pub proof fn rates_add_up(pacer: Pacer, tunnel: TunnelId) {
+  require pacer.has_tunnel(tunnel), not pacer.flows_of(tunnel).is_empty()
+
+  spec flows = pacer.flows_of(tunnel)
+  spec whole = pacer.tunnel_rate(tunnel) else 0
+  spec booked = flows.sum(flow => pacer.fair_rate(flow))
+  claim whole - flows.size <= booked <= whole + flows.count(flow => pacer.fair_rate(flow) == 1)
+
+  total = pacer.total_shares(tunnel)
+  prove every flow in flows {
+    pacer.share_of(flow) >= 1
+      and pacer.fair_rate(flow) == part_of(whole, pacer.share_of(flow), total)
+  }
+
+  prove total >= 1
+  parts_add_up(flows, flow => pacer.share_of(flow), flow => pacer.fair_rate(flow), whole, total)
+}
+
 // A datagram that's told to wait can go at that time or later, and no sooner, if no other call
 // comes between. If it's told the distant future, it can't go before the clock's last instant, and
 // perhaps not even then.
@@ -127,4 +148,29 @@ pub fn wait_is_exact(
   is_sent = pacer.admit(flow, bytes, retry) is :send
   if due == MonotonicTime.distant_future() { return retry == due or not is_sent }
   due > now and is_sent == (retry >= due)
+}
+
+// A lemma for `rates_add_up`, which holds for any of a tunnel's flows, so that induction works.
+proof fn parts_add_up(
+  flows: [FlowId],
+  share: fn(FlowId) -> Int,
+  part: fn(FlowId) -> Int,
+  whole: Int,
+  total: Int,
+) {
+  require whole >= 1, total >= 1
+  require every flow in flows {
+    share(flow) >= 1 and part(flow) == part_of(whole, share(flow), total)
+  }
+
+  decreases flows.size
+
+  claim (flows.sum(part) - flows.count(flow => part(flow) == 1)) * total <= whole * flows.sum(share)
+  claim (flows.sum(part) + flows.size) * total >= whole * flows.sum(share)
+
+  if flows.last() is some(last) {
+    parts_add_up(flows[..flows.size - 1], share, part, whole, total)
+    prove (part(last) + 1) * total >= whole * share(last)
+    prove part(last) == 1 or part(last) * total <= whole * share(last)
+  }
 }
