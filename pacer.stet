@@ -14,6 +14,7 @@ import idmap { Groups, Id, IdMap }
 import ./bucket { Bucket, Tick, credit_per_byte, last_tick }
 import ./config
 import ./flow
+import ./issued { IssuedIds }
 import ./rate
 import ./tunnel
 
@@ -60,9 +61,13 @@ pub type Pacer {
   tunnels: IdMap<Tunnel> = IdMap.new(),
   flows: IdMap<Flow> = IdMap.new(),
   routes: Groups<Tunnel, Flow> = Groups.new(),
+  flow_ids: IssuedIds<Flow> = IssuedIds.new(),
   clock: Tick = 0,
 }
   claim @routes.joins(@tunnels, @flows)
+  claim every id: FlowId {
+    if @flows.has(id) { @flow_ids.has(id) }
+  }
 
   // Each flow has a lane on its tunnel, and no bucket is overdrawn.
   claim every id: TunnelId {
@@ -120,6 +125,15 @@ pub type Pacer {
   claim every pub method except [add_flow] {
     every flow: FlowId {
       if @has_flow(flow) { (old self).has_flow(flow) }
+    }
+  }
+
+  // No call brings back a flow that has been removed, whether by this call or an earlier one.
+  claim every pub method {
+    every flow: FlowId {
+      if (old self).was_removed(flow) or ((old self).has_flow(flow) and not @has_flow(flow)) {
+        @was_removed(flow)
+      }
     }
   }
 
@@ -239,6 +253,10 @@ pub fn Pacer.add_flow(edit self, tunnel: TunnelId, config: FlowConfig, now: Mono
       and @flow_allowance(result) == config.burst * credit_per_byte
   }
 
+  claim if succeeds {
+    not (old self).has_flow(result) and not (old self).was_removed(result)
+  }
+
   claim every flow: FlowId {
     @has_flow(flow) == ((old self).has_flow(flow) or (succeeds and flow == result))
   }
@@ -252,6 +270,7 @@ pub fn Pacer.add_flow(edit self, tunnel: TunnelId, config: FlowConfig, now: Mono
     Flow { share: config.share, bucket: Bucket.full(config.burst, reading) }
   })
 
+  @flow_ids.add(flow)
   @routes.put(tunnel, flow)
   flow
 }
@@ -426,6 +445,10 @@ fn time_of(tick: i128) -> MonotonicTime {
 
 pub spec fn Pacer.has_tunnel(self, tunnel: TunnelId) -> Bool { @tunnels.has(tunnel) }
 pub spec fn Pacer.has_flow(self, flow: FlowId) -> Bool { @flows.has(flow) }
+
+pub spec fn Pacer.was_removed(self, flow: FlowId) -> Bool {
+  @flow_ids.has(flow) and not @flows.has(flow)
+}
 
 spec fn same_rate_and_config(before: Pacer, after: Pacer, tunnel: TunnelId) -> Bool {
   after.tunnel_rate(tunnel) == before.tunnel_rate(tunnel)

@@ -126,6 +126,18 @@ test "a removed flow is never admitted again, however many flows take its place"
   expect pacer.remove_flow(gone, at(1s)) fails :no_such_flow
 }
 
+test "no removed flow comes back when an emptied pacer fills up again" {
+  var pacer = Pacer(), gone = List<FlowId>()
+  for _ in 0..4 {
+    east = pacer.add_tunnel(tunnel_config())
+    for _ in 0..300 { _ = pacer.add_flow(east, flow_config(), at(0s)) }
+    for flow in gone { expect pacer.admit(flow, 0, at(0s)) == :no_such_flow }
+    gone.append(pacer.remove_tunnel(east))
+  }
+
+  expect Set.of(gone).size == 1200
+}
+
 test "a flow refills more slowly for just as long as another is on its tunnel" {
   var pacer = Pacer()
   east = pacer.add_tunnel(tunnel_config())

@@ -112,6 +112,30 @@ pub fn tunnel_keeps_to_its_limit(
   proof_only(sent <= limit)
 }
 
+// Once a call has removed a flow, by itself or with its tunnel, it's refused after any run of
+// calls. That rests on `add_flow` checking each new id as it runs (see issued.stet).
+pub fn removed_flow_is_never_admitted(
+  edit pacer: Pacer,
+  flow: FlowId,
+  removal: (Call, MonotonicTime),
+  calls: [(Call, MonotonicTime)],
+  bytes: Size,
+  now: MonotonicTime,
+) -> Bool {
+  claim result
+
+  home = pacer.tunnel_of(flow) else return true
+  if removal.0 != :remove_flow(flow) and removal.0 != :remove_tunnel(home) { return true }
+  _ = make(edit pacer, removal.0, removal.1)
+  for (call, time) in calls {
+    invariant pacer.was_removed(flow)
+
+    _ = make(edit pacer, call, time)
+  }
+
+  pacer.admit(flow, bytes, now) is :no_such_flow
+}
+
 // A tunnel is neither overbooked nor left idle: its flows' rates add up to its own, apart from
 // rounding. Each may lose up to a byte per second to that, and only a rate of 1 can have gained.
 pub proof fn rates_add_up(pacer: Pacer, tunnel: TunnelId) {
