@@ -152,7 +152,6 @@ pub proof fn rates_add_up(pacer: Pacer, tunnel: TunnelId) {
       and pacer.fair_rate(flow) == part_of(whole, pacer.share_of(flow), total)
   }
 
-  prove total >= 1
   parts_add_up(flows, flow => pacer.share_of(flow), flow => pacer.fair_rate(flow), whole, total)
 }
 
@@ -194,6 +193,8 @@ proof fn parts_add_up(
 
   if flows.last() is some(last) {
     parts_add_up(flows[..flows.size - 1], share, part, whole, total)
+
+    // A part is within 1 of the exact fraction, and is only above it if it was raised to 1.
     prove (part(last) + 1) * total >= whole * share(last)
     prove part(last) == 1 or part(last) * total <= whole * share(last)
   }

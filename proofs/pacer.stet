@@ -10,7 +10,6 @@ proof fn shares_add_up(pacer: Pacer, id: TunnelId) {
   claim pacer.total_shares(id) == shares.entry_list().sum(entry => entry.value)
 
   sum_by_keys(shares, pacer.flows_of(id))
-  sum_same(pacer.flows_of(id), flow => pacer.share_of(flow), flow => shares.get(flow) else 0)
 }
 
 // A map's values have the same sum in whatever order its keys are listed.
@@ -27,8 +26,5 @@ proof fn sum_by_keys(shares: SpecMap<FlowId, Share>, flows: [FlowId]) {
   if flows.last() is some(last) {
     rest = flows[..flows.size - 1]
     sum_by_keys(shares.without(last), rest)
-    sum_same(rest, flow => shares.get(flow) else 0, flow => shares.without(last).get(flow) else 0)
-  } else {
-    prove shares.keys().size == 0
   }
 }
