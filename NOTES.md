@@ -4,15 +4,17 @@
 - **What is a share?** It's taken to be a weight. A flow's refill is the tunnel's rate times its share, over the sum of the shares on that tunnel. So a flow is never turned away because a tunnel is fully booked, but an idle flow's part isn't lent to the others.
 - **What counts as gradual?** Each clean report adds the tunnel's `step`, however soon it follows the last one. The far end's reporting interval sets the speed of the climb.
 - **Is it stale allowance if a moved flow gets a fresh burst?** It's taken to be, since a flow could then beat its limit by hopping between tunnels. A moved flow starts with an empty bucket.
+- **Should a `now` far in the future be believed?** It is, since the pacer can't tell it from a long quiet spell. Its time never goes back, so after one wrong `now`, no bucket refills until the caller's clock catches up. That stalls traffic, but never floods a tunnel.
 
 ## What must always hold
 1. A tunnel's rate is never above its ceiling or below its floor.
 2. A loss report leaves the rate at exactly half of what it was, rounded down, but not below the floor.
-3. In any interval, a flow never sends more than its bucket size plus its refill over that interval.
+3. In any interval, a flow never sends more than its bucket size plus its refill over that interval. Its refill is its share of its tunnel's rate.
 4. A tunnel is never flooded: in any interval, all its flows together never send more than its bucket size plus its rate over that interval.
 5. A flow that has been removed is never admitted again.
 6. A flow that moves to another tunnel takes no allowance with it.
-7. A datagram that's told when it may go can go then, and no sooner, if nothing else happens meanwhile.
+7. A datagram that's told when it may go can go then, and no sooner, if nothing else happens meanwhile. A time past the end of the clock is given as the distant future.
+8. New settings never undo a loss: they move a tunnel's rate only as far as the new floor or ceiling needs.
 
 ## Other rules
 - A floor is at least 1 byte per second, since a tunnel that sent nothing would never get a clean report.

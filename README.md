@@ -60,17 +60,24 @@ demo/main.stet runs two flows through a tunnel that loses datagrams and recovers
 
 ## What's proved
 - A tunnel's rate is never above its ceiling or below its floor.
-- A loss report leaves the rate at half of what it was, rounded down but not below the floor. A clean report adds one step, up to the ceiling. Nothing else changes the rate, apart from new settings.
-- Over any run of calls, a flow sends no more than the bucket size it began with, plus what its `flow_rate` earned meanwhile. The same holds for all that a tunnel sends, at its `tunnel_rate`. See proved.stet.
-- A flow's rate is at least 1, and no more than its tunnel's.
-- A datagram goes whenever both buckets hold enough for it. One that's told to wait can go at that time and no sooner, if no other call comes between. That leaves out a wait past the end of the clock, which is given as the distant future.
-- A flow that moves to another tunnel arrives with no allowance.
-- A removed flow is refused, and no call brings an id into use except the `add_flow` that returns it.
-- No arithmetic, index or lookup in the package can fail, apart from counting a tunnel's flows and adding up their shares. Those are checked at run time, and would take more flows to overflow than a pacer can hold.
+- A loss report leaves the rate at half of what it was, rounded down but not below the floor. A clean report adds one step, up to the ceiling. New settings move the rate only as far as their floor or ceiling needs, so they don't forget a loss. Nothing else changes it.
+- A flow's rate is its tunnel's × its share ÷ the sum of the shares of the flows there now, rounded down but at least 1. So the flows' rates add up to the tunnel's, to within a byte per second for each flow.
+- Over any run of calls, a flow sends no more than the bucket size it began with, plus what that share earned meanwhile. The same holds for all that a tunnel sends, at its `tunnel_rate`.
+- A new bucket starts full. It loses only what's sent and what doesn't fit in it, unless its flow moves. A flow that moves to another tunnel arrives with no allowance.
+- A datagram goes whenever both buckets hold enough for it. One that's told to wait can go at that time and no sooner, if no other call comes between. It's told the distant future only if it can't go before the clock's last instant, and then it may never go.
+- A flow stays on its tunnel until it's moved or removed, or the tunnel is removed. A change that fails changes nothing.
+- A flow that has been removed, by itself or with its tunnel, is refused after any run of calls. This proof rests on the check of each new id, below.
+- No arithmetic, index or lookup in the package can fail, apart from the counts below.
+
+The rules that span several calls are in proved.stet. The proofs cover calls that return, and take the standard library's claims as given. They measure time by the latest `now` that the pacer has acted on, so they can't tell if the caller's clock is wrong.
+
+## What's checked at run time
+- That a new flow's id has never been used. The standard library's idmap promises that, but not in a form that a proof can use. So every `add_flow` checks it, and would panic rather than bring a removed flow back.
+- That counting a tunnel's flows and adding up their shares don't overflow. That would take more flows than a pacer can hold.
 
 ## What's only tested
-- That `add_flow` never returns a removed flow's id. The standard library promises that, and "never admitted again" rests on it.
-- That a flow's rate is exactly its share of the tunnel's, as flows come, go and change.
-- That new buckets start full, and that a change of settings or of rate loses none of what a bucket holds.
+- That the check of a new flow's id always passes, and that a tunnel's id is never used again.
+- Which case of `ConfigError` or `NotFound` a call fails with. Whether it fails is proved.
+- That small datagrams don't crowd out large ones on a busy tunnel, in one example.
 
-tests/model.tests checks these, and every answer, against a slow model on random runs of calls.
+tests/model.tests also checks every answer against a slow model, on random runs of calls. It uses tiny numbers, a real tunnel's, and the largest that the package accepts, and gives some calls an earlier `now`.
