@@ -80,4 +80,4 @@ The rules that span several calls are in proved.stet. The proofs cover calls tha
 - Which case of `ConfigError` or `NotFound` a call fails with. Whether it fails is proved.
 - That small datagrams don't crowd out large ones on a busy tunnel, in one example.
 
-tests/model.tests also checks every answer against a slow model, on random runs of calls. It uses tiny numbers, a real tunnel's, and the largest that the package accepts, and gives some calls an earlier `now`.
+tests/model.tests also checks every answer against a slow model, on random runs of calls. It uses tiny numbers, a real tunnel's, and any up to the largest that the package accepts, and gives some calls an earlier `now`.
