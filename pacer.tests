@@ -253,6 +253,26 @@ test "small datagrams don't crowd out large ones at a busy tunnel" {
   expect large_sent == 30_000
 }
 
+test "a flow of large datagrams gets its share while flows of small ones come and go" {
+  var pacer = Pacer(), large_sent = 0
+  east = pacer.add_tunnel(tunnel_config(burst: 500))
+  large = pacer.add_flow(east, flow_config(share: 9), at(0s))
+  var visitor = pacer.add_flow(east, flow_config(), at(0s))
+  for ms in 0..=60_000 by 10 {
+    now = at(ms * 1ms)
+    if ms % 500 == 0 {
+      pacer.remove_flow(visitor, now)
+      visitor = pacer.add_flow(east, flow_config(), now)
+    }
+
+    while pacer.admit(visitor, 10, now) == :send {}
+    if pacer.admit(large, 250, now) == :send { large_sent += 250 }
+  }
+
+  // Nine tenths of the tunnel's rate for the whole minute is 54,000 bytes.
+  expect 53_000 <= large_sent <= 54_500
+}
+
 test "a tunnel with more flows than bytes per second still serves them, within its rate" {
   var pacer = Pacer(), flows = List<FlowId>(), sent = 0
   east = pacer.add_tunnel(tunnel_config())
