@@ -15,6 +15,7 @@
 6. A flow that moves to another tunnel takes no allowance with it.
 7. A datagram that's told when it may go can go then, and no sooner, if nothing else happens meanwhile. A time past the end of the clock is given as the distant future.
 8. New settings never undo a loss: they move a tunnel's rate only as far as the new floor or ceiling needs.
+9. A flow that asks again when it's told to is never starved, whatever the others send and however they come and go.
 
 ## Other rules
 - A floor is at least 1 byte per second, since a tunnel that sent nothing would never get a clean report.
@@ -22,4 +23,7 @@
 - A report, or a flow that comes or goes, changes rates from then on. What the buckets have already earned stays in them.
 - Moving a flow to the tunnel that it's already on changes nothing.
 - Every `admit` moves the pacer's time on to its `now`, whatever the answer. A change that fails doesn't.
-- A datagram of 0 bytes can always go.
+- A datagram of 0 bytes can always go, and doesn't use up its flow's turn.
+- A datagram's turn is when its flow last sent or arrived, plus the time that the flow takes to earn it, less the time that the tunnel does.
+- A tunnel saves up for a datagram that it turns away, if the flow's own bucket has room. Only a datagram with an earlier turn can use that room or take its place.
+- It stops saving when that flow sends, leaves or gets new settings, when it gets new settings itself, or when it has earned another burst since the datagram could go.

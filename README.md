@@ -42,8 +42,9 @@ fn main() {
 | `tunnel_rate`, `flow_rate`, `tunnel_config`, `flow_config`, `tunnel_of`, `flows_of` | Read the current state. |
 
 - Bad settings fail with `ConfigError`. A change that names a removed tunnel or flow fails with `NotFound`.
-- A wait reserves nothing, so ask again when it's over. Reports and other flows can change the answer.
-- A datagram that's larger than its flow's burst or its tunnel's is `:too_large`. Make each burst a few datagrams or more: a full bucket earns nothing, so one that's too small wastes rate.
+- Ask again when a wait is over. Reports and other flows can change the answer.
+- A tunnel that's short saves up for one waiting datagram, the one that has to go soonest to keep its flow at its rate. Others must leave room for it, so small datagrams can't starve large ones. Its sender has to come back within the time that the tunnel takes to earn its burst, or the room goes to others.
+- A datagram that's larger than its flow's burst or its tunnel's is `:too_large`. Make each burst a few datagrams or more: a full bucket earns nothing, so one that's too small wastes rate, and so does saving up for a datagram that you then drop.
 - Time never goes back. A `now` that's earlier than one the pacer has acted on counts as that later one.
 - Use an id only with the pacer that gave it out.
 
@@ -64,7 +65,7 @@ demo/main.stet runs two flows through a tunnel that loses datagrams and recovers
 - A flow's rate is its tunnel's × its share ÷ the sum of the shares of the flows there now, rounded down but at least 1. So the flows' rates add up to the tunnel's, to within a byte per second for each flow.
 - Over any run of calls, a flow sends no more than the bucket size it began with, plus what that share earned meanwhile. The same holds for all that a tunnel sends, at its `tunnel_rate`.
 - A new bucket starts full. It loses only what's sent and what doesn't fit in it, unless its flow moves. A flow that moves to another tunnel arrives with no allowance.
-- A datagram goes whenever both buckets hold enough for it. One that's told to wait can go at that time and no sooner, if no other call comes between. It's told the distant future only if it can't go before the clock's last instant, and then it may never go.
+- A datagram goes whenever both buckets hold enough for it, beside any room that the tunnel is saving for one ahead of it. One that's told to wait can go at that time and no sooner, if no other call comes between. It's told the distant future only if it can't go before the clock's last instant, and then it may never go.
 - A flow stays on its tunnel until it's moved or removed, or the tunnel is removed. A change that fails changes nothing.
 - A flow that has been removed, by itself or with its tunnel, is refused after any run of calls. This proof rests on the check of each new id, below.
 - No arithmetic, index or lookup in the package can fail, apart from the counts below.
@@ -78,6 +79,6 @@ The rules that span several calls are in proved.stet. The proofs cover calls tha
 ## What's only tested
 - That the check of a new flow's id always passes, and that a tunnel's id is never used again.
 - Which case of `ConfigError` or `NotFound` a call fails with. Whether it fails is proved.
-- That small datagrams don't crowd out large ones on a busy tunnel, in one example.
+- That no flow is starved, if it asks again when it's told to. tests/gateway.tests bounds every datagram's wait on random busy tunnels. That a flow also keeps up its rate there is tested in two examples.
 
 tests/model.tests also checks every answer against a slow model, on random runs of calls. It uses tiny numbers, a real tunnel's, and any up to the largest that the package accepts, and gives some calls an earlier `now`.

@@ -45,6 +45,18 @@ pub fn Meter.set_rate(edit self, rate: Rate, now: Tick) {
   self = Meter { rate, since: now, earned_before: @reading(now) }
 }
 
+// Returns the number of microseconds from `now` until the meter reads `credit`, if it keeps its
+// rate. That's 0 if it has got there already.
+pub fn Meter.wait_for(self, credit: i128, now: Tick) -> i128 {
+  require @since <= now, credit >= 0
+
+  claim result >= 0
+  claim every later in now..=last_tick { (@earned_by(later) >= credit) == (later >= now + result) }
+
+  shortfall = credit - @reading(now)
+  if shortfall <= 0 { 0 } else { (shortfall - 1) / @rate + 1 }
+}
+
 // It holds what its meter has earned since the reading `empty_at`, up to its size.
 pub type Bucket { pub readonly size: Burst, pub readonly empty_at: i128 }
   where -(1 << 123) <= empty_at <= 1 << 123
@@ -68,8 +80,8 @@ pub fn Bucket.level(self, reading: Credit) -> Credit {
 
 // Returns the number of microseconds from `now` until the bucket holds `bytes`, if the meter keeps
 // its rate. That's 0 if it holds them already.
-pub fn Bucket.wait_for(self, bytes: Size, meter: Meter, now: Tick) -> i128 {
-  require bytes <= @size, meter.since <= now, @empty_at <= meter.reading(now)
+pub fn Bucket.wait_for(self, bytes: Int, meter: Meter, now: Tick) -> i128 {
+  require 0 <= bytes <= @size, meter.since <= now, @empty_at <= meter.reading(now)
 
   // The wait is long enough, and no shorter one would be.
   spec missing = bytes * credit_per_byte - @level(meter.reading(now))

@@ -14,6 +14,7 @@ import idmap { Groups, Id, IdMap }
 import ./bucket { Bucket, Tick, credit_per_byte, last_tick }
 import ./config
 import ./flow
+import ./hold { Datagram, turn_for }
 import ./issued { IssuedIds }
 import ./rate
 import ./tunnel
@@ -38,7 +39,7 @@ pub type FlowId = Id<Flow>
 pub type Verdict =
   // Send it now. It has been charged to its flow and its tunnel.
   | send
-  // Ask again at this time. Nothing is reserved, so other calls meanwhile can change the answer.
+  // Ask again at this time. Other calls meanwhile can change the answer.
   | wait_until(MonotonicTime)
   // It's larger than its flow's burst or its tunnel's, so waiting wouldn't help.
   | too_large
@@ -267,7 +268,7 @@ pub fn Pacer.add_flow(edit self, tunnel: TunnelId, config: FlowConfig, now: Mono
   flow = @flows.add_by(id => {
     @tunnels.at(tunnel).join(id, config.share, @clock)
     reading = @tunnels.at(tunnel).meter_for(config.share).reading(@clock)
-    Flow { share: config.share, bucket: Bucket.full(config.burst, reading) }
+    Flow { share: config.share, bucket: Bucket.full(config.burst, reading), last_sent: @clock }
   })
 
   @flow_ids.add(flow)
@@ -294,7 +295,7 @@ pub fn Pacer.configure_flow(edit self, flow: FlowId, config: FlowConfig, now: Mo
   tunnel.leave(flow, changed.share, @clock)
   tunnel.join(flow, config.share, @clock)
   reading = tunnel.meter_for(config.share).reading(@clock)
-  changed = Flow { share: config.share, bucket: Bucket(config.burst, level, reading) }
+  changed = Flow { ..changed, share: config.share, bucket: Bucket(config.burst, level, reading) }
 }
 
 // Moves a flow to another tunnel, where it keeps its id and its settings, and starts with an empty
@@ -320,6 +321,7 @@ pub fn Pacer.move_flow(edit self, flow: FlowId, to: TunnelId, now: MonotonicTime
   @tunnels.at(to).join(flow, moved.share, @clock)
   reading = @tunnels.at(to).meter_for(moved.share).reading(@clock)
   moved.bucket = Bucket(moved.bucket.size, 0, reading)
+  moved.last_sent = @clock
   @routes.put(to, flow)
 }
 
@@ -340,7 +342,8 @@ pub fn Pacer.remove_flow(edit self, flow: FlowId, now: MonotonicTime) fails NotF
 }
 
 // Says whether a datagram of this many bytes may go now, or else when it may. It has to fit in both
-// its flow's bucket and its tunnel's, and neither is charged unless the answer is `:send`.
+// its flow's bucket and its tunnel's, and neither is charged unless the answer is `:send`. A tunnel
+// that's short saves up for the datagram whose turn is earliest, and others have to leave it room.
 pub fn Pacer.admit(edit self, flow: FlowId, bytes: Size, now: MonotonicTime) -> Verdict {
   claim (result is :no_such_flow) == not (old self).has_flow(flow)
   claim took_effect_at(old self, self, now)
@@ -353,7 +356,7 @@ pub fn Pacer.admit(edit self, flow: FlowId, bytes: Size, now: MonotonicTime) -> 
 
   // It goes as soon as there's room, and being refused costs it nothing.
   claim (result is :send) == (old self).has_room(flow, bytes, @time())
-  claim result is :send or identical(self, Pacer { ..old self, clock: @clock })
+  claim result is :send or identical(self, Pacer { ..old self, tunnels: @tunnels, clock: @clock })
 
   // No wait is too long. The only one that's too short is one that the end of the clock cuts off.
   claim if result is :wait_until(due) {
@@ -379,13 +382,21 @@ pub fn Pacer.admit(edit self, flow: FlowId, bytes: Size, now: MonotonicTime) -> 
   edit tunnel = @tunnels.at(@routes.owner_of(flow) else return :no_such_flow)
   edit sender = @flows.at(flow)
   if bytes > min(sender.bucket.size, tunnel.config.burst) { return :too_large }
+  if bytes == 0 { return :send }
 
   meter = tunnel.meter_for(sender.share)
-  wait = max(sender.bucket.wait_for(bytes, meter, @clock), tunnel.wait_for(bytes, @clock))
-  if wait > 0 { return :wait_until(time_of(@clock + wait)) }
+  turn = turn_for(bytes, sender.last_sent, meter.rate, tunnel.rate())
+  datagram = Datagram { flow, bytes, turn }
+  own_wait = sender.bucket.wait_for(bytes, meter, @clock)
+  wait = max(own_wait, tunnel.wait_for(datagram, @clock))
+  if wait > 0 {
+    if own_wait == 0 { tunnel.save_for(datagram, @clock) }
+    return :wait_until(time_of(@clock + wait))
+  }
 
   sender.bucket.spend(bytes, meter.reading(@clock))
-  tunnel.spend(bytes, @clock)
+  sender.last_sent = @clock
+  tunnel.spend(datagram, @clock)
   :send
 }
 
@@ -494,13 +505,23 @@ pub spec fn Pacer.tunnel_allowance(self, id: TunnelId) -> Int {
   tunnel.allowance(@clock)
 }
 
-// True if a flow's bucket and its tunnel's would both hold `bytes` at this time, if left alone.
-pub spec fn Pacer.has_room(self, id: FlowId, bytes: Int, time: Int) -> Bool {
+// The turn of a flow's next datagram, if it has this many bytes.
+pub spec fn Pacer.turn_of(self, id: FlowId, bytes: Size) -> i128 {
+  flow = @flows.get(id) else return 0
+  home = @tunnel_of(id) else return 0
+  tunnel = @tunnels.get(home) else return 0
+  turn_for(bytes, flow.last_sent, tunnel.meter_for(flow.share).rate, tunnel.rate())
+}
+
+// True if a flow's bucket and its tunnel would both have room for `bytes` at this time, if left
+// alone.
+pub spec fn Pacer.has_room(self, id: FlowId, bytes: Size, time: Int) -> Bool {
   flow = @flows.get(id) else return false
   home = @tunnel_of(id) else return false
   tunnel = @tunnels.get(home) else return false
   own = flow.bucket.level_at(tunnel.meter_for(flow.share), time)
-  bytes * credit_per_byte <= min(own, tunnel.bucket.level_at(tunnel.meter, time))
+  datagram = Datagram { flow: id, bytes, turn: @turn_of(id, bytes) }
+  bytes == 0 or (bytes * credit_per_byte <= own and tunnel.has_room(datagram, time))
 }
 
 // True if what a flow sent in a call, and what it has left, came out of its bucket and its refill.

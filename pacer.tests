@@ -273,6 +273,70 @@ test "a flow of large datagrams gets its share while flows of small ones come an
   expect 53_000 <= large_sent <= 54_500
 }
 
+// Returns a tunnel that's saving up for 400 bytes from the first flow, which are due at 400ms.
+fn saving_tunnel(edit pacer: Pacer) -> (TunnelId, FlowId, FlowId) {
+  east = pacer.add_tunnel(tunnel_config(burst: 500))
+  first = pacer.add_flow(east, flow_config(share: 8), at(0s))
+  second = pacer.add_flow(east, flow_config(burst: 5000), at(0s))
+  expect pacer.admit(second, 500, at(0s)) == :send
+  expect pacer.admit(first, 400, at(0s)) == :wait_until(at(400ms))
+  (east, first, second)
+}
+
+test "others have to leave room for the datagram that a tunnel is saving up for" {
+  var pacer = Pacer()
+  (_, first, second) = saving_tunnel(edit pacer)
+  expect pacer.admit(second, 50, at(100ms)) == :wait_until(at(450ms))
+  expect pacer.admit(second, 0, at(100ms)) == :send
+  expect pacer.admit(second, 50, at(450ms)) == :send
+  expect pacer.admit(first, 400, at(450ms)) == :send
+}
+
+test "a datagram whose turn is earlier takes the place of the one that's being saved for" {
+  var pacer = Pacer()
+  (_, first, second) = saving_tunnel(edit pacer)
+  expect pacer.admit(second, 5, at(0s)) == :wait_until(at(5ms))
+  expect pacer.admit(first, 400, at(0s)) == :wait_until(at(405ms))
+}
+
+test "a sender that never comes back holds its tunnel up for just one more burst" {
+  var pacer = Pacer()
+  (_, _, second) = saving_tunnel(edit pacer)
+  expect pacer.admit(second, 500, at(0s)) == :wait_until(at(900ms))
+  expect pacer.admit(second, 500, at(900ms)) == :send
+}
+
+test "a hold lapses sooner if the tunnel speeds up" {
+  var pacer = Pacer()
+  (east, first, second) = saving_tunnel(edit pacer)
+  for _ in 0..4 { pacer.report(east, :loss, at(0s)) }
+  expect pacer.admit(first, 400, at(0s)) == :wait_until(at(4s))
+  for _ in 0..3 { pacer.report(east, :clean, at(0s)) }
+  expect pacer.admit(second, 500, at(0s)) == :wait_until(at(900ms))
+}
+
+test "a tunnel stops saving up for a flow that goes, or when settings change" {
+  var pacer = Pacer()
+  (east, first, second) = saving_tunnel(edit pacer)
+  match each(0..4) {
+    0 => pacer.remove_flow(first, at(0s))
+    1 => pacer.move_flow(first, pacer.add_tunnel(tunnel_config()), at(0s))
+    2 => pacer.configure_flow(first, flow_config(burst: 1), at(0s))
+    else => pacer.configure_tunnel(east, tunnel_config(burst: 300), at(0s))
+  }
+
+  expect pacer.admit(second, 300, at(300ms)) == :send
+}
+
+test "the largest datagram can wait behind another as large" {
+  var pacer = Pacer()
+  huge = 1 << 56
+  east = pacer.add_tunnel(TunnelConfig(ceiling: huge, floor: 1, step: 1, burst: 2 * huge))
+  flows = List.filled_by(4, _ => pacer.add_flow(east, flow_config(burst: huge), at(0s)))
+  verdicts = flows.map(flow => pacer.admit(flow, huge, at(0s)))
+  expect verdicts == [:send, :send, :wait_until(at(1s)), :wait_until(at(2s))]
+}
+
 test "a tunnel with more flows than bytes per second still serves them, within its rate" {
   var pacer = Pacer(), flows = List<FlowId>(), sent = 0
   east = pacer.add_tunnel(tunnel_config())

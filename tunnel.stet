@@ -4,9 +4,10 @@
 // flow comes or goes, every other flow's rate changes, but only the lanes have to be visited.
 
 import idmap { Id }
-import ./bucket { Bucket, Meter, Tick, credit_per_byte }
+import ./bucket { Bucket, Meter, Tick, credit_for, credit_per_byte, last_tick }
 import ./config { Rate, Share, TunnelConfig }
 import ./flow { Flow }
+import ./hold { Datagram, Hold }
 import ./rate { Report, part_of, rate_after, rate_for_share }
 
 type Lane { meter: Meter, flow_count: Int } where flow_count >= 1
@@ -15,6 +16,7 @@ pub type Tunnel {
   internal readonly config: TunnelConfig,
   internal readonly meter: Meter,
   internal readonly bucket: Bucket,
+  internal readonly hold: Hold? = none,
   lanes: Map<Share, Lane> = Map(),
   // Each flow's share, which is there to prove that the lanes' counts are right.
   internal readonly shares: ProofOnly<SpecMap<Id<Flow>, Share>> = proof_only(SpecMap()),
@@ -70,21 +72,54 @@ internal fn Tunnel.configure(edit self, config: TunnelConfig, now: Tick) {
 
   reading = @meter.reading(now)
   @config = config
+  @hold = none  // Its datagram may not fit any more.
   @bucket = Bucket(config.burst, @bucket.level(reading), reading)
   @meter.set_rate(@meter.rate.clamp(config.floor, config.ceiling), now)
   divide(edit @lanes, @meter.rate, now)
 }
 
-internal fn Tunnel.wait_for(self, bytes: Size, now: Tick) -> i128 {
-  proved require @is_valid_at(now) and bytes <= @config.burst
+// Returns the number of microseconds from `now` until there's room for a datagram. If a hold is
+// ahead of it, there has to be room for both, or else the hold has to lapse.
+internal fn Tunnel.wait_for(self, datagram: Datagram, now: Tick) -> i128 {
+  proved require @is_valid_at(now) and datagram.bytes <= @config.burst
+  claim result >= 0
+  claim every later in now..=last_tick { @has_room(datagram, later) == (later >= now + result) }
 
-  @bucket.wait_for(bytes, @meter, now)
+  alone = @bucket.wait_for(datagram.bytes, @meter, now)
+  hold = @hold_ahead_of(datagram, now) else return alone
+  after_lapse = max(alone, @meter.wait_for(hold.lapses_at, now))
+  both = datagram.bytes + hold.datagram.bytes
+  if both > @config.burst { return after_lapse }
+  min(@bucket.wait_for(both, @meter, now), after_lapse)
 }
 
-internal fn Tunnel.spend(edit self, bytes: Size, now: Tick) {
-  proved require @is_valid_at(now) and bytes * credit_per_byte <= @allowance(now)
+// Saves up for a datagram, unless a hold is ahead of it. Once the datagram could go, its sender has
+// as long to come back for it as the tunnel takes to earn its burst.
+internal fn Tunnel.save_for(edit self, datagram: Datagram, now: Tick) {
+  proved require @is_valid_at(now) and datagram.bytes <= @config.burst
 
-  @bucket.spend(bytes, @meter.reading(now))
+  if @hold_ahead_of(datagram, now) is not none { return }
+  saved_at = @meter.reading(now) + @bucket.wait_for(datagram.bytes, @meter, now) * @meter.rate
+  @hold = Hold { datagram, lapses_at: saved_at + credit_for(@config.burst) }
+}
+
+internal fn Tunnel.spend(edit self, datagram: Datagram, now: Tick) {
+  proved require @is_valid_at(now) and datagram.bytes * credit_per_byte <= @allowance(now)
+
+  @bucket.spend(datagram.bytes, @meter.reading(now))
+  @release(datagram.flow)
+}
+
+fn Tunnel.hold_ahead_of(self, datagram: Datagram, now: Tick) -> Hold? {
+  proved require @is_valid_at(now)
+
+  hold = try @hold
+  if hold.is_ahead_of(datagram) and @meter.reading(now) < hold.lapses_at { hold } else { none }
+}
+
+// Stops saving up for this flow.
+fn Tunnel.release(edit self, flow: Id<Flow>) {
+  if @hold?.datagram.flow == flow { @hold = none }
 }
 
 // Returns the meter that fills the bucket of each flow with this share.
@@ -112,10 +147,12 @@ internal fn Tunnel.join(edit self, flow: Id<Flow>, share: Share, now: Tick) {
 
 internal fn Tunnel.leave(edit self, flow: Id<Flow>, share: Share, now: Tick) {
   proved require @is_valid_at(now) and @shares.get(flow) == share
-  claim @is_valid_at(now) and identical(self, Tunnel { ..old self, lanes: @lanes, shares: @shares })
+  claim @is_valid_at(now)
+  claim identical(self, Tunnel { ..old self, hold: @hold, lanes: @lanes, shares: @shares })
   claim identical(@shares, (old @shares).without(flow))
   claim keeps_earnings(old self, self, now)
 
+  @release(flow)
   @shares = proof_only(@shares.without(flow))
   if @lanes[share].flow_count == 1 {
     @lanes.swap_remove(share)
@@ -164,6 +201,19 @@ internal spec fn Tunnel.is_valid_at(self, now: Tick) -> Bool {
 }
 
 internal spec fn Tunnel.allowance(self, now: Tick) -> Int { @bucket.level_at(@meter, now) }
+
+// True if the bucket would hold a datagram at this time, beside what's saved for one ahead of it.
+internal spec fn Tunnel.has_room(self, datagram: Datagram, time: Int) -> Bool {
+  saved = if @hold is some(hold)
+      and hold.is_ahead_of(datagram)
+      and @meter.earned_by(time) < hold.lapses_at {
+    hold.datagram.bytes
+  } else {
+    0
+  }
+
+  (datagram.bytes + saved) * credit_per_byte <= @bucket.level_at(@meter, time)
+}
 
 spec fn shares_in(lanes: Map<Share, Lane>) -> Int {
   lanes.entry_list().sum(entry => entry.key * entry.value.flow_count)

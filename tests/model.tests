@@ -8,8 +8,11 @@ import random
 const million: i128 = 1_000_000
 const end_of_time = (MonotonicTime.distant_future() - MonotonicTime.distant_past()).micros()
 
-data ModelTunnel { config: TunnelConfig, rate: Int, level: i128 }
-data ModelFlow { tunnel: TunnelId, config: FlowConfig, level: i128 }
+// What a tunnel is saving up for. It lapses when the tunnel has earned `remaining` more.
+data ModelHold { flow: FlowId, cost: i128, turn: i128, remaining: i128 }
+
+data ModelTunnel { config: TunnelConfig, rate: Int, level: i128, hold: ModelHold? = none }
+data ModelFlow { tunnel: TunnelId, config: FlowConfig, level: i128, last_sent: Int }
 
 data Model {
   tunnels: Map<TunnelId, ModelTunnel> = Map(),
@@ -38,6 +41,10 @@ fn Model.reach(edit self, now: Int) {
   @micros = now
   for _, edit tunnel in @tunnels {
     tunnel.level = min(tunnel.level + tunnel.rate * micros, tunnel.config.burst * million)
+    if tunnel.hold is some(hold) {
+      remaining = hold.remaining - tunnel.rate * micros
+      tunnel.hold = if remaining > 0 { ModelHold { ..hold, remaining } } else { none }
+    }
   }
 
   for id in @flows.keys() {
@@ -52,17 +59,37 @@ fn Model.admit(edit self, id: FlowId, bytes: Int, now: Int) -> Verdict {
   edit flow = @flows[id]
   edit tunnel = @tunnels[flow.tunnel]
   if bytes > flow.config.burst or bytes > tunnel.config.burst { return :too_large }
+  if bytes == 0 { return :send }
 
   cost = bytes * million
-  if cost > flow.level or cost > tunnel.level {
-    wait =
-      max(time_to_earn(cost - flow.level, rate), time_to_earn(cost - tunnel.level, tunnel.rate))
-    return :wait_until(time_at(@micros + wait))
+  turn = flow.last_sent + cost / rate - cost / tunnel.rate
+  var tunnel_wait = time_to_earn(cost - tunnel.level, tunnel.rate)
+  if tunnel.hold is some(hold) and hold.flow != id and hold.turn <= turn {
+    var hold_wait = time_to_earn(hold.remaining, tunnel.rate)
+    if cost + hold.cost <= tunnel.config.burst * million {
+      hold_wait = min(hold_wait, time_to_earn(cost + hold.cost - tunnel.level, tunnel.rate))
+    }
+
+    tunnel_wait = max(tunnel_wait, hold_wait)
+  } else if cost <= flow.level and cost > tunnel.level {
+    remaining = tunnel_wait * tunnel.rate + tunnel.config.burst * million
+    tunnel.hold = ModelHold { flow: id, cost, turn, remaining }
   }
 
+  wait = max(time_to_earn(cost - flow.level, rate), tunnel_wait)
+  if wait > 0 { return :wait_until(time_at(@micros + wait)) }
+
   flow.level -= cost
+  flow.last_sent = @micros
   tunnel.level -= cost
+  @release(id)
   :send
+}
+
+fn Model.release(edit self, id: FlowId) {
+  for _, edit tunnel in @tunnels {
+    if tunnel.hold?.flow == id { tunnel.hold = none }
+  }
 }
 
 fn time_to_earn(amount: i128, rate: Int) -> i128 { (amount + rate - 1) / rate }
@@ -173,6 +200,7 @@ fn Trial.configure_tunnel(edit self, id: TunnelId) {
   @model.reach(@now)
   edit tunnel = @model.tunnels[id]
   tunnel.config = config
+  tunnel.hold = none
   tunnel.rate = max(min(tunnel.rate, config.ceiling), config.floor)
   tunnel.level = min(tunnel.level, config.burst * million)
 }
@@ -201,13 +229,19 @@ fn Trial.add_flow(edit self, tunnel: TunnelId) {
   @model.reach(@now)
   expect @model.tunnels.has(tunnel) and not @flow_ids.has(id)
   @flow_ids.push(id)
-  @model.flows[id] = ModelFlow { tunnel, config, level: config.burst * million }
+  @model.flows[id] = ModelFlow {
+    tunnel,
+    config,
+    level: config.burst * million,
+    last_sent: @model.micros,
+  }
 }
 
 fn Trial.configure_flow(edit self, id: FlowId) {
   config = @any_flow_config()
   @real.configure_flow(id, config, time_at(@now))
   @model.reach(@now)
+  @model.release(id)
   @model.flows[id].config = config
   @model.flows[id].level = min(@model.flows[id].level, config.burst * million)
 }
@@ -217,12 +251,14 @@ fn Trial.move_flow(edit self, id: FlowId, tunnel: TunnelId) {
   expect @model.tunnels.has(tunnel)
   if @model.flows[id].tunnel == tunnel { return }
   @model.reach(@now)
-  @model.flows[id] = ModelFlow { tunnel, config: @model.flows[id].config, level: 0 }
+  @model.release(id)
+  @model.flows[id] = ModelFlow { ..@model.flows[id], tunnel, level: 0, last_sent: @model.micros }
 }
 
 fn Trial.remove_flow(edit self, id: FlowId) {
   @real.remove_flow(id, time_at(@now))
   @model.reach(@now)
+  @model.release(id)
   expect @model.flows.swap_remove(id) is not none
 }
 
@@ -234,6 +270,7 @@ fn Trial.admit(edit self, id: FlowId) {
   if verdict is :wait_until(due) and due != time_at(end_of_time) and @rng.below(2) == 0 {
     micros = (due - time_at(0)).micros()
     expect @real.admit(id, bytes, due - 1us) == verdict
+    expect @model.admit(id, bytes, micros - 1) == verdict
     expect @real.admit(id, bytes, due) == :send and @model.admit(id, bytes, micros) == :send
     @clock = max(@clock, micros)
   }

@@ -1,0 +1,27 @@
+// Who goes first when a tunnel's bucket is short.
+//
+// A small datagram fits in the bucket before a large one does, so small ones could keep it too low
+// for a large one for ever. To stop that, a tunnel saves up for one datagram at a time, and the
+// others have to leave room for it.
+
+import idmap { Id }
+import ./bucket { Tick, credit_for }
+import ./config { Rate }
+import ./flow { Flow }
+
+pub data Datagram { flow: Id<Flow>, bytes: Size, turn: i128 }
+
+// Returns the time by which a tunnel has to start saving for a flow's next datagram, if the flow is
+// to keep up its rate. A flow that waits keeps its turn, so in the end no other's is earlier.
+pub fn turn_for(bytes: Size, last_sent: Tick, flow_rate: Rate, tunnel_rate: Rate) -> i128 {
+  last_sent + credit_for(bytes) / flow_rate - credit_for(bytes) / tunnel_rate
+}
+
+// The datagram's sender may never ask again, so a hold lapses when its tunnel's meter reads
+// `lapses_at`. That's a reading and not a time, so that a rate that rises can't stretch the waste.
+pub data Hold { datagram: Datagram, lapses_at: i128 } where lapses_at >= 0
+
+// True if `other` has to leave room for the held datagram, and can't take its place.
+pub fn Hold.is_ahead_of(self, other: Datagram) -> Bool {
+  other.flow != @datagram.flow and other.turn >= @datagram.turn
+}
