@@ -66,6 +66,7 @@ demo/main.stet runs two flows through a tunnel that loses datagrams and recovers
 - Over any run of calls, a flow sends no more than the bucket size it began with, plus what that share earned meanwhile. The same holds for all that a tunnel sends, at its `tunnel_rate`.
 - A new bucket starts full. It loses only what's sent and what doesn't fit in it, unless its flow moves. A flow that moves to another tunnel arrives with no allowance.
 - A datagram goes whenever both buckets hold enough for it, beside any room that the tunnel is saving for one ahead of it. One that's told to wait can go at that time and no sooner, if no other call comes between. It's told the distant future only if it can't go before the clock's last instant, and then it may never go.
+- If only its tunnel holds a datagram back, the tunnel saves up for it or for one ahead of it, and the wait is no longer than the tunnel takes to earn two bursts, apart from rounding. The one that's saved for goes on time, whatever other flows ask to send, unless one of theirs has an earlier turn.
 - A flow stays on its tunnel until it's moved or removed, or the tunnel is removed. A change that fails changes nothing.
 - A flow that has been removed, by itself or with its tunnel, is refused after any run of calls. This proof rests on the check of each new id, below.
 - No arithmetic, index or lookup in the package can fail, apart from the counts below.
@@ -79,6 +80,6 @@ The rules that span several calls are in proved.stet. The proofs cover calls tha
 ## What's only tested
 - That the check of a new flow's id always passes, and that a tunnel's id is never used again.
 - Which case of `ConfigError` or `NotFound` a call fails with. Whether it fails is proved.
-- That no flow is starved, if it asks again when it's told to. tests/gateway.tests bounds every datagram's wait on random busy tunnels. That a flow also keeps up its rate there is tested in two examples.
+- That turns are fair, so that no flow is starved if it asks again when it's told to. tests/gateway.tests bounds every datagram's wait on random busy tunnels. That a flow also keeps up its rate there is tested in two examples.
 
 tests/model.tests also checks every answer against a slow model, on random runs of calls. It uses tiny numbers, a real tunnel's, and any up to the largest that the package accepts, and gives some calls an earlier `now`.

@@ -366,6 +366,38 @@ pub fn Pacer.admit(edit self, flow: FlowId, bytes: Size, now: MonotonicTime) -> 
 
   claim if bytes == 0 and @has_flow(flow) { result is :send }
 
+  // If only its tunnel holds it back, the tunnel saves up for it or for one that's no later. Either
+  // way, it's told to wait no longer than the tunnel takes to earn two bursts, apart from rounding.
+  claim if result is :wait_until(due)
+      and bytes * credit_per_byte <= @flow_allowance(flow)
+      and @tunnel_of(flow) is some(home)
+      and @tunnel_rate(home) is some(rate)
+      and @tunnel_config(home) is some(shared) {
+    @saving_for(home) is some(first)
+      and first.turn <= @turn_of(flow, bytes)
+      and (micros_of(due) - 1 - @time()) * rate
+        < 2 * shared.burst * credit_per_byte + shared.ceiling
+  }
+
+  // What a tunnel saves for a datagram is there when it's due, unless an earlier turn takes it.
+  claim if result is :wait_until(due) and @is_first_in_line(flow, bytes) {
+    @is_saving(flow, bytes, micros_of(due)) or due == MonotonicTime.distant_future()
+  }
+
+  claim every other: FlowId {
+    every size: Size {
+      every due: Int {
+        if other != flow
+            and @time() <= due
+            and (old self).is_saving(other, size, due)
+            and (@tunnel_of(other) != @tunnel_of(flow)
+              or (old self).turn_of(other, size) <= (old self).turn_of(flow, bytes)) {
+          @is_saving(other, size, due) and @turn_of(other, size) == (old self).turn_of(other, size)
+        }
+      }
+    }
+  }
+
   // What's sent is charged to its flow and its tunnel, and nothing more is.
   spec sent = if result is :send { bytes } else { 0 }
   claim every id: FlowId {
@@ -503,6 +535,30 @@ pub spec fn Pacer.flow_allowance(self, id: FlowId) -> Int {
 pub spec fn Pacer.tunnel_allowance(self, id: TunnelId) -> Int {
   tunnel = @tunnels.get(id) else return 0
   tunnel.allowance(@clock)
+}
+
+// The datagram that a tunnel is saving up for at the pacer's time, if there is one.
+spec fn Pacer.saving_for(self, id: TunnelId) -> Datagram? {
+  tunnel = try @tunnels.get(id)
+  hold = try tunnel.hold
+  if tunnel.meter.earned_by(@clock) < hold.lapses_at { hold.datagram } else { none }
+}
+
+// True if a flow's own bucket holds `bytes`, and it's the flow that its tunnel is saving up for.
+pub spec fn Pacer.is_first_in_line(self, id: FlowId, bytes: Size) -> Bool {
+  home = @tunnel_of(id) else return false
+  @saving_for(home)?.flow == id and bytes * credit_per_byte <= @flow_allowance(id)
+}
+
+// True if a flow's tunnel is saving up for this datagram, will still be at `time`, and both buckets
+// will hold it then.
+pub spec fn Pacer.is_saving(self, id: FlowId, bytes: Size, time: Int) -> Bool {
+  home = @tunnel_of(id) else return false
+  tunnel = @tunnels.get(home) else return false
+  hold = tunnel.hold else return false
+  hold.datagram == Datagram { flow: id, bytes, turn: @turn_of(id, bytes) }
+    and tunnel.meter.earned_by(time) < hold.lapses_at
+    and @has_room(id, bytes, time)
 }
 
 // The turn of a flow's next datagram, if it has this many bytes.

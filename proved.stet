@@ -173,6 +173,39 @@ pub fn wait_is_exact(
   due > now and is_sent == (retry >= due)
 }
 
+// A datagram that its tunnel saves up for goes at the time that it was told, however much other
+// flows ask to send until then, unless one of their datagrams has an earlier turn.
+pub fn saved_datagram_goes_on_time(
+  edit pacer: Pacer,
+  flow: FlowId,
+  bytes: Size,
+  now: MonotonicTime,
+  others: [(FlowId, Size, MonotonicTime)],
+) -> ProofOnly<Bool> {
+  claim result
+
+  :wait_until(due) = pacer.admit(flow, bytes, now) else return proof_only(true)
+  home = pacer.tunnel_of(flow) else return proof_only(false)
+  spec turn = pacer.turn_of(flow, bytes)
+  spec var is_first = pacer.is_first_in_line(flow, bytes) and due != MonotonicTime.distant_future()
+  for (other, size, time) in others {
+    invariant if is_first {
+      pacer.time() <= micros_of(due)
+        and pacer.turn_of(flow, bytes) == turn
+        and pacer.is_saving(flow, bytes, micros_of(due))
+    }
+
+    spec is_first = is_first
+      and other != flow
+      and time <= due
+      and (pacer.tunnel_of(other) != home or pacer.turn_of(other, size) >= turn)
+    _ = pacer.admit(other, size, time)
+  }
+
+  is_sent = pacer.admit(flow, bytes, due) is :send
+  proof_only(is_sent or not is_first)
+}
+
 // A lemma for `rates_add_up`, which holds for any of a tunnel's flows, so that induction works.
 proof fn parts_add_up(
   flows: [FlowId],

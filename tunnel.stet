@@ -26,6 +26,11 @@ pub type Tunnel {
   claim @bucket.size == @config.burst
   claim every _, lane in @lanes { lane.meter.rate <= @meter.rate }
 
+  // Nothing is saved for a flow that has gone, or for a datagram that could never fit.
+  claim if @hold is some(hold) {
+    @shares.has(hold.datagram.flow) and hold.datagram.bytes <= @config.burst
+  }
+
   // The lanes count every flow once.
   claim every flow: Id<Flow> {
     if @shares.get(flow) is some(share) { @lanes.has(share) }
@@ -97,6 +102,7 @@ internal fn Tunnel.wait_for(self, datagram: Datagram, now: Tick) -> i128 {
 // as long to come back for it as the tunnel takes to earn its burst.
 internal fn Tunnel.save_for(edit self, datagram: Datagram, now: Tick) {
   proved require @is_valid_at(now) and datagram.bytes <= @config.burst
+  proved require @shares.has(datagram.flow)
 
   if @hold_ahead_of(datagram, now) is not none { return }
   saved_at = @meter.reading(now) + @bucket.wait_for(datagram.bytes, @meter, now) * @meter.rate
@@ -195,9 +201,13 @@ fn divide(edit lanes: Map<Share, Lane>, rate: Rate, now: Tick) {
 
 // The claims are written in these terms, which are never compiled.
 
-// True if nothing in the tunnel has happened later than `now`.
+// True if nothing in the tunnel has happened later than `now`, and any hold lapses within two
+// bursts. The ceiling is a microsecond's credit, which a wait may be rounded up by.
 internal spec fn Tunnel.is_valid_at(self, now: Tick) -> Bool {
-  @bucket.is_valid_at(@meter, now) and every _, lane in @lanes { lane.meter.since <= now }
+  longest_hold = 2 * @config.burst * credit_per_byte + @config.ceiling
+  @bucket.is_valid_at(@meter, now)
+    and (@hold?.lapses_at else 0) <= @meter.earned_by(now) + longest_hold
+    and every _, lane in @lanes { lane.meter.since <= now }
 }
 
 internal spec fn Tunnel.allowance(self, now: Tick) -> Int { @bucket.level_at(@meter, now) }
