@@ -227,8 +227,10 @@ proof fn parts_add_up(
   if flows.last() is some(last) {
     parts_add_up(flows[..flows.size - 1], share, part, whole, total)
 
-    // A part is within 1 of the exact fraction, and is only above it if it was raised to 1.
+    // A part is less than 1 below the exact fraction.
     prove (part(last) + 1) * total >= whole * share(last)
+
+    // It's only above that if it was raised to 1.
     prove part(last) == 1 or part(last) * total <= whole * share(last)
   }
 }
