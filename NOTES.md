@@ -4,7 +4,9 @@
 - **What is a share?** It's taken to be a weight. A flow's refill is the tunnel's rate times its share, over the sum of the shares on that tunnel. So a flow is never turned away because a tunnel is fully booked, but an idle flow's part isn't lent to the others.
 - **What counts as gradual?** Each clean report adds the tunnel's `step`, however soon it follows the last one. The far end's reporting interval sets the speed of the climb.
 - **Is it stale allowance if a moved flow gets a fresh burst?** It's taken to be, since a flow could then beat its limit by hopping between tunnels. A moved flow starts with an empty bucket.
-- **Should a `now` far in the future be believed?** It is, since the pacer can't tell it from a long quiet spell. Its time never goes back, so after one wrong `now`, no bucket refills until the caller's clock catches up. That stalls traffic, but never floods a tunnel.
+- **Should a `now` far in the future be believed?** It is, since the pacer can't tell it from a long quiet spell. Its time never goes back, so one wrong `now` fills every bucket once, and then stalls every tunnel until the caller's clock catches up. The alternative is to refuse a jump beyond a limit that the owner chooses.
+- **Who goes first when a tunnel is short?** A new flow's full bucket isn't set aside from the tunnel's rate, so flows can be allowed more than it carries. The datagram that has to go soonest to keep its flow at its rate goes first, and bursts get what's left. The price is that a sender who drops a datagram that was told to wait can idle a tunnel whose burst is only a datagram or two.
+- **Must a flow's rate be in whole bytes per second too?** It's taken to be. So rounding can leave up to half of a very crowded tunnel unused: 50,000 equal flows on 99,999 bytes per second get 1 each. It also makes each change visit every different share on the tunnel, which is slow if there are tens of thousands. Fractional rates for flows would mend both.
 
 ## What must always hold
 1. A tunnel's rate is never above its ceiling or below its floor.

@@ -51,13 +51,15 @@ fn main() {
 demo/main.stet runs two flows through a tunnel that loses datagrams and recovers.
 
 ## Speed
-`admit` takes constant time. A change to a tunnel or its flows takes time in proportion to the number of *different* shares on that tunnel, however many flows it has. With a million flows, bench/main.stet measured about 100 bytes a flow, and:
+`admit` takes constant time. A change to a tunnel or its flows takes time in proportion to the number of *different* shares on that tunnel, however many flows it has. So keep to a few sizes of share: adding 100,000 flows that all differ took about 40 seconds. With a million flows, bench/main.stet measured about 120 bytes a flow, and:
 
 | | 8 different shares | 1,000 different shares |
 |-|-|-|
 | `admit`, with 1,000 flows busy | 40 ns | 40 ns |
 | `admit`, with all of them busy | 0.4 µs | 0.5 µs |
 | A report, or adding, moving or removing a flow | under 0.2 µs | 4 to 9 µs |
+
+On a tunnel that's short, each waiting flow may be told to ask again for each datagram that goes, so the calls per datagram grow with the number of flows that are waiting.
 
 ## What's proved
 - A tunnel's rate is never above its ceiling or below its floor.
@@ -79,7 +81,8 @@ The rules that span several calls are in proved.stet. The proofs cover calls tha
 
 ## What's only tested
 - That the check of a new flow's id always passes, and that a tunnel's id is never used again.
+- How a turn is worked out, and just when a tunnel stops saving.
 - Which case of `ConfigError` or `NotFound` a call fails with. Whether it fails is proved.
-- That turns are fair, so that no flow is starved if it asks again when it's told to. tests/gateway.tests bounds every datagram's wait on random busy tunnels. That a flow also keeps up its rate there is tested in two examples.
+- That turns are fair, so that no flow is starved if it asks again when it's told to. tests/gateway.tests bounds every datagram's wait on random busy tunnels, where every flow asks again or leaves. That a flow also keeps up its rate there is tested in two examples.
 
 tests/model.tests also checks every answer against a slow model, on random runs of calls. It uses tiny numbers, a real tunnel's, and any up to the largest that the package accepts, and gives some calls an earlier `now`.
