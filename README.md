@@ -68,7 +68,7 @@ On a tunnel that's short, each waiting flow may be told to ask again for each da
 - Over any run of calls, a flow sends no more than the bucket size it began with, plus what that share earned meanwhile. The same holds for all that a tunnel sends, at its `tunnel_rate`.
 - A new bucket starts full. It loses only what's sent and what doesn't fit in it, unless its flow moves. A flow that moves to another tunnel arrives with no allowance.
 - A datagram goes whenever both buckets hold enough for it, beside any room that the tunnel is saving for one ahead of it. One that's told to wait can go at that time and no sooner, if no other call comes between. It's told the distant future only if it can't go before the clock's last instant, and then it may never go.
-- If only its tunnel holds a datagram back, the tunnel saves up for it or for one ahead of it, and the wait is no longer than the tunnel takes to earn two bursts, apart from rounding. The one that's saved for goes on time, whatever other flows ask to send, unless one of theirs has an earlier turn.
+- If only its tunnel holds a datagram back, the tunnel saves up for it or for one ahead of it, and the wait is no longer than the tunnel takes to earn two bursts, plus a microsecond's worth of its ceiling. The one that's saved for goes on time, whatever other flows ask to send, unless one of theirs has an earlier turn.
 - A flow stays on its tunnel until it's moved or removed, or the tunnel is removed. A change that fails changes nothing.
 - A flow that has been removed, by itself or with its tunnel, is refused after any run of calls. This proof rests on the check of each new id, below.
 - No arithmetic, index or lookup in the package can fail, apart from the counts below.

@@ -50,7 +50,7 @@ pub fn Meter.set_rate(edit self, rate: Rate, now: Tick) {
 pub fn Meter.wait_for(self, credit: i128, now: Tick) -> i128 {
   require @since <= now, credit >= 0
 
-  claim result >= 0
+  claim 0 <= result <= credit
   claim every later in now..=last_tick { (@earned_by(later) >= credit) == (later >= now + result) }
 
   shortfall = credit - @reading(now)

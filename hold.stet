@@ -19,7 +19,7 @@ pub fn turn_for(bytes: Size, last_sent: Tick, flow_rate: Rate, tunnel_rate: Rate
 
 // The datagram's sender may never ask again, so a hold lapses when its tunnel's meter reads
 // `lapses_at`. That's a reading and not a time, so that a rate that rises can't stretch the waste.
-pub data Hold { datagram: Datagram, lapses_at: i128 } where lapses_at >= 0
+pub data Hold { datagram: Datagram, lapses_at: i128 } where 0 <= lapses_at <= 1 << 124
 
 // True if `other` has to leave room for the held datagram, and can't take its place.
 pub fn Hold.is_ahead_of(self, other: Datagram) -> Bool {

@@ -87,7 +87,7 @@ internal fn Tunnel.configure(edit self, config: TunnelConfig, now: Tick) {
 // ahead of it, there has to be room for both, or else the hold has to lapse.
 internal fn Tunnel.wait_for(self, datagram: Datagram, now: Tick) -> i128 {
   proved require @is_valid_at(now) and datagram.bytes <= @config.burst
-  claim result >= 0
+  claim 0 <= result <= 1 << 124
   claim every later in now..=last_tick { @has_room(datagram, later) == (later >= now + result) }
 
   alone = @bucket.wait_for(datagram.bytes, @meter, now)
