@@ -17,7 +17,8 @@ pub type TunnelConfig {
   pub readonly burst: Burst,
 } where floor <= ceiling
 
-pub data FlowConfig { share: Share, burst: Burst }
+// A flow with a `peak` may borrow its tunnel's spare rate, and never sends faster than the peak.
+pub data FlowConfig { share: Share, burst: Burst, peak: Rate? = none }
 
 pub type ConfigError = bad_floor | floor_above_ceiling | bad_step | bad_burst | bad_share
 
@@ -31,6 +32,13 @@ ConfigError is Shown {
       :bad_share => "the share must be at least 1"
     }
   }
+}
+
+// This isn't a case of ConfigError, since a new case would break callers that match on them all.
+pub type PeakError = bad_peak
+
+PeakError is Shown {
+  fn text(self) -> Text { "the peak must be at least 1 byte per second" }
 }
 
 // Checks an operator's numbers. The first three are in bytes per second, and `burst` is in bytes.
@@ -54,4 +62,16 @@ pub fn FlowConfig.new(share: Int, burst: Int) -> FlowConfig fails ConfigError {
   if share < 1 { fail :bad_share }
   if burst < 1 { fail :bad_burst }
   FlowConfig { share, burst }
+}
+
+// Returns these settings with a peak in bytes per second, or without one if `peak` is none.
+pub fn FlowConfig.with_peak(self, peak: Int?) -> FlowConfig fails PeakError {
+  claim fails == (peak is some(rate) and rate < 1)
+  claim if succeeds {
+    result.share == @share and result.burst == @burst and result.peak == peak
+  }
+
+  rate = peak else return FlowConfig { ..self, peak: none }
+  if rate < 1 { fail :bad_peak }
+  FlowConfig { ..self, peak: rate }
 }

@@ -11,3 +11,11 @@ test "flow settings that make no sense are refused" {
   expect FlowConfig(share: 1, burst: each(0, -1)) fails :bad_burst
   expect FlowConfig(share: 1, burst: 2) == FlowConfig { share: 1, burst: 2 }
 }
+
+test "a peak can be set and taken away, and one below 1 is refused" {
+  plain = FlowConfig(share: 1, burst: 2)
+  expect plain.peak is none
+  expect plain.with_peak(1) == FlowConfig { share: 1, burst: 2, peak: 1 }
+  expect plain.with_peak(1).with_peak(none) == plain
+  expect plain.with_peak(each(0, -1)) fails :bad_peak
+}

@@ -11,9 +11,9 @@ must only panic explicitly
 part proofs/pacer
 
 import idmap { Groups, Id, IdMap }
-import ./bucket { Bucket, Tick, credit_per_byte, last_tick }
+import ./bucket { Bucket, Tick, credit_for, credit_per_byte, last_tick }
 import ./config
-import ./flow
+import ./flow { peak_for }
 import ./hold { Datagram, turn_for }
 import ./issued { IssuedIds }
 import ./rate
@@ -25,6 +25,7 @@ pub type TunnelConfig = config.TunnelConfig
 pub type Share = config.Share
 pub type FlowConfig = config.FlowConfig
 pub type ConfigError = config.ConfigError
+pub type PeakError = config.PeakError
 pub type Report = rate.Report
 
 // Only the Pacer can see inside a Tunnel or a Flow. Callers refer to them by id.
@@ -243,7 +244,7 @@ pub fn Pacer.report(edit self, tunnel: TunnelId, report: Report, now: MonotonicT
   @tunnels.at(tunnel).report(report, @clock)
 }
 
-// Adds a flow to a tunnel. It starts with a full bucket.
+// Adds a flow to a tunnel. Its bucket starts full, and so does its peak's.
 pub fn Pacer.add_flow(edit self, tunnel: TunnelId, config: FlowConfig, now: MonotonicTime) -> FlowId
     fails NotFound {
   claim succeeds == (old self).has_tunnel(tunnel)
@@ -268,7 +269,12 @@ pub fn Pacer.add_flow(edit self, tunnel: TunnelId, config: FlowConfig, now: Mono
   flow = @flows.add_by(id => {
     @tunnels.at(tunnel).join(id, config.share, @clock)
     reading = @tunnels.at(tunnel).meter_for(config.share).reading(@clock)
-    Flow { share: config.share, bucket: Bucket.full(config.burst, reading), last_sent: @clock }
+    Flow {
+      share: config.share,
+      bucket: Bucket.full(config.burst, reading),
+      last_sent: @clock,
+      peak: peak_for(config, credit_for(config.burst), @clock),
+    }
   })
 
   @flow_ids.add(flow)
@@ -276,7 +282,8 @@ pub fn Pacer.add_flow(edit self, tunnel: TunnelId, config: FlowConfig, now: Mono
   flow
 }
 
-// Changes a flow's settings. It keeps as much of its allowance as fits in its new bucket.
+// Changes a flow's settings. It keeps as much of its allowance as fits in its new bucket, and
+// the same goes for its peak's. A peak that's new starts with what the flow's own bucket holds.
 pub fn Pacer.configure_flow(edit self, flow: FlowId, config: FlowConfig, now: MonotonicTime)
     fails NotFound {
   claim succeeds == (old self).has_flow(flow)
@@ -295,11 +302,13 @@ pub fn Pacer.configure_flow(edit self, flow: FlowId, config: FlowConfig, now: Mo
   tunnel.leave(flow, changed.share, @clock)
   tunnel.join(flow, config.share, @clock)
   reading = tunnel.meter_for(config.share).reading(@clock)
-  changed = Flow { ..changed, share: config.share, bucket: Bucket(config.burst, level, reading) }
+  changed.share = config.share
+  changed.bucket = Bucket(config.burst, level, reading)
+  changed.peak = peak_for(config, changed.peak?.level(@clock) else level, @clock)
 }
 
-// Moves a flow to another tunnel, where it keeps its id and its settings, and starts with an empty
-// bucket. If it's on that tunnel already, nothing changes.
+// Moves a flow to another tunnel, where it keeps its id and its settings, and starts with empty
+// buckets. If it's on that tunnel already, nothing changes.
 pub fn Pacer.move_flow(edit self, flow: FlowId, to: TunnelId, now: MonotonicTime) fails NotFound {
   claim succeeds == ((old self).has_flow(flow) and (old self).has_tunnel(to))
   claim if succeeds { @tunnel_of(flow) == to }
@@ -322,6 +331,7 @@ pub fn Pacer.move_flow(edit self, flow: FlowId, to: TunnelId, now: MonotonicTime
   reading = @tunnels.at(to).meter_for(moved.share).reading(@clock)
   moved.bucket = Bucket(moved.bucket.size, 0, reading)
   moved.last_sent = @clock
+  moved.peak = peak_for(moved.config(), 0, @clock)
   @routes.put(to, flow)
 }
 
@@ -420,12 +430,14 @@ pub fn Pacer.admit(edit self, flow: FlowId, bytes: Size, now: MonotonicTime) -> 
   turn = turn_for(bytes, sender.last_sent, meter.rate, tunnel.rate())
   datagram = Datagram { flow, bytes, turn }
   own_wait = sender.bucket.wait_for(bytes, meter, @clock)
-  wait = max(own_wait, tunnel.wait_for(datagram, @clock))
+  peak_wait = sender.peak?.wait_for(bytes, @clock) else 0
+  wait = max(max(own_wait, peak_wait), tunnel.wait_for(datagram, @clock))
   if wait > 0 {
-    if own_wait == 0 { tunnel.save_for(datagram, @clock) }
+    if own_wait == 0 and peak_wait == 0 { tunnel.save_for(datagram, @clock) }
     return :wait_until(time_of(@clock + wait))
   }
 
+  if edit sender.peak is some(peak) { peak.spend(bytes, @clock) }
   sender.bucket.spend(bytes, meter.reading(@clock))
   sender.last_sent = @clock
   tunnel.spend(datagram, @clock)
@@ -446,10 +458,7 @@ pub fn Pacer.tunnel_rate(self, tunnel: TunnelId) -> Rate? {
 pub fn Pacer.tunnel_config(self, tunnel: TunnelId) -> TunnelConfig? { @tunnels.get(tunnel)?.config }
 
 // Returns a flow's settings, or none if it has been removed.
-pub fn Pacer.flow_config(self, flow: FlowId) -> FlowConfig? {
-  found = try @flows.get(flow)
-  FlowConfig { share: found.share, burst: found.bucket.size }
-}
+pub fn Pacer.flow_config(self, flow: FlowId) -> FlowConfig? { @flows.get(flow)?.config() }
 
 // Returns the rate at which a flow's bucket is refilling, or none if it has been removed.
 pub fn Pacer.flow_rate(self, flow: FlowId) -> Rate? {

@@ -12,7 +12,15 @@ const end_of_time = (MonotonicTime.distant_future() - MonotonicTime.distant_past
 data ModelHold { flow: FlowId, cost: i128, turn: i128, remaining: i128 }
 
 data ModelTunnel { config: TunnelConfig, rate: Int, level: i128, hold: ModelHold? = none }
-data ModelFlow { tunnel: TunnelId, config: FlowConfig, level: i128, last_sent: Int }
+
+// `peak_level` only means something while the flow has a peak.
+data ModelFlow {
+  tunnel: TunnelId,
+  config: FlowConfig,
+  level: i128,
+  peak_level: i128,
+  last_sent: Int,
+}
 
 data Model {
   tunnels: Map<TunnelId, ModelTunnel> = Map(),
@@ -49,7 +57,11 @@ fn Model.reach(edit self, now: Int) {
 
   for id in @flows.keys() {
     refill = (@flow_rate(id) else panic("the flow exists")) * micros
-    @flows[id].level = min(@flows[id].level + refill, @flows[id].config.burst * million)
+    edit flow = @flows[id]
+    flow.level = min(flow.level + refill, flow.config.burst * million)
+    if flow.config.peak is some(peak) {
+      flow.peak_level = min(flow.peak_level + peak * micros, flow.config.burst * million)
+    }
   }
 }
 
@@ -63,6 +75,7 @@ fn Model.admit(edit self, id: FlowId, bytes: Int, now: Int) -> Verdict {
 
   cost = bytes * million
   turn = flow.last_sent + cost / rate - cost / tunnel.rate
+  peak_wait = flow.config.peak.map(peak => time_to_earn(cost - flow.peak_level, peak)) else 0
   var tunnel_wait = time_to_earn(cost - tunnel.level, tunnel.rate)
   if tunnel.hold is some(hold) and hold.flow != id and hold.turn <= turn {
     var hold_wait = time_to_earn(hold.remaining, tunnel.rate)
@@ -71,14 +84,15 @@ fn Model.admit(edit self, id: FlowId, bytes: Int, now: Int) -> Verdict {
     }
 
     tunnel_wait = max(tunnel_wait, hold_wait)
-  } else if cost <= flow.level and cost > tunnel.level {
+  } else if cost <= flow.level and peak_wait <= 0 and cost > tunnel.level {
     remaining = tunnel_wait * tunnel.rate + tunnel.config.burst * million
     tunnel.hold = ModelHold { flow: id, cost, turn, remaining }
   }
 
-  wait = max(time_to_earn(cost - flow.level, rate), tunnel_wait)
+  wait = max(max(time_to_earn(cost - flow.level, rate), tunnel_wait), peak_wait)
   if wait > 0 { return :wait_until(time_at(@micros + wait)) }
 
+  if flow.config.peak is not none { flow.peak_level -= cost }
   flow.level -= cost
   flow.last_sent = @micros
   tunnel.level -= cost
@@ -102,6 +116,7 @@ data Scale {
   tunnel_burst: (Int, Int),
   share: (Int, Int),
   flow_burst: (Int, Int),
+  peak: (Int, Int),
   datagram: (Int, Int),
   pause: (Int, Int),
   // If false, each order of magnitude in a range is about as likely as any other.
@@ -116,6 +131,7 @@ const tiny = Scale {
   tunnel_burst: (1, 20),
   share: (1, 4),
   flow_burst: (1, 12),
+  peak: (1, 60),
   datagram: (0, 7),
   pause: (0, 999_999),
   is_uniform: true,
@@ -129,6 +145,7 @@ const realistic = Scale {
   tunnel_burst: (9000, 1 << 20),
   share: (1, 10_000),
   flow_burst: (1500, 1 << 17),
+  peak: (1000, 12_500_000_000),
   datagram: (1000, 65_535),
   pause: (0, 3_600_000_000),
 }
@@ -141,6 +158,7 @@ const extreme = Scale {
   tunnel_burst: (1, Int.max_value()),
   share: (1, Int.max_value()),
   flow_burst: (1, Int.max_value()),
+  peak: (1, Int.max_value()),
   datagram: (0, 1 << 56),
   pause: (0, end_of_time),
 }
@@ -149,6 +167,8 @@ const extreme = Scale {
 data Trial {
   rng: random.Rng,
   scale: Scale,
+  // How many flows in four have a peak.
+  peaks: Int,
   real: Pacer = Pacer(),
   model: Model = Model {},
   tunnel_ids: List<TunnelId> = [],
@@ -174,7 +194,8 @@ fn Trial.any_tunnel_config(edit self) -> TunnelConfig {
 }
 
 fn Trial.any_flow_config(edit self) -> FlowConfig {
-  FlowConfig(share: @draw(@scale.share), burst: @draw(@scale.flow_burst))
+  config = FlowConfig(share: @draw(@scale.share), burst: @draw(@scale.flow_burst))
+  if @rng.below(4) < @peaks { config.with_peak(@draw(@scale.peak)) } else { config }
 }
 
 // Some datagrams are as large as the buckets allow, or large buckets would seldom run dry.
@@ -233,6 +254,7 @@ fn Trial.add_flow(edit self, tunnel: TunnelId) {
     tunnel,
     config,
     level: config.burst * million,
+    peak_level: config.burst * million,
     last_sent: @model.micros,
   }
 }
@@ -242,8 +264,11 @@ fn Trial.configure_flow(edit self, id: FlowId) {
   @real.configure_flow(id, config, time_at(@now))
   @model.reach(@now)
   @model.release(id)
-  @model.flows[id].config = config
-  @model.flows[id].level = min(@model.flows[id].level, config.burst * million)
+  edit flow = @model.flows[id]
+  if flow.config.peak is none { flow.peak_level = flow.level }
+  flow.config = config
+  flow.level = min(flow.level, config.burst * million)
+  flow.peak_level = min(flow.peak_level, config.burst * million)
 }
 
 fn Trial.move_flow(edit self, id: FlowId, tunnel: TunnelId) {
@@ -252,7 +277,13 @@ fn Trial.move_flow(edit self, id: FlowId, tunnel: TunnelId) {
   if @model.flows[id].tunnel == tunnel { return }
   @model.reach(@now)
   @model.release(id)
-  @model.flows[id] = ModelFlow { ..@model.flows[id], tunnel, level: 0, last_sent: @model.micros }
+  @model.flows[id] = ModelFlow {
+    ..@model.flows[id],
+    tunnel,
+    level: 0,
+    peak_level: 0,
+    last_sent: @model.micros,
+  }
 }
 
 fn Trial.remove_flow(edit self, id: FlowId) {
@@ -311,8 +342,8 @@ fn Model.flows_of(self, tunnel: TunnelId) -> Set<FlowId> {
   Set.of(@flows.keys().filter(id => @flows[id].tunnel == tunnel))
 }
 
-fn run_trial(seed: u64, scale: Scale) {
-  var trial = Trial { rng: random.new(seed), scale }
+fn run_trial(seed: u64, scale: Scale, peaks: Int = 0) {
+  var trial = Trial { rng: random.new(seed), scale, peaks }
   for _ in 0..400 {
     trial.step()
     for id in trial.tunnel_ids {
@@ -336,3 +367,17 @@ test "the pacer agrees with the model on a real tunnel's numbers" (seed: u64) {
 }
 
 test "the pacer agrees with the model on extreme numbers" (seed: u64) { run_trial(seed, extreme) }
+
+test "the pacer agrees with the model when flows have peaks, on tiny numbers" (seed: u64) {
+  run_trial(seed, tiny, peaks: 3)
+}
+
+test "the pacer agrees with the model when flows have peaks, on a real tunnel's numbers" (
+  seed: u64,
+) {
+  run_trial(seed, realistic, peaks: 3)
+}
+
+test "the pacer agrees with the model when flows have peaks, on extreme numbers" (seed: u64) {
+  run_trial(seed, extreme, peaks: 3)
+}
