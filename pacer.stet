@@ -38,7 +38,7 @@ pub type FlowId = Id<Flow>
 
 // The answer to whether a datagram may go.
 pub type Verdict =
-  // Send it now. It has been charged to its flow and its tunnel.
+  // Send it now. It has been charged to its tunnel, any peak, and its flow unless it's a loan.
   | send
   // Ask again at this time. Other calls meanwhile can change the answer.
   | wait_until(MonotonicTime)
@@ -354,6 +354,9 @@ pub fn Pacer.remove_flow(edit self, flow: FlowId, now: MonotonicTime) fails NotF
 // Says whether a datagram of this many bytes may go now, or else when it may. It has to fit in both
 // its flow's bucket and its tunnel's, and neither is charged unless the answer is `:send`. A tunnel
 // that's short saves up for the datagram whose turn is earliest, and others have to leave it room.
+//
+// If the flow has a peak, the datagram has to fit in the peak's bucket too. It can then go as a
+// loan when the flow's own bucket is short, if the tunnel has it to spare.
 pub fn Pacer.admit(edit self, flow: FlowId, bytes: Size, now: MonotonicTime) -> Verdict {
   claim (result is :no_such_flow) == not (old self).has_flow(flow)
   claim took_effect_at(old self, self, now)
@@ -431,15 +434,23 @@ pub fn Pacer.admit(edit self, flow: FlowId, bytes: Size, now: MonotonicTime) -> 
   datagram = Datagram { flow, bytes, turn }
   own_wait = sender.bucket.wait_for(bytes, meter, @clock)
   peak_wait = sender.peak?.wait_for(bytes, @clock) else 0
-  wait = max(max(own_wait, peak_wait), tunnel.wait_for(datagram, @clock))
+  var wait = max(own_wait, tunnel.wait_for(datagram, @clock))
+  if own_wait > 0 and sender.peak is not none and tunnel.can_lend(bytes) {
+    wait = min(wait, tunnel.wait_for_spare(bytes, @clock))
+  }
+
+  wait = max(wait, peak_wait)
   if wait > 0 {
     if own_wait == 0 and peak_wait == 0 { tunnel.save_for(datagram, @clock) }
     return :wait_until(time_of(@clock + wait))
   }
 
   if edit sender.peak is some(peak) { peak.spend(bytes, @clock) }
-  sender.bucket.spend(bytes, meter.reading(@clock))
-  sender.last_sent = @clock
+  if own_wait == 0 {
+    sender.bucket.spend(bytes, meter.reading(@clock))
+    sender.last_sent = @clock
+  }
+
   tunnel.spend(datagram, @clock)
   :send
 }

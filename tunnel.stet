@@ -109,6 +109,18 @@ internal fn Tunnel.save_for(edit self, datagram: Datagram, now: Tick) {
   @hold = Hold { datagram, lapses_at: saved_at + credit_for(@config.burst) }
 }
 
+// A loan has to leave half of the burst, for flows that are sending from their own buckets.
+internal fn Tunnel.can_lend(self, bytes: Size) -> Bool { bytes <= @config.burst / 2 }
+
+// Returns the number of microseconds from `now` until the tunnel has `bytes` to spare: it would
+// still hold half of its burst without them, and it isn't saving up for anything.
+internal fn Tunnel.wait_for_spare(self, bytes: Size, now: Tick) -> i128 {
+  proved require @is_valid_at(now) and @can_lend(bytes)
+
+  spare_at = @bucket.empty_at + credit_for(@config.burst) / 2 + credit_for(bytes)
+  @meter.wait_for(max(spare_at, @hold?.lapses_at else 0), now)
+}
+
 internal fn Tunnel.spend(edit self, datagram: Datagram, now: Tick) {
   proved require @is_valid_at(now) and datagram.bytes * credit_per_byte <= @allowance(now)
 

@@ -76,6 +76,7 @@ fn Model.admit(edit self, id: FlowId, bytes: Int, now: Int) -> Verdict {
   cost = bytes * million
   turn = flow.last_sent + cost / rate - cost / tunnel.rate
   peak_wait = flow.config.peak.map(peak => time_to_earn(cost - flow.peak_level, peak)) else 0
+  is_own = cost <= flow.level
   var tunnel_wait = time_to_earn(cost - tunnel.level, tunnel.rate)
   if tunnel.hold is some(hold) and hold.flow != id and hold.turn <= turn {
     var hold_wait = time_to_earn(hold.remaining, tunnel.rate)
@@ -84,20 +85,35 @@ fn Model.admit(edit self, id: FlowId, bytes: Int, now: Int) -> Verdict {
     }
 
     tunnel_wait = max(tunnel_wait, hold_wait)
-  } else if cost <= flow.level and peak_wait <= 0 and cost > tunnel.level {
+  } else if is_own and peak_wait <= 0 and cost > tunnel.level {
     remaining = tunnel_wait * tunnel.rate + tunnel.config.burst * million
     tunnel.hold = ModelHold { flow: id, cost, turn, remaining }
   }
 
-  wait = max(max(time_to_earn(cost - flow.level, rate), tunnel_wait), peak_wait)
+  var wait = max(time_to_earn(cost - flow.level, rate), tunnel_wait)
+  if not is_own and flow.config.peak is not none and tunnel.loan_wait(cost) is some(loan_wait) {
+    wait = min(wait, loan_wait)
+  }
+
+  wait = max(wait, peak_wait)
   if wait > 0 { return :wait_until(time_at(@micros + wait)) }
 
   if flow.config.peak is not none { flow.peak_level -= cost }
-  flow.level -= cost
-  flow.last_sent = @micros
   tunnel.level -= cost
-  @release(id)
+  if is_own {
+    flow.level -= cost
+    flow.last_sent = @micros
+    @release(id)
+  }
+
   :send
+}
+
+// A loan has to leave half of the burst, and can't go while the tunnel is saving up.
+fn ModelTunnel.loan_wait(self, cost: i128) -> i128? {
+  needed = cost + @config.burst * million / 2
+  if needed > @config.burst * million { return none }
+  time_to_earn(max(needed - @level, @hold?.remaining else 0), @rate)
 }
 
 fn Model.release(edit self, id: FlowId) {
