@@ -2,6 +2,7 @@
 
 import ./bucket { Bucket, Credit, Tick }
 import ./config { FlowConfig, Share }
+import ./line { Line, Place }
 import ./peak { Peak }
 
 pub type Flow {
@@ -17,7 +18,12 @@ internal fn Flow.config(self) -> FlowConfig {
   FlowConfig { share: @share, burst: @bucket.size, peak: @peak?.meter.rate }
 }
 
+// Stops others from giving way to this flow, if it's waiting to borrow.
+internal fn Flow.leave_line(edit self, edit line: Line) {
+  if edit @peak is some(peak) { line.leave(edit peak.place) }
+}
+
 // Returns the peak that these settings call for, if any, with `level` in its bucket.
-internal fn peak_for(config: FlowConfig, level: Credit, now: Tick) -> Box<Peak>? {
-  Box.of(Peak(try config.peak, config.burst, level, now))
+internal fn peak_for(config: FlowConfig, level: Credit, place: Place, now: Tick) -> Box<Peak>? {
+  Box.of(Peak(try config.peak, config.burst, level, place, now))
 }

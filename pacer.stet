@@ -16,6 +16,7 @@ import ./config
 import ./flow { peak_for }
 import ./hold { Datagram, turn_for }
 import ./issued { IssuedIds }
+import ./line { Place, Request }
 import ./rate
 import ./tunnel
 
@@ -273,7 +274,7 @@ pub fn Pacer.add_flow(edit self, tunnel: TunnelId, config: FlowConfig, now: Mono
       share: config.share,
       bucket: Bucket.full(config.burst, reading),
       last_sent: @clock,
-      peak: peak_for(config, credit_for(config.burst), @clock),
+      peak: peak_for(config, credit_for(config.burst), Place(), @clock),
     }
   })
 
@@ -299,12 +300,16 @@ pub fn Pacer.configure_flow(edit self, flow: FlowId, config: FlowConfig, now: Mo
   edit tunnel = @tunnels.at(home)
   edit changed = @flows.at(flow)
   level = changed.bucket.level(tunnel.meter_for(changed.share).reading(@clock))
+  changed.leave_line(edit tunnel.line)
   tunnel.leave(flow, changed.share, @clock)
   tunnel.join(flow, config.share, @clock)
   reading = tunnel.meter_for(config.share).reading(@clock)
   changed.share = config.share
   changed.bucket = Bucket(config.burst, level, reading)
-  changed.peak = peak_for(config, changed.peak?.level(@clock) else level, @clock)
+  changed.peak = match changed.peak {
+    some(peak) => peak_for(config, peak.level(@clock), peak.place, @clock)
+    none => peak_for(config, level, Place(), @clock)
+  }
 }
 
 // Moves a flow to another tunnel, where it keeps its id and its settings, and starts with empty
@@ -326,12 +331,13 @@ pub fn Pacer.move_flow(edit self, flow: FlowId, to: TunnelId, now: MonotonicTime
   @advance(now)
 
   edit moved = @flows.at(flow)
+  moved.leave_line(edit @tunnels.at(from).line)
   @tunnels.at(from).leave(flow, moved.share, @clock)
   @tunnels.at(to).join(flow, moved.share, @clock)
   reading = @tunnels.at(to).meter_for(moved.share).reading(@clock)
   moved.bucket = Bucket(moved.bucket.size, 0, reading)
   moved.last_sent = @clock
-  moved.peak = peak_for(moved.config(), 0, @clock)
+  moved.peak = peak_for(moved.config(), 0, Place(), @clock)
   @routes.put(to, flow)
 }
 
@@ -346,6 +352,7 @@ pub fn Pacer.remove_flow(edit self, flow: FlowId, now: MonotonicTime) fails NotF
   tunnel = @tunnel_of(flow) else fail :no_such_flow
   @advance(now)
 
+  @flows.at(flow).leave_line(edit @tunnels.at(tunnel).line)
   @tunnels.at(tunnel).leave(flow, @flows.at(flow).share, @clock)
   _ = @routes.remove_member(flow)
   _ = @flows.remove(flow)
@@ -356,7 +363,8 @@ pub fn Pacer.remove_flow(edit self, flow: FlowId, now: MonotonicTime) fails NotF
 // that's short saves up for the datagram whose turn is earliest, and others have to leave it room.
 //
 // If the flow has a peak, the datagram has to fit in the peak's bucket too. It can then go as a
-// loan when the flow's own bucket is short, if the tunnel has it to spare.
+// loan when the flow's own bucket is short, if the tunnel has it to spare. Borrowers split that by
+// their shares.
 pub fn Pacer.admit(edit self, flow: FlowId, bytes: Size, now: MonotonicTime) -> Verdict {
   claim (result is :no_such_flow) == not (old self).has_flow(flow)
   claim took_effect_at(old self, self, now)
@@ -435,8 +443,9 @@ pub fn Pacer.admit(edit self, flow: FlowId, bytes: Size, now: MonotonicTime) -> 
   own_wait = sender.bucket.wait_for(bytes, meter, @clock)
   peak_wait = sender.peak?.wait_for(bytes, @clock) else 0
   var wait = max(own_wait, tunnel.wait_for(datagram, @clock))
-  if own_wait > 0 and sender.peak is not none and tunnel.can_lend(bytes) {
-    wait = min(wait, tunnel.wait_for_spare(bytes, @clock))
+  if own_wait > 0 and tunnel.can_lend(bytes) and edit sender.peak is some(peak) {
+    request = Request { flow, share: sender.share, bytes }
+    wait = min(wait, tunnel.ask_to_borrow(edit peak.place, request, peak_wait, @clock))
   }
 
   wait = max(wait, peak_wait)
@@ -445,7 +454,12 @@ pub fn Pacer.admit(edit self, flow: FlowId, bytes: Size, now: MonotonicTime) -> 
     return :wait_until(time_of(@clock + wait))
   }
 
-  if edit sender.peak is some(peak) { peak.spend(bytes, @clock) }
+  if edit sender.peak is some(peak) {
+    peak.spend(bytes, @clock)
+    tunnel.line.leave(edit peak.place)
+    if own_wait > 0 { tunnel.line.charge(edit peak.place, sender.share, bytes) }
+  }
+
   if own_wait == 0 {
     sender.bucket.spend(bytes, meter.reading(@clock))
     sender.last_sent = @clock

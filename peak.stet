@@ -2,17 +2,22 @@
 
 import ./bucket { Bucket, Credit, Meter, Tick, credit_per_byte }
 import ./config { Burst, Rate }
+import ./line { Place }
 
 // The bucket has a meter to itself, since it refills at the peak whatever the tunnel does.
-pub type Peak { internal readonly meter: Meter, internal readonly bucket: Bucket }
+pub type Peak {
+  internal readonly meter: Meter,
+  internal readonly bucket: Bucket,
+  internal place: Place,
+}
 
 // Returns a peak whose bucket holds `level`, or as much of that as fits.
-internal fn Peak.new(rate: Rate, burst: Burst, level: Credit, now: Tick) -> Peak {
+internal fn Peak.new(rate: Rate, burst: Burst, level: Credit, place: Place, now: Tick) -> Peak {
   claim result.meter.rate == rate and result.bucket.size == burst and result.is_valid_at(now)
   claim result.allowance(now) == min(level, burst * credit_per_byte)
 
   meter = Meter(rate, now)
-  Peak { meter, bucket: Bucket(burst, level, meter.reading(now)) }
+  Peak { meter, bucket: Bucket(burst, level, meter.reading(now)), place }
 }
 
 internal fn Peak.level(self, now: Tick) -> Credit {

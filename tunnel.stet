@@ -8,6 +8,7 @@ import ./bucket { Bucket, Meter, Tick, credit_for, credit_per_byte, last_tick }
 import ./config { Rate, Share, TunnelConfig }
 import ./flow { Flow }
 import ./hold { Datagram, Hold }
+import ./line { Deferral, Line, Place, Request }
 import ./rate { Report, part_of, rate_after, rate_for_share }
 
 type Lane { meter: Meter, flow_count: Int } where flow_count >= 1
@@ -17,6 +18,7 @@ pub type Tunnel {
   internal readonly meter: Meter,
   internal readonly bucket: Bucket,
   internal readonly hold: Hold? = none,
+  internal line: Line = Line(),
   lanes: Map<Share, Lane> = Map(),
   // Each flow's share, which is there to prove that the lanes' counts are right.
   internal readonly shares: ProofOnly<SpecMap<Id<Flow>, Share>> = proof_only(SpecMap()),
@@ -78,6 +80,7 @@ internal fn Tunnel.configure(edit self, config: TunnelConfig, now: Tick) {
   reading = @meter.reading(now)
   @config = config
   @hold = none  // Its datagram may not fit any more.
+  @line.forget_answer()
   @bucket = Bucket(config.burst, @bucket.level(reading), reading)
   @meter.set_rate(@meter.rate.clamp(config.floor, config.ceiling), now)
   divide(edit @lanes, @meter.rate, now)
@@ -112,9 +115,34 @@ internal fn Tunnel.save_for(edit self, datagram: Datagram, now: Tick) {
 // A loan has to leave half of the burst, for flows that are sending from their own buckets.
 internal fn Tunnel.can_lend(self, bytes: Size) -> Bool { bytes <= @config.burst / 2 }
 
+// Returns the number of microseconds from `now` until the tunnel would lend a datagram. Others
+// only give way to it if it isn't waiting longer for its peak, or the spare rate would go unused.
+internal fn Tunnel.ask_to_borrow(
+  edit self,
+  edit place: Place,
+  request: Request,
+  peak_wait: i128,
+  now: Tick,
+) -> i128 {
+  proved require @is_valid_at(now) and @can_lend(request.bytes)
+
+  spare_wait = @wait_for_spare(request.bytes, now)
+  deferral = @line.ask(edit place, request, @config.burst, @meter.reading(now))
+  if peak_wait <= spare_wait { @line.join(edit place, request) }
+  max(spare_wait, @meter.wait_for(@end_of(deferral), now))
+}
+
+// Returns the reading at which a borrower stops giving way. That's a microsecond after there's
+// room, so that the others are first even if their datagrams need a full bucket.
+fn Tunnel.end_of(self, deferral: Deferral) -> i128 {
+  full = credit_for(@config.burst)
+  room_at = @bucket.empty_at + min(full / 2 + credit_for(deferral.room), full)
+  max(min(room_at + @meter.rate, deferral.until), 0)
+}
+
 // Returns the number of microseconds from `now` until the tunnel has `bytes` to spare: it would
 // still hold half of its burst without them, and it isn't saving up for anything.
-internal fn Tunnel.wait_for_spare(self, bytes: Size, now: Tick) -> i128 {
+fn Tunnel.wait_for_spare(self, bytes: Size, now: Tick) -> i128 {
   proved require @is_valid_at(now) and @can_lend(bytes)
 
   spare_at = @bucket.empty_at + credit_for(@config.burst) / 2 + credit_for(bytes)

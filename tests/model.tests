@@ -1,5 +1,8 @@
 // Runs the package beside a slow model, which is written from SPEC.md and NOTES.md and shares no
 // code with it. The model has no meters or lanes: it tops up every bucket whenever time passes.
+//
+// It doesn't work out which borrower gives way, which tests/peaks.tests judges by its results. It
+// takes the package's word for that, within the limits that giving way has to keep to.
 
 import pacer { FlowConfig, FlowId, Pacer, TunnelConfig, TunnelId, Verdict }
 import random
@@ -11,7 +14,14 @@ const end_of_time = (MonotonicTime.distant_future() - MonotonicTime.distant_past
 // What a tunnel is saving up for. It lapses when the tunnel has earned `remaining` more.
 data ModelHold { flow: FlowId, cost: i128, turn: i128, remaining: i128 }
 
-data ModelTunnel { config: TunnelConfig, rate: Int, level: i128, hold: ModelHold? = none }
+data ModelTunnel {
+  config: TunnelConfig,
+  rate: Int,
+  level: i128,
+  hold: ModelHold? = none,
+  // The flows that may be waiting to borrow, and what the tunnel has earned since each last asked.
+  borrowers: Map<FlowId, i128> = Map(),
+}
 
 // `peak_level` only means something while the flow has a peak.
 data ModelFlow {
@@ -49,6 +59,8 @@ fn Model.reach(edit self, now: Int) {
   @micros = now
   for _, edit tunnel in @tunnels {
     tunnel.level = min(tunnel.level + tunnel.rate * micros, tunnel.config.burst * million)
+    for _, edit earned in tunnel.borrowers { earned += tunnel.rate * micros }
+    tunnel.borrowers.retain((_, earned) => earned < 2 * million * tunnel.config.burst)
     if tunnel.hold is some(hold) {
       remaining = hold.remaining - tunnel.rate * micros
       tunnel.hold = if remaining > 0 { ModelHold { ..hold, remaining } } else { none }
@@ -65,8 +77,9 @@ fn Model.reach(edit self, now: Int) {
   }
 }
 
-fn Model.admit(edit self, id: FlowId, bytes: Int, now: Int) -> Verdict {
+fn Model.admit(edit self, id: FlowId, bytes: Int, now: Int, real: Verdict) -> Verdict {
   @reach(now)
+  real_wait = if real is :wait_until(due) { (due - time_at(@micros)).micros() } else { 0 }
   rate = @flow_rate(id) else return :no_such_flow
   edit flow = @flows[id]
   edit tunnel = @tunnels[flow.tunnel]
@@ -92,7 +105,9 @@ fn Model.admit(edit self, id: FlowId, bytes: Int, now: Int) -> Verdict {
 
   var wait = max(time_to_earn(cost - flow.level, rate), tunnel_wait)
   if not is_own and flow.config.peak is not none and tunnel.loan_wait(cost) is some(loan_wait) {
-    wait = min(wait, loan_wait)
+    longest = if real == :wait_until(time_at(end_of_time)) { wait } else { real_wait }
+    wait = min(wait, max(loan_wait, min(longest, tunnel.longest_giving_way(id))))
+    tunnel.borrowers[id] = 0
   }
 
   wait = max(wait, peak_wait)
@@ -100,6 +115,7 @@ fn Model.admit(edit self, id: FlowId, bytes: Int, now: Int) -> Verdict {
 
   if flow.config.peak is not none { flow.peak_level -= cost }
   tunnel.level -= cost
+  tunnel.borrowers.swap_remove(id)
   if is_own {
     flow.level -= cost
     flow.last_sent = @micros
@@ -116,9 +132,21 @@ fn ModelTunnel.loan_wait(self, cost: i128) -> i128? {
   time_to_earn(max(needed - @level, @hold?.remaining else 0), @rate)
 }
 
+// A borrower only gives way to another that has asked within two bursts, and not for long once the
+// tunnel's bucket is full.
+fn ModelTunnel.longest_giving_way(self, id: FlowId) -> i128 {
+  since_latest = @borrowers
+      .filter_map((other, earned) => if other == id { none } else { earned })
+      .min()
+    else return 0
+  full = @config.burst * million
+  min(time_to_earn(2 * full - since_latest, @rate), time_to_earn(full - @level, @rate) + 1)
+}
+
 fn Model.release(edit self, id: FlowId) {
   for _, edit tunnel in @tunnels {
     if tunnel.hold?.flow == id { tunnel.hold = none }
+    tunnel.borrowers.swap_remove(id)
   }
 }
 
@@ -313,12 +341,12 @@ fn Trial.remove_flow(edit self, id: FlowId) {
 fn Trial.admit(edit self, id: FlowId) {
   bytes = @any_size(id)
   verdict = @real.admit(id, bytes, time_at(@now))
-  expect verdict == @model.admit(id, bytes, @now)
+  expect verdict == @model.admit(id, bytes, @now, verdict)
   if verdict is :wait_until(due) and due != time_at(end_of_time) and @rng.below(2) == 0 {
     micros = (due - time_at(0)).micros()
     expect @real.admit(id, bytes, due - 1us) == verdict
-    expect @model.admit(id, bytes, micros - 1) == verdict
-    expect @real.admit(id, bytes, due) == :send and @model.admit(id, bytes, micros) == :send
+    expect @model.admit(id, bytes, micros - 1, verdict) == verdict
+    expect @real.admit(id, bytes, due) == :send and @model.admit(id, bytes, micros, :send) == :send
     @clock = max(@clock, micros)
   }
 }

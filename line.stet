@@ -1,0 +1,163 @@
+// Who gives way when several flows want to borrow from a tunnel.
+//
+// Each borrower has a position, which is the bytes that it has borrowed per share. One that's too
+// far ahead of the average of those that are waiting has to leave room for them. The average needs
+// only running totals, so no waiting borrower is ever visited, or forgotten for a more urgent one.
+//
+// Positions are floats, since they're only compared and no integer could span every share. They
+// decide who goes first, and never how much a bucket holds.
+
+import idmap { Id }
+import ./bucket { Credit, credit_for }
+import ./config { Burst, Share }
+import ./flow { Flow }
+
+pub data Request { flow: Id<Flow>, share: Share, bytes: Size }
+
+// A borrower has to wait until the tunnel has `room` bytes to spare, or its meter reads `until`.
+pub data Deferral { room: Int = 0, until: i128 = 0 } where room >= 0 and 0 <= until <= 1 << 124
+
+// What a flow keeps of its dealings with its tunnel's line.
+pub type Place {
+  // The start of the period in which it last asked, and its position from that period's origin.
+  period: Credit? = none,
+  position: F64 = 0.0,
+  // The bytes that it has to borrow to draw level with the others, or less than 0 if it's ahead.
+  owed: F64 = 0.0,
+  waiting: Request? = none,
+}
+
+// Totals over the waiting borrowers that last asked in one period.
+type Period { start: Credit = 0, shares: i128 = 0, bytes: F64 = 0.0, weighted_positions: F64 = 0.0 }
+
+// A period lasts while the tunnel earns one burst, and only two are kept. That's how a borrower
+// that never comes back drops out of the totals.
+pub type Line {
+  current: Period = Period {},
+  previous: Period = Period {},
+  // Each period takes the latest position as its origin, so that positions stay small and precise.
+  latest_position: F64 = 0.0,
+  origin_shift: F64 = 0.0,
+  // The last answer is repeated, so that a wait stays exact though the periods move on.
+  pub readonly last_answer: (Request, Deferral)? = none,
+}
+
+pub fn Place.new() -> Place { Place {} }
+pub fn Line.new() -> Line { Line {} }
+
+// Says how a borrower has to give way. It's out of the line afterwards, until it calls `join`.
+pub fn Line.ask(
+  edit self,
+  edit place: Place,
+  request: Request,
+  burst: Burst,
+  reading: Credit,
+) -> Deferral {
+  claim @last_answer == (request, result)
+  claim if old @last_answer is some((asked, answer)) and asked == request { result == answer }
+
+  @advance(burst, reading)
+  @remove(edit place)
+  deferral = @assess(edit place, request, burst)
+  @latest_position = place.position
+  if @last_answer is some((asked, answer)) and asked == request { return answer }
+  @last_answer = (request, deferral)
+  deferral
+}
+
+// Puts a borrower that has just asked in the line, so that others give way to it.
+pub fn Line.join(edit self, edit place: Place, request: Request) {
+  place.waiting = request
+  @current.add(request, place.position, 1)
+}
+
+pub fn Line.leave(edit self, edit place: Place) {
+  @remove(edit place)
+  @forget_answer()
+}
+
+pub fn Line.forget_answer(edit self) { @last_answer = none }
+
+// Records a loan to a borrower that has left the line.
+pub fn Line.charge(self, edit place: Place, share: Share, bytes: Size) {
+  place.position += F64(bytes) / F64(share)
+  place.owed -= F64(bytes) * @shares() / (@shares() + F64(share))
+}
+
+fn Line.shares(self) -> F64 { F64(@current.shares) + F64(@previous.shares) }
+
+fn Line.advance(edit self, burst: Burst, reading: Credit) {
+  length = credit_for(burst)
+  end = @current.start + length
+  if reading < end { return }
+
+  @previous = if reading < end + length { @current } else { Period { start: reading - length } }
+  @current = Period { start: if reading < end + length { end } else { reading } }
+  @origin_shift = replace(edit @latest_position, 0.0)
+}
+
+fn Line.remove(edit self, edit place: Place) {
+  request = place.waiting.take() else return
+  if place.period == @current.start {
+    @current.add(request, place.position, -1)
+  } else if place.period == @previous.start {
+    @previous.add(request, place.position, -1)
+  }
+}
+
+// Brings a borrower's place up to date, and works out whether it's entitled to its datagram.
+fn Line.assess(self, edit place: Place, request: Request, burst: Burst) -> Deferral {
+  position = @position_of(place)
+  others = @shares()
+  if others == 0.0 {
+    place = Place { period: @current.start, position: position else @latest_position }
+    return Deferral {}
+  }
+
+  share = F64(request.share)
+  part = share / (share + others)
+  waiting = @current.bytes + @previous.bytes + F64(request.bytes)
+
+  // One that has been away is owed just what it was. The limit is for one that's behind only
+  // because it wants less, or its peak holds it back.
+  average = @average_position()
+  owed = position.map(it => (average - it) * others * part) else place.owed
+  place.owed = min(owed, 2.0 * waiting + F64(burst))
+  place.position = average - place.owed / (others * part)
+  place.period = @current.start
+
+  // What they're all owed adds up to 0, so some borrower's entitlement always covers its datagram.
+  // Without the half burst they'd take strict turns, and a late one would idle the tunnel.
+  entitlement = place.owed + part * (waiting + F64(burst) / 2.0)
+  missing = F64(request.bytes) - entitlement
+  if missing <= 0.0 { return Deferral {} }
+
+  periods = if @current.shares == 0 { 1 } else { 2 }
+  Deferral {
+    room: (waiting + missing).to_int_clamped(0, burst),
+    until: @current.start + periods * credit_for(burst),
+  }
+}
+
+// Returns a position from the current origin, or none if its flow hasn't asked in either period.
+fn Line.position_of(self, place: Place) -> F64? {
+  if place.period == @current.start { return place.position }
+  if place.period == @previous.start { place.position - @origin_shift } else { none }
+}
+
+fn Line.average_position(self) -> F64 {
+  earlier = @previous.weighted_positions - F64(@previous.shares) * @origin_shift
+  (@current.weighted_positions + earlier) / @shares()
+}
+
+type Sign = Int where it == 1 or it == -1
+
+fn Period.add(edit self, request: Request, position: F64, sign: Sign) {
+  @shares = @shares.checked_add(i128(request.share) * sign)
+    else panic("a pacer holds fewer than 2^32 flows")
+  @bytes += F64(sign * request.bytes)
+  @weighted_positions += F64(sign) * F64(request.share) * position
+
+  // Rounding may have left something behind.
+  if @shares == 0 { self = Period { start: @start } }
+}
