@@ -19,8 +19,8 @@ pub data Deferral { room: Int = 0, until: i128 = 0 } where room >= 0 and 0 <= un
 
 // What a flow keeps of its dealings with its tunnel's line.
 pub type Place {
-  // The start of the period in which it last asked, and its position from that period's origin.
-  period: Credit? = none,
+  // The number of the period in which it last asked, and its position from that period's origin.
+  period: Int? = none,
   position: F64 = 0.0,
   // The bytes that it has to borrow to draw level with the others, or less than 0 if it's ahead.
   owed: F64 = 0.0,
@@ -28,13 +28,19 @@ pub type Place {
 }
 
 // Totals over the waiting borrowers that last asked in one period.
-type Period { start: Credit = 0, shares: i128 = 0, bytes: F64 = 0.0, weighted_positions: F64 = 0.0 }
+type Period {
+  number: Int,
+  start: Credit = 0,
+  shares: i128 = 0,
+  bytes: F64 = 0.0,
+  weighted_positions: F64 = 0.0,
+}
 
 // A period lasts while the tunnel earns one burst, and only two are kept. That's how a borrower
 // that never comes back drops out of the totals.
 pub type Line {
-  current: Period = Period {},
-  previous: Period = Period {},
+  current: Period = Period { number: 1 },
+  previous: Period = Period { number: 0 },
   // Each period takes the latest position as its origin, so that positions stay small and precise.
   latest_position: F64 = 0.0,
   origin_shift: F64 = 0.0,
@@ -73,10 +79,15 @@ pub fn Line.join(edit self, edit place: Place, request: Request) {
 
 pub fn Line.leave(edit self, edit place: Place) {
   @remove(edit place)
-  @forget_answer()
+  @last_answer = none
 }
 
-pub fn Line.forget_answer(edit self) { @last_answer = none }
+// Drops every borrower from the line, until it asks again.
+pub fn Line.clear(edit self, reading: Credit) {
+  @begin_period(reading)
+  @begin_period(reading)
+  @last_answer = none
+}
 
 // Records a loan to a borrower that has left the line.
 pub fn Line.charge(self, edit place: Place, share: Share, bytes: Size) {
@@ -87,20 +98,22 @@ pub fn Line.charge(self, edit place: Place, share: Share, bytes: Size) {
 fn Line.shares(self) -> F64 { F64(@current.shares) + F64(@previous.shares) }
 
 fn Line.advance(edit self, burst: Burst, reading: Credit) {
-  length = credit_for(burst)
-  end = @current.start + length
-  if reading < end { return }
+  end = @current.start + credit_for(burst)
+  if reading >= end { @begin_period(end) }
+  if reading >= end + credit_for(burst) { @begin_period(reading) }
+}
 
-  @previous = if reading < end + length { @current } else { Period { start: reading - length } }
-  @current = Period { start: if reading < end + length { end } else { reading } }
+fn Line.begin_period(edit self, start: Credit) {
+  @previous = @current
+  @current = Period { number: @current.number + 1, start }
   @origin_shift = replace(edit @latest_position, 0.0)
 }
 
 fn Line.remove(edit self, edit place: Place) {
   request = place.waiting.take() else return
-  if place.period == @current.start {
+  if place.period == @current.number {
     @current.add(request, place.position, -1)
-  } else if place.period == @previous.start {
+  } else if place.period == @previous.number {
     @previous.add(request, place.position, -1)
   }
 }
@@ -110,7 +123,7 @@ fn Line.assess(self, edit place: Place, request: Request, burst: Burst) -> Defer
   position = @position_of(place)
   others = @shares()
   if others == 0.0 {
-    place = Place { period: @current.start, position: position else @latest_position }
+    place = Place { period: @current.number, position: position else @latest_position }
     return Deferral {}
   }
 
@@ -124,7 +137,7 @@ fn Line.assess(self, edit place: Place, request: Request, burst: Burst) -> Defer
   owed = position.map(it => (average - it) * others * part) else place.owed
   place.owed = min(owed, 2.0 * waiting + F64(burst))
   place.position = average - place.owed / (others * part)
-  place.period = @current.start
+  place.period = @current.number
 
   // What they're all owed adds up to 0, so some borrower's entitlement always covers its datagram.
   // Without the half burst they'd take strict turns, and a late one would idle the tunnel.
@@ -141,8 +154,8 @@ fn Line.assess(self, edit place: Place, request: Request, burst: Burst) -> Defer
 
 // Returns a position from the current origin, or none if its flow hasn't asked in either period.
 fn Line.position_of(self, place: Place) -> F64? {
-  if place.period == @current.start { return place.position }
-  if place.period == @previous.start { place.position - @origin_shift } else { none }
+  if place.period == @current.number { return place.position }
+  if place.period == @previous.number { place.position - @origin_shift } else { none }
 }
 
 fn Line.average_position(self) -> F64 {
@@ -159,5 +172,5 @@ fn Period.add(edit self, request: Request, position: F64, sign: Sign) {
   @weighted_positions += F64(sign) * F64(request.share) * position
 
   // Rounding may have left something behind.
-  if @shares == 0 { self = Period { start: @start } }
+  if @shares == 0 { self = Period { number: @number, start: @start } }
 }

@@ -78,9 +78,9 @@ internal fn Tunnel.configure(edit self, config: TunnelConfig, now: Tick) {
   claim @config == config and @meter.rate == max(min(old @meter.rate, config.ceiling), config.floor)
 
   reading = @meter.reading(now)
+  if config.burst != @config.burst { @line.clear(reading) }  // Its periods are a burst long.
   @config = config
   @hold = none  // Its datagram may not fit any more.
-  @line.forget_answer()
   @bucket = Bucket(config.burst, @bucket.level(reading), reading)
   @meter.set_rate(@meter.rate.clamp(config.floor, config.ceiling), now)
   divide(edit @lanes, @meter.rate, now)

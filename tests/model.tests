@@ -60,7 +60,6 @@ fn Model.reach(edit self, now: Int) {
   for _, edit tunnel in @tunnels {
     tunnel.level = min(tunnel.level + tunnel.rate * micros, tunnel.config.burst * million)
     for _, edit earned in tunnel.borrowers { earned += tunnel.rate * micros }
-    tunnel.borrowers.retain((_, earned) => earned < 2 * million * tunnel.config.burst)
     if tunnel.hold is some(hold) {
       remaining = hold.remaining - tunnel.rate * micros
       tunnel.hold = if remaining > 0 { ModelHold { ..hold, remaining } } else { none }
@@ -264,6 +263,7 @@ fn Trial.configure_tunnel(edit self, id: TunnelId) {
   @real.configure_tunnel(id, config, time_at(@now))
   @model.reach(@now)
   edit tunnel = @model.tunnels[id]
+  if config.burst != tunnel.config.burst { tunnel.borrowers = Map() }
   tunnel.config = config
   tunnel.hold = none
   tunnel.rate = max(min(tunnel.rate, config.ceiling), config.floor)
@@ -424,4 +424,8 @@ test "the pacer agrees with the model when flows have peaks, on a real tunnel's 
 
 test "the pacer agrees with the model when flows have peaks, on extreme numbers" (seed: u64) {
   run_trial(seed, extreme, peaks: 3)
+}
+
+test "a borrower that has gone holds up no loan for too long when a tunnel's burst changes" {
+  run_trial(13313745058175908254, realistic, peaks: 3)
 }
