@@ -1,6 +1,6 @@
 // Runs a gateway whose flows always have more to send than their tunnel can carry, and checks that
 // none of them is starved. The flows differ in their shares, their buckets and their datagrams, and
-// most are soon replaced by new ones, whose buckets are full.
+// most are soon replaced by new ones, whose buckets are full. In one test, some of them have peaks.
 
 import pacer { FlowConfig, FlowId, Pacer, TunnelConfig, TunnelId }
 import random
@@ -16,7 +16,7 @@ data Sender {
   bytes: Size,
   offered_at: MonotonicTime,
   asks_at: MonotonicTime,
-  // The lowest rate that the flow has had since it first asked.
+  // The lowest rate that the flow has had since it first asked, or its peak if that's lower.
   slowest: Int,
 }
 
@@ -25,6 +25,7 @@ data Gateway {
   pacer: Pacer,
   tunnel: TunnelId,
   burst: Size,
+  has_peaks: Bool,
   senders: List<Sender> = [],
   now: MonotonicTime = start,
 }
@@ -33,7 +34,8 @@ fn time_to_earn(bytes: Int, rate: Int) -> Duration { (bytes * 1_000_000).ceil_di
 
 fn Gateway.new_sender(edit self, stay: Duration) -> Sender {
   largest = if @rng.below(2) == 0 { @burst / 8 } else { @rng.between(@burst / 8, @burst) }
-  config = FlowConfig(share: 1 << @rng.below(5), burst: largest + @rng.below(4 * @burst))
+  var config = FlowConfig(share: 1 << @rng.below(5), burst: largest + @rng.below(4 * @burst))
+  if @has_peaks and @rng.below(2) == 0 { config = config.with_peak(@rng.between(100, 4 * floor)) }
   flow = @pacer.add_flow(@tunnel, config, @now)
   Sender {
     flow,
@@ -60,6 +62,9 @@ fn Gateway.step(edit self) {
 
   for edit sender in @senders {
     sender.slowest = min(sender.slowest, @pacer.flow_rate(sender.flow) else panic("it's there"))
+    if @pacer.flow_config(sender.flow)?.peak is some(peak) {
+      sender.slowest = min(sender.slowest, peak)
+    }
   }
 
   sender = @senders[next]
@@ -92,11 +97,11 @@ fn Gateway.ask(edit self, index: Int) {
   }
 }
 
-test "no flow is starved, whatever the others send and however they come and go" (seed: u64) {
+fn run_gateway(seed: u64, has_peaks: Bool) {
   var rng = random.new(seed), pacer = Pacer()
   burst = rng.between(64, 128)
   tunnel = pacer.add_tunnel(TunnelConfig(ceiling: 2 * floor, floor, step: floor / 4, burst))
-  var gateway = Gateway { rng, pacer, tunnel, burst }
+  var gateway = Gateway { rng, pacer, tunnel, burst, has_peaks }
 
   for _ in 0..gateway.rng.between(1, 3) { gateway.senders.push(gateway.new_sender(1h)) }
   for _ in 0..gateway.rng.between(0, 4) { gateway.senders.push(gateway.new_sender(100ms)) }
@@ -107,3 +112,9 @@ test "no flow is starved, whatever the others send and however they come and go"
     expect sender.asks_at - sender.offered_at <= gateway.longest_wait(sender)
   }
 }
+
+test "no flow is starved, whatever the others send and however they come and go" (seed: u64) {
+  run_gateway(seed, has_peaks: false)
+}
+
+test "no flow is starved when flows borrow" (seed: u64) { run_gateway(seed, has_peaks: true) }

@@ -1,8 +1,8 @@
 // Runs the package beside a slow model, which is written from SPEC.md and NOTES.md and shares no
 // code with it. The model has no meters or lanes: it tops up every bucket whenever time passes.
 //
-// It doesn't work out which borrower gives way, which tests/peaks.tests judges by its results. It
-// takes the package's word for that, within the limits that giving way has to keep to.
+// It doesn't work out which borrower gives way, which tests/borrowers.tests judges by its results.
+// It takes the package's word for that, within the limits that giving way has to keep to.
 
 import pacer { FlowConfig, FlowId, Pacer, TunnelConfig, TunnelId, Verdict }
 import random

@@ -1,12 +1,7 @@
 // Examples of peaks and loans, on a tunnel of 1,000,000 bytes per second with a burst of 15,000.
 
-import pacer { FlowConfig, FlowId, Pacer, TunnelConfig, TunnelId }
-
-fn at(micros: Int) -> MonotonicTime { MonotonicTime.distant_past() + 24h + micros * 1us }
-
-fn limits(burst: Int = 15_000) -> TunnelConfig {
-  TunnelConfig(ceiling: 1_000_000, floor: 10_000, step: 50_000, burst: burst)
-}
+import pacer { FlowConfig, FlowId, Pacer, TunnelId }
+import ./busy { Busy, at, limits, run_until }
 
 fn light_flow(peak: Int? = 500_000, burst: Int = 3000) -> FlowConfig {
   FlowConfig(share: 1, burst: burst).with_peak(peak)
@@ -123,66 +118,10 @@ test "a loan is never charged to the flow's own bucket" {
   expect pacer.admit(light, 1500, at(6000)) == :wait_until(at(75_000))
 }
 
-// A flow that asks again when it's told to, and has its next datagram `gap` after it sends one.
-data Busy {
-  flow: FlowId,
-  bytes: Size,
-  gap: Duration = 0s,
-  asks_at: MonotonicTime = at(0),
-  sent: Int = 0,
-  waits: Int = 0,
-}
-
-// Runs these flows up to `end`. Those that ask at the same time do so in the order of the list.
-fn run_until(edit pacer: Pacer, edit flows: [Busy], end: MonotonicTime) {
-  while flows.find_min_by(busy => busy.asks_at) is some(next) and flows[next].asks_at <= end {
-    edit busy = flows[next]
-    match pacer.admit(busy.flow, busy.bytes, busy.asks_at) {
-      :send => {
-        busy.sent += busy.bytes
-        busy.asks_at += busy.gap
-      }
-      :wait_until(due) => {
-        busy.waits += 1
-        busy.asks_at = due
-      }
-      :too_large | :no_such_flow => panic("the flow is there, and its datagrams fit")
-    }
-  }
-}
-
 test "one busy flow can use a tunnel that's otherwise quiet, but only if it has a peak" {
   (peak, least, most) = each((some(1_000_000), 9_900_000, 10_003_000), (none, 202_800, 202_800))
   var (pacer, _, light, _) = two_flows(light_flow(peak))
   var flows = [Busy { flow: light, bytes: 1200 }]
   run_until(edit pacer, edit flows, at(10_000_000))
   expect least <= flows[0].sent <= most
-}
-
-fn borrower(share: Int, peak: Int = 1_000_000) -> FlowConfig {
-  FlowConfig(share, burst: 3000).with_peak(peak)
-}
-
-fn is_near(sent: Int, expected: Int) -> Bool { (sent - expected).abs() * 20 <= expected }
-
-test "borrowers split what's lent by their shares, and what one's peak leaves goes to the other" {
-  (small_bytes, large_bytes) = each((200, 1400), (1400, 200))
-  (peak, small_sent, large_sent) =
-    each((1_000_000, 2_475_000, 7_425_000), (300_000, 6_900_000, 3_000_000))
-
-  var pacer = Pacer()
-  tunnel = pacer.add_tunnel(limits())
-  voice = pacer.add_flow(tunnel, FlowConfig(share: 46, burst: 3000), at(0))
-  var flows = [
-    Busy { flow: pacer.add_flow(tunnel, borrower(1), at(0)), bytes: small_bytes },
-    Busy { flow: pacer.add_flow(tunnel, borrower(3, peak), at(0)), bytes: large_bytes },
-    Busy { flow: voice, bytes: 200, gap: 20ms },
-  ]
-
-  is_reversed = each(false, true)
-  if is_reversed { flows.reverse() }
-  run_until(edit pacer, edit flows, at(10_000_000))
-  if is_reversed { flows.reverse() }
-  expect is_near(flows[0].sent, small_sent) and is_near(flows[1].sent, large_sent)
-  expect flows[2].waits == 0
 }

@@ -1,0 +1,191 @@
+// How several borrowers split what a tunnel lends.
+
+import pacer { FlowConfig, FlowId, Pacer, TunnelId }
+import random
+import ./busy { Busy, at, limits, run_until }
+
+fn borrower(share: Int, peak: Int = 1_000_000) -> FlowConfig {
+  FlowConfig(share, burst: 3000).with_peak(peak)
+}
+
+fn is_near(sent: Int, expected: Int) -> Bool { (sent - expected).abs() * 20 <= expected }
+
+test "borrowers split what's lent by their shares, and what one's peak leaves goes to the other" {
+  (small_bytes, large_bytes) = each((200, 1400), (1400, 200))
+  (peak, small_sent, large_sent) =
+    each((1_000_000, 2_475_000, 7_425_000), (300_000, 6_900_000, 3_000_000))
+
+  var pacer = Pacer()
+  tunnel = pacer.add_tunnel(limits())
+  voice = pacer.add_flow(tunnel, FlowConfig(share: 46, burst: 3000), at(0))
+  var flows = [
+    Busy { flow: pacer.add_flow(tunnel, borrower(1), at(0)), bytes: small_bytes },
+    Busy { flow: pacer.add_flow(tunnel, borrower(3, peak), at(0)), bytes: large_bytes },
+    Busy { flow: voice, bytes: 200, gap: 20ms },
+  ]
+
+  is_reversed = each(false, true)
+  if is_reversed { flows.reverse() }
+  run_until(edit pacer, edit flows, at(10_000_000))
+  if is_reversed { flows.reverse() }
+  expect is_near(flows[0].sent, small_sent) and is_near(flows[1].sent, large_sent)
+  expect flows[2].waits == 0
+}
+
+// Returns a tunnel that's nearly all spare, and two borrowers with shares of 1 and 3.
+fn two_borrowers(edit pacer: Pacer, sizes: (Int, Int)) -> (TunnelId, [Busy; 2]) {
+  tunnel = pacer.add_tunnel(limits())
+  _ = pacer.add_flow(tunnel, FlowConfig(share: 996, burst: 3000), at(0))
+  (
+    tunnel,
+    [
+      Busy { flow: pacer.add_flow(tunnel, borrower(1), at(0)), bytes: sizes.0 },
+      Busy { flow: pacer.add_flow(tunnel, borrower(3), at(0)), bytes: sizes.1 },
+    ],
+  )
+}
+
+type Absence = quiet | on_another_tunnel | under_a_low_peak
+
+test "time spent quiet, on another tunnel or under a low peak earns no larger part later" {
+  var pacer = Pacer()
+  var (tunnel, flows) = two_borrowers(edit pacer, each((400, 1400), (1400, 400)))
+  run_until(edit pacer, edit flows, at(100_000))
+
+  absent = each(0, 1)
+  flow = flows[absent].flow
+  config = pacer.flow_config(flow) else panic("it's there")
+  match each(Absence.all) {
+    :quiet => flows[absent].asks_at = at(2_000_000)
+    :on_another_tunnel => pacer.move_flow(flow, pacer.add_tunnel(limits()), at(100_000))
+    :under_a_low_peak => pacer.configure_flow(flow, config.with_peak(50_000), at(100_000))
+  }
+
+  run_until(edit pacer, edit flows, at(1_999_999))
+  pacer.move_flow(flow, tunnel, at(2_000_000))
+  pacer.configure_flow(flow, config, at(2_000_000))
+  for edit busy in flows { busy.sent = 0 }
+  run_until(edit pacer, edit flows, at(4_000_000))
+  expect is_near(flows[0].sent, 500_000) and is_near(flows[1].sent, 1_500_000)
+}
+
+test "a borrower gains nothing by pausing until the line has forgotten it" {
+  var pacer = Pacer()
+  var (_, flows) = two_borrowers(edit pacer, (1400, 1400))
+  pacer.configure_flow(flows[1].flow, borrower(300), at(0))
+  flows[0].gap = 31ms
+  run_until(edit pacer, edit flows, at(5_000_000))
+  expect flows[0].sent <= 5_000_000 / 301 + 3000 + 1400
+}
+
+test "giving the same settings again and again doesn't change the split" {
+  var pacer = Pacer()
+  var (tunnel, flows) = two_borrowers(edit pacer, (400, 1400))
+  for micros in 5000..=2_000_000 by 5000 {
+    run_until(edit pacer, edit flows, at(micros))
+    pacer.configure_flow(flows[0].flow, borrower(1), at(micros))
+    pacer.configure_tunnel(tunnel, limits(), at(micros))
+  }
+
+  expect is_near(flows[0].sent, 500_000) and is_near(flows[1].sent, 1_500_000)
+}
+
+// Returns a tunnel and two borrowers. The second, whose share is far larger, has been told to wait.
+// The first has asked at 9,000, when there was room for it, and is giving way.
+fn giving_way(edit pacer: Pacer) -> (TunnelId, FlowId, FlowId) {
+  tunnel = pacer.add_tunnel(limits())
+  booked = pacer.add_flow(tunnel, FlowConfig(share: 9899, burst: 15_000), at(0))
+  light = pacer.add_flow(tunnel, borrower(1), at(0))
+  heavy = pacer.add_flow(tunnel, borrower(100), at(0))
+  for (flow, bytes) in [(light, 3000), (heavy, 3000), (booked, 9000)] {
+    expect pacer.admit(flow, bytes, at(0)) == :send
+  }
+
+  expect pacer.admit(heavy, 1500, at(0)) == :wait_until(at(9000))
+
+  // It waits for half the burst, both datagrams and the 1,396 bytes that it isn't entitled to.
+  expect pacer.admit(light, 1500, at(9000)) == :wait_until(at(11_897))
+  (tunnel, light, heavy)
+}
+
+test "a borrower that never comes back doesn't stop another's loans" {
+  var pacer = Pacer()
+  (_, light, _) = giving_way(edit pacer)
+  expect pacer.admit(light, 1500, at(11_896)) == :wait_until(at(11_897))
+
+  var flows = [Busy { flow: light, bytes: 1500, asks_at: at(11_897) }]
+  run_until(edit pacer, edit flows, at(1_000_000))
+
+  // It has had all that the tunnel earned above its half, but for what its peak couldn't make up.
+  expect flows[0].sent >= 1_000_000 - 15_000 - 1500
+}
+
+test "a borrower that never comes back is forgotten within two bursts" {
+  var pacer = Pacer()
+  (tunnel, light, _) = giving_way(edit pacer)
+
+  // This keeps the tunnel from ever having the room that it was told to wait for.
+  other = pacer.add_flow(tunnel, FlowConfig(share: 1, burst: 30_000), at(9000))
+  for micros in 10_000..=29_000 by 1000 {
+    expect pacer.admit(other, 1000, at(micros)) == :send
+    expect pacer.admit(light, 1500, at(micros)) is :wait_until(due) and due <= at(30_000)
+  }
+
+  expect pacer.admit(light, 1500, at(30_000)) == :send
+}
+
+test "nobody gives way to a borrower that has sent, gone or been given new settings" {
+  var pacer = Pacer()
+  (_, light, heavy) = giving_way(edit pacer)
+  match each(0..4) {
+    0 => expect pacer.admit(heavy, 1, at(9001)) == :send
+    1 => pacer.remove_flow(heavy, at(9001))
+    2 => pacer.move_flow(heavy, pacer.add_tunnel(limits()), at(9001))
+    else => pacer.configure_flow(heavy, borrower(100).with_peak(none), at(9001))
+  }
+
+  expect pacer.admit(light, 1500, at(9001)) == :send
+}
+
+// Returns the bytes per second that each flow should get: its own rate and the same loan per share,
+// up to its peak, with the loan as large as the tunnel allows.
+fn fair_rates(pacer: Pacer, flows: [Busy]) -> List<F64> {
+  var low = 0.0, high = 1_000_000.0, rates = List<F64>()
+  for _ in 0..40 {
+    loan = (low + high) / 2.0
+    rates = flows.map(busy => {
+      config = pacer.flow_config(busy.flow) else panic("it's there")
+      own = pacer.flow_rate(busy.flow) else panic("it's there")
+      min(F64(own) + loan * F64(config.share), F64(config.peak else panic("it has one")))
+    })
+
+    if rates.sum() > 1_000_000.0 { high = loan } else { low = loan }
+  }
+
+  rates
+}
+
+test "busy borrowers get their shares, whatever their sizes, peaks and order" (seed: u64) {
+  var rng = random.new(seed), pacer = Pacer(), flows = List<Busy>()
+  tunnel = pacer.add_tunnel(limits())
+  _ = pacer.add_flow(tunnel, FlowConfig(share: 1 << rng.below(16), burst: 1), at(0))
+  for _ in 0..rng.between(2, 7) {
+    bytes = rng.choice([200, 1400, 7500, rng.between(200, 7500)]) else panic("there are four")
+    peak = if rng.below(3) == 0 { rng.between(50_000, 1_000_000) } else { 2_000_000 }
+    config = FlowConfig(share: 1 << rng.below(8), burst: bytes + 15_000).with_peak(peak)
+    flows.push(Busy { flow: pacer.add_flow(tunnel, config, at(0)), bytes })
+  }
+
+  // The first second uses up what the buckets began with.
+  run_until(edit pacer, edit flows, at(1_000_000))
+  for edit busy in flows { busy.sent = 0 }
+  for second in 2..=5 {
+    rng.shuffle(edit flows)
+    run_until(edit pacer, edit flows, at(second * 1_000_000))
+  }
+
+  // Each is within 2% of its part, apart from what it's ahead or behind by when the run stops.
+  for index, rate in fair_rates(pacer, flows) {
+    expect (F64(flows[index].sent) - 4.0 * rate).abs() <= 0.02 * 4.0 * rate + 45_000.0
+  }
+}

@@ -1,0 +1,37 @@
+// What the tests of peaks and of borrowers share.
+
+import pacer { FlowId, Pacer, TunnelConfig }
+
+pub fn at(micros: Int) -> MonotonicTime { MonotonicTime.distant_past() + 24h + micros * 1us }
+
+pub fn limits(burst: Int = 15_000) -> TunnelConfig {
+  TunnelConfig(ceiling: 1_000_000, floor: 10_000, step: 50_000, burst: burst)
+}
+
+// A flow that asks again when it's told to, and has its next datagram `gap` after it sends one.
+pub data Busy {
+  flow: FlowId,
+  bytes: Size,
+  gap: Duration = 0s,
+  asks_at: MonotonicTime = at(0),
+  sent: Int = 0,
+  waits: Int = 0,
+}
+
+// Runs these flows up to `end`. Those that ask at the same time do so in the order of the list.
+pub fn run_until(edit pacer: Pacer, edit flows: [Busy], end: MonotonicTime) {
+  while flows.find_min_by(busy => busy.asks_at) is some(next) and flows[next].asks_at <= end {
+    edit busy = flows[next]
+    match pacer.admit(busy.flow, busy.bytes, busy.asks_at) {
+      :send => {
+        busy.sent += busy.bytes
+        busy.asks_at += busy.gap
+      }
+      :wait_until(due) => {
+        busy.waits += 1
+        busy.asks_at = due
+      }
+      :too_large | :no_such_flow => panic("the flow is there, and its datagrams fit")
+    }
+  }
+}
