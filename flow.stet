@@ -1,6 +1,6 @@
 // One flow. Its bucket fills from the meter that its tunnel keeps for its share.
 
-import ./bucket { Bucket, Credit, Tick }
+import ./bucket { Bucket, Credit, Meter, Tick, credit_for, credit_per_byte }
 import ./config { FlowConfig, Share }
 import ./line { Line, Place }
 import ./peak { Peak }
@@ -16,6 +16,39 @@ pub type Flow {
 
 internal fn Flow.config(self) -> FlowConfig {
   FlowConfig { share: @share, burst: @bucket.size, peak: @peak?.meter.rate }
+}
+
+// Charges a datagram to any peak, and to the flow's own bucket if that holds it. Otherwise it's a
+// loan, which the line keeps count of.
+internal fn Flow.spend(edit self, bytes: Size, meter: Meter, edit line: Line, now: Tick) {
+  proved require @bucket.is_valid_at(meter, now)
+  proved require if @peak is some(peak) {
+    peak.is_valid_at(now) and bytes * credit_per_byte <= peak.allowance(now)
+  }
+
+  spec cost = bytes * credit_per_byte
+  spec level = (old @bucket).level_at(meter, now)
+  claim @config() == (old self).config() and @bucket.is_valid_at(meter, now)
+  claim @bucket.level_at(meter, now) == if cost <= level { level - cost } else { level }
+  claim @last_sent == if cost <= level { now } else { old @last_sent }
+  claim if old @peak is some(was) {
+    @peak is some(peak)
+      and peak.is_valid_at(now)
+      and peak.bucket.size == was.bucket.size
+      and peak.allowance(now) == was.allowance(now) - cost
+  }
+
+  reading = meter.reading(now)
+  is_loan = credit_for(bytes) > @bucket.level(reading)
+  if not is_loan {
+    @bucket.spend(bytes, reading)
+    @last_sent = now
+  }
+
+  edit peak = @peak else return
+  peak.spend(bytes, now)
+  line.leave(edit peak.place)
+  if is_loan { line.charge(edit peak.place, @share, bytes) }
 }
 
 // Stops others from giving way to this flow, if it's waiting to borrow.

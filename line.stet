@@ -20,7 +20,7 @@ pub data Deferral { room: Int = 0, until: i128 = 0 } where room >= 0 and 0 <= un
 // What a flow keeps of its dealings with its tunnel's line.
 pub type Place {
   // The number of the period in which it last asked, and its position from that period's origin.
-  period: Int? = none,
+  period: Size? = none,
   position: F64 = 0.0,
   // The bytes that it has to borrow to draw level with the others, or less than 0 if it's ahead.
   owed: F64 = 0.0,
@@ -28,19 +28,14 @@ pub type Place {
 }
 
 // Totals over the waiting borrowers that last asked in one period.
-type Period {
-  number: Int,
-  start: Credit = 0,
-  shares: i128 = 0,
-  bytes: F64 = 0.0,
-  weighted_positions: F64 = 0.0,
-}
+type Period { start: Credit = 0, shares: i128 = 0, bytes: F64 = 0.0, weighted_positions: F64 = 0.0 }
 
 // A period lasts while the tunnel earns one burst, and only two are kept. That's how a borrower
 // that never comes back drops out of the totals.
 pub type Line {
-  current: Period = Period { number: 1 },
-  previous: Period = Period { number: 0 },
+  period: Size = 0,
+  current: Period = Period {},
+  previous: Period = Period {},
   // Each period takes the latest position as its origin, so that positions stay small and precise.
   latest_position: F64 = 0.0,
   origin_shift: F64 = 0.0,
@@ -105,15 +100,16 @@ fn Line.advance(edit self, burst: Burst, reading: Credit) {
 
 fn Line.begin_period(edit self, start: Credit) {
   @previous = @current
-  @current = Period { number: @current.number + 1, start }
+  @current = Period { start }
+  @period += 1
   @origin_shift = replace(edit @latest_position, 0.0)
 }
 
 fn Line.remove(edit self, edit place: Place) {
   request = place.waiting.take() else return
-  if place.period == @current.number {
+  if place.period == @period {
     @current.add(request, place.position, -1)
-  } else if place.period == @previous.number {
+  } else if place.period == @period - 1 {
     @previous.add(request, place.position, -1)
   }
 }
@@ -123,7 +119,7 @@ fn Line.assess(self, edit place: Place, request: Request, burst: Burst) -> Defer
   position = @position_of(place)
   others = @shares()
   if others == 0.0 {
-    place = Place { period: @current.number, position: position else @latest_position }
+    place = Place { period: @period, position: position else @latest_position }
     return Deferral {}
   }
 
@@ -137,7 +133,7 @@ fn Line.assess(self, edit place: Place, request: Request, burst: Burst) -> Defer
   owed = position.map(it => (average - it) * others * part) else place.owed
   place.owed = min(owed, 2.0 * waiting + F64(burst))
   place.position = average - place.owed / (others * part)
-  place.period = @current.number
+  place.period = @period
 
   // What they're all owed adds up to 0, so some borrower's entitlement always covers its datagram.
   // Without the half burst they'd take strict turns, and a late one would idle the tunnel.
@@ -154,8 +150,8 @@ fn Line.assess(self, edit place: Place, request: Request, burst: Burst) -> Defer
 
 // Returns a position from the current origin, or none if its flow hasn't asked in either period.
 fn Line.position_of(self, place: Place) -> F64? {
-  if place.period == @current.number { return place.position }
-  if place.period == @previous.number { place.position - @origin_shift } else { none }
+  if place.period == @period { return place.position }
+  if place.period == @period - 1 { place.position - @origin_shift } else { none }
 }
 
 fn Line.average_position(self) -> F64 {
@@ -172,5 +168,29 @@ fn Period.add(edit self, request: Request, position: F64, sign: Sign) {
   @weighted_positions += F64(sign) * F64(request.share) * position
 
   // Rounding may have left something behind.
-  if @shares == 0 { self = Period { number: @number, start: @start } }
+  if @shares == 0 { self = Period { start: @start } }
+}
+
+// Only the claims use these. They return what `ask` would, and change nothing.
+
+pub spec fn Line.answer_to(
+  self,
+  place: Place,
+  request: Request,
+  burst: Burst,
+  reading: Credit,
+) -> Deferral {
+  if @last_answer is some((asked, answer)) and asked == request { return answer }
+  @try_asking(place, request, burst, reading)
+}
+
+fn Line.try_asking(
+  self,
+  place: Place,
+  request: Request,
+  burst: Burst,
+  reading: Credit,
+) -> Deferral {
+  var line = self, own = place
+  line.ask(edit own, request, burst, reading)
 }

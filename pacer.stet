@@ -84,6 +84,11 @@ pub type Pacer {
         and flow.bucket.is_valid_at(tunnel.meter_for(flow.share), @clock)
     }
   }
+  claim every id: FlowId {
+    if @flows.get(id) is some(flow) and flow.peak is some(peak) {
+      peak.is_valid_at(@clock) and peak.bucket.size == flow.bucket.size
+    }
+  }
 
   // A tunnel keeps no part of its rate for a flow that has gone.
   claim every id: TunnelId {
@@ -122,6 +127,13 @@ pub type Pacer {
   claim every pub method except [admit] {
     (every flow: FlowId { flow_loses_nothing(old self, self, flow, 0) })
       and every tunnel: TunnelId { tunnel_loses_nothing(old self, self, tunnel, 0) }
+  }
+
+  // Both of those hold for a peak's bucket too.
+  claim every pub method except [admit] {
+    every flow: FlowId {
+      peak_is_paced(old self, self, flow, 0) and peak_loses_nothing(old self, self, flow, 0)
+    }
   }
 
   // Nothing else brings a flow into being.
@@ -254,6 +266,7 @@ pub fn Pacer.add_flow(edit self, tunnel: TunnelId, config: FlowConfig, now: Mono
     @tunnel_of(result) == tunnel
       and @flow_config(result) == config
       and @flow_allowance(result) == config.burst * credit_per_byte
+      and (config.peak is none or @peak_allowance(result) == config.burst * credit_per_byte)
   }
 
   claim if succeeds {
@@ -290,6 +303,10 @@ pub fn Pacer.configure_flow(edit self, flow: FlowId, config: FlowConfig, now: Mo
   claim succeeds == (old self).has_flow(flow)
   claim if succeeds { took_effect_at(old self, self, now) } else { identical(self, old self) }
   claim if succeeds { @flow_config(flow) == config }
+  claim if (old self).peak_of(flow) is none and @peak_of(flow) is not none {
+    @peak_allowance(flow) == @flow_allowance(flow)
+  }
+
   claim every other: FlowId {
     other == flow or @flow_config(other) == (old self).flow_config(other)
   }
@@ -318,7 +335,9 @@ pub fn Pacer.move_flow(edit self, flow: FlowId, to: TunnelId, now: MonotonicTime
   claim succeeds == ((old self).has_flow(flow) and (old self).has_tunnel(to))
   claim if succeeds { @tunnel_of(flow) == to }
   claim if succeeds and (old self).tunnel_of(flow) != to {
-    @flow_allowance(flow) == 0 and took_effect_at(old self, self, now)
+    @flow_allowance(flow) == 0
+      and @peak_allowance(flow) == 0
+      and took_effect_at(old self, self, now)
   } else {
     identical(self, old self)
   }
@@ -377,7 +396,8 @@ pub fn Pacer.admit(edit self, flow: FlowId, bytes: Size, now: MonotonicTime) -> 
 
   // It goes as soon as there's room, and being refused costs it nothing.
   claim (result is :send) == (old self).has_room(flow, bytes, @time())
-  claim result is :send or identical(self, Pacer { ..old self, tunnels: @tunnels, clock: @clock })
+  claim identical(self, Pacer { ..old self, tunnels: @tunnels, flows: @flows, clock: @clock })
+  claim result is :send or every id: FlowId { is_untouched(old self, self, id) }
 
   // No wait is too long. The only one that's too short is one that the end of the clock cuts off.
   claim if result is :wait_until(due) {
@@ -385,12 +405,23 @@ pub fn Pacer.admit(edit self, flow: FlowId, bytes: Size, now: MonotonicTime) -> 
       and (@has_room(flow, bytes, micros_of(due)) or due == MonotonicTime.distant_future())
   }
 
+  // Nor is there room at any earlier time, and once there is, it stays.
+  claim if result is :wait_until(due) {
+    every later in @time()..=last_tick {
+      if later < micros_of(due) {
+        not @has_room(flow, bytes, later)
+      } else {
+        @has_room(flow, bytes, later) or due == MonotonicTime.distant_future()
+      }
+    }
+  }
+
   claim if bytes == 0 and @has_flow(flow) { result is :send }
 
   // If only its tunnel holds it back, the tunnel saves up for it or for one that's no later. Either
   // way, it's told to wait no longer than the tunnel takes to earn two bursts, apart from rounding.
   claim if result is :wait_until(due)
-      and bytes * credit_per_byte <= @flow_allowance(flow)
+      and @flow_holds(flow, bytes)
       and @tunnel_of(flow) is some(home)
       and @tunnel_rate(home) is some(rate)
       and @tunnel_config(home) is some(shared) {
@@ -419,10 +450,26 @@ pub fn Pacer.admit(edit self, flow: FlowId, bytes: Size, now: MonotonicTime) -> 
     }
   }
 
-  // What's sent is charged to its flow and its tunnel, and nothing more is.
+  // A loan leaves half of the tunnel's burst, takes nothing that's saved, and keeps the flow's
+  // turn.
+  spec is_loan =
+    result is :send and (old self).would_borrow(flow, bytes, max(old @time(), micros_of(now)))
+  claim if is_loan and @tunnel_of(flow) is some(home) and @tunnel_config(home) is some(shared) {
+    2 * @tunnel_allowance(home) >= shared.burst * credit_per_byte
+      and not (old @tunnels).at(home).is_saving_at(@time())
+      and @turn_of(flow, bytes) == (old self).turn_of(flow, bytes)
+  }
+
+  // What's sent is charged to its tunnel, any peak, and its flow unless it's a loan. Nothing more
+  // is.
   spec sent = if result is :send { bytes } else { 0 }
   claim every id: FlowId {
     charge = if id == flow { sent } else { 0 }
+    peak_is_paced(old self, self, id, charge) and peak_loses_nothing(old self, self, id, charge)
+  }
+
+  claim every id: FlowId {
+    charge = if id == flow and not is_loan { sent } else { 0 }
     flow_is_paced(old self, self, id, charge) and flow_loses_nothing(old self, self, id, charge)
   }
 
@@ -454,17 +501,7 @@ pub fn Pacer.admit(edit self, flow: FlowId, bytes: Size, now: MonotonicTime) -> 
     return :wait_until(time_of(@clock + wait))
   }
 
-  if edit sender.peak is some(peak) {
-    peak.spend(bytes, @clock)
-    tunnel.line.leave(edit peak.place)
-    if own_wait > 0 { tunnel.line.charge(edit peak.place, sender.share, bytes) }
-  }
-
-  if own_wait == 0 {
-    sender.bucket.spend(bytes, meter.reading(@clock))
-    sender.last_sent = @clock
-  }
-
+  sender.spend(bytes, meter, edit tunnel.line, @clock)
   tunnel.spend(datagram, @clock)
   :send
 }
@@ -536,6 +573,15 @@ spec fn stays_put(before: Pacer, after: Pacer, flow: FlowId) -> Bool {
   after.has_flow(flow) == before.has_flow(flow) and after.tunnel_of(flow) == before.tunnel_of(flow)
 }
 
+// True if nothing about a flow has changed, apart from its place among its tunnel's borrowers.
+spec fn is_untouched(before: Pacer, after: Pacer, id: FlowId) -> Bool {
+  was = before.flows.get(id) else return not after.has_flow(id)
+  flow = after.flows.get(id) else return false
+  identical(flow, Flow { ..was, peak: flow.peak })
+    and identical(flow.peak?.meter, was.peak?.meter)
+    and identical(flow.peak?.bucket, was.peak?.bucket)
+}
+
 pub spec fn micros_of(time: MonotonicTime) -> Int { (time - MonotonicTime.distant_past()).micros() }
 
 // The pacer's own time, in microseconds.
@@ -566,6 +612,31 @@ pub spec fn Pacer.flow_allowance(self, id: FlowId) -> Int {
   flow.bucket.level_at(tunnel.meter_for(flow.share), @clock)
 }
 
+pub spec fn Pacer.peak_of(self, id: FlowId) -> Rate? { @flow_config(id)?.peak }
+
+// What a flow's peak bucket holds, or 0 if it has none.
+pub spec fn Pacer.peak_allowance(self, id: FlowId) -> Int {
+  flow = @flows.get(id) else return 0
+  peak = flow.peak else return 0
+  peak.allowance(@clock)
+}
+
+// True if a flow's own bucket holds `bytes`, and so does any peak's.
+spec fn Pacer.flow_holds(self, id: FlowId, bytes: Size) -> Bool {
+  bytes * credit_per_byte <= @flow_allowance(id)
+    and (@peak_of(id) is none or bytes * credit_per_byte <= @peak_allowance(id))
+}
+
+// True if a datagram that went at this time would be a loan: its flow has a peak, and its own
+// bucket wouldn't hold it.
+pub spec fn Pacer.would_borrow(self, id: FlowId, bytes: Size, time: Int) -> Bool {
+  flow = @flows.get(id) else return false
+  home = @tunnel_of(id) else return false
+  tunnel = @tunnels.get(home) else return false
+  flow.peak is not none
+    and bytes * credit_per_byte > flow.bucket.level_at(tunnel.meter_for(flow.share), time)
+}
+
 pub spec fn Pacer.tunnel_allowance(self, id: TunnelId) -> Int {
   tunnel = @tunnels.get(id) else return 0
   tunnel.allowance(@clock)
@@ -578,13 +649,13 @@ spec fn Pacer.saving_for(self, id: TunnelId) -> Datagram? {
   if tunnel.meter.earned_by(@clock) < hold.lapses_at { hold.datagram } else { none }
 }
 
-// True if a flow's own bucket holds `bytes`, and it's the flow that its tunnel is saving up for.
+// True if a flow's buckets hold `bytes`, and it's the flow that its tunnel is saving up for.
 pub spec fn Pacer.is_first_in_line(self, id: FlowId, bytes: Size) -> Bool {
   home = @tunnel_of(id) else return false
-  @saving_for(home)?.flow == id and bytes * credit_per_byte <= @flow_allowance(id)
+  @saving_for(home)?.flow == id and @flow_holds(id, bytes)
 }
 
-// True if a flow's tunnel is saving up for this datagram, will still be at `time`, and both buckets
+// True if a flow's tunnel is saving up for this datagram, will still be at `time`, and its buckets
 // will hold it then.
 pub spec fn Pacer.is_saving(self, id: FlowId, bytes: Size, time: Int) -> Bool {
   home = @tunnel_of(id) else return false
@@ -604,14 +675,24 @@ pub spec fn Pacer.turn_of(self, id: FlowId, bytes: Size) -> i128 {
 }
 
 // True if a flow's bucket and its tunnel would both have room for `bytes` at this time, if left
-// alone.
+// alone. With a peak, that bucket needs room too, and the tunnel may lend what the flow's own
+// lacks.
 pub spec fn Pacer.has_room(self, id: FlowId, bytes: Size, time: Int) -> Bool {
   flow = @flows.get(id) else return false
   home = @tunnel_of(id) else return false
   tunnel = @tunnels.get(home) else return false
   own = flow.bucket.level_at(tunnel.meter_for(flow.share), time)
   datagram = Datagram { flow: id, bytes, turn: @turn_of(id, bytes) }
-  bytes == 0 or (bytes * credit_per_byte <= own and tunnel.has_room(datagram, time))
+  if bytes == 0 { return true }
+  if flow.peak is some(peak) {
+    if bytes * credit_per_byte > peak.allowance(time) { return false }
+    if bytes * credit_per_byte > own {
+      return 0 <= time <= last_tick
+        and tunnel.would_lend(peak.place, Request { flow: id, share: flow.share, bytes }, time)
+    }
+  }
+
+  bytes * credit_per_byte <= own and tunnel.has_room(datagram, time)
 }
 
 // True if what a flow sent in a call, and what it has left, came out of its bucket and its refill.
@@ -620,6 +701,14 @@ pub spec fn flow_is_paced(before: Pacer, after: Pacer, flow: FlowId, sent: Int) 
   config = before.flow_config(flow) else return sent == 0
   held = before.flow_allowance(flow) + rate * (after.time() - before.time())
   sent * credit_per_byte + after.flow_allowance(flow) <= min(held, config.burst * credit_per_byte)
+}
+
+// The same, for its peak's bucket if it had one.
+pub spec fn peak_is_paced(before: Pacer, after: Pacer, flow: FlowId, sent: Int) -> Bool {
+  config = before.flow_config(flow) else return true
+  peak = config.peak else return true
+  held = before.peak_allowance(flow) + peak * (after.time() - before.time())
+  sent * credit_per_byte + after.peak_allowance(flow) <= min(held, config.burst * credit_per_byte)
 }
 
 // The same, for all that a tunnel sent.
@@ -640,6 +729,17 @@ spec fn flow_loses_nothing(before: Pacer, after: Pacer, flow: FlowId, sent: Int)
   config = after.flow_config(flow) else return true
   held = before.flow_allowance(flow) + rate * (after.time() - before.time())
   sent * credit_per_byte + after.flow_allowance(flow)
+    >= min(held, min(was.burst, config.burst) * credit_per_byte)
+}
+
+// The same, for its peak's bucket if it kept one.
+spec fn peak_loses_nothing(before: Pacer, after: Pacer, flow: FlowId, sent: Int) -> Bool {
+  if after.tunnel_of(flow) != before.tunnel_of(flow) or after.peak_of(flow) is none { return true }
+  was = before.flow_config(flow) else return true
+  peak = was.peak else return true
+  config = after.flow_config(flow) else return true
+  held = before.peak_allowance(flow) + peak * (after.time() - before.time())
+  sent * credit_per_byte + after.peak_allowance(flow)
     >= min(held, min(was.burst, config.burst) * credit_per_byte)
 }
 

@@ -44,8 +44,9 @@ fn make(edit pacer: Pacer, call: Call, now: MonotonicTime) -> Bool {
 }
 
 // From the first of any run of calls to the last, or until it's removed, a flow sends no more than
-// the bucket size that it began with, plus its refill. The refill is its share of its tunnel's
-// rate, through every report, move and change. Time before the first call isn't counted.
+// the bucket size that it began with, plus its refill, apart from loans. The refill is its share of
+// its tunnel's rate, through every report, move and change. Time before the first call isn't
+// counted.
 pub fn flow_keeps_to_its_limit(
   edit pacer: Pacer,
   flow: FlowId,
@@ -65,9 +66,45 @@ pub fn flow_keeps_to_its_limit(
 
     if pacer.flow_rate(flow) is none { break }
     spec rate = pacer.fair_rate(flow)
+    spec before = pacer
+    is_sent = make(edit pacer, call, now)
+    spec limit += if index == 0 { 0 } else { rate * (pacer.time() - before.time()) }
+    spec sent += if is_sent
+        and call is :admit(sender, bytes)
+        and sender == flow
+        and not before.would_borrow(flow, bytes, pacer.time()) {
+      bytes * micros_per_second
+    } else {
+      0
+    }
+  }
+
+  proof_only(sent <= limit)
+}
+
+// For as long as a flow has a peak, all that it sends, loans included, is no more than the bucket
+// size that it began with, plus what its peak earns.
+pub fn flow_keeps_to_its_peak(
+  edit pacer: Pacer,
+  flow: FlowId,
+  calls: [(Call, MonotonicTime)],
+) -> ProofOnly<Bool> {
+  claim result
+
+  config = pacer.flow_config(flow) else return proof_only(true)
+  spec var sent = 0
+  spec var limit = config.burst * micros_per_second
+  for index, (call, now) in calls {
+    invariant if index == 0 {
+      sent == 0 and limit == config.burst * micros_per_second and pacer.flow_config(flow) == config
+    } else {
+      sent + pacer.peak_allowance(flow) <= limit
+    }
+
+    peak = pacer.flow_config(flow)?.peak else break
     spec earlier = pacer.time()
     is_sent = make(edit pacer, call, now)
-    spec limit += if index == 0 { 0 } else { rate * (pacer.time() - earlier) }
+    spec limit += if index == 0 { 0 } else { peak * (pacer.time() - earlier) }
     spec sent += if is_sent and call is :admit(sender, bytes) and sender == flow {
       bytes * micros_per_second
     } else {

@@ -125,6 +125,12 @@ internal fn Tunnel.ask_to_borrow(
   now: Tick,
 ) -> i128 {
   proved require @is_valid_at(now) and @can_lend(request.bytes)
+  claim identical(self, Tunnel { ..old self, line: @line })
+  claim 0 <= result <= 1 << 124
+  claim (result == 0) == (old self).would_lend(old place, request, now)
+  claim every later in now..=last_tick {
+    @would_lend(place, request, later) == (later >= now + result)
+  }
 
   spare_wait = @wait_for_spare(request.bytes, now)
   deferral = @line.ask(edit place, request, @config.burst, @meter.reading(now))
@@ -144,6 +150,8 @@ fn Tunnel.end_of(self, deferral: Deferral) -> i128 {
 // still hold half of its burst without them, and it isn't saving up for anything.
 fn Tunnel.wait_for_spare(self, bytes: Size, now: Tick) -> i128 {
   proved require @is_valid_at(now) and @can_lend(bytes)
+  claim 0 <= result <= 1 << 124
+  claim every later in now..=last_tick { @has_spare(bytes, later) == (later >= now + result) }
 
   spare_at = @bucket.empty_at + credit_for(@config.burst) / 2 + credit_for(bytes)
   @meter.wait_for(max(spare_at, @hold?.lapses_at else 0), now)
@@ -151,6 +159,8 @@ fn Tunnel.wait_for_spare(self, bytes: Size, now: Tick) -> i128 {
 
 internal fn Tunnel.spend(edit self, datagram: Datagram, now: Tick) {
   proved require @is_valid_at(now) and datagram.bytes * credit_per_byte <= @allowance(now)
+  claim @is_valid_at(now) and identical(self, Tunnel { ..old self, bucket: @bucket, hold: @hold })
+  claim @allowance(now) == (old self).allowance(now) - datagram.bytes * credit_per_byte
 
   @bucket.spend(datagram.bytes, @meter.reading(now))
   @release(datagram.flow)
@@ -263,6 +273,27 @@ internal spec fn Tunnel.has_room(self, datagram: Datagram, time: Int) -> Bool {
   }
 
   (datagram.bytes + saved) * credit_per_byte <= @bucket.level_at(@meter, time)
+}
+
+internal spec fn Tunnel.is_saving_at(self, time: Int) -> Bool {
+  @hold is some(hold) and @meter.earned_by(time) < hold.lapses_at
+}
+
+// True if the bucket would keep half of its burst after a loan at this time, with nothing saved.
+internal spec fn Tunnel.has_spare(self, bytes: Size, time: Int) -> Bool {
+  2 * (@bucket.level_at(@meter, time) - bytes * credit_per_byte) >= @config.burst * credit_per_byte
+    and not @is_saving_at(time)
+}
+
+// True if the tunnel would have a datagram to spare at this time, and its sender wouldn't be giving
+// way. That's over once the room has been there for a microsecond, or as much of it as fits.
+internal spec fn Tunnel.would_lend(self, place: Place, request: Request, time: Tick) -> Bool {
+  if time < @meter.since or not @has_spare(request.bytes, time) { return false }
+  deferral = @line.answer_to(place, request, @config.burst, @meter.reading(time))
+  full = @config.burst * credit_per_byte
+  needed = min(full / 2 + deferral.room * credit_per_byte, full)
+  (@meter.earned_by(time) >= deferral.until
+    or @meter.earned_by(time) - @meter.rate - @bucket.empty_at >= needed)
 }
 
 spec fn shares_in(lanes: Map<Share, Lane>) -> Int {
