@@ -1,6 +1,6 @@
 // Times each kind of call on a gateway with four tunnels and a million flows.
 
-import pacer { FlowConfig, FlowId, Pacer, TunnelConfig }
+import pacer { FlowConfig, FlowId, Pacer, Rate, TunnelConfig }
 import random
 
 const flow_count = 1_000_000
@@ -17,12 +17,15 @@ fn time<E>(name: Str, calls: Int, edit now: MonotonicTime, call: fn(Int, Monoton
   Console.print("  {name}: {(Clock.monotonic() - start).micros() * 1000 / calls} ns")
 }
 
-fn measure(distinct_shares: Int) {
-  Console.print("With {distinct_shares} different shares:")
+fn measure(distinct_shares: Int, peak: Rate? = none) {
+  Console.print(
+    "With {distinct_shares} different shares{if peak is none { "" } else { " and peaks" }}:"
+  )
   var pacer = Pacer(), flows = List<FlowId>(), rng = random.new(1), now = Clock.monotonic()
   config = TunnelConfig(ceiling: 1_250_000_000, floor: 125_000, step: 1_250_000, burst: 1 << 20)
   tunnels = List.filled_by(4, _ => pacer.add_tunnel(config))
-  configs = List.filled_by(distinct_shares, index => FlowConfig { share: index + 1, burst: 3000 })
+  configs =
+    List.filled_by(distinct_shares, index => FlowConfig { share: index + 1, burst: 3000, peak })
 
   time("add a flow", flow_count, edit now, (index, at) => {
     flows.push(pacer.add_flow(tunnels[index % 4], configs[rng.below(distinct_shares)], at))
@@ -50,4 +53,5 @@ fn measure(distinct_shares: Int) {
 fn main() {
   measure(8)
   measure(1000)
+  measure(8, peak: 1_250_000_000)
 }
