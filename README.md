@@ -1,5 +1,5 @@
 # pacer
-Paces datagrams from flows that share a tunnel. Each tunnel has a rate, which is halved when its far end reports loss and climbs back a step at a time. Its flows split that rate by their shares. For each datagram, the pacer says whether it may go now, or else when it may.
+Paces datagrams from flows that share a tunnel. Each tunnel has a rate, which is halved when its far end reports loss and climbs back a step at a time. Its flows split that rate by their shares, and a flow that has a peak may borrow what the others leave. For each datagram, the pacer says whether it may go now, or else when it may.
 
 The pacer never reads a clock, waits or sends. You pass in the time and do the sending.
 
@@ -35,13 +35,13 @@ fn main() {
 | `add_tunnel(config)` | Adds a tunnel, at its ceiling and with a full bucket. |
 | `report(tunnel, report, now)` | `:loss` halves the rate, down to the floor. `:clean` adds `step`, up to the ceiling. |
 | `add_flow(tunnel, config, now)` | Adds a flow with a full bucket. It refills at the tunnel's rate × its share ÷ the sum of the shares there. |
-| `admit(flow, bytes, now)` | Answers `:send` and charges the flow's bucket and the tunnel's, or charges nothing and says why not. |
-| `move_flow(flow, tunnel, now)` | Moves a flow, which arrives with an empty bucket. |
+| `admit(flow, bytes, now)` | Answers `:send` and charges the buckets, or charges nothing and says why not. |
+| `move_flow(flow, tunnel, now)` | Moves a flow, which arrives with an empty bucket, and an empty peak bucket if it has one. |
 | `configure_tunnel`, `configure_flow` | Change settings. The rate and the allowance are kept, as far as the new settings permit. |
 | `remove_flow(flow, now)`, `remove_tunnel(tunnel)` | Remove for good. A tunnel takes its flows with it, and returns their ids. |
 | `tunnel_rate`, `flow_rate`, `tunnel_config`, `flow_config`, `tunnel_of`, `flows_of` | Read the current state. |
 
-- Bad settings fail with `ConfigError`. A change that names a removed tunnel or flow fails with `NotFound`.
+- Bad settings fail with `ConfigError`, and a bad peak with `PeakError`. A change that names a removed tunnel or flow fails with `NotFound`.
 - Ask again when a wait is over. Reports and other flows can change the answer.
 - A tunnel that's short saves up for one waiting datagram, the one that has to go soonest to keep its flow at its rate. Others must leave room for it, so small datagrams can't starve large ones. Its sender has to come back within the time that the tunnel takes to earn its burst, or the room goes to others.
 - A datagram that's larger than its flow's burst or its tunnel's is `:too_large`. Make each burst a few datagrams or more: a full bucket earns nothing, so one that's too small wastes rate, and so does saving up for a datagram that you then drop.
@@ -49,6 +49,45 @@ fn main() {
 - Use an id only with the pacer that gave it out.
 
 demo/main.stet runs two flows through a tunnel that loses datagrams and recovers.
+
+## Borrowing
+A quiet flow's part of the rate goes unused, unless another flow has a peak. That flow may then borrow what's spare, and sends no faster than its peak in all.
+
+```stet
+import net/pacer { FlowConfig, Pacer, TunnelConfig }
+
+fn main() {
+  var pacer = Pacer()
+  now = Clock.monotonic()
+  limits = TunnelConfig(ceiling: 1_000_000, floor: 10_000, step: 50_000, burst: 15_000)
+  tunnel = pacer.add_tunnel(limits)
+  _ = pacer.add_flow(tunnel, FlowConfig(share: 49, burst: 15_000), now)
+
+  // Its share comes to 20,000 bytes per second, but it may borrow its way up to 500,000.
+  backup = pacer.add_flow(tunnel, FlowConfig(share: 1, burst: 3000).with_peak(500_000), now)
+  _ = pacer.admit(backup, 3000, now)
+
+  // This prints "wait 3ms". Without the peak, it would be 75ms.
+  if pacer.admit(backup, 1500, now) is :wait_until(due) { Console.print("wait {due - now}") }
+}
+```
+
+Read a peak from `flow_config(flow)`, and change it with `configure_flow`. `with_peak(none)` takes it away. A peak below the flow's own rate caps it, though `flow_rate` still gives its share's.
+
+- **A tunnel's burst has to be at least twice a datagram's size for it to be lent,** since a loan must leave half of the burst. A larger datagram waits for its flow's own bucket. To lend all that's spare, make the burst ten or so of the largest datagrams, and at least twice what the tunnel earns while a timer is late.
+- A loan gets the usual `:send`, and is never paid back. Nothing is lent while the tunnel is saving up for a datagram.
+- Busy borrowers split what's lent by their shares, over a long run. Over a short one, a borrower can be ahead or behind by about the tunnel's burst and a few datagrams for each that's waiting. NOTES.md says how they give way.
+- A borrower's peak bucket fills up while it waits, and what overflows goes to the others. So if its part is close to its peak, give it a burst as large as its tunnel's. With only a few datagrams' worth, it can fall well short.
+- The split is worked out in floating point, so keep borrowers' shares within a factor of a billion of each other.
+
+## Limits
+- A share is a weight, and not a promised rate. Each flow that's added slows the others, and none is turned away.
+- A moved flow starts empty, so its first datagram waits even on an idle tunnel.
+- Each clean report adds a step, however soon it comes. The far end's reporting interval sets the speed of the climb, and a flood of reports restores the ceiling at once.
+- A `now` far in the future is believed. One wrong `now` fills every bucket once, and then stalls every tunnel until your clock catches up.
+- Flows' rates are whole numbers, so rounding can leave up to half of a very crowded tunnel unused, except by borrowers: 50,000 equal flows on 99,999 bytes per second get 1 each.
+- The earliest turn goes first on a tunnel that's short, and bursts get what's left. A sender that drops a datagram that was told to wait can idle a tunnel whose burst is only a datagram or two.
+- Each new flow's id is checked as it's added, as "What's checked at run time" says.
 
 ## Speed
 `admit` takes constant time. A change to a tunnel or its flows takes time in proportion to the number of *different* shares on that tunnel, however many flows it has. So keep to a few sizes of share: adding 100,000 flows that all differ took about 40 seconds. With a million flows, bench/main.stet measured about 120 bytes a flow, and:
@@ -59,16 +98,19 @@ demo/main.stet runs two flows through a tunnel that loses datagrams and recovers
 | `admit`, with all of them busy | 0.4 µs | 0.5 µs |
 | A report, or adding, moving or removing a flow | under 0.2 µs | 4 to 9 µs |
 
-On a tunnel that's short, each waiting flow may be told to ask again for each datagram that goes, so the calls per datagram grow with the number of flows that are waiting.
+A peak adds about 120 bytes to a flow. It doubles the time of `admit` with 1,000 flows busy, and adds a third with all of them.
+
+On a tunnel that's short, each waiting flow may be told to ask again for each datagram that goes, so the calls per datagram grow with the number of flows that are waiting. The same goes for busy borrowers: 50 of them made about 11 calls a datagram, and 1,000 made about 200.
 
 ## What's proved
 - A tunnel's rate is never above its ceiling or below its floor.
 - A loss report leaves the rate at half of what it was, rounded down but not below the floor. A clean report adds one step, up to the ceiling. New settings move the rate only as far as their floor or ceiling needs, so they don't forget a loss. Nothing else changes it.
 - A flow's rate is its tunnel's × its share ÷ the sum of the shares of the flows there now, rounded down but at least 1. So the flows' rates add up to the tunnel's, to within a byte per second for each flow.
-- Over any run of calls, a flow sends no more than the bucket size it began with, plus what that share earned meanwhile. The same holds for all that a tunnel sends, at its `tunnel_rate`.
-- A new bucket starts full. It loses only what's sent and what doesn't fit in it, unless its flow moves. A flow that moves to another tunnel arrives with no allowance.
-- A datagram goes whenever both buckets hold enough for it, beside any room that the tunnel is saving for one ahead of it. One that's told to wait can go at that time and no sooner, if no other call comes between. It's told the distant future only if it can't go before the clock's last instant, and then it may never go.
-- If only its tunnel holds a datagram back, the tunnel saves up for it or for one ahead of it, and the wait is no longer than the tunnel takes to earn two bursts, plus a microsecond's worth of its ceiling. The one that's saved for goes on time, whatever other flows ask to send, unless one of theirs has an earlier turn.
+- Over any run of calls, a flow sends no more than the bucket size it began with, plus what that share earned meanwhile, apart from loans. The same holds, loans included, for all that a tunnel sends, at its `tunnel_rate`, and for all that a flow sends while it has a peak, at that peak.
+- Only a flow with a peak borrows, and only what its own bucket doesn't hold. A loan leaves at least half of the tunnel's burst, never goes while the tunnel is saving up, and uses neither the flow's own bucket nor its turn.
+- A new tunnel's or flow's buckets start full, and a peak that a flow gains starts with what its own bucket holds. A bucket loses only what's charged to it and what doesn't fit in it, unless its flow moves. A flow that moves to another tunnel arrives with no allowance.
+- A datagram goes whenever its flow's buckets and its tunnel's hold enough for it, beside any room that the tunnel is saving for one ahead of it. A loan goes whenever the rules above allow it and it isn't giving way, which it never does once the tunnel's bucket has been full for a microsecond. One that's told to wait can go at that time and no sooner, if no other call comes between. It's told the distant future only if it can't go before the clock's last instant, and then it may never go.
+- If a flow's buckets hold a datagram and only its tunnel holds it back, the tunnel saves up for it or for one ahead of it, and the wait is no longer than the tunnel takes to earn two bursts, plus a microsecond's worth of its ceiling. The one that's saved for goes on time, whatever other flows ask to send, unless one of theirs has an earlier turn.
 - A flow stays on its tunnel until it's moved or removed, or the tunnel is removed. A change that fails changes nothing.
 - A flow that has been removed, by itself or with its tunnel, is refused after any run of calls. This proof rests on the check of each new id, below.
 - No arithmetic, index or lookup in the package can fail, apart from the counts below.
@@ -78,11 +120,13 @@ The rules that span several calls are in proved.stet. The proofs cover calls tha
 ## What's checked at run time
 - That a new flow's id has never been used. The standard library's idmap promises that, but not in a form that a proof can use. So every `add_flow` checks it, and would panic rather than bring a removed flow back.
 - That counting a tunnel's flows and adding up their shares don't overflow. That would take more flows than a pacer can hold.
+- That the count of a tunnel's lending periods doesn't overflow, which would take 2^55 calls.
 
 ## What's only tested
 - That the check of a new flow's id always passes, and that a tunnel's id is never used again.
 - How a turn is worked out, and just when a tunnel stops saving.
 - Which case of `ConfigError` or `NotFound` a call fails with. Whether it fails is proved.
-- That turns are fair, so that no flow is starved if it asks again when it's told to. tests/gateway.tests bounds every datagram's wait on random busy tunnels, where every flow asks again or leaves. That a flow also keeps up its rate there is tested in two examples.
+- Which borrower gives way, and so that loans are split by shares, that time away earns nothing, that a lone borrower never gives way, and that one that has gone is forgotten within two bursts. tests/borrowers.tests has examples, and compares random borrowers' totals with their exact parts.
+- That turns are fair, so that no flow is starved if it asks again when it's told to. tests/gateway.tests bounds every datagram's wait on random busy tunnels, with and without peaks, where every flow asks again or leaves. That a flow also keeps up its rate there is tested in two examples.
 
-tests/model.tests also checks every answer against a slow model, on random runs of calls. It uses tiny numbers, a real tunnel's, and any up to the largest that the package accepts, and gives some calls an earlier `now`.
+tests/model.tests also checks every answer against a slow model, on random runs of calls. It uses tiny numbers, a real tunnel's, and any up to the largest that the package accepts, and gives some calls an earlier `now`. While several flows want loans, it only checks that giving way keeps within its limits.
