@@ -51,4 +51,4 @@ There are none.
 - Its entitlement is what it's owed, plus its share of the waiting datagrams and of half the tunnel's burst. If that covers its datagram, or nobody else is in line, it needn't give way.
 - Otherwise it gives way until the tunnel has earned, above its half, enough for all the waiting datagrams and the missing entitlement, and a microsecond more. It stops sooner if the tunnel's bucket has been full for a microsecond, or if the others' time in line runs out.
 - That answer stands for the same datagram until another asks for a loan or the line changes.
-- What a borrower is owed stops changing when it hasn't asked for as long as it could have stood in line. New settings that have a peak keep it. A new flow, a moved one and one that gains a peak start level.
+- A borrower starts with no entitlement when it's new, has moved or has gained a peak, and when it has been quiet while others borrowed for three or four bursts. New settings that have a peak keep what it's owed.

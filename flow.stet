@@ -48,7 +48,7 @@ internal fn Flow.spend(edit self, bytes: Size, meter: Meter, edit line: Line, no
   edit peak = @peak else return
   peak.spend(bytes, now)
   line.leave(edit peak.place)
-  if is_loan { line.charge(edit peak.place, @share, bytes) }
+  if is_loan { peak.place.add_loan(bytes, @share) }
 }
 
 // Stops others from giving way to this flow, if it's waiting to borrow.

@@ -22,8 +22,6 @@ pub type Place {
   // The number of the period in which it last asked, and its position from that period's origin.
   period: Size? = none,
   position: F64 = 0.0,
-  // The bytes that it has to borrow to draw level with the others, or less than 0 if it's ahead.
-  owed: F64 = 0.0,
   waiting: Request? = none,
 }
 
@@ -37,8 +35,9 @@ pub type Line {
   current: Period = Period {},
   previous: Period = Period {},
   // Each period takes the latest position as its origin, so that positions stay small and precise.
+  // The shifts lead here from each of the three before, which covers any wait for the tunnel.
   latest_position: F64 = 0.0,
-  origin_shift: F64 = 0.0,
+  origin_shifts: [F64; 3] = [0.0; 3],
   // The last answer is repeated, so that a wait stays exact though the periods move on.
   pub readonly last_answer: (Request, Deferral)? = none,
 }
@@ -84,11 +83,7 @@ pub fn Line.clear(edit self, reading: Credit) {
   @last_answer = none
 }
 
-// Records a loan to a borrower that has left the line.
-pub fn Line.charge(self, edit place: Place, share: Share, bytes: Size) {
-  place.position += F64(bytes) / F64(share)
-  place.owed -= F64(bytes) * @shares() / (@shares() + F64(share))
-}
+pub fn Place.add_loan(edit self, bytes: Size, share: Share) { @position += F64(bytes) / F64(share) }
 
 fn Line.shares(self) -> F64 { F64(@current.shares) + F64(@previous.shares) }
 
@@ -102,7 +97,8 @@ fn Line.begin_period(edit self, start: Credit) {
   @previous = @current
   @current = Period { start }
   @period += 1
-  @origin_shift = replace(edit @latest_position, 0.0)
+  shift = replace(edit @latest_position, 0.0)
+  @origin_shifts = [shift, shift + @origin_shifts[0], shift + @origin_shifts[1]]
 }
 
 fn Line.remove(edit self, edit place: Place) {
@@ -127,18 +123,22 @@ fn Line.assess(self, edit place: Place, request: Request, burst: Burst) -> Defer
   part = share / (share + others)
   waiting = @current.bytes + @previous.bytes + F64(request.bytes)
 
-  // One that has been away is owed just what it was. The limit is for one that's behind only
-  // because it wants less, or its peak holds it back.
-  average = @average_position()
-  owed = position.map(it => (average - it) * others * part) else place.owed
-  place.owed = min(owed, 2.0 * waiting + F64(burst))
-  place.position = average - place.owed / (others * part)
-  place.period = @period
+  // What they're all owed adds up to 0, so with this on top, some borrower is always entitled to
+  // its datagram. Without the half burst they'd take strict turns, and a late one would idle the
+  // tunnel.
+  advance = part * (waiting + F64(burst) / 2.0)
 
-  // What they're all owed adds up to 0, so some borrower's entitlement always covers its datagram.
-  // Without the half burst they'd take strict turns, and a late one would idle the tunnel.
-  entitlement = place.owed + part * (waiting + F64(burst) / 2.0)
-  missing = F64(request.bytes) - entitlement
+  // It's owed what it has to borrow to draw level. The limit is for one that's behind only because
+  // it wants less, or its peak holds it back. One that's new or has been quiet is entitled to
+  // nothing yet, or going away and coming back would pay.
+  average = @average_position()
+  owed = match position {
+    some(own) => min((average - own) * others * part, 2.0 * waiting + F64(burst))
+    none => -advance
+  }
+
+  place = Place { period: @period, position: average - owed / (others * part) }
+  missing = F64(request.bytes) - (owed + advance)
   if missing <= 0.0 { return Deferral {} }
 
   periods = if @current.shares == 0 { 1 } else { 2 }
@@ -148,14 +148,14 @@ fn Line.assess(self, edit place: Place, request: Request, burst: Burst) -> Defer
   }
 }
 
-// Returns a position from the current origin, or none if its flow hasn't asked in either period.
+// Returns a position from the current origin, or none if its flow hasn't asked for too long.
 fn Line.position_of(self, place: Place) -> F64? {
-  if place.period == @period { return place.position }
-  if place.period == @period - 1 { place.position - @origin_shift } else { none }
+  age = @period - (try place.period)
+  if age == 0 { place.position } else { place.position - (try @origin_shifts.get(age - 1)) }
 }
 
 fn Line.average_position(self) -> F64 {
-  earlier = @previous.weighted_positions - F64(@previous.shares) * @origin_shift
+  earlier = @previous.weighted_positions - F64(@previous.shares) * @origin_shifts[0]
   (@current.weighted_positions + earlier) / @shares()
 }
 

@@ -78,6 +78,19 @@ test "a borrower gains nothing by pausing until the line has forgotten it" {
   expect flows[0].sent <= 5_000_000 / 301 + 3000 + 1400
 }
 
+test "a borrower gains nothing by hopping to another tunnel and back" {
+  var pacer = Pacer()
+  var (tunnel, flows) = two_borrowers(edit pacer, (400, 1400))
+  other = pacer.add_tunnel(limits())
+  for micros in 10_000..=2_000_000 by 10_000 {
+    run_until(edit pacer, edit flows, at(micros))
+    for to in [other, tunnel] { pacer.move_flow(flows[0].flow, to, at(micros)) }
+    flows[0].asks_at = at(micros)
+  }
+
+  expect flows[0].sent <= 500_000 * 105 / 100
+}
+
 test "giving the same settings again and again doesn't change the split" {
   var pacer = Pacer()
   var (tunnel, flows) = two_borrowers(edit pacer, (400, 1400))
@@ -103,17 +116,17 @@ fn giving_way(edit pacer: Pacer) -> (TunnelId, FlowId, FlowId) {
 
   expect pacer.admit(heavy, 1500, at(0)) == :wait_until(at(9000))
 
-  // It waits for half the burst, both datagrams and the 1,396 bytes that it isn't entitled to.
-  expect pacer.admit(light, 1500, at(9000)) == :wait_until(at(11_897))
+  // It waits for half the burst, both datagrams and the 1,500 bytes that it isn't entitled to.
+  expect pacer.admit(light, 1500, at(9000)) == :wait_until(at(12_001))
   (tunnel, light, heavy)
 }
 
 test "a borrower that never comes back doesn't stop another's loans" {
   var pacer = Pacer()
   (_, light, _) = giving_way(edit pacer)
-  expect pacer.admit(light, 1500, at(11_896)) == :wait_until(at(11_897))
+  expect pacer.admit(light, 1500, at(12_000)) == :wait_until(at(12_001))
 
-  var flows = [Busy { flow: light, bytes: 1500, asks_at: at(11_897) }]
+  var flows = [Busy { flow: light, bytes: 1500, asks_at: at(12_001) }]
   run_until(edit pacer, edit flows, at(1_000_000))
 
   // It has had all that the tunnel earned above its half, but for what its peak couldn't make up.
