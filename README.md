@@ -109,7 +109,7 @@ On a tunnel that's short, each waiting flow may be told to ask again for each da
 - Over any run of calls, a flow sends no more than the bucket size it began with, plus what that share earned meanwhile, apart from loans. The same holds, loans included, for all that a tunnel sends, at its `tunnel_rate`, and for all that a flow sends while it has a peak, at that peak.
 - Only a flow with a peak borrows, and only what its own bucket doesn't hold. A loan leaves at least half of the tunnel's burst, never goes while the tunnel is saving up, and uses neither the flow's own bucket nor its turn.
 - A new tunnel's or flow's buckets start full, and a peak that a flow gains starts with what its own bucket holds. A bucket loses only what's charged to it and what doesn't fit in it, unless its flow moves. A flow that moves to another tunnel arrives with no allowance.
-- A datagram goes whenever its flow's buckets and its tunnel's hold enough for it, beside any room that the tunnel is saving for one ahead of it. A loan goes whenever the rules above allow it and it isn't giving way, which it never does once the tunnel's bucket has been full for a microsecond. One that's told to wait can go at that time and no sooner, if no other call comes between. It's told the distant future only if it can't go before the clock's last instant, and then it may never go.
+- A datagram goes whenever its flow's buckets and its tunnel's hold enough for it, beside any room that the tunnel is saving for one ahead of it. A loan goes whenever the rules above allow it and it isn't giving way, which it never does once the tunnel's bucket has been full, with nothing saved, for a microsecond. One that's told to wait can go at that time and no sooner, if no other call comes between. It's told the distant future only if it can't go before the clock's last instant, and then it may never go.
 - If a flow's buckets hold a datagram and only its tunnel holds it back, the tunnel saves up for it or for one ahead of it, and the wait is no longer than the tunnel takes to earn two bursts, plus a microsecond's worth of its ceiling. The one that's saved for goes on time, whatever other flows ask to send, unless one of theirs has an earlier turn.
 - A flow stays on its tunnel until it's moved or removed, or the tunnel is removed. A change that fails changes nothing.
 - A flow that has been removed, by itself or with its tunnel, is refused after any run of calls. This proof rests on the check of each new id, below.

@@ -15,7 +15,7 @@ import ./flow { Flow }
 pub data Request { flow: Id<Flow>, share: Share, bytes: Size }
 
 // A borrower has to wait until the tunnel has `room` bytes to spare, or its meter reads `until`.
-pub data Deferral { room: Int = 0, until: i128 = 0 } where room >= 0 and 0 <= until <= 1 << 124
+pub data Deferral { room: Int, until: i128 } where room >= 0 and 0 <= until <= 1 << 124
 
 // What a flow keeps of its dealings with its tunnel's line.
 pub type Place {
@@ -39,20 +39,21 @@ pub type Line {
   latest_position: F64 = 0.0,
   origin_shifts: [F64; 3] = [0.0; 3],
   // The last answer is repeated, so that a wait stays exact though the periods move on.
-  pub readonly last_answer: (Request, Deferral)? = none,
+  pub readonly last_answer: (Request, Deferral?)? = none,
 }
 
 pub fn Place.new() -> Place { Place {} }
 pub fn Line.new() -> Line { Line {} }
 
-// Says how a borrower has to give way. It's out of the line afterwards, until it calls `join`.
+// Says how a borrower has to give way, if it does. It's out of the line afterwards, until it calls
+// `join`.
 pub fn Line.ask(
   edit self,
   edit place: Place,
   request: Request,
   burst: Burst,
   reading: Credit,
-) -> Deferral {
+) -> Deferral? {
   claim @last_answer == (request, result)
   claim if old @last_answer is some((asked, answer)) and asked == request { result == answer }
 
@@ -111,12 +112,12 @@ fn Line.remove(edit self, edit place: Place) {
 }
 
 // Brings a borrower's place up to date, and works out whether it's entitled to its datagram.
-fn Line.assess(self, edit place: Place, request: Request, burst: Burst) -> Deferral {
+fn Line.assess(self, edit place: Place, request: Request, burst: Burst) -> Deferral? {
   position = @position_of(place)
   others = @shares()
   if others == 0.0 {
     place = Place { period: @period, position: position else @latest_position }
-    return Deferral {}
+    return none
   }
 
   share = F64(request.share)
@@ -139,7 +140,7 @@ fn Line.assess(self, edit place: Place, request: Request, burst: Burst) -> Defer
 
   place = Place { period: @period, position: average - owed / (others * part) }
   missing = F64(request.bytes) - (owed + advance)
-  if missing <= 0.0 { return Deferral {} }
+  if missing <= 0.0 { return none }
 
   periods = if @current.shares == 0 { 1 } else { 2 }
   Deferral {
@@ -179,7 +180,7 @@ pub spec fn Line.answer_to(
   request: Request,
   burst: Burst,
   reading: Credit,
-) -> Deferral {
+) -> Deferral? {
   if @last_answer is some((asked, answer)) and asked == request { return answer }
   @try_asking(place, request, burst, reading)
 }
@@ -190,7 +191,7 @@ fn Line.try_asking(
   request: Request,
   burst: Burst,
   reading: Credit,
-) -> Deferral {
+) -> Deferral? {
   var line = self, own = place
   line.ask(edit own, request, burst, reading)
 }

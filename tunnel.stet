@@ -135,15 +135,16 @@ internal fn Tunnel.ask_to_borrow(
   spare_wait = @wait_for_spare(request.bytes, now)
   deferral = @line.ask(edit place, request, @config.burst, @meter.reading(now))
   if peak_wait <= spare_wait { @line.join(edit place, request) }
-  max(spare_wait, @meter.wait_for(@end_of(deferral), now))
+  max(spare_wait, @meter.wait_for(@end_of(deferral else return spare_wait), now))
 }
 
 // Returns the reading at which a borrower stops giving way. That's a microsecond after there's
-// room, so that the others are first even if their datagrams need a full bucket.
+// room, so that the others are first even if they're waiting for a full bucket or a hold to lapse.
 fn Tunnel.end_of(self, deferral: Deferral) -> i128 {
   full = credit_for(@config.burst)
   room_at = @bucket.empty_at + min(full / 2 + credit_for(deferral.room), full)
-  max(min(room_at + @meter.rate, deferral.until), 0)
+  lapse = @hold.map(hold => hold.lapses_at + @meter.rate) else 0
+  max(min(room_at + @meter.rate, deferral.until), lapse)
 }
 
 // Returns the number of microseconds from `now` until the tunnel has `bytes` to spare: it would
@@ -286,10 +287,12 @@ internal spec fn Tunnel.has_spare(self, bytes: Size, time: Int) -> Bool {
 }
 
 // True if the tunnel would have a datagram to spare at this time, and its sender wouldn't be giving
-// way. That's over once the room has been there for a microsecond, or as much of it as fits.
+// way. That's over once the room has been there for a microsecond, or as much of it as fits, and
+// nothing has been saved for as long.
 internal spec fn Tunnel.would_lend(self, place: Place, request: Request, time: Tick) -> Bool {
   if time < @meter.since or not @has_spare(request.bytes, time) { return false }
-  deferral = @line.answer_to(place, request, @config.burst, @meter.reading(time))
+  deferral = @line.answer_to(place, request, @config.burst, @meter.reading(time)) else return true
+  if @is_saving_at(time - 1) { return false }
   full = @config.burst * credit_per_byte
   needed = min(full / 2 + deferral.room * credit_per_byte, full)
   (@meter.earned_by(time) >= deferral.until

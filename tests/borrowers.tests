@@ -91,6 +91,22 @@ test "a borrower gains nothing by hopping to another tunnel and back" {
   expect flows[0].sent <= 500_000 * 105 / 100
 }
 
+test "a borrower gains nothing by being first to ask when a tunnel stops saving" {
+  var pacer = Pacer()
+  var (tunnel, flows) = two_borrowers(edit pacer, (1400, 1400))
+  roomy = FlowConfig(share: 99, burst: 15_000).with_peak(2_000_000)
+  pacer.configure_flow(flows[1].flow, roomy, at(0))
+
+  // Every 100ms, it has the tunnel save up for a whole burst, and never comes back for it.
+  greedy = pacer.add_flow(tunnel, FlowConfig(share: 9000, burst: 15_000), at(0))
+  for micros in 100_000..=10_000_000 by 100_000 {
+    run_until(edit pacer, edit flows, at(micros))
+    _ = pacer.admit(greedy, 15_000, at(micros))
+  }
+
+  expect (flows[0].sent - (flows[0].sent + flows[1].sent) / 100).abs() <= 15_000
+}
+
 test "giving the same settings again and again doesn't change the split" {
   var pacer = Pacer()
   var (tunnel, flows) = two_borrowers(edit pacer, (400, 1400))

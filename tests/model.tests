@@ -132,14 +132,16 @@ fn ModelTunnel.loan_wait(self, cost: i128) -> i128? {
 }
 
 // A borrower only gives way to another that has asked within two bursts, and not for long once the
-// tunnel's bucket is full.
+// tunnel's bucket is full. It may also let others go first when a hold ends.
 fn ModelTunnel.longest_giving_way(self, id: FlowId) -> i128 {
   since_latest = @borrowers
       .filter_map((other, earned) => if other == id { none } else { earned })
       .min()
     else return 0
   full = @config.burst * million
-  min(time_to_earn(2 * full - since_latest, @rate), time_to_earn(full - @level, @rate) + 1)
+  longest =
+    min(time_to_earn(2 * full - since_latest, @rate), time_to_earn(full - @level, @rate) + 1)
+  max(longest, time_to_earn(@hold?.remaining else 0, @rate) + 1)
 }
 
 fn Model.release(edit self, id: FlowId) {
