@@ -46,7 +46,7 @@ There are none.
 - A borrower that never comes back holds up other loans no longer than the tunnel takes to earn two bursts.
 
 ### How borrowers give way
-- A borrower that's told to wait stands in its tunnel's line, unless its peak bucket would keep it waiting longer than the tunnel would. It leaves the line when it sends, leaves the tunnel or gets new settings, when the tunnel's burst changes, or once the tunnel has earned between one and two bursts since it last asked.
+- A borrower that's told to wait stands in its tunnel's line, unless its peak is below the tunnel's rate and would keep it waiting longer than the tunnel would. It leaves the line when it sends, leaves the tunnel or gets new settings, when the tunnel's burst changes, or once the tunnel has earned between one and two bursts since it last asked.
 - A borrower is owed what it has to borrow to draw level, share for share, with the others in line. That's negative if it's ahead. It's never more than the tunnel's burst plus twice the waiting datagrams, its own included.
 - Its entitlement is what it's owed, plus its share of the waiting datagrams and of half the tunnel's burst. If that covers its datagram, or nobody else is in line, it needn't give way.
 - Otherwise it gives way until the tunnel has earned, above its half, enough for all the waiting datagrams and the missing entitlement, and a microsecond more. It stops sooner if the tunnel's bucket has been full for a microsecond, or if the others' time in line runs out. In any case it waits a microsecond longer than they do for any saving to lapse.

@@ -492,7 +492,7 @@ pub fn Pacer.admit(edit self, flow: FlowId, bytes: Size, now: MonotonicTime) -> 
   var wait = max(own_wait, tunnel.wait_for(datagram, @clock))
   if own_wait > 0 and tunnel.can_lend(bytes) and edit sender.peak is some(peak) {
     request = Request { flow, share: sender.share, bytes }
-    wait = min(wait, tunnel.ask_to_borrow(edit peak.place, request, peak_wait, @clock))
+    wait = min(wait, tunnel.ask_to_borrow(edit peak, request, @clock))
   }
 
   wait = max(wait, peak_wait)

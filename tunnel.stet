@@ -9,6 +9,7 @@ import ./config { Rate, Share, TunnelConfig }
 import ./flow { Flow }
 import ./hold { Datagram, Hold }
 import ./line { Deferral, Line, Place, Request }
+import ./peak { Peak }
 import ./rate { Report, part_of, rate_after, rate_for_share }
 
 type Lane { meter: Meter, flow_count: Int } where flow_count >= 1
@@ -115,26 +116,24 @@ internal fn Tunnel.save_for(edit self, datagram: Datagram, now: Tick) {
 // A loan has to leave half of the burst, for flows that are sending from their own buckets.
 internal fn Tunnel.can_lend(self, bytes: Size) -> Bool { bytes <= @config.burst / 2 }
 
-// Returns the number of microseconds from `now` until the tunnel would lend a datagram. Others
-// only give way to it if it isn't waiting longer for its peak, or the spare rate would go unused.
-internal fn Tunnel.ask_to_borrow(
-  edit self,
-  edit place: Place,
-  request: Request,
-  peak_wait: i128,
-  now: Tick,
-) -> i128 {
+// Returns the number of microseconds from `now` until the tunnel would lend a datagram.
+internal fn Tunnel.ask_to_borrow(edit self, edit peak: Peak, request: Request, now: Tick) -> i128 {
   proved require @is_valid_at(now) and @can_lend(request.bytes)
+  proved require peak.is_valid_at(now) and request.bytes <= peak.bucket.size
   claim identical(self, Tunnel { ..old self, line: @line })
+  claim peak.meter == old peak.meter and peak.bucket == old peak.bucket
   claim 0 <= result <= 1 << 124
-  claim (result == 0) == (old self).would_lend(old place, request, now)
+  claim (result == 0) == (old self).would_lend(old peak.place, request, now)
   claim every later in now..=last_tick {
-    @would_lend(place, request, later) == (later >= now + result)
+    @would_lend(peak.place, request, later) == (later >= now + result)
   }
 
   spare_wait = @wait_for_spare(request.bytes, now)
-  deferral = @line.ask(edit place, request, @config.burst, @meter.reading(now))
-  if peak_wait <= spare_wait { @line.join(edit place, request) }
+  deferral = @line.ask(edit peak.place, request, @config.burst, @meter.reading(now))
+
+  // Giving way to a flow that its peak is holding back would leave the spare rate unused.
+  is_held_back = peak.meter.rate < @meter.rate and peak.wait_for(request.bytes, now) > spare_wait
+  if not is_held_back { @line.join(edit peak.place, request) }
   max(spare_wait, @meter.wait_for(@end_of(deferral else return spare_wait), now))
 }
 

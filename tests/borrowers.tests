@@ -94,8 +94,8 @@ test "a borrower gains nothing by hopping to another tunnel and back" {
 test "a borrower gains nothing by being first to ask when a tunnel stops saving" {
   var pacer = Pacer()
   var (tunnel, flows) = two_borrowers(edit pacer, (1400, 1400))
-  roomy = FlowConfig(share: 99, burst: 15_000).with_peak(2_000_000)
-  pacer.configure_flow(flows[1].flow, roomy, at(0))
+  heavy = FlowConfig(share: 99, burst: each(15_000, 3000)).with_peak(2_000_000)
+  pacer.configure_flow(flows[1].flow, heavy, at(0))
 
   // Every 100ms, it has the tunnel save up for a whole burst, and never comes back for it.
   greedy = pacer.add_flow(tunnel, FlowConfig(share: 9000, burst: 15_000), at(0))
