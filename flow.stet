@@ -8,7 +8,7 @@ import ./peak { Peak }
 pub type Flow {
   internal share: Share,
   internal bucket: Bucket,
-  // When it last sent any bytes on its tunnel, or else when it arrived there.
+  // When it last sent any bytes from its own bucket, or else when it arrived on its tunnel.
   internal last_sent: Tick,
   // It's boxed so that the many flows that have none stay small.
   internal peak: Box<Peak>?,
@@ -19,7 +19,7 @@ internal fn Flow.config(self) -> FlowConfig {
 }
 
 // Charges a datagram to any peak, and to the flow's own bucket if that holds it. Otherwise it's a
-// loan, which the line keeps count of.
+// loan, which moves the flow back among the borrowers.
 internal fn Flow.spend(edit self, bytes: Size, meter: Meter, edit line: Line, now: Tick) {
   proved require @bucket.is_valid_at(meter, now)
   proved require if @peak is some(peak) {

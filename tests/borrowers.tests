@@ -73,7 +73,7 @@ test "a borrower gains nothing by pausing until the line has forgotten it" {
   var pacer = Pacer()
   var (_, flows) = two_borrowers(edit pacer, (1400, 1400))
   pacer.configure_flow(flows[1].flow, borrower(300), at(0))
-  flows[0].gap = 31ms
+  flows[0].gap = each(31ms, 61ms, 200ms)
   run_until(edit pacer, edit flows, at(5_000_000))
   expect flows[0].sent <= 5_000_000 / 301 + 3000 + 1400
 }
