@@ -403,6 +403,9 @@ pub fn Pacer.admit(edit self, flow: FlowId, bytes: Size, now: MonotonicTime) -> 
   claim if result is :wait_until(due) {
     not @has_room(flow, bytes, micros_of(due) - 1)
       and (@has_room(flow, bytes, micros_of(due)) or due == MonotonicTime.distant_future())
+  } by {
+    // At the clock's last instant, the microsecond before `due` is in the past.
+    cases @time() == last_tick
   }
 
   // Nor is there room at any earlier time, and once there is, it stays.
