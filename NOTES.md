@@ -1,7 +1,7 @@
 # Notes
 
 ## Open questions about the spec
-There are none.
+- May a datagram that's given back fill room that a larger burst has added since it was admitted? The ticket says both that it counts as never admitted and that its bytes go back as far as they fit. For now it may not, since rules 3, 4 and 10 are taken to mean the bucket size at the start of the interval.
 
 ## What must always hold
 1. A tunnel's rate is never above its ceiling or below its floor.
@@ -15,6 +15,7 @@ There are none.
 9. A flow that asks again when it's told to is never starved, whatever the others send and however they come and go.
 10. In any interval, a flow with a peak never sends more than its bucket size plus what its peak earns, loans included. A flow without one never borrows.
 11. A loan never leaves a tunnel's bucket below half its burst, and never goes while the tunnel is saving up for a datagram.
+12. A datagram is given back once at most, and no bucket gets back more than it was charged for it. It then counts as never admitted, so rules 3, 4 and 10 leave it out.
 
 ## Other rules
 - A share is a weight. A flow is never turned away because a tunnel is fully booked.
@@ -52,3 +53,11 @@ There are none.
 - Otherwise it gives way until the tunnel has earned, above its half, enough for all the waiting datagrams and the missing entitlement, and a microsecond more. It stops sooner if the tunnel's bucket has been full for a microsecond, or if the others' time in line runs out. In any case it waits a microsecond longer than they do for any saving to lapse.
 - That answer stands for the same datagram until another asks for a loan or the line changes.
 - A borrower starts with no entitlement when it's new, has moved or has gained a peak, and when it has been quiet while others borrowed for three or four bursts. New settings that have a peak keep what it's owed.
+
+### Giving back
+- A flow's last datagram can be given back until another, even an empty one, is admitted for that flow or on the tunnel that admitted it. The answer is its size, or 0 if there's none to give back.
+- Its bytes go back into each bucket that was charged for it, as far as they fit. A loan puts nothing into the flow's own bucket, and a peak that the flow has gained since gets nothing, even if it had one before.
+- No bucket ends up with more than if it had never been charged. So what wouldn't have fitted before its burst was raised doesn't go back afterwards.
+- If the flow has moved since, even if it has moved back, only the tunnel that was charged gets the bytes (rule 6). The answer is still the datagram's size, even if that tunnel has been removed.
+- Nothing else is undone: rates, the flow's turn, its standing among the borrowers and any saving stay as they are.
+- Giving back fails for a flow that has been removed. Otherwise it moves the pacer's time on, even if it answers 0.
