@@ -105,6 +105,22 @@ pub fn Bucket.spend(edit self, bytes: Size, reading: Credit) {
   self = Bucket(@size, @level(reading) - credit_for(bytes), reading)
 }
 
+// Puts back as much of `credit` as fits.
+pub fn Bucket.refund(edit self, credit: Credit, reading: Credit) {
+  require @empty_at <= reading
+
+  // A full bucket is left alone, since borrowers that are giving way go by how long it's been full.
+  refund = min(credit, @headroom(reading))
+  if refund > 0 { self = Bucket(@size, @level(reading) + refund, reading) }
+}
+
+// Returns how much more would fit.
+pub fn Bucket.headroom(self, reading: Credit) -> Credit {
+  require @empty_at <= reading
+
+  credit_for(@size) - @level(reading)
+}
+
 // The claims are written in these terms, which are exact and have a value at any time.
 
 pub spec fn Meter.earned_by(self, now: Int) -> Int { @earned_before + @rate * (now - @since) }

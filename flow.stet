@@ -1,9 +1,11 @@
 // One flow. Its bucket fills from the meter that its tunnel keeps for its share.
 
+import idmap { Id }
 import ./bucket { Bucket, Credit, Meter, Tick, credit_for, credit_per_byte }
 import ./config { FlowConfig, Share }
 import ./line { Line, Place }
 import ./peak { Peak }
+import ./receipt { Receipt, Whereabouts }
 
 pub type Flow {
   internal share: Share,
@@ -12,6 +14,7 @@ pub type Flow {
   internal last_sent: Tick,
   // It's boxed so that the many flows that have none stay small.
   internal peak: Box<Peak>?,
+  internal receipt_at: Whereabouts = :nowhere,
 }
 
 internal fn Flow.config(self) -> FlowConfig {
@@ -49,6 +52,29 @@ internal fn Flow.spend(edit self, bytes: Size, meter: Meter, edit line: Line, no
   peak.spend(bytes, now)
   line.leave(edit peak.place)
   if is_loan { peak.place.add_loan(bytes, @share) }
+}
+
+// Returns the receipt for a datagram that's about to be charged.
+internal fn Flow.receipt_for(self, id: Id<Flow>, bytes: Size, meter: Meter, now: Tick) -> Receipt {
+  proved require @bucket.is_valid_at(meter, now)
+
+  cost = credit_for(bytes)
+  Receipt {
+    flow: id,
+    bytes,
+    tunnel: cost,
+    own: if cost <= @bucket.level(meter.reading(now)) { cost } else { 0 },
+    peak: if @peak is none { 0 } else { cost },
+  }
+}
+
+// Puts a datagram back into the buckets that were charged for it, as far as it fits.
+internal fn Flow.refund(edit self, receipt: Receipt, meter: Meter, now: Tick) {
+  proved require @bucket.is_valid_at(meter, now)
+  proved require if @peak is some(peak) { peak.is_valid_at(now) }
+
+  @bucket.refund(receipt.own, meter.reading(now))
+  if edit @peak is some(peak) { peak.refund(receipt.peak, now) }
 }
 
 // Stops others from giving way to this flow, if it's waiting to borrow.

@@ -117,8 +117,8 @@ pub type Pacer {
     }
   }
 
-  // Only time adds to an allowance. `admit` has a stronger form of this.
-  claim every pub method except [admit] {
+  // Only time and giving back add to an allowance. `admit` has a stronger form of this.
+  claim every pub method except [admit, give_back] {
     (every flow: FlowId { flow_is_paced(old self, self, flow, 0) })
       and every tunnel: TunnelId { tunnel_is_paced(old self, self, tunnel, 0) }
   }
@@ -130,7 +130,7 @@ pub type Pacer {
   }
 
   // Both of those hold for a peak's bucket too.
-  claim every pub method except [admit] {
+  claim every pub method except [admit, give_back] {
     every flow: FlowId {
       peak_is_paced(old self, self, flow, 0) and peak_loses_nothing(old self, self, flow, 0)
     }
@@ -356,6 +356,7 @@ pub fn Pacer.move_flow(edit self, flow: FlowId, to: TunnelId, now: MonotonicTime
   reading = @tunnels.at(to).meter_for(moved.share).reading(@clock)
   moved.bucket = Bucket(moved.bucket.size, 0, reading)
   moved.last_sent = @clock
+  moved.receipt_at = :nowhere
   moved.peak = peak_for(moved.config(), 0, Place(), @clock)
   @routes.put(to, flow)
 }
@@ -485,7 +486,11 @@ pub fn Pacer.admit(edit self, flow: FlowId, bytes: Size, now: MonotonicTime) -> 
   edit tunnel = @tunnels.at(@routes.owner_of(flow) else return :no_such_flow)
   edit sender = @flows.at(flow)
   if bytes > min(sender.bucket.size, tunnel.config.burst) { return :too_large }
-  if bytes == 0 { return :send }
+  if bytes == 0 {
+    tunnel.receipt = none
+    sender.receipt_at = :nowhere
+    return :send
+  }
 
   meter = tunnel.meter_for(sender.share)
   turn = turn_for(bytes, sender.last_sent, meter.rate, tunnel.rate())
@@ -504,9 +509,32 @@ pub fn Pacer.admit(edit self, flow: FlowId, bytes: Size, now: MonotonicTime) -> 
     return :wait_until(time_of(@clock + wait))
   }
 
+  tunnel.receipt = sender.receipt_for(flow, bytes, meter, @clock)
+  sender.receipt_at = :own_tunnel
   sender.spend(bytes, meter, edit tunnel.line, @clock)
   tunnel.spend(datagram, @clock)
   :send
+}
+
+// Gives back the last datagram that was admitted for a flow, which couldn't be sent after all, and
+// returns its size. Its bytes go back into each bucket that was charged for it, as far as they fit,
+// and nothing else is undone.
+//
+// Returns 0 if there's none to give back, as when another has since been admitted on its tunnel.
+pub fn Pacer.give_back(edit self, flow: FlowId, now: MonotonicTime) -> Size fails NotFound {
+  home = @tunnel_of(flow) else fail :no_such_flow
+  @advance(now)
+
+  edit sender = @flows.at(flow)
+  match replace(edit sender.receipt_at, :nowhere) {
+    :nowhere => 0
+    :own_tunnel => {
+      edit tunnel = @tunnels.at(home)
+      receipt = tunnel.take_back(flow, @clock) else return 0
+      sender.refund(receipt, tunnel.meter_for(sender.share), @clock)
+      receipt.bytes
+    }
+  }
 }
 
 // Returns a tunnel's current rate, or none if it has been removed.

@@ -39,6 +39,12 @@ internal fn Peak.spend(edit self, bytes: Size, now: Tick) {
   @bucket.spend(bytes, @meter.reading(now))
 }
 
+internal fn Peak.refund(edit self, credit: Credit, now: Tick) {
+  proved require @is_valid_at(now)
+
+  @bucket.refund(credit, @meter.reading(now))
+}
+
 // The claims are written in these terms, which are never compiled.
 
 internal spec fn Peak.is_valid_at(self, now: Tick) -> Bool { @bucket.is_valid_at(@meter, now) }

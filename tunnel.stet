@@ -11,6 +11,7 @@ import ./hold { Datagram, Hold }
 import ./line { Deferral, Line, Place, Request }
 import ./peak { Peak }
 import ./rate { Report, part_of, rate_after, rate_for_share }
+import ./receipt { Receipt }
 
 type Lane { meter: Meter, flow_count: Int } where flow_count >= 1
 
@@ -20,6 +21,8 @@ pub type Tunnel {
   internal readonly bucket: Bucket,
   internal readonly hold: Hold? = none,
   internal line: Line = Line(),
+  // For the last datagram that it admitted, unless that was empty or has been given back.
+  internal receipt: Receipt? = none,
   lanes: Map<Share, Lane> = Map(),
   // Each flow's share, which is there to prove that the lanes' counts are right.
   internal readonly shares: ProofOnly<SpecMap<Id<Flow>, Share>> = proof_only(SpecMap()),
@@ -164,6 +167,20 @@ internal fn Tunnel.spend(edit self, datagram: Datagram, now: Tick) {
 
   @bucket.spend(datagram.bytes, @meter.reading(now))
   @release(datagram.flow)
+}
+
+// Takes back the last datagram that was admitted here, if it was this flow's.
+internal fn Tunnel.take_back(edit self, flow: Id<Flow>, now: Tick) -> Receipt? {
+  proved require @is_valid_at(now)
+
+  receipt = try @receipt_of(flow)
+  @receipt = none
+  @bucket.refund(receipt.tunnel, @meter.reading(now))
+  receipt
+}
+
+internal fn Tunnel.receipt_of(self, flow: Id<Flow>) -> Receipt? {
+  if @receipt?.flow == flow { @receipt } else { none }
 }
 
 fn Tunnel.hold_ahead_of(self, datagram: Datagram, now: Tick) -> Hold? {

@@ -1,0 +1,14 @@
+// What has to be remembered of a datagram, so that it can be given back.
+//
+// Only the last one that a tunnel admitted can be, so each tunnel keeps one receipt and the many
+// flows stay small.
+
+import idmap { Id }
+import ./bucket { Credit }
+import ./flow { Flow }
+
+// The credits are the most that can go back into each bucket.
+pub data Receipt { flow: Id<Flow>, bytes: Size, tunnel: Credit, own: Credit, peak: Credit }
+
+// Where the receipt for a flow's last datagram is, unless a later one has taken its place there.
+pub type Whereabouts = nowhere | own_tunnel

@@ -1,0 +1,121 @@
+// Examples of giving a datagram back, on a tunnel of 1,000,000 bytes per second with a burst of
+// 15,000. The light flow's rate is 20,000, and its burst is 3,000.
+
+import pacer { FlowConfig, FlowId, Pacer, TunnelId }
+import ./busy { at, limits }
+
+fn light_flow(peak: Int? = none, burst: Int = 3000) -> FlowConfig {
+  FlowConfig(share: 1, burst: burst).with_peak(peak)
+}
+
+// Returns a new tunnel, and a heavy flow that has 49 shares of it.
+fn booked_tunnel(edit pacer: Pacer) -> (TunnelId, FlowId) {
+  tunnel = pacer.add_tunnel(limits())
+  (tunnel, pacer.add_flow(tunnel, FlowConfig(share: 49, burst: 15_000), at(0)))
+}
+
+// Returns a pacer, its tunnel, the light flow and the heavy one.
+fn two_flows(peak: Int? = none) -> (Pacer, TunnelId, FlowId, FlowId) {
+  var pacer = Pacer()
+  (tunnel, heavy) = booked_tunnel(edit pacer)
+  light = pacer.add_flow(tunnel, light_flow(peak), at(0))
+  (pacer, tunnel, light, heavy)
+}
+
+test "a datagram that's given back can be admitted again at once" {
+  var (pacer, _, light, _) = two_flows()
+  expect pacer.admit(light, 1500, at(0)) == :send and pacer.admit(light, 1500, at(0)) == :send
+  expect pacer.admit(light, 1500, at(0)) == :wait_until(at(75_000))
+  expect pacer.give_back(light, at(0)) == 1500
+  expect pacer.admit(light, 1500, at(0)) == :send
+  expect pacer.admit(light, 1500, at(0)) == :wait_until(at(75_000))
+}
+
+test "only the last datagram is given back, and only once" {
+  var (pacer, _, light, _) = two_flows()
+  expect pacer.give_back(light, at(0)) == 0
+  expect pacer.admit(light, 1000, at(0)) == :send and pacer.admit(light, 2000, at(0)) == :send
+  expect pacer.give_back(light, at(0)) == 2000
+  expect pacer.give_back(light, at(0)) == 0
+  expect pacer.admit(light, 2001, at(0)) == :wait_until(at(50))
+  expect pacer.admit(light, 2000, at(0)) == :send
+}
+
+test "it's too late once another datagram has been admitted on the tunnel" {
+  var (pacer, _, light, heavy) = two_flows()
+  expect pacer.admit(light, 3000, at(0)) == :send and pacer.admit(heavy, 12_000, at(0)) == :send
+  expect pacer.give_back(light, at(0)) == 0
+  expect pacer.admit(light, 1500, at(0)) == :wait_until(at(75_000))
+  expect pacer.give_back(heavy, at(0)) == 12_000
+  expect pacer.admit(heavy, 12_001, at(0)) == :wait_until(at(1))
+  expect pacer.admit(heavy, 12_000, at(0)) == :send
+}
+
+test "only what fits goes back" {
+  var (pacer, _, light, _) = two_flows()
+  expect pacer.admit(light, 1500, at(0)) == :send
+  expect pacer.give_back(light, at(50_000)) == 1500
+  expect pacer.admit(light, 3000, at(50_000)) == :send
+  expect pacer.admit(light, 1500, at(50_000)) == :wait_until(at(125_000))
+}
+
+test "a loan goes back into the peak bucket, and not the flow's own" {
+  var (pacer, _, light, _) = two_flows(peak: 500_000)
+  expect pacer.admit(light, 3000, at(0)) == :send and pacer.admit(light, 1500, at(3000)) == :send
+  expect pacer.give_back(light, at(3000)) == 1500
+  if each(false, true) {
+    expect pacer.admit(light, 1500, at(3000)) == :send
+  } else {
+    pacer.configure_flow(light, light_flow(), at(3000))
+    expect pacer.admit(light, 1500, at(3000)) == :wait_until(at(75_000))
+  }
+}
+
+test "a wait and a loss may come between, and the loss isn't undone" {
+  var (pacer, tunnel, light, heavy) = two_flows()
+  expect pacer.admit(heavy, 12_000, at(0)) == :send and pacer.admit(light, 3000, at(0)) == :send
+  expect pacer.admit(heavy, 3000, at(0)) == :wait_until(at(3000))
+  pacer.report(tunnel, :loss, at(0))
+  expect pacer.give_back(light, at(0)) == 3000
+  expect pacer.admit(heavy, 3000, at(0)) == :send
+  expect pacer.tunnel_rate(tunnel) == 500_000
+}
+
+test "an empty datagram counts as another, from either flow" {
+  var (pacer, _, light, heavy) = two_flows()
+  expect pacer.admit(light, 3000, at(0)) == :send
+  expect pacer.admit(each(light, heavy), 0, at(0)) == :send
+  expect pacer.give_back(light, at(0)) == 0
+  expect pacer.admit(light, 1500, at(0)) == :wait_until(at(75_000))
+}
+
+test "a removed flow gives nothing back, and doesn't move the time on" {
+  var (pacer, _, light, heavy) = two_flows()
+  expect pacer.admit(light, 1500, at(0)) == :send
+  pacer.remove_flow(light, at(0))
+  expect pacer.give_back(light, at(each(0, 9000))) fails :no_such_flow
+  expect pacer.admit(heavy, 15_000, at(0)) == :wait_until(at(1500))
+}
+
+test "giving back moves the time on, even if there's nothing to give" {
+  var (pacer, _, light, heavy) = two_flows()
+  expect pacer.admit(light, 3000, at(0)) == :send
+  expect pacer.give_back(heavy, at(75_000)) == 0
+  expect pacer.admit(light, 1500, at(0)) == :send
+}
+
+test "a datagram that's too large, or is on another tunnel, may come between" {
+  var (pacer, _, light, _) = two_flows()
+  (_, elsewhere) = booked_tunnel(edit pacer)
+  expect pacer.admit(light, 3000, at(0)) == :send and pacer.admit(light, 3001, at(0)) == :too_large
+  expect pacer.admit(elsewhere, 500, at(0)) == :send
+  expect pacer.give_back(light, at(0)) == 3000 and pacer.give_back(elsewhere, at(0)) == 500
+}
+
+test "a tunnel goes on saving up after a datagram is given back" {
+  var (pacer, _, light, heavy) = two_flows()
+  expect pacer.admit(heavy, 12_000, at(0)) == :send and pacer.admit(light, 3000, at(0)) == :send
+  expect pacer.admit(heavy, 3000, at(0)) == :wait_until(at(3000))
+  expect pacer.give_back(light, at(0)) == 3000
+  expect pacer.admit(light, 3000, at(0)) == :wait_until(at(3000))
+}
