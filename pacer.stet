@@ -221,10 +221,18 @@ pub fn Pacer.remove_tunnel(edit self, tunnel: TunnelId) -> List<FlowId> fails No
 
   if not @tunnels.has(tunnel) { fail :no_such_tunnel }
 
+  // A flow that has moved away may still give back the last datagram that was admitted here.
+  if @tunnels.at(tunnel).receipt is some(receipt)
+      and edit @flows.get(receipt.flow) is some(sender)
+      and sender.receipt_at == :left_on(tunnel) {
+    sender.receipt_at = :stranded(receipt.bytes)
+  }
+
+  spec flows = @flows
   removed = @routes.remove_owner(tunnel)
   for index, flow in removed {
     invariant every id: FlowId {
-      identical(@flows.get(id), if removed[..index].has(id) { none } else { (old @flows).get(id) })
+      identical(@flows.get(id), if removed[..index].has(id) { none } else { flows.get(id) })
     }
 
     _ = @flows.remove(flow)
@@ -356,7 +364,7 @@ pub fn Pacer.move_flow(edit self, flow: FlowId, to: TunnelId, now: MonotonicTime
   reading = @tunnels.at(to).meter_for(moved.share).reading(@clock)
   moved.bucket = Bucket(moved.bucket.size, 0, reading)
   moved.last_sent = @clock
-  moved.receipt_at = :nowhere
+  if moved.receipt_at is :own_tunnel { moved.receipt_at = :left_on(from) }
   moved.peak = peak_for(moved.config(), 0, Place(), @clock)
   @routes.put(to, flow)
 }
@@ -518,7 +526,7 @@ pub fn Pacer.admit(edit self, flow: FlowId, bytes: Size, now: MonotonicTime) -> 
 
 // Gives back the last datagram that was admitted for a flow, which couldn't be sent after all, and
 // returns its size. Its bytes go back into each bucket that was charged for it, as far as they fit,
-// and nothing else is undone.
+// and nothing else is undone. If the flow has moved since, only the tunnel that it left gets them.
 //
 // Returns 0 if there's none to give back, as when another has since been admitted on its tunnel.
 pub fn Pacer.give_back(edit self, flow: FlowId, now: MonotonicTime) -> Size fails NotFound {
@@ -534,6 +542,8 @@ pub fn Pacer.give_back(edit self, flow: FlowId, now: MonotonicTime) -> Size fail
       sender.refund(receipt, tunnel.meter_for(sender.share), @clock)
       receipt.bytes
     }
+    :left_on(former) => @tunnels.get(former)?.take_back(flow, @clock)?.bytes else 0
+    :stranded(bytes) => bytes
   }
 }
 

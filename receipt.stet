@@ -6,9 +6,16 @@
 import idmap { Id }
 import ./bucket { Credit }
 import ./flow { Flow }
+import ./tunnel { Tunnel }
 
 // The credits are the most that can go back into each bucket.
 pub data Receipt { flow: Id<Flow>, bytes: Size, tunnel: Credit, own: Credit, peak: Credit }
 
 // Where the receipt for a flow's last datagram is, unless a later one has taken its place there.
-pub type Whereabouts = nowhere | own_tunnel
+pub type Whereabouts =
+  | nowhere
+  | own_tunnel
+  // The flow has moved since, even if it has come back. Its buckets aren't those that were charged.
+  | left_on(Id<Tunnel>)
+  // The tunnel that it was left on has been removed, and all that remains is the datagram's size.
+  | stranded(Size)

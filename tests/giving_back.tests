@@ -119,3 +119,54 @@ test "a tunnel goes on saving up after a datagram is given back" {
   expect pacer.give_back(light, at(0)) == 3000
   expect pacer.admit(light, 3000, at(0)) == :wait_until(at(3000))
 }
+
+test "after a move, only the tunnel that was charged gets a datagram back" {
+  var (pacer, _, light, heavy) = two_flows(peak: each(none, some(20_000)))
+  (other, busy) = booked_tunnel(edit pacer)
+  expect pacer.admit(light, 3000, at(0)) == :send
+  pacer.move_flow(light, other, at(0))
+  expect pacer.admit(busy, 9000, at(0)) == :send
+
+  expect pacer.give_back(light, at(0)) == 3000 and pacer.give_back(light, at(0)) == 0
+  expect pacer.admit(light, 1500, at(0)) == :wait_until(at(75_000))
+  expect pacer.admit(heavy, 15_000, at(0)) == :send
+  expect pacer.give_back(busy, at(0)) == 9000
+}
+
+test "a flow gains nothing by moving away and back before it gives a datagram back" {
+  var (pacer, tunnel, light, heavy) = two_flows(peak: each(none, some(20_000)))
+  expect pacer.admit(light, 3000, at(0)) == :send
+  for to in [pacer.add_tunnel(limits()), tunnel] { pacer.move_flow(light, to, at(0)) }
+  expect pacer.give_back(light, at(0)) == 3000
+  expect pacer.admit(light, 1500, at(0)) == :wait_until(at(75_000))
+  expect pacer.admit(heavy, 15_000, at(0)) == :send
+}
+
+test "moving a flow to the tunnel that it's on doesn't stop it from getting a datagram back" {
+  var (pacer, tunnel, light, _) = two_flows()
+  expect pacer.admit(light, 3000, at(0)) == :send
+  pacer.move_flow(light, tunnel, at(0))
+  expect pacer.give_back(light, at(0)) == 3000 and pacer.admit(light, 3000, at(0)) == :send
+}
+
+type Meanwhile = nothing | another_on_the_tunnel | another_for_the_flow
+
+test "whether it's too late after a move doesn't depend on the old tunnel's still being there" {
+  var (pacer, tunnel, light, heavy) = two_flows()
+  (other, busy) = booked_tunnel(edit pacer)
+  expect pacer.admit(light, 3000, at(0)) == :send
+  pacer.move_flow(light, other, at(0))
+
+  meanwhile = each(Meanwhile.all)
+  match meanwhile {
+    :nothing => {}
+    :another_on_the_tunnel => expect pacer.admit(heavy, 1, at(0)) == :send
+    :another_for_the_flow =>
+      expect pacer.admit(light, 1, at(50)) == :send and pacer.admit(busy, 1, at(50)) == :send
+  }
+
+  if each(false, true) { _ = pacer.remove_tunnel(tunnel) }
+  expect pacer.give_back(light, at(50)) == if meanwhile is :nothing { 3000 } else { 0 }
+  expect pacer.give_back(light, at(50)) == 0
+  expect pacer.admit(light, 1500, at(50)) is :wait_until(due) and due >= at(75_000)
+}
