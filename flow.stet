@@ -77,6 +77,15 @@ internal fn Flow.refund(edit self, receipt: Receipt, meter: Meter, now: Tick) {
   if edit @peak is some(peak) { peak.refund(receipt.peak, now) }
 }
 
+// Cuts a receipt down to what would fit in the flow's buckets now.
+internal fn Flow.trim(self, edit receipt: Receipt, meter: Meter, now: Tick) {
+  proved require @bucket.is_valid_at(meter, now)
+  proved require if @peak is some(peak) { peak.is_valid_at(now) }
+
+  receipt.own = min(receipt.own, @bucket.headroom(meter.reading(now)))
+  receipt.peak = min(receipt.peak, @peak?.headroom(now) else 0)
+}
+
 // Stops others from giving way to this flow, if it's waiting to borrow.
 internal fn Flow.leave_line(edit self, edit line: Line) {
   if edit @peak is some(peak) { line.leave(edit peak.place) }

@@ -324,7 +324,12 @@ pub fn Pacer.configure_flow(edit self, flow: FlowId, config: FlowConfig, now: Mo
 
   edit tunnel = @tunnels.at(home)
   edit changed = @flows.at(flow)
-  level = changed.bucket.level(tunnel.meter_for(changed.share).reading(@clock))
+  meter = tunnel.meter_for(changed.share)
+  level = changed.bucket.level(meter.reading(@clock))
+  if edit tunnel.receipt is some(receipt) and receipt.flow == flow {
+    changed.trim(edit receipt, meter, @clock)
+  }
+
   changed.leave_line(edit tunnel.line)
   tunnel.leave(flow, changed.share, @clock)
   tunnel.join(flow, config.share, @clock)

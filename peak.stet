@@ -26,6 +26,12 @@ internal fn Peak.level(self, now: Tick) -> Credit {
   @bucket.level(@meter.reading(now))
 }
 
+internal fn Peak.headroom(self, now: Tick) -> Credit {
+  proved require @is_valid_at(now)
+
+  @bucket.headroom(@meter.reading(now))
+}
+
 // Returns the number of microseconds from `now` until the bucket holds `bytes`.
 internal fn Peak.wait_for(self, bytes: Size, now: Tick) -> i128 {
   proved require @is_valid_at(now) and bytes <= @bucket.size

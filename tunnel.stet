@@ -83,6 +83,10 @@ internal fn Tunnel.configure(edit self, config: TunnelConfig, now: Tick) {
 
   reading = @meter.reading(now)
   if config.burst != @config.burst { @line.clear(reading) }  // Its periods are a burst long.
+  if edit @receipt is some(receipt) {
+    receipt.tunnel = min(receipt.tunnel, @bucket.headroom(reading))
+  }
+
   @config = config
   @hold = none  // Its datagram may not fit any more.
   @bucket = Bucket(config.burst, @bucket.level(reading), reading)

@@ -170,3 +170,46 @@ test "whether it's too late after a move doesn't depend on the old tunnel's stil
   expect pacer.give_back(light, at(50)) == 0
   expect pacer.admit(light, 1500, at(50)) is :wait_until(due) and due >= at(75_000)
 }
+
+test "a datagram goes back after new settings, as far as it fits the new burst" {
+  (burst, held) = each((3000, 3000), (6000, 3000), (2000, 2000))
+  var (pacer, tunnel, light, _) = two_flows(peak: each(none, some(20_000)))
+  config = pacer.flow_config(light) else panic("it's there")
+  expect pacer.admit(light, 1500, at(0)) == :send
+  pacer.configure_flow(light, FlowConfig { ..config, burst }, at(0))
+  pacer.configure_tunnel(tunnel, limits(), at(0))
+  expect pacer.give_back(light, at(0)) == 1500
+  expect pacer.admit(light, held, at(0)) == :send
+  expect pacer.admit(light, 1, at(0)) == :wait_until(at(50))
+}
+
+test "a peak that was gained after a datagram was admitted gets nothing back" {
+  var (pacer, _, light, _) = two_flows(peak: each(none, some(10_000)))
+  expect pacer.admit(light, 3000, at(0)) == :send
+  for peak in [none, some(10_000)] { pacer.configure_flow(light, light_flow(peak), at(0)) }
+  expect pacer.give_back(light, at(0)) == 3000
+  expect pacer.admit(light, 1500, at(0)) == :wait_until(at(150_000))
+
+  pacer.configure_flow(light, light_flow(), at(0))
+  expect pacer.admit(light, 3000, at(0)) == :send
+}
+
+test "a flow's larger burst makes no room for what had already been earned again" {
+  // With a peak of 20,000, both of its buckets hold 2,500 at 50,000, and would have been full.
+  peak = each(none, some(20_000))
+  var (pacer, _, light, _) = two_flows(peak)
+  expect pacer.admit(light, 1500, at(0)) == :send
+  pacer.configure_flow(light, light_flow(peak, burst: 6000), at(50_000))
+  expect pacer.give_back(light, at(50_000)) == 1500
+  expect pacer.admit(light, 3001, at(50_000)) == :wait_until(at(50_050))
+  expect pacer.admit(light, 3000, at(50_000)) == :send
+}
+
+test "a tunnel's larger burst makes no room for what didn't fit in a smaller one" {
+  var (pacer, tunnel, _, heavy) = two_flows()
+  expect pacer.admit(heavy, 12_000, at(0)) == :send
+  for burst in [5000, 15_000] { pacer.configure_tunnel(tunnel, limits(burst), at(0)) }
+  expect pacer.give_back(heavy, at(0)) == 12_000
+  expect pacer.admit(heavy, 5001, at(0)) == :wait_until(at(1))
+  expect pacer.admit(heavy, 5000, at(0)) == :send
+}
