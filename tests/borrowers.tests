@@ -119,6 +119,20 @@ test "giving the same settings again and again doesn't change the split" {
   expect is_near(flows[0].sent, 500_000) and is_near(flows[1].sent, 1_500_000)
 }
 
+test "loans that were given back still count against a borrower" {
+  var pacer = Pacer()
+  var (_, flows) = two_borrowers(edit pacer, (1400, 1400))
+  run_until(edit pacer, edit flows, at(100_000))
+
+  // Without a gap, it could be admitted and give back for ever at one instant.
+  flows[0] = Busy { ..flows[0], gives_back: true, gap: 1us }
+  for edit busy in flows { busy.sent = 0 }
+  run_until(edit pacer, edit flows, at(1_100_000))
+
+  // The second has had the whole tunnel, and the first has been admitted a third as much.
+  expect is_near(flows[0].sent, 1_000_000 / 3) and is_near(flows[1].sent, 1_000_000)
+}
+
 // Returns a tunnel and two borrowers. The second, whose share is far larger, has been told to wait.
 // The first has asked at 9,000, when there was room for it, and is giving way.
 fn giving_way(edit pacer: Pacer) -> (TunnelId, FlowId, FlowId) {

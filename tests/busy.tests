@@ -13,6 +13,7 @@ pub data Busy {
   flow: FlowId,
   bytes: Size,
   gap: Duration = 0s,
+  gives_back: Bool = false,
   asks_at: MonotonicTime = at(0),
   sent: Int = 0,
   waits: Int = 0,
@@ -25,6 +26,10 @@ pub fn run_until(edit pacer: Pacer, edit flows: [Busy], end: MonotonicTime) {
     match pacer.admit(busy.flow, busy.bytes, busy.asks_at) {
       :send => {
         busy.sent += busy.bytes
+        if busy.gives_back {
+          expect pacer.give_back(busy.flow, busy.asks_at) == busy.bytes
+        }
+
         busy.asks_at += busy.gap
       }
       :wait_until(due) => {

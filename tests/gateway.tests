@@ -1,6 +1,7 @@
 // Runs a gateway whose flows always have more to send than their tunnel can carry, and checks that
 // none of them is starved. The flows differ in their shares, their buckets and their datagrams, and
-// most are soon replaced by new ones, whose buckets are full. In one test, some of them have peaks.
+// most are soon replaced by new ones, whose buckets are full. Some may have peaks, and some may
+// give datagrams back.
 
 import pacer { FlowConfig, FlowId, Pacer, TunnelConfig, TunnelId }
 import random
@@ -26,6 +27,7 @@ data Gateway {
   tunnel: TunnelId,
   burst: Size,
   has_peaks: Bool,
+  gives_back: Bool,
   senders: List<Sender> = [],
   now: MonotonicTime = start,
 }
@@ -85,6 +87,10 @@ fn Gateway.ask(edit self, index: Int) {
   edit sender = @senders[index]
   match @pacer.admit(sender.flow, sender.bytes, @now) {
     :send => {
+      if @gives_back and @rng.below(3) == 0 {
+        expect @pacer.give_back(sender.flow, @now) == sender.bytes
+      }
+
       sender.bytes = @rng.between(sender.largest / 2, sender.largest)
       sender.offered_at = @now
       sender.slowest = Int.max_value()
@@ -97,11 +103,11 @@ fn Gateway.ask(edit self, index: Int) {
   }
 }
 
-fn run_gateway(seed: u64, has_peaks: Bool) {
+fn run_gateway(seed: u64, has_peaks: Bool, gives_back: Bool = false) {
   var rng = random.new(seed), pacer = Pacer()
   burst = rng.between(64, 128)
   tunnel = pacer.add_tunnel(TunnelConfig(ceiling: 2 * floor, floor, step: floor / 4, burst))
-  var gateway = Gateway { rng, pacer, tunnel, burst, has_peaks }
+  var gateway = Gateway { rng, pacer, tunnel, burst, has_peaks, gives_back }
 
   for _ in 0..gateway.rng.between(1, 3) { gateway.senders.push(gateway.new_sender(1h)) }
   for _ in 0..gateway.rng.between(0, 4) { gateway.senders.push(gateway.new_sender(100ms)) }
@@ -118,3 +124,7 @@ test "no flow is starved, whatever the others send and however they come and go"
 }
 
 test "no flow is starved when flows borrow" (seed: u64) { run_gateway(seed, has_peaks: true) }
+
+test "no flow is starved when datagrams are given back" (seed: u64) {
+  run_gateway(seed, has_peaks: true, gives_back: true)
+}

@@ -3,6 +3,9 @@
 //
 // It doesn't work out which borrower gives way, which tests/borrowers.tests judges by its results.
 // It takes the package's word for that, within the limits that giving way has to keep to.
+//
+// It keeps no receipts. Beside each bucket's level, it tops up an `uncharged` one, which is what
+// the bucket would hold if its last datagram had never been admitted.
 
 import pacer { FlowConfig, FlowId, Pacer, TunnelConfig, TunnelId, Verdict }
 import random
@@ -18,6 +21,7 @@ data ModelTunnel {
   config: TunnelConfig,
   rate: Int,
   level: i128,
+  uncharged: i128 = 0,
   hold: ModelHold? = none,
   // The flows that may be waiting to borrow, and what the tunnel has earned since each last asked.
   borrowers: Map<FlowId, i128> = Map(),
@@ -30,12 +34,18 @@ data ModelFlow {
   level: i128,
   peak_level: i128,
   last_sent: Int,
+  uncharged: i128 = 0,
+  peak_uncharged: i128 = 0,
 }
+
+data Admission { flow: FlowId, tunnel: TunnelId, bytes: Int }
 
 data Model {
   tunnels: Map<TunnelId, ModelTunnel> = Map(),
   flows: Map<FlowId, ModelFlow> = Map(),
   micros: Int = 0,
+  // The datagrams that can still be given back.
+  returnable: List<Admission> = [],
 }
 
 fn time_at(micros: i128) -> MonotonicTime {
@@ -59,6 +69,7 @@ fn Model.reach(edit self, now: Int) {
   @micros = now
   for _, edit tunnel in @tunnels {
     tunnel.level = min(tunnel.level + tunnel.rate * micros, tunnel.config.burst * million)
+    tunnel.uncharged = min(tunnel.uncharged + tunnel.rate * micros, tunnel.config.burst * million)
     for _, edit earned in tunnel.borrowers { earned += tunnel.rate * micros }
     if tunnel.hold is some(hold) {
       remaining = hold.remaining - tunnel.rate * micros
@@ -70,7 +81,9 @@ fn Model.reach(edit self, now: Int) {
     refill = (@flow_rate(id) else panic("the flow exists")) * micros
     edit flow = @flows[id]
     flow.level = min(flow.level + refill, flow.config.burst * million)
+    flow.uncharged = min(flow.uncharged + refill, flow.config.burst * million)
     if flow.config.peak is some(peak) {
+      flow.peak_uncharged = min(flow.peak_uncharged + peak * micros, flow.config.burst * million)
       flow.peak_level = min(flow.peak_level + peak * micros, flow.config.burst * million)
     }
   }
@@ -78,8 +91,33 @@ fn Model.reach(edit self, now: Int) {
 
 fn Model.admit(edit self, id: FlowId, bytes: Int, now: Int, real: Verdict) -> Verdict {
   @reach(now)
+  flow = @flows.get(id) else return :no_such_flow
+  level = @tunnels[flow.tunnel].level
+  verdict = @charge(id, bytes, real)
+  if verdict is :send {
+    @returnable.retain(earlier => earlier.flow != id and earlier.tunnel != flow.tunnel)
+    @returnable.push(Admission { flow: id, tunnel: flow.tunnel, bytes })
+    @tunnels[flow.tunnel].uncharged = level
+    @flows[id].uncharged = flow.level
+    @flows[id].peak_uncharged = flow.peak_level
+  }
+
+  verdict
+}
+
+fn Model.give_back(edit self, id: FlowId, now: Int) -> Int {
+  @reach(now)
+  last = @returnable.remove(@returnable.find_where(each => each.flow == id) else return 0)
+  if edit @tunnels.get(last.tunnel) is some(tunnel) { tunnel.level = tunnel.uncharged }
+  edit flow = @flows[id]
+  flow.level = flow.uncharged
+  flow.peak_level = flow.peak_uncharged
+  last.bytes
+}
+
+fn Model.charge(edit self, id: FlowId, bytes: Int, real: Verdict) -> Verdict {
   real_wait = if real is :wait_until(due) { (due - time_at(@micros)).micros() } else { 0 }
-  rate = @flow_rate(id) else return :no_such_flow
+  rate = @flow_rate(id) else panic("the flow exists")
   edit flow = @flows[id]
   edit tunnel = @tunnels[flow.tunnel]
   if bytes > flow.config.burst or bytes > tunnel.config.burst { return :too_large }
@@ -214,6 +252,7 @@ data Trial {
   scale: Scale,
   // How many flows in four have a peak.
   peaks: Int,
+  gives_back: Bool,
   real: Pacer = Pacer(),
   model: Model = Model {},
   tunnel_ids: List<TunnelId> = [],
@@ -270,12 +309,14 @@ fn Trial.configure_tunnel(edit self, id: TunnelId) {
   tunnel.hold = none
   tunnel.rate = max(min(tunnel.rate, config.ceiling), config.floor)
   tunnel.level = min(tunnel.level, config.burst * million)
+  tunnel.uncharged = min(tunnel.uncharged, config.burst * million)
 }
 
 fn Trial.remove_tunnel(edit self, id: TunnelId) {
   removed = @real.remove_tunnel(id)
   expect Set.of(removed) == @model.flows_of(id)
   @model.flows.retain((_, flow) => flow.tunnel != id)
+  @model.returnable.retain(last => not removed.has(last.flow))
   @model.tunnels.swap_remove(id)
 }
 
@@ -311,10 +352,16 @@ fn Trial.configure_flow(edit self, id: FlowId) {
   @model.reach(@now)
   @model.release(id)
   edit flow = @model.flows[id]
-  if flow.config.peak is none { flow.peak_level = flow.level }
+  if flow.config.peak is none {
+    flow.peak_level = flow.level
+    flow.peak_uncharged = flow.level
+  }
+
   flow.config = config
   flow.level = min(flow.level, config.burst * million)
   flow.peak_level = min(flow.peak_level, config.burst * million)
+  flow.uncharged = min(flow.uncharged, config.burst * million)
+  flow.peak_uncharged = min(flow.peak_uncharged, config.burst * million)
 }
 
 fn Trial.move_flow(edit self, id: FlowId, tunnel: TunnelId) {
@@ -328,6 +375,8 @@ fn Trial.move_flow(edit self, id: FlowId, tunnel: TunnelId) {
     tunnel,
     level: 0,
     peak_level: 0,
+    uncharged: 0,
+    peak_uncharged: 0,
     last_sent: @model.micros,
   }
 }
@@ -336,6 +385,7 @@ fn Trial.remove_flow(edit self, id: FlowId) {
   @real.remove_flow(id, time_at(@now))
   @model.reach(@now)
   @model.release(id)
+  @model.returnable.retain(last => last.flow != id)
   expect @model.flows.swap_remove(id) is not none
 }
 
@@ -353,6 +403,11 @@ fn Trial.admit(edit self, id: FlowId) {
   }
 }
 
+fn Trial.give_back(edit self, id: FlowId) {
+  bytes = @real.give_back(id, time_at(@now))
+  expect bytes == @model.give_back(id, @now)
+}
+
 fn Trial.step(edit self) {
   // One call in five is late, as if another thread had read the clock and then been held up.
   @now = if @rng.below(5) == 0 { max(@clock - @draw(@scale.pause), 0) } else { @clock }
@@ -362,7 +417,10 @@ fn Trial.step(edit self) {
   tunnels = if is_any { copy @tunnel_ids } else { @model.tunnels.keys() }
   flows = if is_any { copy @flow_ids } else { @model.flows.keys() }
   tunnel = @rng.choice(tunnels.last_items(3)) else return @add_tunnel()
-  flow = @rng.choice(flows.last_items(8)) else return @add_flow(tunnel)
+  var flow = @rng.choice(flows.last_items(8)) else return @add_flow(tunnel)
+
+  // Staying with a flow that has something to give back puts more changes before it does so.
+  if @gives_back and @rng.below(2) == 0 { flow = @rng.choice(@model.returnable)?.flow else flow }
   {
     match @rng.below(100) {
       0..=1 => @add_tunnel()
@@ -374,6 +432,7 @@ fn Trial.step(edit self) {
       27..=30 => @configure_flow(flow)
       31..=35 => @move_flow(flow, tunnel)
       36..=50 => @clock = min(@clock + @draw(@scale.pause), end_of_time)
+      51..=65 if @gives_back => @give_back(flow)
       else => @admit(flow)
     }
   } catch pacer.NotFound(missing) {
@@ -388,8 +447,8 @@ fn Model.flows_of(self, tunnel: TunnelId) -> Set<FlowId> {
   Set.of(@flows.keys().filter(id => @flows[id].tunnel == tunnel))
 }
 
-fn run_trial(seed: u64, scale: Scale, peaks: Int = 0) {
-  var trial = Trial { rng: random.new(seed), scale, peaks }
+fn run_trial(seed: u64, scale: Scale, peaks: Int = 0, gives_back: Bool = false) {
+  var trial = Trial { rng: random.new(seed), scale, peaks, gives_back }
   for _ in 0..400 {
     trial.step()
     for id in trial.tunnel_ids {
@@ -426,6 +485,22 @@ test "the pacer agrees with the model when flows have peaks, on a real tunnel's 
 
 test "the pacer agrees with the model when flows have peaks, on extreme numbers" (seed: u64) {
   run_trial(seed, extreme, peaks: 3)
+}
+
+test "the pacer agrees with the model when datagrams are given back, on tiny numbers" (seed: u64) {
+  run_trial(seed, tiny, peaks: 2, gives_back: true)
+}
+
+test "the pacer agrees with the model when datagrams are given back, on a real tunnel's numbers" (
+  seed: u64,
+) {
+  run_trial(seed, realistic, peaks: 2, gives_back: true)
+}
+
+test "the pacer agrees with the model when datagrams are given back, on extreme numbers" (
+  seed: u64,
+) {
+  run_trial(seed, extreme, peaks: 2, gives_back: true)
 }
 
 test "a borrower that has gone holds up no loan for too long when a tunnel's burst changes" {
