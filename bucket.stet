@@ -109,6 +109,9 @@ pub fn Bucket.spend(edit self, bytes: Size, reading: Credit) {
 pub fn Bucket.refund(edit self, credit: Credit, reading: Credit) {
   require @empty_at <= reading
 
+  claim @size == old @size and @empty_at <= reading
+  claim @level(reading) == min((old self).level(reading) + credit, @size * credit_per_byte)
+
   // A full bucket is left alone, since borrowers that are giving way go by how long it's been full.
   refund = min(credit, @headroom(reading))
   if refund > 0 { self = Bucket(@size, @level(reading) + refund, reading) }

@@ -77,13 +77,15 @@ internal fn Flow.refund(edit self, receipt: Receipt, meter: Meter, now: Tick) {
   if edit @peak is some(peak) { peak.refund(receipt.peak, now) }
 }
 
-// Cuts a receipt down to what would fit in the flow's buckets now.
-internal fn Flow.trim(self, edit receipt: Receipt, meter: Meter, now: Tick) {
+// If a tunnel's receipt is for this flow, cuts it down to what would fit in the flow's buckets now.
+internal fn Flow.trim(self, id: Id<Flow>, edit last: Receipt?, meter: Meter, now: Tick) {
   proved require @bucket.is_valid_at(meter, now)
   proved require if @peak is some(peak) { peak.is_valid_at(now) }
 
-  receipt.own = min(receipt.own, @bucket.headroom(meter.reading(now)))
-  receipt.peak = min(receipt.peak, @peak?.headroom(now) else 0)
+  if edit last is some(receipt) and receipt.flow == id {
+    receipt.own = min(receipt.own, @bucket.headroom(meter.reading(now)))
+    receipt.peak = min(receipt.peak, @peak?.headroom(now) else 0)
+  }
 }
 
 // Stops others from giving way to this flow, if it's waiting to borrow.

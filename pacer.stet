@@ -18,6 +18,7 @@ import ./hold { Datagram, turn_for }
 import ./issued { IssuedIds }
 import ./line { Place, Request }
 import ./rate
+import ./receipt { Receipt }
 import ./tunnel
 
 pub type Rate = config.Rate
@@ -134,6 +135,27 @@ pub type Pacer {
     every flow: FlowId {
       peak_is_paced(old self, self, flow, 0) and peak_loses_nothing(old self, self, flow, 0)
     }
+  }
+
+  // Nothing else changes which datagram can be given back, or to which tunnel.
+  claim every pub method except [admit, give_back] {
+    every flow: FlowId {
+      if @has_flow(flow) { keeps_datagram(old self, self, flow) }
+    }
+  }
+
+  // What would go back never grows, and never beats what an uncharged bucket would hold.
+  claim every pub method except [admit] {
+    (every flow: FlowId { flow_refund_is_paced(old self, self, flow) })
+      and (every flow: FlowId { peak_refund_is_paced(old self, self, flow) })
+      and every tunnel: TunnelId { tunnel_refund_is_paced(old self, self, tunnel) }
+  }
+
+  // Nor is any of it lost, unless a flow moves or a bucket shrinks.
+  claim every pub method except [admit] {
+    (every flow: FlowId { flow_refund_is_kept(old self, self, flow) })
+      and (every flow: FlowId { peak_refund_is_kept(old self, self, flow) })
+      and every tunnel: TunnelId { tunnel_refund_is_kept(old self, self, tunnel) }
   }
 
   // Nothing else brings a flow into being.
@@ -326,10 +348,7 @@ pub fn Pacer.configure_flow(edit self, flow: FlowId, config: FlowConfig, now: Mo
   edit changed = @flows.at(flow)
   meter = tunnel.meter_for(changed.share)
   level = changed.bucket.level(meter.reading(@clock))
-  if edit tunnel.receipt is some(receipt) and receipt.flow == flow {
-    changed.trim(edit receipt, meter, @clock)
-  }
-
+  changed.trim(flow, edit tunnel.receipt, meter, @clock)
   changed.leave_line(edit tunnel.line)
   tunnel.leave(flow, changed.share, @clock)
   tunnel.join(flow, config.share, @clock)
@@ -495,6 +514,29 @@ pub fn Pacer.admit(edit self, flow: FlowId, bytes: Size, now: MonotonicTime) -> 
     tunnel_is_paced(old self, self, id, charge) and tunnel_loses_nothing(old self, self, id, charge)
   }
 
+  // What's sent takes the place of its flow's last datagram and its tunnel's, and of no other.
+  // Just what it was charged can go back.
+  claim every id: FlowId {
+    if result is :send and id == flow {
+      @returnable(id) == bytes
+        and (bytes == 0 or @charged_tunnel(id) == @tunnel_of(id))
+        and @flow_refund(id) == (if is_loan { 0 } else { bytes * credit_per_byte })
+        and @peak_refund(id) == (if @peak_of(id) is none { 0 } else { bytes * credit_per_byte })
+    } else if result is :send and (old self).charged_tunnel(id) == @tunnel_of(flow) {
+      @returnable(id) == 0 and @flow_refund(id) == 0 and @peak_refund(id) == 0
+    } else {
+      keeps_datagram(old self, self, id)
+        and @flow_refund(id) == (old self).flow_refund(id)
+        and @peak_refund(id) == (old self).peak_refund(id)
+    }
+  }
+
+  claim every id: TunnelId {
+    is_charged = result is :send and @tunnel_of(flow) == id
+    @tunnel_refund(id)
+      == if is_charged { bytes * credit_per_byte } else { (old self).tunnel_refund(id) }
+  }
+
   @advance(now)
   edit tunnel = @tunnels.at(@routes.owner_of(flow) else return :no_such_flow)
   edit sender = @flows.at(flow)
@@ -535,6 +577,43 @@ pub fn Pacer.admit(edit self, flow: FlowId, bytes: Size, now: MonotonicTime) -> 
 //
 // Returns 0 if there's none to give back, as when another has since been admitted on its tunnel.
 pub fn Pacer.give_back(edit self, flow: FlowId, now: MonotonicTime) -> Size fails NotFound {
+  claim succeeds == (old self).has_flow(flow)
+  claim if succeeds { took_effect_at(old self, self, now) } else { identical(self, old self) }
+  claim if succeeds {
+    result == (old self).returnable(flow) and @returnable(flow) == 0
+  }
+
+  claim every other: FlowId { other == flow or keeps_datagram(old self, self, other) }
+
+  // The buckets that were charged hold what they would have, and the others gain only from time.
+  claim every id: FlowId {
+    if id == flow {
+      @flow_refund(id) == 0 and @peak_refund(id) == 0
+    } else {
+      flow_is_paced(old self, self, id, 0) and peak_is_paced(old self, self, id, 0)
+    }
+  }
+
+  claim every id: TunnelId {
+    if (old self).charged_tunnel(flow) == id {
+      @tunnel_refund(id) == 0
+    } else {
+      tunnel_is_paced(old self, self, id, 0)
+    }
+  }
+
+  // Nothing else is undone.
+  claim every id: FlowId {
+    @flow_rate(id) == (old self).flow_rate(id)
+      and @flows.get(id)?.last_sent == (old @flows).get(id)?.last_sent
+      and identical(@flows.get(id)?.peak?.place, (old @flows).get(id)?.peak?.place)
+  }
+
+  claim every id: TunnelId {
+    @tunnels.get(id)?.hold == (old @tunnels).get(id)?.hold
+      and identical(@tunnels.get(id)?.line, (old @tunnels).get(id)?.line)
+  }
+
   home = @tunnel_of(flow) else fail :no_such_flow
   @advance(now)
 
@@ -797,4 +876,124 @@ spec fn tunnel_loses_nothing(before: Pacer, after: Pacer, tunnel: TunnelId, sent
   held = before.tunnel_allowance(tunnel) + rate * (after.time() - before.time())
   sent * credit_per_byte + after.tunnel_allowance(tunnel)
     >= min(held, min(was.burst, config.burst) * credit_per_byte)
+}
+
+// The tunnel that has the receipt for a flow's last datagram, if that can still be given back.
+pub spec fn Pacer.charged_tunnel(self, id: FlowId) -> TunnelId? {
+  flow = try @flows.get(id)
+  holder = match flow.receipt_at {
+    :own_tunnel => @tunnel_of(id)
+    :left_on(former) => some(former)
+    :nowhere | :stranded(_) => none
+  }
+
+  tunnel = try holder
+  if @tunnels.get(tunnel)?.receipt?.flow == id { tunnel } else { none }
+}
+
+// The size of the datagram that a flow can give back, or 0 if there's none.
+pub spec fn Pacer.returnable(self, id: FlowId) -> Int {
+  if @flows.get(id)?.receipt_at is some(:stranded(bytes)) { return bytes }
+  tunnel = @charged_tunnel(id) else return 0
+  @tunnels.get(tunnel)?.receipt?.bytes else 0
+}
+
+// True if a flow can give back just what it could before, and to the same tunnel if that's there.
+spec fn keeps_datagram(before: Pacer, after: Pacer, flow: FlowId) -> Bool {
+  after.returnable(flow) == before.returnable(flow) and match before.charged_tunnel(flow) {
+    some(tunnel) if after.has_tunnel(tunnel) => after.charged_tunnel(flow) == tunnel
+    else => after.charged_tunnel(flow) is none
+  }
+}
+
+spec fn Pacer.own_receipt(self, id: FlowId) -> Receipt? {
+  flow = try @flows.get(id)
+  home = try @tunnel_of(id)
+  tunnel = try @tunnels.get(home)
+  if flow.receipt_at is :own_tunnel { tunnel.receipt_of(id) } else { none }
+}
+
+// The most that giving back would put into each kind of bucket, in millionths of a byte.
+
+pub spec fn Pacer.flow_refund(self, id: FlowId) -> Int { Int(@own_receipt(id)?.own else 0) }
+
+pub spec fn Pacer.peak_refund(self, id: FlowId) -> Int {
+  if @peak_of(id) is none { 0 } else { Int(@own_receipt(id)?.peak else 0) }
+}
+
+pub spec fn Pacer.tunnel_refund(self, id: TunnelId) -> Int {
+  Int(@tunnels.get(id)?.receipt?.tunnel else 0)
+}
+
+// What each kind of bucket would hold if its last datagram were given back.
+
+pub spec fn Pacer.flow_uncharged(self, id: FlowId) -> Int {
+  config = @flow_config(id) else return 0
+  min(@flow_allowance(id) + @flow_refund(id), config.burst * credit_per_byte)
+}
+
+pub spec fn Pacer.peak_uncharged(self, id: FlowId) -> Int {
+  config = @flow_config(id) else return 0
+  min(@peak_allowance(id) + @peak_refund(id), config.burst * credit_per_byte)
+}
+
+pub spec fn Pacer.tunnel_uncharged(self, id: TunnelId) -> Int {
+  config = @tunnel_config(id) else return 0
+  min(@tunnel_allowance(id) + @tunnel_refund(id), config.burst * credit_per_byte)
+}
+
+// True if a flow's refund didn't grow, and only time added to what its bucket would hold with it.
+spec fn flow_refund_is_paced(before: Pacer, after: Pacer, flow: FlowId) -> Bool {
+  if after.flow_refund(flow) > before.flow_refund(flow) { return false }
+  rate = before.flow_rate(flow) else return true
+  config = before.flow_config(flow) else return true
+  held = before.flow_uncharged(flow) + rate * (after.time() - before.time())
+  after.flow_uncharged(flow) <= min(held, config.burst * credit_per_byte)
+}
+
+// The same, for its peak's bucket.
+spec fn peak_refund_is_paced(before: Pacer, after: Pacer, flow: FlowId) -> Bool {
+  if after.peak_refund(flow) > before.peak_refund(flow) { return false }
+  config = before.flow_config(flow) else return true
+  peak = config.peak else return true
+  held = before.peak_uncharged(flow) + peak * (after.time() - before.time())
+  after.peak_uncharged(flow) <= min(held, config.burst * credit_per_byte)
+}
+
+// The same, for a tunnel.
+spec fn tunnel_refund_is_paced(before: Pacer, after: Pacer, tunnel: TunnelId) -> Bool {
+  if after.tunnel_refund(tunnel) > before.tunnel_refund(tunnel) { return false }
+  rate = before.tunnel_rate(tunnel) else return true
+  config = before.tunnel_config(tunnel) else return true
+  held = before.tunnel_uncharged(tunnel) + rate * (after.time() - before.time())
+  after.tunnel_uncharged(tunnel) <= min(held, config.burst * credit_per_byte)
+}
+
+// True if a flow that stayed on its tunnel got its refund or kept it, as far as that fits.
+spec fn flow_refund_is_kept(before: Pacer, after: Pacer, flow: FlowId) -> Bool {
+  if after.tunnel_of(flow) != before.tunnel_of(flow) { return true }
+  rate = before.flow_rate(flow) else return true
+  was = before.flow_config(flow) else return true
+  config = after.flow_config(flow) else return true
+  held = before.flow_uncharged(flow) + rate * (after.time() - before.time())
+  after.flow_uncharged(flow) >= min(held, min(was.burst, config.burst) * credit_per_byte)
+}
+
+// The same, for its peak's bucket if it kept one.
+spec fn peak_refund_is_kept(before: Pacer, after: Pacer, flow: FlowId) -> Bool {
+  if after.tunnel_of(flow) != before.tunnel_of(flow) or after.peak_of(flow) is none { return true }
+  was = before.flow_config(flow) else return true
+  peak = was.peak else return true
+  config = after.flow_config(flow) else return true
+  held = before.peak_uncharged(flow) + peak * (after.time() - before.time())
+  after.peak_uncharged(flow) >= min(held, min(was.burst, config.burst) * credit_per_byte)
+}
+
+// The same, for a tunnel.
+spec fn tunnel_refund_is_kept(before: Pacer, after: Pacer, tunnel: TunnelId) -> Bool {
+  rate = before.tunnel_rate(tunnel) else return true
+  was = before.tunnel_config(tunnel) else return true
+  config = after.tunnel_config(tunnel) else return true
+  held = before.tunnel_uncharged(tunnel) + rate * (after.time() - before.time())
+  after.tunnel_uncharged(tunnel) >= min(held, min(was.burst, config.burst) * credit_per_byte)
 }

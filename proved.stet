@@ -20,11 +20,18 @@ pub type Call =
   | move_flow(FlowId, TunnelId)
   | remove_flow(FlowId)
   | admit(FlowId, Size)
+  | give_back(FlowId)
 
-// Makes a call, and returns true if it admitted a datagram.
+// Makes a call, and returns true if it admitted a datagram or gave one back.
 fn make(edit pacer: Pacer, call: Call, now: MonotonicTime) -> Bool {
   // The pacer's time never goes back, and never runs ahead of its caller's.
   claim (old pacer).time() <= pacer.time() <= max((old pacer).time(), micros_of(now))
+
+  // Only an admission gives a flow more to give back.
+  claim every flow: FlowId {
+    (result and call is :admit(sender, _) and sender == flow)
+      or has_no_more_to_give(old pacer, pacer, flow)
+  }
 
   {
     match call {
@@ -37,16 +44,39 @@ fn make(edit pacer: Pacer, call: Call, now: MonotonicTime) -> Bool {
       :move_flow(flow, tunnel) => pacer.move_flow(flow, tunnel, now)
       :remove_flow(flow) => pacer.remove_flow(flow, now)
       :admit(flow, bytes) => return pacer.admit(flow, bytes, now) is :send
+      :give_back(flow) => return pacer.give_back(flow, now) > 0
     }
   } catch _ {}  // The rules hold after a call that fails, too.
 
   false
 }
 
+// Makes calls until one admits a datagram for this flow, and returns false if none does.
+fn admits_another(edit pacer: Pacer, flow: FlowId, calls: [(Call, MonotonicTime)]) -> Bool {
+  claim result or has_no_more_to_give(old pacer, pacer, flow)
+
+  for (call, now) in calls {
+    invariant has_no_more_to_give(old pacer, pacer, flow)
+
+    if make(edit pacer, call, now) and call is :admit(sender, _) and sender == flow { return true }
+  }
+
+  false
+}
+
+spec fn has_no_more_to_give(before: Pacer, after: Pacer, flow: FlowId) -> Bool {
+  after.returnable(flow) <= before.returnable(flow)
+    and after.flow_refund(flow) <= before.flow_refund(flow)
+    and after.peak_refund(flow) <= before.peak_refund(flow)
+    and (after.charged_tunnel(flow) is none
+      or after.charged_tunnel(flow) == before.charged_tunnel(flow))
+}
+
 // From the first of any run of calls to the last, or until it's removed, a flow sends no more than
 // the bucket size that it began with, plus its refill, apart from loans. The refill is its share of
 // its tunnel's rate, through every report, move and change. Time before the first call isn't
-// counted.
+// counted, and nor is a datagram that's given back. If that was admitted before the first call,
+// it's no excuse for sending more.
 pub fn flow_keeps_to_its_limit(
   edit pacer: Pacer,
   flow: FlowId,
@@ -56,26 +86,35 @@ pub fn flow_keeps_to_its_limit(
 
   config = pacer.flow_config(flow) else return proof_only(true)
   spec var sent = 0
+  spec var last = 0
   spec var limit = config.burst * micros_per_second
   for index, (call, now) in calls {
     invariant if index == 0 {
-      sent == 0 and limit == config.burst * micros_per_second and pacer.flow_config(flow) == config
+      sent == 0
+        and last == 0
+        and limit == config.burst * micros_per_second
+        and pacer.flow_config(flow) == config
     } else {
       sent + pacer.flow_allowance(flow) <= limit
+        and sent - last + pacer.flow_uncharged(flow) <= limit
     }
 
     if pacer.flow_rate(flow) is none { break }
     spec rate = pacer.fair_rate(flow)
     spec before = pacer
-    is_sent = make(edit pacer, call, now)
+    is_done = make(edit pacer, call, now)
     spec limit += if index == 0 { 0 } else { rate * (pacer.time() - before.time()) }
-    spec sent += if is_sent
-        and call is :admit(sender, bytes)
-        and sender == flow
-        and not before.would_borrow(flow, bytes, pacer.time()) {
-      bytes * micros_per_second
-    } else {
-      0
+    if is_done and call is :admit(sender, bytes) and sender == flow {
+      spec last = if before.would_borrow(flow, bytes, pacer.time()) {
+        0
+      } else {
+        bytes * micros_per_second
+      }
+
+      spec sent += last
+    } else if is_done and call == :give_back(flow) {
+      spec sent -= last
+      spec last = 0
     }
   }
 
@@ -93,22 +132,29 @@ pub fn flow_keeps_to_its_peak(
 
   config = pacer.flow_config(flow) else return proof_only(true)
   spec var sent = 0
+  spec var last = 0
   spec var limit = config.burst * micros_per_second
   for index, (call, now) in calls {
     invariant if index == 0 {
-      sent == 0 and limit == config.burst * micros_per_second and pacer.flow_config(flow) == config
+      sent == 0
+        and last == 0
+        and limit == config.burst * micros_per_second
+        and pacer.flow_config(flow) == config
     } else {
       sent + pacer.peak_allowance(flow) <= limit
+        and sent - last + pacer.peak_uncharged(flow) <= limit
     }
 
     peak = pacer.flow_config(flow)?.peak else break
     spec earlier = pacer.time()
-    is_sent = make(edit pacer, call, now)
+    is_done = make(edit pacer, call, now)
     spec limit += if index == 0 { 0 } else { peak * (pacer.time() - earlier) }
-    spec sent += if is_sent and call is :admit(sender, bytes) and sender == flow {
-      bytes * micros_per_second
-    } else {
-      0
+    if is_done and call is :admit(sender, bytes) and sender == flow {
+      spec last = bytes * micros_per_second
+      spec sent += last
+    } else if is_done and call == :give_back(flow) {
+      spec sent -= last
+      spec last = 0
     }
   }
 
@@ -125,28 +171,95 @@ pub fn tunnel_keeps_to_its_limit(
 
   config = pacer.tunnel_config(tunnel) else return proof_only(true)
   spec var sent = 0
+  spec var last = 0
   spec var limit = config.burst * micros_per_second
   for index, (call, now) in calls {
     invariant if index == 0 {
       sent == 0
+        and last == 0
         and limit == config.burst * micros_per_second
         and pacer.tunnel_config(tunnel) == config
     } else {
       sent + pacer.tunnel_allowance(tunnel) <= limit
+        and sent - last + pacer.tunnel_uncharged(tunnel) <= limit
     }
 
     rate = pacer.tunnel_rate(tunnel) else break
     spec before = pacer
-    is_sent = make(edit pacer, call, now)
+    is_done = make(edit pacer, call, now)
     spec limit += if index == 0 { 0 } else { rate * (pacer.time() - before.time()) }
-    spec sent += if is_sent and call is :admit(flow, bytes) and before.tunnel_of(flow) == tunnel {
-      bytes * micros_per_second
-    } else {
-      0
+    if is_done and call is :admit(flow, bytes) {
+      spec is_here = before.tunnel_of(flow) == tunnel
+      spec last = if is_here { bytes * micros_per_second } else { last }
+      spec sent += if is_here { last } else { 0 }
+    } else if is_done and call is :give_back(flow) {
+      spec is_here = before.charged_tunnel(flow) == tunnel
+      spec sent -= if is_here { last } else { 0 }
+      spec last = if is_here { 0 } else { last }
     }
   }
 
   proof_only(sent <= limit)
+}
+
+// Once a flow has given back, it has nothing more to give until it has another datagram admitted.
+pub fn datagram_is_given_back_once(
+  edit pacer: Pacer,
+  flow: FlowId,
+  now: MonotonicTime,
+  calls: [(Call, MonotonicTime)],
+  later: MonotonicTime,
+) -> Bool {
+  claim result
+
+  _ = pacer.give_back(flow, now) catch _ { return true }
+  admits_another(edit pacer, flow, calls) or not make(edit pacer, :give_back(flow), later)
+}
+
+// Whatever comes between a datagram's admission and its giving back, no bucket gains more than it
+// was charged. That's nothing for any other flow's or tunnel's, or for the flow's own on a loan.
+pub fn no_bucket_gets_back_more_than_its_charge(
+  edit pacer: Pacer,
+  flow: FlowId,
+  bytes: Size,
+  now: MonotonicTime,
+  calls: [(Call, MonotonicTime)],
+  any_flow: FlowId,
+  any_tunnel: TunnelId,
+) -> ProofOnly<Bool> {
+  claim result
+
+  spec start = pacer
+  if pacer.admit(flow, bytes, now) is not :send { return proof_only(true) }
+  spec home = pacer.tunnel_of(flow)
+  spec cost = bytes * micros_per_second
+  spec own = if any_flow == flow and not start.would_borrow(flow, bytes, pacer.time()) {
+    cost
+  } else {
+    0
+  }
+
+  spec peak = if any_flow == flow and pacer.peak_of(flow) is not none { cost } else { 0 }
+  spec shared = if home == any_tunnel { cost } else { 0 }
+  if admits_another(edit pacer, flow, calls) { return proof_only(true) }
+
+  // No time passes in this call, so all that a bucket gains is what it gets back.
+  spec before = pacer
+  prove if any_flow == flow {
+    before.flow_refund(flow) <= own and before.peak_refund(flow) <= peak
+  }
+
+  prove if before.charged_tunnel(flow) == any_tunnel { before.tunnel_refund(any_tunnel) <= shared }
+  _ = pacer.give_back(flow, MonotonicTime.distant_past()) catch _ { return proof_only(true) }
+  prove pacer.time() == before.time()
+  prove pacer.flow_allowance(any_flow) - before.flow_allowance(any_flow) <= own
+  prove pacer.peak_allowance(any_flow) - before.peak_allowance(any_flow) <= peak
+  prove pacer.tunnel_allowance(any_tunnel) - before.tunnel_allowance(any_tunnel) <= shared
+  proof_only(
+    pacer.flow_allowance(any_flow) - before.flow_allowance(any_flow) <= own
+      and pacer.peak_allowance(any_flow) - before.peak_allowance(any_flow) <= peak
+      and pacer.tunnel_allowance(any_tunnel) - before.tunnel_allowance(any_tunnel) <= shared
+  )
 }
 
 // Once a call has removed a flow, by itself or with its tunnel, it's refused after any run of

@@ -4,13 +4,14 @@
 // flows stay small.
 
 import idmap { Id }
-import ./bucket { Credit }
+import ./bucket { Credit, credit_for }
 import ./flow { Flow }
 import ./tunnel { Tunnel }
 
 // The credits are the most that can go back into each bucket. New settings first cut them down to
 // what fits, or a larger burst would leave a bucket with more than if it had never been charged.
 pub data Receipt { flow: Id<Flow>, bytes: Size, tunnel: Credit, own: Credit, peak: Credit }
+  where max(tunnel, max(own, peak)) <= credit_for(bytes)
 
 // Where the receipt for a flow's last datagram is, unless a later one has taken its place there.
 pub type Whereabouts =

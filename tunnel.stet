@@ -54,7 +54,7 @@ pub type Tunnel {
 
 // A tunnel starts at its ceiling, with a full bucket.
 internal fn Tunnel.new(config: TunnelConfig, now: Tick) -> Tunnel {
-  claim result.shares.is_empty()
+  claim result.shares.is_empty() and result.receipt is none
   claim result.is_valid_at(now) and result.allowance(now) == config.burst * credit_per_byte
 
   meter = Meter(config.ceiling, now)
@@ -68,6 +68,7 @@ internal fn Tunnel.report(edit self, report: Report, now: Tick) {
   claim @is_valid_at(now) and @allowance(now) == (old self).allowance(now)
   claim identical(@shares, old @shares) and keeps_earnings(old self, self, now)
   claim @config == old @config and @meter.rate == rate_after(report, old @meter.rate, @config)
+  claim @receipt == old @receipt
 
   @meter.set_rate(rate_after(report, @rate(), @config), now)
   divide(edit @lanes, @meter.rate, now)
@@ -80,6 +81,10 @@ internal fn Tunnel.configure(edit self, config: TunnelConfig, now: Tick) {
   claim @allowance(now) == min((old self).allowance(now), config.burst * credit_per_byte)
   claim identical(@shares, old @shares) and keeps_earnings(old self, self, now)
   claim @config == config and @meter.rate == max(min(old @meter.rate, config.ceiling), config.floor)
+  claim @receipt == (old @receipt).map(was => {
+    headroom = old @config.burst * credit_per_byte - (old self).allowance(now)
+    Receipt { ..was, tunnel: min(was.tunnel, headroom) }
+  })
 
   reading = @meter.reading(now)
   if config.burst != @config.burst { @line.clear(reading) }  // Its periods are a burst long.
