@@ -118,7 +118,7 @@ pub type Pacer {
     }
   }
 
-  // Only time and giving back add to an allowance. `admit` has a stronger form of this.
+  // Only time adds to an allowance. `admit` and `give_back` have their own forms of this.
   claim every pub method except [admit, give_back] {
     (every flow: FlowId { flow_is_paced(old self, self, flow, 0) })
       and every tunnel: TunnelId { tunnel_is_paced(old self, self, tunnel, 0) }
@@ -369,6 +369,8 @@ pub fn Pacer.move_flow(edit self, flow: FlowId, to: TunnelId, now: MonotonicTime
   claim if succeeds and (old self).tunnel_of(flow) != to {
     @flow_allowance(flow) == 0
       and @peak_allowance(flow) == 0
+      and @flow_refund(flow) == 0
+      and @peak_refund(flow) == 0
       and took_effect_at(old self, self, now)
   } else {
     identical(self, old self)
