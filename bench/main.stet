@@ -39,6 +39,12 @@ fn measure(distinct_shares: Int, peak: Rate? = none) {
     _ = pacer.admit(flows[rng.below(flow_count)], 1200, at)
   })
 
+  time("admit and give back, among all the flows", 10_000_000, edit now, (_, at) => {
+    flow = flows[rng.below(flow_count)]
+    _ = pacer.admit(flow, 1200, at)
+    _ = pacer.give_back(flow, at)
+  })
+
   time("report", 100_000, edit now, (index, at) => {
     pacer.report(tunnels[index % 4], if index % 7 == 0 { :loss } else { :clean }, at)
   })
