@@ -36,6 +36,7 @@ fn main() {
 | `report(tunnel, report, now)` | `:loss` halves the rate, down to the floor. `:clean` adds `step`, up to the ceiling. |
 | `add_flow(tunnel, config, now)` | Adds a flow with a full bucket. It refills at the tunnel's rate × its share ÷ the sum of the shares there. |
 | `admit(flow, bytes, now)` | Answers `:send` and charges the buckets, or charges nothing and says why not. |
+| `give_back(flow, now)` | Gives back the flow's last datagram, if it couldn't be sent. Answers its size, or 0 if there's none to give. |
 | `move_flow(flow, tunnel, now)` | Moves a flow, which arrives with an empty bucket, and an empty peak bucket if it has one. |
 | `configure_tunnel`, `configure_flow` | Change settings. The rate and the allowance are kept, as far as the new settings permit. |
 | `remove_flow(flow, now)`, `remove_tunnel(tunnel)` | Remove for good. A tunnel takes its flows with it, and returns their ids. |
@@ -49,6 +50,35 @@ fn main() {
 - Use an id only with the pacer that gave it out.
 
 demo/main.stet runs two flows through a tunnel that loses datagrams and recovers.
+
+## Giving a datagram back
+If a datagram is admitted and then can't be sent, give it back, and the flow loses none of its allowance.
+
+```stet
+import net/pacer { FlowConfig, Pacer, TunnelConfig }
+
+// This stands in for a socket whose buffer is full.
+fn try_sending(_bytes: Int) -> Bool { false }
+
+fn main() {
+  var pacer = Pacer()
+  now = Clock.monotonic()
+  limits = TunnelConfig(ceiling: 20_000, floor: 10_000, step: 1000, burst: 15_000)
+  flow = pacer.add_flow(pacer.add_tunnel(limits), FlowConfig(share: 1, burst: 1500), now)
+
+  // This prints "gave back 1500".
+  if pacer.admit(flow, 1500, now) is :send and not try_sending(1500) {
+    Console.print("gave back {pacer.give_back(flow, now)}")
+  }
+
+  // Once the socket is ready, ask again. Without the giving back, this would wait 75ms.
+  if pacer.admit(flow, 1500, now) is :send { Console.print("send") }
+}
+```
+
+- **Give it back before you admit another** for that flow or on its tunnel, even an empty one. After that the answer is 0, and nothing goes back. So if you admit a batch before sending it, only the last on each tunnel can be given back. Time and other calls may come between.
+- Its bytes go back into each bucket that was charged, as far as they fit, and never leave one with more than if it hadn't been charged. A loan puts nothing into the flow's own bucket. If the flow has moved since, only the tunnel that it left gets them.
+- Nothing else is undone. The flow has used its turn, and a loan still counts against it among the borrowers. So wait until the socket is ready before you ask again: the pacer doesn't slow a loop that only admits and gives back, and each loan in it costs the flow some of its later part.
 
 ## Borrowing
 A quiet flow's part of the rate goes unused, unless another flow has a peak. That flow may then borrow what's spare, and sends no faster than its peak in all.
@@ -90,12 +120,13 @@ Read a peak from `flow_config(flow)`, and change it with `configure_flow`. `with
 - Each new flow's id is checked as it's added, as "What's checked at run time" says.
 
 ## Speed
-`admit` takes constant time. A change to a tunnel or its flows takes time in proportion to the number of *different* shares on that tunnel, however many flows it has. So keep to a few sizes of share: adding 100,000 flows that all differ took about 40 seconds. With a million flows, bench/main.stet measured about 120 bytes a flow, and:
+`admit` and `give_back` take constant time. A change to a tunnel or its flows takes time in proportion to the number of *different* shares on that tunnel, however many flows it has. So keep to a few sizes of share: adding 100,000 flows that all differ took about 40 seconds. With a million flows, bench/main.stet measured about 135 bytes a flow, and:
 
 | | 8 different shares | 1,000 different shares |
 |-|-|-|
 | `admit`, with 1,000 flows busy | 40 ns | 40 ns |
 | `admit`, with all of them busy | 0.4 µs | 0.5 µs |
+| `admit` and then `give_back`, with all of them busy | 0.5 µs | 0.55 µs |
 | A report, or adding, moving or removing a flow | under 0.2 µs | 4 to 9 µs |
 
 A peak adds about 120 bytes to a flow. It doubles the time of `admit` with 1,000 flows busy, and adds a third with all of them.
@@ -106,9 +137,11 @@ On a tunnel that's short, each waiting flow may be told to ask again for each da
 - A tunnel's rate is never above its ceiling or below its floor.
 - A loss report leaves the rate at half of what it was, rounded down but not below the floor. A clean report adds one step, up to the ceiling. New settings move the rate only as far as their floor or ceiling needs, so they don't forget a loss. Nothing else changes it.
 - A flow's rate is its tunnel's × its share ÷ the sum of the shares of the flows there now, rounded down but at least 1. So the flows' rates add up to the tunnel's, to within a byte per second for each flow.
-- Over any run of calls, a flow sends no more than the bucket size it began with, plus what that share earned meanwhile, apart from loans. The same holds, loans included, for all that a tunnel sends, at its `tunnel_rate`, and for all that a flow sends while it has a peak, at that peak.
+- Over any run of calls, a flow sends no more than the bucket size it began with, plus what that share earned meanwhile, apart from loans. The same holds, loans included, for all that a tunnel sends, at its `tunnel_rate`, and for all that a flow sends while it has a peak, at that peak. Datagrams that are given back don't count, and one from before the run allows nothing extra.
 - Only a flow with a peak borrows, and only what its own bucket doesn't hold. A loan leaves at least half of the tunnel's burst, never goes while the tunnel is saving up, and uses neither the flow's own bucket nor its turn.
-- A new tunnel's or flow's buckets start full, and a peak that a flow gains starts with what its own bucket holds. A bucket loses only what's charged to it and what doesn't fit in it, unless its flow moves. A flow that moves to another tunnel arrives with no allowance.
+- A new tunnel's or flow's buckets start full, and a peak that a flow gains starts with what its own bucket holds. A bucket loses only what's charged to it and what doesn't fit in it, unless its flow moves. A flow that moves to another tunnel arrives with no allowance, and gets none by giving back.
+- Giving back answers the size of the flow's last datagram, until another is admitted for that flow or on the tunnel that admitted it, and otherwise 0. A datagram is given back once at most, and no bucket gets back more than it was charged for it.
+- A bucket that was charged then holds just what it would have without the charge, unless its flow has moved or lost that peak. Rates, turns, the borrowers' standing and any saving stay as they are.
 - A datagram goes whenever its flow's buckets and its tunnel's hold enough for it, beside any room that the tunnel is saving for one ahead of it. A loan goes whenever the rules above allow it and it isn't giving way, which it never does once the tunnel's bucket has been full, with nothing saved, for a microsecond. One that's told to wait can go at that time and no sooner, if no other call comes between. It's told the distant future only if it can't go before the clock's last instant, and then it may never go.
 - If a flow's buckets hold a datagram and only its tunnel holds it back, the tunnel saves up for it or for one ahead of it, and the wait is no longer than the tunnel takes to earn two bursts, plus a microsecond's worth of its ceiling. The one that's saved for goes on time, whatever other flows ask to send, unless one of theirs has an earlier turn.
 - A flow stays on its tunnel until it's moved or removed, or the tunnel is removed. A change that fails changes nothing.
@@ -127,6 +160,6 @@ The rules that span several calls are in proved.stet. The proofs cover calls tha
 - How a turn is worked out, and just when a tunnel stops saving.
 - Which case of `ConfigError` or `NotFound` a call fails with. Whether it fails is proved.
 - Which borrower gives way, and so that loans are split by shares, that time away earns nothing, that a lone borrower never gives way, and that one that has gone is forgotten within two bursts. tests/borrowers.tests has examples, and compares random borrowers' totals with their exact parts.
-- That turns are fair, so that no flow is starved if it asks again when it's told to. tests/gateway.tests bounds every datagram's wait on random busy tunnels, with and without peaks, where every flow asks again or leaves. That a flow also keeps up its rate there is tested in two examples.
+- That turns are fair, so that no flow is starved if it asks again when it's told to. tests/gateway.tests bounds every datagram's wait on random busy tunnels, with and without peaks and giving back, where every flow asks again or leaves. That a flow also keeps up its rate there is tested in two examples.
 
-tests/model.tests also checks every answer against a slow model, on random runs of calls. It uses tiny numbers, a real tunnel's, and any up to the largest that the package accepts, and gives some calls an earlier `now`. While several flows want loans, it only checks that giving way keeps within its limits.
+tests/model.tests also checks every answer against a slow model, on random runs of calls, some of which give datagrams back. It uses tiny numbers, a real tunnel's, and any up to the largest that the package accepts, and gives some calls an earlier `now`. While several flows want loans, it only checks that giving way keeps within its limits.
