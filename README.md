@@ -134,16 +134,34 @@ A peak adds about 120 bytes to a flow. It doubles the time of `admit` with 1,000
 On a tunnel that's short, each waiting flow may be told to ask again for each datagram that goes, so the calls per datagram grow with the number of flows that are waiting. The same goes for busy borrowers: 50 of them made about 11 calls a datagram, and 1,000 made about 200.
 
 ## What's proved
+**Rates**
 - A tunnel's rate is never above its ceiling or below its floor.
 - A loss report leaves the rate at half of what it was, rounded down but not below the floor. A clean report adds one step, up to the ceiling. New settings move the rate only as far as their floor or ceiling needs, so they don't forget a loss. Nothing else changes it.
 - A flow's rate is its tunnel's × its share ÷ the sum of the shares of the flows there now, rounded down but at least 1. So the flows' rates add up to the tunnel's, to within a byte per second for each flow.
-- Over any run of calls, a flow sends no more than the bucket size it began with, plus what that share earned meanwhile, apart from loans. The same holds, loans included, for all that a tunnel sends, at its `tunnel_rate`, and for all that a flow sends while it has a peak, at that peak. Datagrams that are given back don't count, and one from before the run allows nothing extra.
-- Only a flow with a peak borrows, and only what its own bucket doesn't hold. A loan leaves at least half of the tunnel's burst, never goes while the tunnel is saving up, and uses neither the flow's own bucket nor its turn.
-- A new tunnel's or flow's buckets start full, and a peak that a flow gains starts with what its own bucket holds. A bucket loses only what's charged to it and what doesn't fit in it, unless its flow moves. A flow that moves to another tunnel arrives with no allowance, and gets none by giving back.
+
+**How much is sent**
+- Over any run of calls, each of these is at most the burst that the run began with, plus what was earned during it. A datagram that's given back doesn't count as sent.
+  - What a flow sends, apart from loans. It earns at its `flow_rate`.
+  - All that a flow sends while it has a peak, loans included. It earns at its peak.
+  - All that a tunnel sends, loans included. It earns at its `tunnel_rate`.
+- A datagram goes as a loan only if its flow has a peak, and its own bucket doesn't hold all of it. A loan leaves at least half of the tunnel's burst, and never goes while the tunnel is saving up. It uses neither the flow's own bucket nor its turn, which is its place in the queue on a tunnel that's short.
+- A new tunnel's or flow's buckets start full, and a peak that a flow gains starts with what its own bucket holds. A bucket loses only what's charged to it and what doesn't fit in it, unless its flow moves.
+- A flow that moves to another tunnel arrives with no allowance, and gets none by giving back.
+
+**Giving back**
 - Giving back answers the size of the flow's last datagram, until another is admitted for that flow or on the tunnel that admitted it, and otherwise 0. A datagram is given back once at most, and no bucket gets back more than it was charged for it.
-- A bucket that was charged then holds just what it would have without the charge, unless its flow has moved or lost that peak. Rates, turns, the borrowers' standing and any saving stay as they are.
-- A datagram goes whenever its flow's buckets and its tunnel's hold enough for it, beside any room that the tunnel is saving for one ahead of it. A loan goes whenever the rules above allow it and it isn't giving way, which it never does once the tunnel's bucket has been full, with nothing saved, for a microsecond. One that's told to wait can go at that time and no sooner, if no other call comes between. It's told the distant future only if it can't go before the clock's last instant, and then it may never go.
-- If a flow's buckets hold a datagram and only its tunnel holds it back, the tunnel saves up for it or for one ahead of it, and the wait is no longer than the tunnel takes to earn two bursts, plus a microsecond's worth of its ceiling. The one that's saved for goes on time, whatever other flows ask to send, unless one of theirs has an earlier turn.
+- After giving back, each bucket that was charged holds just what it would have without the charge, unless its flow has moved or lost that peak. Rates, turns, the borrowers' standing and any saving stay as they are.
+
+**Waits**
+
+These rules are each about one answer. A datagram can be told to wait again and again, so they don't prove that it ever goes, or that a borrower gets its part. REVIEWS.md has cases where each of those fails.
+- A datagram goes whenever its flow's buckets and its tunnel's hold enough for it, beside any room that the tunnel is saving for one ahead of it.
+- A loan goes whenever the rules above allow it and it isn't giving way to another borrower. It never gives way once the tunnel's bucket has been full, with nothing saved, for a microsecond.
+- A datagram that's told to wait can go at that time and no sooner, if no other call comes between. If that time is past the end of the clock, it's given as the distant future, and the datagram may never go.
+- If only its tunnel holds a datagram back, the tunnel saves up for it or for one ahead of it. It's told to ask again within the time that the tunnel takes to earn two bursts and a microsecond's worth of its ceiling.
+- The datagram that's saved for goes if it asks again just when it was told to, whatever other flows ask to send meanwhile, unless one of theirs has an earlier turn. That's proved only if no other kind of call comes between. A report or new settings can delay it.
+
+**Changes**
 - A flow stays on its tunnel until it's moved or removed, or the tunnel is removed. A change that fails changes nothing.
 - A flow that has been removed, by itself or with its tunnel, is refused after any run of calls. This proof rests on the check of each new id, below.
 - No arithmetic, index or lookup in the package can fail, apart from the counts below.
@@ -160,6 +178,6 @@ The rules that span several calls are in proved.stet. The proofs cover calls tha
 - How a turn is worked out, and just when a tunnel stops saving.
 - Which case of `ConfigError` or `NotFound` a call fails with. Whether it fails is proved.
 - Which borrower gives way, and so that loans are split by shares, that time away earns nothing, that a lone borrower never gives way, and that one that has gone is forgotten within two bursts. tests/borrowers.tests has examples, and compares random borrowers' totals with their exact parts.
-- That turns are fair, so that no flow is starved if it asks again when it's told to. tests/gateway.tests bounds every datagram's wait on random busy tunnels, with and without peaks and giving back, where every flow asks again or leaves. That a flow also keeps up its rate there is tested in two examples.
+- That turns are fair, so that no flow is starved if it asks again when it's told to. tests/gateway.tests bounds every datagram's wait on random busy tunnels, with and without peaks and giving back, where every flow leaves or asks again nearly on time, and no settings change. That a flow also keeps up its rate there is tested in two examples.
 
 tests/model.tests also checks every answer against a slow model, on random runs of calls, some of which give datagrams back. It uses tiny numbers, a real tunnel's, and any up to the largest that the package accepts, and gives some calls an earlier `now`. While several flows want loans, it only checks that giving way keeps within its limits.
