@@ -1,7 +1,7 @@
 # Notes
 
 ## Open questions about the spec
-- May a datagram that's given back fill room that a larger burst has added since it was admitted? The ticket says both that it counts as never admitted and that its bytes go back as far as they fit. For now it may not, since rules 3, 4 and 10 are taken to mean the bucket size at the start of the interval.
+None.
 
 ## What must always hold
 1. A tunnel's rate is never above its ceiling or below its floor.
@@ -16,6 +16,7 @@
 10. In any interval, a flow with a peak never sends more than its bucket size plus what its peak earns, loans included. A flow without one never borrows.
 11. A loan never leaves a tunnel's bucket below half its burst, and never goes while the tunnel is saving up for a datagram.
 12. A datagram is given back once at most, and no bucket gets back more than it was charged for it. It then counts as never admitted, so rules 3, 4 and 10 leave it out.
+13. A datagram that's given back never fills room that a larger burst has added since it was admitted.
 
 ## Other rules
 - A share is a weight. A flow is never turned away because a tunnel is fully booked.
@@ -57,7 +58,7 @@
 ### Giving back
 - A flow's last datagram can be given back until another, even an empty one, is admitted for that flow or on the tunnel that admitted it. The answer is its size, or 0 if there's none to give back.
 - Its bytes go back into each bucket that was charged for it, as far as they fit. A loan puts nothing into the flow's own bucket, and a peak that the flow has gained since gets nothing, even if it had one before.
-- No bucket ends up with more than if it had never been charged. So what wouldn't have fitted before its burst was raised doesn't go back afterwards.
+- No bucket ends up with more than if it had never been charged.
 - If the flow has moved since, even if it has moved back, only the tunnel that was charged gets the bytes (rule 6). The answer is still the datagram's size, even if that tunnel has been removed.
 - Nothing else is undone: rates, the flow's turn, its standing among the borrowers and any saving stay as they are.
 - Giving back fails for a flow that has been removed. Otherwise it moves the pacer's time on, even if it answers 0.
