@@ -1,4 +1,4 @@
-// What the tests of peaks and of borrowers share.
+// What the tests that keep flows busy share.
 
 import pacer { FlowId, Pacer, TunnelConfig }
 
@@ -14,6 +14,10 @@ pub data Busy {
   bytes: Size,
   gap: Duration = 0s,
   gives_back: Bool = false,
+  // How long after the time that it was told it really asks.
+  lateness: Duration = 0s,
+  // If true, it drops a datagram that's told to wait, and has its next one `gap` later.
+  drops: Bool = false,
   asks_at: MonotonicTime = at(0),
   sent: Int = 0,
   waits: Int = 0,
@@ -34,7 +38,7 @@ pub fn run_until(edit pacer: Pacer, edit flows: [Busy], end: MonotonicTime) {
       }
       :wait_until(due) => {
         busy.waits += 1
-        busy.asks_at = due
+        busy.asks_at = if busy.drops { busy.asks_at + busy.gap } else { due + busy.lateness }
       }
       :too_large | :no_such_flow => panic("the flow is there, and its datagrams fit")
     }
