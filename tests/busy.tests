@@ -21,6 +21,13 @@ pub data Busy {
   asks_at: MonotonicTime = at(0),
   sent: Int = 0,
   waits: Int = 0,
+  sent_at: MonotonicTime = at(0),
+  longest_between_sends: Duration = 0s,
+}
+
+// Returns the longest that it has gone without sending, in a run that stopped at `end`.
+pub fn Busy.longest_silence(self, end: MonotonicTime) -> Duration {
+  max(@longest_between_sends, end - @sent_at)
 }
 
 // Runs these flows up to `end`. Those that ask at the same time do so in the order of the list.
@@ -30,6 +37,8 @@ pub fn run_until(edit pacer: Pacer, edit flows: [Busy], end: MonotonicTime) {
     match pacer.admit(busy.flow, busy.bytes, busy.asks_at) {
       :send => {
         busy.sent += busy.bytes
+        busy.longest_between_sends = busy.longest_silence(busy.asks_at)
+        busy.sent_at = busy.asks_at
         if busy.gives_back {
           expect pacer.give_back(busy.flow, busy.asks_at) == busy.bytes
         }

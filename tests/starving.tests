@@ -1,6 +1,7 @@
 // A flow that asks again when it's told to keeps sending, whatever goes on around it.
 
-import pacer { FlowConfig, Pacer, TunnelId }
+import pacer { FlowConfig, Pacer, TunnelConfig, TunnelId }
+import random
 import ./busy { Busy, at, limits, run_until }
 
 fn add_busy(edit pacer: Pacer, tunnel: TunnelId, share: Int, bytes: Size) -> Busy {
@@ -37,4 +38,67 @@ test "punctual flows get their rates, though one sends whole bursts" {
   for index, rate in [800_000, 100_000, 100_000] {
     expect (flows[index].sent - 600 * rate).abs() * 50 <= 600 * rate
   }
+}
+
+// The rest draw gateways whose habits are regular, since chance would let a starved flow through.
+
+const floor = 10_000
+const burst = 15_000
+const run_micros = 300_000_000
+
+fn time_to_earn(bytes: Int) -> Duration { bytes * 1_000_000 / floor * 1us }
+
+data Gateway { rng: random.Rng, pacer: Pacer, tunnel: TunnelId, flows: List<Busy> = [] }
+
+// Returns a gateway with a few punctual flows. Its tunnel's rate can climb to `ceiling`.
+fn Gateway.new(seed: u64, ceiling: Int) -> Gateway {
+  var rng = random.new(seed), pacer = Pacer()
+  step = rng.between(floor, 10 * floor)
+  tunnel = pacer.add_tunnel(TunnelConfig(ceiling, floor, step, burst))
+  var gateway = Gateway { rng, pacer, tunnel }
+  for _ in 0..gateway.rng.between(1, 3) { gateway.flows.push(gateway.any_flow()) }
+  gateway
+}
+
+fn Gateway.any_flow(edit self) -> Busy {
+  bytes = @rng.choice([1500, burst, @rng.between(500, burst)]) else panic("there are three")
+  var config = FlowConfig(share: 1 << @rng.below(3), burst)
+  if @rng.below(4) == 0 { config = config.with_peak(@rng.between(floor, 20 * floor)) }
+  Busy { flow: @pacer.add_flow(@tunnel, config, at(0)), bytes }
+}
+
+fn Gateway.share_of(self, busy: Busy) -> Int {
+  @pacer.flow_config(busy.flow)?.share else panic("it's there")
+}
+
+// A datagram waits for its flow's share to pay for it. The tunnel may then save up for it and for
+// each other flow once, and a saving lasts two bursts at most.
+fn Gateway.expect_none_starved(self) {
+  shares = @flows.sum(busy => @share_of(busy))
+  for busy in @flows.filter(busy => busy.lateness == 0s and not busy.drops) {
+    longest = time_to_earn(busy.bytes * shares / @share_of(busy) + 2 * burst * @flows.size)
+    expect busy.longest_silence(at(run_micros)) <= longest
+  }
+}
+
+// Adds flows that are always late, or drop each datagram that's told to wait.
+fn Gateway.add_unreliable_flows(edit self) {
+  for _ in 0..@rng.between(1, 3) {
+    busy = @any_flow()
+    delay = time_to_earn(@rng.between(1, 3 * burst))
+    if @rng.below(2) == 0 {
+      @flows.push(Busy { ..busy, lateness: delay })
+    } else {
+      @flows.push(Busy { ..busy, drops: true, gap: delay })
+    }
+  }
+
+  @rng.shuffle(edit @flows)
+}
+
+test "no punctual flow is starved, however late the others are" (seed: u64) {
+  var gateway = Gateway(seed, ceiling: floor)
+  gateway.add_unreliable_flows()
+  run_until(edit gateway.pacer, edit gateway.flows, at(run_micros))
+  gateway.expect_none_starved()
 }
