@@ -30,9 +30,10 @@ None.
 - Moving a flow to the tunnel that it's already on changes nothing.
 - Every `admit` moves the pacer's time on to its `now`, whatever the answer. A change that fails doesn't.
 - A datagram of 0 bytes can always go, and doesn't use up its flow's turn.
-- On a tunnel that's short, the earliest turn goes first. A datagram's turn is when its flow last sent from its own bucket or arrived, plus the time that the flow takes to earn it, less the time that the tunnel does.
+- On a tunnel that's short, the earliest turn goes first. A datagram's turn is when its flow last sent from its own bucket, lost its turn or arrived, plus the time that the flow takes to earn it, less the time that the tunnel does.
 - A tunnel saves up for a datagram that it turns away, if the flow's own bucket holds it, and so does any peak bucket. Only a datagram with an earlier turn can use that room or take its place.
 - It stops saving when that flow sends, leaves or gets new settings, when it gets new settings itself, or when it has earned another burst since the datagram could go.
+- A flow that doesn't come back before its saving ends loses its turn when the tunnel next starts saving, unless it has sent by then.
 
 ### Peaks
 - A peak is at least 1 byte per second. A lower one is refused with an error of its own type, so that a program that matches on every `ConfigError` still builds.

@@ -10,8 +10,8 @@ import ./receipt { Receipt, Whereabouts }
 pub type Flow {
   internal share: Share,
   internal bucket: Bucket,
-  // When it last sent any bytes from its own bucket, or else when it arrived on its tunnel.
-  internal last_sent: Tick,
+  // Its turn counts from this: when it last sent from its own bucket, lost its turn, or arrived.
+  internal queued_at: Tick,
   // It's boxed so that the many flows that have none stay small.
   internal peak: Box<Peak>?,
   internal receipt_at: Whereabouts = :nowhere,
@@ -33,7 +33,7 @@ internal fn Flow.spend(edit self, bytes: Size, meter: Meter, edit line: Line, no
   spec level = (old @bucket).level_at(meter, now)
   claim @config() == (old self).config() and @bucket.is_valid_at(meter, now)
   claim @bucket.level_at(meter, now) == if cost <= level { level - cost } else { level }
-  claim @last_sent == if cost <= level { now } else { old @last_sent }
+  claim @queued_at == if cost <= level { now } else { old @queued_at }
   claim if old @peak is some(was) {
     @peak is some(peak)
       and peak.is_valid_at(now)
@@ -45,7 +45,7 @@ internal fn Flow.spend(edit self, bytes: Size, meter: Meter, edit line: Line, no
   is_loan = credit_for(bytes) > @bucket.level(reading)
   if not is_loan {
     @bucket.spend(bytes, reading)
-    @last_sent = now
+    @queued_at = now
   }
 
   edit peak = @peak else return

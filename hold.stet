@@ -2,7 +2,8 @@
 //
 // A small datagram fits in the bucket before a large one does, so small ones could keep it too low
 // for a large one for ever. To stop that, a tunnel saves up for one datagram at a time, and the
-// others have to leave room for it.
+// others have to leave room for it. Unless an earlier turn takes its place, that uses up its flow's
+// turn even if it never goes, or a flow that never sent would be first for ever.
 
 import idmap { Id }
 import ./bucket { Tick, credit_for }
@@ -13,8 +14,8 @@ pub data Datagram { flow: Id<Flow>, bytes: Size, turn: i128 }
 
 // Returns the time by which a tunnel has to start saving for a flow's next datagram, if the flow is
 // to keep up its rate. A flow that waits keeps its turn, so in the end no other's is earlier.
-pub fn turn_for(bytes: Size, last_sent: Tick, flow_rate: Rate, tunnel_rate: Rate) -> i128 {
-  last_sent + credit_for(bytes) / flow_rate - credit_for(bytes) / tunnel_rate
+pub fn turn_for(bytes: Size, queued_at: Tick, flow_rate: Rate, tunnel_rate: Rate) -> i128 {
+  queued_at + credit_for(bytes) / flow_rate - credit_for(bytes) / tunnel_rate
 }
 
 // The datagram's sender may never ask again, so a hold lapses when its tunnel's meter reads

@@ -316,7 +316,7 @@ pub fn Pacer.add_flow(edit self, tunnel: TunnelId, config: FlowConfig, now: Mono
     Flow {
       share: config.share,
       bucket: Bucket.full(config.burst, reading),
-      last_sent: @clock,
+      queued_at: @clock,
       peak: peak_for(config, credit_for(config.burst), Place(), @clock),
     }
   })
@@ -389,7 +389,7 @@ pub fn Pacer.move_flow(edit self, flow: FlowId, to: TunnelId, now: MonotonicTime
   @tunnels.at(to).join(flow, moved.share, @clock)
   reading = @tunnels.at(to).meter_for(moved.share).reading(@clock)
   moved.bucket = Bucket(moved.bucket.size, 0, reading)
-  moved.last_sent = @clock
+  moved.queued_at = @clock
   if moved.receipt_at is :own_tunnel { moved.receipt_at = :left_on(from) }
   moved.peak = peak_for(moved.config(), 0, Place(), @clock)
   @routes.put(to, flow)
@@ -540,7 +540,8 @@ pub fn Pacer.admit(edit self, flow: FlowId, bytes: Size, now: MonotonicTime) -> 
   }
 
   @advance(now)
-  edit tunnel = @tunnels.at(@routes.owner_of(flow) else return :no_such_flow)
+  home = @routes.owner_of(flow) else return :no_such_flow
+  edit tunnel = @tunnels.at(home)
   edit sender = @flows.at(flow)
   if bytes > min(sender.bucket.size, tunnel.config.burst) { return :too_large }
   if bytes == 0 {
@@ -550,7 +551,7 @@ pub fn Pacer.admit(edit self, flow: FlowId, bytes: Size, now: MonotonicTime) -> 
   }
 
   meter = tunnel.meter_for(sender.share)
-  turn = turn_for(bytes, sender.last_sent, meter.rate, tunnel.rate())
+  turn = turn_for(bytes, sender.queued_at, meter.rate, tunnel.rate())
   datagram = Datagram { flow, bytes, turn }
   own_wait = sender.bucket.wait_for(bytes, meter, @clock)
   peak_wait = sender.peak?.wait_for(bytes, @clock) else 0
@@ -562,7 +563,7 @@ pub fn Pacer.admit(edit self, flow: FlowId, bytes: Size, now: MonotonicTime) -> 
 
   wait = max(wait, peak_wait)
   if wait > 0 {
-    if own_wait == 0 and peak_wait == 0 { tunnel.save_for(datagram, @clock) }
+    if own_wait == 0 and peak_wait == 0 { @save_for(home, flow, bytes) }
     return :wait_until(time_of(@clock + wait))
   }
 
@@ -571,6 +572,18 @@ pub fn Pacer.admit(edit self, flow: FlowId, bytes: Size, now: MonotonicTime) -> 
   sender.spend(bytes, meter, edit tunnel.line, @clock)
   tunnel.spend(datagram, @clock)
   :send
+}
+
+// Has a tunnel save up for a flow's datagram, unless it's saving for one that's ahead. If its last
+// saving went to waste, the flow that it was for loses its turn first.
+fn Pacer.save_for(edit self, home: TunnelId, flow: FlowId, bytes: Size) {
+  proved require @tunnel_of(flow) == home and bytes <= @tunnels.at(home).config.burst
+
+  edit tunnel = @tunnels.at(home)
+  if tunnel.late_flow(@clock) is some(late) { @flows.at(late).queued_at = @clock }
+  sender = @flows.at(flow)
+  turn = turn_for(bytes, sender.queued_at, tunnel.meter_for(sender.share).rate, tunnel.rate())
+  tunnel.save_for(Datagram { flow, bytes, turn }, @clock)
 }
 
 // Gives back the last datagram that was admitted for a flow, which couldn't be sent after all, and
@@ -607,7 +620,7 @@ pub fn Pacer.give_back(edit self, flow: FlowId, now: MonotonicTime) -> Size fail
   // Nothing else is undone.
   claim every id: FlowId {
     @flow_rate(id) == (old self).flow_rate(id)
-      and @flows.get(id)?.last_sent == (old @flows).get(id)?.last_sent
+      and @flows.get(id)?.queued_at == (old @flows).get(id)?.queued_at
       and identical(@flows.get(id)?.peak?.place, (old @flows).get(id)?.peak?.place)
   }
 
@@ -798,7 +811,7 @@ pub spec fn Pacer.turn_of(self, id: FlowId, bytes: Size) -> i128 {
   flow = @flows.get(id) else return 0
   home = @tunnel_of(id) else return 0
   tunnel = @tunnels.get(home) else return 0
-  turn_for(bytes, flow.last_sent, tunnel.meter_for(flow.share).rate, tunnel.rate())
+  turn_for(bytes, flow.queued_at, tunnel.meter_for(flow.share).rate, tunnel.rate())
 }
 
 // True if a flow's bucket and its tunnel would both have room for `bytes` at this time, if left

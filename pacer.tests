@@ -306,6 +306,17 @@ test "a sender that never comes back holds its tunnel up for just one more burst
   expect pacer.admit(second, 500, at(900ms)) == :send
 }
 
+test "a sender that comes back too late has lost its turn" {
+  var pacer = Pacer()
+  (_, first, second) = saving_tunnel(edit pacer)
+  expect pacer.admit(second, 500, at(900ms)) == :send
+
+  // Its turn has moved from 50ms to 950ms. The other's is at 956ms for 7 bytes, or 948ms for 6.
+  expect pacer.admit(first, 400, at(900ms)) == :wait_until(at(1300ms))
+  (bytes, due) = each((7, 1307ms), (6, 906ms))
+  expect pacer.admit(second, bytes, at(900ms)) == :wait_until(at(due))
+}
+
 test "a hold lapses sooner if the tunnel speeds up" {
   var pacer = Pacer()
   (east, first, second) = saving_tunnel(edit pacer)

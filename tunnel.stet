@@ -125,6 +125,14 @@ internal fn Tunnel.save_for(edit self, datagram: Datagram, now: Tick) {
   @hold = Hold { datagram, lapses_at: saved_at + credit_for(@config.burst) }
 }
 
+// Returns the flow that the tunnel last saved up for, if it didn't come back in time.
+internal fn Tunnel.late_flow(self, now: Tick) -> Id<Flow>? {
+  proved require @is_valid_at(now)
+
+  hold = try @hold
+  if @meter.reading(now) >= hold.lapses_at { hold.datagram.flow } else { none }
+}
+
 // A loan has to leave half of the burst, for flows that are sending from their own buckets.
 internal fn Tunnel.can_lend(self, bytes: Size) -> Bool { bytes <= @config.burst / 2 }
 

@@ -23,6 +23,8 @@ data ModelTunnel {
   level: i128,
   uncharged: i128 = 0,
   hold: ModelHold? = none,
+  // The flow whose hold lapsed, until it loses its turn for that or sends.
+  late: FlowId? = none,
   // The flows that may be waiting to borrow, and what the tunnel has earned since each last asked.
   borrowers: Map<FlowId, i128> = Map(),
 }
@@ -33,7 +35,7 @@ data ModelFlow {
   config: FlowConfig,
   level: i128,
   peak_level: i128,
-  last_sent: Int,
+  queued_at: Int,
   uncharged: i128 = 0,
   peak_uncharged: i128 = 0,
 }
@@ -74,6 +76,7 @@ fn Model.reach(edit self, now: Int) {
     if tunnel.hold is some(hold) {
       remaining = hold.remaining - tunnel.rate * micros
       tunnel.hold = if remaining > 0 { ModelHold { ..hold, remaining } } else { none }
+      if remaining <= 0 { tunnel.late = hold.flow }
     }
   }
 
@@ -118,17 +121,17 @@ fn Model.give_back(edit self, id: FlowId, now: Int) -> Int {
 fn Model.charge(edit self, id: FlowId, bytes: Int, real: Verdict) -> Verdict {
   real_wait = if real is :wait_until(due) { (due - time_at(@micros)).micros() } else { 0 }
   rate = @flow_rate(id) else panic("the flow exists")
-  edit flow = @flows[id]
+  flow = @flows[id]
   edit tunnel = @tunnels[flow.tunnel]
   if bytes > flow.config.burst or bytes > tunnel.config.burst { return :too_large }
   if bytes == 0 { return :send }
 
   cost = bytes * million
-  turn = flow.last_sent + cost / rate - cost / tunnel.rate
+  delay = cost / rate - cost / tunnel.rate
   peak_wait = flow.config.peak.map(peak => time_to_earn(cost - flow.peak_level, peak)) else 0
   is_own = cost <= flow.level
   var tunnel_wait = time_to_earn(cost - tunnel.level, tunnel.rate)
-  if tunnel.hold is some(hold) and hold.flow != id and hold.turn <= turn {
+  if tunnel.hold is some(hold) and hold.flow != id and hold.turn <= flow.queued_at + delay {
     var hold_wait = time_to_earn(hold.remaining, tunnel.rate)
     if cost + hold.cost <= tunnel.config.burst * million {
       hold_wait = min(hold_wait, time_to_earn(cost + hold.cost - tunnel.level, tunnel.rate))
@@ -137,7 +140,8 @@ fn Model.charge(edit self, id: FlowId, bytes: Int, real: Verdict) -> Verdict {
     tunnel_wait = max(tunnel_wait, hold_wait)
   } else if is_own and peak_wait <= 0 and cost > tunnel.level {
     remaining = tunnel_wait * tunnel.rate + tunnel.config.burst * million
-    tunnel.hold = ModelHold { flow: id, cost, turn, remaining }
+    if tunnel.late.take() is some(late) { @flows[late].queued_at = @micros }
+    tunnel.hold = ModelHold { flow: id, cost, turn: @flows[id].queued_at + delay, remaining }
   }
 
   var wait = max(time_to_earn(cost - flow.level, rate), tunnel_wait)
@@ -150,15 +154,14 @@ fn Model.charge(edit self, id: FlowId, bytes: Int, real: Verdict) -> Verdict {
   wait = max(wait, peak_wait)
   if wait > 0 { return :wait_until(time_at(@micros + wait)) }
 
-  if flow.config.peak is not none { flow.peak_level -= cost }
+  if flow.config.peak is not none { @flows[id].peak_level -= cost }
   tunnel.level -= cost
-  tunnel.borrowers.swap_remove(id)
   if is_own {
-    flow.level -= cost
-    flow.last_sent = @micros
-    @release(id)
+    @flows[id].level -= cost
+    @flows[id].queued_at = @micros
   }
 
+  @release(id)
   :send
 }
 
@@ -185,6 +188,7 @@ fn ModelTunnel.longest_giving_way(self, id: FlowId) -> i128 {
 fn Model.release(edit self, id: FlowId) {
   for _, edit tunnel in @tunnels {
     if tunnel.hold?.flow == id { tunnel.hold = none }
+    if tunnel.late == id { tunnel.late = none }
     tunnel.borrowers.swap_remove(id)
   }
 }
@@ -307,6 +311,7 @@ fn Trial.configure_tunnel(edit self, id: TunnelId) {
   if config.burst != tunnel.config.burst { tunnel.borrowers = Map() }
   tunnel.config = config
   tunnel.hold = none
+  tunnel.late = none
   tunnel.rate = max(min(tunnel.rate, config.ceiling), config.floor)
   tunnel.level = min(tunnel.level, config.burst * million)
   tunnel.uncharged = min(tunnel.uncharged, config.burst * million)
@@ -342,7 +347,7 @@ fn Trial.add_flow(edit self, tunnel: TunnelId) {
     config,
     level: config.burst * million,
     peak_level: config.burst * million,
-    last_sent: @model.micros,
+    queued_at: @model.micros,
   }
 }
 
@@ -377,7 +382,7 @@ fn Trial.move_flow(edit self, id: FlowId, tunnel: TunnelId) {
     peak_level: 0,
     uncharged: 0,
     peak_uncharged: 0,
-    last_sent: @model.micros,
+    queued_at: @model.micros,
   }
 }
 
