@@ -40,6 +40,30 @@ test "punctual flows get their rates, though one sends whole bursts" {
   }
 }
 
+// Removes a flow, and adds one like it that asks at once.
+fn replace_flow(edit pacer: Pacer, edit busy: Busy, now: MonotonicTime) {
+  tunnel = pacer.tunnel_of(busy.flow) else panic("it's there")
+  config = pacer.flow_config(busy.flow) else panic("it's there")
+  pacer.remove_flow(busy.flow, now)
+  busy.flow = pacer.add_flow(tunnel, config, now)
+  busy.asks_at = now
+}
+
+test "regular reports don't stop a punctual flow" {
+  (step, losses, share, bytes, least) = each((50_000, 2, 1, 500, 100), (100_000, 4, 3, 200, 1))
+  var pacer = Pacer()
+  tunnel = pacer.add_tunnel(TunnelConfig(ceiling: 1_000_000, floor: 10_000, step, burst: 15_000))
+  var flows = [add_busy(edit pacer, tunnel, 1, 15_000), add_busy(edit pacer, tunnel, share, bytes)]
+  for index in 0..6000 {
+    now = at(index * 100_000)
+    pacer.report(tunnel, if index % (losses + 1) < losses { :loss } else { :clean }, now)
+    replace_flow(edit pacer, edit flows[1], now)
+    run_until(edit pacer, edit flows, now + 100ms - 1us)
+  }
+
+  expect flows[0].sent >= least * 15_000 and flows[0].longest_silence(at(600_000_000)) < 30s
+}
+
 // The rest draw gateways whose habits are regular, since chance would let a starved flow through.
 
 const floor = 10_000
