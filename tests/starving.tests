@@ -126,3 +126,31 @@ test "no punctual flow is starved, however late the others are" (seed: u64) {
   run_until(edit gateway.pacer, edit gateway.flows, at(run_micros))
   gateway.expect_none_starved()
 }
+
+type Change = loss | clean
+
+fn Gateway.make(edit self, change: Change, now: MonotonicTime) {
+  match change {
+    :loss => @pacer.report(@tunnel, :loss, now)
+    :clean => @pacer.report(@tunnel, :clean, now)
+  }
+}
+
+// Goes round a short cycle of these changes. With each, a flow of small datagrams is replaced.
+fn Gateway.run_with(edit self, changes: [Change]) {
+  cycle = List.filled_by(@rng.between(2, 8), _ => @rng.choice(changes) else panic("there are some"))
+  period = @rng.between(50_000, 1_000_000)
+  @flows.push(Busy { ..@any_flow(), bytes: @rng.between(500, 1500) })
+  for index in 0..run_micros.ceil_div(period) {
+    now = at(index * period)
+    @make(cycle[index % cycle.size], now)
+    replace_flow(edit @pacer, edit @flows[@flows.size - 1], now)
+    run_until(edit @pacer, edit @flows, min(now + (period - 1) * 1us, at(run_micros)))
+  }
+}
+
+test "no punctual flow is starved, whatever reports come" (seed: u64) {
+  var gateway = Gateway(seed, ceiling: 20 * floor)
+  gateway.run_with([:loss, :loss, :clean])
+  gateway.expect_none_starved()
+}
