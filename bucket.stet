@@ -10,6 +10,13 @@ pub type Tick = Int where 0 <= it <= last_tick
 
 pub const last_tick = 1 << 60
 
+// Returns the time at which a wait ends, or else the end of the clock.
+pub fn tick_after(now: Tick, wait: i128) -> Tick {
+  require wait >= 0
+
+  if wait > last_tick - now { last_tick } else { now + Int(wait) }
+}
+
 // Credit is counted in millionths of a byte. A rate of one byte per second then earns exactly one
 // each microsecond, so nothing is lost to rounding however often a bucket is used.
 pub const credit_per_byte = 1_000_000

@@ -6,8 +6,8 @@
 // turn even if it never goes, or a flow that never sent would be first for ever.
 
 import idmap { Id }
-import ./bucket { Tick, credit_for }
-import ./config { Rate }
+import ./bucket { Meter, Tick, credit_for }
+import ./config { Burst, Rate }
 import ./flow { Flow }
 
 pub data Datagram { flow: Id<Flow>, bytes: Size, turn: i128 }
@@ -18,9 +18,20 @@ pub fn turn_for(bytes: Size, queued_at: Tick, flow_rate: Rate, tunnel_rate: Rate
   queued_at + credit_for(bytes) / flow_rate - credit_for(bytes) / tunnel_rate
 }
 
-// The datagram's sender may never ask again, so a hold lapses when its tunnel's meter reads
-// `lapses_at`. That's a reading and not a time, so that a rate that rises can't stretch the waste.
-pub data Hold { datagram: Datagram, lapses_at: i128 } where 0 <= lapses_at <= 1 << 124
+// The datagram's sender was told to ask again at `due`, and may never do so. The hold lapses once
+// the tunnel has earned a burst since then, which is when its meter reads `lapses_at`.
+pub data Hold { datagram: Datagram, due: Tick, lapses_at: i128 } where 0 <= lapses_at <= 1 << 124
+
+pub fn Hold.new(datagram: Datagram, due: Tick, meter: Meter, burst: Burst) -> Hold {
+  proved require meter.since <= due
+
+  Hold { datagram, due, lapses_at: meter.reading(due) + credit_for(burst) }
+}
+
+// Follows a change to the tunnel's rate, which the datagram's sender knows nothing of.
+pub fn Hold.follow(edit self, meter: Meter, burst: Burst) {
+  if meter.since <= @due { self = Hold(@datagram, @due, meter, burst) }
+}
 
 // True if `other` has to leave room for the held datagram, and can't take its place.
 pub fn Hold.is_ahead_of(self, other: Datagram) -> Bool {

@@ -11,10 +11,10 @@ must only panic explicitly
 part proofs/pacer
 
 import idmap { Groups, Id, IdMap }
-import ./bucket { Bucket, Tick, credit_for, credit_per_byte, last_tick }
+import ./bucket { Bucket, Tick, credit_for, credit_per_byte, last_tick, tick_after }
 import ./config
 import ./flow { peak_for }
-import ./hold { Datagram, turn_for }
+import ./hold { Datagram, Hold, turn_for }
 import ./issued { IssuedIds }
 import ./line { Place, Request }
 import ./rate
@@ -456,17 +456,21 @@ pub fn Pacer.admit(edit self, flow: FlowId, bytes: Size, now: MonotonicTime) -> 
 
   claim if bytes == 0 and @has_flow(flow) { result is :send }
 
-  // If only its tunnel holds it back, the tunnel saves up for it or for one that's no later. Either
-  // way, it's told to wait no longer than the tunnel takes to earn two bursts, apart from rounding.
+  // If only its tunnel holds it back, the tunnel saves up for it, and it's due within a burst. Or
+  // the tunnel is saving up for one that's no later, and it's due within a burst of that one.
   claim if result is :wait_until(due)
       and @flow_holds(flow, bytes)
       and @tunnel_of(flow) is some(home)
       and @tunnel_rate(home) is some(rate)
       and @tunnel_config(home) is some(shared) {
     @saving_for(home) is some(first)
-      and first.turn <= @turn_of(flow, bytes)
-      and (micros_of(due) - 1 - @time()) * rate
-        < 2 * shared.burst * credit_per_byte + shared.ceiling
+      and first.datagram.turn <= @turn_of(flow, bytes)
+      and if first.datagram.flow == flow {
+        first.due == micros_of(due)
+          and (micros_of(due) - 1 - @time()) * rate < shared.burst * credit_per_byte
+      } else {
+        (micros_of(due) - 1 - max(@time(), first.due)) * rate < shared.burst * credit_per_byte
+      }
   }
 
   // What a tunnel saves for a datagram is there when it's due, unless an earlier turn takes it.
@@ -564,7 +568,7 @@ pub fn Pacer.admit(edit self, flow: FlowId, bytes: Size, now: MonotonicTime) -> 
   wait = max(wait, peak_wait)
   if wait > 0 {
     if own_wait == 0 and peak_wait == 0 { @save_for(home, flow, bytes) }
-    return :wait_until(time_of(@clock + wait))
+    return :wait_until(time_of(tick_after(@clock, wait)))
   }
 
   tunnel.receipt = sender.receipt_for(flow, bytes, meter, @clock)
@@ -687,13 +691,7 @@ fn Pacer.advance(edit self, now: MonotonicTime) { @clock = max(@clock, tick_of(n
 
 fn tick_of(time: MonotonicTime) -> Tick { (time - MonotonicTime.distant_past()).micros() }
 
-// A huge datagram on a slow tunnel may be due later than any MonotonicTime.
-fn time_of(tick: i128) -> MonotonicTime {
-  require tick >= 0
-
-  if tick > last_tick { return MonotonicTime.distant_future() }
-  MonotonicTime.distant_past() + Int(tick) * 1us
-}
+fn time_of(tick: Tick) -> MonotonicTime { MonotonicTime.distant_past() + tick * 1us }
 
 // The claims are written in these terms, which are never compiled.
 
@@ -782,17 +780,17 @@ pub spec fn Pacer.tunnel_allowance(self, id: TunnelId) -> Int {
   tunnel.allowance(@clock)
 }
 
-// The datagram that a tunnel is saving up for at the pacer's time, if there is one.
-spec fn Pacer.saving_for(self, id: TunnelId) -> Datagram? {
+// What a tunnel is saving up for at the pacer's time, if anything.
+spec fn Pacer.saving_for(self, id: TunnelId) -> Hold? {
   tunnel = try @tunnels.get(id)
   hold = try tunnel.hold
-  if tunnel.meter.earned_by(@clock) < hold.lapses_at { hold.datagram } else { none }
+  if tunnel.meter.earned_by(@clock) < hold.lapses_at { hold } else { none }
 }
 
 // True if a flow's buckets hold `bytes`, and it's the flow that its tunnel is saving up for.
 pub spec fn Pacer.is_first_in_line(self, id: FlowId, bytes: Size) -> Bool {
   home = @tunnel_of(id) else return false
-  @saving_for(home)?.flow == id and @flow_holds(id, bytes)
+  @saving_for(home)?.datagram.flow == id and @flow_holds(id, bytes)
 }
 
 // True if a flow's tunnel is saving up for this datagram, will still be at `time`, and its buckets

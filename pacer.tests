@@ -317,13 +317,14 @@ test "a sender that comes back too late has lost its turn" {
   expect pacer.admit(second, bytes, at(900ms)) == :wait_until(at(due))
 }
 
-test "a hold lapses sooner if the tunnel speeds up" {
+test "if the tunnel speeds up, a hold lasts until its sender is due and lapses sooner after that" {
   var pacer = Pacer()
   (east, first, second) = saving_tunnel(edit pacer)
   for _ in 0..4 { pacer.report(east, :loss, at(0s)) }
   expect pacer.admit(first, 400, at(0s)) == :wait_until(at(4s))
-  for _ in 0..3 { pacer.report(east, :clean, at(0s)) }
-  expect pacer.admit(second, 500, at(0s)) == :wait_until(at(900ms))
+  (now, lapse) = each((0s, 4500ms), (4s, 4500ms), (5s, 5400ms))
+  for _ in 0..3 { pacer.report(east, :clean, at(now)) }
+  expect pacer.admit(second, 500, at(now)) == :wait_until(at(lapse))
 }
 
 test "a tunnel stops saving up for a flow that goes, or when settings change" {

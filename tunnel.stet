@@ -4,7 +4,7 @@
 // flow comes or goes, every other flow's rate changes, but only the lanes have to be visited.
 
 import idmap { Id }
-import ./bucket { Bucket, Meter, Tick, credit_for, credit_per_byte, last_tick }
+import ./bucket { Bucket, Meter, Tick, credit_for, credit_per_byte, last_tick, tick_after }
 import ./config { Rate, Share, TunnelConfig }
 import ./flow { Flow }
 import ./hold { Datagram, Hold }
@@ -35,6 +35,12 @@ pub type Tunnel {
   // Nothing is saved for a flow that has gone, or for a datagram that could never fit.
   claim if @hold is some(hold) {
     @shares.has(hold.datagram.flow) and hold.datagram.bytes <= @config.burst
+  }
+
+  // A saving lasts until the tunnel has earned a burst since its sender was due.
+  claim if @hold is some(hold) {
+    latest = @meter.earned_by(max(hold.due, @meter.since)) + @config.burst * credit_per_byte
+    if @meter.since <= hold.due { hold.lapses_at == latest } else { hold.lapses_at <= latest }
   }
 
   // The lanes count every flow once.
@@ -71,6 +77,7 @@ internal fn Tunnel.report(edit self, report: Report, now: Tick) {
   claim @receipt == old @receipt
 
   @meter.set_rate(rate_after(report, @rate(), @config), now)
+  if edit @hold is some(hold) { hold.follow(@meter, @config.burst) }
   divide(edit @lanes, @meter.rate, now)
 }
 
@@ -114,15 +121,14 @@ internal fn Tunnel.wait_for(self, datagram: Datagram, now: Tick) -> i128 {
   min(@bucket.wait_for(both, @meter, now), after_lapse)
 }
 
-// Saves up for a datagram, unless a hold is ahead of it. Once the datagram could go, its sender has
-// as long to come back for it as the tunnel takes to earn its burst.
+// Saves up for a datagram, unless a hold is ahead of it.
 internal fn Tunnel.save_for(edit self, datagram: Datagram, now: Tick) {
   proved require @is_valid_at(now) and datagram.bytes <= @config.burst
   proved require @shares.has(datagram.flow)
 
   if @hold_ahead_of(datagram, now) is not none { return }
-  saved_at = @meter.reading(now) + @bucket.wait_for(datagram.bytes, @meter, now) * @meter.rate
-  @hold = Hold { datagram, lapses_at: saved_at + credit_for(@config.burst) }
+  due = tick_after(now, @bucket.wait_for(datagram.bytes, @meter, now))
+  @hold = Hold(datagram, due, @meter, @config.burst)
 }
 
 // Returns the flow that the tunnel last saved up for, if it didn't come back in time.
@@ -285,13 +291,9 @@ fn divide(edit lanes: Map<Share, Lane>, rate: Rate, now: Tick) {
 
 // The claims are written in these terms, which are never compiled.
 
-// True if nothing in the tunnel has happened later than `now`, and any hold lapses within two
-// bursts. The ceiling is a microsecond's credit, which a wait may be rounded up by.
+// True if nothing in the tunnel has happened later than `now`.
 internal spec fn Tunnel.is_valid_at(self, now: Tick) -> Bool {
-  longest_hold = 2 * @config.burst * credit_per_byte + @config.ceiling
-  @bucket.is_valid_at(@meter, now)
-    and (@hold?.lapses_at else 0) <= @meter.earned_by(now) + longest_hold
-    and every _, lane in @lanes { lane.meter.since <= now }
+  @bucket.is_valid_at(@meter, now) and every _, lane in @lanes { lane.meter.since <= now }
 }
 
 internal spec fn Tunnel.allowance(self, now: Tick) -> Int { @bucket.level_at(@meter, now) }

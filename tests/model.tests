@@ -14,8 +14,9 @@ import random
 const million: i128 = 1_000_000
 const end_of_time = (MonotonicTime.distant_future() - MonotonicTime.distant_past()).micros()
 
-// What a tunnel is saving up for. It lapses when the tunnel has earned `remaining` more.
-data ModelHold { flow: FlowId, cost: i128, turn: i128, remaining: i128 }
+// What a tunnel is saving up for. Its sender is due in `due_in`, and it lapses when the tunnel has
+// earned `grace` more after that.
+data ModelHold { flow: FlowId, cost: i128, turn: i128, due_in: i128, grace: i128 }
 
 data ModelTunnel {
   config: TunnelConfig,
@@ -74,9 +75,10 @@ fn Model.reach(edit self, now: Int) {
     tunnel.uncharged = min(tunnel.uncharged + tunnel.rate * micros, tunnel.config.burst * million)
     for _, edit earned in tunnel.borrowers { earned += tunnel.rate * micros }
     if tunnel.hold is some(hold) {
-      remaining = hold.remaining - tunnel.rate * micros
-      tunnel.hold = if remaining > 0 { ModelHold { ..hold, remaining } } else { none }
-      if remaining <= 0 { tunnel.late = hold.flow }
+      due_in = max(hold.due_in - micros, 0)
+      grace = hold.grace - tunnel.rate * max(micros - hold.due_in, 0)
+      tunnel.hold = if grace > 0 { ModelHold { ..hold, due_in, grace } } else { none }
+      if grace <= 0 { tunnel.late = hold.flow }
     }
   }
 
@@ -132,16 +134,21 @@ fn Model.charge(edit self, id: FlowId, bytes: Int, real: Verdict) -> Verdict {
   is_own = cost <= flow.level
   var tunnel_wait = time_to_earn(cost - tunnel.level, tunnel.rate)
   if tunnel.hold is some(hold) and hold.flow != id and hold.turn <= flow.queued_at + delay {
-    var hold_wait = time_to_earn(hold.remaining, tunnel.rate)
+    var hold_wait = tunnel.time_to_lapse()
     if cost + hold.cost <= tunnel.config.burst * million {
       hold_wait = min(hold_wait, time_to_earn(cost + hold.cost - tunnel.level, tunnel.rate))
     }
 
     tunnel_wait = max(tunnel_wait, hold_wait)
   } else if is_own and peak_wait <= 0 and cost > tunnel.level {
-    remaining = tunnel_wait * tunnel.rate + tunnel.config.burst * million
     if tunnel.late.take() is some(late) { @flows[late].queued_at = @micros }
-    tunnel.hold = ModelHold { flow: id, cost, turn: @flows[id].queued_at + delay, remaining }
+    tunnel.hold = ModelHold {
+      flow: id,
+      cost,
+      turn: @flows[id].queued_at + delay,
+      due_in: tunnel_wait,
+      grace: tunnel.config.burst * million,
+    }
   }
 
   var wait = max(time_to_earn(cost - flow.level, rate), tunnel_wait)
@@ -165,11 +172,15 @@ fn Model.charge(edit self, id: FlowId, bytes: Int, real: Verdict) -> Verdict {
   :send
 }
 
+fn ModelTunnel.time_to_lapse(self) -> i128 {
+  @hold.map(hold => hold.due_in + time_to_earn(hold.grace, @rate)) else 0
+}
+
 // A loan has to leave half of the burst, and can't go while the tunnel is saving up.
 fn ModelTunnel.loan_wait(self, cost: i128) -> i128? {
   needed = cost + @config.burst * million / 2
   if needed > @config.burst * million { return none }
-  time_to_earn(max(needed - @level, @hold?.remaining else 0), @rate)
+  max(time_to_earn(needed - @level, @rate), @time_to_lapse())
 }
 
 // A borrower only gives way to another that has asked within two bursts, and not for long once the
@@ -182,7 +193,7 @@ fn ModelTunnel.longest_giving_way(self, id: FlowId) -> i128 {
   full = @config.burst * million
   longest =
     min(time_to_earn(2 * full - since_latest, @rate), time_to_earn(full - @level, @rate) + 1)
-  max(longest, time_to_earn(@hold?.remaining else 0, @rate) + 1)
+  max(longest, @time_to_lapse() + 1)
 }
 
 fn Model.release(edit self, id: FlowId) {
