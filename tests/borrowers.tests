@@ -1,11 +1,17 @@
 // How several borrowers split what a tunnel lends.
 
-import pacer { FlowConfig, FlowId, Pacer, TunnelId }
+import pacer { FlowConfig, FlowId, Pacer, TunnelConfig, TunnelId }
 import random
 import ./busy { Busy, at, limits, run_until }
 
 fn borrower(share: Int, peak: Int = 1_000_000) -> FlowConfig {
   FlowConfig(share, burst: 3000).with_peak(peak)
+}
+
+// Adds a busy borrower whose burst is as large as its tunnel's.
+fn add_borrower(edit pacer: Pacer, tunnel: TunnelId, share: Int, bytes: Size) -> Busy {
+  config = FlowConfig(share, burst: 15_000).with_peak(1_000_000)
+  Busy { flow: pacer.add_flow(tunnel, config, at(0)), bytes }
 }
 
 fn is_near(sent: Int, expected: Int) -> Bool { (sent - expected).abs() * 20 <= expected }
@@ -117,6 +123,20 @@ test "giving the same settings again and again doesn't change the split" {
   }
 
   expect is_near(flows[0].sent, 500_000) and is_near(flows[1].sent, 1_500_000)
+}
+
+test "repeating a borrower's settings doesn't cost it its loans on a slow tunnel" {
+  var pacer = Pacer()
+  tunnel = pacer.add_tunnel(TunnelConfig(ceiling: 10_000, floor: 10_000, step: 1, burst: 15_000))
+  _ = pacer.add_flow(tunnel, FlowConfig(share: 998, burst: 15_000), at(0))
+  var flows = [add_borrower(edit pacer, tunnel, 1, 1500), add_borrower(edit pacer, tunnel, 1, 1400)]
+  config = pacer.flow_config(flows[0].flow) else panic("it's there")
+  for micros in 0..600_000_000 by 100_000 {
+    pacer.configure_flow(flows[0].flow, config, at(micros))
+    run_until(edit pacer, edit flows, at(micros + 99_999))
+  }
+
+  expect flows.all(busy => is_near(busy.sent, 600 * 5000))
 }
 
 test "loans that were given back still count against a borrower" {

@@ -64,6 +64,58 @@ test "regular reports don't stop a punctual flow" {
   expect flows[0].sent >= least * 15_000 and flows[0].longest_silence(at(600_000_000)) < 30s
 }
 
+fn slow_limits(step: Int = 50_000) -> TunnelConfig {
+  TunnelConfig(ceiling: 10_000, floor: 10_000, step: step, burst: 15_000)
+}
+
+type Settings = never_given | same_tunnel | same_flow | new_step | new_burst
+
+// Returns a flow of whole bursts and one that's replaced every second, as they are after each
+// second. The settings go to the tunnel or the first flow.
+fn run_with_settings(settings: Settings) -> List<[Busy; 2]> {
+  var pacer = Pacer()
+  tunnel = pacer.add_tunnel(slow_limits())
+  var flows = [add_busy(edit pacer, tunnel, 1, 15_000), add_busy(edit pacer, tunnel, 1, 200)]
+  List.filled_by(600, second => {
+    now = at(second * 1_000_000)
+    match settings {
+      :never_given => {}
+      :same_tunnel => pacer.configure_tunnel(tunnel, slow_limits(), now)
+      :same_flow => pacer.configure_flow(flows[0].flow, FlowConfig(1, 15_000), now)
+      :new_step => pacer.configure_tunnel(tunnel, slow_limits(50_000 + second % 2), now)
+      :new_burst => pacer.configure_flow(flows[0].flow, FlowConfig(1, 15_000 + second % 2), now)
+    }
+
+    replace_flow(edit pacer, edit flows[1], now)
+    run_until(edit pacer, edit flows, now + 1s - 1us)
+    flows
+  })
+}
+
+test "regular settings don't stop a punctual flow" {
+  expect run_with_settings(each(Settings.all))[599][0].sent >= 100 * 15_000
+}
+
+test "repeating settings changes nothing in a long run" {
+  expect run_with_settings(each(:same_tunnel, :same_flow)) == run_with_settings(:never_given)
+}
+
+test "a tunnel goes on saving up when settings are repeated" {
+  var pacer = Pacer()
+  tunnel = pacer.add_tunnel(limits())
+  first = pacer.add_flow(tunnel, FlowConfig(share: 1, burst: 15_000), at(0))
+  second = pacer.add_flow(tunnel, FlowConfig(share: 1, burst: 30_000), at(0))
+  expect pacer.admit(second, 15_000, at(0)) == :send
+  expect pacer.admit(first, 3000, at(0)) == :wait_until(at(3000))
+  match each(Settings.never_given, :same_tunnel, :same_flow) {
+    :same_tunnel => pacer.configure_tunnel(tunnel, limits(), at(0))
+    :same_flow => pacer.configure_flow(first, FlowConfig(share: 1, burst: 15_000), at(0))
+    else => {}
+  }
+
+  expect pacer.admit(second, 4000, at(0)) == :wait_until(at(7000))
+}
+
 // The rest draw gateways whose habits are regular, since chance would let a starved flow through.
 
 const floor = 10_000
