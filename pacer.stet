@@ -205,6 +205,7 @@ pub fn Pacer.configure_tunnel(edit self, tunnel: TunnelId, config: TunnelConfig,
   claim succeeds == (old self).has_tunnel(tunnel)
   claim if succeeds { took_effect_at(old self, self, now) } else { identical(self, old self) }
   claim if succeeds { @tunnel_config(tunnel) == config }
+  claim if (old self).tunnel_config(tunnel) == config { only_time_moved(old self, self) }
   claim if (old self).tunnel_rate(tunnel) is some(before) {
     @tunnel_rate(tunnel) == max(min(before, config.ceiling), config.floor)
   }
@@ -333,6 +334,7 @@ pub fn Pacer.configure_flow(edit self, flow: FlowId, config: FlowConfig, now: Mo
   claim succeeds == (old self).has_flow(flow)
   claim if succeeds { took_effect_at(old self, self, now) } else { identical(self, old self) }
   claim if succeeds { @flow_config(flow) == config }
+  claim if (old self).flow_config(flow) == config { only_time_moved(old self, self) }
   claim if (old self).peak_of(flow) is none and @peak_of(flow) is not none {
     @peak_allowance(flow) == @flow_allowance(flow)
   }
@@ -728,6 +730,10 @@ pub spec fn Pacer.time(self) -> Int { @clock }
 // True if a call acted at `now`, or at the pacer's own time if that was later.
 spec fn took_effect_at(before: Pacer, after: Pacer, now: MonotonicTime) -> Bool {
   after.time() == max(before.time(), micros_of(now))
+}
+
+spec fn only_time_moved(before: Pacer, after: Pacer) -> Bool {
+  identical(after, Pacer { ..before, clock: after.clock })
 }
 
 // A flow's part of its tunnel's rate, worked out from nothing but what a caller can read.

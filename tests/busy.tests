@@ -18,6 +18,8 @@ pub data Busy {
   lateness: Duration = 0s,
   // If true, it drops a datagram that's told to wait, and has its next one `gap` later.
   drops: Bool = false,
+  // If true, settings may make its datagram too large, and it then tries again a little later.
+  may_not_fit: Bool = false,
   asks_at: MonotonicTime = at(0),
   sent: Int = 0,
   waits: Int = 0,
@@ -49,6 +51,7 @@ pub fn run_until(edit pacer: Pacer, edit flows: [Busy], end: MonotonicTime) {
         busy.waits += 1
         busy.asks_at = if busy.drops { busy.asks_at + busy.gap } else { due + busy.lateness }
       }
+      :too_large if busy.may_not_fit => busy.asks_at += 100ms
       :too_large | :no_such_flow => panic("the flow is there, and its datagrams fit")
     }
   }

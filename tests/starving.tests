@@ -136,8 +136,9 @@ fn Gateway.new(seed: u64, ceiling: Int) -> Gateway {
   gateway
 }
 
+// Its datagrams still fit if a burst is lowered by 1.
 fn Gateway.any_flow(edit self) -> Busy {
-  bytes = @rng.choice([1500, burst, @rng.between(500, burst)]) else panic("there are three")
+  bytes = @rng.choice([1500, burst - 1, @rng.between(500, burst - 1)]) else panic("there are three")
   var config = FlowConfig(share: 1 << @rng.below(3), burst)
   if @rng.below(4) == 0 { config = config.with_peak(@rng.between(floor, 20 * floor)) }
   Busy { flow: @pacer.add_flow(@tunnel, config, at(0)), bytes }
@@ -151,7 +152,9 @@ fn Gateway.share_of(self, busy: Busy) -> Int {
 // each other flow once, and a saving lasts two bursts at most.
 fn Gateway.expect_none_starved(self) {
   shares = @flows.sum(busy => @share_of(busy))
-  for busy in @flows.filter(busy => busy.lateness == 0s and not busy.drops) {
+  for busy in @flows.filter(
+    busy => busy.lateness == 0s and not busy.drops and not busy.may_not_fit
+  ) {
     longest = time_to_earn(busy.bytes * shares / @share_of(busy) + 2 * burst * @flows.size)
     expect busy.longest_silence(at(run_micros)) <= longest
   }
@@ -179,12 +182,22 @@ test "no punctual flow is starved, however late the others are" (seed: u64) {
   gateway.expect_none_starved()
 }
 
-type Change = loss | clean
+type Change = loss | clean | tunnel_settings | flow_settings
 
 fn Gateway.make(edit self, change: Change, now: MonotonicTime) {
   match change {
     :loss => @pacer.report(@tunnel, :loss, now)
     :clean => @pacer.report(@tunnel, :clean, now)
+    :tunnel_settings => {
+      ceiling = @rng.between(floor, 4 * floor)
+      config = TunnelConfig(ceiling, floor, step: ceiling, burst: burst - @rng.below(2))
+      @pacer.configure_tunnel(@tunnel, config, now)
+    }
+    :flow_settings => for busy in @flows {
+      var config = FlowConfig(share: @share_of(busy), burst: burst - @rng.below(2))
+      if @rng.below(4) == 0 { config = config.with_peak(@rng.between(floor, 20 * floor)) }
+      @pacer.configure_flow(busy.flow, config, now)
+    }
   }
 }
 
@@ -204,5 +217,25 @@ fn Gateway.run_with(edit self, changes: [Change]) {
 test "no punctual flow is starved, whatever reports come" (seed: u64) {
   var gateway = Gateway(seed, ceiling: 20 * floor)
   gateway.run_with([:loss, :loss, :clean])
+  gateway.expect_none_starved()
+}
+
+test "no punctual flow is starved, whatever settings come" (seed: u64) {
+  var gateway = Gateway(seed, ceiling: floor)
+  gateway.run_with([:tunnel_settings, :flow_settings])
+  gateway.expect_none_starved()
+}
+
+test "no punctual flow is starved by one whose datagrams keep ceasing to fit" (seed: u64) {
+  var gateway = Gateway(seed, ceiling: floor)
+  gateway.flows.push(Busy { ..gateway.any_flow(), bytes: burst, may_not_fit: true })
+  gateway.run_with([:tunnel_settings, :flow_settings])
+  gateway.expect_none_starved()
+}
+
+test "no punctual flow is starved by late senders, reports and settings together" (seed: u64) {
+  var gateway = Gateway(seed, ceiling: 20 * floor)
+  gateway.add_unreliable_flows()
+  gateway.run_with(Change.all)
   gateway.expect_none_starved()
 }
