@@ -12,11 +12,12 @@ None.
 6. A flow that moves to another tunnel takes no allowance with it.
 7. A datagram that's told when it may go can go then, and no sooner, if nothing else happens meanwhile. A time past the end of the clock is given as the distant future.
 8. New settings never undo a loss: they move a tunnel's rate only as far as the new floor or ceiling needs.
-9. A flow that asks again when it's told to is never starved, whatever the others send, however late they are, however they come and go, and whatever reports come.
+9. A flow that asks again when it's told to is never starved, whatever the others send, however late they are, however they come and go, and whatever reports and settings come, so long as its datagram fits.
 10. In any interval, a flow with a peak never sends more than its bucket size plus what its peak earns, loans included. A flow without one never borrows.
 11. A loan never leaves a tunnel's bucket below half its burst, and never goes while the tunnel is saving up for a datagram.
 12. A datagram is given back once at most, and no bucket gets back more than it was charged for it. It then counts as never admitted, so rules 3, 4 and 10 leave it out.
 13. A datagram that's given back never fills room that a larger burst has added since it was admitted.
+14. Giving a tunnel or a flow the settings that it already has only moves the pacer's time on.
 
 ## Other rules
 - A share is a weight. A flow is never turned away because a tunnel is fully booked.
@@ -32,8 +33,8 @@ None.
 - A datagram of 0 bytes can always go, and doesn't use up its flow's turn.
 - On a tunnel that's short, the earliest turn goes first. A datagram's turn is when its flow last sent from its own bucket, lost its turn or arrived, plus the time that the flow takes to earn it, less the time that the tunnel does.
 - A tunnel saves up for a datagram that it turns away, if the flow's own bucket holds it, and so does any peak bucket. Only a datagram with an earlier turn can use that room or take its place.
-- It stops saving when that flow sends, leaves or gets new settings, when it gets new settings itself, or when it has earned a burst since the time that the flow was told. A report doesn't move that time.
-- A flow that doesn't come back before its saving ends loses its turn when the tunnel next starts saving, unless it has sent by then.
+- It stops saving when that flow sends or leaves, when new settings leave a burst too small for the datagram, or when it has earned a burst since the time that the flow was told. Reports and settings don't move that time.
+- A flow that doesn't come back before its saving ends loses its turn when the tunnel next starts saving, unless it has sent by then. One whose datagram no longer fits loses it at once.
 
 ### Peaks
 - A peak is at least 1 byte per second. A lower one is refused with an error of its own type, so that a program that matches on every `ConfigError` still builds.

@@ -28,9 +28,10 @@ pub fn Hold.new(datagram: Datagram, due: Tick, meter: Meter, burst: Burst) -> Ho
   Hold { datagram, due, lapses_at: meter.reading(due) + credit_for(burst) }
 }
 
-// Follows a change to the tunnel's rate, which the datagram's sender knows nothing of.
+// Follows a change to the tunnel's rate or burst, which the datagram's sender knows nothing of.
 pub fn Hold.follow(edit self, meter: Meter, burst: Burst) {
-  if meter.since <= @due { self = Hold(@datagram, @due, meter, burst) }
+  latest = meter.reading(max(@due, meter.since)) + credit_for(burst)
+  @lapses_at = if meter.since <= @due { latest } else { min(@lapses_at, latest) }
 }
 
 // True if `other` has to leave room for the held datagram, and can't take its place.

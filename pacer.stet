@@ -200,6 +200,7 @@ pub fn Pacer.add_tunnel(edit self, config: TunnelConfig) -> TunnelId {
 }
 
 // Changes a tunnel's settings. It keeps its rate and its allowance, as far as the new ones permit.
+// If it's saving up for a datagram that no longer fits, that flow loses its turn.
 pub fn Pacer.configure_tunnel(edit self, tunnel: TunnelId, config: TunnelConfig, now: MonotonicTime)
     fails NotFound {
   claim succeeds == (old self).has_tunnel(tunnel)
@@ -221,7 +222,12 @@ pub fn Pacer.configure_tunnel(edit self, tunnel: TunnelId, config: TunnelConfig,
 
   if not @tunnels.has(tunnel) { fail :no_such_tunnel }
   @advance(now)
-  @tunnels.at(tunnel).configure(config, @clock)
+
+  edit changed = @tunnels.at(tunnel)
+  if config == changed.config { return }
+  saved_for = changed.hold?.datagram.flow
+  changed.configure(config, @clock)
+  if changed.hold is none and saved_for is some(flow) { @flows.at(flow).queued_at = @clock }
 }
 
 // Removes a tunnel and all of its flows, and returns those flows.
@@ -329,6 +335,7 @@ pub fn Pacer.add_flow(edit self, tunnel: TunnelId, config: FlowConfig, now: Mono
 
 // Changes a flow's settings. It keeps as much of its allowance as fits in its new bucket, and
 // the same goes for its peak's. A peak that's new starts with what the flow's own bucket holds.
+// It loses its turn if its tunnel is saving up for a datagram that no longer fits.
 pub fn Pacer.configure_flow(edit self, flow: FlowId, config: FlowConfig, now: MonotonicTime)
     fails NotFound {
   claim succeeds == (old self).has_flow(flow)
@@ -348,12 +355,14 @@ pub fn Pacer.configure_flow(edit self, flow: FlowId, config: FlowConfig, now: Mo
 
   edit tunnel = @tunnels.at(home)
   edit changed = @flows.at(flow)
+  if config == changed.config() { return }
   meter = tunnel.meter_for(changed.share)
   level = changed.bucket.level(meter.reading(@clock))
   changed.trim(flow, edit tunnel.receipt, meter, @clock)
   changed.leave_line(edit tunnel.line)
-  tunnel.leave(flow, changed.share, @clock)
-  tunnel.join(flow, config.share, @clock)
+  was_saving = tunnel.hold is not none
+  tunnel.rejoin(flow, changed.share, config, @clock)
+  if was_saving and tunnel.hold is none { changed.queued_at = @clock }
   reading = tunnel.meter_for(config.share).reading(@clock)
   changed.share = config.share
   changed.bucket = Bucket(config.burst, level, reading)

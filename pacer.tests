@@ -327,7 +327,7 @@ test "if the tunnel speeds up, a hold lasts until its sender is due and lapses s
   expect pacer.admit(second, 500, at(now)) == :wait_until(at(lapse))
 }
 
-test "a tunnel stops saving up for a flow that goes, or when settings change" {
+test "a tunnel stops saving up for a flow that goes, or a datagram that no longer fits" {
   var pacer = Pacer()
   (east, first, second) = saving_tunnel(edit pacer)
   match each(0..4) {
@@ -338,6 +338,19 @@ test "a tunnel stops saving up for a flow that goes, or when settings change" {
   }
 
   expect pacer.admit(second, 300, at(300ms)) == :send
+}
+
+test "a tunnel goes on saving up through new settings that the datagram still fits" {
+  var pacer = Pacer()
+  (east, first, second) = saving_tunnel(edit pacer)
+  if each(false, true) {
+    pacer.configure_flow(first, flow_config(share: 2, burst: 400).with_peak(1), at(0s))
+  } else {
+    pacer.configure_tunnel(east, tunnel_config(burst: 450), at(0s))
+  }
+
+  expect pacer.admit(second, 50, at(300ms)) == :wait_until(at(450ms))
+  expect pacer.admit(first, 400, at(400ms)) == :send
 }
 
 test "the largest datagram can wait behind another as large" {

@@ -5,7 +5,7 @@
 
 import idmap { Id }
 import ./bucket { Bucket, Meter, Tick, credit_for, credit_per_byte, last_tick, tick_after }
-import ./config { Rate, Share, TunnelConfig }
+import ./config { FlowConfig, Rate, Share, TunnelConfig }
 import ./flow { Flow }
 import ./hold { Datagram, Hold }
 import ./line { Deferral, Line, Place, Request }
@@ -100,9 +100,10 @@ internal fn Tunnel.configure(edit self, config: TunnelConfig, now: Tick) {
   }
 
   @config = config
-  @hold = none  // Its datagram may not fit any more.
+  if @hold is some(hold) and hold.datagram.bytes > config.burst { @hold = none }
   @bucket = Bucket(config.burst, @bucket.level(reading), reading)
   @meter.set_rate(@meter.rate.clamp(config.floor, config.ceiling), now)
+  if edit @hold is some(hold) { hold.follow(@meter, config.burst) }
   divide(edit @lanes, @meter.rate, now)
 }
 
@@ -257,6 +258,16 @@ internal fn Tunnel.leave(edit self, flow: Id<Flow>, share: Share, now: Tick) {
   }
 
   divide(edit @lanes, @meter.rate, now)
+}
+
+// Gives a flow a new share, and goes on saving up for its datagram if that fits its new burst.
+internal fn Tunnel.rejoin(edit self, flow: Id<Flow>, share: Share, config: FlowConfig, now: Tick) {
+  proved require @is_valid_at(now) and @shares.get(flow) == share
+
+  hold = @hold
+  @leave(flow, share, now)
+  @join(flow, config.share, now)
+  if hold is some(kept) and kept.datagram.bytes <= config.burst { @hold = kept }
 }
 
 // Gives each lane its part of `rate`, from `now` on.

@@ -210,6 +210,13 @@ test "nobody gives way to a borrower that has sent, gone or been given new setti
   expect pacer.admit(light, 1500, at(9001)) == :send
 }
 
+test "nobody gives way to a borrower that last asked before its tunnel's burst changed" {
+  var pacer = Pacer()
+  (tunnel, light, _) = giving_way(edit pacer)
+  pacer.configure_tunnel(tunnel, limits(each(14_000, 15_002)), at(9001))
+  expect pacer.admit(light, 1500, at(9001)) == :send
+}
+
 // Returns the bytes per second that each flow should get: its own rate and the same loan per share,
 // up to its peak, with the loan as large as the tunnel allows.
 fn fair_rates(pacer: Pacer, flows: [Busy]) -> List<F64> {

@@ -24,8 +24,8 @@ data ModelTunnel {
   level: i128,
   uncharged: i128 = 0,
   hold: ModelHold? = none,
-  // The flow whose hold lapsed, until it loses its turn for that or sends.
-  late: FlowId? = none,
+  // A hold that has lapsed, until its flow loses its turn for that or sends.
+  lapsed: ModelHold? = none,
   // The flows that may be waiting to borrow, and what the tunnel has earned since each last asked.
   borrowers: Map<FlowId, i128> = Map(),
 }
@@ -75,10 +75,10 @@ fn Model.reach(edit self, now: Int) {
     tunnel.uncharged = min(tunnel.uncharged + tunnel.rate * micros, tunnel.config.burst * million)
     for _, edit earned in tunnel.borrowers { earned += tunnel.rate * micros }
     if tunnel.hold is some(hold) {
-      due_in = max(hold.due_in - micros, 0)
-      grace = hold.grace - tunnel.rate * max(micros - hold.due_in, 0)
+      due_in = hold.due_in - micros
+      grace = hold.grace - tunnel.rate * (-due_in).clamp(0, micros)
       tunnel.hold = if grace > 0 { ModelHold { ..hold, due_in, grace } } else { none }
-      if grace <= 0 { tunnel.late = hold.flow }
+      if grace <= 0 { tunnel.lapsed = hold }
     }
   }
 
@@ -141,7 +141,7 @@ fn Model.charge(edit self, id: FlowId, bytes: Int, real: Verdict) -> Verdict {
 
     tunnel_wait = max(tunnel_wait, hold_wait)
   } else if is_own and peak_wait <= 0 and cost > tunnel.level {
-    if tunnel.late.take() is some(late) { @flows[late].queued_at = @micros }
+    if tunnel.lapsed.take() is some(lapsed) { @flows[lapsed.flow].queued_at = @micros }
     tunnel.hold = ModelHold {
       flow: id,
       cost,
@@ -173,7 +173,7 @@ fn Model.charge(edit self, id: FlowId, bytes: Int, real: Verdict) -> Verdict {
 }
 
 fn ModelTunnel.time_to_lapse(self) -> i128 {
-  @hold.map(hold => hold.due_in + time_to_earn(hold.grace, @rate)) else 0
+  @hold.map(hold => max(hold.due_in, 0) + time_to_earn(hold.grace, @rate)) else 0
 }
 
 // A loan has to leave half of the burst, and can't go while the tunnel is saving up.
@@ -199,9 +199,20 @@ fn ModelTunnel.longest_giving_way(self, id: FlowId) -> i128 {
 fn Model.release(edit self, id: FlowId) {
   for _, edit tunnel in @tunnels {
     if tunnel.hold?.flow == id { tunnel.hold = none }
-    if tunnel.late == id { tunnel.late = none }
+    if tunnel.lapsed?.flow == id { tunnel.lapsed = none }
     tunnel.borrowers.swap_remove(id)
   }
+}
+
+// If new settings leave no room for the datagram that was being saved for, its flow loses its turn.
+fn Model.drop_misfit(edit self, id: TunnelId) {
+  edit tunnel = @tunnels[id]
+  hold = (tunnel.hold else tunnel.lapsed) else return
+  edit flow = @flows[hold.flow]
+  if hold.cost <= min(tunnel.config.burst, flow.config.burst) * million { return }
+  tunnel.hold = none
+  tunnel.lapsed = none
+  flow.queued_at = @micros
 }
 
 fn time_to_earn(amount: i128, rate: Int) -> i128 { (amount + rate - 1) / rate }
@@ -315,17 +326,22 @@ fn Trial.add_tunnel(edit self) {
 }
 
 fn Trial.configure_tunnel(edit self, id: TunnelId) {
-  config = @any_tunnel_config()
+  var config = @any_tunnel_config()
+  if @rng.below(4) == 0 { config = @real.tunnel_config(id) else config }
   @real.configure_tunnel(id, config, time_at(@now))
   @model.reach(@now)
   edit tunnel = @model.tunnels[id]
   if config.burst != tunnel.config.burst { tunnel.borrowers = Map() }
   tunnel.config = config
-  tunnel.hold = none
-  tunnel.late = none
+  if edit tunnel.hold is some(hold) {
+    full = config.burst * million
+    hold.grace = if hold.due_in >= 0 { full } else { min(hold.grace, full) }
+  }
+
   tunnel.rate = max(min(tunnel.rate, config.ceiling), config.floor)
   tunnel.level = min(tunnel.level, config.burst * million)
   tunnel.uncharged = min(tunnel.uncharged, config.burst * million)
+  @model.drop_misfit(id)
 }
 
 fn Trial.remove_tunnel(edit self, id: TunnelId) {
@@ -363,11 +379,13 @@ fn Trial.add_flow(edit self, tunnel: TunnelId) {
 }
 
 fn Trial.configure_flow(edit self, id: FlowId) {
-  config = @any_flow_config()
+  var config = @any_flow_config()
+  if @rng.below(4) == 0 { config = @real.flow_config(id) else config }
   @real.configure_flow(id, config, time_at(@now))
   @model.reach(@now)
-  @model.release(id)
   edit flow = @model.flows[id]
+  if config == flow.config { return }
+  @model.tunnels[flow.tunnel].borrowers.swap_remove(id)
   if flow.config.peak is none {
     flow.peak_level = flow.level
     flow.peak_uncharged = flow.level
@@ -378,6 +396,7 @@ fn Trial.configure_flow(edit self, id: FlowId) {
   flow.peak_level = min(flow.peak_level, config.burst * million)
   flow.uncharged = min(flow.uncharged, config.burst * million)
   flow.peak_uncharged = min(flow.peak_uncharged, config.burst * million)
+  @model.drop_misfit(copy flow.tunnel)
 }
 
 fn Trial.move_flow(edit self, id: FlowId, tunnel: TunnelId) {
