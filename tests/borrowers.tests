@@ -2,16 +2,10 @@
 
 import pacer { FlowConfig, FlowId, Pacer, TunnelConfig, TunnelId }
 import random
-import ./busy { Busy, at, limits, run_until }
+import ./busy { Busy, add_busy, at, limits, run_until }
 
 fn borrower(share: Int, peak: Int = 1_000_000) -> FlowConfig {
   FlowConfig(share, burst: 3000).with_peak(peak)
-}
-
-// Adds a busy borrower whose burst is as large as its tunnel's.
-fn add_borrower(edit pacer: Pacer, tunnel: TunnelId, share: Int, bytes: Size) -> Busy {
-  config = FlowConfig(share, burst: 15_000).with_peak(1_000_000)
-  Busy { flow: pacer.add_flow(tunnel, config, at(0)), bytes }
 }
 
 fn is_near(sent: Int, expected: Int) -> Bool { (sent - expected).abs() * 20 <= expected }
@@ -129,7 +123,7 @@ test "repeating a borrower's settings doesn't cost it its loans on a slow tunnel
   var pacer = Pacer()
   tunnel = pacer.add_tunnel(TunnelConfig(ceiling: 10_000, floor: 10_000, step: 1, burst: 15_000))
   _ = pacer.add_flow(tunnel, FlowConfig(share: 998, burst: 15_000), at(0))
-  var flows = [add_borrower(edit pacer, tunnel, 1, 1500), add_borrower(edit pacer, tunnel, 1, 1400)]
+  var flows = [1500, 1400].map(bytes => add_busy(edit pacer, tunnel, 1, bytes, peak: 1_000_000))
   config = pacer.flow_config(flows[0].flow) else panic("it's there")
   for micros in 0..600_000_000 by 100_000 {
     pacer.configure_flow(flows[0].flow, config, at(micros))

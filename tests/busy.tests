@@ -1,6 +1,7 @@
 // What the tests that keep flows busy share.
 
-import pacer { FlowId, Pacer, TunnelConfig }
+import pacer { FlowConfig, FlowId, Pacer, TunnelConfig, TunnelId }
+import random
 
 pub fn at(micros: Int) -> MonotonicTime { MonotonicTime.distant_past() + 24h + micros * 1us }
 
@@ -32,27 +33,54 @@ pub fn Busy.longest_silence(self, end: MonotonicTime) -> Duration {
   max(@longest_between_sends, end - @sent_at)
 }
 
+// Adds a busy flow whose burst is 15,000.
+pub fn add_busy(
+  edit pacer: Pacer,
+  tunnel: TunnelId,
+  share: Int,
+  bytes: Size,
+  peak: Int? = none,
+) -> Busy {
+  config = FlowConfig(share, burst: 15_000).with_peak(peak)
+  Busy { flow: pacer.add_flow(tunnel, config, at(0)), bytes }
+}
+
+fn Busy.ask(edit self, edit pacer: Pacer) {
+  match pacer.admit(@flow, @bytes, @asks_at) {
+    :send => {
+      @sent += @bytes
+      @longest_between_sends = @longest_silence(@asks_at)
+      @sent_at = @asks_at
+      if @gives_back { expect pacer.give_back(@flow, @asks_at) == @bytes }
+
+      @asks_at += @gap
+    }
+    :wait_until(due) => {
+      @waits += 1
+      @asks_at = if @drops { @asks_at + @gap } else { due + @lateness }
+    }
+    :too_large if @may_not_fit => @asks_at += 100ms
+    :too_large | :no_such_flow => panic("the flow is there, and its datagrams fit")
+  }
+}
+
 // Runs these flows up to `end`. Those that ask at the same time do so in the order of the list.
 pub fn run_until(edit pacer: Pacer, edit flows: [Busy], end: MonotonicTime) {
   while flows.find_min_by(busy => busy.asks_at) is some(next) and flows[next].asks_at <= end {
-    edit busy = flows[next]
-    match pacer.admit(busy.flow, busy.bytes, busy.asks_at) {
-      :send => {
-        busy.sent += busy.bytes
-        busy.longest_between_sends = busy.longest_silence(busy.asks_at)
-        busy.sent_at = busy.asks_at
-        if busy.gives_back {
-          expect pacer.give_back(busy.flow, busy.asks_at) == busy.bytes
-        }
+    flows[next].ask(edit pacer)
+  }
+}
 
-        busy.asks_at += busy.gap
-      }
-      :wait_until(due) => {
-        busy.waits += 1
-        busy.asks_at = if busy.drops { busy.asks_at + busy.gap } else { due + busy.lateness }
-      }
-      :too_large if busy.may_not_fit => busy.asks_at += 100ms
-      :too_large | :no_such_flow => panic("the flow is there, and its datagrams fit")
-    }
+// The same, but those that ask at the same time do so in a random order.
+pub fn run_shuffled_until(
+  edit pacer: Pacer,
+  edit flows: [Busy],
+  end: MonotonicTime,
+  edit rng: random.Rng,
+) {
+  var order = List.filled_by(flows.size, index => index)
+  while order.min_by(index => flows[index].asks_at) is some(next) and flows[next].asks_at <= end {
+    flows[next].ask(edit pacer)
+    rng.shuffle(edit order)
   }
 }

@@ -2,11 +2,7 @@
 
 import pacer { FlowConfig, Pacer, TunnelConfig, TunnelId }
 import random
-import ./busy { Busy, at, limits, run_until }
-
-fn add_busy(edit pacer: Pacer, tunnel: TunnelId, share: Int, bytes: Size) -> Busy {
-  Busy { flow: pacer.add_flow(tunnel, FlowConfig(share, burst: 15_000), at(0)), bytes }
-}
+import ./busy { Busy, add_busy, at, limits, run_until }
 
 // Returns flows whose rates are 800,000, 100,000 and 100,000. The last sends whole bursts.
 fn three_flows(edit pacer: Pacer, second_bytes: Size) -> List<Busy> {
