@@ -19,11 +19,17 @@ pub data Busy {
   lateness: Duration = 0s,
   // If true, it drops a datagram that's told to wait, and has its next one `gap` later.
   drops: Bool = false,
+  // It's busy for the first of these and then quiet for the second, over and over.
+  spells: (Duration, Duration)? = none,
   // If true, settings may make its datagram too large, and it then tries again a little later.
   may_not_fit: Bool = false,
   asks_at: MonotonicTime = at(0),
   sent: Int = 0,
   waits: Int = 0,
+  // How much of what it sent was lent, and how far its own bucket was from full after it last sent,
+  // in millionths of a byte. These are only right while its rate stays the same.
+  borrowed: Int = 0,
+  headroom: Int = 0,
   sent_at: MonotonicTime = at(0),
   longest_between_sends: Duration = 0s,
 }
@@ -45,10 +51,23 @@ pub fn add_busy(
   Busy { flow: pacer.add_flow(tunnel, config, at(0)), bytes }
 }
 
+// The datagram that it has just sent was a loan if its own bucket didn't hold it.
+fn Busy.count_loan(edit self, pacer: Pacer) {
+  rate = pacer.flow_rate(@flow) else panic("it's there")
+  burst = pacer.flow_config(@flow)?.burst else panic("it's there")
+  @headroom = max(@headroom - rate * (@asks_at - @sent_at).micros(), 0)
+  if @headroom <= (burst - @bytes) * 1_000_000 {
+    @headroom += @bytes * 1_000_000
+  } else {
+    @borrowed += @bytes
+  }
+}
+
 fn Busy.ask(edit self, edit pacer: Pacer) {
   match pacer.admit(@flow, @bytes, @asks_at) {
     :send => {
       @sent += @bytes
+      @count_loan(pacer)
       @longest_between_sends = @longest_silence(@asks_at)
       @sent_at = @asks_at
       if @gives_back { expect pacer.give_back(@flow, @asks_at) == @bytes }
@@ -62,6 +81,10 @@ fn Busy.ask(edit self, edit pacer: Pacer) {
     :too_large if @may_not_fit => @asks_at += 100ms
     :too_large | :no_such_flow => panic("the flow is there, and its datagrams fit")
   }
+
+  (busy, quiet) = @spells else return
+  phase = (@asks_at - at(0)).micros() % (busy + quiet).micros() * 1us
+  if phase >= busy { @asks_at += busy + quiet - phase }
 }
 
 // Runs these flows up to `end`. Those that ask at the same time do so in the order of the list.

@@ -15,20 +15,78 @@ fn three_flows(edit pacer: Pacer, bytes: Size, third_share: Int) -> List<Busy> {
 }
 
 test "a flow that starts and stops doesn't hand the loans to the smallest borrower" {
-  (busy_for, quiet_for, most) = each((100_000, 50_000, 7500), (1_000_000, 500_000, 8500))
+  (busy_for, quiet_for, most) = each((100ms, 50ms, 7500), (1s, 500ms, 8500))
   is_shuffled = each(false, true)
   var pacer = Pacer(), flows = three_flows(edit pacer, 1200, 100), rng = random.new(1)
-  for start in 0..600_000_000 by busy_for + quiet_for {
-    for (end, active) in [(start + busy_for, 3), (start + busy_for + quiet_for, 2)] {
-      if is_shuffled {
-        run_shuffled_until(edit pacer, edit flows[..active], at(end - 1), edit rng)
-      } else {
-        run_until(edit pacer, edit flows[..active], at(end - 1))
-      }
-    }
-
-    flows[2].asks_at = at(start + busy_for + quiet_for)
+  flows[2].spells = (busy_for, quiet_for)
+  if is_shuffled {
+    run_shuffled_until(edit pacer, edit flows, at(600_000_000), edit rng)
+  } else {
+    run_until(edit pacer, edit flows, at(600_000_000))
   }
 
   expect 600 * 5000 <= flows[0].sent <= 600 * most and flows[1].sent >= 600 * 550_000
+}
+
+// The rest draw gateways that have a few busy borrowers, whose peaks never hold them back.
+
+const run_micros = 10_000_000
+
+data Gateway { rng: random.Rng, pacer: Pacer, tunnel: TunnelId, flows: List<Busy> = [] }
+
+fn Gateway.new(seed: u64, largest: Size) -> Gateway {
+  var pacer = Pacer()
+  tunnel = pacer.add_tunnel(limits())
+  var gateway = Gateway { rng: random.new(seed), pacer, tunnel }
+  for _ in 0..gateway.rng.between(2, 4) {
+    gateway.flows.push(gateway.any_flow([1, 1, 3, 10, 100, 100], largest, peak: 2_000_000))
+  }
+
+  // A quiet flow may leave them little but loans.
+  if gateway.rng.below(2) == 0 { _ = gateway.any_flow([100, 1000, 100_000], largest) }
+  gateway
+}
+
+fn Gateway.any_flow(edit self, shares: [Int], largest: Size, peak: Int? = none) -> Busy {
+  share = @rng.choice(shares) else panic("there are some")
+  bytes = @rng.choice([1200, largest, @rng.between(200, largest)]) else panic("there are three")
+  add_busy(edit @pacer, @tunnel, share, bytes, peak)
+}
+
+fn Gateway.add_flows_that_stop(edit self, largest: Size) {
+  for _ in 0..@rng.between(1, 2) {
+    spells = (@rng.between(5, 200) * 1ms, @rng.between(20, 200) * 1ms)
+    @flows.push(Busy { ..@any_flow([10, 100, 1000], largest), spells })
+  }
+}
+
+fn Gateway.run(edit self) {
+  @rng.shuffle(edit @flows)
+  if @rng.below(2) == 0 {
+    run_shuffled_until(edit @pacer, edit @flows, at(run_micros), edit @rng)
+  } else {
+    run_until(edit @pacer, edit @flows, at(run_micros))
+  }
+}
+
+fn Gateway.share_of(self, busy: Busy) -> Int {
+  @pacer.flow_config(busy.flow)?.share else panic("it's there")
+}
+
+// Each is within 5% of its part, apart from what it's ahead or behind by when the run stops.
+fn Gateway.expect_split_by_shares(self) {
+  borrowers = @flows.filter(busy => busy.spells is none)
+  lent = borrowers.sum(busy => busy.borrowed)
+  shares = borrowers.sum(busy => @share_of(busy))
+  for busy in borrowers {
+    part = lent * @share_of(busy) / shares
+    expect (busy.borrowed - part).abs() <= part / 20 + 45_000
+  }
+}
+
+test "busy borrowers get their shares, though other flows start and stop" (seed: u64) {
+  var gateway = Gateway(seed, largest: 7500)
+  gateway.add_flows_that_stop(largest: 15_000)
+  gateway.run()
+  gateway.expect_split_by_shares()
 }
