@@ -47,15 +47,16 @@ None.
 - A wait gives the earliest time that the datagram could go either way.
 - Busy borrowers that ask again when they're told to split what's lent by their shares, over a long run, whatever their datagrams' sizes and the order in which they ask. What one can't use under its peak goes to the others.
 - Time spent quiet, or on another tunnel, earns no larger part later.
-- A borrower that never comes back holds up other loans no longer than the tunnel takes to earn two bursts.
+- A borrower that never comes back holds up other loans no longer than the tunnel takes to earn a burst after the time that it was told, or three after it asked.
 
 ### How borrowers give way
-- A borrower that's told to wait stands in its tunnel's line, unless its peak is below the tunnel's rate and would keep it waiting longer than the tunnel would. It leaves the line when it sends, leaves the tunnel or gets new settings, when the tunnel's burst changes, or once the tunnel has earned between one and two bursts since it last asked.
+- A borrower is a flow with a peak whose datagram is small enough to be lent, even if its own bucket holds this one.
+- A borrower that's told to wait stands in its tunnel's line, unless its peak is below the tunnel's rate and would keep it waiting longer than the tunnel would. It leaves the line when it sends, leaves the tunnel or gets new settings, when the tunnel's burst changes, or once the tunnel has earned between half a burst and a whole one since it was due. That's never more than three bursts after it asked.
 - A borrower is owed what it has to borrow to draw level, share for share, with the others in line. That's negative if it's ahead. It's never more than the tunnel's burst plus twice the waiting datagrams, its own included.
 - Its entitlement is what it's owed, plus its share of the waiting datagrams and of half the tunnel's burst. If that covers its datagram, or nobody else is in line, it needn't give way.
-- Otherwise it gives way until the tunnel has earned, above its half, enough for all the waiting datagrams and the missing entitlement, and a microsecond more. It stops sooner if the tunnel's bucket has been full for a microsecond, or if the others' time in line runs out. In any case it waits a microsecond longer than they do for any saving to lapse.
-- That answer stands for the same datagram until another asks for a loan or the line changes.
-- A borrower starts with no entitlement when it's new, has moved or has gained a peak, and when it has been quiet while others borrowed for three or four bursts. New settings that have a peak keep what it's owed.
+- Otherwise it gives way until the tunnel has earned, above its half, enough for all the waiting datagrams and the missing entitlement, and a microsecond more. A full bucket is always enough. It also waits a microsecond longer than those that were told to wait for a saving, even if that has ended early. It stops sooner if the others' time in line runs out and nothing is being saved.
+- That answer stands for the same datagram until another borrower asks or the line changes.
+- A borrower starts with no entitlement when it's new, has moved or has gained a peak, and when it has been quiet while others borrowed for about four bursts. New settings that have a peak keep what it's owed.
 
 ### Giving back
 - A flow's last datagram can be given back until another, even an empty one, is admitted for that flow or on the tunnel that admitted it. The answer is its size, or 0 if there's none to give back.

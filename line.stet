@@ -14,30 +14,48 @@ import ./flow { Flow }
 
 pub data Request { flow: Id<Flow>, share: Share, bytes: Size }
 
-// A borrower has to wait until the tunnel has `room` bytes to spare, or its meter reads `until`.
-pub data Deferral { room: Int, until: i128 } where room >= 0 and 0 <= until <= 1 << 124
+// A borrower has to wait until the tunnel has `room` bytes to spare and its meter has passed
+// `not_before`, or else until that reads `until`.
+pub data Deferral { room: Int, not_before: Credit, until: i128 }
+  where room >= 0 and 0 <= until <= 1 << 124
 
 // What a flow keeps of its dealings with its tunnel's line.
 pub type Place {
   // The number of the period in which it last asked, and its position from that period's origin.
   period: Size? = none,
   position: F64 = 0.0,
-  waiting: Request? = none,
+  entry: Entry? = none,
 }
 
-// Totals over the waiting borrowers that last asked in one period.
-type Period { start: Credit = 0, shares: i128 = 0, bytes: F64 = 0.0, weighted_positions: F64 = 0.0 }
+// A borrower is in line for as long as the line has the group with this id.
+type Entry { request: Request, group: Size }
 
-// A period lasts while the tunnel earns one burst, and only two are kept. That's how a borrower
-// that never comes back drops out of the totals.
+type Totals { shares: F64 = 0.0, bytes: F64 = 0.0, weighted_positions: F64 = 0.0 }
+
+// Borrowers that will drop out of the line together, if they don't ask again first. Their shares
+// are also counted exactly, to tell when none is left.
+type Group {
+  id: Size = 0,
+  shares: i128 = 0,
+  totals: Totals = Totals {},
+  // Some were told to stay away until this reading by a saving. They don't know if it ends sooner.
+  kept_away_until: Credit = 0,
+}
+
+// That's enough for one that has to wait out a saving, which takes up to four periods.
+const group_count = 6
+
+// A period lasts while the tunnel earns half a burst, and at the end of each, the first group is
+// dropped. That's how a borrower that never comes back drops out of the totals.
 pub type Line {
   period: Size = 0,
-  current: Period = Period {},
-  previous: Period = Period {},
+  start: Credit = 0,
+  waiting: [Group; group_count] = [Group {}; group_count],
+  last_group: Size = 0,
   // Each period takes the latest position as its origin, so that positions stay small and precise.
-  // The shifts lead here from each of the three before, which covers any wait for the tunnel.
+  // The shifts lead here from each of the seven before, which covers any time in line.
   latest_position: F64 = 0.0,
-  origin_shifts: [F64; 3] = [0.0; 3],
+  origin_shifts: [F64; 7] = [0.0; 7],
   // The last answer is repeated, so that a wait stays exact though the periods move on.
   pub readonly last_answer: (Request, Deferral?)? = none,
 }
@@ -57,95 +75,109 @@ pub fn Line.ask(
   claim @last_answer == (request, result)
   claim if old @last_answer is some((asked, answer)) and asked == request { result == answer }
 
-  @advance(burst, reading)
-  @remove(edit place)
-  deferral = @assess(edit place, request, burst)
-  @latest_position = place.position
-  if @last_answer is some((asked, answer)) and asked == request { return answer }
+  previous = @last_answer
+  @visit(edit place, request, burst, reading)
+  deferral = match previous {
+    some((asked, answer)) if asked == request => answer
+    else => @assess(place.position, request, burst)
+  }
+
   @last_answer = (request, deferral)
   deferral
 }
 
-// Puts a borrower that has just asked in the line, so that others give way to it.
-pub fn Line.join(edit self, edit place: Place, request: Request) {
-  place.waiting = request
-  @current.add(request, place.position, 1)
+// Brings a borrower's place up to date, whether or not it needs a loan this time. It's out of the
+// line afterwards, until it calls `join`.
+pub fn Line.visit(edit self, edit place: Place, request: Request, burst: Burst, reading: Credit) {
+  @advance(burst, reading)
+  @leave(edit place)
+  position = @totals().settle(@position_of(place), request, burst) else @latest_position
+  place = Place { period: @period, position }
+  @latest_position = position
+}
+
+// Puts a borrower that has just asked in the line, so that others give way to it. It was told to
+// ask again at the reading `due`, and it stays until the end of the next period after that.
+pub fn Line.join(
+  edit self,
+  edit place: Place,
+  request: Request,
+  burst: Burst,
+  due: Credit,
+  saving_ends: i128,
+) {
+  proved require saving_ends >= 0
+
+  var index = 1
+  while index < group_count - 1 and due >= @end_after(index - 1, burst) { index += 1 }
+  edit group = @waiting[index]
+  group.enter(edit place, request, edit @last_group)
+  group.kept_away_until = max(group.kept_away_until, min(due, saving_ends))
 }
 
 pub fn Line.leave(edit self, edit place: Place) {
-  @remove(edit place)
   @last_answer = none
+  entry = place.entry.take() else return
+  position = @position_of(place) else return
+  for edit group in @waiting {
+    if group.id == entry.group { group.add(entry.request, position, -1) }
+  }
 }
 
 // Drops every borrower from the line, until it asks again.
 pub fn Line.clear(edit self, reading: Credit) {
-  @begin_period(reading)
+  @waiting = [Group {}; group_count]
   @begin_period(reading)
   @last_answer = none
 }
 
 pub fn Place.add_loan(edit self, bytes: Size, share: Share) { @position += F64(bytes) / F64(share) }
 
-fn Line.shares(self) -> F64 { F64(@current.shares) + F64(@previous.shares) }
+// Returns the reading at which this period ends, or the one that's `periods` later.
+fn Line.end_after(self, periods: Int, burst: Burst) -> i128 {
+  require 0 <= periods < group_count
+
+  @start + (periods + 1) * (credit_for(burst) / 2)
+}
 
 fn Line.advance(edit self, burst: Burst, reading: Credit) {
-  end = @current.start + credit_for(burst)
-  if reading >= end { @begin_period(end) }
-  if reading >= end + credit_for(burst) { @begin_period(reading) }
+  for _ in 0..group_count {
+    end = @end_after(0, burst)
+    if reading < end { return }
+    @begin_period(end)
+  }
+
+  @start = reading  // Every group has gone, so the periods in between needn't be counted.
 }
 
 fn Line.begin_period(edit self, start: Credit) {
-  @previous = @current
-  @current = Period { start }
   @period += 1
+  @start = start
+  for index in 1..group_count { @waiting[index - 1] = @waiting[index] }
+  @waiting[group_count - 1] = Group {}
+
   shift = replace(edit @latest_position, 0.0)
-  @origin_shifts = [shift, shift + @origin_shifts[0], shift + @origin_shifts[1]]
+  for edit group in @waiting { group.move_origin(shift) }
+  for age in reverse 1..@origin_shifts.size {
+    @origin_shifts[age] = shift + @origin_shifts[age - 1]
+  }
+
+  @origin_shifts[0] = shift
 }
 
-fn Line.remove(edit self, edit place: Place) {
-  request = place.waiting.take() else return
-  if place.period == @period {
-    @current.add(request, place.position, -1)
-  } else if place.period == @period - 1 {
-    @previous.add(request, place.position, -1)
-  }
-}
-
-// Brings a borrower's place up to date, and works out whether it's entitled to its datagram.
-fn Line.assess(self, edit place: Place, request: Request, burst: Burst) -> Deferral? {
-  position = @position_of(place)
-  others = @shares()
-  if others == 0.0 {
-    place = Place { period: @period, position: position else @latest_position }
-    return none
-  }
-
-  share = F64(request.share)
-  part = share / (share + others)
-  waiting = @current.bytes + @previous.bytes + F64(request.bytes)
-
-  // What they're all owed adds up to 0, so with this on top, some borrower is always entitled to
-  // its datagram. Without the half burst they'd take strict turns, and a late one would idle the
-  // tunnel.
-  advance = part * (waiting + F64(burst) / 2.0)
-
-  // It's owed what it has to borrow to draw level. The limit is for one that's behind only because
-  // it wants less, or its peak holds it back. One that's new or has been quiet is entitled to
-  // nothing yet, or going away and coming back would pay.
-  average = @average_position()
-  owed = match position {
-    some(own) => min((average - own) * others * part, 2.0 * waiting + F64(burst))
-    none => -advance
-  }
-
-  place = Place { period: @period, position: average - owed / (others * part) }
-  missing = F64(request.bytes) - (owed + advance)
+// Works out whether a borrower at this position is entitled to its datagram.
+fn Line.assess(self, position: F64, request: Request, burst: Burst) -> Deferral? {
+  last = try @waiting.find_last_where(group => group.shares != 0)
+  others = @totals()
+  missing = others.missing(position, request, burst)
   if missing <= 0.0 { return none }
 
-  periods = if @current.shares == 0 { 1 } else { 2 }
+  var not_before: Credit = 0
+  for group in @waiting { not_before = max(not_before, group.kept_away_until) }
   Deferral {
-    room: (waiting + missing).to_int_clamped(0, burst),
-    until: @current.start + periods * credit_for(burst),
+    not_before,
+    room: (others.bytes + F64(request.bytes) + missing).to_int_clamped(0, burst),
+    until: @end_after(last, burst),
   }
 }
 
@@ -155,22 +187,77 @@ fn Line.position_of(self, place: Place) -> F64? {
   if age == 0 { place.position } else { place.position - (try @origin_shifts.get(age - 1)) }
 }
 
-fn Line.average_position(self) -> F64 {
-  earlier = @previous.weighted_positions - F64(@previous.shares) * @origin_shifts[0]
-  (@current.weighted_positions + earlier) / @shares()
+fn Line.totals(self) -> Totals {
+  var totals = Totals {}
+  for group in @waiting { totals = totals.plus(group.totals) }
+  totals
+}
+
+fn Totals.plus(self, other: Totals) -> Totals {
+  Totals {
+    shares: @shares + other.shares,
+    bytes: @bytes + other.bytes,
+    weighted_positions: @weighted_positions + other.weighted_positions,
+  }
+}
+
+// Returns the position that a borrower goes on from, beside these others. It can only be so far
+// behind them, since it may just want less, or be held back by its peak. One that's new or has been
+// quiet is entitled to nothing yet, or going away and coming back would pay.
+fn Totals.settle(self, position: F64?, request: Request, burst: Burst) -> F64? {
+  if @shares == 0.0 { return position }
+  own = position else return @position_if_owed(-@advance(request, burst), request)
+  max(own, @position_if_owed(2.0 * (@bytes + F64(request.bytes)) + F64(burst), request))
+}
+
+// Returns how many bytes of its datagram a borrower isn't entitled to, beside these others. It's
+// entitled to an advance, and to what it's owed, which would bring it level with them.
+fn Totals.missing(self, position: F64, request: Request, burst: Burst) -> F64 {
+  owed = (@average_position() - position) * @shares * @part(request)
+  F64(request.bytes) - (owed + @advance(request, burst))
+}
+
+fn Totals.position_if_owed(self, owed: F64, request: Request) -> F64 {
+  @average_position() - owed / (@shares * @part(request))
+}
+
+// What they're all owed adds up to 0, so with this on top, some borrower is always entitled to its
+// datagram. Without the half burst they'd take strict turns, and a late one would idle the tunnel.
+fn Totals.advance(self, request: Request, burst: Burst) -> F64 {
+  @part(request) * (@bytes + F64(request.bytes) + F64(burst) / 2.0)
+}
+
+fn Totals.part(self, request: Request) -> F64 {
+  F64(request.share) / (F64(request.share) + @shares)
+}
+
+fn Totals.average_position(self) -> F64 { @weighted_positions / @shares }
+
+// A group that's empty takes a new id, so that no earlier entry leads to it.
+fn Group.enter(edit self, edit place: Place, request: Request, edit last_id: Size) {
+  if @shares == 0 {
+    last_id += 1
+    @id = last_id
+  }
+
+  place.entry = Entry { request, group: @id }
+  @add(request, place.position, 1)
 }
 
 type Sign = Int where it == 1 or it == -1
 
-fn Period.add(edit self, request: Request, position: F64, sign: Sign) {
+fn Group.add(edit self, request: Request, position: F64, sign: Sign) {
   @shares = @shares.checked_add(i128(request.share) * sign)
     else panic("a pacer holds fewer than 2^32 flows")
-  @bytes += F64(sign * request.bytes)
-  @weighted_positions += F64(sign) * F64(request.share) * position
+  @totals.shares = F64(@shares)
+  @totals.bytes += F64(sign * request.bytes)
+  @totals.weighted_positions += F64(sign) * F64(request.share) * position
 
   // Rounding may have left something behind.
-  if @shares == 0 { self = Period { start: @start } }
+  if @shares == 0 { self = Group {} }
 }
+
+fn Group.move_origin(edit self, shift: F64) { @totals.weighted_positions -= @totals.shares * shift }
 
 // Only the claims use these. They return what `ask` would, and change nothing.
 

@@ -571,9 +571,13 @@ pub fn Pacer.admit(edit self, flow: FlowId, bytes: Size, now: MonotonicTime) -> 
   own_wait = sender.bucket.wait_for(bytes, meter, @clock)
   peak_wait = sender.peak?.wait_for(bytes, @clock) else 0
   var wait = max(own_wait, tunnel.wait_for(datagram, @clock))
-  if own_wait > 0 and tunnel.can_lend(bytes) and edit sender.peak is some(peak) {
+  if tunnel.can_lend(bytes) and edit sender.peak is some(peak) {
     request = Request { flow, share: sender.share, bytes }
-    wait = min(wait, tunnel.ask_to_borrow(edit peak, request, @clock))
+    if own_wait > 0 {
+      wait = min(wait, tunnel.ask_to_borrow(edit peak, request, wait, @clock))
+    } else {
+      tunnel.keep_place(edit peak, request, wait, @clock)
+    }
   }
 
   wait = max(wait, peak_wait)

@@ -143,9 +143,16 @@ internal fn Tunnel.late_flow(self, now: Tick) -> Id<Flow>? {
 // A loan has to leave half of the burst, for flows that are sending from their own buckets.
 internal fn Tunnel.can_lend(self, bytes: Size) -> Bool { bytes <= @config.burst / 2 }
 
-// Returns the number of microseconds from `now` until the tunnel would lend a datagram.
-internal fn Tunnel.ask_to_borrow(edit self, edit peak: Peak, request: Request, now: Tick) -> i128 {
-  proved require @is_valid_at(now) and @can_lend(request.bytes)
+// Returns the number of microseconds from `now` until the tunnel would lend a datagram, which could
+// go without a loan after `own_wait`.
+internal fn Tunnel.ask_to_borrow(
+  edit self,
+  edit peak: Peak,
+  request: Request,
+  own_wait: i128,
+  now: Tick,
+) -> i128 {
+  proved require @is_valid_at(now) and @can_lend(request.bytes) and own_wait >= 0
   proved require peak.is_valid_at(now) and request.bytes <= peak.bucket.size
   claim identical(self, Tunnel { ..old self, line: @line })
   claim peak.meter == old peak.meter and peak.bucket == old peak.bucket
@@ -155,13 +162,48 @@ internal fn Tunnel.ask_to_borrow(edit self, edit peak: Peak, request: Request, n
     @would_lend(peak.place, request, later) == (later >= now + result)
   }
 
-  spare_wait = @wait_for_spare(request.bytes, now)
-  deferral = @line.ask(edit peak.place, request, @config.burst, @meter.reading(now))
+  var wait = @wait_for_spare(request.bytes, now)
+  if @line.ask(edit peak.place, request, @config.burst, @meter.reading(now)) is some(deferral) {
+    wait = max(wait, @meter.wait_for(@end_of(deferral), now))
+  }
 
-  // Giving way to a flow that its peak is holding back would leave the spare rate unused.
-  is_held_back = peak.meter.rate < @meter.rate and peak.wait_for(request.bytes, now) > spare_wait
-  if not is_held_back { @line.join(edit peak.place, request) }
-  max(spare_wait, @meter.wait_for(@end_of(deferral else return spare_wait), now))
+  @stand_in_line(edit peak, request, min(wait, own_wait), now)
+  wait
+}
+
+// Keeps a borrower's place while it has no need of a loan, since it may want one for its next
+// datagram. The tunnel has room for this one after `wait`.
+internal fn Tunnel.keep_place(edit self, edit peak: Peak, request: Request, wait: i128, now: Tick) {
+  proved require @is_valid_at(now) and wait >= 0
+  proved require peak.is_valid_at(now) and request.bytes <= peak.bucket.size
+  claim identical(self, Tunnel { ..old self, line: @line })
+  claim peak.meter == old peak.meter and peak.bucket == old peak.bucket
+
+  @line.visit(edit peak.place, request, @config.burst, @meter.reading(now))
+  @stand_in_line(edit peak, request, wait, now)
+}
+
+// Has others give way to a borrower while it waits. If it's its peak that's holding it back, that
+// would leave the spare rate unused, so they don't.
+fn Tunnel.stand_in_line(edit self, edit peak: Peak, request: Request, wait: i128, now: Tick) {
+  proved require @is_valid_at(now) and wait >= 0
+  proved require peak.is_valid_at(now) and request.bytes <= peak.bucket.size
+  claim identical(self, Tunnel { ..old self, line: @line })
+    and @line.last_answer == old @line.last_answer
+  claim peak.meter == old peak.meter and peak.bucket == old peak.bucket
+
+  peak_wait = peak.wait_for(request.bytes, now)
+  if peak.meter.rate < @meter.rate and peak_wait > wait { return }
+  due = tick_after(now, max(wait, peak_wait))
+  if due > now {
+    @line.join(
+      edit peak.place,
+      request,
+      @config.burst,
+      @meter.reading(due),
+      @hold?.lapses_at else 0,
+    )
+  }
 }
 
 // Returns the reading at which a borrower stops giving way. That's a microsecond after there's
@@ -170,7 +212,7 @@ fn Tunnel.end_of(self, deferral: Deferral) -> i128 {
   full = credit_for(@config.burst)
   room_at = @bucket.empty_at + min(full / 2 + credit_for(deferral.room), full)
   lapse = @hold.map(hold => hold.lapses_at + @meter.rate) else 0
-  max(min(room_at + @meter.rate, deferral.until), lapse)
+  max(min(max(room_at, deferral.not_before) + @meter.rate, deferral.until), lapse)
 }
 
 // Returns the number of microseconds from `now` until the tunnel has `bytes` to spare: it would
@@ -333,16 +375,17 @@ internal spec fn Tunnel.has_spare(self, bytes: Size, time: Int) -> Bool {
 }
 
 // True if the tunnel would have a datagram to spare at this time, and its sender wouldn't be giving
-// way. That's over once the room has been there for a microsecond, or as much of it as fits, and
-// nothing has been saved for as long.
+// way. That's over a microsecond after the room is there, or as much of it as fits, nothing is
+// saved, and those that a saving kept away are due.
 internal spec fn Tunnel.would_lend(self, place: Place, request: Request, time: Tick) -> Bool {
   if time < @meter.since or not @has_spare(request.bytes, time) { return false }
   deferral = @line.answer_to(place, request, @config.burst, @meter.reading(time)) else return true
   if @is_saving_at(time - 1) { return false }
   full = @config.burst * credit_per_byte
   needed = min(full / 2 + deferral.room * credit_per_byte, full)
+  just_before = @meter.earned_by(time) - @meter.rate
   (@meter.earned_by(time) >= deferral.until
-    or @meter.earned_by(time) - @meter.rate - @bucket.empty_at >= needed)
+    or (just_before - @bucket.empty_at >= needed and just_before >= deferral.not_before))
 }
 
 spec fn shares_in(lanes: Map<Share, Lane>) -> Int {

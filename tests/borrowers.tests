@@ -107,6 +107,16 @@ test "a borrower gains nothing by being first to ask when a tunnel stops saving"
   expect (flows[0].sent - (flows[0].sent + flows[1].sent) / 100).abs() <= 15_000
 }
 
+test "a borrower gains nothing by being the only one to know that a saving has ended" {
+  var pacer = Pacer()
+  (tunnel, light, heavy) = giving_way(edit pacer)
+  greedy = pacer.add_flow(tunnel, FlowConfig(share: 1, burst: 15_000), at(9000))
+  expect pacer.admit(greedy, 15_000, at(9000)) == :wait_until(at(15_000))
+  expect pacer.admit(heavy, 1500, at(9000)) == :wait_until(at(30_000))
+  pacer.remove_flow(greedy, at(9000))
+  expect pacer.admit(light, 1500, at(20_000)) == :wait_until(at(30_001))
+}
+
 test "giving the same settings again and again doesn't change the split" {
   var pacer = Pacer()
   var (tunnel, flows) = two_borrowers(edit pacer, (400, 1400))
@@ -160,35 +170,35 @@ fn giving_way(edit pacer: Pacer) -> (TunnelId, FlowId, FlowId) {
 
   expect pacer.admit(heavy, 1500, at(0)) == :wait_until(at(9000))
 
-  // It waits for half the burst, both datagrams and the 1,500 bytes that it isn't entitled to.
-  expect pacer.admit(light, 1500, at(9000)) == :wait_until(at(12_001))
+  // It waits for half the burst, both datagrams and the 1,396 bytes that it isn't entitled to.
+  expect pacer.admit(light, 1500, at(9000)) == :wait_until(at(11_897))
   (tunnel, light, heavy)
 }
 
 test "a borrower that never comes back doesn't stop another's loans" {
   var pacer = Pacer()
   (_, light, _) = giving_way(edit pacer)
-  expect pacer.admit(light, 1500, at(12_000)) == :wait_until(at(12_001))
+  expect pacer.admit(light, 1500, at(11_896)) == :wait_until(at(11_897))
 
-  var flows = [Busy { flow: light, bytes: 1500, asks_at: at(12_001) }]
+  var flows = [Busy { flow: light, bytes: 1500, asks_at: at(11_897) }]
   run_until(edit pacer, edit flows, at(1_000_000))
 
   // It has had all that the tunnel earned above its half, but for what its peak couldn't make up.
   expect flows[0].sent >= 1_000_000 - 15_000 - 1500
 }
 
-test "a borrower that never comes back is forgotten within two bursts" {
+test "a borrower that never comes back is forgotten within a burst of when it was due" {
   var pacer = Pacer()
   (tunnel, light, _) = giving_way(edit pacer)
 
   // This keeps the tunnel from ever having the room that it was told to wait for.
   other = pacer.add_flow(tunnel, FlowConfig(share: 1, burst: 30_000), at(9000))
-  for micros in 10_000..=29_000 by 1000 {
+  for micros in 10_000..=22_000 by 1000 {
     expect pacer.admit(other, 1000, at(micros)) == :send
-    expect pacer.admit(light, 1500, at(micros)) is :wait_until(due) and due <= at(30_000)
+    expect pacer.admit(light, 1500, at(micros)) is :wait_until(due) and due <= at(22_500)
   }
 
-  expect pacer.admit(light, 1500, at(30_000)) == :send
+  expect pacer.admit(light, 1500, at(22_500)) == :send
 }
 
 test "nobody gives way to a borrower that has sent, gone or been given new settings" {

@@ -26,8 +26,10 @@ data ModelTunnel {
   hold: ModelHold? = none,
   // A hold that has lapsed, until its flow loses its turn for that or sends.
   lapsed: ModelHold? = none,
-  // The flows that may be waiting to borrow, and what the tunnel has earned since each last asked.
+  // The flows that may be in line, and the most that the tunnel can earn before each drops out.
   borrowers: Map<FlowId, i128> = Map(),
+  // The most that it can earn before those that a hold kept away are due.
+  kept_away: i128 = 0,
 }
 
 // `peak_level` only means something while the flow has a peak.
@@ -73,7 +75,11 @@ fn Model.reach(edit self, now: Int) {
   for _, edit tunnel in @tunnels {
     tunnel.level = min(tunnel.level + tunnel.rate * micros, tunnel.config.burst * million)
     tunnel.uncharged = min(tunnel.uncharged + tunnel.rate * micros, tunnel.config.burst * million)
-    for _, edit earned in tunnel.borrowers { earned += tunnel.rate * micros }
+    for _, edit remaining in tunnel.borrowers {
+      remaining = max(remaining - tunnel.rate * micros, 0)
+    }
+
+    tunnel.kept_away = max(tunnel.kept_away - tunnel.rate * micros, 0)
     if tunnel.hold is some(hold) {
       due_in = hold.due_in - micros
       grace = hold.grace - tunnel.rate * (-due_in).clamp(0, micros)
@@ -155,10 +161,16 @@ fn Model.charge(edit self, id: FlowId, bytes: Int, real: Verdict) -> Verdict {
   if not is_own and flow.config.peak is not none and tunnel.loan_wait(cost) is some(loan_wait) {
     longest = if real == :wait_until(time_at(end_of_time)) { wait } else { real_wait }
     wait = min(wait, max(loan_wait, min(longest, tunnel.longest_giving_way(id))))
-    tunnel.borrowers[id] = 0
   }
 
   wait = max(wait, peak_wait)
+  if flow.config.peak is not none and tunnel.loan_wait(cost) is not none {
+    full = tunnel.config.burst * million
+    tunnel.borrowers[id] = min(min(wait, end_of_time) * tunnel.rate + full, 3 * full)
+    away = min(min(wait, tunnel.time_to_lapse()), end_of_time)
+    tunnel.kept_away = max(tunnel.kept_away, away * tunnel.rate)
+  }
+
   if wait > 0 { return :wait_until(time_at(@micros + wait)) }
 
   if flow.config.peak is not none { @flows[id].peak_level -= cost }
@@ -183,16 +195,15 @@ fn ModelTunnel.loan_wait(self, cost: i128) -> i128? {
   max(time_to_earn(needed - @level, @rate), @time_to_lapse())
 }
 
-// A borrower only gives way to another that has asked within two bursts, and not for long once the
-// tunnel's bucket is full. It may also let others go first when a hold ends.
+// A borrower only gives way to another that may be in line, and not for long once the tunnel's
+// bucket is full and those that a hold kept away are due. It may also let others go first when a
+// hold ends.
 fn ModelTunnel.longest_giving_way(self, id: FlowId) -> i128 {
-  since_latest = @borrowers
-      .filter_map((other, earned) => if other == id { none } else { earned })
-      .min()
+  remaining = @borrowers.filter_map((other, left) => if other == id { none } else { left }).max()
     else return 0
   full = @config.burst * million
   longest =
-    min(time_to_earn(2 * full - since_latest, @rate), time_to_earn(full - @level, @rate) + 1)
+    min(time_to_earn(remaining, @rate), time_to_earn(max(full - @level, @kept_away), @rate) + 1)
   max(longest, @time_to_lapse() + 1)
 }
 
