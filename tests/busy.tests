@@ -17,6 +17,8 @@ pub data Busy {
   gives_back: Bool = false,
   // How long after the time that it was told it really asks.
   lateness: Duration = 0s,
+  // Its timer only fires at multiples of this many microseconds.
+  timer: Int = 1,
   // If true, it drops a datagram that's told to wait, and has its next one `gap` later.
   drops: Bool = false,
   // It's busy for the first of these and then quiet for the second, over and over.
@@ -76,15 +78,21 @@ fn Busy.ask(edit self, edit pacer: Pacer) {
     }
     :wait_until(due) => {
       @waits += 1
-      @asks_at = if @drops { @asks_at + @gap } else { due + @lateness }
+      fires_at = at((due - at(0)).micros().round_up(@timer))
+      @asks_at = if @drops { @asks_at + @gap } else { fires_at + @lateness }
     }
     :too_large if @may_not_fit => @asks_at += 100ms
     :too_large | :no_such_flow => panic("the flow is there, and its datagrams fit")
   }
 
-  (busy, quiet) = @spells else return
-  phase = (@asks_at - at(0)).micros() % (busy + quiet).micros() * 1us
-  if phase >= busy { @asks_at += busy + quiet - phase }
+  @asks_at = @next_busy(@asks_at)
+}
+
+// Returns this time, or the end of the quiet spell that it's in.
+fn Busy.next_busy(self, time: MonotonicTime) -> MonotonicTime {
+  (busy, quiet) = @spells else return time
+  phase = (time - at(0)).micros() % (busy + quiet).micros() * 1us
+  if phase < busy { time } else { time + (busy + quiet - phase) }
 }
 
 // Runs these flows up to `end`. Those that ask at the same time do so in the order of the list.
@@ -105,5 +113,17 @@ pub fn run_shuffled_until(
   while order.min_by(index => flows[index].asks_at) is some(next) and flows[next].asks_at <= end {
     flows[next].ask(edit pacer)
     rng.shuffle(edit order)
+  }
+}
+
+// Runs these flows as the demo does. Each pass offers one datagram for each flow that isn't quiet,
+// and when none goes, the gateway sleeps until the first of their timers fires.
+pub fn run_passes_until(edit pacer: Pacer, edit flows: [Busy], end: MonotonicTime) {
+  while flows.map(busy => busy.asks_at).min() is some(now) and now <= end {
+    for edit busy in flows {
+      if busy.next_busy(now) != now { continue }
+      busy.asks_at = now
+      busy.ask(edit pacer)
+    }
   }
 }

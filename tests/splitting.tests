@@ -1,8 +1,8 @@
 // Busy borrowers split what's lent by their shares, whatever goes on around them.
 
-import pacer { Pacer, TunnelId }
+import pacer { FlowConfig, Pacer, TunnelConfig, TunnelId }
 import random
-import ./busy { Busy, add_busy, at, limits, run_shuffled_until, run_until }
+import ./busy { Busy, add_busy, at, limits, run_passes_until, run_shuffled_until, run_until }
 
 // Returns borrowers with shares of 1 and 100, and a third flow with no peak.
 fn three_flows(edit pacer: Pacer, bytes: Size, third_share: Int) -> List<Busy> {
@@ -26,6 +26,28 @@ test "a flow that starts and stops doesn't hand the loans to the smallest borrow
   }
 
   expect 600 * 5000 <= flows[0].sent <= 600 * most and flows[1].sent >= 600 * 550_000
+}
+
+test "a coarse timer doesn't lose the split" {
+  timer = each(1000, 2000, 3000, 4000)
+  var pacer = Pacer()
+  var flows = three_flows(edit pacer, 1500, 100_000)[..2].map(busy => Busy { ..busy, timer })
+  run_passes_until(edit pacer, edit flows, at(600_000_000))
+  expect 600 * 7500 <= flows[0].sent <= 600 * 12_500 and flows[1].sent >= 600 * 950_000
+}
+
+test "nor does a tunnel that earns several datagrams each microsecond" {
+  rate = 12_500_000_000
+  var pacer = Pacer(), rng = random.new(1)
+  tunnel = pacer.add_tunnel(TunnelConfig(ceiling: rate, floor: rate, step: 1, burst: 64_000))
+  _ = pacer.add_flow(tunnel, FlowConfig(share: 100_000, burst: 64_000), at(0))
+  var flows = [1, 100].map(share => {
+    config = FlowConfig(share, burst: 64_000).with_peak(rate)
+    Busy { flow: pacer.add_flow(tunnel, config, at(0)), bytes: 1500 }
+  })
+
+  run_shuffled_until(edit pacer, edit flows, at(20_000), edit rng)
+  expect 2_400_000 <= flows[0].sent <= 2_600_000 and flows[1].sent >= 247_000_000
 }
 
 // The rest draw gateways that have a few busy borrowers, whose peaks never hold them back.
