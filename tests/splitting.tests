@@ -91,6 +91,16 @@ fn Gateway.run(edit self) {
   }
 }
 
+// The README's limit is the time that the tunnel takes to earn half its burst, less two datagrams.
+fn Gateway.run_on_timers(edit self, largest: Size) {
+  limit = 7500 - 2 * largest
+  timer = min(@rng.between(1, 2 * limit), limit)
+  for edit busy in @flows { busy.timer = timer }
+  if @rng.below(2) == 0 { return @run() }
+  @rng.shuffle(edit @flows)
+  run_passes_until(edit @pacer, edit @flows, at(run_micros))
+}
+
 fn Gateway.share_of(self, busy: Busy) -> Int {
   @pacer.flow_config(busy.flow)?.share else panic("it's there")
 }
@@ -110,5 +120,13 @@ test "busy borrowers get their shares, though other flows start and stop" (seed:
   var gateway = Gateway(seed, largest: 7500)
   gateway.add_flows_that_stop(largest: 15_000)
   gateway.run()
+  gateway.expect_split_by_shares()
+}
+
+test "busy borrowers get their shares on a timer that's within the limit" (seed: u64) {
+  largest = each(1500, 3000)
+  var gateway = Gateway(seed, largest)
+  if gateway.rng.below(2) == 0 { gateway.add_flows_that_stop(largest: 15_000) }
+  gateway.run_on_timers(largest)
   gateway.expect_split_by_shares()
 }
