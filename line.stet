@@ -14,10 +14,12 @@ import ./flow { Flow }
 
 pub data Request { flow: Id<Flow>, share: Share, bytes: Size }
 
+// A reading of the tunnel's meter, which may be past the end of the clock.
+type Reading = i128 where 0 <= it <= 1 << 124
+
 // A borrower has to wait until the tunnel has `room` bytes to spare and its meter has passed
 // `not_before`, or else until that reads `until`.
-pub data Deferral { room: Int, not_before: Credit, until: i128 }
-  where room >= 0 and 0 <= until <= 1 << 124
+pub data Deferral { room: Int, not_before: Reading, until: Reading } where room >= 0
 
 // What a flow keeps of its dealings with its tunnel's line.
 pub type Place {
@@ -25,6 +27,9 @@ pub type Place {
   period: Size? = none,
   position: F64 = 0.0,
   entry: Entry? = none,
+  // Once it has sent, it's prompt if it asks again before the tunnel has earned that datagram back.
+  back_by: Reading? = none,
+  is_prompt: Bool = false,
 }
 
 // A borrower is in line for as long as the line has the group with this id.
@@ -38,8 +43,8 @@ type Group {
   id: Size = 0,
   shares: i128 = 0,
   totals: Totals = Totals {},
-  // Some were told to stay away until this reading by a saving. They don't know if it ends sooner.
-  kept_away_until: Credit = 0,
+  // Some of them can't be expected before this reading, however much room there is.
+  back_by: Reading = 0,
 }
 
 // That's enough for one that has to wait out a saving, which takes up to four periods.
@@ -51,6 +56,8 @@ pub type Line {
   period: Size = 0,
   start: Credit = 0,
   waiting: [Group; group_count] = [Group {}; group_count],
+  // Those that have just sent and are likely to ask again at once. They drop out at its `back_by`.
+  returning: Group = Group {},
   last_group: Size = 0,
   // Each period takes the latest position as its origin, so that positions stay small and precise.
   // The shifts lead here from each of the seven before, which covers any time in line.
@@ -91,8 +98,10 @@ pub fn Line.ask(
 pub fn Line.visit(edit self, edit place: Place, request: Request, burst: Burst, reading: Credit) {
   @advance(burst, reading)
   @leave(edit place)
-  position = @totals().settle(@position_of(place), request, burst) else @latest_position
-  place = Place { period: @period, position }
+  others = @waiting_totals().plus(@returning.totals)
+  position = others.settle(@position_of(place), request, burst) else @latest_position
+  is_prompt = place.back_by.map(back_by => reading < back_by) else place.is_prompt
+  place = Place { period: @period, position, is_prompt }
   @latest_position = position
 }
 
@@ -104,21 +113,35 @@ pub fn Line.join(
   request: Request,
   burst: Burst,
   due: Credit,
-  saving_ends: i128,
+  saving_ends: Reading?,
 ) {
-  proved require saving_ends >= 0
-
   var index = 1
   while index < group_count - 1 and due >= @end_after(index - 1, burst) { index += 1 }
   edit group = @waiting[index]
   group.enter(edit place, request, edit @last_group)
-  group.kept_away_until = max(group.kept_away_until, min(due, saving_ends))
+
+  // One that waits out a saving won't know if that ends early. Even if it doesn't, the bucket is
+  // full by then, so there's no room left to cover a late timer.
+  if saving_ends is some(end) {
+    group.back_by = max(group.back_by, if due < end { due } else { end + period_for(burst) })
+  }
+}
+
+// Keeps a borrower that has just sent in the line, in case others ask before it asks again. That
+// holds them up for nothing if it has no more to send, so it has to have been prompt last time.
+pub fn Line.expect_back(edit self, edit place: Place, request: Request, reading: Credit) {
+  back_by = reading + credit_for(request.bytes)
+  place.back_by = back_by
+  if not place.is_prompt { return }
+  if @returning.shares == 0 { @returning.back_by = back_by }
+  @returning.enter(edit place, request, edit @last_group)
 }
 
 pub fn Line.leave(edit self, edit place: Place) {
   @last_answer = none
   entry = place.entry.take() else return
   position = @position_of(place) else return
+  if @returning.id == entry.group { @returning.add(entry.request, position, -1) }
   for edit group in @waiting {
     if group.id == entry.group { group.add(entry.request, position, -1) }
   }
@@ -127,20 +150,24 @@ pub fn Line.leave(edit self, edit place: Place) {
 // Drops every borrower from the line, until it asks again.
 pub fn Line.clear(edit self, reading: Credit) {
   @waiting = [Group {}; group_count]
+  @returning = Group {}
   @begin_period(reading)
   @last_answer = none
 }
 
 pub fn Place.add_loan(edit self, bytes: Size, share: Share) { @position += F64(bytes) / F64(share) }
 
+fn period_for(burst: Burst) -> Credit { credit_for(burst) / 2 }
+
 // Returns the reading at which this period ends, or the one that's `periods` later.
 fn Line.end_after(self, periods: Int, burst: Burst) -> i128 {
   require 0 <= periods < group_count
 
-  @start + (periods + 1) * (credit_for(burst) / 2)
+  @start + (periods + 1) * period_for(burst)
 }
 
 fn Line.advance(edit self, burst: Burst, reading: Credit) {
+  if reading >= @returning.back_by { @returning = Group {} }
   for _ in 0..group_count {
     end = @end_after(0, burst)
     if reading < end { return }
@@ -158,6 +185,7 @@ fn Line.begin_period(edit self, start: Credit) {
 
   shift = replace(edit @latest_position, 0.0)
   for edit group in @waiting { group.move_origin(shift) }
+  @returning.move_origin(shift)
   for age in reverse 1..@origin_shifts.size {
     @origin_shifts[age] = shift + @origin_shifts[age - 1]
   }
@@ -165,18 +193,33 @@ fn Line.begin_period(edit self, start: Credit) {
   @origin_shifts[0] = shift
 }
 
-// Works out whether a borrower at this position is entitled to its datagram.
+// Works out how a borrower at this position has to give way. Those that have just sent may not
+// come back, so all that they can make it do is wait for them briefly.
 fn Line.assess(self, position: F64, request: Request, burst: Burst) -> Deferral? {
+  deferral = @defer_to_waiting(position, request, burst)
+  if @returning.shares == 0 { return deferral }
+  if @waiting_totals().plus(@returning.totals).missing(position, request, burst) <= 0.0 {
+    return deferral
+  }
+
+  Deferral {
+    room: deferral?.room else 0,
+    not_before: max(deferral?.not_before else 0, @returning.back_by),
+    until: max(deferral?.until else 0, @returning.back_by),
+  }
+}
+
+fn Line.defer_to_waiting(self, position: F64, request: Request, burst: Burst) -> Deferral? {
   last = try @waiting.find_last_where(group => group.shares != 0)
-  others = @totals()
+  others = @waiting_totals()
   missing = others.missing(position, request, burst)
   if missing <= 0.0 { return none }
 
-  var not_before: Credit = 0
-  for group in @waiting { not_before = max(not_before, group.kept_away_until) }
+  var not_before: Reading = 0
+  for group in @waiting { not_before = max(not_before, group.back_by) }
   Deferral {
-    not_before,
     room: (others.bytes + F64(request.bytes) + missing).to_int_clamped(0, burst),
+    not_before,
     until: @end_after(last, burst),
   }
 }
@@ -187,7 +230,7 @@ fn Line.position_of(self, place: Place) -> F64? {
   if age == 0 { place.position } else { place.position - (try @origin_shifts.get(age - 1)) }
 }
 
-fn Line.totals(self) -> Totals {
+fn Line.waiting_totals(self) -> Totals {
   var totals = Totals {}
   for group in @waiting { totals = totals.plus(group.totals) }
   totals

@@ -568,11 +568,11 @@ pub fn Pacer.admit(edit self, flow: FlowId, bytes: Size, now: MonotonicTime) -> 
   meter = tunnel.meter_for(sender.share)
   turn = turn_for(bytes, sender.queued_at, meter.rate, tunnel.rate())
   datagram = Datagram { flow, bytes, turn }
+  request = Request { flow, share: sender.share, bytes }
   own_wait = sender.bucket.wait_for(bytes, meter, @clock)
   peak_wait = sender.peak?.wait_for(bytes, @clock) else 0
   var wait = max(own_wait, tunnel.wait_for(datagram, @clock))
   if tunnel.can_lend(bytes) and edit sender.peak is some(peak) {
-    request = Request { flow, share: sender.share, bytes }
     if own_wait > 0 {
       wait = min(wait, tunnel.ask_to_borrow(edit peak, request, wait, @clock))
     } else {
@@ -590,6 +590,10 @@ pub fn Pacer.admit(edit self, flow: FlowId, bytes: Size, now: MonotonicTime) -> 
   sender.receipt_at = :own_tunnel
   sender.spend(bytes, meter, edit tunnel.line, @clock)
   tunnel.spend(datagram, @clock)
+  if tunnel.can_lend(bytes) and edit sender.peak is some(peak) {
+    tunnel.expect_back(edit peak, request, @clock)
+  }
+
   :send
 }
 

@@ -195,15 +195,20 @@ fn Tunnel.stand_in_line(edit self, edit peak: Peak, request: Request, wait: i128
   peak_wait = peak.wait_for(request.bytes, now)
   if peak.meter.rate < @meter.rate and peak_wait > wait { return }
   due = tick_after(now, max(wait, peak_wait))
-  if due > now {
-    @line.join(
-      edit peak.place,
-      request,
-      @config.burst,
-      @meter.reading(due),
-      @hold?.lapses_at else 0,
-    )
-  }
+  if due == now { return }
+  saving_ends = if @late_flow(now) is none { @hold?.lapses_at } else { none }
+  @line.join(edit peak.place, request, @config.burst, @meter.reading(due), saving_ends)
+}
+
+// Has others go on giving way to a borrower that has just sent, unless its peak would hold back
+// another datagram like that one.
+internal fn Tunnel.expect_back(edit self, edit peak: Peak, request: Request, now: Tick) {
+  proved require @is_valid_at(now) and peak.is_valid_at(now)
+  claim identical(self, Tunnel { ..old self, line: @line })
+  claim peak.meter == old peak.meter and peak.bucket == old peak.bucket
+
+  if peak.meter.rate < @meter.rate and peak.level(now) < credit_for(request.bytes) { return }
+  @line.expect_back(edit peak.place, request, @meter.reading(now))
 }
 
 // Returns the reading at which a borrower stops giving way. That's a microsecond after there's

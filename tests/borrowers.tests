@@ -114,7 +114,7 @@ test "a borrower gains nothing by being the only one to know that a saving has e
   expect pacer.admit(greedy, 15_000, at(9000)) == :wait_until(at(15_000))
   expect pacer.admit(heavy, 1500, at(9000)) == :wait_until(at(30_000))
   pacer.remove_flow(greedy, at(9000))
-  expect pacer.admit(light, 1500, at(20_000)) == :wait_until(at(30_001))
+  expect pacer.admit(light, 1500, at(20_000)) == :wait_until(at(37_501))
 }
 
 test "giving the same settings again and again doesn't change the split" {
@@ -201,17 +201,29 @@ test "a borrower that never comes back is forgotten within a burst of when it wa
   expect pacer.admit(light, 1500, at(22_500)) == :send
 }
 
-test "nobody gives way to a borrower that has sent, gone or been given new settings" {
+test "nobody gives way to a borrower that has sent its last, gone or been given new settings" {
   var pacer = Pacer()
   (_, light, heavy) = giving_way(edit pacer)
   match each(0..4) {
-    0 => expect pacer.admit(heavy, 1, at(9001)) == :send
+    0 => expect pacer.admit(heavy, 1, at(9000)) == :send
     1 => pacer.remove_flow(heavy, at(9001))
     2 => pacer.move_flow(heavy, pacer.add_tunnel(limits()), at(9001))
     else => pacer.configure_flow(heavy, borrower(100).with_peak(none), at(9001))
   }
 
   expect pacer.admit(light, 1500, at(9001)) == :send
+}
+
+test "others wait for a borrower that has just sent, but only while its datagram is earned back" {
+  var pacer = Pacer()
+  (_, light, heavy) = giving_way(edit pacer)
+  expect pacer.admit(heavy, 1000, at(11_000)) == :send
+  expect pacer.admit(light, 1500, at(11_000)) == :wait_until(at(12_000))
+  expect pacer.admit(light, 1500, at(12_000)) == :send
+
+  // It didn't come straight back that time, so nobody waits for it after its next.
+  expect pacer.admit(heavy, 1000, at(15_000)) == :send
+  expect pacer.admit(light, 1500, at(15_000)) == :send
 }
 
 test "nobody gives way to a borrower that last asked before its tunnel's burst changed" {

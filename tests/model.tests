@@ -28,8 +28,8 @@ data ModelTunnel {
   lapsed: ModelHold? = none,
   // The flows that may be in line, and the most that the tunnel can earn before each drops out.
   borrowers: Map<FlowId, i128> = Map(),
-  // The most that it can earn before those that a hold kept away are due.
-  kept_away: i128 = 0,
+  // The most that it can earn before those that a hold kept away, or have just sent, are too late.
+  awaited: i128 = 0,
 }
 
 // `peak_level` only means something while the flow has a peak.
@@ -79,7 +79,7 @@ fn Model.reach(edit self, now: Int) {
       remaining = max(remaining - tunnel.rate * micros, 0)
     }
 
-    tunnel.kept_away = max(tunnel.kept_away - tunnel.rate * micros, 0)
+    tunnel.awaited = max(tunnel.awaited - tunnel.rate * micros, 0)
     if tunnel.hold is some(hold) {
       due_in = hold.due_in - micros
       grace = hold.grace - tunnel.rate * (-due_in).clamp(0, micros)
@@ -168,7 +168,9 @@ fn Model.charge(edit self, id: FlowId, bytes: Int, real: Verdict) -> Verdict {
     full = tunnel.config.burst * million
     tunnel.borrowers[id] = min(min(wait, end_of_time) * tunnel.rate + full, 3 * full)
     away = min(min(wait, tunnel.time_to_lapse()), end_of_time)
-    tunnel.kept_away = max(tunnel.kept_away, away * tunnel.rate)
+    if away > 0 {
+      tunnel.awaited = max(tunnel.awaited, away * tunnel.rate + full / 2)
+    }
   }
 
   if wait > 0 { return :wait_until(time_at(@micros + wait)) }
@@ -180,7 +182,16 @@ fn Model.charge(edit self, id: FlowId, bytes: Int, real: Verdict) -> Verdict {
     @flows[id].queued_at = @micros
   }
 
+  is_borrower = flow.config.peak is not none and tunnel.loan_wait(cost) is not none
   @release(id)
+
+  // It may stay in line until this datagram or an earlier one has been earned back.
+  if is_borrower {
+    edit home = @tunnels[flow.tunnel]
+    home.awaited = max(home.awaited, cost)
+    home.borrowers[id] = home.awaited
+  }
+
   :send
 }
 
@@ -196,14 +207,14 @@ fn ModelTunnel.loan_wait(self, cost: i128) -> i128? {
 }
 
 // A borrower only gives way to another that may be in line, and not for long once the tunnel's
-// bucket is full and those that a hold kept away are due. It may also let others go first when a
-// hold ends.
+// bucket is full and the others have had time to come back. It may also let others go first when
+// a hold ends.
 fn ModelTunnel.longest_giving_way(self, id: FlowId) -> i128 {
   remaining = @borrowers.filter_map((other, left) => if other == id { none } else { left }).max()
     else return 0
   full = @config.burst * million
   longest =
-    min(time_to_earn(remaining, @rate), time_to_earn(max(full - @level, @kept_away), @rate) + 1)
+    min(time_to_earn(remaining, @rate), time_to_earn(max(full - @level, @awaited), @rate) + 1)
   max(longest, @time_to_lapse() + 1)
 }
 
