@@ -50,6 +50,31 @@ test "nor does a tunnel that earns several datagrams each microsecond" {
   expect 2_400_000 <= flows[0].sent <= 2_600_000 and flows[1].sent >= 247_000_000
 }
 
+test "a borrower that its peak holds back doesn't hand the loans to the smallest" {
+  var pacer = Pacer()
+  tunnel = pacer.add_tunnel(limits())
+  _ = add_busy(edit pacer, tunnel, 100_000, 1500)
+  var flows = [(1, 20_000), (100, 1_000_000), (100, 100_000)].map(
+    ((share, peak)) => add_busy(edit pacer, tunnel, share, 1500, peak)
+  )
+  run_until(edit pacer, edit flows, at(60_000_000))
+
+  // The third gets its peak, and the others split 900,000.
+  expect 60 * 8500 <= flows[0].sent <= 60 * 9500 and flows[2].sent >= 60 * 99_000
+}
+
+test "nor does a large borrower that stops while it's waiting" {
+  var pacer = Pacer()
+  tunnel = pacer.add_tunnel(limits())
+  _ = add_busy(edit pacer, tunnel, 100_000, 1500)
+  var flows = [(1, 200), (100, 1500), (1000, 7500)].map(
+    ((share, bytes)) => add_busy(edit pacer, tunnel, share, bytes, peak: 2_000_000)
+  )
+  flows[2].spells = (70ms, 60ms)
+  run_until(edit pacer, edit flows, at(60_000_000))
+  expect flows[0].borrowed * 90 <= flows[1].borrowed <= flows[0].borrowed * 110
+}
+
 // The rest draw gateways that have a few busy borrowers, whose peaks never hold them back.
 
 const run_micros = 10_000_000
