@@ -100,10 +100,10 @@ fn Gateway.any_flow(edit self, shares: [Int], largest: Size, peak: Int? = none) 
   add_busy(edit @pacer, @tunnel, share, bytes, peak)
 }
 
-fn Gateway.add_flows_that_stop(edit self, largest: Size) {
+fn Gateway.add_flows_that_stop(edit self, largest: Size, peak: Int? = none) {
   for _ in 0..@rng.between(1, 2) {
     spells = (@rng.between(5, 200) * 1ms, @rng.between(20, 200) * 1ms)
-    @flows.push(Busy { ..@any_flow([10, 100, 1000], largest), spells })
+    @flows.push(Busy { ..@any_flow([10, 100, 1000], largest, peak), spells })
   }
 }
 
@@ -144,6 +144,13 @@ fn Gateway.expect_split_by_shares(self) {
 test "busy borrowers get their shares, though other flows start and stop" (seed: u64) {
   var gateway = Gateway(seed, largest: 7500)
   gateway.add_flows_that_stop(largest: 15_000)
+  gateway.run()
+  gateway.expect_split_by_shares()
+}
+
+test "busy borrowers get their shares, though other borrowers start and stop" (seed: u64) {
+  var gateway = Gateway(seed, largest: 7500)
+  gateway.add_flows_that_stop(largest: 7500, peak: 1_000_000)
   gateway.run()
   gateway.expect_split_by_shares()
 }
