@@ -55,7 +55,10 @@ None.
 - A borrower that has just sent stays in line until the tunnel has earned that datagram back, if last time it asked again that soon and its peak wouldn't hold back another. Several that stay at once all drop out with the first. One that's entitled to its datagram but for them only waits until then.
 - A borrower is owed what it has to borrow to draw level, share for share, with the others in line. That's negative if it's ahead. It's never more than the tunnel's burst plus twice the waiting datagrams, its own included.
 - Its entitlement is what it's owed, plus its share of the waiting datagrams and of half the tunnel's burst. If that covers its datagram, or nobody else is in line, it needn't give way.
-- Otherwise it gives way until the tunnel has earned, above its half, enough for all the waiting datagrams and the missing entitlement, and a microsecond more. A full bucket is always enough. It also waits for those that were told to wait during a saving, even if that has ended early, and allows half a burst more if they were told to wait it out. It stops sooner if the others' time in line runs out and nothing is being saved.
+- Otherwise it gives way until the tunnel has earned, above its half, enough for all the waiting datagrams, the missing entitlement and up to a quarter of a burst, or else its bucket is full.
+- It also waits for those that were told to wait during a saving, even if that has ended early, and allows half a burst more if they were told to wait it out.
+- Then it waits for up to a hundredth of a burst more, and a microsecond. The further it's ahead, share for share, the more it waits of that quarter and that hundredth.
+- It stops sooner if the others' time in line runs out and nothing is being saved.
 - That answer stands for the same datagram until another borrower asks or the line changes.
 - A borrower starts with no entitlement when it's new, has moved or has gained a peak, and when it has been quiet while others borrowed for about four bursts. New settings that have a peak keep what it's owed.
 

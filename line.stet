@@ -17,8 +17,8 @@ pub data Request { flow: Id<Flow>, share: Share, bytes: Size }
 // A reading of the tunnel's meter, which may be past the end of the clock.
 type Reading = i128 where 0 <= it <= 1 << 124
 
-// A borrower has to wait until the tunnel has `room` bytes to spare and its meter has passed
-// `not_before`, or else until that reads `until`.
+// A borrower has to wait until the tunnel has earned `room` bytes above its half and its meter has
+// passed `not_before`, or else until that reads `until`.
 pub data Deferral { room: Int, not_before: Reading, until: Reading } where room >= 0
 
 // What a flow keeps of its dealings with its tunnel's line.
@@ -215,12 +215,21 @@ fn Line.defer_to_waiting(self, position: F64, request: Request, burst: Burst) ->
   missing = others.missing(position, request, burst)
   if missing <= 0.0 { return none }
 
-  var not_before: Reading = 0
-  for group in @waiting { not_before = max(not_before, group.back_by) }
+  // If none of those that are entitled comes, the one whose position is least ahead should go
+  // first, and that needn't be the one that's missing the fewest bytes. So each also waits longer
+  // the more the whole line has to borrow before it's entitled, even once the bucket is full.
+  lead = missing / others.part(request)
+  fraction = lead / (lead + 4.0 * F64(burst))
+  room = others.bytes + F64(request.bytes) + missing + fraction * F64(burst / 4)
+  tie_break = (fraction * F64(burst / 100)).to_int_clamped(0, burst / 100)
+
+  var back_by: Reading = 0
+  for group in @waiting { back_by = max(back_by, group.back_by) }
+  until = @end_after(last, burst)
   Deferral {
-    room: (others.bytes + F64(request.bytes) + missing).to_int_clamped(0, burst),
-    not_before,
-    until: @end_after(last, burst),
+    room: room.to_int_clamped(0, burst / 2) + tie_break,
+    not_before: min(back_by + credit_for(tie_break), until),
+    until,
   }
 }
 
@@ -296,8 +305,9 @@ fn Group.add(edit self, request: Request, position: F64, sign: Sign) {
   @totals.bytes += F64(sign * request.bytes)
   @totals.weighted_positions += F64(sign) * F64(request.share) * position
 
-  // Rounding may have left something behind.
-  if @shares == 0 { self = Group {} }
+  // Rounding may have left something behind. `back_by` stays, since others may be waiting for it,
+  // and one that no longer had to would get ahead of them.
+  if @shares == 0 { self = Group { back_by: @back_by } }
 }
 
 fn Group.move_origin(edit self, shift: F64) { @totals.weighted_positions -= @totals.shares * shift }

@@ -214,8 +214,7 @@ internal fn Tunnel.expect_back(edit self, edit peak: Peak, request: Request, now
 // Returns the reading at which a borrower stops giving way. That's a microsecond after there's
 // room, so that the others are first even if they're waiting for a full bucket or a hold to lapse.
 fn Tunnel.end_of(self, deferral: Deferral) -> i128 {
-  full = credit_for(@config.burst)
-  room_at = @bucket.empty_at + min(full / 2 + credit_for(deferral.room), full)
+  room_at = @bucket.empty_at + credit_for(@config.burst) / 2 + credit_for(deferral.room)
   lapse = @hold.map(hold => hold.lapses_at + @meter.rate) else 0
   max(min(max(room_at, deferral.not_before) + @meter.rate, deferral.until), lapse)
 }
@@ -380,14 +379,13 @@ internal spec fn Tunnel.has_spare(self, bytes: Size, time: Int) -> Bool {
 }
 
 // True if the tunnel would have a datagram to spare at this time, and its sender wouldn't be giving
-// way. That's over a microsecond after the room is there, or as much of it as fits, nothing is
-// saved, and those that a saving kept away are due.
+// way. That's over a microsecond after the room has been earned, nothing is saved, and the others
+// have had time to come back.
 internal spec fn Tunnel.would_lend(self, place: Place, request: Request, time: Tick) -> Bool {
   if time < @meter.since or not @has_spare(request.bytes, time) { return false }
   deferral = @line.answer_to(place, request, @config.burst, @meter.reading(time)) else return true
   if @is_saving_at(time - 1) { return false }
-  full = @config.burst * credit_per_byte
-  needed = min(full / 2 + deferral.room * credit_per_byte, full)
+  needed = @config.burst * credit_per_byte / 2 + deferral.room * credit_per_byte
   just_before = @meter.earned_by(time) - @meter.rate
   (@meter.earned_by(time) >= deferral.until
     or (just_before - @bucket.empty_at >= needed and just_before >= deferral.not_before))

@@ -114,7 +114,9 @@ test "a borrower gains nothing by being the only one to know that a saving has e
   expect pacer.admit(greedy, 15_000, at(9000)) == :wait_until(at(15_000))
   expect pacer.admit(heavy, 1500, at(9000)) == :wait_until(at(30_000))
   pacer.remove_flow(greedy, at(9000))
-  expect pacer.admit(light, 1500, at(20_000)) == :wait_until(at(37_501))
+
+  // It allows the other half a burst for its timer, and waits 106 more for being so far ahead.
+  expect pacer.admit(light, 1500, at(20_000)) == :wait_until(at(37_606))
 }
 
 test "giving the same settings again and again doesn't change the split" {
@@ -170,17 +172,18 @@ fn giving_way(edit pacer: Pacer) -> (TunnelId, FlowId, FlowId) {
 
   expect pacer.admit(heavy, 1500, at(0)) == :wait_until(at(9000))
 
-  // It waits for half the burst, both datagrams and the 1,396 bytes that it isn't entitled to.
-  expect pacer.admit(light, 1500, at(9000)) == :wait_until(at(11_897))
+  // It waits for half the burst, both datagrams, the 1,396 bytes that it isn't entitled to, and
+  // 2,735 more for being so far ahead.
+  expect pacer.admit(light, 1500, at(9000)) == :wait_until(at(14_632))
   (tunnel, light, heavy)
 }
 
 test "a borrower that never comes back doesn't stop another's loans" {
   var pacer = Pacer()
   (_, light, _) = giving_way(edit pacer)
-  expect pacer.admit(light, 1500, at(11_896)) == :wait_until(at(11_897))
+  expect pacer.admit(light, 1500, at(14_631)) == :wait_until(at(14_632))
 
-  var flows = [Busy { flow: light, bytes: 1500, asks_at: at(11_897) }]
+  var flows = [Busy { flow: light, bytes: 1500, asks_at: at(14_632) }]
   run_until(edit pacer, edit flows, at(1_000_000))
 
   // It has had all that the tunnel earned above its half, but for what its peak couldn't make up.

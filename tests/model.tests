@@ -213,8 +213,10 @@ fn ModelTunnel.longest_giving_way(self, id: FlowId) -> i128 {
   remaining = @borrowers.filter_map((other, left) => if other == id { none } else { left }).max()
     else return 0
   full = @config.burst * million
-  longest =
-    min(time_to_earn(remaining, @rate), time_to_earn(max(full - @level, @awaited), @rate) + 1)
+  longest = min(
+    time_to_earn(remaining, @rate),
+    time_to_earn(max(full - @level, @awaited) + full / 100, @rate) + 1,
+  )
   max(longest, @time_to_lapse() + 1)
 }
 
