@@ -91,6 +91,13 @@ pub type Pacer {
     }
   }
 
+  // Nothing is saved for a datagram that's too large for its flow.
+  claim every id: TunnelId {
+    if @tunnels.get(id)?.hold is some(hold) and @flows.get(hold.datagram.flow) is some(flow) {
+      hold.datagram.bytes <= flow.bucket.size
+    }
+  }
+
   // A tunnel keeps no part of its rate for a flow that has gone.
   claim every id: TunnelId {
     every flow: FlowId {
@@ -156,6 +163,11 @@ pub type Pacer {
     (every flow: FlowId { flow_refund_is_kept(old self, self, flow) })
       and (every flow: FlowId { peak_refund_is_kept(old self, self, flow) })
       and every tunnel: TunnelId { tunnel_refund_is_kept(old self, self, tunnel) }
+  }
+
+  // Nothing else starts a saving or moves its time, or ends one whose datagram could still go.
+  claim every pub method except [admit] {
+    every tunnel: TunnelId { keeps_promise(old self, self, tunnel) }
   }
 
   // Nothing else brings a flow into being.
@@ -467,21 +479,19 @@ pub fn Pacer.admit(edit self, flow: FlowId, bytes: Size, now: MonotonicTime) -> 
 
   claim if bytes == 0 and @has_flow(flow) { result is :send }
 
-  // If only its tunnel holds it back, the tunnel saves up for it, and it's due within a burst. Or
-  // the tunnel is saving up for one that's no later, and it's due within a burst of that one.
-  claim if result is :wait_until(due)
-      and @flow_holds(flow, bytes)
-      and @tunnel_of(flow) is some(home)
-      and @tunnel_rate(home) is some(rate)
-      and @tunnel_config(home) is some(shared) {
-    @saving_for(home) is some(first)
-      and first.datagram.turn <= @turn_of(flow, bytes)
-      and if first.datagram.flow == flow {
-        first.due == micros_of(due)
-          and (micros_of(due) - 1 - @time()) * rate < shared.burst * credit_per_byte
-      } else {
-        (micros_of(due) - 1 - max(@time(), first.due)) * rate < shared.burst * credit_per_byte
-      }
+  // If only its tunnel holds it back, the tunnel saves up for it or for one that's no later.
+  claim if result is :wait_until(due) and @flow_holds(flow, bytes) {
+    @waits_for_saving(flow, bytes, micros_of(due))
+  }
+
+  // A flow that let a saving go to waste is at the back of the queue before the next one starts.
+  claim every late: FlowId {
+    if result is :wait_until(_)
+        and @flow_holds(flow, bytes)
+        and @tunnel_of(late) == @tunnel_of(flow)
+        and (old self).is_late(late, @time()) {
+      @flows.get(late)?.queued_at == @time()
+    }
   }
 
   // What a tunnel saves for a datagram is there when it's due, unless an earlier turn takes it.
@@ -554,6 +564,9 @@ pub fn Pacer.admit(edit self, flow: FlowId, bytes: Size, now: MonotonicTime) -> 
       == if is_charged { bytes * credit_per_byte } else { (old self).tunnel_refund(id) }
   }
 
+  // Being told to wait doesn't make room, even at the clock's last instant.
+  claim result is not :wait_until(_) or not @has_room(flow, bytes, @time())
+
   @advance(now)
   home = @routes.owner_of(flow) else return :no_such_flow
   edit tunnel = @tunnels.at(home)
@@ -582,8 +595,9 @@ pub fn Pacer.admit(edit self, flow: FlowId, bytes: Size, now: MonotonicTime) -> 
 
   wait = max(wait, peak_wait)
   if wait > 0 {
-    if own_wait == 0 and peak_wait == 0 { @save_for(home, flow, bytes) }
-    return :wait_until(time_of(tick_after(@clock, wait)))
+    due = tick_after(@clock, wait)
+    if own_wait == 0 and peak_wait == 0 { @save_for(home, flow, bytes, proof_only(due)) }
+    return :wait_until(time_of(due))
   }
 
   tunnel.receipt = sender.receipt_for(flow, bytes, meter, @clock)
@@ -599,8 +613,30 @@ pub fn Pacer.admit(edit self, flow: FlowId, bytes: Size, now: MonotonicTime) -> 
 
 // Has a tunnel save up for a flow's datagram, unless it's saving for one that's ahead. If its last
 // saving went to waste, the flow that it was for loses its turn first.
-fn Pacer.save_for(edit self, home: TunnelId, flow: FlowId, bytes: Size) {
-  proved require @tunnel_of(flow) == home and bytes <= @tunnels.at(home).config.burst
+fn Pacer.save_for(edit self, home: TunnelId, flow: FlowId, bytes: Size, due: ProofOnly<Tick>) {
+  proved require @fits(flow, bytes, home)
+  proved require @tunnels.at(home)
+    .is_due(Datagram { flow, bytes, turn: @turn_of(flow, bytes) }, @clock, due)
+  claim @waits_for_saving(flow, bytes, due)
+  claim identical(self, Pacer { ..old self, tunnels: @tunnels, flows: @flows })
+  claim every id: TunnelId {
+    id == home or identical(@tunnels.get(id), (old @tunnels).get(id))
+  }
+
+  claim every id: FlowId {
+    if (old @flows).get(id) is some(was) and (old @tunnels).at(home).late_flow(@clock) == id {
+      identical(@flows.get(id), some(Flow { ..was, queued_at: @clock }))
+    } else {
+      identical(@flows.get(id), (old @flows).get(id))
+    }
+  }
+
+  claim @tunnels.has(home)
+    and identical(
+      @tunnels.at(home),
+      (old @tunnels).at(home)
+        .after_saving(Datagram { flow, bytes, turn: @turn_of(flow, bytes) }, @clock),
+    )
 
   edit tunnel = @tunnels.at(home)
   if tunnel.late_flow(@clock) is some(late) { @flows.at(late).queued_at = @clock }
@@ -730,11 +766,39 @@ spec fn stays_put(before: Pacer, after: Pacer, flow: FlowId) -> Bool {
   after.has_flow(flow) == before.has_flow(flow) and after.tunnel_of(flow) == before.tunnel_of(flow)
 }
 
-// True if nothing about a flow has changed, apart from its place among its tunnel's borrowers.
+// True if a tunnel is saving up for just what it was, unless that has gone or no longer fits.
+pub spec fn keeps_promise(before: Pacer, after: Pacer, id: TunnelId) -> Bool {
+  was = before.tunnels.get(id) else return true
+  tunnel = after.tunnels.get(id) else return true
+  tunnel.promise()
+    == if was.hold is some(hold) and after.fits(hold.datagram.flow, hold.datagram.bytes, id) {
+      was.promise()
+    } else {
+      none
+    }
+}
+
+// True if a flow is on this tunnel, and neither's burst is too small for `bytes`.
+pub spec fn Pacer.fits(self, flow: FlowId, bytes: Size, tunnel: TunnelId) -> Bool {
+  @tunnel_of(flow) == tunnel
+    and bytes <= (@flow_config(flow)?.burst else 0)
+    and bytes <= (@tunnel_config(tunnel)?.burst else 0)
+}
+
+// True if a flow's tunnel last saved up for it, and that would have lapsed by this time.
+spec fn Pacer.is_late(self, id: FlowId, time: Int) -> Bool {
+  home = @tunnel_of(id) else return false
+  tunnel = @tunnels.get(home) else return false
+  tunnel.hold?.datagram.flow == id and not tunnel.is_saving_at(time)
+}
+
+// True if nothing about a flow has changed, apart from its place among its tunnel's borrowers, and
+// its turn if it was late.
 spec fn is_untouched(before: Pacer, after: Pacer, id: FlowId) -> Bool {
   was = before.flows.get(id) else return not after.has_flow(id)
   flow = after.flows.get(id) else return false
-  identical(flow, Flow { ..was, peak: flow.peak })
+  identical(flow, Flow { ..was, peak: flow.peak, queued_at: flow.queued_at })
+    and (flow.queued_at == was.queued_at or before.is_late(id, after.time()))
     and identical(flow.peak?.meter, was.peak?.meter)
     and identical(flow.peak?.bucket, was.peak?.bucket)
 }
@@ -810,10 +874,24 @@ spec fn Pacer.saving_for(self, id: TunnelId) -> Hold? {
   if tunnel.meter.earned_by(@clock) < hold.lapses_at { hold } else { none }
 }
 
+// True if a flow's tunnel is saving up for this datagram, and `due` is within a burst. Or else it's
+// saving up for one that's no later, and `due` is within a burst of that one's.
+spec fn Pacer.waits_for_saving(self, id: FlowId, bytes: Size, due: Int) -> Bool {
+  home = @tunnel_of(id) else return false
+  tunnel = @tunnels.get(home) else return false
+  first = @saving_for(home) else return false
+  first.datagram.turn <= @turn_of(id, bytes)
+    and if first.datagram.flow == id {
+      first.datagram.bytes == bytes and first.due == due and tunnel.is_within_burst(@clock, due)
+    } else {
+      tunnel.is_within_burst(max(@clock, first.due), due)
+    }
+}
+
 // True if a flow's buckets hold `bytes`, and it's the flow that its tunnel is saving up for.
 pub spec fn Pacer.is_first_in_line(self, id: FlowId, bytes: Size) -> Bool {
   home = @tunnel_of(id) else return false
-  @saving_for(home)?.datagram.flow == id and @flow_holds(id, bytes)
+  @is_saving_for(home, id) and @flow_holds(id, bytes)
 }
 
 // True if a flow's tunnel is saving up for this datagram, will still be at `time`, and its buckets
@@ -821,10 +899,21 @@ pub spec fn Pacer.is_first_in_line(self, id: FlowId, bytes: Size) -> Bool {
 pub spec fn Pacer.is_saving(self, id: FlowId, bytes: Size, time: Int) -> Bool {
   home = @tunnel_of(id) else return false
   tunnel = @tunnels.get(home) else return false
-  hold = tunnel.hold else return false
-  hold.datagram == Datagram { flow: id, bytes, turn: @turn_of(id, bytes) }
-    and tunnel.meter.earned_by(time) < hold.lapses_at
-    and @has_room(id, bytes, time)
+  flow = @flows.get(id) else return false
+  cost = bytes * credit_per_byte
+  tunnel.has_saved(Datagram { flow: id, bytes, turn: @turn_of(id, bytes) }, time)
+    and cost <= flow.bucket.level_at(tunnel.meter_for(flow.share), time)
+    and if flow.peak is some(peak) { cost <= peak.allowance(time) }
+}
+
+// True if a tunnel last saved up for this datagram, and told its sender this time.
+pub spec fn Pacer.has_promised(self, id: TunnelId, flow: FlowId, bytes: Size, due: Int) -> Bool {
+  hold = @tunnels.get(id)?.hold else return false
+  hold.datagram.flow == flow and hold.datagram.bytes == bytes and hold.due == due
+}
+
+pub spec fn Pacer.is_saving_for(self, id: TunnelId, flow: FlowId) -> Bool {
+  @saving_for(id)?.datagram.flow == flow
 }
 
 // The turn of a flow's next datagram, if it has this many bytes.

@@ -3,7 +3,9 @@
 
 must be proved
 
-import ./pacer { FlowConfig, FlowId, Pacer, Report, TunnelConfig, TunnelId, micros_of }
+import ./pacer {
+  FlowConfig, FlowId, Pacer, Report, TunnelConfig, TunnelId, keeps_promise, micros_of,
+}
 import ./rate { part_of }
 
 // A rate times a number of microseconds is this many times a number of bytes.
@@ -26,6 +28,11 @@ pub type Call =
 fn make(edit pacer: Pacer, call: Call, now: MonotonicTime) -> Bool {
   // The pacer's time never goes back, and never runs ahead of its caller's.
   claim (old pacer).time() <= pacer.time() <= max((old pacer).time(), micros_of(now))
+
+  // Only asking starts a saving, or ends one whose datagram could still go.
+  claim every tunnel: TunnelId {
+    call is :admit(_, _) or keeps_promise(old pacer, pacer, tunnel)
+  }
 
   // Only an admission gives a flow more to give back.
   claim every flow: FlowId {
@@ -318,7 +325,19 @@ pub fn wait_is_exact(
   claim result
 
   :wait_until(due) = pacer.admit(flow, bytes, now) else return true
+  spec waiting = pacer
+  spec later = max(pacer.time(), micros_of(retry))
+
+  // All that the rest needs to know of the first answer is when there's room.
+  prove if later < micros_of(due) { not waiting.has_room(flow, bytes, later) }
+  prove if later >= micros_of(due) and due != MonotonicTime.distant_future() {
+    waiting.has_room(flow, bytes, later)
+  }
+
+  prove not waiting.has_room(flow, bytes, waiting.time())
   is_sent = pacer.admit(flow, bytes, retry) is :send
+  prove pacer.time() == later
+  prove is_sent == waiting.has_room(flow, bytes, later)
   if due == MonotonicTime.distant_future() { return retry == due or not is_sent }
   due > now and is_sent == (retry >= due)
 }
@@ -341,6 +360,7 @@ pub fn saved_datagram_goes_on_time(
   for (other, size, time) in others {
     invariant if is_first {
       pacer.time() <= micros_of(due)
+        and pacer.tunnel_of(flow) == home
         and pacer.turn_of(flow, bytes) == turn
         and pacer.is_saving(flow, bytes, micros_of(due))
     }
@@ -349,11 +369,45 @@ pub fn saved_datagram_goes_on_time(
       and other != flow
       and time <= due
       and (pacer.tunnel_of(other) != home or pacer.turn_of(other, size) >= turn)
+    spec before = pacer
     _ = pacer.admit(other, size, time)
+
+    // These lead the prover to the one claim of `admit` that it needs.
+    prove if is_first { pacer.time() <= micros_of(due) }
+    prove if is_first { pacer.tunnel_of(flow) == before.tunnel_of(flow) }
+    prove pacer.tunnel_of(other) == before.tunnel_of(other)
+    prove if is_first { pacer.turn_of(flow, bytes) == before.turn_of(flow, bytes) }
   }
 
   is_sent = pacer.admit(flow, bytes, due) is :send
   proof_only(is_sent or not is_first)
+}
+
+// A tunnel that saves up for a datagram is still doing so when its sender is due, whatever reports,
+// settings and other changes come first, so long as the datagram fits.
+pub fn saving_outlasts_changes(
+  edit pacer: Pacer,
+  flow: FlowId,
+  bytes: Size,
+  now: MonotonicTime,
+  calls: [(Call, MonotonicTime)],
+) -> ProofOnly<Bool> {
+  claim result
+
+  :wait_until(due) = pacer.admit(flow, bytes, now) else return proof_only(true)
+  home = pacer.tunnel_of(flow) else return proof_only(false)
+  spec var is_saved = pacer.is_first_in_line(flow, bytes)
+  for (call, time) in calls {
+    invariant if is_saved {
+      pacer.time() <= micros_of(due) and pacer.has_promised(home, flow, bytes, micros_of(due))
+    }
+
+    if call is :admit(_, _) or time > due { continue }
+    _ = make(edit pacer, call, time)
+    spec is_saved = is_saved and pacer.fits(flow, bytes, home)
+  }
+
+  proof_only(pacer.is_saving_for(home, flow) or not is_saved)
 }
 
 // A lemma for `rates_add_up`, which holds for any of a tunnel's flows, so that induction works.

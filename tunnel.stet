@@ -74,7 +74,7 @@ internal fn Tunnel.report(edit self, report: Report, now: Tick) {
   claim @is_valid_at(now) and @allowance(now) == (old self).allowance(now)
   claim identical(@shares, old @shares) and keeps_earnings(old self, self, now)
   claim @config == old @config and @meter.rate == rate_after(report, old @meter.rate, @config)
-  claim @receipt == old @receipt
+  claim @receipt == old @receipt and @promise() == (old self).promise()
 
   @meter.set_rate(rate_after(report, @rate(), @config), now)
   if edit @hold is some(hold) { hold.follow(@meter, @config.burst) }
@@ -88,6 +88,13 @@ internal fn Tunnel.configure(edit self, config: TunnelConfig, now: Tick) {
   claim @allowance(now) == min((old self).allowance(now), config.burst * credit_per_byte)
   claim identical(@shares, old @shares) and keeps_earnings(old self, self, now)
   claim @config == config and @meter.rate == max(min(old @meter.rate, config.ceiling), config.floor)
+  claim @promise()
+    == if old @hold is some(was) and was.datagram.bytes > config.burst {
+      none
+    } else {
+      (old self).promise()
+    }
+
   claim @receipt == (old @receipt).map(was => {
     headroom = old @config.burst * credit_per_byte - (old self).allowance(now)
     Receipt { ..was, tunnel: min(was.tunnel, headroom) }
@@ -113,6 +120,7 @@ internal fn Tunnel.wait_for(self, datagram: Datagram, now: Tick) -> i128 {
   proved require @is_valid_at(now) and datagram.bytes <= @config.burst
   claim 0 <= result <= 1 << 124
   claim every later in now..=last_tick { @has_room(datagram, later) == (later >= now + result) }
+  claim @is_due(datagram, now, tick_after(now, result))
 
   alone = @bucket.wait_for(datagram.bytes, @meter, now)
   hold = @hold_ahead_of(datagram, now) else return alone
@@ -126,6 +134,7 @@ internal fn Tunnel.wait_for(self, datagram: Datagram, now: Tick) -> i128 {
 internal fn Tunnel.save_for(edit self, datagram: Datagram, now: Tick) {
   proved require @is_valid_at(now) and datagram.bytes <= @config.burst
   proved require @shares.has(datagram.flow)
+  claim keeps_saving(old self, self, datagram, now)
 
   if @hold_ahead_of(datagram, now) is not none { return }
   due = tick_after(now, @bucket.wait_for(datagram.bytes, @meter, now))
@@ -232,6 +241,8 @@ fn Tunnel.wait_for_spare(self, bytes: Size, now: Tick) -> i128 {
 
 internal fn Tunnel.spend(edit self, datagram: Datagram, now: Tick) {
   proved require @is_valid_at(now) and datagram.bytes * credit_per_byte <= @allowance(now)
+  proved require @has_room(datagram, now)
+  claim keeps_saving(old self, self, datagram, now)
   claim @is_valid_at(now) and identical(self, Tunnel { ..old self, bucket: @bucket, hold: @hold })
   claim @allowance(now) == (old self).allowance(now) - datagram.bytes * credit_per_byte
 
@@ -309,6 +320,23 @@ internal fn Tunnel.leave(edit self, flow: Id<Flow>, share: Share, now: Tick) {
 // Gives a flow a new share, and goes on saving up for its datagram if that fits its new burst.
 internal fn Tunnel.rejoin(edit self, flow: Id<Flow>, share: Share, config: FlowConfig, now: Tick) {
   proved require @is_valid_at(now) and @shares.get(flow) == share
+  claim @is_valid_at(now)
+  claim identical(self, Tunnel { ..old self, hold: @hold, lanes: @lanes, shares: @shares })
+  claim identical(@shares, (old @shares).without(flow).with_entry(flow, config.share))
+  claim every id: Id<Flow> {
+    if id != flow and @shares.get(id) is some(other) {
+      @meter_for(other).earned_by(now) == (old self).meter_for(other).earned_by(now)
+    }
+  }
+
+  claim @hold
+    == if old @hold is some(was)
+        and was.datagram.flow == flow
+        and was.datagram.bytes > config.burst {
+          none
+        } else {
+          old @hold
+        }
 
   hold = @hold
   @leave(flow, share, now)
@@ -353,7 +381,29 @@ internal spec fn Tunnel.is_valid_at(self, now: Tick) -> Bool {
   @bucket.is_valid_at(@meter, now) and every _, lane in @lanes { lane.meter.since <= now }
 }
 
+// The datagram that the tunnel last saved up for, and the time that its sender was told.
+internal spec fn Tunnel.promise(self) -> (Datagram, Tick)? {
+  hold = try @hold
+  (hold.datagram, hold.due)
+}
+
 internal spec fn Tunnel.allowance(self, now: Tick) -> Int { @bucket.level_at(@meter, now) }
+
+// True if `end` is no later than the tunnel earns a burst from `start`, rounded up.
+internal spec fn Tunnel.is_within_burst(self, start: Int, end: Int) -> Bool {
+  @meter.earned_by(end - 1) - @meter.earned_by(start) < @config.burst * credit_per_byte
+}
+
+// True if a datagram is due when the bucket holds it, or within a burst of one that's ahead of it.
+internal spec fn Tunnel.is_due(self, datagram: Datagram, now: Tick, due: Int) -> Bool {
+  if not @is_valid_at(now) or datagram.bytes > @config.burst { return false }
+  if @hold_ahead_of(datagram, now) is some(hold) {
+    return @is_within_burst(max(now, hold.due), due)
+  }
+
+  due == tick_after(now, @bucket.wait_for(datagram.bytes, @meter, now))
+    and @is_within_burst(now, due)
+}
 
 // True if the bucket would hold a datagram at this time, beside what's saved for one ahead of it.
 internal spec fn Tunnel.has_room(self, datagram: Datagram, time: Int) -> Bool {
@@ -370,6 +420,23 @@ internal spec fn Tunnel.has_room(self, datagram: Datagram, time: Int) -> Bool {
 
 internal spec fn Tunnel.is_saving_at(self, time: Int) -> Bool {
   @hold is some(hold) and @meter.earned_by(time) < hold.lapses_at
+}
+
+// True if the tunnel will still be saving for this datagram at this time, and will hold it then.
+internal spec fn Tunnel.has_saved(self, datagram: Datagram, time: Int) -> Bool {
+  @hold?.datagram == datagram
+    and @is_saving_at(time)
+    and datagram.bytes * credit_per_byte <= @bucket.level_at(@meter, time)
+}
+
+// True if a datagram took nothing that was saved for one ahead of it.
+spec fn keeps_saving(before: Tunnel, after: Tunnel, datagram: Datagram, now: Tick) -> Bool {
+  hold = before.hold else return true
+  every due: Int {
+    if now <= due and hold.is_ahead_of(datagram) and before.has_saved(hold.datagram, due) {
+      after.has_saved(hold.datagram, due)
+    }
+  }
 }
 
 // True if the bucket would keep half of its burst after a loan at this time, with nothing saved.
@@ -402,4 +469,14 @@ spec fn keeps_earnings(before: Tunnel, after: Tunnel, now: Tick) -> Bool {
       lane.meter.earned_by(now) == was.meter.earned_by(now)
     }
   }
+}
+
+// Only the claims use this. It returns the tunnel as `save_for` would leave it.
+internal fn Tunnel.after_saving(self, datagram: Datagram, now: Tick) -> Tunnel {
+  proved require @is_valid_at(now) and datagram.bytes <= @config.burst
+  proved require @shares.has(datagram.flow)
+
+  var tunnel = self
+  tunnel.save_for(datagram, now)
+  tunnel
 }
