@@ -1,7 +1,7 @@
 # Notes
 
 ## Open questions about the spec
-None.
+- Does rule 15 cover a borrower that stops while it's waiting, when the others' timers are late too? The pacer can't tell it from one that's later than the limit. For now the split holds through either alone, and the README warns of both together.
 
 ## What must always hold
 1. A tunnel's rate is never above its ceiling or below its floor.
@@ -18,6 +18,7 @@ None.
 12. A datagram is given back once at most, and no bucket gets back more than it was charged for it. It then counts as never admitted, so rules 3, 4 and 10 leave it out.
 13. A datagram that's given back never fills room that a larger burst has added since it was admitted.
 14. Giving a tunnel or a flow the settings that it already has only moves the pacer's time on.
+15. Busy borrowers split what's lent by their shares, over a long run, though other flows start and stop, and on a timer that's within the README's limit.
 
 ## Other rules
 - A share is a weight. A flow is never turned away because a tunnel is fully booked.
@@ -45,9 +46,8 @@ None.
 - A datagram that its flow's own bucket doesn't hold goes as a loan if the peak bucket holds it, rule 11 allows it, and it needn't give way to another borrower.
 - A loan is charged to the tunnel and the peak bucket, and never to the flow's own. It doesn't use up the flow's turn.
 - A wait gives the earliest time that the datagram could go either way.
-- Busy borrowers that ask again when they're told to split what's lent by their shares, over a long run, whatever their datagrams' sizes and the order in which they ask. What one can't use under its peak goes to the others.
+- Rule 15 holds whatever the borrowers' datagrams' sizes and the order in which they ask. What one can't use under its peak goes to the others.
 - Time spent quiet, or on another tunnel, earns no larger part later.
-- A borrower that never comes back holds up other loans no longer than the tunnel takes to earn a burst after the time that it was told, or three after it asked.
 
 ### How borrowers give way
 - A borrower is a flow with a peak whose datagram is small enough to be lent, even if its own bucket holds this one.

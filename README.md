@@ -38,13 +38,13 @@ fn main() {
 | `admit(flow, bytes, now)` | Answers `:send` and charges the buckets, or charges nothing and says why not. |
 | `give_back(flow, now)` | Gives back the flow's last datagram, if it couldn't be sent. Answers its size, or 0 if there's none to give. |
 | `move_flow(flow, tunnel, now)` | Moves a flow, which arrives with an empty bucket, and an empty peak bucket if it has one. |
-| `configure_tunnel`, `configure_flow` | Change settings. The rate and the allowance are kept, as far as the new settings permit. |
+| `configure_tunnel`, `configure_flow` | Change settings. The rate and the allowance are kept, as far as the new settings permit. Settings that are unchanged only move the time on. |
 | `remove_flow(flow, now)`, `remove_tunnel(tunnel)` | Remove for good. A tunnel takes its flows with it, and returns their ids. |
 | `tunnel_rate`, `flow_rate`, `tunnel_config`, `flow_config`, `tunnel_of`, `flows_of` | Read the current state. |
 
 - Bad settings fail with `ConfigError`, and a bad peak with `PeakError`. A change that names a removed tunnel or flow fails with `NotFound`.
 - Ask again when a wait is over. Reports and other flows can change the answer.
-- A tunnel that's short saves up for one waiting datagram, the one that has to go soonest to keep its flow at its rate. Others must leave room for it, so small datagrams can't starve large ones. Its sender has to come back within the time that the tunnel takes to earn its burst, or the room goes to others.
+- A tunnel that's short saves up for one waiting datagram, the one that has to go soonest to keep its flow at its rate. Others must leave room for it, so small datagrams can't starve large ones. Reports and settings don't end that, so long as the datagram still fits. Once its sender is due, it has to come back within the time that the tunnel takes to earn its burst, or the room goes to others and it loses its turn.
 - A datagram that's larger than its flow's burst or its tunnel's is `:too_large`. Make each burst a few datagrams or more: a full bucket earns nothing, so one that's too small wastes rate, and so does saving up for a datagram that you then drop.
 - Time never goes back. A `now` that's earlier than one the pacer has acted on counts as that later one.
 - Use an id only with the pacer that gave it out.
@@ -77,7 +77,7 @@ fn main() {
 ```
 
 - **Give it back before you admit another** for that flow or on its tunnel, even an empty one. After that the answer is 0, and nothing goes back. So if you admit a batch before sending it, only the last on each tunnel can be given back. Time and other calls may come between.
-- Its bytes go back into each bucket that was charged, as far as they fit, and never leave one with more than if it hadn't been charged. A loan puts nothing into the flow's own bucket. If the flow has moved since, only the tunnel that it left gets them.
+- Its bytes go back into each bucket that was charged, as far as they fit, and never leave one with more than if it hadn't been charged. So they never fill room that a larger burst has added since. A loan puts nothing into the flow's own bucket. If the flow has moved since, only the tunnel that it left gets them.
 - Nothing else is undone. The flow has used its turn, and a loan still counts against it among the borrowers. So wait until the socket is ready before you ask again: the pacer doesn't slow a loop that only admits and gives back, and each loan in it costs the flow some of its later part.
 
 ## Borrowing
@@ -104,9 +104,12 @@ fn main() {
 
 Read a peak from `flow_config(flow)`, and change it with `configure_flow`. `with_peak(none)` takes it away. A peak below the flow's own rate caps it, though `flow_rate` still gives its share's.
 
-- **A tunnel's burst has to be at least twice a datagram's size for it to be lent,** since a loan must leave half of the burst. A larger datagram waits for its flow's own bucket. To lend all that's spare, make the burst ten or so of the largest datagrams, and at least twice what the tunnel earns while a timer is late.
+- **A tunnel's burst has to be at least twice a datagram's size for it to be lent,** since a loan must leave half of the burst. A larger datagram waits for its flow's own bucket. To lend all that's spare, make the burst ten or so of the largest datagrams, and keep timers within the limit below.
 - A loan gets the usual `:send`, and is never paid back. Nothing is lent while the tunnel is saving up for a datagram.
-- Busy borrowers split what's lent by their shares, over a long run. Over a short one, a borrower can be ahead or behind by about the tunnel's burst and a few datagrams for each that's waiting. NOTES.md says how they give way.
+- Busy borrowers split what's lent by their shares, over a long run, though other flows start and stop. Over a short one, a borrower can be ahead or behind by about the tunnel's burst and a few datagrams for each that's waiting. NOTES.md says how they give way.
+- **A timer may be as late as the tunnel takes to earn half its burst, less two of the borrowers' largest datagrams.** That's 4.5 ms at 1,000,000 bytes per second, with a burst of 15,000 and datagrams of 1,500. Any later and the bucket can fill up, and what would overflow goes to whoever asks first. After a borrower sends, ask for its next datagram before the tunnel has earned that one back.
+- A borrower that stops while it's waiting looks like one that's late, and uses up some of the others' margin. If their timers are late too, a small borrower can gain several datagrams each time.
+- A report that raises the rate makes the waits that were already given too long, which also leaves the overflow to whoever asks first. Ask again after one, if the split matters then.
 - A borrower's peak bucket fills up while it waits, and what overflows goes to the others. So if its part is close to its peak, give it a burst as large as its tunnel's. With only a few datagrams' worth, it can fall well short.
 - The split is worked out in floating point, so keep borrowers' shares within a factor of a billion of each other.
 
@@ -116,7 +119,9 @@ Read a peak from `flow_config(flow)`, and change it with `configure_flow`. `with
 - Each clean report adds a step, however soon it comes. The far end's reporting interval sets the speed of the climb, and a flood of reports restores the ceiling at once.
 - A `now` far in the future is believed. One wrong `now` fills every bucket once, and then stalls every tunnel until your clock catches up.
 - Flows' rates are whole numbers, so rounding can leave up to half of a very crowded tunnel unused, except by borrowers: 50,000 equal flows on 99,999 bytes per second get 1 each.
-- The earliest turn goes first on a tunnel that's short, and bursts get what's left. A sender that drops a datagram that was told to wait can idle a tunnel whose burst is only a datagram or two.
+- The earliest turn goes first on a tunnel that's short. That starves no flow, but new flows' bursts can hold a steady one well below its rate. A sender that drops a datagram that was told to wait can idle a tunnel whose burst is only a datagram or two.
+- **A sender that never comes back holds up the others until the time that it was told, and then while the tunnel earns one burst.** If the tunnel was saving up for it, that's two bursts in all at a steady rate. If the rate rises, the time that it was told still stands, so a wait that was given at a low floor can stop loans and large datagrams for as long as a burst takes at that floor. A borrower holds up only other borrowers, and never for more than three bursts.
+- **A sender that's always late may never send,** if it's later than the tunnel takes to earn its burst. It loses its turn each time, so it can't starve the others.
 - Each new flow's id is checked as it's added, as "What's checked at run time" says.
 
 ## Speed
@@ -129,7 +134,7 @@ Read a peak from `flow_config(flow)`, and change it with `configure_flow`. `with
 | `admit` and then `give_back`, with all of them busy | 0.5 µs | 0.55 µs |
 | A report, or adding, moving or removing a flow | under 0.2 µs | 4 to 9 µs |
 
-A peak adds about 120 bytes to a flow. It doubles the time of `admit` with 1,000 flows busy, and adds a third with all of them.
+A peak adds about 170 bytes to a flow. `admit` then takes about two and a half times as long with 1,000 flows busy, and up to twice as long with all of them.
 
 On a tunnel that's short, each waiting flow may be told to ask again for each datagram that goes, so the calls per datagram grow with the number of flows that are waiting. The same goes for busy borrowers: 50 of them made about 11 calls a datagram, and 1,000 made about 200.
 
@@ -154,15 +159,18 @@ On a tunnel that's short, each waiting flow may be told to ask again for each da
 
 **Waits**
 
-These rules are each about one answer. A datagram can be told to wait again and again, so they don't prove that it ever goes, or that a borrower gets its part. REVIEWS.md has cases where each of those fails.
+These rules are each about one answer. A datagram can be told to wait again and again, so they don't prove that it ever goes, or that a borrower gets its part. Those are only tested.
 - A datagram goes whenever its flow's buckets and its tunnel's hold enough for it, beside any room that the tunnel is saving for one ahead of it.
-- A loan goes whenever the rules above allow it and it isn't giving way to another borrower. It never gives way once the tunnel's bucket has been full, with nothing saved, for a microsecond.
+- A loan goes whenever the rules above allow it and it isn't giving way to another borrower.
 - A datagram that's told to wait can go at that time and no sooner, if no other call comes between. If that time is past the end of the clock, it's given as the distant future, and the datagram may never go.
-- If only its tunnel holds a datagram back, the tunnel saves up for it or for one ahead of it. It's told to ask again within the time that the tunnel takes to earn two bursts and a microsecond's worth of its ceiling.
+- If only its tunnel holds a datagram back, the tunnel saves up for it or for one ahead of it. If it's saved for, it's due within the time that the tunnel takes to earn a burst, rounded up to a microsecond. Otherwise it's due within that long of when the other is, or of now if that's later.
 - The datagram that's saved for goes if it asks again just when it was told to, whatever other flows ask to send meanwhile, unless one of theirs has an earlier turn. That's proved only if no other kind of call comes between. A report or new settings can delay it.
+- No report, settings or other change ends a saving before its sender is due, unless its flow leaves or its datagram no longer fits. Nor can one start a saving or move its time.
+- When a tunnel starts saving in place of a saving that has lapsed, the flow that it was for loses its turn.
 
 **Changes**
 - A flow stays on its tunnel until it's moved or removed, or the tunnel is removed. A change that fails changes nothing.
+- Giving a tunnel or a flow the settings that it already has changes nothing but the pacer's time.
 - A flow that has been removed, by itself or with its tunnel, is refused after any run of calls. This proof rests on the check of each new id, below.
 - No arithmetic, index or lookup in the package can fail, apart from the counts below.
 
@@ -171,13 +179,13 @@ The rules that span several calls are in proved.stet. The proofs cover calls tha
 ## What's checked at run time
 - That a new flow's id has never been used. The standard library's idmap promises that, but not in a form that a proof can use. So every `add_flow` checks it, and would panic rather than bring a removed flow back.
 - That counting a tunnel's flows and adding up their shares don't overflow. That would take more flows than a pacer can hold.
-- That the count of a tunnel's lending periods doesn't overflow, which would take 2^55 calls.
+- That the counts of a tunnel's lending periods and groups of borrowers don't overflow, which would take 2^53 calls.
 
 ## What's only tested
 - That the check of a new flow's id always passes, and that a tunnel's id is never used again.
-- How a turn is worked out, and just when a tunnel stops saving.
+- How a turn is worked out, that a flow loses it when its datagram no longer fits, and just when a saving lapses once its sender is due.
 - Which case of `ConfigError` or `NotFound` a call fails with. Whether it fails is proved.
-- Which borrower gives way, and so that loans are split by shares, that time away earns nothing, that a lone borrower never gives way, and that one that has gone is forgotten within two bursts. tests/borrowers.tests has examples, and compares random borrowers' totals with their exact parts.
-- That turns are fair, so that no flow is starved if it asks again when it's told to. tests/gateway.tests bounds every datagram's wait on random busy tunnels, with and without peaks and giving back, where every flow leaves or asks again nearly on time, and no settings change. That a flow also keeps up its rate there is tested in two examples.
+- Which borrower gives way and for how long, and so that loans are split by shares, that time away earns nothing, that a lone borrower never gives way, and that one that has gone is forgotten. tests/borrowers.tests has examples, and compares random borrowers' totals with their exact parts. tests/splitting.tests does so while other flows start and stop, and on coarse timers.
+- That turns are fair, so that no flow is starved if it asks again when it's told to. tests/gateway.tests bounds every datagram's wait on random busy tunnels, with and without peaks and giving back, where every flow leaves or asks again nearly on time, and no settings change. tests/starving.tests bounds how long a punctual flow goes without sending beside senders that are late or drop datagrams, and through regular reports and settings. That a flow also keeps up its rate is tested in a few examples.
 
 tests/model.tests also checks every answer against a slow model, on random runs of calls, some of which give datagrams back. It uses tiny numbers, a real tunnel's, and any up to the largest that the package accepts, and gives some calls an earlier `now`. While several flows want loans, it only checks that giving way keeps within its limits.
