@@ -43,6 +43,7 @@ fn replace_flow(edit pacer: Pacer, edit busy: Busy, now: MonotonicTime) {
   pacer.remove_flow(busy.flow, now)
   busy.flow = pacer.add_flow(tunnel, config, now)
   busy.asks_at = now
+  busy.sent_at = now  // It can't have been waiting for longer than it has been here.
 }
 
 test "regular reports don't stop a punctual flow" {
