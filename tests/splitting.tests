@@ -131,12 +131,12 @@ fn Gateway.share_of(self, busy: Busy) -> Int {
 }
 
 // Each is within 5% of its part, apart from what it's ahead or behind by when the run stops. By the
-// notes, that's at most what it can be owed and its entitlement.
+// notes, that's what it can be owed, its entitlement, and the entitlement that it lacked when new.
 fn Gateway.expect_split_by_shares(self) {
   borrowers = @flows.filter(busy => busy.spells is none)
   lent = borrowers.sum(busy => busy.borrowed)
   shares = borrowers.sum(busy => @share_of(busy))
-  slack = 15_000 + 7500 + 3 * borrowers.sum(busy => busy.bytes)
+  slack = 15_000 + 2 * 7500 + 4 * borrowers.sum(busy => busy.bytes)
   for busy in borrowers {
     part = lent * @share_of(busy) / shares
     expect (busy.borrowed - part).abs() <= part / 20 + slack
