@@ -334,10 +334,7 @@ pub fn wait_is_exact(
     waiting.has_room(flow, bytes, later)
   }
 
-  prove not waiting.has_room(flow, bytes, waiting.time())
   is_sent = pacer.admit(flow, bytes, retry) is :send
-  prove pacer.time() == later
-  prove is_sent == waiting.has_room(flow, bytes, later)
   if due == MonotonicTime.distant_future() { return retry == due or not is_sent }
   due > now and is_sent == (retry >= due)
 }
@@ -374,8 +371,6 @@ pub fn saved_datagram_goes_on_time(
 
     // These lead the prover to the one claim of `admit` that it needs.
     prove if is_first { pacer.time() <= micros_of(due) }
-    prove if is_first { pacer.tunnel_of(flow) == before.tunnel_of(flow) }
-    prove pacer.tunnel_of(other) == before.tunnel_of(other)
     prove if is_first { pacer.turn_of(flow, bytes) == before.turn_of(flow, bytes) }
   }
 
