@@ -106,7 +106,7 @@ Read a peak from `flow_config(flow)`, and change it with `configure_flow`. `with
 
 - **A tunnel's burst has to be at least twice a datagram's size for it to be lent,** since a loan must leave half of the burst. A larger datagram waits for its flow's own bucket. To lend all that's spare, make the burst ten or so of the largest datagrams, and keep timers within the limit below.
 - A loan gets the usual `:send`, and is never paid back. Nothing is lent while the tunnel is saving up for a datagram.
-- Busy borrowers split what's lent by their shares, over a long run, though other flows start and stop. Over a short one, a borrower can be ahead or behind by about the tunnel's burst and a few datagrams for each that's waiting. NOTES.md says how they give way.
+- Busy borrowers split what's lent by their shares, over a long run, though other flows start and stop. Over a short one, a borrower can be ahead or behind by about two of the tunnel's bursts and a few datagrams for each that's waiting. NOTES.md says how they give way.
 - **A timer may be as late as the tunnel takes to earn half its burst, less two of the borrowers' largest datagrams.** That's 4.5 ms at 1,000,000 bytes per second, with a burst of 15,000 and datagrams of 1,500. Any later and the bucket can fill up, and what would overflow goes to whoever asks first. After a borrower sends, ask for its next datagram before the tunnel has earned that one back.
 - A borrower that stops while it's waiting looks like one that's late, and uses up some of the others' margin. If their timers are late too, a small borrower can gain several datagrams each time.
 - A report that raises the rate makes the waits that were already given too long, which also leaves the overflow to whoever asks first. Ask again after one, if the split matters then.
