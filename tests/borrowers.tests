@@ -2,13 +2,11 @@
 
 import pacer { FlowConfig, FlowId, Pacer, TunnelConfig, TunnelId }
 import random
-import ./busy { Busy, add_busy, at, limits, run_until }
+import ./busy { Busy, add_busy, at, full_socket, is_near, limits, run_until }
 
 fn borrower(share: Int, peak: Int = 1_000_000) -> FlowConfig {
   FlowConfig(share, burst: 3000).with_peak(peak)
 }
-
-fn is_near(sent: Int, expected: Int) -> Bool { (sent - expected).abs() * 20 <= expected }
 
 test "borrowers split what's lent by their shares, and what one's peak leaves goes to the other" {
   (small_bytes, large_bytes) = each((200, 1400), (1400, 200))
@@ -150,13 +148,13 @@ test "loans that were given back still count against a borrower" {
   var (_, flows) = two_borrowers(edit pacer, (1400, 1400))
   run_until(edit pacer, edit flows, at(100_000))
 
-  // Without a gap, it could be admitted and give back for ever at one instant.
-  flows[0] = Busy { ..flows[0], gives_back: true, gap: 1us }
+  // If it retried at once, it could be admitted and give back for ever at one instant.
+  flows[0].socket = full_socket(retry: 1us)
   for edit busy in flows { busy.sent = 0 }
   run_until(edit pacer, edit flows, at(1_100_000))
 
   // The second has had the whole tunnel, and the first has been admitted a third as much.
-  expect is_near(flows[0].sent, 1_000_000 / 3) and is_near(flows[1].sent, 1_000_000)
+  expect is_near(flows[0].given_back, 1_000_000 / 3) and is_near(flows[1].sent, 1_000_000)
 }
 
 // Returns a tunnel and two borrowers. The second, whose share is far larger, has been told to wait.

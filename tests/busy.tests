@@ -9,12 +9,20 @@ pub fn limits(burst: Int = 15_000) -> TunnelConfig {
   TunnelConfig(ceiling: 1_000_000, floor: 10_000, step: 50_000, burst: burst)
 }
 
+pub fn is_near(sent: Int, expected: Int) -> Bool { (sent - expected).abs() * 20 <= expected }
+
+// A socket refuses some datagrams and then takes some, over and over. Each that it refuses is given
+// straight back, and its flow asks again after `retry`.
+pub data Socket { refuses: Int = 0, takes: Int = 1, retry: Duration = 0s }
+
+pub fn full_socket(retry: Duration) -> Socket { Socket { refuses: 1, takes: 0, retry } }
+
 // A flow that asks again when it's told to, and has its next datagram `gap` after it sends one.
 pub data Busy {
   flow: FlowId,
   bytes: Size,
   gap: Duration = 0s,
-  gives_back: Bool = false,
+  socket: Socket = Socket {},
   // How long after the time that it was told it really asks.
   lateness: Duration = 0s,
   // Its timer only fires at multiples of this many microseconds.
@@ -27,6 +35,7 @@ pub data Busy {
   may_not_fit: Bool = false,
   asks_at: MonotonicTime = at(0),
   sent: Int = 0,
+  given_back: Int = 0,
   waits: Int = 0,
   // How much of what it sent was lent, and how far its own bucket was from full after it last sent,
   // in millionths of a byte. These are only right while its rate stays the same.
@@ -65,15 +74,22 @@ fn Busy.count_loan(edit self, pacer: Pacer) {
   }
 }
 
+fn Busy.is_socket_full(self) -> Bool {
+  (@sent + @given_back) / @bytes % (@socket.refuses + @socket.takes) < @socket.refuses
+}
+
 fn Busy.ask(edit self, edit pacer: Pacer) {
   match pacer.admit(@flow, @bytes, @asks_at) {
+    :send if @is_socket_full() => {
+      expect pacer.give_back(@flow, @asks_at) == @bytes
+      @given_back += @bytes
+      @asks_at += @socket.retry
+    }
     :send => {
       @sent += @bytes
       @count_loan(pacer)
       @longest_between_sends = @longest_silence(@asks_at)
       @sent_at = @asks_at
-      if @gives_back { expect pacer.give_back(@flow, @asks_at) == @bytes }
-
       @asks_at += @gap
     }
     :wait_until(due) => {

@@ -1,0 +1,64 @@
+// The rate that a flow doesn't use is left for others to borrow, however it asks.
+
+import pacer { Pacer, TunnelConfig }
+import random
+import ./busy { Busy, Socket, add_busy, at, full_socket, is_near, run_shuffled_until, run_until }
+
+const minute = 60_000_000
+
+// Returns borrowers with shares of 1 and 3, beside a quiet flow. The first has this peak.
+fn two_borrowers(
+  edit pacer: Pacer,
+  ceiling: Int = 1_000_000,
+  peak: Int? = 1_000_000,
+) -> List<Busy> {
+  tunnel = pacer.add_tunnel(TunnelConfig(ceiling, floor: 10_000, step: 50_000, burst: 15_000))
+  _ = add_busy(edit pacer, tunnel, 46, 1400)
+  [add_busy(edit pacer, tunnel, 1, 1400, peak), add_busy(edit pacer, tunnel, 3, 1400, 1_000_000)]
+}
+
+test "one full socket doesn't stop another flow's loans" {
+  var pacer = Pacer()
+  var flows = two_borrowers(edit pacer, peak: each(some(1_000_000), some(10_000), none))
+  flows[0].socket = full_socket(retry: each(100us, 1000us, 1399us, 2000us))
+  run_until(edit pacer, edit flows, at(minute))
+  expect flows[1].sent >= 60 * 950_000
+}
+
+test "one full socket doesn't stop the loans on a slow tunnel" {
+  var pacer = Pacer(), flows = two_borrowers(edit pacer, ceiling: 100_000)
+  flows[0].socket = full_socket(retry: 10ms)
+  run_until(edit pacer, edit flows, at(minute))
+  expect flows[1].sent >= 60 * 95_000
+}
+
+test "the others split what a full socket leaves by their shares" {
+  var pacer = Pacer(), flows = two_borrowers(edit pacer), rng = random.new(1)
+  tunnel = pacer.tunnel_of(flows[0].flow) else panic("it's there")
+  flows.push(add_busy(edit pacer, tunnel, 1, 1200, peak: 1_000_000))
+  flows[0].socket = full_socket(retry: 1ms)
+  if each(false, true) {
+    run_shuffled_until(edit pacer, edit flows, at(minute), edit rng)
+  } else {
+    run_until(edit pacer, edit flows, at(minute))
+  }
+
+  expect is_near(flows[1].sent, 60 * 750_000) and is_near(flows[2].sent, 60 * 250_000)
+}
+
+test "a socket that takes one datagram in a hundred leaves the rest for others" {
+  var pacer = Pacer(), flows = two_borrowers(edit pacer)
+  flows[0] = Busy { ..flows[0], gap: 1ms, socket: Socket { refuses: 99, retry: 1ms } }
+  run_until(edit pacer, edit flows, at(minute))
+  expect 60 * 13_000 <= flows[0].sent <= 60 * 14_000 and flows[1].sent >= 60 * 935_000
+}
+
+test "a borrower has its part again once its socket has cleared" {
+  var pacer = Pacer(), flows = two_borrowers(edit pacer)
+  run_until(edit pacer, edit flows, at(19_999_999))
+  flows[0].socket = full_socket(retry: 1ms)
+  run_until(edit pacer, edit flows, at(39_999_999))
+  flows[0].socket = Socket {}
+  run_until(edit pacer, edit flows, at(minute))
+  expect is_near(flows[0].sent, 60 * 166_667) and is_near(flows[1].sent, 60 * 833_333)
+}
