@@ -6,15 +6,19 @@ import ./busy { Busy, Socket, add_busy, at, full_socket, is_near, run_shuffled_u
 
 const minute = 60_000_000
 
-// Returns borrowers with shares of 1 and 3, beside a quiet flow. The first has this peak.
+// Returns a flow with this share and peak, and a borrower with a share of 3. A third flow is quiet.
 fn two_borrowers(
   edit pacer: Pacer,
   ceiling: Int = 1_000_000,
+  share: Int = 1,
   peak: Int? = 1_000_000,
 ) -> List<Busy> {
   tunnel = pacer.add_tunnel(TunnelConfig(ceiling, floor: 10_000, step: 50_000, burst: 15_000))
   _ = add_busy(edit pacer, tunnel, 46, 1400)
-  [add_busy(edit pacer, tunnel, 1, 1400, peak), add_busy(edit pacer, tunnel, 3, 1400, 1_000_000)]
+  [
+    add_busy(edit pacer, tunnel, share, 1400, peak),
+    add_busy(edit pacer, tunnel, 3, 1400, 1_000_000),
+  ]
 }
 
 test "one full socket doesn't stop another flow's loans" {
@@ -61,4 +65,21 @@ test "a borrower has its part again once its socket has cleared" {
   flows[0].socket = Socket {}
   run_until(edit pacer, edit flows, at(minute))
   expect is_near(flows[0].sent, 60 * 166_667) and is_near(flows[1].sent, 60 * 833_333)
+}
+
+test "a full socket doesn't stop the loans of a flow that asks before the datagram is given back" {
+  var pacer = Pacer(), flows = two_borrowers(edit pacer, share: 46)
+  run_until(edit pacer, edit flows, at(1_000_000))
+  full = flows.remove(0).flow
+  flows[0].sent = 0
+  var charged = 0
+  for micros in 1_000_000..11_000_000 by 1000 {
+    is_admitted = pacer.admit(full, 1400, at(micros)) is :send
+    run_until(edit pacer, edit flows, at(micros + 999))
+
+    // If the other has sent meanwhile, it's too late, and the datagram stays charged.
+    if is_admitted { charged += 1400 - pacer.give_back(full, at(micros + 999)) }
+  }
+
+  expect flows[0].sent + charged >= 10 * 950_000
 }

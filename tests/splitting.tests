@@ -1,8 +1,10 @@
-// Busy borrowers split what's lent by their shares, whatever goes on around them.
+// Busy borrowers get what's spare and split it by their shares, whatever goes on around them.
 
 import pacer { FlowConfig, Pacer, TunnelConfig, TunnelId }
 import random
-import ./busy { Busy, add_busy, at, limits, run_passes_until, run_shuffled_until, run_until }
+import ./busy {
+  Busy, Socket, add_busy, at, is_near, limits, run_passes_until, run_shuffled_until, run_until,
+}
 
 // Returns borrowers with shares of 1 and 100, and a third flow with no peak.
 fn three_flows(edit pacer: Pacer, bytes: Size, third_share: Int) -> List<Busy> {
@@ -75,6 +77,17 @@ test "nor does a large borrower that stops while it's waiting" {
   expect flows[0].borrowed * 90 <= flows[1].borrowed <= flows[0].borrowed * 110
 }
 
+test "nor does a large borrower whose socket refuses a datagram now and then" {
+  timer = each(1, 3000)
+  var pacer = Pacer()
+  var flows = three_flows(edit pacer, 1500, 100_000)[..2].map(busy => Busy { ..busy, timer })
+  flows[1].socket = Socket { refuses: each(1, 3), takes: each(1, 9) }
+  run_passes_until(edit pacer, edit flows, at(60_000_000))
+
+  // What it gave back still counts against it.
+  expect is_near(flows[1].sent + flows[1].given_back, flows[0].borrowed * 100)
+}
+
 // The rest draw gateways that have a few busy borrowers, whose peaks never hold them back.
 
 const run_micros = 10_000_000
@@ -107,6 +120,17 @@ fn Gateway.add_flows_that_stop(edit self, largest: Size, peak: Int? = none) {
   }
 }
 
+// Their sockets take this many datagrams between refusals.
+fn Gateway.add_flows_that_give_back(edit self, largest: Size, takes: Int) {
+  for _ in 0..@rng.between(1, 2) {
+    refuses = @rng.choice([1, 2, 10, 100]) else panic("there are four")
+    slowest = @rng.choice([200, 1500, 20_000]) else panic("there are three")
+    socket = Socket { refuses, takes, retry: @rng.between(100, slowest) * 1us }
+    peak = @rng.choice([10_000, 300_000, 2_000_000, 2_000_000])
+    @flows.push(Busy { ..@any_flow([1, 10, 100, 1000], largest, peak), socket })
+  }
+}
+
 fn Gateway.run(edit self) {
   @rng.shuffle(edit @flows)
   if @rng.below(2) == 0 {
@@ -133,7 +157,7 @@ fn Gateway.share_of(self, busy: Busy) -> Int {
 // Each is within 5% of its part, apart from what it's ahead or behind by when the run stops. By the
 // notes, that's what it can be owed, its entitlement, and the entitlement that it lacked when new.
 fn Gateway.expect_split_by_shares(self) {
-  borrowers = @flows.filter(busy => busy.spells is none)
+  borrowers = @flows.filter(busy => busy.spells is none and busy.socket.refuses == 0)
   lent = borrowers.sum(busy => busy.borrowed)
   shares = borrowers.sum(busy => @share_of(busy))
   slack = 15_000 + 2 * 7500 + 4 * borrowers.sum(busy => busy.bytes)
@@ -142,6 +166,9 @@ fn Gateway.expect_split_by_shares(self) {
     expect (busy.borrowed - part).abs() <= part / 20 + slack
   }
 }
+
+// The tunnel earns a byte each microsecond.
+fn Gateway.percent_used(self) -> Int { @flows.sum(busy => busy.sent) * 100 / run_micros }
 
 test "busy borrowers get their shares, though other flows start and stop" (seed: u64) {
   var gateway = Gateway(seed, largest: 7500)
@@ -162,5 +189,21 @@ test "busy borrowers get their shares on a timer that's within the limit" (seed:
   var gateway = Gateway(seed, largest)
   if gateway.rng.below(2) == 0 { gateway.add_flows_that_stop(largest: 15_000) }
   gateway.run_on_timers(largest)
+  gateway.expect_split_by_shares()
+}
+
+test "busy borrowers split the whole tunnel beside full sockets, however those retry" (seed: u64) {
+  var gateway = Gateway(seed, largest: 1500)
+  gateway.add_flows_that_give_back(largest: 1500, takes: 0)
+  if gateway.rng.below(2) == 0 { gateway.run() } else { gateway.run_on_timers(largest: 1500) }
+  expect gateway.percent_used() >= 99
+  gateway.expect_split_by_shares()
+}
+
+test "busy borrowers split what's left by sockets that are full now and then" (seed: u64) {
+  var gateway = Gateway(seed, largest: 1500)
+  gateway.add_flows_that_give_back(largest: 1500, takes: gateway.rng.between(1, 3))
+  gateway.run()
+  expect gateway.percent_used() >= 95
   gateway.expect_split_by_shares()
 }
