@@ -19,6 +19,7 @@
 13. A datagram that's given back never fills room that a larger burst has added since it was admitted.
 14. Giving a tunnel or a flow the settings that it already has only moves the pacer's time on.
 15. Busy borrowers split what's lent by their shares, over a long run, though other flows start and stop, and on a timer that's within the README's limit.
+16. A flow that gives its datagrams straight back leaves that rate for others to borrow, however often it asks. Rules 7, 9 and 11 come first: the tunnel still saves up for such a flow, and waits that were given meanwhile stand until their senders ask again.
 
 ## Other rules
 - A share is a weight. A flow is never turned away because a tunnel is fully booked.
@@ -67,5 +68,6 @@
 - Its bytes go back into each bucket that was charged for it, as far as they fit. A loan puts nothing into the flow's own bucket, and a peak that the flow has gained since gets nothing, even if it had one before.
 - No bucket ends up with more than if it had never been charged.
 - If the flow has moved since, even if it has moved back, only the tunnel that was charged gets the bytes (rule 6). The answer is still the datagram's size, even if that tunnel has been removed.
-- Nothing else is undone: rates, the flow's turn, its standing among the borrowers and any saving stay as they are.
+- It buys a borrower no more time in line. That stays only for as long as it was early when it last came back, and not once the tunnel's bucket is full. One that has been told to wait since keeps its place.
+- Nothing else is undone: rates, the flow's turn, what it's owed among the borrowers and any saving stay as they are.
 - Giving back fails for a flow that has been removed. Otherwise it moves the pacer's time on, even if it answers 0.

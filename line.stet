@@ -27,10 +27,15 @@ pub type Place {
   period: Size? = none,
   position: F64 = 0.0,
   entry: Entry? = none,
-  // Once it has sent, it's prompt if it asks again before the tunnel has earned that datagram back.
-  back_by: Reading? = none,
-  is_prompt: Bool = false,
+  comeback: Comeback = :early_by(0),
 }
+
+// A borrower that's admitted has a deadline for asking again. It's prompt if it's early for that.
+type Comeback = due(Deadline) | early_by(Reading)
+
+// It has until the tunnel has earned its datagram back. One that's given back buys it no time, so
+// it then has only what was left of its last deadline.
+type Deadline { back_by: Reading, if_given_back: Reading }
 
 // A borrower is in line for as long as the line has the group with this id.
 type Entry { request: Request, group: Size }
@@ -100,8 +105,7 @@ pub fn Line.visit(edit self, edit place: Place, request: Request, burst: Burst, 
   @leave(edit place)
   others = @waiting_totals().plus(@returning.totals)
   position = others.settle(@position_of(place), request, burst) else @latest_position
-  is_prompt = place.back_by.map(back_by => reading < back_by) else place.is_prompt
-  place = Place { period: @period, position, is_prompt }
+  place = Place { period: @period, position, comeback: :early_by(place.time_left(reading)) }
   @latest_position = position
 }
 
@@ -130,11 +134,25 @@ pub fn Line.join(
 // Keeps a borrower that has just sent in the line, in case others ask before it asks again. That
 // holds them up for nothing if it has no more to send, so it has to have been prompt last time.
 pub fn Line.expect_back(edit self, edit place: Place, request: Request, reading: Credit) {
+  time_left = place.time_left(reading)
   back_by = reading + credit_for(request.bytes)
-  place.back_by = back_by
-  if not place.is_prompt { return }
+  place.comeback = :due(Deadline { back_by, if_given_back: min(reading + time_left, back_by) })
+  if time_left == 0 { return }
   if @returning.shares == 0 { @returning.back_by = back_by }
   @returning.enter(edit place, request, edit @last_group)
+}
+
+// Expects a borrower sooner, because it has given its datagram back. Nobody waits for it past
+// `full_at`, when the tunnel's bucket would start to overflow.
+pub fn Line.expect_sooner(edit self, edit place: Place, full_at: Reading) {
+  claim place.stands_as(old place) and @is_cut_from(old self)
+
+  :due(deadline) = place.comeback else return
+  back_by = min(deadline.if_given_back, full_at)
+  place.comeback = :due(Deadline { ..deadline, back_by })
+  if place.entry is none { return }
+  @returning.back_by = min(@returning.back_by, back_by)
+  @last_answer = none
 }
 
 pub fn Line.leave(edit self, edit place: Place) {
@@ -156,6 +174,14 @@ pub fn Line.clear(edit self, reading: Credit) {
 }
 
 pub fn Place.add_loan(edit self, bytes: Size, share: Share) { @position += F64(bytes) / F64(share) }
+
+// Returns how early a borrower was for its last deadline, or would be if it asked at this reading.
+fn Place.time_left(self, reading: Credit) -> Reading {
+  match @comeback {
+    :due(deadline) => max(deadline.back_by - reading, 0)
+    :early_by(time_left) => time_left
+  }
+}
 
 fn period_for(burst: Burst) -> Credit { credit_for(burst) / 2 }
 
@@ -311,6 +337,19 @@ fn Group.add(edit self, request: Request, position: F64, sign: Sign) {
 }
 
 fn Group.move_origin(edit self, shift: F64) { @totals.weighted_positions -= @totals.shares * shift }
+
+// True if a borrower is owed just what it was, and is in line just where it was.
+pub spec fn Place.stands_as(self, before: Place) -> Bool {
+  identical(self, Place { ..before, comeback: @comeback })
+}
+
+// True if a line is as it was, except that those that have just sent may drop out sooner.
+pub spec fn Line.is_cut_from(self, before: Line) -> Bool {
+  returning = Group { ..before.returning, back_by: @returning.back_by }
+  identical(self, Line { ..before, returning, last_answer: @last_answer })
+    and @returning.back_by <= before.returning.back_by
+    and (@last_answer is none or @last_answer == before.last_answer)
+}
 
 // Only the claims use these. They return what `ask` would, and change nothing.
 

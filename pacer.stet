@@ -647,7 +647,8 @@ fn Pacer.save_for(edit self, home: TunnelId, flow: FlowId, bytes: Size, due: Pro
 
 // Gives back the last datagram that was admitted for a flow, which couldn't be sent after all, and
 // returns its size. Its bytes go back into each bucket that was charged for it, as far as they fit,
-// and nothing else is undone. If the flow has moved since, only the tunnel that it left gets them.
+// and others may borrow them. If the flow has moved since, only the tunnel that it left gets them.
+// The flow has still used its turn, and a loan still counts against it.
 //
 // Returns 0 if there's none to give back, as when another has since been admitted on its tunnel.
 pub fn Pacer.give_back(edit self, flow: FlowId, now: MonotonicTime) -> Size fails NotFound {
@@ -676,16 +677,24 @@ pub fn Pacer.give_back(edit self, flow: FlowId, now: MonotonicTime) -> Size fail
     }
   }
 
-  // Nothing else is undone.
+  // Nothing else is undone, except that other borrowers may stop waiting for this flow sooner.
   claim every id: FlowId {
     @flow_rate(id) == (old self).flow_rate(id)
       and @flows.get(id)?.queued_at == (old @flows).get(id)?.queued_at
-      and identical(@flows.get(id)?.peak?.place, (old @flows).get(id)?.peak?.place)
+      and (id == flow or identical(@flows.get(id)?.peak?.place, (old @flows).get(id)?.peak?.place))
+  }
+
+  claim if (old @flows).get(flow)?.peak is some(was) {
+    @flows.get(flow)?.peak is some(peak) and peak.place.stands_as(was.place)
   }
 
   claim every id: TunnelId {
-    @tunnels.get(id)?.hold == (old @tunnels).get(id)?.hold
-      and identical(@tunnels.get(id)?.line, (old @tunnels).get(id)?.line)
+    if (old @tunnels).get(id) is some(was) {
+      @tunnels.get(id) is some(tunnel)
+        and tunnel.hold == was.hold
+        and tunnel.line.is_cut_from(was.line)
+        and (@tunnel_of(flow) == id or identical(tunnel.line, was.line))
+    }
   }
 
   home = @tunnel_of(flow) else fail :no_such_flow
@@ -698,6 +707,7 @@ pub fn Pacer.give_back(edit self, flow: FlowId, now: MonotonicTime) -> Size fail
       edit tunnel = @tunnels.at(home)
       receipt = tunnel.take_back(flow, @clock) else return 0
       sender.refund(receipt, tunnel.meter_for(sender.share), @clock)
+      if edit sender.peak is some(peak) { tunnel.expect_sooner(edit peak.place, @clock) }
       receipt.bytes
     }
     :left_on(former) => @tunnels.get(former)?.take_back(flow, @clock)?.bytes else 0

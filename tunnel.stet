@@ -220,6 +220,14 @@ internal fn Tunnel.expect_back(edit self, edit peak: Peak, request: Request, now
   @line.expect_back(edit peak.place, request, @meter.reading(now))
 }
 
+// Stops a datagram that has been taken back from keeping its borrower in line.
+internal fn Tunnel.expect_sooner(edit self, edit place: Place, now: Tick) {
+  proved require @is_valid_at(now)
+
+  reading = @meter.reading(now)
+  @line.expect_sooner(edit place, full_at: reading + @bucket.headroom(reading))
+}
+
 // Returns the reading at which a borrower stops giving way. That's a microsecond after there's
 // room, so that the others are first even if they're waiting for a full bucket or a hold to lapse.
 fn Tunnel.end_of(self, deferral: Deferral) -> i128 {

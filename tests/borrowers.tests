@@ -227,6 +227,29 @@ test "others wait for a borrower that has just sent, but only while its datagram
   expect pacer.admit(light, 1500, at(15_000)) == :send
 }
 
+test "a datagram that's given back buys its borrower no more time in line" {
+  var pacer = Pacer()
+  (_, light, heavy) = giving_way(edit pacer)
+  expect pacer.admit(heavy, 1000, at(11_000)) == :send
+  for micros in [11_000, 11_400, 11_999] {
+    expect pacer.admit(heavy, 1500, at(micros)) == :send
+    expect pacer.admit(light, 1500, at(micros)) == :wait_until(at(micros + 1500))
+    expect pacer.give_back(heavy, at(micros)) == 1500
+    expect pacer.admit(light, 1500, at(micros)) == :wait_until(at(12_000))
+  }
+
+  expect pacer.admit(heavy, 1500, at(12_000)) == :send
+  expect pacer.admit(light, 1500, at(12_000)) == :send
+}
+
+test "nobody waits for a borrower that has given back, once the tunnel's bucket is full" {
+  var pacer = Pacer()
+  (_, light, heavy) = giving_way(edit pacer)
+  expect pacer.admit(heavy, 1500, at(14_800)) == :send
+  expect pacer.give_back(heavy, at(14_800)) == 1500
+  expect pacer.admit(light, 1500, at(14_800)) == :wait_until(at(15_000))
+}
+
 test "nobody gives way to a borrower that last asked before its tunnel's burst changed" {
   var pacer = Pacer()
   (tunnel, light, _) = giving_way(edit pacer)

@@ -83,3 +83,22 @@ test "a full socket doesn't stop the loans of a flow that asks before the datagr
 
   expect flows[0].sent + charged >= 10 * 950_000
 }
+
+test "a tunnel still saves up for a full socket, and lends that room to those that ask again" {
+  bytes = each(9000, 15_000)
+  var pacer = Pacer(), flows = two_borrowers(edit pacer), now = at(0), admissions = 0
+  full = flows.remove(0).flow
+  while now < at(10_000_000) {
+    run_until(edit pacer, edit flows, now)
+    if pacer.admit(full, bytes, now) is :wait_until(due) {
+      now = due
+    } else {
+      expect pacer.give_back(full, now) == bytes
+      admissions += 1
+      flows[0].asks_at = now
+      now += 1ms
+    }
+  }
+
+  expect admissions >= 1000 and flows[0].sent >= 10 * 950_000
+}

@@ -30,6 +30,8 @@ data ModelTunnel {
   borrowers: Map<FlowId, i128> = Map(),
   // The most that it can earn before those that a hold kept away, or have just sent, are too late.
   awaited: i128 = 0,
+  // The same for the last borrower that was admitted, which is cut short if it gives back.
+  last_awaited: i128 = 0,
 }
 
 // `peak_level` only means something while the flow has a peak.
@@ -80,6 +82,7 @@ fn Model.reach(edit self, now: Int) {
     }
 
     tunnel.awaited = max(tunnel.awaited - tunnel.rate * micros, 0)
+    tunnel.last_awaited = max(tunnel.last_awaited - tunnel.rate * micros, 0)
     if tunnel.hold is some(hold) {
       due_in = hold.due_in - micros
       grace = hold.grace - tunnel.rate * (-due_in).clamp(0, micros)
@@ -119,7 +122,11 @@ fn Model.admit(edit self, id: FlowId, bytes: Int, now: Int, real: Verdict) -> Ve
 fn Model.give_back(edit self, id: FlowId, now: Int) -> Int {
   @reach(now)
   last = @returnable.remove(@returnable.find_where(each => each.flow == id) else return 0)
-  if edit @tunnels.get(last.tunnel) is some(tunnel) { tunnel.level = tunnel.uncharged }
+  if edit @tunnels.get(last.tunnel) is some(tunnel) {
+    tunnel.level = tunnel.uncharged
+    tunnel.last_awaited = min(tunnel.last_awaited, tunnel.config.burst * million - tunnel.level)
+  }
+
   edit flow = @flows[id]
   flow.level = flow.uncharged
   flow.peak_level = flow.peak_uncharged
@@ -188,8 +195,8 @@ fn Model.charge(edit self, id: FlowId, bytes: Int, real: Verdict) -> Verdict {
   // It may stay in line until this datagram or an earlier one has been earned back.
   if is_borrower {
     edit home = @tunnels[flow.tunnel]
-    home.awaited = max(home.awaited, cost)
-    home.borrowers[id] = home.awaited
+    home.awaited = max(home.awaited, replace(edit home.last_awaited, cost))
+    home.borrowers[id] = max(home.awaited, cost)
   }
 
   :send
@@ -215,7 +222,7 @@ fn ModelTunnel.longest_giving_way(self, id: FlowId) -> i128 {
   full = @config.burst * million
   longest = min(
     time_to_earn(remaining, @rate),
-    time_to_earn(max(full - @level, @awaited) + full / 100, @rate) + 1,
+    time_to_earn(max(full - @level, max(@awaited, @last_awaited)) + full / 100, @rate) + 1,
   )
   max(longest, @time_to_lapse() + 1)
 }
