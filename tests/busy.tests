@@ -17,10 +17,11 @@ pub data Socket { refuses: Int = 0, takes: Int = 1, retry: Duration = 0s }
 
 pub fn full_socket(retry: Duration) -> Socket { Socket { refuses: 1, takes: 0, retry } }
 
-// A flow that asks again when it's told to, and has its next datagram `gap` after it sends one.
+// A flow that asks again when it's told to, and pauses for `gap` after each `batch` of datagrams.
 pub data Busy {
   flow: FlowId,
   bytes: Size,
+  batch: Int = 1,
   gap: Duration = 0s,
   socket: Socket = Socket {},
   // How long after the time that it was told it really asks.
@@ -90,7 +91,7 @@ fn Busy.ask(edit self, edit pacer: Pacer) {
       @count_loan(pacer)
       @longest_between_sends = @longest_silence(@asks_at)
       @sent_at = @asks_at
-      @asks_at += @gap
+      if @sent / @bytes % @batch == 0 { @asks_at += @gap }
     }
     :wait_until(due) => {
       @waits += 1

@@ -102,3 +102,20 @@ test "a tunnel still saves up for a full socket, and lends that room to those th
 
   expect admissions >= 1000 and flows[0].sent >= 10 * 950_000
 }
+
+test "a flow that sends a few datagrams on each tick doesn't stop the loans of one that asks next" {
+  timer = each(1000, 4000)
+  var pacer = Pacer(), flows = two_borrowers(edit pacer, share: 46)
+  flows[0].bytes = 200
+  flows[1].timer = timer
+
+  // It has nothing more to send after two, or its socket takes no more.
+  if each(true, false) {
+    flows[0] = Busy { ..flows[0], batch: 2, gap: timer * 1us }
+  } else {
+    flows[0].socket = Socket { refuses: 1, takes: 2, retry: timer * 1us }
+  }
+
+  run_until(edit pacer, edit flows, at(10_000_000))
+  expect flows.sum(busy => busy.sent) >= 10 * 990_000
+}
