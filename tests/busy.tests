@@ -34,6 +34,8 @@ pub data Busy {
   spells: (Duration, Duration)? = none,
   // If true, settings may make its datagram too large, and it then tries again a little later.
   may_not_fit: Bool = false,
+  // When it has its next datagram, and when it will next ask.
+  ready_at: MonotonicTime = at(0),
   asks_at: MonotonicTime = at(0),
   sent: Int = 0,
   given_back: Int = 0,
@@ -92,6 +94,7 @@ fn Busy.ask(edit self, edit pacer: Pacer) {
       @longest_between_sends = @longest_silence(@asks_at)
       @sent_at = @asks_at
       if @sent / @bytes % @batch == 0 { @asks_at += @gap }
+      @ready_at = @asks_at
     }
     :wait_until(due) => {
       @waits += 1
@@ -138,7 +141,7 @@ pub fn run_shuffled_until(
 pub fn run_passes_until(edit pacer: Pacer, edit flows: [Busy], end: MonotonicTime) {
   while flows.map(busy => busy.asks_at).min() is some(now) and now <= end {
     for edit busy in flows {
-      if busy.next_busy(now) != now { continue }
+      if now < busy.ready_at or busy.next_busy(now) != now { continue }
       busy.asks_at = now
       busy.ask(edit pacer)
     }

@@ -135,6 +135,28 @@ fn Gateway.add_flows_that_give_back(edit self, largest: Size, takes: Int) {
   }
 }
 
+// They send a few small datagrams at a time, which their own buckets may or may not hold.
+fn Gateway.add_flows_that_send_batches(edit self) {
+  for _ in 0..@rng.between(1, 2) {
+    (batch, gap) = (@rng.between(1, 5), @rng.between(500, 4000) * 1us)
+    @flows.push(Busy {
+      ..@any_flow([10, 100, 1000], 1500, peak: 2_000_000),
+      bytes: 200,
+      batch,
+      gap,
+    })
+  }
+}
+
+// Spreads the batches out, so that they need no loans.
+fn Gateway.keep_batches_to_own_rates(edit self) {
+  for edit busy in @flows {
+    rate = @pacer.flow_rate(busy.flow) else panic("it's there")
+    earned_in = (busy.batch * busy.bytes * 1_000_000).ceil_div(rate) * 1us
+    if busy.gap > 0s { busy.gap = max(busy.gap, earned_in) }
+  }
+}
+
 fn Gateway.run(edit self) {
   @rng.shuffle(edit @flows)
   if @rng.below(2) == 0 {
@@ -148,7 +170,11 @@ fn Gateway.run(edit self) {
 fn Gateway.run_on_timers(edit self, largest: Size) {
   limit = 7500 - 2 * largest
   timer = min(@rng.between(1, 2 * limit), limit)
-  for edit busy in @flows { busy.timer = timer }
+  for edit busy in @flows {
+    busy.timer = timer
+    busy.gap = busy.gap.micros().round_up(timer) * 1us
+  }
+
   if @rng.below(2) == 0 { return @run() }
   @rng.shuffle(edit @flows)
   run_passes_until(edit @pacer, edit @flows, at(@run_micros))
@@ -162,7 +188,8 @@ fn Gateway.share_of(self, busy: Busy) -> Int {
 // it's ahead or behind by when the run stops. By the notes, that's what it can be owed, its
 // entitlement, and the entitlement that it lacked when new.
 fn Gateway.wrong_parts(self) -> List<Int> {
-  borrowers = @flows.filter(busy => busy.spells is none and busy.socket.refuses == 0)
+  borrowers =
+    @flows.filter(busy => busy.spells is none and busy.gap == 0s and busy.socket.refuses == 0)
   lent = borrowers.sum(busy => busy.borrowed)
   shares = borrowers.sum(busy => @share_of(busy))
   slack = 15_000 + 2 * 7500 + 4 * borrowers.sum(busy => busy.bytes)
@@ -220,5 +247,22 @@ test "busy borrowers split what's left by sockets that are full now and then" (s
     gateway.run()
   }
 
+  gateway.expect_split_by_shares()
+}
+
+test "busy borrowers split what's left by flows that send a few datagrams each tick" (seed: u64) {
+  var gateway = Gateway(seed, largest: 1500)
+  gateway.add_flows_that_send_batches()
+  gateway.run_micros = 3_000_000
+
+  // The README warns of borrowers that stop when the others' timers are late too.
+  if gateway.rng.below(3) == 0 {
+    gateway.run()
+  } else {
+    gateway.keep_batches_to_own_rates()
+    gateway.run_on_timers(largest: 1500)
+  }
+
+  expect gateway.percent_used() >= 95
   gateway.expect_split_by_shares()
 }
