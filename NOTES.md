@@ -53,7 +53,7 @@
 ### How borrowers give way
 - A borrower is a flow with a peak whose datagram is small enough to be lent, even if its own bucket holds this one.
 - A borrower that's told to wait stands in its tunnel's line, unless its peak is below the tunnel's rate and would keep it waiting longer than the tunnel would. It leaves the line when it sends, leaves the tunnel or gets new settings, when the tunnel's burst changes, or once the tunnel has earned between half a burst and a whole one since it was due. That's never more than three bursts after it asked.
-- A borrower that has just sent stays in line until the tunnel has earned that datagram back, if last time it asked again that soon and its peak wouldn't hold back another. Several that stay at once all drop out with the first. One that's entitled to its datagram but for them only waits until then.
+- A borrower that has just sent stays in line until the tunnel has earned that datagram back, if last time it asked again that soon, it has waited in line since it last didn't, and its peak wouldn't hold back another. Several that stay at once all drop out with the first. One that's entitled to its datagram but for them only waits until then.
 - A borrower is owed what it has to borrow to draw level, share for share, with the others in line. That's negative if it's ahead. It's never more than the tunnel's burst plus twice the waiting datagrams, its own included.
 - Its entitlement is what it's owed, plus its share of the waiting datagrams and of half the tunnel's burst. If that covers its datagram, or nobody else is in line, it needn't give way.
 - Otherwise it gives way until the tunnel has earned, above its half, enough for all the waiting datagrams, the missing entitlement and up to a quarter of a burst, or else its bucket is full.

@@ -28,6 +28,8 @@ pub type Place {
   position: F64 = 0.0,
   entry: Entry? = none,
   comeback: Comeback = :early_by(0),
+  // True if it has waited in line since it last missed a deadline, and so wants more than it gets.
+  has_waited: Bool = false,
 }
 
 // A borrower that's admitted has a deadline for asking again. It's prompt if it's early for that.
@@ -105,7 +107,10 @@ pub fn Line.visit(edit self, edit place: Place, request: Request, burst: Burst, 
   @leave(edit place)
   others = @waiting_totals().plus(@returning.totals)
   position = others.settle(@position_of(place), request, burst) else @latest_position
-  place = Place { period: @period, position, comeback: :early_by(place.time_left(reading)) }
+  time_left = place.time_left(reading)
+  is_late = place.comeback is :due(_) and time_left == 0
+  has_waited = place.has_waited and not is_late
+  place = Place { period: @period, position, comeback: :early_by(time_left), has_waited }
   @latest_position = position
 }
 
@@ -123,6 +128,7 @@ pub fn Line.join(
   while index < group_count - 1 and due >= @end_after(index - 1, burst) { index += 1 }
   edit group = @waiting[index]
   group.enter(edit place, request, edit @last_group)
+  place.has_waited = true
 
   // One that waits out a saving won't know if that ends early. Even if it doesn't, the bucket is
   // full by then, so there's no room left to cover a late timer.
@@ -132,12 +138,13 @@ pub fn Line.join(
 }
 
 // Keeps a borrower that has just sent in the line, in case others ask before it asks again. That
-// holds them up for nothing if it has no more to send, so it has to have been prompt last time.
+// holds them up for nothing if it has no more to send, so it has to have been prompt last time,
+// and to have waited in line since it was last late.
 pub fn Line.expect_back(edit self, edit place: Place, request: Request, reading: Credit) {
   time_left = place.time_left(reading)
   back_by = reading + credit_for(request.bytes)
   place.comeback = :due(Deadline { back_by, if_given_back: min(reading + time_left, back_by) })
-  if time_left == 0 { return }
+  if time_left == 0 or not place.has_waited { return }
   if @returning.shares == 0 { @returning.back_by = back_by }
   @returning.enter(edit place, request, edit @last_group)
 }
