@@ -2,7 +2,9 @@
 
 import pacer { Pacer, TunnelConfig }
 import random
-import ./busy { Busy, Socket, add_busy, at, full_socket, is_near, run_shuffled_until, run_until }
+import ./busy {
+  Busy, Socket, add_busy, at, full_socket, is_near, limits, run_shuffled_until, run_until,
+}
 
 const minute = 60_000_000
 
@@ -118,4 +120,21 @@ test "a flow that sends a few datagrams on each tick doesn't stop the loans of o
 
   run_until(edit pacer, edit flows, at(10_000_000))
   expect flows.sum(busy => busy.sent) >= 10 * 990_000
+}
+
+test "loans that are given back don't hand the others' loans to the smallest" {
+  share = each(3, 10, 100)
+  var pacer = Pacer()
+  tunnel = pacer.add_tunnel(limits())
+  _ = add_busy(edit pacer, tunnel, 100_000, 1500)
+  var flows = [(1, 1500), (1000, 1500), (share, 1200)].map(
+    ((weight, bytes)) => add_busy(edit pacer, tunnel, weight, bytes, peak: 2_000_000)
+  )
+
+  // What does go keeps its own bucket empty.
+  flows[1].socket = Socket { refuses: 100, takes: 3, retry: (220 + 200 * each(0..10)) * 1us }
+  run_until(edit pacer, edit flows, at(10_000_000))
+  lent = flows[0].borrowed + flows[2].borrowed
+  expect (flows[0].borrowed - lent / (1 + share)).abs() <= 45_000
+  expect flows.sum(busy => busy.sent) >= 10 * 950_000
 }
