@@ -58,6 +58,7 @@
 - Its entitlement is what it's owed, plus its share of the waiting datagrams and of half the tunnel's burst. If that covers its datagram, or nobody else is in line, it needn't give way.
 - Otherwise it gives way until the tunnel has earned, above its half, enough for all the waiting datagrams, the missing entitlement and up to a quarter of a burst, or else its bucket is full.
 - It also waits for those that were told to wait during a saving, even if that has ended early, and allows half a burst more if they were told to wait it out.
+- If a borrower that had waited gives back and isn't staying in line, it also waits for those that were in line then, until they're due.
 - Then it waits for up to a hundredth of a burst more, and a microsecond. The further it's ahead, share for share, the more it waits of that quarter and that hundredth.
 - It stops sooner if the others' time in line runs out and nothing is being saved.
 - That answer stands for the same datagram until another borrower asks or the line changes.

@@ -52,6 +52,8 @@ type Group {
   totals: Totals = Totals {},
   // Some of them can't be expected before this reading, however much room there is.
   back_by: Reading = 0,
+  // The latest reading at which any of them was told to ask again.
+  last_due: Credit = 0,
 }
 
 // That's enough for one that has to wait out a saving, which takes up to four periods.
@@ -128,6 +130,7 @@ pub fn Line.join(
   while index < group_count - 1 and due >= @end_after(index - 1, burst) { index += 1 }
   edit group = @waiting[index]
   group.enter(edit place, request, edit @last_group)
+  group.last_due = max(group.last_due, due)
   place.has_waited = true
 
   // One that waits out a saving won't know if that ends early. Even if it doesn't, the bucket is
@@ -152,14 +155,19 @@ pub fn Line.expect_back(edit self, edit place: Place, request: Request, reading:
 // Expects a borrower sooner, because it has given its datagram back. Nobody waits for it past
 // `full_at`, when the tunnel's bucket would start to overflow.
 pub fn Line.expect_sooner(edit self, edit place: Place, full_at: Reading) {
-  claim place.stands_as(old place) and @is_cut_from(old self)
+  claim place.stands_as(old place) and @stands_as(old self)
 
   :due(deadline) = place.comeback else return
   back_by = min(deadline.if_given_back, full_at)
   place.comeback = :due(Deadline { ..deadline, back_by })
-  if place.entry is none { return }
-  @returning.back_by = min(@returning.back_by, back_by)
+  if not place.has_waited { return }
   @last_answer = none
+  if place.entry is not none {
+    @returning.back_by = min(@returning.back_by, back_by)
+  } else {
+    // Those that gave way to it won't know that it has gone, and mustn't lose out to one that does.
+    for edit group in @waiting { group.back_by = max(group.back_by, group.last_due) }
+  }
 }
 
 pub fn Line.leave(edit self, edit place: Place) {
@@ -350,12 +358,22 @@ pub spec fn Place.stands_as(self, before: Place) -> Bool {
   identical(self, Place { ..before, comeback: @comeback })
 }
 
-// True if a line is as it was, except that those that have just sent may drop out sooner.
-pub spec fn Line.is_cut_from(self, before: Line) -> Bool {
-  returning = Group { ..before.returning, back_by: @returning.back_by }
-  identical(self, Line { ..before, returning, last_answer: @last_answer })
-    and @returning.back_by <= before.returning.back_by
+// True if a line is as it was, apart from when its borrowers are expected back.
+pub spec fn Line.stands_as(self, before: Line) -> Bool {
+  identical(self, Line {
+    ..before,
+    waiting: @waiting,
+    returning: @returning,
+    last_answer: @last_answer,
+  })
     and (@last_answer is none or @last_answer == before.last_answer)
+    and @returning.stands_as(before.returning)
+    and @returning.back_by <= before.returning.back_by
+    and every index in 0..group_count { @waiting[index].stands_as(before.waiting[index]) }
+}
+
+spec fn Group.stands_as(self, before: Group) -> Bool {
+  identical(self, Group { ..before, back_by: @back_by })
 }
 
 // Only the claims use these. They return what `ask` would, and change nothing.

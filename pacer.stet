@@ -677,7 +677,7 @@ pub fn Pacer.give_back(edit self, flow: FlowId, now: MonotonicTime) -> Size fail
     }
   }
 
-  // Nothing else is undone, except that other borrowers may stop waiting for this flow sooner.
+  // Nothing else is undone, except for when this flow's tunnel expects its borrowers back.
   claim every id: FlowId {
     @flow_rate(id) == (old self).flow_rate(id)
       and @flows.get(id)?.queued_at == (old @flows).get(id)?.queued_at
@@ -692,7 +692,7 @@ pub fn Pacer.give_back(edit self, flow: FlowId, now: MonotonicTime) -> Size fail
     if (old @tunnels).get(id) is some(was) {
       @tunnels.get(id) is some(tunnel)
         and tunnel.hold == was.hold
-        and tunnel.line.is_cut_from(was.line)
+        and tunnel.line.stands_as(was.line)
         and (@tunnel_of(flow) == id or identical(tunnel.line, was.line))
     }
   }

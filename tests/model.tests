@@ -32,6 +32,8 @@ data ModelTunnel {
   awaited: i128 = 0,
   // The same for the last borrower that was admitted, which is cut short if it gives back.
   last_awaited: i128 = 0,
+  // What it will earn before every borrower that was told to wait is due.
+  all_due: i128 = 0,
 }
 
 // `peak_level` only means something while the flow has a peak.
@@ -82,6 +84,7 @@ fn Model.reach(edit self, now: Int) {
     }
 
     tunnel.awaited = max(tunnel.awaited - tunnel.rate * micros, 0)
+    tunnel.all_due = max(tunnel.all_due - tunnel.rate * micros, 0)
     tunnel.last_awaited = max(tunnel.last_awaited - tunnel.rate * micros, 0)
     if tunnel.hold is some(hold) {
       due_in = hold.due_in - micros
@@ -125,6 +128,7 @@ fn Model.give_back(edit self, id: FlowId, now: Int) -> Int {
   if edit @tunnels.get(last.tunnel) is some(tunnel) {
     tunnel.level = tunnel.uncharged
     tunnel.last_awaited = min(tunnel.last_awaited, tunnel.config.burst * million - tunnel.level)
+    if @flows[id].config.peak is not none { tunnel.awaited = max(tunnel.awaited, tunnel.all_due) }
   }
 
   edit flow = @flows[id]
@@ -174,6 +178,7 @@ fn Model.charge(edit self, id: FlowId, bytes: Int, real: Verdict) -> Verdict {
   if flow.config.peak is not none and tunnel.loan_wait(cost) is not none {
     full = tunnel.config.burst * million
     tunnel.borrowers[id] = min(min(wait, end_of_time) * tunnel.rate + full, 3 * full)
+    tunnel.all_due = max(tunnel.all_due, min(wait, end_of_time) * tunnel.rate)
     away = min(min(wait, tunnel.time_to_lapse()), end_of_time)
     if away > 0 {
       tunnel.awaited = max(tunnel.awaited, away * tunnel.rate + full / 2)
