@@ -20,6 +20,7 @@
 14. Giving a tunnel or a flow the settings that it already has only moves the pacer's time on.
 15. Busy borrowers split what's lent by their shares, over a long run, though other flows start and stop, and on a timer that's within the README's limit.
 16. A flow that gives its datagrams straight back leaves that rate for others to borrow, however often it asks. Rules 7, 9 and 11 come first: the tunnel still saves up for such a flow, and waits that were given meanwhile stand until their senders ask again.
+17. No answer tells a borrower to give way for longer than its tunnel takes to earn three bursts, apart from any saving.
 
 ## Other rules
 - A share is a weight. A flow is never turned away because a tunnel is fully booked.

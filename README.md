@@ -121,6 +121,7 @@ Read a peak from `flow_config(flow)`, and change it with `configure_flow`. `with
 - Flows' rates are whole numbers, so rounding can leave up to half of a very crowded tunnel unused, except by borrowers: 50,000 equal flows on 99,999 bytes per second get 1 each.
 - The earliest turn goes first on a tunnel that's short. That starves no flow, but new flows' bursts can hold a steady one well below its rate. A sender that drops a datagram that was told to wait can idle a tunnel whose burst is only a datagram or two.
 - **A sender that never comes back holds up the others until the time that it was told, and then while the tunnel earns one burst.** If the tunnel was saving up for it, that's two bursts in all at a steady rate. If the rate rises, the time that it was told still stands, so a wait that was given at a low floor can stop loans and large datagrams for as long as a burst takes at that floor. A borrower holds up only other borrowers, and never for more than three bursts.
+- No borrower is told to give way for more than three bursts, apart from any saving. If others borrow meanwhile, it may be told to again.
 - **A sender that's always late may never send,** if it's later than the tunnel takes to earn its burst. It loses its turn each time, so it can't starve the others.
 - Each new flow's id is checked as it's added, as "What's checked at run time" says.
 
@@ -162,6 +163,7 @@ On a tunnel that's short, each waiting flow may be told to ask again for each da
 These rules are each about one answer. A datagram can be told to wait again and again, so they don't prove that it ever goes, or that a borrower gets its part. Those are only tested.
 - A datagram goes whenever its flow's buckets and its tunnel's hold enough for it, beside any room that the tunnel is saving for one ahead of it.
 - A loan goes whenever the rules above allow it and it isn't giving way to another borrower.
+- No borrower is told to wait for longer than its tunnel takes to earn three bursts at its present rate, rounded up to a microsecond, unless its peak needs that long or a saving lasts until a microsecond before the wait ends, or later. A borrower is a flow with a peak whose datagram is at most half of the tunnel's burst.
 - A datagram that's told to wait can go at that time and no sooner, if no other call comes between. If that time is past the end of the clock, it's given as the distant future, and the datagram may never go.
 - If only its tunnel holds a datagram back, the tunnel saves up for it or for one ahead of it. If it's saved for, it's due within the time that the tunnel takes to earn a burst, rounded up to a microsecond. Otherwise it's due within that long of when the other is, or of now if that's later.
 - The datagram that's saved for goes if it asks again just when it was told to, whatever other flows ask to send meanwhile, unless one of theirs has an earlier turn. That's proved only if no other kind of call comes between. A report or new settings can delay it.
@@ -185,7 +187,7 @@ The rules that span several calls are in proved.stet. The proofs cover calls tha
 - That the check of a new flow's id always passes, and that a tunnel's id is never used again.
 - How a turn is worked out, that a flow loses it when its datagram no longer fits, and just when a saving lapses once its sender is due.
 - Which case of `ConfigError` or `NotFound` a call fails with. Whether it fails is proved.
-- Which borrower gives way and for how long, and so that loans are split by shares, that time away earns nothing, that a lone borrower never gives way, and that one that has gone is forgotten. tests/borrowers.tests has examples, and compares random borrowers' totals with their exact parts. tests/splitting.tests does so while other flows start and stop, and on coarse timers.
+- Which borrower gives way and for how long within the limit, and so that loans are split by shares, that time away earns nothing, that a lone borrower never gives way, and that one that has gone is forgotten. tests/borrowers.tests has examples, and compares random borrowers' totals with their exact parts. tests/splitting.tests does so while other flows start and stop, and on coarse timers.
 - That turns are fair, so that no flow is starved if it asks again when it's told to. tests/gateway.tests bounds every datagram's wait on random busy tunnels, with and without peaks and giving back, where every flow leaves or asks again nearly on time, and no settings change. tests/starving.tests bounds how long a punctual flow goes without sending beside senders that are late or drop datagrams, and through regular reports and settings. That a flow also keeps up its rate is tested in a few examples.
 
 tests/model.tests also checks every answer against a slow model, on random runs of calls, some of which give datagrams back. It uses tiny numbers, a real tunnel's, and any up to the largest that the package accepts, and gives some calls an earlier `now`. While several flows want loans, it only checks that giving way keeps within its limits.

@@ -8,7 +8,7 @@
 // decide who goes first, and never how much a bucket holds.
 
 import idmap { Id }
-import ./bucket { Credit, credit_for }
+import ./bucket { Credit, credit_for, credit_per_byte }
 import ./config { Burst, Share }
 import ./flow { Flow }
 
@@ -90,6 +90,7 @@ pub fn Line.ask(
 ) -> Deferral? {
   claim @last_answer == (request, result)
   claim if old @last_answer is some((asked, answer)) and asked == request { result == answer }
+  claim if (old self).is_valid_at(burst, reading) { @is_valid_at(burst, reading) }
 
   previous = @last_answer
   @visit(edit place, request, burst, reading)
@@ -171,6 +172,9 @@ pub fn Line.expect_sooner(edit self, edit place: Place, full_at: Reading) {
 }
 
 pub fn Line.leave(edit self, edit place: Place) {
+  claim @start == old @start and @returning.back_by == old @returning.back_by
+  claim @last_answer is none
+
   @last_answer = none
   entry = place.entry.take() else return
   position = @position_of(place) else return
@@ -352,6 +356,15 @@ fn Group.add(edit self, request: Request, position: F64, sign: Sign) {
 }
 
 fn Group.move_origin(edit self, shift: F64) { @totals.weighted_positions -= @totals.shares * shift }
+
+// True if the line's period began no later than this reading, and nothing that it has said or
+// expects would keep a borrower giving way for more than three bursts after it.
+pub spec fn Line.is_valid_at(self, burst: Burst, reading: Int) -> Bool {
+  limit = reading + 3 * burst * credit_per_byte
+  @start <= reading
+    and @returning.back_by <= limit
+    and if @last_answer is some((_, some(deferral))) { deferral.until <= limit }
+}
 
 // True if a borrower is owed just what it was, and is in line just where it was.
 pub spec fn Place.stands_as(self, before: Place) -> Bool {

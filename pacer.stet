@@ -484,6 +484,11 @@ pub fn Pacer.admit(edit self, flow: FlowId, bytes: Size, now: MonotonicTime) -> 
     @waits_for_saving(flow, bytes, micros_of(due))
   }
 
+  // Apart from its peak and any saving, nothing keeps a borrower waiting for over three bursts.
+  claim if result is :wait_until(due) {
+    (old self).is_within_giving_way(flow, bytes, @time(), micros_of(due))
+  }
+
   // A flow that let a saving go to waste is at the back of the queue before the next one starts.
   claim every late: FlowId {
     if result is :wait_until(_)
@@ -896,6 +901,17 @@ spec fn Pacer.waits_for_saving(self, id: FlowId, bytes: Size, due: Int) -> Bool 
     } else {
       tunnel.is_within_burst(max(@clock, first.due), due)
     }
+}
+
+// True if a wait is within the limit on giving way, or isn't a borrower's, or its peak needs it.
+spec fn Pacer.is_within_giving_way(self, id: FlowId, bytes: Size, now: Int, due: Int) -> Bool {
+  home = @tunnel_of(id) else return false
+  tunnel = @tunnels.get(home) else return false
+  flow = @flows.get(id) else return false
+  peak = flow.peak else return true
+  2 * bytes > tunnel.config.burst
+    or peak.allowance(due - 1) < bytes * credit_per_byte
+    or tunnel.is_within_giving_way(now, due)
 }
 
 // True if a flow's buckets hold `bytes`, and it's the flow that its tunnel is saving up for.

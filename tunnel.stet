@@ -166,6 +166,7 @@ internal fn Tunnel.ask_to_borrow(
   claim identical(self, Tunnel { ..old self, line: @line })
   claim peak.meter == old peak.meter and peak.bucket == old peak.bucket
   claim 0 <= result <= 1 << 124
+  claim @is_valid_at(now) and @is_within_giving_way(now, tick_after(now, result))
   claim (result == 0) == (old self).would_lend(old peak.place, request, now)
   claim every later in now..=last_tick {
     @would_lend(peak.place, request, later) == (later >= now + result)
@@ -187,6 +188,7 @@ internal fn Tunnel.keep_place(edit self, edit peak: Peak, request: Request, wait
   proved require peak.is_valid_at(now) and request.bytes <= peak.bucket.size
   claim identical(self, Tunnel { ..old self, line: @line })
   claim peak.meter == old peak.meter and peak.bucket == old peak.bucket
+  claim @is_valid_at(now)
 
   @line.visit(edit peak.place, request, @config.burst, @meter.reading(now))
   @stand_in_line(edit peak, request, wait, now)
@@ -212,9 +214,10 @@ fn Tunnel.stand_in_line(edit self, edit peak: Peak, request: Request, wait: i128
 // Has others go on giving way to a borrower that has just sent, unless its peak would hold back
 // another datagram like that one.
 internal fn Tunnel.expect_back(edit self, edit peak: Peak, request: Request, now: Tick) {
-  proved require @is_valid_at(now) and peak.is_valid_at(now)
+  proved require @is_valid_at(now) and @can_lend(request.bytes) and peak.is_valid_at(now)
   claim identical(self, Tunnel { ..old self, line: @line })
   claim peak.meter == old peak.meter and peak.bucket == old peak.bucket
+  claim @is_valid_at(now)
 
   if peak.meter.rate < @meter.rate and peak.level(now) < credit_for(request.bytes) { return }
   @line.expect_back(edit peak.place, request, @meter.reading(now))
@@ -386,7 +389,9 @@ fn divide(edit lanes: Map<Share, Lane>, rate: Rate, now: Tick) {
 
 // True if nothing in the tunnel has happened later than `now`.
 internal spec fn Tunnel.is_valid_at(self, now: Tick) -> Bool {
-  @bucket.is_valid_at(@meter, now) and every _, lane in @lanes { lane.meter.since <= now }
+  @bucket.is_valid_at(@meter, now)
+    and @line.is_valid_at(@config.burst, @meter.earned_by(now))
+    and every _, lane in @lanes { lane.meter.since <= now }
 }
 
 // The datagram that the tunnel last saved up for, and the time that its sender was told.
@@ -400,6 +405,13 @@ internal spec fn Tunnel.allowance(self, now: Tick) -> Int { @bucket.level_at(@me
 // True if `end` is no later than the tunnel earns a burst from `start`, rounded up.
 internal spec fn Tunnel.is_within_burst(self, start: Int, end: Int) -> Bool {
   @meter.earned_by(end - 1) - @meter.earned_by(start) < @config.burst * credit_per_byte
+}
+
+// True if `end` is no later than the tunnel earns three bursts from `start`, rounded up, or than a
+// microsecond after its saving lapses.
+internal spec fn Tunnel.is_within_giving_way(self, start: Int, end: Int) -> Bool {
+  @meter.earned_by(end - 1) - @meter.earned_by(start) < 3 * @config.burst * credit_per_byte
+    or @is_saving_at(end - 2)
 }
 
 // True if a datagram is due when the bucket holds it, or within a burst of one that's ahead of it.
