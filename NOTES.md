@@ -1,7 +1,8 @@
 # Notes
 
 ## Open questions about the spec
-- Does rule 15 cover a borrower that stops while it's waiting, when the others' timers are late too? The pacer can't tell it from one that's later than the limit. For now the split holds through either alone, and the README warns of both together.
+- Is rule 16's exception acceptable? The pacer can't wake a borrower that it has told to wait. Unless the gateway asks again after giving back, as the README advises, rate goes unused if the datagram had been saved for, or if it had waited for a loan and the others' timers are late.
+- Should rule 15's exception also cover a borrower that waits, is admitted and then stops, every few milliseconds? On coarse timers that loses the split in about 1 random gateway in 1,000, and over 5% of the rate in 1 or 2 in 100. For now the README warns of it.
 
 ## What must always hold
 1. A tunnel's rate is never above its ceiling or below its floor.
@@ -18,7 +19,7 @@
 12. A datagram is given back once at most, and no bucket gets back more than it was charged for it. It then counts as never admitted, so rules 3, 4 and 10 leave it out.
 13. A datagram that's given back never fills room that a larger burst has added since it was admitted.
 14. Giving a tunnel or a flow the settings that it already has only moves the pacer's time on.
-15. Busy borrowers split what's lent by their shares, over a long run, though other flows start and stop, and on a timer that's within the README's limit.
+15. Busy borrowers split what's lent by their shares, over a long run, though other flows start and stop, and on a timer that's within the README's limit. That isn't promised when a borrower stops while it's waiting and the others' timers are late too.
 16. A flow that gives its datagrams straight back leaves that rate for others to borrow, however often it asks. Rules 7, 9 and 11 come first: the tunnel still saves up for such a flow, and waits that were given meanwhile stand until their senders ask again.
 17. No answer tells a borrower to give way for longer than its tunnel takes to earn three bursts, apart from any saving.
 
@@ -59,7 +60,7 @@
 - Its entitlement is what it's owed, plus its share of the waiting datagrams and of half the tunnel's burst. If that covers its datagram, or nobody else is in line, it needn't give way.
 - Otherwise it gives way until the tunnel has earned, above its half, enough for all the waiting datagrams, the missing entitlement and up to a quarter of a burst, or else its bucket is full.
 - It also waits for those that were told to wait during a saving, even if that has ended early, and allows half a burst more if they were told to wait it out.
-- If a borrower that had waited gives back and isn't staying in line, it also waits for those that were in line then, until they're due.
+- It also waits, until they're due, for those that were in line when a borrower that had waited gave back without staying in line.
 - Then it waits for up to a hundredth of a burst more, and a microsecond. The further it's ahead, share for share, the more it waits of that quarter and that hundredth.
 - It stops sooner if the others' time in line runs out and nothing is being saved.
 - That answer stands for the same datagram until another borrower asks or the line changes.
@@ -70,6 +71,6 @@
 - Its bytes go back into each bucket that was charged for it, as far as they fit. A loan puts nothing into the flow's own bucket, and a peak that the flow has gained since gets nothing, even if it had one before.
 - No bucket ends up with more than if it had never been charged.
 - If the flow has moved since, even if it has moved back, only the tunnel that was charged gets the bytes (rule 6). The answer is still the datagram's size, even if that tunnel has been removed.
-- It buys a borrower no more time in line. That stays only for as long as it was early when it last came back, and not once the tunnel's bucket is full. One that has been told to wait since keeps its place.
+- It buys its borrower no time in line. To stay there, the borrower has to ask again within the time that it had to spare when it last came back, and before the tunnel's bucket is full. One that has been told to wait since keeps its place.
 - Nothing else is undone: rates, the flow's turn, what it's owed among the borrowers and any saving stay as they are.
 - Giving back fails for a flow that has been removed. Otherwise it moves the pacer's time on, even if it answers 0.

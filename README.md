@@ -78,7 +78,9 @@ fn main() {
 
 - **Give it back before you admit another** for that flow or on its tunnel, even an empty one. After that the answer is 0, and nothing goes back. So if you admit a batch before sending it, only the last on each tunnel can be given back. Time and other calls may come between.
 - Its bytes go back into each bucket that was charged, as far as they fit, and never leave one with more than if it hadn't been charged. So they never fill room that a larger burst has added since. A loan puts nothing into the flow's own bucket. If the flow has moved since, only the tunnel that it left gets them.
-- Nothing else is undone. The flow has used its turn, and a loan still counts against it among the borrowers. So wait until the socket is ready before you ask again: the pacer doesn't slow a loop that only admits and gives back, and each loan in it costs the flow some of its later part.
+- **Retry when the socket is ready, or on a timer, however short.** What a flow gives straight back is left for others to borrow. Don't retry without a pause, since the pacer doesn't slow a loop that only admits and gives back.
+- Nothing else is undone. The flow has used its turn, and a loan still counts against it among the borrowers, so each one that's given back costs it some of its later part.
+- **After giving back, ask again for flows that are waiting** if the tunnel may have saved up for the datagram, as it usually does for one that's over half of its burst. The waits that it gave meanwhile don't allow for the datagram's coming back, which can leave over half of the rate unused. On a coarse timer, giving back loans that others gave way to can also waste rate, by up to 30% in random trials.
 
 ## Borrowing
 A quiet flow's part of the rate goes unused, unless another flow has a peak. That flow may then borrow what's spare, and sends no faster than its peak in all.
@@ -106,9 +108,9 @@ Read a peak from `flow_config(flow)`, and change it with `configure_flow`. `with
 
 - **A tunnel's burst has to be at least twice a datagram's size for it to be lent,** since a loan must leave half of the burst. A larger datagram waits for its flow's own bucket. To lend all that's spare, make the burst ten or so of the largest datagrams, and keep timers within the limit below.
 - A loan gets the usual `:send`, and is never paid back. Nothing is lent while the tunnel is saving up for a datagram.
-- Busy borrowers split what's lent by their shares, over a long run, though other flows start and stop. Over a short one, a borrower can be ahead or behind by about two of the tunnel's bursts and a few datagrams for each that's waiting. NOTES.md says how they give way.
+- Busy borrowers split what's lent by their shares, over a long run, though other flows start and stop. Over a short one, a borrower can be ahead or behind by about two of the tunnel's bursts and a few datagrams for each that's waiting. Rarely, the order in which borrowers start costs one of them ten or so bursts, once. NOTES.md says how they give way.
 - **A timer may be as late as the tunnel takes to earn half its burst, less two of the borrowers' largest datagrams.** That's 4.5 ms at 1,000,000 bytes per second, with a burst of 15,000 and datagrams of 1,500. Any later and the bucket can fill up, and what would overflow goes to whoever asks first. After a borrower sends, ask for its next datagram before the tunnel has earned that one back.
-- A borrower that stops while it's waiting looks like one that's late, and uses up some of the others' margin. If their timers are late too, a small borrower can gain several datagrams each time.
+- A borrower that stops while it's waiting looks like one that's late, and uses up some of the others' margin. If their timers are late too, the split isn't promised, and a small borrower can gain several datagrams each time. On such timers, one that keeps stopping just after a loan that it waited for can also skew the split, and leave some rate unused.
 - A report that raises the rate makes the waits that were already given too long, which also leaves the overflow to whoever asks first. Ask again after one, if the split matters then.
 - A borrower's peak bucket fills up while it waits, and what overflows goes to the others. So if its part is close to its peak, give it a burst as large as its tunnel's. With only a few datagrams' worth, it can fall well short.
 - The split is worked out in floating point, so keep borrowers' shares within a factor of a billion of each other.
@@ -156,7 +158,7 @@ On a tunnel that's short, each waiting flow may be told to ask again for each da
 
 **Giving back**
 - Giving back answers the size of the flow's last datagram, until another is admitted for that flow or on the tunnel that admitted it, and otherwise 0. A datagram is given back once at most, and no bucket gets back more than it was charged for it.
-- After giving back, each bucket that was charged holds just what it would have without the charge, unless its flow has moved or lost that peak. Rates, turns, the borrowers' standing and any saving stay as they are.
+- After giving back, each bucket that was charged holds just what it would have without the charge, unless its flow has moved or lost that peak. Rates, turns, the loans that count against each borrower and any saving stay as they are.
 
 **Waits**
 
@@ -188,6 +190,7 @@ The rules that span several calls are in proved.stet. The proofs cover calls tha
 - How a turn is worked out, that a flow loses it when its datagram no longer fits, and just when a saving lapses once its sender is due.
 - Which case of `ConfigError` or `NotFound` a call fails with. Whether it fails is proved.
 - Which borrower gives way and for how long within the limit, and so that loans are split by shares, that time away earns nothing, that a lone borrower never gives way, and that one that has gone is forgotten. tests/borrowers.tests has examples, and compares random borrowers' totals with their exact parts. tests/splitting.tests does so while other flows start and stop, and on coarse timers.
+- That others can borrow what's given back, or what a flow that sends a few datagrams at a time leaves. tests/lending.tests has examples, and tests/splitting.tests measures how much of the tunnel random gateways use. Where those flows keep needing loans themselves, it only uses punctual timers.
 - That turns are fair, so that no flow is starved if it asks again when it's told to. tests/gateway.tests bounds every datagram's wait on random busy tunnels, with and without peaks and giving back, where every flow leaves or asks again nearly on time, and no settings change. tests/starving.tests bounds how long a punctual flow goes without sending beside senders that are late or drop datagrams, and through regular reports and settings. That a flow also keeps up its rate is tested in a few examples.
 
 tests/model.tests also checks every answer against a slow model, on random runs of calls, some of which give datagrams back. It uses tiny numbers, a real tunnel's, and any up to the largest that the package accepts, and gives some calls an earlier `now`. While several flows want loans, it only checks that giving way keeps within its limits.

@@ -90,6 +90,11 @@ test "a tunnel still saves up for a full socket, and lends that room to those th
   bytes = each(9000, 15_000)
   var pacer = Pacer(), flows = two_borrowers(edit pacer), now = at(0), admissions = 0
   full = flows.remove(0).flow
+  tunnel = pacer.tunnel_of(full) else panic("it's there")
+  for _ in 0..each(0, 2) {
+    flows.push(add_busy(edit pacer, tunnel, 1, 1200, peak: 1_000_000))
+  }
+
   while now < at(10_000_000) {
     run_until(edit pacer, edit flows, now)
     if pacer.admit(full, bytes, now) is :wait_until(due) {
@@ -97,12 +102,12 @@ test "a tunnel still saves up for a full socket, and lends that room to those th
     } else {
       expect pacer.give_back(full, now) == bytes
       admissions += 1
-      flows[0].asks_at = now
+      for edit busy in flows { busy.asks_at = now }
       now += 1ms
     }
   }
 
-  expect admissions >= 1000 and flows[0].sent >= 10 * 950_000
+  expect admissions >= 1000 and flows.sum(busy => busy.sent) >= 10 * 950_000
 }
 
 test "a flow that sends a few datagrams on each tick doesn't stop the loans of one that asks next" {
