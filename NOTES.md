@@ -1,9 +1,5 @@
 # Notes
 
-## Open questions about the spec
-- Is rule 16's exception acceptable? The pacer can't wake a borrower that it has told to wait. Unless the gateway asks again after giving back, as the README advises, rate goes unused if the datagram had been saved for, or if it had waited for a loan and the others' timers are late.
-- Should rule 15's exception also cover a borrower that waits, is admitted and then stops, every few milliseconds? On coarse timers that loses the split in about 1 random gateway in 1,000, and over 5% of the rate in 1 or 2 in 100. For now the README warns of it.
-
 ## What must always hold
 1. A tunnel's rate is never above its ceiling or below its floor.
 2. A loss report leaves the rate at exactly half of what it was, rounded down, but not below the floor.
@@ -19,8 +15,8 @@
 12. A datagram is given back once at most, and no bucket gets back more than it was charged for it. It then counts as never admitted, so rules 3, 4 and 10 leave it out.
 13. A datagram that's given back never fills room that a larger burst has added since it was admitted.
 14. Giving a tunnel or a flow the settings that it already has only moves the pacer's time on.
-15. Busy borrowers split what's lent by their shares, over a long run, though other flows start and stop, and on a timer that's within the README's limit. That isn't promised when a borrower stops while it's waiting and the others' timers are late too.
-16. A flow that gives its datagrams straight back leaves that rate for others to borrow, however often it asks. Rules 7, 9 and 11 come first: the tunnel still saves up for such a flow, and waits that were given meanwhile stand until their senders ask again.
+15. Busy borrowers split what's lent by their shares, over a long run, though other flows start and stop, and on a timer that's within the README's limit. No timer is within that limit once their datagrams are over a quarter of the tunnel's burst. Nor is the split promised when the others' timers are late and a borrower stops, either while it's waiting or just after it has waited and been admitted.
+16. A flow that gives its datagrams straight back leaves that rate for others to borrow, however often it asks. Rules 7, 9 and 11 come first: the tunnel still saves up for such a flow, and waits that were given meanwhile stand until their senders ask again. So do the waits of those that gave way to its loan, which can leave rate unused if their timers are late.
 17. No answer tells a borrower to give way for longer than its tunnel takes to earn three bursts, apart from any saving.
 
 ## Other rules
