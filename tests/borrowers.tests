@@ -2,7 +2,8 @@
 
 import pacer { FlowConfig, FlowId, Pacer, TunnelConfig, TunnelId }
 import random
-import ./busy { Busy, add_busy, at, full_socket, is_near, limits, run_until }
+import ./busy { Busy, add_busy, full_socket, run_until }
+import ./helpers { at, is_near, limits }
 
 fn borrower(share: Int, peak: Int = 1_000_000) -> FlowConfig {
   FlowConfig(share, burst: 3000).with_peak(peak)

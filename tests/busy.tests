@@ -1,15 +1,8 @@
-// What the tests that keep flows busy share.
+// A simulated sender and the loops that run it, for the tests that keep flows busy.
 
 import pacer { FlowConfig, FlowId, Pacer, TunnelConfig, TunnelId }
 import random
-
-pub fn at(micros: Int) -> MonotonicTime { MonotonicTime.distant_past() + 24h + micros * 1us }
-
-pub fn limits(burst: Int = 15_000) -> TunnelConfig {
-  TunnelConfig(ceiling: 1_000_000, floor: 10_000, step: 50_000, burst: burst)
-}
-
-pub fn is_near(sent: Int, expected: Int) -> Bool { (sent - expected).abs() * 20 <= expected }
+import ./helpers { at }
 
 // A socket refuses some datagrams and then takes some, over and over. Each that it refuses is given
 // straight back, and its flow asks again after `retry`.

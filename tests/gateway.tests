@@ -5,9 +5,9 @@
 
 import pacer { FlowConfig, FlowId, Pacer, TunnelConfig, TunnelId }
 import random
+import ./helpers { start, time_to_earn }
 
 const floor = 1000
-const start = MonotonicTime.distant_past() + 24h
 
 data Sender {
   flow: FlowId,
@@ -31,8 +31,6 @@ data Gateway {
   senders: List<Sender> = [],
   now: MonotonicTime = start,
 }
-
-fn time_to_earn(bytes: Int, rate: Int) -> Duration { (bytes * 1_000_000).ceil_div(rate) * 1us }
 
 fn Gateway.new_sender(edit self, stay: Duration) -> Sender {
   largest = if @rng.below(2) == 0 { @burst / 8 } else { @rng.between(@burst / 8, @burst) }

@@ -2,25 +2,7 @@
 // 15,000. The light flow's rate is 20,000, and its burst is 3,000.
 
 import pacer { FlowConfig, FlowId, Pacer, TunnelId }
-import ./busy { at, limits }
-
-fn light_flow(peak: Int? = none, burst: Int = 3000) -> FlowConfig {
-  FlowConfig(share: 1, burst: burst).with_peak(peak)
-}
-
-// Returns a new tunnel, and a heavy flow that has 49 shares of it.
-fn booked_tunnel(edit pacer: Pacer) -> (TunnelId, FlowId) {
-  tunnel = pacer.add_tunnel(limits())
-  (tunnel, pacer.add_flow(tunnel, FlowConfig(share: 49, burst: 15_000), at(0)))
-}
-
-// Returns a pacer, its tunnel, the light flow and the heavy one.
-fn two_flows(peak: Int? = none) -> (Pacer, TunnelId, FlowId, FlowId) {
-  var pacer = Pacer()
-  (tunnel, heavy) = booked_tunnel(edit pacer)
-  light = pacer.add_flow(tunnel, light_flow(peak), at(0))
-  (pacer, tunnel, light, heavy)
-}
+import ./helpers { at, booked_tunnel, light_flow, limits, two_flows }
 
 test "a datagram that's given back can be admitted again at once" {
   var (pacer, _, light, _) = two_flows()

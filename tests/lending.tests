@@ -2,14 +2,13 @@
 
 import pacer { Pacer, TunnelConfig }
 import random
-import ./busy {
-  Busy, Socket, add_busy, at, full_socket, is_near, limits, run_shuffled_until, run_until,
-}
+import ./busy { Busy, Socket, add_busy, full_socket, run_shuffled_until, run_until }
+import ./helpers { at, is_near, limits }
 
 const minute = 60_000_000
 
 // Returns a flow with this share and peak, and a borrower with a share of 3. A third flow is quiet.
-fn two_borrowers(
+fn flow_and_borrower(
   edit pacer: Pacer,
   ceiling: Int = 1_000_000,
   share: Int = 1,
@@ -25,21 +24,21 @@ fn two_borrowers(
 
 test "one full socket doesn't stop another flow's loans" {
   var pacer = Pacer()
-  var flows = two_borrowers(edit pacer, peak: each(some(1_000_000), some(10_000), none))
+  var flows = flow_and_borrower(edit pacer, peak: each(some(1_000_000), some(10_000), none))
   flows[0].socket = full_socket(retry: each(100us, 1000us, 1399us, 2000us))
   run_until(edit pacer, edit flows, at(minute))
   expect flows[1].sent >= 60 * 950_000
 }
 
 test "one full socket doesn't stop the loans on a slow tunnel" {
-  var pacer = Pacer(), flows = two_borrowers(edit pacer, ceiling: 100_000)
+  var pacer = Pacer(), flows = flow_and_borrower(edit pacer, ceiling: 100_000)
   flows[0].socket = full_socket(retry: 10ms)
   run_until(edit pacer, edit flows, at(minute))
   expect flows[1].sent >= 60 * 95_000
 }
 
 test "the others split what a full socket leaves by their shares" {
-  var pacer = Pacer(), flows = two_borrowers(edit pacer), rng = random.new(1)
+  var pacer = Pacer(), flows = flow_and_borrower(edit pacer), rng = random.new(1)
   tunnel = pacer.tunnel_of(flows[0].flow) else panic("it's there")
   flows.push(add_busy(edit pacer, tunnel, 1, 1200, peak: 1_000_000))
   flows[0].socket = full_socket(retry: 1ms)
@@ -53,14 +52,14 @@ test "the others split what a full socket leaves by their shares" {
 }
 
 test "a socket that takes one datagram in a hundred leaves the rest for others" {
-  var pacer = Pacer(), flows = two_borrowers(edit pacer)
+  var pacer = Pacer(), flows = flow_and_borrower(edit pacer)
   flows[0] = Busy { ..flows[0], gap: 1ms, socket: Socket { refuses: 99, retry: 1ms } }
   run_until(edit pacer, edit flows, at(minute))
   expect 60 * 13_000 <= flows[0].sent <= 60 * 14_000 and flows[1].sent >= 60 * 935_000
 }
 
 test "a borrower has its part again once its socket has cleared" {
-  var pacer = Pacer(), flows = two_borrowers(edit pacer)
+  var pacer = Pacer(), flows = flow_and_borrower(edit pacer)
   run_until(edit pacer, edit flows, at(19_999_999))
   flows[0].socket = full_socket(retry: 1ms)
   run_until(edit pacer, edit flows, at(39_999_999))
@@ -70,7 +69,7 @@ test "a borrower has its part again once its socket has cleared" {
 }
 
 test "a full socket doesn't stop the loans of a flow that asks before the datagram is given back" {
-  var pacer = Pacer(), flows = two_borrowers(edit pacer, share: 46)
+  var pacer = Pacer(), flows = flow_and_borrower(edit pacer, share: 46)
   run_until(edit pacer, edit flows, at(1_000_000))
   full = flows.remove(0).flow
   flows[0].sent = 0
@@ -88,7 +87,7 @@ test "a full socket doesn't stop the loans of a flow that asks before the datagr
 
 test "a tunnel still saves up for a full socket, and lends that room to those that ask again" {
   bytes = each(9000, 15_000)
-  var pacer = Pacer(), flows = two_borrowers(edit pacer), now = at(0), admissions = 0
+  var pacer = Pacer(), flows = flow_and_borrower(edit pacer), now = at(0), admissions = 0
   full = flows.remove(0).flow
   tunnel = pacer.tunnel_of(full) else panic("it's there")
   for _ in 0..each(0, 2) {
@@ -112,7 +111,7 @@ test "a tunnel still saves up for a full socket, and lends that room to those th
 
 test "a flow that sends a few datagrams on each tick doesn't stop the loans of one that asks next" {
   timer = each(1000, 4000)
-  var pacer = Pacer(), flows = two_borrowers(edit pacer, share: 46)
+  var pacer = Pacer(), flows = flow_and_borrower(edit pacer, share: 46)
   flows[0].bytes = 200
   flows[1].timer = timer
 

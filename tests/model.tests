@@ -147,13 +147,13 @@ fn Model.charge(edit self, id: FlowId, bytes: Int, real: Verdict) -> Verdict {
 
   cost = bytes * million
   delay = cost / rate - cost / tunnel.rate
-  peak_wait = flow.config.peak.map(peak => time_to_earn(cost - flow.peak_level, peak)) else 0
+  peak_wait = flow.config.peak.map(peak => micros_to_earn(cost - flow.peak_level, peak)) else 0
   is_own = cost <= flow.level
-  var tunnel_wait = time_to_earn(cost - tunnel.level, tunnel.rate)
+  var tunnel_wait = micros_to_earn(cost - tunnel.level, tunnel.rate)
   if tunnel.hold is some(hold) and hold.flow != id and hold.turn <= flow.queued_at + delay {
     var hold_wait = tunnel.time_to_lapse()
     if cost + hold.cost <= tunnel.config.burst * million {
-      hold_wait = min(hold_wait, time_to_earn(cost + hold.cost - tunnel.level, tunnel.rate))
+      hold_wait = min(hold_wait, micros_to_earn(cost + hold.cost - tunnel.level, tunnel.rate))
     }
 
     tunnel_wait = max(tunnel_wait, hold_wait)
@@ -168,7 +168,7 @@ fn Model.charge(edit self, id: FlowId, bytes: Int, real: Verdict) -> Verdict {
     }
   }
 
-  var wait = max(time_to_earn(cost - flow.level, rate), tunnel_wait)
+  var wait = max(micros_to_earn(cost - flow.level, rate), tunnel_wait)
   if not is_own and flow.config.peak is not none and tunnel.loan_wait(cost) is some(loan_wait) {
     longest = if real == :wait_until(time_at(end_of_time)) { wait } else { real_wait }
     wait = min(wait, max(loan_wait, min(longest, tunnel.longest_giving_way(id))))
@@ -208,14 +208,14 @@ fn Model.charge(edit self, id: FlowId, bytes: Int, real: Verdict) -> Verdict {
 }
 
 fn ModelTunnel.time_to_lapse(self) -> i128 {
-  @hold.map(hold => max(hold.due_in, 0) + time_to_earn(hold.grace, @rate)) else 0
+  @hold.map(hold => max(hold.due_in, 0) + micros_to_earn(hold.grace, @rate)) else 0
 }
 
 // A loan has to leave half of the burst, and can't go while the tunnel is saving up.
 fn ModelTunnel.loan_wait(self, cost: i128) -> i128? {
   needed = cost + @config.burst * million / 2
   if needed > @config.burst * million { return none }
-  max(time_to_earn(needed - @level, @rate), @time_to_lapse())
+  max(micros_to_earn(needed - @level, @rate), @time_to_lapse())
 }
 
 // A borrower only gives way to another that may be in line, and not for long once the tunnel's
@@ -226,8 +226,8 @@ fn ModelTunnel.longest_giving_way(self, id: FlowId) -> i128 {
     else return 0
   full = @config.burst * million
   longest = min(
-    time_to_earn(remaining, @rate),
-    time_to_earn(max(full - @level, max(@awaited, @last_awaited)) + full / 100, @rate) + 1,
+    micros_to_earn(remaining, @rate),
+    micros_to_earn(max(full - @level, max(@awaited, @last_awaited)) + full / 100, @rate) + 1,
   )
   max(longest, @time_to_lapse() + 1)
 }
@@ -251,7 +251,7 @@ fn Model.drop_misfit(edit self, id: TunnelId) {
   flow.queued_at = @micros
 }
 
-fn time_to_earn(amount: i128, rate: Int) -> i128 { (amount + rate - 1) / rate }
+fn micros_to_earn(amount: i128, rate: Int) -> i128 { (amount + rate - 1) / rate }
 
 // The least and the most that a trial draws for each number. `headroom` is from floor to ceiling.
 data Scale {

@@ -1,28 +1,11 @@
 // Examples of peaks and loans, on a tunnel of 1,000,000 bytes per second with a burst of 15,000.
 
 import pacer { FlowConfig, FlowId, Pacer, TunnelId }
-import ./busy { Busy, at, limits, run_until }
-
-fn light_flow(peak: Int? = 500_000, burst: Int = 3000) -> FlowConfig {
-  FlowConfig(share: 1, burst: burst).with_peak(peak)
-}
-
-// Returns a new tunnel, and a flow with no peak that has 49 shares of it.
-fn booked_tunnel(edit pacer: Pacer) -> (TunnelId, FlowId) {
-  tunnel = pacer.add_tunnel(limits())
-  (tunnel, pacer.add_flow(tunnel, FlowConfig(share: 49, burst: 15_000), at(0)))
-}
-
-// Returns a pacer, its tunnel, a flow with these settings, and the flow that has 49 shares.
-fn two_flows(config: FlowConfig) -> (Pacer, TunnelId, FlowId, FlowId) {
-  var pacer = Pacer()
-  (tunnel, heavy) = booked_tunnel(edit pacer)
-  light = pacer.add_flow(tunnel, config, at(0))
-  (pacer, tunnel, light, heavy)
-}
+import ./busy { Busy, run_until }
+import ./helpers { at, booked_tunnel, light_flow, two_flows }
 
 test "a peak below a flow's rate caps it, until it's taken away" {
-  var (pacer, _, light, _) = two_flows(light_flow(peak: 10_000))
+  var (pacer, _, light, _) = two_flows(peak: 10_000)
   expect pacer.flow_config(light)?.peak == 10_000 and pacer.flow_rate(light) == 20_000
   expect pacer.admit(light, 3000, at(0)) == :send
   expect pacer.admit(light, 1500, at(0)) == :wait_until(at(150_000))
@@ -34,14 +17,14 @@ test "a peak below a flow's rate caps it, until it's taken away" {
 }
 
 test "a peak bucket keeps what fits when settings change, and refills at the new peak" {
-  var (pacer, _, light, _) = two_flows(light_flow(peak: 10_000))
+  var (pacer, _, light, _) = two_flows(peak: 10_000)
   expect pacer.admit(light, 3000, at(0)) == :send
   pacer.configure_flow(light, light_flow(peak: 1000, burst: 6000), at(100_000))
   expect pacer.admit(light, 1500, at(100_000)) == :wait_until(at(600_000))
 }
 
 test "a tunnel doesn't save up for a datagram that the peak bucket doesn't hold" {
-  var (pacer, _, light, heavy) = two_flows(light_flow(peak: 1000))
+  var (pacer, _, light, heavy) = two_flows(peak: 1000)
   expect pacer.admit(light, 3000, at(0)) == :send
   expect pacer.admit(heavy, 15_000, at(200_000)) == :send
   expect pacer.admit(light, 1500, at(200_000)) == :wait_until(at(1_500_000))
@@ -50,7 +33,7 @@ test "a tunnel doesn't save up for a datagram that the peak bucket doesn't hold"
 
 test "a flow whose own bucket is empty borrows at its peak" {
   (peak, due) = each((some(500_000), 3000), (none, 75_000))
-  var (pacer, _, light, _) = two_flows(light_flow(peak))
+  var (pacer, _, light, _) = two_flows(peak)
   expect pacer.admit(light, 1500, at(0)) == :send and pacer.admit(light, 1500, at(0)) == :send
   expect pacer.admit(light, 1500, at(0)) == :wait_until(at(due))
   expect pacer.admit(light, 1500, at(due - 1)) == :wait_until(at(due))
@@ -60,7 +43,7 @@ test "a flow whose own bucket is empty borrows at its peak" {
 
 // The light flow has emptied its own bucket, and the two of them have emptied the tunnel's.
 fn drained_tunnel() -> (Pacer, TunnelId, FlowId, FlowId) {
-  var (pacer, tunnel, light, heavy) = two_flows(light_flow())
+  var (pacer, tunnel, light, heavy) = two_flows(peak: 500_000)
   expect pacer.admit(light, 3000, at(0)) == :send and pacer.admit(heavy, 12_000, at(0)) == :send
   (pacer, tunnel, light, heavy)
 }
@@ -91,28 +74,28 @@ test "nothing is lent while the tunnel is saving up" {
 }
 
 test "a moved flow's peak bucket starts empty" {
-  var (pacer, _, light, _) = two_flows(light_flow())
+  var (pacer, _, light, _) = two_flows(peak: 500_000)
   (other, _) = booked_tunnel(edit pacer)
   pacer.move_flow(light, other, at(0))
   expect pacer.admit(light, 1500, at(0)) == :wait_until(at(3000))
 }
 
 test "a new peak starts with what the flow's own bucket holds" {
-  var (pacer, _, light, _) = two_flows(light_flow(peak: none))
+  var (pacer, _, light, _) = two_flows(peak: none)
   expect pacer.admit(light, 3000, at(0)) == :send
-  pacer.configure_flow(light, light_flow(), at(0))
+  pacer.configure_flow(light, light_flow(peak: 500_000), at(0))
   expect pacer.admit(light, 1500, at(0)) == :wait_until(at(3000))
 }
 
 test "a datagram that's larger than half of the tunnel's burst is never a loan" {
-  var (pacer, _, light, _) = two_flows(light_flow(burst: 8000))
+  var (pacer, _, light, _) = two_flows(peak: 500_000, burst: 8000)
   expect pacer.admit(light, 8000, at(0)) == :send
   expect pacer.admit(light, 7500, at(0)) == :wait_until(at(15_000))
   expect pacer.admit(light, 7501, at(0)) == :wait_until(at(375_050))
 }
 
 test "a loan is never charged to the flow's own bucket" {
-  var (pacer, _, light, _) = two_flows(light_flow())
+  var (pacer, _, light, _) = two_flows(peak: 500_000)
   expect pacer.admit(light, 3000, at(0)) == :send and pacer.admit(light, 3000, at(6000)) == :send
   pacer.configure_flow(light, light_flow(peak: none), at(6000))
   expect pacer.admit(light, 1500, at(6000)) == :wait_until(at(75_000))
@@ -120,7 +103,7 @@ test "a loan is never charged to the flow's own bucket" {
 
 test "one busy flow can use a tunnel that's otherwise quiet, but only if it has a peak" {
   (peak, least, most) = each((some(1_000_000), 9_900_000, 10_003_000), (none, 202_800, 202_800))
-  var (pacer, _, light, _) = two_flows(light_flow(peak))
+  var (pacer, _, light, _) = two_flows(peak)
   var flows = [Busy { flow: light, bytes: 1200 }]
   run_until(edit pacer, edit flows, at(10_000_000))
   expect least <= flows[0].sent <= most

@@ -2,12 +2,11 @@
 
 import pacer { FlowConfig, Pacer, TunnelConfig, TunnelId }
 import random
-import ./busy {
-  Busy, Socket, add_busy, at, is_near, limits, run_passes_until, run_shuffled_until, run_until,
-}
+import ./busy { Busy, Socket, add_busy, run_passes_until, run_shuffled_until, run_until }
+import ./helpers { at, is_near, limits }
 
 // Returns borrowers with shares of 1 and 100, and a third flow with no peak.
-fn three_flows(edit pacer: Pacer, bytes: Size, third_share: Int) -> List<Busy> {
+fn borrowers_and_plain_flow(edit pacer: Pacer, bytes: Size, third_share: Int) -> List<Busy> {
   tunnel = pacer.add_tunnel(limits())
   [
     add_busy(edit pacer, tunnel, 1, bytes, peak: 1_000_000),
@@ -19,7 +18,7 @@ fn three_flows(edit pacer: Pacer, bytes: Size, third_share: Int) -> List<Busy> {
 test "a flow that starts and stops doesn't hand the loans to the smallest borrower" {
   (busy_for, quiet_for, most) = each((100ms, 50ms, 7500), (1s, 500ms, 8500))
   is_shuffled = each(false, true)
-  var pacer = Pacer(), flows = three_flows(edit pacer, 1200, 100), rng = random.new(1)
+  var pacer = Pacer(), flows = borrowers_and_plain_flow(edit pacer, 1200, 100), rng = random.new(1)
   flows[2].spells = (busy_for, quiet_for)
   if is_shuffled {
     run_shuffled_until(edit pacer, edit flows, at(600_000_000), edit rng)
@@ -33,7 +32,8 @@ test "a flow that starts and stops doesn't hand the loans to the smallest borrow
 test "a coarse timer doesn't lose the split" {
   timer = each(1000, 2000, 3000, 4000)
   var pacer = Pacer()
-  var flows = three_flows(edit pacer, 1500, 100_000)[..2].map(busy => Busy { ..busy, timer })
+  var flows =
+    borrowers_and_plain_flow(edit pacer, 1500, 100_000)[..2].map(busy => Busy { ..busy, timer })
   run_passes_until(edit pacer, edit flows, at(600_000_000))
   expect 600 * 7500 <= flows[0].sent <= 600 * 12_500 and flows[1].sent >= 600 * 950_000
 }
@@ -80,7 +80,8 @@ test "nor does a large borrower that stops while it's waiting" {
 test "nor does a large borrower whose socket refuses a datagram now and then" {
   timer = each(1, 3000)
   var pacer = Pacer()
-  var flows = three_flows(edit pacer, 1500, 100_000)[..2].map(busy => Busy { ..busy, timer })
+  var flows =
+    borrowers_and_plain_flow(edit pacer, 1500, 100_000)[..2].map(busy => Busy { ..busy, timer })
   flows[1].socket = Socket { refuses: each(1, 3), takes: each(1, 9) }
   run_passes_until(edit pacer, edit flows, at(60_000_000))
 

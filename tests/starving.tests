@@ -2,10 +2,11 @@
 
 import pacer { FlowConfig, Pacer, TunnelConfig, TunnelId }
 import random
-import ./busy { Busy, add_busy, at, limits, run_until }
+import ./busy { Busy, add_busy, run_until }
+import ./helpers { at, limits, time_to_earn }
 
 // Returns flows whose rates are 800,000, 100,000 and 100,000. The last sends whole bursts.
-fn three_flows(edit pacer: Pacer, second_bytes: Size) -> List<Busy> {
+fn flows_beside_whole_bursts(edit pacer: Pacer, second_bytes: Size) -> List<Busy> {
   tunnel = pacer.add_tunnel(limits())
   [
     add_busy(edit pacer, tunnel, 8, 1500),
@@ -15,21 +16,21 @@ fn three_flows(edit pacer: Pacer, second_bytes: Size) -> List<Busy> {
 }
 
 test "a sender that's always late doesn't stop a punctual flow" {
-  var pacer = Pacer(), flows = three_flows(edit pacer, 1500)
+  var pacer = Pacer(), flows = flows_beside_whole_bursts(edit pacer, 1500)
   flows[2].lateness = 16ms
   run_until(edit pacer, edit flows, at(600_000_000))
   expect flows[1].sent >= 600 * 50_000
 }
 
 test "a sender that drops what's told to wait doesn't stop a punctual flow" {
-  var pacer = Pacer(), flows = three_flows(edit pacer, 9000)
+  var pacer = Pacer(), flows = flows_beside_whole_bursts(edit pacer, 9000)
   flows[2] = Busy { ..flows[2], drops: true, gap: 30ms, asks_at: at(1000) }
   run_until(edit pacer, edit flows, at(600_000_000))
   expect flows[1].sent >= 600 * 50_000
 }
 
 test "punctual flows get their rates, though one sends whole bursts" {
-  var pacer = Pacer(), flows = three_flows(edit pacer, 1500)
+  var pacer = Pacer(), flows = flows_beside_whole_bursts(edit pacer, 1500)
   run_until(edit pacer, edit flows, at(600_000_000))
   for index, rate in [800_000, 100_000, 100_000] {
     expect (flows[index].sent - 600 * rate).abs() * 50 <= 600 * rate
@@ -119,8 +120,6 @@ const floor = 10_000
 const burst = 15_000
 const run_micros = 300_000_000
 
-fn time_to_earn(bytes: Int) -> Duration { bytes * 1_000_000 / floor * 1us }
-
 data Gateway { rng: random.Rng, pacer: Pacer, tunnel: TunnelId, flows: List<Busy> = [] }
 
 // Returns a gateway with a few punctual flows. Its tunnel's rate can climb to `ceiling`.
@@ -152,7 +151,7 @@ fn Gateway.expect_none_starved(self) {
   for busy in @flows.filter(
     busy => busy.lateness == 0s and not busy.drops and not busy.may_not_fit
   ) {
-    longest = time_to_earn(busy.bytes * shares / @share_of(busy) + 2 * burst * @flows.size)
+    longest = time_to_earn(busy.bytes * shares / @share_of(busy) + 2 * burst * @flows.size, floor)
     expect busy.longest_silence(at(run_micros)) <= longest
   }
 }
@@ -161,7 +160,7 @@ fn Gateway.expect_none_starved(self) {
 fn Gateway.add_unreliable_flows(edit self) {
   for _ in 0..@rng.between(1, 3) {
     busy = @any_flow()
-    delay = time_to_earn(@rng.between(1, 3 * burst))
+    delay = time_to_earn(@rng.between(1, 3 * burst), floor)
     if @rng.below(2) == 0 {
       @flows.push(Busy { ..busy, lateness: delay })
     } else {

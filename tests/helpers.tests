@@ -1,0 +1,36 @@
+// The times, settings and pacers that tests of several subjects start from.
+
+import pacer { FlowConfig, FlowId, Pacer, TunnelConfig, TunnelId }
+
+pub const start = MonotonicTime.distant_past() + 24h
+
+pub fn at(micros: Int) -> MonotonicTime { start + micros * 1us }
+
+pub fn time_to_earn(bytes: Int, rate: Int) -> Duration { (bytes * 1_000_000).ceil_div(rate) * 1us }
+
+// True if it's within 5%.
+pub fn is_near(sent: Int, expected: Int) -> Bool { (sent - expected).abs() * 20 <= expected }
+
+// The usual tunnel, which earns a byte each microsecond.
+pub fn limits(burst: Int = 15_000) -> TunnelConfig {
+  TunnelConfig(ceiling: 1_000_000, floor: 10_000, step: 50_000, burst: burst)
+}
+
+// On a booked tunnel, this flow's rate is 20,000.
+pub fn light_flow(peak: Int? = none, burst: Int = 3000) -> FlowConfig {
+  FlowConfig(share: 1, burst: burst).with_peak(peak)
+}
+
+// Returns a new tunnel, and a heavy flow that has 49 shares of it.
+pub fn booked_tunnel(edit pacer: Pacer) -> (TunnelId, FlowId) {
+  tunnel = pacer.add_tunnel(limits())
+  (tunnel, pacer.add_flow(tunnel, FlowConfig(share: 49, burst: 15_000), at(0)))
+}
+
+// Returns a pacer, its tunnel, the light flow and the heavy one.
+pub fn two_flows(peak: Int? = none, burst: Int = 3000) -> (Pacer, TunnelId, FlowId, FlowId) {
+  var pacer = Pacer()
+  (tunnel, heavy) = booked_tunnel(edit pacer)
+  light = pacer.add_flow(tunnel, light_flow(peak, burst), at(0))
+  (pacer, tunnel, light, heavy)
+}
