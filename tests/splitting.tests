@@ -1,8 +1,9 @@
 // Busy borrowers get what's spare and split it by their shares, whatever goes on around them.
 
-import pacer { FlowConfig, Pacer, TunnelConfig, TunnelId }
+import pacer { FlowConfig, Pacer, TunnelConfig }
 import random
 import ./busy { Busy, Socket, add_busy, run_passes_until, run_shuffled_until, run_until }
+import ./gateway { Gateway }
 import ./helpers { at, is_near, limits }
 
 // Returns borrowers with shares of 1 and 100, and a third flow with no peak.
@@ -91,18 +92,9 @@ test "nor does a large borrower whose socket refuses a datagram now and then" {
 
 // The rest draw gateways that have a few busy borrowers, whose peaks never hold them back.
 
-data Gateway {
-  rng: random.Rng,
-  pacer: Pacer,
-  tunnel: TunnelId,
-  flows: List<Busy> = [],
-  run_micros: Int = 10_000_000,
-}
-
-fn Gateway.new(seed: u64, largest: Size) -> Gateway {
-  var pacer = Pacer()
-  tunnel = pacer.add_tunnel(limits())
-  var gateway = Gateway { rng: random.new(seed), pacer, tunnel }
+// Returns a gateway with a few busy borrowers, whose peaks never hold them back.
+fn borrowing_gateway(seed: u64, largest: Size) -> Gateway {
+  var gateway = Gateway(random.new(seed), limits(), run_micros: 10_000_000)
   for _ in 0..gateway.rng.between(2, 4) {
     gateway.flows.push(gateway.any_flow([1, 1, 3, 10, 100, 100], largest, peak: 2_000_000))
   }
@@ -181,10 +173,6 @@ fn Gateway.run_on_timers(edit self, largest: Size) {
   run_passes_until(edit @pacer, edit @flows, at(@run_micros))
 }
 
-fn Gateway.share_of(self, busy: Busy) -> Int {
-  @pacer.flow_config(busy.flow)?.share else panic("it's there")
-}
-
 // Returns how many bytes off each borrower is that isn't within 5% of its part, apart from what
 // it's ahead or behind by when the run stops. By the notes, that's what it can be owed, its
 // entitlement, and the entitlement that it lacked when new.
@@ -206,14 +194,14 @@ fn Gateway.expect_split_by_shares(self) { expect @wrong_parts() == [] }
 fn Gateway.percent_used(self) -> Int { @flows.sum(busy => busy.sent) * 100 / @run_micros }
 
 test "busy borrowers get their shares, though other flows start and stop" (seed: u64) {
-  var gateway = Gateway(seed, largest: 7500)
+  var gateway = borrowing_gateway(seed, largest: 7500)
   gateway.add_flows_that_stop(largest: 15_000)
   gateway.run()
   gateway.expect_split_by_shares()
 }
 
 test "busy borrowers get their shares, though other borrowers start and stop" (seed: u64) {
-  var gateway = Gateway(seed, largest: 7500)
+  var gateway = borrowing_gateway(seed, largest: 7500)
   gateway.add_flows_that_stop(largest: 7500, peak: 1_000_000)
   gateway.run()
   gateway.expect_split_by_shares()
@@ -221,14 +209,14 @@ test "busy borrowers get their shares, though other borrowers start and stop" (s
 
 test "busy borrowers get their shares on a timer that's within the limit" (seed: u64) {
   largest = each(1500, 3000)
-  var gateway = Gateway(seed, largest)
+  var gateway = borrowing_gateway(seed, largest)
   if gateway.rng.below(2) == 0 { gateway.add_flows_that_stop(largest: 15_000) }
   gateway.run_on_timers(largest)
   gateway.expect_split_by_shares()
 }
 
 test "busy borrowers split the whole tunnel beside full sockets, however those retry" (seed: u64) {
-  var gateway = Gateway(seed, largest: 1500)
+  var gateway = borrowing_gateway(seed, largest: 1500)
   gateway.add_flows_that_give_back(largest: 1500, takes: 0)
   gateway.run_micros = 3_000_000
   if gateway.rng.below(2) == 0 { gateway.run() } else { gateway.run_on_timers(largest: 1500) }
@@ -237,7 +225,7 @@ test "busy borrowers split the whole tunnel beside full sockets, however those r
 }
 
 test "busy borrowers split what's left by sockets that are full now and then" (seed: u64) {
-  var gateway = Gateway(seed, largest: 1500)
+  var gateway = borrowing_gateway(seed, largest: 1500)
   gateway.add_flows_that_give_back(largest: 1500, takes: gateway.rng.between(1, 3))
   gateway.run()
   expect gateway.percent_used() >= 95
@@ -252,7 +240,7 @@ test "busy borrowers split what's left by sockets that are full now and then" (s
 }
 
 test "busy borrowers split what's left by flows that send a few datagrams each tick" (seed: u64) {
-  var gateway = Gateway(seed, largest: 1500)
+  var gateway = borrowing_gateway(seed, largest: 1500)
   gateway.add_flows_that_send_batches()
   gateway.run_micros = 3_000_000
 

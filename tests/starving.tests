@@ -1,8 +1,9 @@
 // A flow that asks again when it's told to keeps sending, whatever goes on around it.
 
-import pacer { FlowConfig, Pacer, TunnelConfig, TunnelId }
+import pacer { FlowConfig, Pacer, TunnelConfig }
 import random
 import ./busy { Busy, add_busy, run_until }
+import ./gateway { Gateway }
 import ./helpers { at, limits, time_to_earn }
 
 // Returns flows whose rates are 800,000, 100,000 and 100,000. The last sends whole bursts.
@@ -118,30 +119,22 @@ test "a tunnel goes on saving up when settings are repeated" {
 
 const floor = 10_000
 const burst = 15_000
-const run_micros = 300_000_000
-
-data Gateway { rng: random.Rng, pacer: Pacer, tunnel: TunnelId, flows: List<Busy> = [] }
 
 // Returns a gateway with a few punctual flows. Its tunnel's rate can climb to `ceiling`.
-fn Gateway.new(seed: u64, ceiling: Int) -> Gateway {
-  var rng = random.new(seed), pacer = Pacer()
+fn punctual_gateway(seed: u64, ceiling: Int) -> Gateway {
+  var rng = random.new(seed)
   step = rng.between(floor, 10 * floor)
-  tunnel = pacer.add_tunnel(TunnelConfig(ceiling, floor, step, burst))
-  var gateway = Gateway { rng, pacer, tunnel }
-  for _ in 0..gateway.rng.between(1, 3) { gateway.flows.push(gateway.any_flow()) }
+  var gateway = Gateway(rng, TunnelConfig(ceiling, floor, step, burst), run_micros: 300_000_000)
+  for _ in 0..gateway.rng.between(1, 3) { gateway.flows.push(gateway.any_punctual_flow()) }
   gateway
 }
 
 // Its datagrams still fit if a burst is lowered by 1.
-fn Gateway.any_flow(edit self) -> Busy {
+fn Gateway.any_punctual_flow(edit self) -> Busy {
   bytes = @rng.choice([1500, burst - 1, @rng.between(500, burst - 1)]) else panic("there are three")
   var config = FlowConfig(share: 1 << @rng.below(3), burst)
   if @rng.below(4) == 0 { config = config.with_peak(@rng.between(floor, 20 * floor)) }
   Busy { flow: @pacer.add_flow(@tunnel, config, at(0)), bytes }
-}
-
-fn Gateway.share_of(self, busy: Busy) -> Int {
-  @pacer.flow_config(busy.flow)?.share else panic("it's there")
 }
 
 // A datagram waits for its flow's share to pay for it. The tunnel may then save up for it and for
@@ -152,14 +145,14 @@ fn Gateway.expect_none_starved(self) {
     busy => busy.lateness == 0s and not busy.drops and not busy.may_not_fit
   ) {
     longest = time_to_earn(busy.bytes * shares / @share_of(busy) + 2 * burst * @flows.size, floor)
-    expect busy.longest_silence(at(run_micros)) <= longest
+    expect busy.longest_silence(at(@run_micros)) <= longest
   }
 }
 
 // Adds flows that are always late, or drop each datagram that's told to wait.
 fn Gateway.add_unreliable_flows(edit self) {
   for _ in 0..@rng.between(1, 3) {
-    busy = @any_flow()
+    busy = @any_punctual_flow()
     delay = time_to_earn(@rng.between(1, 3 * burst), floor)
     if @rng.below(2) == 0 {
       @flows.push(Busy { ..busy, lateness: delay })
@@ -172,9 +165,9 @@ fn Gateway.add_unreliable_flows(edit self) {
 }
 
 test "no punctual flow is starved, however late the others are" (seed: u64) {
-  var gateway = Gateway(seed, ceiling: floor)
+  var gateway = punctual_gateway(seed, ceiling: floor)
   gateway.add_unreliable_flows()
-  run_until(edit gateway.pacer, edit gateway.flows, at(run_micros))
+  run_until(edit gateway.pacer, edit gateway.flows, at(gateway.run_micros))
   gateway.expect_none_starved()
 }
 
@@ -201,36 +194,36 @@ fn Gateway.make(edit self, change: Change, now: MonotonicTime) {
 fn Gateway.run_with(edit self, changes: [Change]) {
   cycle = List.filled_by(@rng.between(2, 8), _ => @rng.choice(changes) else panic("there are some"))
   period = @rng.between(50_000, 1_000_000)
-  @flows.push(Busy { ..@any_flow(), bytes: @rng.between(500, 1500) })
-  for index in 0..run_micros.ceil_div(period) {
+  @flows.push(Busy { ..@any_punctual_flow(), bytes: @rng.between(500, 1500) })
+  for index in 0..@run_micros.ceil_div(period) {
     now = at(index * period)
     @make(cycle[index % cycle.size], now)
     replace_flow(edit @pacer, edit @flows[@flows.size - 1], now)
-    run_until(edit @pacer, edit @flows, min(now + (period - 1) * 1us, at(run_micros)))
+    run_until(edit @pacer, edit @flows, min(now + (period - 1) * 1us, at(@run_micros)))
   }
 }
 
 test "no punctual flow is starved, whatever reports come" (seed: u64) {
-  var gateway = Gateway(seed, ceiling: 20 * floor)
+  var gateway = punctual_gateway(seed, ceiling: 20 * floor)
   gateway.run_with([:loss, :loss, :clean])
   gateway.expect_none_starved()
 }
 
 test "no punctual flow is starved, whatever settings come" (seed: u64) {
-  var gateway = Gateway(seed, ceiling: floor)
+  var gateway = punctual_gateway(seed, ceiling: floor)
   gateway.run_with([:tunnel_settings, :flow_settings])
   gateway.expect_none_starved()
 }
 
 test "no punctual flow is starved by one whose datagrams keep ceasing to fit" (seed: u64) {
-  var gateway = Gateway(seed, ceiling: floor)
-  gateway.flows.push(Busy { ..gateway.any_flow(), bytes: burst, may_not_fit: true })
+  var gateway = punctual_gateway(seed, ceiling: floor)
+  gateway.flows.push(Busy { ..gateway.any_punctual_flow(), bytes: burst, may_not_fit: true })
   gateway.run_with([:tunnel_settings, :flow_settings])
   gateway.expect_none_starved()
 }
 
 test "no punctual flow is starved by late senders, reports and settings together" (seed: u64) {
-  var gateway = Gateway(seed, ceiling: 20 * floor)
+  var gateway = punctual_gateway(seed, ceiling: 20 * floor)
   gateway.add_unreliable_flows()
   gateway.run_with(Change.all)
   gateway.expect_none_starved()
