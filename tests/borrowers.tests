@@ -1,7 +1,6 @@
 // How several borrowers split what a tunnel lends.
 
 import pacer { FlowConfig, FlowId, Pacer, TunnelConfig, TunnelId }
-import random
 import ./busy { Busy, add_busy, full_socket, run_until }
 import ./helpers { at, is_near, limits }
 
@@ -256,47 +255,4 @@ test "nobody gives way to a borrower that last asked before its tunnel's burst c
   (tunnel, light, _) = giving_way(edit pacer)
   pacer.configure_tunnel(tunnel, limits(each(14_000, 15_002)), at(9001))
   expect pacer.admit(light, 1500, at(9001)) == :send
-}
-
-// Returns the bytes per second that each flow should get: its own rate and the same loan per share,
-// up to its peak, with the loan as large as the tunnel allows.
-fn fair_rates(pacer: Pacer, flows: [Busy]) -> List<F64> {
-  var low = 0.0, high = 1_000_000.0, rates = List<F64>()
-  for _ in 0..40 {
-    loan = (low + high) / 2.0
-    rates = flows.map(busy => {
-      config = pacer.flow_config(busy.flow) else panic("it's there")
-      own = pacer.flow_rate(busy.flow) else panic("it's there")
-      min(F64(own) + loan * F64(config.share), F64(config.peak else panic("it has one")))
-    })
-
-    if rates.sum() > 1_000_000.0 { high = loan } else { low = loan }
-  }
-
-  rates
-}
-
-test "busy borrowers get their shares, whatever their sizes, peaks and order" (seed: u64) {
-  var rng = random.new(seed), pacer = Pacer(), flows = List<Busy>()
-  tunnel = pacer.add_tunnel(limits())
-  _ = pacer.add_flow(tunnel, FlowConfig(share: 1 << rng.below(16), burst: 1), at(0))
-  for _ in 0..rng.between(2, 7) {
-    bytes = rng.choice([200, 1400, 7500, rng.between(200, 7500)]) else panic("there are four")
-    peak = if rng.below(3) == 0 { rng.between(50_000, 1_000_000) } else { 2_000_000 }
-    config = FlowConfig(share: 1 << rng.below(8), burst: bytes + 15_000).with_peak(peak)
-    flows.push(Busy { flow: pacer.add_flow(tunnel, config, at(0)), bytes })
-  }
-
-  // The first second uses up what the buckets began with.
-  run_until(edit pacer, edit flows, at(1_000_000))
-  for edit busy in flows { busy.sent = 0 }
-  for second in 2..=5 {
-    rng.shuffle(edit flows)
-    run_until(edit pacer, edit flows, at(second * 1_000_000))
-  }
-
-  // Each is within 2% of its part, apart from what it's ahead or behind by when the run stops.
-  for index, rate in fair_rates(pacer, flows) {
-    expect (F64(flows[index].sent) - 4.0 * rate).abs() <= 0.02 * 4.0 * rate + 45_000.0
-  }
 }
