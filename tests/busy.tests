@@ -58,6 +58,21 @@ pub fn add_busy(
   Busy { flow: pacer.add_flow(tunnel, config, at(0)), bytes }
 }
 
+// Returns a flow with this share and peak, and a borrower with a share of 3. A third flow is quiet.
+pub fn flow_and_borrower(
+  edit pacer: Pacer,
+  ceiling: Int = 1_000_000,
+  share: Int = 1,
+  peak: Int? = 1_000_000,
+) -> List<Busy> {
+  tunnel = pacer.add_tunnel(TunnelConfig(ceiling, floor: 10_000, step: 50_000, burst: 15_000))
+  _ = add_busy(edit pacer, tunnel, 46, 1400)
+  [
+    add_busy(edit pacer, tunnel, share, 1400, peak),
+    add_busy(edit pacer, tunnel, 3, 1400, 1_000_000),
+  ]
+}
+
 // The datagram that it has just sent was a loan if its own bucket didn't hold it.
 fn Busy.count_loan(edit self, pacer: Pacer) {
   rate = pacer.flow_rate(@flow) else panic("it's there")

@@ -6,6 +6,9 @@ pub const start = MonotonicTime.distant_past() + 24h
 
 pub fn at(micros: Int) -> MonotonicTime { start + micros * 1us }
 
+// In microseconds, for `at`.
+pub const minute = 60_000_000
+
 pub fn time_to_earn(bytes: Int, rate: Int) -> Duration { (bytes * 1_000_000).ceil_div(rate) * 1us }
 
 // True if it's within 5%.
@@ -14,6 +17,10 @@ pub fn is_near(sent: Int, expected: Int) -> Bool { (sent - expected).abs() * 20 
 // The usual tunnel, which earns a byte each microsecond.
 pub fn limits(burst: Int = 15_000) -> TunnelConfig {
   TunnelConfig(ceiling: 1_000_000, floor: 10_000, step: 50_000, burst: burst)
+}
+
+pub fn borrower(share: Int, peak: Int = 1_000_000) -> FlowConfig {
+  FlowConfig(share, burst: 3000).with_peak(peak)
 }
 
 // On a booked tunnel, this flow's rate is 20,000.

@@ -1,8 +1,8 @@
 // Runs the package beside a slow model, which is written from SPEC.md and NOTES.md and shares no
 // code with it. The model has no meters or lanes: it tops up every bucket whenever time passes.
 //
-// It doesn't work out which borrower gives way, which tests/borrowers.tests judges by its results.
-// It takes the package's word for that, within the limits that giving way has to keep to.
+// It doesn't work out which borrower gives way, which splitting.tests judges by its results. It
+// takes the package's word for that, within the limits that giving way has to keep to.
 //
 // It keeps no receipts. Beside each bucket's level, it tops up an `uncharged` one, which is what
 // the bucket would hold if its last datagram had never been admitted.

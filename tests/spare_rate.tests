@@ -1,26 +1,9 @@
-// The rate that a flow doesn't use is left for others to borrow, however it asks.
+// Examples of how the rate that a flow doesn't use is left for others to borrow, however it asks. A
+// test belongs here if it checks how much of a tunnel is used over a long run, and not by whom.
 
-import pacer { Pacer, TunnelConfig }
-import random
-import ./busy { Busy, Socket, add_busy, full_socket, run_shuffled_until, run_until }
-import ./helpers { at, is_near, limits }
-
-const minute = 60_000_000
-
-// Returns a flow with this share and peak, and a borrower with a share of 3. A third flow is quiet.
-fn flow_and_borrower(
-  edit pacer: Pacer,
-  ceiling: Int = 1_000_000,
-  share: Int = 1,
-  peak: Int? = 1_000_000,
-) -> List<Busy> {
-  tunnel = pacer.add_tunnel(TunnelConfig(ceiling, floor: 10_000, step: 50_000, burst: 15_000))
-  _ = add_busy(edit pacer, tunnel, 46, 1400)
-  [
-    add_busy(edit pacer, tunnel, share, 1400, peak),
-    add_busy(edit pacer, tunnel, 3, 1400, 1_000_000),
-  ]
-}
+import pacer { Pacer }
+import ./busy { Busy, Socket, add_busy, flow_and_borrower, full_socket, run_until }
+import ./helpers { at, minute }
 
 test "one full socket doesn't stop another flow's loans" {
   var pacer = Pacer()
@@ -37,35 +20,11 @@ test "one full socket doesn't stop the loans on a slow tunnel" {
   expect flows[1].sent >= 60 * 95_000
 }
 
-test "the others split what a full socket leaves by their shares" {
-  var pacer = Pacer(), flows = flow_and_borrower(edit pacer), rng = random.new(1)
-  tunnel = pacer.tunnel_of(flows[0].flow) else panic("it's there")
-  flows.push(add_busy(edit pacer, tunnel, 1, 1200, peak: 1_000_000))
-  flows[0].socket = full_socket(retry: 1ms)
-  if each(false, true) {
-    run_shuffled_until(edit pacer, edit flows, at(minute), edit rng)
-  } else {
-    run_until(edit pacer, edit flows, at(minute))
-  }
-
-  expect is_near(flows[1].sent, 60 * 750_000) and is_near(flows[2].sent, 60 * 250_000)
-}
-
 test "a socket that takes one datagram in a hundred leaves the rest for others" {
   var pacer = Pacer(), flows = flow_and_borrower(edit pacer)
   flows[0] = Busy { ..flows[0], gap: 1ms, socket: Socket { refuses: 99, retry: 1ms } }
   run_until(edit pacer, edit flows, at(minute))
   expect 60 * 13_000 <= flows[0].sent <= 60 * 14_000 and flows[1].sent >= 60 * 935_000
-}
-
-test "a borrower has its part again once its socket has cleared" {
-  var pacer = Pacer(), flows = flow_and_borrower(edit pacer)
-  run_until(edit pacer, edit flows, at(19_999_999))
-  flows[0].socket = full_socket(retry: 1ms)
-  run_until(edit pacer, edit flows, at(39_999_999))
-  flows[0].socket = Socket {}
-  run_until(edit pacer, edit flows, at(minute))
-  expect is_near(flows[0].sent, 60 * 166_667) and is_near(flows[1].sent, 60 * 833_333)
 }
 
 test "a full socket doesn't stop the loans of a flow that asks before the datagram is given back" {
@@ -124,21 +83,4 @@ test "a flow that sends a few datagrams on each tick doesn't stop the loans of o
 
   run_until(edit pacer, edit flows, at(10_000_000))
   expect flows.sum(busy => busy.sent) >= 10 * 990_000
-}
-
-test "loans that are given back don't hand the others' loans to the smallest" {
-  share = each(3, 10, 100)
-  var pacer = Pacer()
-  tunnel = pacer.add_tunnel(limits())
-  _ = add_busy(edit pacer, tunnel, 100_000, 1500)
-  var flows = [(1, 1500), (1000, 1500), (share, 1200)].map(
-    ((weight, bytes)) => add_busy(edit pacer, tunnel, weight, bytes, peak: 2_000_000)
-  )
-
-  // What does go keeps its own bucket empty.
-  flows[1].socket = Socket { refuses: 100, takes: 3, retry: (220 + 200 * each(0..10)) * 1us }
-  run_until(edit pacer, edit flows, at(10_000_000))
-  lent = flows[0].borrowed + flows[2].borrowed
-  expect (flows[0].borrowed - lent / (1 + share)).abs() <= 45_000
-  expect flows.sum(busy => busy.sent) >= 10 * 950_000
 }
