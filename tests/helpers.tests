@@ -14,6 +14,13 @@ pub fn time_to_earn(bytes: Int, rate: Int) -> Duration { (bytes * 1_000_000).cei
 // True if it's within 5%.
 pub fn is_near(sent: Int, expected: Int) -> Bool { (sent - expected).abs() * 20 <= expected }
 
+// A tunnel that earns a byte each millisecond, and a flow to go on it.
+pub fn small_tunnel(burst: Int = 10_000) -> TunnelConfig {
+  TunnelConfig(ceiling: 1000, floor: 100, step: 300, burst: burst)
+}
+
+pub fn small_flow(share: Int = 1, burst: Int = 500) -> FlowConfig { FlowConfig(share, burst) }
+
 // The usual tunnel, which earns a byte each microsecond.
 pub fn limits(burst: Int = 15_000) -> TunnelConfig {
   TunnelConfig(ceiling: 1_000_000, floor: 10_000, step: 50_000, burst: burst)

@@ -1,4 +1,5 @@
-// Examples of peaks and loans, on a tunnel of 1,000,000 bytes per second with a burst of 15,000.
+// Examples of a peak's bucket and of a lone borrower's loans, on a tunnel of 1,000,000 bytes per
+// second with a burst of 15,000.
 
 import pacer { FlowConfig, FlowId, Pacer, TunnelId }
 import ./busy { Busy, run_until }
