@@ -1,7 +1,7 @@
 // Examples of rates, buckets and time, and of adding, changing, moving and removing tunnels and
 // flows. Each other subject has a file in tests/.
 
-import ./tests/helpers { small_flow, small_tunnel, start }
+import ./tests/helpers { at, limits, plain_flow, small_flow, small_tunnel, start }
 
 test "a tunnel's rate falls to its floor on loss, and climbs back to its ceiling" {
   var pacer = Pacer(), rates = List<Rate?>()
@@ -80,6 +80,27 @@ test "time that goes back isn't earned twice" {
   expect pacer.admit(flow, 500, start + 10s) == :send
   expect pacer.admit(flow, 500, start) == :wait_until(start + 10.5s)
   expect pacer.admit(flow, 500, start + 10s) == :wait_until(start + 10.5s)
+}
+
+type Refusal = too_large | no_such_flow | failed_change
+
+test "a datagram that's refused moves the time on, and a change that fails doesn't" {
+  var pacer = Pacer()
+  tunnel = pacer.add_tunnel(limits())
+  flow = pacer.add_flow(tunnel, plain_flow(), at(0))
+  gone = pacer.add_flow(tunnel, plain_flow(), at(0))
+  pacer.remove_flow(gone, at(0))
+  expect pacer.admit(flow, 15_000, at(0)) == :send
+
+  refusal = each(Refusal.all)
+  match refusal {
+    :too_large => expect pacer.admit(flow, 15_001, at(4000)) == :too_large
+    :no_such_flow => expect pacer.admit(gone, 15_001, at(4000)) == :no_such_flow
+    :failed_change => expect pacer.remove_flow(gone, at(4000)) fails :no_such_flow
+  }
+
+  verdict = pacer.admit(flow, 4000, at(1000))
+  expect verdict == if refusal is :failed_change { :wait_until(at(4000)) } else { :send }
 }
 
 test "a long wait is exact, up to the end of the clock" {

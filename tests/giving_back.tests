@@ -2,7 +2,7 @@
 // 15,000. The light flow's rate is 20,000, and its burst is 3,000.
 
 import pacer { FlowConfig, FlowId, Pacer, TunnelId }
-import ./helpers { at, booked_tunnel, light_flow, limits, two_flows }
+import ./helpers { at, booked_tunnel, light_flow, limits, plain_flow, two_flows }
 
 test "a datagram that's given back can be admitted again at once" {
   var (pacer, _, light, _) = two_flows()
@@ -102,6 +102,25 @@ test "a tunnel goes on saving up after a datagram is given back" {
   expect pacer.admit(light, 3000, at(0)) == :wait_until(at(3000))
 }
 
+test "a borrower that asks again is lent what was saved for a datagram that's given back" {
+  var pacer = Pacer()
+  tunnel = pacer.add_tunnel(limits())
+  large = pacer.add_flow(tunnel, plain_flow(), at(0))
+  light = pacer.add_flow(tunnel, light_flow(peak: 1_000_000), at(0))
+  heavy = pacer.add_flow(tunnel, plain_flow(share: 98), at(0))
+  expect pacer.admit(light, 3000, at(0)) == :send and pacer.admit(heavy, 12_000, at(0)) == :send
+  expect pacer.admit(large, 12_000, at(0)) == :wait_until(at(12_000))
+  expect pacer.admit(light, 1500, at(0)) == :wait_until(at(27_000))
+
+  expect pacer.admit(large, 12_000, at(12_000)) == :send
+  if each(true, false) {
+    expect pacer.give_back(large, at(12_000)) == 12_000
+    expect pacer.admit(light, 1500, at(12_000)) == :send
+  } else {
+    expect pacer.admit(light, 1500, at(12_000)) == :wait_until(at(21_000))
+  }
+}
+
 test "after a move, only the tunnel that was charged gets a datagram back" {
   var (pacer, _, light, heavy) = two_flows(peak: each(none, some(20_000)))
   (other, busy) = booked_tunnel(edit pacer)
@@ -174,6 +193,19 @@ test "a peak that was gained after a datagram was admitted gets nothing back" {
 
   pacer.configure_flow(light, light_flow(), at(0))
   expect pacer.admit(light, 3000, at(0)) == :send
+}
+
+test "a peak that has changed gets a datagram back, unless it was taken away in between" {
+  var pacer = Pacer()
+  flow = pacer.add_flow(pacer.add_tunnel(limits()), light_flow(peak: 10_000), at(0))
+  expect pacer.admit(flow, 3000, at(0)) == :send
+
+  is_taken_away = each(false, true)
+  if is_taken_away { pacer.configure_flow(flow, light_flow(peak: none), at(0)) }
+  pacer.configure_flow(flow, light_flow(peak: 20_000), at(0))
+  expect pacer.give_back(flow, at(0)) == 3000
+  verdict = pacer.admit(flow, 1000, at(0))
+  expect verdict == if is_taken_away { :wait_until(at(50_000)) } else { :send }
 }
 
 test "a flow's larger burst makes no room for what had already been earned again" {

@@ -26,6 +26,9 @@ pub fn limits(burst: Int = 15_000) -> TunnelConfig {
   TunnelConfig(ceiling: 1_000_000, floor: 10_000, step: 50_000, burst: burst)
 }
 
+// A flow with no peak, whose burst is the usual tunnel's.
+pub fn plain_flow(share: Int = 1) -> FlowConfig { FlowConfig(share, burst: 15_000) }
+
 pub fn borrower(share: Int, peak: Int = 1_000_000) -> FlowConfig {
   FlowConfig(share, burst: 3000).with_peak(peak)
 }

@@ -3,7 +3,7 @@
 
 import pacer { FlowConfig, FlowId, Pacer, TunnelId }
 import ./busy { Busy, run_until }
-import ./helpers { at, booked_tunnel, light_flow, two_flows }
+import ./helpers { at, booked_tunnel, light_flow, limits, plain_flow, two_flows }
 
 test "a peak below a flow's rate caps it, until it's taken away" {
   var (pacer, _, light, _) = two_flows(peak: 10_000)
@@ -93,6 +93,18 @@ test "a datagram that's larger than half of the tunnel's burst is never a loan" 
   expect pacer.admit(light, 8000, at(0)) == :send
   expect pacer.admit(light, 7500, at(0)) == :wait_until(at(15_000))
   expect pacer.admit(light, 7501, at(0)) == :wait_until(at(375_050))
+}
+
+test "half of an odd burst isn't rounded for a loan" {
+  var pacer = Pacer()
+  tunnel = pacer.add_tunnel(limits(burst: 15_001))
+  _ = pacer.add_flow(tunnel, plain_flow(share: 99), at(0))
+  flow = pacer.add_flow(pacer.add_tunnel(limits()), plain_flow().with_peak(2_000_000), at(0))
+  pacer.move_flow(flow, tunnel, at(0))
+  expect pacer.admit(flow, 7501, at(0)) == :wait_until(at(750_100))
+  expect pacer.admit(flow, 7500, at(0)) == :wait_until(at(3750))
+  expect pacer.admit(flow, 7500, at(3750)) == :send
+  expect pacer.admit(flow, 100, at(3750)) == :wait_until(at(3850))
 }
 
 test "a loan is never charged to the flow's own bucket" {

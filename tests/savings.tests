@@ -1,7 +1,7 @@
 // Examples of turns, and of when a tunnel starts and stops saving up for a datagram.
 
-import pacer { FlowId, Pacer, TunnelConfig, TunnelId }
-import ./helpers { small_flow, small_tunnel, start }
+import pacer { FlowConfig, FlowId, Pacer, TunnelConfig, TunnelId }
+import ./helpers { at, limits, plain_flow, small_flow, small_tunnel, start }
 
 test "small datagrams don't crowd out large ones at a busy tunnel" {
   var pacer = Pacer(), large_sent = 0
@@ -115,6 +115,29 @@ test "a tunnel goes on saving up through new settings that the datagram still fi
 
   expect pacer.admit(second, 50, start + 300ms) == :wait_until(start + 450ms)
   expect pacer.admit(first, 400, start + 400ms) == :send
+}
+
+test "a flow loses its turn if its burst or its tunnel's is too small, even for a moment" {
+  (burst, second_due) = each((1999, 2200), (2000, 4200))
+  var pacer = Pacer()
+  tunnel = pacer.add_tunnel(limits())
+  first = pacer.add_flow(tunnel, plain_flow(), at(0))
+  second = pacer.add_flow(tunnel, plain_flow(), at(0))
+  heavy = pacer.add_flow(tunnel, plain_flow(share: 2), at(0))
+  expect pacer.admit(heavy, 15_000, at(0)) == :send
+  expect pacer.admit(first, 2000, at(0)) == :wait_until(at(2000))
+
+  is_tunnels = each(true, false)
+  for size in [burst, 15_000] {
+    if is_tunnels {
+      pacer.configure_tunnel(tunnel, limits(size), at(1000))
+    } else {
+      pacer.configure_flow(first, FlowConfig(share: 1, burst: size), at(1000))
+    }
+  }
+
+  expect pacer.admit(first, 2000, at(1500)) == :wait_until(at(2000))
+  expect pacer.admit(second, 2200, at(1500)) == :wait_until(at(second_due))
 }
 
 test "the largest datagram can wait behind another as large" {
