@@ -9,6 +9,7 @@
 
 import pacer { FlowConfig, FlowId, Pacer, TunnelConfig, TunnelId, Verdict }
 import random
+import ./helpers { borrower, limits, plain_flow }
 
 // Levels are in millionths of a byte, and times are in microseconds.
 const million: i128 = 1_000_000
@@ -353,17 +354,14 @@ fn Trial.any_size(edit self, id: FlowId) -> Int {
   }
 }
 
-fn Trial.add_tunnel(edit self) {
-  config = @any_tunnel_config()
+fn Trial.add_tunnel(edit self, config: TunnelConfig) {
   id = @real.add_tunnel(config)
   expect not @tunnel_ids.has(id)
   @tunnel_ids.push(id)
   @model.tunnels[id] = ModelTunnel { config, rate: config.ceiling, level: config.burst * million }
 }
 
-fn Trial.configure_tunnel(edit self, id: TunnelId) {
-  var config = @any_tunnel_config()
-  if @rng.below(4) == 0 { config = @real.tunnel_config(id) else config }
+fn Trial.configure_tunnel(edit self, id: TunnelId, config: TunnelConfig) {
   @real.configure_tunnel(id, config, time_at(@now))
   @model.reach(@now)
   edit tunnel = @model.tunnels[id]
@@ -399,8 +397,7 @@ fn Trial.report(edit self, id: TunnelId, is_loss: Bool) {
   }
 }
 
-fn Trial.add_flow(edit self, tunnel: TunnelId) {
-  config = @any_flow_config()
+fn Trial.add_flow(edit self, tunnel: TunnelId, config: FlowConfig) {
   id = @real.add_flow(tunnel, config, time_at(@now))
   @model.reach(@now)
   expect @model.tunnels.has(tunnel) and not @flow_ids.has(id)
@@ -460,11 +457,16 @@ fn Trial.remove_flow(edit self, id: FlowId) {
   expect @model.flows.swap_remove(id) is not none
 }
 
+fn Trial.ask(edit self, id: FlowId, bytes: Int) -> Verdict {
+  verdict = @real.admit(id, bytes, time_at(@now))
+  expect verdict == @model.admit(id, bytes, @now, verdict)
+  verdict
+}
+
 // Half of the datagrams that are told to wait do so, to check that they can go then and no sooner.
 fn Trial.admit(edit self, id: FlowId) {
   bytes = @any_size(id)
-  verdict = @real.admit(id, bytes, time_at(@now))
-  expect verdict == @model.admit(id, bytes, @now, verdict)
+  verdict = @ask(id, bytes)
   if verdict is :wait_until(due) and due != time_at(end_of_time) and @rng.below(2) == 0 {
     micros = (due - time_at(0)).micros()
     expect @real.admit(id, bytes, due - 1us) == verdict
@@ -487,18 +489,22 @@ fn Trial.step(edit self) {
   is_any = @rng.below(4) == 0
   tunnels = if is_any { copy @tunnel_ids } else { @model.tunnels.keys() }
   flows = if is_any { copy @flow_ids } else { @model.flows.keys() }
-  tunnel = @rng.choice(tunnels.last_items(3)) else return @add_tunnel()
-  var flow = @rng.choice(flows.last_items(8)) else return @add_flow(tunnel)
+  tunnel = @rng.choice(tunnels.last_items(3)) else return @add_tunnel(@any_tunnel_config())
+  var flow = @rng.choice(flows.last_items(8)) else return @add_flow(tunnel, @any_flow_config())
 
   // Staying with a flow that has something to give back puts more changes before it does so.
   if @gives_back and @rng.below(2) == 0 { flow = @rng.choice(@model.returnable)?.flow else flow }
   {
     match @rng.below(100) {
-      0..=1 => @add_tunnel()
+      0..=1 => @add_tunnel(@any_tunnel_config())
       2 => @remove_tunnel(tunnel)
-      3..=5 => @configure_tunnel(tunnel)
+      3..=5 => {
+        var config = @any_tunnel_config()
+        if @rng.below(4) == 0 { config = @real.tunnel_config(tunnel) else config }
+        @configure_tunnel(tunnel, config)
+      }
       6..=15 => @report(tunnel, @rng.below(3) == 0)
-      16..=22 => @add_flow(tunnel)
+      16..=22 => @add_flow(tunnel, @any_flow_config())
       23..=26 => @remove_flow(flow)
       27..=30 => @configure_flow(flow)
       31..=35 => @move_flow(flow, tunnel)
@@ -574,6 +580,24 @@ test "the pacer agrees with the model when datagrams are given back, on extreme 
   run_trial(seed, extreme, peaks: 2, gives_back: true)
 }
 
+// This spells out its calls, since a seed would draw others whenever `step` changed.
 test "a borrower that has gone holds up no loan for too long when a tunnel's burst changes" {
-  run_trial(13313745058175908254, realistic, peaks: 3)
+  var trial = Trial { rng: random.new(0), scale: realistic, peaks: 0, gives_back: false }
+  trial.add_tunnel(limits())
+  tunnel = trial.tunnel_ids[0]
+  for config in [borrower(1), borrower(100), plain_flow(share: 9899)] {
+    trial.add_flow(tunnel, config)
+  }
+
+  (light, heavy, booked) = (trial.flow_ids[0], trial.flow_ids[1], trial.flow_ids[2])
+  for (flow, bytes) in [(light, 3000), (heavy, 3000), (booked, 9000)] {
+    expect trial.ask(flow, bytes) == :send
+  }
+
+  // The heavy one never comes back, and a larger burst mustn't stretch its time in line.
+  expect trial.ask(heavy, 1500) == :wait_until(time_at(9000))
+  burst = each(30_000, 60_000, 1_000_000)
+  trial.configure_tunnel(tunnel, limits(burst))
+  trial.now = burst / 2 + 1500
+  expect trial.ask(light, 1500) == :send
 }
