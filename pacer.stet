@@ -8,13 +8,13 @@ pub module
 must be proved
 must only panic explicitly
 
-part proofs/pacer
+part proofs/pacer, terms/former_names
 
 import idmap { Groups, Id, IdMap }
 import ./bucket { Bucket, Tick, credit_for, credit_per_byte, last_tick, tick_after }
 import ./config
 import ./flow { peak_for }
-import ./hold { Datagram, Hold, turn_for }
+import ./saving { Datagram, Saving, turn_for }
 import ./issued { IssuedIds }
 import ./line { Place, Request }
 import ./rate
@@ -93,8 +93,8 @@ pub type Pacer {
 
   // Nothing is saved for a datagram that's too large for its flow.
   claim every id: TunnelId {
-    if @tunnels.get(id)?.hold is some(hold) and @flows.get(hold.datagram.flow) is some(flow) {
-      hold.datagram.bytes <= flow.bucket.size
+    if @tunnels.get(id)?.saving is some(saving) and @flows.get(saving.datagram.flow) is some(flow) {
+      saving.datagram.bytes <= flow.bucket.size
     }
   }
 
@@ -167,7 +167,7 @@ pub type Pacer {
 
   // Nothing else starts a saving or moves its time, or ends one whose datagram could still go.
   claim every pub method except [admit] {
-    every tunnel: TunnelId { keeps_promise(old self, self, tunnel) }
+    every tunnel: TunnelId { keeps_last_saving(old self, self, tunnel) }
   }
 
   // Nothing else brings a flow into being.
@@ -237,9 +237,9 @@ pub fn Pacer.configure_tunnel(edit self, tunnel: TunnelId, config: TunnelConfig,
 
   edit changed = @tunnels.at(tunnel)
   if config == changed.config { return }
-  saved_for = changed.hold?.datagram.flow
+  saved_for = changed.saving?.datagram.flow
   changed.configure(config, @clock)
-  if changed.hold is none and saved_for is some(flow) { @flows.at(flow).queued_at = @clock }
+  if changed.saving is none and saved_for is some(flow) { @flows.at(flow).queued_at = @clock }
 }
 
 // Removes a tunnel and all of its flows, and returns those flows.
@@ -372,9 +372,9 @@ pub fn Pacer.configure_flow(edit self, flow: FlowId, config: FlowConfig, now: Mo
   level = changed.bucket.level(meter.reading(@clock))
   changed.trim(flow, edit tunnel.receipt, meter, @clock)
   changed.leave_line(edit tunnel.line)
-  was_saving = tunnel.hold is not none
+  was_saving = tunnel.saving is not none
   tunnel.rejoin(flow, changed.share, config, @clock)
-  if was_saving and tunnel.hold is none { changed.queued_at = @clock }
+  if was_saving and tunnel.saving is none { changed.queued_at = @clock }
   reading = tunnel.meter_for(config.share).reading(@clock)
   changed.share = config.share
   changed.bucket = Bucket(config.burst, level, reading)
@@ -500,8 +500,8 @@ pub fn Pacer.admit(edit self, flow: FlowId, bytes: Size, now: MonotonicTime) -> 
   }
 
   // What a tunnel saves for a datagram is there when it's due, unless an earlier turn takes it.
-  claim if result is :wait_until(due) and @is_first_in_line(flow, bytes) {
-    @is_saving(flow, bytes, micros_of(due)) or due == MonotonicTime.distant_future()
+  claim if result is :wait_until(due) and @needs_only_its_saving(flow, bytes) {
+    @saved_datagram_can_go(flow, bytes, micros_of(due)) or due == MonotonicTime.distant_future()
   }
 
   claim every other: FlowId {
@@ -509,10 +509,11 @@ pub fn Pacer.admit(edit self, flow: FlowId, bytes: Size, now: MonotonicTime) -> 
       every due: Int {
         if other != flow
             and @time() <= due
-            and (old self).is_saving(other, size, due)
+            and (old self).saved_datagram_can_go(other, size, due)
             and (@tunnel_of(other) != @tunnel_of(flow)
               or (old self).turn_of(other, size) <= (old self).turn_of(flow, bytes)) {
-          @is_saving(other, size, due) and @turn_of(other, size) == (old self).turn_of(other, size)
+          @saved_datagram_can_go(other, size, due)
+            and @turn_of(other, size) == (old self).turn_of(other, size)
         }
       }
     }
@@ -524,7 +525,7 @@ pub fn Pacer.admit(edit self, flow: FlowId, bytes: Size, now: MonotonicTime) -> 
     result is :send and (old self).would_borrow(flow, bytes, max(old @time(), micros_of(now)))
   claim if is_loan and @tunnel_of(flow) is some(home) and @tunnel_config(home) is some(shared) {
     2 * @tunnel_allowance(home) >= shared.burst * credit_per_byte
-      and not (old @tunnels).at(home).is_saving_at(@time())
+      and not (old @tunnels).at(home).saving_is_live(@time())
       and @turn_of(flow, bytes) == (old self).turn_of(flow, bytes)
   }
 
@@ -696,7 +697,7 @@ pub fn Pacer.give_back(edit self, flow: FlowId, now: MonotonicTime) -> Size fail
   claim every id: TunnelId {
     if (old @tunnels).get(id) is some(was) {
       @tunnels.get(id) is some(tunnel)
-        and tunnel.hold == was.hold
+        and tunnel.saving == was.saving
         and tunnel.line.stands_as(was.line)
         and (@tunnel_of(flow) == id or identical(tunnel.line, was.line))
     }
@@ -782,15 +783,16 @@ spec fn stays_put(before: Pacer, after: Pacer, flow: FlowId) -> Bool {
 }
 
 // True if a tunnel is saving up for just what it was, unless that has gone or no longer fits.
-pub spec fn keeps_promise(before: Pacer, after: Pacer, id: TunnelId) -> Bool {
+pub spec fn keeps_last_saving(before: Pacer, after: Pacer, id: TunnelId) -> Bool {
   was = before.tunnels.get(id) else return true
   tunnel = after.tunnels.get(id) else return true
-  tunnel.promise()
-    == if was.hold is some(hold) and after.fits(hold.datagram.flow, hold.datagram.bytes, id) {
-      was.promise()
-    } else {
-      none
-    }
+  tunnel.last_saved_for()
+    == if was.saving is some(saving)
+        and after.fits(saving.datagram.flow, saving.datagram.bytes, id) {
+          was.last_saved_for()
+        } else {
+          none
+        }
 }
 
 // True if a flow is on this tunnel, and neither's burst is too small for `bytes`.
@@ -804,7 +806,7 @@ pub spec fn Pacer.fits(self, flow: FlowId, bytes: Size, tunnel: TunnelId) -> Boo
 spec fn Pacer.is_late(self, id: FlowId, time: Int) -> Bool {
   home = @tunnel_of(id) else return false
   tunnel = @tunnels.get(home) else return false
-  tunnel.hold?.datagram.flow == id and not tunnel.is_saving_at(time)
+  tunnel.saving?.datagram.flow == id and not tunnel.saving_is_live(time)
 }
 
 // True if nothing about a flow has changed, apart from its place among its tunnel's borrowers, and
@@ -883,10 +885,10 @@ pub spec fn Pacer.tunnel_allowance(self, id: TunnelId) -> Int {
 }
 
 // What a tunnel is saving up for at the pacer's time, if anything.
-spec fn Pacer.saving_for(self, id: TunnelId) -> Hold? {
+spec fn Pacer.live_saving(self, id: TunnelId) -> Saving? {
   tunnel = try @tunnels.get(id)
-  hold = try tunnel.hold
-  if tunnel.meter.earned_by(@clock) < hold.lapses_at { hold } else { none }
+  saving = try tunnel.saving
+  if tunnel.meter.earned_by(@clock) < saving.lapses_at { saving } else { none }
 }
 
 // True if a flow's tunnel is saving up for this datagram, and `due` is within a burst. Or else it's
@@ -894,7 +896,7 @@ spec fn Pacer.saving_for(self, id: TunnelId) -> Hold? {
 spec fn Pacer.waits_for_saving(self, id: FlowId, bytes: Size, due: Int) -> Bool {
   home = @tunnel_of(id) else return false
   tunnel = @tunnels.get(home) else return false
-  first = @saving_for(home) else return false
+  first = @live_saving(home) else return false
   first.datagram.turn <= @turn_of(id, bytes)
     and if first.datagram.flow == id {
       first.datagram.bytes == bytes and first.due == due and tunnel.is_within_burst(@clock, due)
@@ -915,31 +917,37 @@ spec fn Pacer.is_within_giving_way(self, id: FlowId, bytes: Size, now: Int, due:
 }
 
 // True if a flow's buckets hold `bytes`, and it's the flow that its tunnel is saving up for.
-pub spec fn Pacer.is_first_in_line(self, id: FlowId, bytes: Size) -> Bool {
+pub spec fn Pacer.needs_only_its_saving(self, id: FlowId, bytes: Size) -> Bool {
   home = @tunnel_of(id) else return false
-  @is_saving_for(home, id) and @flow_holds(id, bytes)
+  @live_saving_is_for(home, id) and @flow_holds(id, bytes)
 }
 
 // True if a flow's tunnel is saving up for this datagram, will still be at `time`, and its buckets
 // will hold it then.
-pub spec fn Pacer.is_saving(self, id: FlowId, bytes: Size, time: Int) -> Bool {
+pub spec fn Pacer.saved_datagram_can_go(self, id: FlowId, bytes: Size, time: Int) -> Bool {
   home = @tunnel_of(id) else return false
   tunnel = @tunnels.get(home) else return false
   flow = @flows.get(id) else return false
   cost = bytes * credit_per_byte
-  tunnel.has_saved(Datagram { flow: id, bytes, turn: @turn_of(id, bytes) }, time)
+  tunnel.saving_is_ready(Datagram { flow: id, bytes, turn: @turn_of(id, bytes) }, time)
     and cost <= flow.bucket.level_at(tunnel.meter_for(flow.share), time)
     and if flow.peak is some(peak) { cost <= peak.allowance(time) }
 }
 
 // True if a tunnel last saved up for this datagram, and told its sender this time.
-pub spec fn Pacer.has_promised(self, id: TunnelId, flow: FlowId, bytes: Size, due: Int) -> Bool {
-  hold = @tunnels.get(id)?.hold else return false
-  hold.datagram.flow == flow and hold.datagram.bytes == bytes and hold.due == due
+pub spec fn Pacer.last_saving_is_for(
+  self,
+  id: TunnelId,
+  flow: FlowId,
+  bytes: Size,
+  due: Int,
+) -> Bool {
+  saving = @tunnels.get(id)?.saving else return false
+  saving.datagram.flow == flow and saving.datagram.bytes == bytes and saving.due == due
 }
 
-pub spec fn Pacer.is_saving_for(self, id: TunnelId, flow: FlowId) -> Bool {
-  @saving_for(id)?.datagram.flow == flow
+pub spec fn Pacer.live_saving_is_for(self, id: TunnelId, flow: FlowId) -> Bool {
+  @live_saving(id)?.datagram.flow == flow
 }
 
 // The turn of a flow's next datagram, if it has this many bytes.

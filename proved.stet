@@ -4,7 +4,7 @@
 must be proved
 
 import ./pacer {
-  FlowConfig, FlowId, Pacer, Report, TunnelConfig, TunnelId, keeps_promise, micros_of,
+  FlowConfig, FlowId, Pacer, Report, TunnelConfig, TunnelId, keeps_last_saving, micros_of,
 }
 import ./rate { part_of }
 
@@ -31,7 +31,7 @@ fn make(edit pacer: Pacer, call: Call, now: MonotonicTime) -> Bool {
 
   // Only asking starts a saving, or ends one whose datagram could still go.
   claim every tunnel: TunnelId {
-    call is :admit(_, _) or keeps_promise(old pacer, pacer, tunnel)
+    call is :admit(_, _) or keeps_last_saving(old pacer, pacer, tunnel)
   }
 
   // Only an admission gives a flow more to give back.
@@ -353,13 +353,14 @@ pub fn saved_datagram_goes_on_time(
   :wait_until(due) = pacer.admit(flow, bytes, now) else return proof_only(true)
   home = pacer.tunnel_of(flow) else return proof_only(false)
   spec turn = pacer.turn_of(flow, bytes)
-  spec var is_first = pacer.is_first_in_line(flow, bytes) and due != MonotonicTime.distant_future()
+  spec var is_first =
+    pacer.needs_only_its_saving(flow, bytes) and due != MonotonicTime.distant_future()
   for (other, size, time) in others {
     invariant if is_first {
       pacer.time() <= micros_of(due)
         and pacer.tunnel_of(flow) == home
         and pacer.turn_of(flow, bytes) == turn
-        and pacer.is_saving(flow, bytes, micros_of(due))
+        and pacer.saved_datagram_can_go(flow, bytes, micros_of(due))
     }
 
     spec is_first = is_first
@@ -391,10 +392,10 @@ pub fn saving_outlasts_changes(
 
   :wait_until(due) = pacer.admit(flow, bytes, now) else return proof_only(true)
   home = pacer.tunnel_of(flow) else return proof_only(false)
-  spec var is_saved = pacer.is_first_in_line(flow, bytes)
+  spec var is_saved = pacer.needs_only_its_saving(flow, bytes)
   for (call, time) in calls {
     invariant if is_saved {
-      pacer.time() <= micros_of(due) and pacer.has_promised(home, flow, bytes, micros_of(due))
+      pacer.time() <= micros_of(due) and pacer.last_saving_is_for(home, flow, bytes, micros_of(due))
     }
 
     if call is :admit(_, _) or time > due { continue }
@@ -402,7 +403,7 @@ pub fn saving_outlasts_changes(
     spec is_saved = is_saved and pacer.fits(flow, bytes, home)
   }
 
-  proof_only(pacer.is_saving_for(home, flow) or not is_saved)
+  proof_only(pacer.live_saving_is_for(home, flow) or not is_saved)
 }
 
 // A lemma for `rates_add_up`, which holds for any of a tunnel's flows, so that induction works.

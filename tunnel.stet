@@ -7,7 +7,7 @@ import idmap { Id }
 import ./bucket { Bucket, Meter, Tick, credit_for, credit_per_byte, last_tick, tick_after }
 import ./config { FlowConfig, Rate, Share, TunnelConfig }
 import ./flow { Flow }
-import ./hold { Datagram, Hold }
+import ./saving { Datagram, Saving }
 import ./line { Deferral, Line, Place, Request }
 import ./peak { Peak }
 import ./rate { Report, part_of, rate_after, rate_for_share }
@@ -19,7 +19,7 @@ pub type Tunnel {
   internal readonly config: TunnelConfig,
   internal readonly meter: Meter,
   internal readonly bucket: Bucket,
-  internal readonly hold: Hold? = none,
+  internal readonly saving: Saving? = none,
   internal line: Line = Line(),
   // For the last datagram that it admitted, unless that was empty or has been given back.
   internal receipt: Receipt? = none,
@@ -33,14 +33,14 @@ pub type Tunnel {
   claim every _, lane in @lanes { lane.meter.rate <= @meter.rate }
 
   // Nothing is saved for a flow that has gone, or for a datagram that could never fit.
-  claim if @hold is some(hold) {
-    @shares.has(hold.datagram.flow) and hold.datagram.bytes <= @config.burst
+  claim if @saving is some(saving) {
+    @shares.has(saving.datagram.flow) and saving.datagram.bytes <= @config.burst
   }
 
   // A saving lasts until the tunnel has earned a burst since its sender was due.
-  claim if @hold is some(hold) {
-    latest = @meter.earned_by(max(hold.due, @meter.since)) + @config.burst * credit_per_byte
-    if @meter.since <= hold.due { hold.lapses_at == latest } else { hold.lapses_at <= latest }
+  claim if @saving is some(saving) {
+    latest = @meter.earned_by(max(saving.due, @meter.since)) + @config.burst * credit_per_byte
+    if @meter.since <= saving.due { saving.lapses_at == latest } else { saving.lapses_at <= latest }
   }
 
   // The lanes count every flow once.
@@ -74,10 +74,10 @@ internal fn Tunnel.report(edit self, report: Report, now: Tick) {
   claim @is_valid_at(now) and @allowance(now) == (old self).allowance(now)
   claim identical(@shares, old @shares) and keeps_earnings(old self, self, now)
   claim @config == old @config and @meter.rate == rate_after(report, old @meter.rate, @config)
-  claim @receipt == old @receipt and @promise() == (old self).promise()
+  claim @receipt == old @receipt and @last_saved_for() == (old self).last_saved_for()
 
   @meter.set_rate(rate_after(report, @rate(), @config), now)
-  if edit @hold is some(hold) { hold.follow(@meter, @config.burst) }
+  if edit @saving is some(saving) { saving.follow(@meter, @config.burst) }
   divide(edit @lanes, @meter.rate, now)
 }
 
@@ -88,11 +88,11 @@ internal fn Tunnel.configure(edit self, config: TunnelConfig, now: Tick) {
   claim @allowance(now) == min((old self).allowance(now), config.burst * credit_per_byte)
   claim identical(@shares, old @shares) and keeps_earnings(old self, self, now)
   claim @config == config and @meter.rate == max(min(old @meter.rate, config.ceiling), config.floor)
-  claim @promise()
-    == if old @hold is some(was) and was.datagram.bytes > config.burst {
+  claim @last_saved_for()
+    == if old @saving is some(was) and was.datagram.bytes > config.burst {
       none
     } else {
-      (old self).promise()
+      (old self).last_saved_for()
     }
 
   claim @receipt == (old @receipt).map(was => {
@@ -107,15 +107,15 @@ internal fn Tunnel.configure(edit self, config: TunnelConfig, now: Tick) {
   }
 
   @config = config
-  if @hold is some(hold) and hold.datagram.bytes > config.burst { @hold = none }
+  if @saving is some(saving) and saving.datagram.bytes > config.burst { @saving = none }
   @bucket = Bucket(config.burst, @bucket.level(reading), reading)
   @meter.set_rate(@meter.rate.clamp(config.floor, config.ceiling), now)
-  if edit @hold is some(hold) { hold.follow(@meter, config.burst) }
+  if edit @saving is some(saving) { saving.follow(@meter, config.burst) }
   divide(edit @lanes, @meter.rate, now)
 }
 
-// Returns the number of microseconds from `now` until there's room for a datagram. If a hold is
-// ahead of it, there has to be room for both, or else the hold has to lapse.
+// Returns the number of microseconds from `now` until there's room for a datagram. If a saving is
+// ahead of it, there has to be room for both, or else the saving has to lapse.
 internal fn Tunnel.wait_for(self, datagram: Datagram, now: Tick) -> i128 {
   proved require @is_valid_at(now) and datagram.bytes <= @config.burst
   claim 0 <= result <= 1 << 124
@@ -123,30 +123,30 @@ internal fn Tunnel.wait_for(self, datagram: Datagram, now: Tick) -> i128 {
   claim @is_due(datagram, now, tick_after(now, result))
 
   alone = @bucket.wait_for(datagram.bytes, @meter, now)
-  hold = @hold_ahead_of(datagram, now) else return alone
-  after_lapse = max(alone, @meter.wait_for(hold.lapses_at, now))
-  both = datagram.bytes + hold.datagram.bytes
+  saving = @saving_ahead_of(datagram, now) else return alone
+  after_lapse = max(alone, @meter.wait_for(saving.lapses_at, now))
+  both = datagram.bytes + saving.datagram.bytes
   if both > @config.burst { return after_lapse }
   min(@bucket.wait_for(both, @meter, now), after_lapse)
 }
 
-// Saves up for a datagram, unless a hold is ahead of it.
+// Saves up for a datagram, unless a saving is ahead of it.
 internal fn Tunnel.save_for(edit self, datagram: Datagram, now: Tick) {
   proved require @is_valid_at(now) and datagram.bytes <= @config.burst
   proved require @shares.has(datagram.flow)
-  claim keeps_saving(old self, self, datagram, now)
+  claim leaves_saved_room(old self, self, datagram, now)
 
-  if @hold_ahead_of(datagram, now) is not none { return }
+  if @saving_ahead_of(datagram, now) is not none { return }
   due = tick_after(now, @bucket.wait_for(datagram.bytes, @meter, now))
-  @hold = Hold(datagram, due, @meter, @config.burst)
+  @saving = Saving(datagram, due, @meter, @config.burst)
 }
 
 // Returns the flow that the tunnel last saved up for, if it didn't come back in time.
 internal fn Tunnel.late_flow(self, now: Tick) -> Id<Flow>? {
   proved require @is_valid_at(now)
 
-  hold = try @hold
-  if @meter.reading(now) >= hold.lapses_at { hold.datagram.flow } else { none }
+  saving = try @saving
+  if @meter.reading(now) >= saving.lapses_at { saving.datagram.flow } else { none }
 }
 
 // A loan has to leave half of the burst, for flows that are sending from their own buckets.
@@ -207,7 +207,7 @@ fn Tunnel.stand_in_line(edit self, edit peak: Peak, request: Request, wait: i128
   if peak.meter.rate < @meter.rate and peak_wait > wait { return }
   due = tick_after(now, max(wait, peak_wait))
   if due == now { return }
-  saving_ends = if @late_flow(now) is none { @hold?.lapses_at } else { none }
+  saving_ends = if @late_flow(now) is none { @saving?.lapses_at } else { none }
   @line.join(edit peak.place, request, @config.burst, @meter.reading(due), saving_ends)
 }
 
@@ -232,10 +232,11 @@ internal fn Tunnel.expect_sooner(edit self, edit place: Place, now: Tick) {
 }
 
 // Returns the reading at which a borrower stops giving way. That's a microsecond after there's
-// room, so that the others are first even if they're waiting for a full bucket or a hold to lapse.
+// room, so that the others are first even if they're waiting for a full bucket or a saving to
+// lapse.
 fn Tunnel.end_of(self, deferral: Deferral) -> i128 {
   room_at = @bucket.empty_at + credit_for(@config.burst) / 2 + credit_for(deferral.room)
-  lapse = @hold.map(hold => hold.lapses_at + @meter.rate) else 0
+  lapse = @saving.map(saving => saving.lapses_at + @meter.rate) else 0
   max(min(max(room_at, deferral.not_before) + @meter.rate, deferral.until), lapse)
 }
 
@@ -247,14 +248,15 @@ fn Tunnel.wait_for_spare(self, bytes: Size, now: Tick) -> i128 {
   claim every later in now..=last_tick { @has_spare(bytes, later) == (later >= now + result) }
 
   spare_at = @bucket.empty_at + credit_for(@config.burst) / 2 + credit_for(bytes)
-  @meter.wait_for(max(spare_at, @hold?.lapses_at else 0), now)
+  @meter.wait_for(max(spare_at, @saving?.lapses_at else 0), now)
 }
 
 internal fn Tunnel.spend(edit self, datagram: Datagram, now: Tick) {
   proved require @is_valid_at(now) and datagram.bytes * credit_per_byte <= @allowance(now)
   proved require @has_room(datagram, now)
-  claim keeps_saving(old self, self, datagram, now)
-  claim @is_valid_at(now) and identical(self, Tunnel { ..old self, bucket: @bucket, hold: @hold })
+  claim leaves_saved_room(old self, self, datagram, now)
+  claim @is_valid_at(now)
+    and identical(self, Tunnel { ..old self, bucket: @bucket, saving: @saving })
   claim @allowance(now) == (old self).allowance(now) - datagram.bytes * credit_per_byte
 
   @bucket.spend(datagram.bytes, @meter.reading(now))
@@ -275,16 +277,20 @@ internal fn Tunnel.receipt_of(self, flow: Id<Flow>) -> Receipt? {
   if @receipt?.flow == flow { @receipt } else { none }
 }
 
-fn Tunnel.hold_ahead_of(self, datagram: Datagram, now: Tick) -> Hold? {
+fn Tunnel.saving_ahead_of(self, datagram: Datagram, now: Tick) -> Saving? {
   proved require @is_valid_at(now)
 
-  hold = try @hold
-  if hold.is_ahead_of(datagram) and @meter.reading(now) < hold.lapses_at { hold } else { none }
+  saving = try @saving
+  if saving.is_ahead_of(datagram) and @meter.reading(now) < saving.lapses_at {
+    saving
+  } else {
+    none
+  }
 }
 
 // Stops saving up for this flow.
 fn Tunnel.release(edit self, flow: Id<Flow>) {
-  if @hold?.datagram.flow == flow { @hold = none }
+  if @saving?.datagram.flow == flow { @saving = none }
 }
 
 // Returns the meter that fills the bucket of each flow with this share.
@@ -313,7 +319,7 @@ internal fn Tunnel.join(edit self, flow: Id<Flow>, share: Share, now: Tick) {
 internal fn Tunnel.leave(edit self, flow: Id<Flow>, share: Share, now: Tick) {
   proved require @is_valid_at(now) and @shares.get(flow) == share
   claim @is_valid_at(now)
-  claim identical(self, Tunnel { ..old self, hold: @hold, lanes: @lanes, shares: @shares })
+  claim identical(self, Tunnel { ..old self, saving: @saving, lanes: @lanes, shares: @shares })
   claim identical(@shares, (old @shares).without(flow))
   claim keeps_earnings(old self, self, now)
 
@@ -332,7 +338,7 @@ internal fn Tunnel.leave(edit self, flow: Id<Flow>, share: Share, now: Tick) {
 internal fn Tunnel.rejoin(edit self, flow: Id<Flow>, share: Share, config: FlowConfig, now: Tick) {
   proved require @is_valid_at(now) and @shares.get(flow) == share
   claim @is_valid_at(now)
-  claim identical(self, Tunnel { ..old self, hold: @hold, lanes: @lanes, shares: @shares })
+  claim identical(self, Tunnel { ..old self, saving: @saving, lanes: @lanes, shares: @shares })
   claim identical(@shares, (old @shares).without(flow).with_entry(flow, config.share))
   claim every id: Id<Flow> {
     if id != flow and @shares.get(id) is some(other) {
@@ -340,19 +346,19 @@ internal fn Tunnel.rejoin(edit self, flow: Id<Flow>, share: Share, config: FlowC
     }
   }
 
-  claim @hold
-    == if old @hold is some(was)
+  claim @saving
+    == if old @saving is some(was)
         and was.datagram.flow == flow
         and was.datagram.bytes > config.burst {
           none
         } else {
-          old @hold
+          old @saving
         }
 
-  hold = @hold
+  saving = @saving
   @leave(flow, share, now)
   @join(flow, config.share, now)
-  if hold is some(kept) and kept.datagram.bytes <= config.burst { @hold = kept }
+  if saving is some(kept) and kept.datagram.bytes <= config.burst { @saving = kept }
 }
 
 // Gives each lane its part of `rate`, from `now` on.
@@ -395,9 +401,9 @@ internal spec fn Tunnel.is_valid_at(self, now: Tick) -> Bool {
 }
 
 // The datagram that the tunnel last saved up for, and the time that its sender was told.
-internal spec fn Tunnel.promise(self) -> (Datagram, Tick)? {
-  hold = try @hold
-  (hold.datagram, hold.due)
+internal spec fn Tunnel.last_saved_for(self) -> (Datagram, Tick)? {
+  saving = try @saving
+  (saving.datagram, saving.due)
 }
 
 internal spec fn Tunnel.allowance(self, now: Tick) -> Int { @bucket.level_at(@meter, now) }
@@ -411,14 +417,14 @@ internal spec fn Tunnel.is_within_burst(self, start: Int, end: Int) -> Bool {
 // microsecond after its saving lapses.
 internal spec fn Tunnel.is_within_giving_way(self, start: Int, end: Int) -> Bool {
   @meter.earned_by(end - 1) - @meter.earned_by(start) < 3 * @config.burst * credit_per_byte
-    or @is_saving_at(end - 2)
+    or @saving_is_live(end - 2)
 }
 
 // True if a datagram is due when the bucket holds it, or within a burst of one that's ahead of it.
 internal spec fn Tunnel.is_due(self, datagram: Datagram, now: Tick, due: Int) -> Bool {
   if not @is_valid_at(now) or datagram.bytes > @config.burst { return false }
-  if @hold_ahead_of(datagram, now) is some(hold) {
-    return @is_within_burst(max(now, hold.due), due)
+  if @saving_ahead_of(datagram, now) is some(saving) {
+    return @is_within_burst(max(now, saving.due), due)
   }
 
   due == tick_after(now, @bucket.wait_for(datagram.bytes, @meter, now))
@@ -427,10 +433,10 @@ internal spec fn Tunnel.is_due(self, datagram: Datagram, now: Tick, due: Int) ->
 
 // True if the bucket would hold a datagram at this time, beside what's saved for one ahead of it.
 internal spec fn Tunnel.has_room(self, datagram: Datagram, time: Int) -> Bool {
-  saved = if @hold is some(hold)
-      and hold.is_ahead_of(datagram)
-      and @meter.earned_by(time) < hold.lapses_at {
-    hold.datagram.bytes
+  saved = if @saving is some(saving)
+      and saving.is_ahead_of(datagram)
+      and @meter.earned_by(time) < saving.lapses_at {
+    saving.datagram.bytes
   } else {
     0
   }
@@ -438,23 +444,25 @@ internal spec fn Tunnel.has_room(self, datagram: Datagram, time: Int) -> Bool {
   (datagram.bytes + saved) * credit_per_byte <= @bucket.level_at(@meter, time)
 }
 
-internal spec fn Tunnel.is_saving_at(self, time: Int) -> Bool {
-  @hold is some(hold) and @meter.earned_by(time) < hold.lapses_at
+internal spec fn Tunnel.saving_is_live(self, time: Int) -> Bool {
+  @saving is some(saving) and @meter.earned_by(time) < saving.lapses_at
 }
 
 // True if the tunnel will still be saving for this datagram at this time, and will hold it then.
-internal spec fn Tunnel.has_saved(self, datagram: Datagram, time: Int) -> Bool {
-  @hold?.datagram == datagram
-    and @is_saving_at(time)
+internal spec fn Tunnel.saving_is_ready(self, datagram: Datagram, time: Int) -> Bool {
+  @saving?.datagram == datagram
+    and @saving_is_live(time)
     and datagram.bytes * credit_per_byte <= @bucket.level_at(@meter, time)
 }
 
 // True if a datagram took nothing that was saved for one ahead of it.
-spec fn keeps_saving(before: Tunnel, after: Tunnel, datagram: Datagram, now: Tick) -> Bool {
-  hold = before.hold else return true
+spec fn leaves_saved_room(before: Tunnel, after: Tunnel, datagram: Datagram, now: Tick) -> Bool {
+  saving = before.saving else return true
   every due: Int {
-    if now <= due and hold.is_ahead_of(datagram) and before.has_saved(hold.datagram, due) {
-      after.has_saved(hold.datagram, due)
+    if now <= due
+        and saving.is_ahead_of(datagram)
+        and before.saving_is_ready(saving.datagram, due) {
+      after.saving_is_ready(saving.datagram, due)
     }
   }
 }
@@ -462,7 +470,7 @@ spec fn keeps_saving(before: Tunnel, after: Tunnel, datagram: Datagram, now: Tic
 // True if the bucket would keep half of its burst after a loan at this time, with nothing saved.
 internal spec fn Tunnel.has_spare(self, bytes: Size, time: Int) -> Bool {
   2 * (@bucket.level_at(@meter, time) - bytes * credit_per_byte) >= @config.burst * credit_per_byte
-    and not @is_saving_at(time)
+    and not @saving_is_live(time)
 }
 
 // True if the tunnel would have a datagram to spare at this time, and its sender wouldn't be giving
@@ -471,7 +479,7 @@ internal spec fn Tunnel.has_spare(self, bytes: Size, time: Int) -> Bool {
 internal spec fn Tunnel.would_lend(self, place: Place, request: Request, time: Tick) -> Bool {
   if time < @meter.since or not @has_spare(request.bytes, time) { return false }
   deferral = @line.answer_to(place, request, @config.burst, @meter.reading(time)) else return true
-  if @is_saving_at(time - 1) { return false }
+  if @saving_is_live(time - 1) { return false }
   needed = @config.burst * credit_per_byte / 2 + deferral.room * credit_per_byte
   just_before = @meter.earned_by(time) - @meter.rate
   (@meter.earned_by(time) >= deferral.until
