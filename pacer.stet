@@ -237,9 +237,11 @@ pub fn Pacer.configure_tunnel(edit self, tunnel: TunnelId, config: TunnelConfig,
 
   edit changed = @tunnels.at(tunnel)
   if config == changed.config { return }
-  saved_for = changed.saving?.datagram.flow
+  if changed.saving?.datagram.flow is some(flow) {
+    changed.end_saving_if_too_large(flow, edit @flows.at(flow), config.burst, @clock)
+  }
+
   changed.configure(config, @clock)
-  if changed.saving is none and saved_for is some(flow) { @flows.at(flow).queued_at = @clock }
 }
 
 // Removes a tunnel and all of its flows, and returns those flows.
@@ -372,9 +374,8 @@ pub fn Pacer.configure_flow(edit self, flow: FlowId, config: FlowConfig, now: Mo
   level = changed.bucket.level(meter.reading(@clock))
   changed.trim(flow, edit tunnel.receipt, meter, @clock)
   changed.leave_line(edit tunnel.line)
-  was_saving = tunnel.saving is not none
-  tunnel.rejoin(flow, changed.share, config, @clock)
-  if was_saving and tunnel.saving is none { changed.queued_at = @clock }
+  tunnel.end_saving_if_too_large(flow, edit changed, config.burst, @clock)
+  tunnel.change_share(flow, changed.share, config.share, @clock)
   reading = tunnel.meter_for(config.share).reading(@clock)
   changed.share = config.share
   changed.bucket = Bucket(config.burst, level, reading)

@@ -5,7 +5,7 @@
 
 import idmap { Id }
 import ./bucket { Bucket, Meter, Tick, credit_for, credit_per_byte, last_tick, tick_after }
-import ./config { FlowConfig, Rate, Share, TunnelConfig }
+import ./config { Burst, Rate, Share, TunnelConfig }
 import ./flow { Flow }
 import ./saving { Datagram, Saving }
 import ./line { Deferral, Line, Place, Request }
@@ -84,17 +84,12 @@ internal fn Tunnel.report(edit self, report: Report, now: Tick) {
 // The rate is only moved as far as the new limits need, so what loss has shown isn't forgotten.
 internal fn Tunnel.configure(edit self, config: TunnelConfig, now: Tick) {
   proved require @is_valid_at(now)
+  proved require if @saving is some(saving) { saving.datagram.bytes <= config.burst }
   claim @is_valid_at(now)
   claim @allowance(now) == min((old self).allowance(now), config.burst * credit_per_byte)
   claim identical(@shares, old @shares) and keeps_earnings(old self, self, now)
   claim @config == config and @meter.rate == max(min(old @meter.rate, config.ceiling), config.floor)
-  claim @last_saved_for()
-    == if old @saving is some(was) and was.datagram.bytes > config.burst {
-      none
-    } else {
-      (old self).last_saved_for()
-    }
-
+  claim @last_saved_for() == (old self).last_saved_for()
   claim @receipt == (old @receipt).map(was => {
     headroom = old @config.burst * credit_per_byte - (old self).allowance(now)
     Receipt { ..was, tunnel: min(was.tunnel, headroom) }
@@ -107,7 +102,6 @@ internal fn Tunnel.configure(edit self, config: TunnelConfig, now: Tick) {
   }
 
   @config = config
-  if @saving is some(saving) and saving.datagram.bytes > config.burst { @saving = none }
   @bucket = Bucket(config.burst, @bucket.level(reading), reading)
   @meter.set_rate(@meter.rate.clamp(config.floor, config.ceiling), now)
   if edit @saving is some(saving) { saving.follow(@meter, config.burst) }
@@ -260,7 +254,7 @@ internal fn Tunnel.spend(edit self, datagram: Datagram, now: Tick) {
   claim @allowance(now) == (old self).allowance(now) - datagram.bytes * credit_per_byte
 
   @bucket.spend(datagram.bytes, @meter.reading(now))
-  @release(datagram.flow)
+  @end_saving_for(datagram.flow)
 }
 
 // Takes back the last datagram that was admitted here, if it was this flow's.
@@ -288,9 +282,23 @@ fn Tunnel.saving_ahead_of(self, datagram: Datagram, now: Tick) -> Saving? {
   }
 }
 
-// Stops saving up for this flow.
-fn Tunnel.release(edit self, flow: Id<Flow>) {
+fn Tunnel.end_saving_for(edit self, flow: Id<Flow>) {
   if @saving?.datagram.flow == flow { @saving = none }
+}
+
+// Ends any saving for this flow whose datagram is larger than `burst`, which is about to be the
+// flow's or the tunnel's. The flow loses its turn, or it would be first whenever it fitted again.
+internal fn Tunnel.end_saving_if_too_large(
+  edit self,
+  id: Id<Flow>,
+  edit flow: Flow,
+  burst: Burst,
+  now: Tick,
+) {
+  if @saving is some(saving) and saving.datagram.flow == id and saving.datagram.bytes > burst {
+    @saving = none
+    flow.queued_at = now
+  }
 }
 
 // Returns the meter that fills the bucket of each flow with this share.
@@ -307,12 +315,7 @@ internal fn Tunnel.join(edit self, flow: Id<Flow>, share: Share, now: Tick) {
   claim keeps_earnings(old self, self, now)
 
   @shares = proof_only(@shares.with_entry(flow, share))
-  if edit @lanes.get(share) is some(lane) {
-    lane.flow_count += 1
-  } else {
-    @lanes[share] = Lane { meter: Meter(@meter.rate, now), flow_count: 1 }
-  }
-
+  enter_lane(edit @lanes, share, @meter.rate, now)
   divide(edit @lanes, @meter.rate, now)
 }
 
@@ -323,42 +326,41 @@ internal fn Tunnel.leave(edit self, flow: Id<Flow>, share: Share, now: Tick) {
   claim identical(@shares, (old @shares).without(flow))
   claim keeps_earnings(old self, self, now)
 
-  @release(flow)
+  @end_saving_for(flow)
   @shares = proof_only(@shares.without(flow))
-  if @lanes[share].flow_count == 1 {
-    @lanes.swap_remove(share)
-  } else {
-    @lanes[share].flow_count -= 1
-  }
-
+  leave_lane(edit @lanes, share)
   divide(edit @lanes, @meter.rate, now)
 }
 
-// Gives a flow a new share, and goes on saving up for its datagram if that fits its new burst.
-internal fn Tunnel.rejoin(edit self, flow: Id<Flow>, share: Share, config: FlowConfig, now: Tick) {
-  proved require @is_valid_at(now) and @shares.get(flow) == share
-  claim @is_valid_at(now)
-  claim identical(self, Tunnel { ..old self, saving: @saving, lanes: @lanes, shares: @shares })
-  claim identical(@shares, (old @shares).without(flow).with_entry(flow, config.share))
+internal fn Tunnel.change_share(edit self, flow: Id<Flow>, from: Share, to: Share, now: Tick) {
+  proved require @is_valid_at(now) and @shares.get(flow) == from
+  claim @is_valid_at(now) and identical(self, Tunnel { ..old self, lanes: @lanes, shares: @shares })
+  claim identical(@shares, (old @shares).without(flow).with_entry(flow, to))
   claim every id: Id<Flow> {
     if id != flow and @shares.get(id) is some(other) {
       @meter_for(other).earned_by(now) == (old self).meter_for(other).earned_by(now)
     }
   }
 
-  claim @saving
-    == if old @saving is some(was)
-        and was.datagram.flow == flow
-        and was.datagram.bytes > config.burst {
-          none
-        } else {
-          old @saving
-        }
+  @shares = proof_only(@shares.without(flow).with_entry(flow, to))
+  leave_lane(edit @lanes, from)
+  enter_lane(edit @lanes, to, @meter.rate, now)
+  divide(edit @lanes, @meter.rate, now)
+}
 
-  saving = @saving
-  @leave(flow, share, now)
-  @join(flow, config.share, now)
-  if saving is some(kept) and kept.datagram.bytes <= config.burst { @saving = kept }
+// A new lane has the tunnel's whole rate, until that's divided.
+fn enter_lane(edit lanes: Map<Share, Lane>, share: Share, rate: Rate, now: Tick) {
+  if edit lanes.get(share) is some(lane) {
+    lane.flow_count += 1
+  } else {
+    lanes[share] = Lane { meter: Meter(rate, now), flow_count: 1 }
+  }
+}
+
+fn leave_lane(edit lanes: Map<Share, Lane>, share: Share) {
+  proved require lanes.has(share)
+
+  if lanes[share].flow_count == 1 { lanes.swap_remove(share) } else { lanes[share].flow_count -= 1 }
 }
 
 // Gives each lane its part of `rate`, from `now` on.
