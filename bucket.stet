@@ -30,6 +30,9 @@ pub fn credit_for(bytes: Int) -> Credit {
   i128(bytes) * credit_per_byte
 }
 
+// This is exact, even for a burst that's odd.
+pub fn half_of(burst: Burst) -> Credit { i128(burst) * (credit_per_byte / 2) }
+
 pub type Meter { pub readonly rate: Rate, pub readonly since: Tick, earned_before: Credit }
   where earned_before <= i128(since) * Int.max_value()
 

@@ -8,7 +8,7 @@
 // decide who goes first, and never how much a bucket holds.
 
 import idmap { Id }
-import ./bucket { Credit, credit_for, credit_per_byte }
+import ./bucket { Credit, credit_for, credit_per_byte, half_of }
 import ./config { Burst, Share }
 import ./flow { Flow }
 
@@ -202,7 +202,7 @@ fn Place.time_left(self, reading: Credit) -> Reading {
   }
 }
 
-fn period_for(burst: Burst) -> Credit { credit_for(burst) / 2 }
+fn period_for(burst: Burst) -> Credit { half_of(burst) }
 
 // Returns the reading at which this period ends, or the one that's `periods` later.
 fn Line.end_after(self, periods: Int, burst: Burst) -> i128 {

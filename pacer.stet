@@ -888,8 +888,7 @@ pub spec fn Pacer.tunnel_allowance(self, id: TunnelId) -> Int {
 // What a tunnel is saving up for at the pacer's time, if anything.
 spec fn Pacer.live_saving(self, id: TunnelId) -> Saving? {
   tunnel = try @tunnels.get(id)
-  saving = try tunnel.saving
-  if tunnel.meter.earned_by(@clock) < saving.lapses_at { saving } else { none }
+  if tunnel.saving_is_live(@clock) { tunnel.saving } else { none }
 }
 
 // True if a flow's tunnel is saving up for this datagram, and `due` is within a burst. Or else it's

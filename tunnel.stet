@@ -4,7 +4,9 @@
 // flow comes or goes, every other flow's rate changes, but only the lanes have to be visited.
 
 import idmap { Id }
-import ./bucket { Bucket, Meter, Tick, credit_for, credit_per_byte, last_tick, tick_after }
+import ./bucket {
+  Bucket, Credit, Meter, Tick, credit_for, credit_per_byte, half_of, last_tick, tick_after,
+}
 import ./config { Burst, Rate, Share, TunnelConfig }
 import ./flow { Flow }
 import ./saving { Datagram, Saving }
@@ -135,16 +137,32 @@ internal fn Tunnel.save_for(edit self, datagram: Datagram, now: Tick) {
   @saving = Saving(datagram, due, @meter, @config.burst)
 }
 
+fn Tunnel.live_saving(self, now: Tick) -> Saving? {
+  proved require @is_valid_at(now)
+
+  saving = try @saving
+  if @meter.reading(now) < saving.lapses_at { saving } else { none }
+}
+
 // Returns the flow that the tunnel last saved up for, if it didn't come back in time.
 internal fn Tunnel.late_flow(self, now: Tick) -> Id<Flow>? {
   proved require @is_valid_at(now)
 
-  saving = try @saving
-  if @meter.reading(now) >= saving.lapses_at { saving.datagram.flow } else { none }
+  if @live_saving(now) is none { @saving?.datagram.flow } else { none }
 }
 
 // A loan has to leave half of the burst, for flows that are sending from their own buckets.
-internal fn Tunnel.can_lend(self, bytes: Size) -> Bool { bytes <= @config.burst / 2 }
+fn Tunnel.reserve(self) -> Credit { half_of(@config.burst) }
+
+// True if a full bucket would hold this many bytes beside the reserve.
+internal fn Tunnel.can_lend(self, bytes: Size) -> Bool { credit_for(bytes) <= @reserve() }
+
+// Returns the reading at which the tunnel has earned this many bytes beside the reserve.
+fn Tunnel.spare_at(self, bytes: Int) -> i128 {
+  require bytes >= 0
+
+  @bucket.empty_at + @reserve() + credit_for(bytes)
+}
 
 // Returns the number of microseconds from `now` until the tunnel would lend a datagram, which could
 // go without a loan after `own_wait`.
@@ -201,7 +219,7 @@ fn Tunnel.stand_in_line(edit self, edit peak: Peak, request: Request, wait: i128
   if peak.meter.rate < @meter.rate and peak_wait > wait { return }
   due = tick_after(now, max(wait, peak_wait))
   if due == now { return }
-  saving_ends = if @late_flow(now) is none { @saving?.lapses_at } else { none }
+  saving_ends = @live_saving(now)?.lapses_at
   @line.join(edit peak.place, request, @config.burst, @meter.reading(due), saving_ends)
 }
 
@@ -229,7 +247,7 @@ internal fn Tunnel.expect_sooner(edit self, edit place: Place, now: Tick) {
 // room, so that the others are first even if they're waiting for a full bucket or a saving to
 // lapse.
 fn Tunnel.end_of(self, deferral: Deferral) -> i128 {
-  room_at = @bucket.empty_at + credit_for(@config.burst) / 2 + credit_for(deferral.room)
+  room_at = @spare_at(deferral.room)
   lapse = @saving.map(saving => saving.lapses_at + @meter.rate) else 0
   max(min(max(room_at, deferral.not_before) + @meter.rate, deferral.until), lapse)
 }
@@ -241,8 +259,7 @@ fn Tunnel.wait_for_spare(self, bytes: Size, now: Tick) -> i128 {
   claim 0 <= result <= 1 << 124
   claim every later in now..=last_tick { @has_spare(bytes, later) == (later >= now + result) }
 
-  spare_at = @bucket.empty_at + credit_for(@config.burst) / 2 + credit_for(bytes)
-  @meter.wait_for(max(spare_at, @saving?.lapses_at else 0), now)
+  @meter.wait_for(max(@spare_at(bytes), @saving?.lapses_at else 0), now)
 }
 
 internal fn Tunnel.spend(edit self, datagram: Datagram, now: Tick) {
@@ -274,12 +291,8 @@ internal fn Tunnel.receipt_of(self, flow: Id<Flow>) -> Receipt? {
 fn Tunnel.saving_ahead_of(self, datagram: Datagram, now: Tick) -> Saving? {
   proved require @is_valid_at(now)
 
-  saving = try @saving
-  if saving.is_ahead_of(datagram) and @meter.reading(now) < saving.lapses_at {
-    saving
-  } else {
-    none
-  }
+  saving = try @live_saving(now)
+  if saving.is_ahead_of(datagram) { saving } else { none }
 }
 
 fn Tunnel.end_saving_for(edit self, flow: Id<Flow>) {
@@ -435,9 +448,7 @@ internal spec fn Tunnel.is_due(self, datagram: Datagram, now: Tick, due: Int) ->
 
 // True if the bucket would hold a datagram at this time, beside what's saved for one ahead of it.
 internal spec fn Tunnel.has_room(self, datagram: Datagram, time: Int) -> Bool {
-  saved = if @saving is some(saving)
-      and saving.is_ahead_of(datagram)
-      and @meter.earned_by(time) < saving.lapses_at {
+  saved = if @saving is some(saving) and saving.is_ahead_of(datagram) and @saving_is_live(time) {
     saving.datagram.bytes
   } else {
     0
@@ -446,6 +457,7 @@ internal spec fn Tunnel.has_room(self, datagram: Datagram, time: Int) -> Bool {
   (datagram.bytes + saved) * credit_per_byte <= @bucket.level_at(@meter, time)
 }
 
+// This doesn't call `live_saving`, so that a slip in one can't change both.
 internal spec fn Tunnel.saving_is_live(self, time: Int) -> Bool {
   @saving is some(saving) and @meter.earned_by(time) < saving.lapses_at
 }
@@ -469,9 +481,12 @@ spec fn leaves_saved_room(before: Tunnel, after: Tunnel, datagram: Datagram, now
   }
 }
 
+// This doesn't call `reserve`, so that a slip in one can't change both.
+spec fn Tunnel.half_burst(self) -> Int { @config.burst * credit_per_byte / 2 }
+
 // True if the bucket would keep half of its burst after a loan at this time, with nothing saved.
 internal spec fn Tunnel.has_spare(self, bytes: Size, time: Int) -> Bool {
-  2 * (@bucket.level_at(@meter, time) - bytes * credit_per_byte) >= @config.burst * credit_per_byte
+  @bucket.level_at(@meter, time) - bytes * credit_per_byte >= @half_burst()
     and not @saving_is_live(time)
 }
 
@@ -482,7 +497,7 @@ internal spec fn Tunnel.would_lend(self, place: Place, request: Request, time: T
   if time < @meter.since or not @has_spare(request.bytes, time) { return false }
   deferral = @line.answer_to(place, request, @config.burst, @meter.reading(time)) else return true
   if @saving_is_live(time - 1) { return false }
-  needed = @config.burst * credit_per_byte / 2 + deferral.room * credit_per_byte
+  needed = @half_burst() + deferral.room * credit_per_byte
   just_before = @meter.earned_by(time) - @meter.rate
   (@meter.earned_by(time) >= deferral.until
     or (just_before - @bucket.empty_at >= needed and just_before >= deferral.not_before))
