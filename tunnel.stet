@@ -3,6 +3,8 @@
 // Flows that have the same share have the same rate, so they fill from one meter, in a lane. When a
 // flow comes or goes, every other flow's rate changes, but only the lanes have to be visited.
 
+part tunnel/savings, tunnel/receipts
+
 import idmap { Id }
 import ./bucket {
   Bucket, Credit, Meter, Tick, credit_for, credit_per_byte, half_of, last_tick, tick_after,
@@ -108,47 +110,6 @@ internal fn Tunnel.configure(edit self, config: TunnelConfig, now: Tick) {
   @meter.set_rate(@meter.rate.clamp(config.floor, config.ceiling), now)
   if edit @saving is some(saving) { saving.follow(@meter, config.burst) }
   divide(edit @lanes, @meter.rate, now)
-}
-
-// Returns the number of microseconds from `now` until there's room for a datagram. If a saving is
-// ahead of it, there has to be room for both, or else the saving has to lapse.
-internal fn Tunnel.wait_for(self, datagram: Datagram, now: Tick) -> i128 {
-  proved require @is_valid_at(now) and datagram.bytes <= @config.burst
-  claim 0 <= result <= 1 << 124
-  claim every later in now..=last_tick { @has_room(datagram, later) == (later >= now + result) }
-  claim @is_due(datagram, now, tick_after(now, result))
-
-  alone = @bucket.wait_for(datagram.bytes, @meter, now)
-  saving = @saving_ahead_of(datagram, now) else return alone
-  after_lapse = max(alone, @meter.wait_for(saving.lapses_at, now))
-  both = datagram.bytes + saving.datagram.bytes
-  if both > @config.burst { return after_lapse }
-  min(@bucket.wait_for(both, @meter, now), after_lapse)
-}
-
-// Saves up for a datagram, unless a saving is ahead of it.
-internal fn Tunnel.save_for(edit self, datagram: Datagram, now: Tick) {
-  proved require @is_valid_at(now) and datagram.bytes <= @config.burst
-  proved require @shares.has(datagram.flow)
-  claim leaves_saved_room(old self, self, datagram, now)
-
-  if @saving_ahead_of(datagram, now) is not none { return }
-  due = tick_after(now, @bucket.wait_for(datagram.bytes, @meter, now))
-  @saving = Saving(datagram, due, @meter, @config.burst)
-}
-
-fn Tunnel.live_saving(self, now: Tick) -> Saving? {
-  proved require @is_valid_at(now)
-
-  saving = try @saving
-  if @meter.reading(now) < saving.lapses_at { saving } else { none }
-}
-
-// Returns the flow that the tunnel last saved up for, if it didn't come back in time.
-internal fn Tunnel.late_flow(self, now: Tick) -> Id<Flow>? {
-  proved require @is_valid_at(now)
-
-  if @live_saving(now) is none { @saving?.datagram.flow } else { none }
 }
 
 // A loan has to leave half of the burst, for flows that are sending from their own buckets.
@@ -274,46 +235,6 @@ internal fn Tunnel.spend(edit self, datagram: Datagram, now: Tick) {
   @end_saving_for(datagram.flow)
 }
 
-// Takes back the last datagram that was admitted here, if it was this flow's.
-internal fn Tunnel.take_back(edit self, flow: Id<Flow>, now: Tick) -> Receipt? {
-  proved require @is_valid_at(now)
-
-  receipt = try @receipt_of(flow)
-  @receipt = none
-  @bucket.refund(receipt.tunnel, @meter.reading(now))
-  receipt
-}
-
-internal fn Tunnel.receipt_of(self, flow: Id<Flow>) -> Receipt? {
-  if @receipt?.flow == flow { @receipt } else { none }
-}
-
-fn Tunnel.saving_ahead_of(self, datagram: Datagram, now: Tick) -> Saving? {
-  proved require @is_valid_at(now)
-
-  saving = try @live_saving(now)
-  if saving.is_ahead_of(datagram) { saving } else { none }
-}
-
-fn Tunnel.end_saving_for(edit self, flow: Id<Flow>) {
-  if @saving?.datagram.flow == flow { @saving = none }
-}
-
-// Ends any saving for this flow whose datagram is larger than `burst`, which is about to be the
-// flow's or the tunnel's. The flow loses its turn, or it would be first whenever it fitted again.
-internal fn Tunnel.end_saving_if_too_large(
-  edit self,
-  id: Id<Flow>,
-  edit flow: Flow,
-  burst: Burst,
-  now: Tick,
-) {
-  if @saving is some(saving) and saving.datagram.flow == id and saving.datagram.bytes > burst {
-    @saving = none
-    flow.queued_at = now
-  }
-}
-
 // Returns the meter that fills the bucket of each flow with this share.
 internal fn Tunnel.meter_for(self, share: Share) -> Meter {
   require @lanes.has(share)
@@ -415,70 +336,13 @@ internal spec fn Tunnel.is_valid_at(self, now: Tick) -> Bool {
     and every _, lane in @lanes { lane.meter.since <= now }
 }
 
-// The datagram that the tunnel last saved up for, and the time that its sender was told.
-internal spec fn Tunnel.last_saved_for(self) -> (Datagram, Tick)? {
-  saving = try @saving
-  (saving.datagram, saving.due)
-}
-
 internal spec fn Tunnel.allowance(self, now: Tick) -> Int { @bucket.level_at(@meter, now) }
-
-// True if `end` is no later than the tunnel earns a burst from `start`, rounded up.
-internal spec fn Tunnel.is_within_burst(self, start: Int, end: Int) -> Bool {
-  @meter.earned_by(end - 1) - @meter.earned_by(start) < @config.burst * credit_per_byte
-}
 
 // True if `end` is no later than the tunnel earns three bursts from `start`, rounded up, or than a
 // microsecond after its saving lapses.
 internal spec fn Tunnel.is_within_giving_way(self, start: Int, end: Int) -> Bool {
   @meter.earned_by(end - 1) - @meter.earned_by(start) < 3 * @config.burst * credit_per_byte
     or @saving_is_live(end - 2)
-}
-
-// True if a datagram is due when the bucket holds it, or within a burst of one that's ahead of it.
-internal spec fn Tunnel.is_due(self, datagram: Datagram, now: Tick, due: Int) -> Bool {
-  if not @is_valid_at(now) or datagram.bytes > @config.burst { return false }
-  if @saving_ahead_of(datagram, now) is some(saving) {
-    return @is_within_burst(max(now, saving.due), due)
-  }
-
-  due == tick_after(now, @bucket.wait_for(datagram.bytes, @meter, now))
-    and @is_within_burst(now, due)
-}
-
-// True if the bucket would hold a datagram at this time, beside what's saved for one ahead of it.
-internal spec fn Tunnel.has_room(self, datagram: Datagram, time: Int) -> Bool {
-  saved = if @saving is some(saving) and saving.is_ahead_of(datagram) and @saving_is_live(time) {
-    saving.datagram.bytes
-  } else {
-    0
-  }
-
-  (datagram.bytes + saved) * credit_per_byte <= @bucket.level_at(@meter, time)
-}
-
-// This doesn't call `live_saving`, so that a slip in one can't change both.
-internal spec fn Tunnel.saving_is_live(self, time: Int) -> Bool {
-  @saving is some(saving) and @meter.earned_by(time) < saving.lapses_at
-}
-
-// True if the tunnel will still be saving for this datagram at this time, and will hold it then.
-internal spec fn Tunnel.saving_is_ready(self, datagram: Datagram, time: Int) -> Bool {
-  @saving?.datagram == datagram
-    and @saving_is_live(time)
-    and datagram.bytes * credit_per_byte <= @bucket.level_at(@meter, time)
-}
-
-// True if a datagram took nothing that was saved for one ahead of it.
-spec fn leaves_saved_room(before: Tunnel, after: Tunnel, datagram: Datagram, now: Tick) -> Bool {
-  saving = before.saving else return true
-  every due: Int {
-    if now <= due
-        and saving.is_ahead_of(datagram)
-        and before.saving_is_ready(saving.datagram, due) {
-      after.saving_is_ready(saving.datagram, due)
-    }
-  }
 }
 
 // This doesn't call `reserve`, so that a slip in one can't change both.
@@ -514,14 +378,4 @@ spec fn keeps_earnings(before: Tunnel, after: Tunnel, now: Tick) -> Bool {
       lane.meter.earned_by(now) == was.meter.earned_by(now)
     }
   }
-}
-
-// Only the claims use this. It returns the tunnel as `save_for` would leave it.
-internal fn Tunnel.after_saving(self, datagram: Datagram, now: Tick) -> Tunnel {
-  proved require @is_valid_at(now) and datagram.bytes <= @config.burst
-  proved require @shares.has(datagram.flow)
-
-  var tunnel = self
-  tunnel.save_for(datagram, now)
-  tunnel
 }
