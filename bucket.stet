@@ -24,6 +24,9 @@ pub const credit_per_byte = 1_000_000
 // The fastest rate earns less than 2^123 in all the time there is.
 pub type Credit = i128 where 0 <= it <= 1 << 123
 
+// A reading of a meter, which may be past the end of the clock.
+pub type Reading = i128 where 0 <= it <= 1 << 124
+
 pub fn credit_for(bytes: Int) -> Credit {
   require bytes >= 0
 

@@ -4,18 +4,19 @@
 // far ahead of the average of those that are waiting has to leave room for them. The average needs
 // only running totals, so no waiting borrower is ever visited, or forgotten for a more urgent one.
 //
+// A borrower is in line while it waits, and some stay for a moment after they send. comeback.stet
+// says which. Time here is a reading of the tunnel's meter, so it passes as the tunnel earns.
+//
 // Positions are floats, since they're only compared and no integer could span every share. They
 // decide who goes first, and never how much a bucket holds.
 
 import idmap { Id }
-import ./bucket { Credit, credit_for, credit_per_byte, half_of }
+import ./bucket { Credit, Reading, credit_for, credit_per_byte, half_of }
+import ./comeback { Comeback }
 import ./config { Burst, Share }
 import ./flow { Flow }
 
 pub data Request { flow: Id<Flow>, share: Share, bytes: Size }
-
-// A reading of the tunnel's meter, which may be past the end of the clock.
-type Reading = i128 where 0 <= it <= 1 << 124
 
 // A borrower has to wait until the tunnel has earned `room` bytes above its half and its meter has
 // passed `not_before`, or else until that reads `until`.
@@ -27,17 +28,8 @@ pub type Place {
   period: Size? = none,
   position: F64 = 0.0,
   entry: Entry? = none,
-  comeback: Comeback = :early_by(0),
-  // True if it has waited in line since it last missed a deadline, and so wants more than it gets.
-  has_waited: Bool = false,
+  comeback: Comeback = Comeback(),
 }
-
-// A borrower that's admitted has a deadline for asking again. It's prompt if it's early for that.
-type Comeback = due(Deadline) | early_by(Reading)
-
-// It has until the tunnel has earned its datagram back. One that's given back buys it no time, so
-// it then has only what was left of its last deadline.
-type Deadline { back_by: Reading, if_given_back: Reading }
 
 // A borrower is in line for as long as the line has the group with this id.
 type Entry { request: Request, group: Size }
@@ -110,10 +102,9 @@ pub fn Line.visit(edit self, edit place: Place, request: Request, burst: Burst, 
   @leave(edit place)
   others = @waiting_totals().plus(@returning.totals)
   position = others.settle(@position_of(place), request, burst) else @latest_position
-  time_left = place.time_left(reading)
-  is_late = place.comeback is :due(_) and time_left == 0
-  has_waited = place.has_waited and not is_late
-  place = Place { period: @period, position, comeback: :early_by(time_left), has_waited }
+  place.period = @period
+  place.position = position
+  place.comeback.note_asking(reading)
   @latest_position = position
 }
 
@@ -132,7 +123,7 @@ pub fn Line.join(
   edit group = @waiting[index]
   group.enter(edit place, request, edit @last_group)
   group.last_due = max(group.last_due, due)
-  place.has_waited = true
+  place.comeback.note_waiting()
 
   // One that waits out a saving won't know if that ends early. Even if it doesn't, the bucket is
   // full by then, so there's no room left to cover a late timer.
@@ -141,15 +132,10 @@ pub fn Line.join(
   }
 }
 
-// Keeps a borrower that has just sent in the line, in case others ask before it asks again. That
-// holds them up for nothing if it has no more to send, so it has to have been prompt last time,
-// and to have waited in line since it was last late.
+// Keeps a borrower that has just sent in the line, if it's likely to ask again at once.
 pub fn Line.expect_back(edit self, edit place: Place, request: Request, reading: Credit) {
-  time_left = place.time_left(reading)
-  back_by = reading + credit_for(request.bytes)
-  place.comeback = :due(Deadline { back_by, if_given_back: min(reading + time_left, back_by) })
-  if time_left == 0 or not place.has_waited { return }
-  if @returning.shares == 0 { @returning.back_by = back_by }
+  ask_by = place.comeback.note_sending(request.bytes, reading) else return
+  if @returning.shares == 0 { @returning.back_by = ask_by }
   @returning.enter(edit place, request, edit @last_group)
 }
 
@@ -158,13 +144,10 @@ pub fn Line.expect_back(edit self, edit place: Place, request: Request, reading:
 pub fn Line.expect_sooner(edit self, edit place: Place, full_at: Reading) {
   claim place.stands_as(old place) and @stands_as(old self)
 
-  :due(deadline) = place.comeback else return
-  back_by = min(deadline.if_given_back, full_at)
-  place.comeback = :due(Deadline { ..deadline, back_by })
-  if not place.has_waited { return }
+  ask_by = place.comeback.note_giving_back(latest: full_at) else return
   @last_answer = none
   if place.entry is not none {
-    @returning.back_by = min(@returning.back_by, back_by)
+    @returning.back_by = min(@returning.back_by, ask_by)
   } else {
     // Those that gave way to it won't know that it has gone, and mustn't lose out to one that does.
     for edit group in @waiting { group.back_by = max(group.back_by, group.last_due) }
@@ -193,14 +176,6 @@ pub fn Line.clear(edit self, reading: Credit) {
 }
 
 pub fn Place.add_loan(edit self, bytes: Size, share: Share) { @position += F64(bytes) / F64(share) }
-
-// Returns how early a borrower was for its last deadline, or would be if it asked at this reading.
-fn Place.time_left(self, reading: Credit) -> Reading {
-  match @comeback {
-    :due(deadline) => max(deadline.back_by - reading, 0)
-    :early_by(time_left) => time_left
-  }
-}
 
 fn period_for(burst: Burst) -> Credit { half_of(burst) }
 
@@ -369,6 +344,7 @@ pub spec fn Line.is_valid_at(self, burst: Burst, reading: Int) -> Bool {
 // True if a borrower is owed just what it was, and is in line just where it was.
 pub spec fn Place.stands_as(self, before: Place) -> Bool {
   identical(self, Place { ..before, comeback: @comeback })
+    and @comeback.has_waited == before.comeback.has_waited
 }
 
 // True if a line is as it was, apart from when its borrowers are expected back.
