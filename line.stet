@@ -42,8 +42,8 @@ type Group {
   id: Size = 0,
   shares: i128 = 0,
   totals: Totals = Totals {},
-  // Some of them can't be expected before this reading, however much room there is.
-  back_by: Reading = 0,
+  // Some that are waiting can't be expected before this reading, however much room there is.
+  away_until: Reading = 0,
   // The latest reading at which any of them was told to ask again.
   last_due: Credit = 0,
 }
@@ -57,8 +57,9 @@ pub type Line {
   period: Size = 0,
   start: Credit = 0,
   waiting: [Group; group_count] = [Group {}; group_count],
-  // Those that have just sent and are likely to ask again at once. They drop out at its `back_by`.
+  // Those that have just sent and are likely to ask again at once. They all drop out together.
   returning: Group = Group {},
+  returning_until: Reading = 0,
   last_group: Size = 0,
   // Each period takes the latest position as its origin, so that positions stay small and precise.
   // The shifts lead here from each of the seven before, which covers any time in line.
@@ -128,14 +129,14 @@ pub fn Line.join(
   // One that waits out a saving won't know if that ends early. Even if it doesn't, the bucket is
   // full by then, so there's no room left to cover a late timer.
   if saving_ends is some(end) {
-    group.back_by = max(group.back_by, if due < end { due } else { end + period_for(burst) })
+    group.away_until = max(group.away_until, if due < end { due } else { end + period_for(burst) })
   }
 }
 
 // Keeps a borrower that has just sent in the line, if it's likely to ask again at once.
 pub fn Line.expect_back(edit self, edit place: Place, request: Request, reading: Credit) {
   ask_by = place.comeback.note_sending(request.bytes, reading) else return
-  if @returning.shares == 0 { @returning.back_by = ask_by }
+  if @returning.shares == 0 { @returning_until = ask_by }
   @returning.enter(edit place, request, edit @last_group)
 }
 
@@ -147,15 +148,15 @@ pub fn Line.expect_sooner(edit self, edit place: Place, full_at: Reading) {
   ask_by = place.comeback.note_giving_back(latest: full_at) else return
   @last_answer = none
   if place.entry is not none {
-    @returning.back_by = min(@returning.back_by, ask_by)
+    @returning_until = min(@returning_until, ask_by)
   } else {
     // Those that gave way to it won't know that it has gone, and mustn't lose out to one that does.
-    for edit group in @waiting { group.back_by = max(group.back_by, group.last_due) }
+    for edit group in @waiting { group.away_until = max(group.away_until, group.last_due) }
   }
 }
 
 pub fn Line.leave(edit self, edit place: Place) {
-  claim @start == old @start and @returning.back_by == old @returning.back_by
+  claim @start == old @start and @returning_until == old @returning_until
   claim @last_answer is none
 
   @last_answer = none
@@ -170,7 +171,7 @@ pub fn Line.leave(edit self, edit place: Place) {
 // Drops every borrower from the line, until it asks again.
 pub fn Line.clear(edit self, reading: Credit) {
   @waiting = [Group {}; group_count]
-  @returning = Group {}
+  @drop_returning()
   @begin_period(reading)
   @last_answer = none
 }
@@ -187,7 +188,7 @@ fn Line.end_after(self, periods: Int, burst: Burst) -> i128 {
 }
 
 fn Line.advance(edit self, burst: Burst, reading: Credit) {
-  if reading >= @returning.back_by { @returning = Group {} }
+  if reading >= @returning_until { @drop_returning() }
   for _ in 0..group_count {
     end = @end_after(0, burst)
     if reading < end { return }
@@ -195,6 +196,11 @@ fn Line.advance(edit self, burst: Burst, reading: Credit) {
   }
 
   @start = reading  // Every group has gone, so the periods in between needn't be counted.
+}
+
+fn Line.drop_returning(edit self) {
+  @returning = Group {}
+  @returning_until = 0
 }
 
 fn Line.begin_period(edit self, start: Credit) {
@@ -224,33 +230,55 @@ fn Line.assess(self, position: F64, request: Request, burst: Burst) -> Deferral?
 
   Deferral {
     room: deferral?.room else 0,
-    not_before: max(deferral?.not_before else 0, @returning.back_by),
-    until: max(deferral?.until else 0, @returning.back_by),
+    not_before: max(deferral?.not_before else 0, @returning_until),
+    until: max(deferral?.until else 0, @returning_until),
   }
 }
 
+// A borrower that isn't entitled to its datagram leaves room for all of those that are waiting. It
+// asks for no more than a full bucket has to spare, apart from the tie break.
 fn Line.defer_to_waiting(self, position: F64, request: Request, burst: Burst) -> Deferral? {
   last = try @waiting.find_last_where(group => group.shares != 0)
   others = @waiting_totals()
   missing = others.missing(position, request, burst)
   if missing <= 0.0 { return none }
 
-  // If none of those that are entitled comes, the one whose position is least ahead should go
-  // first, and that needn't be the one that's missing the fewest bytes. So each also waits longer
-  // the more the whole line has to borrow before it's entitled, even once the bucket is full.
-  lead = missing / others.part(request)
-  fraction = lead / (lead + 4.0 * F64(burst))
-  room = others.bytes + F64(request.bytes) + missing + fraction * F64(burst / 4)
-  tie_break = (fraction * F64(burst / 100)).to_int_clamped(0, burst / 100)
+  (extra_room, tie_break) = handicap(lead: missing / others.part(request), burst: burst)
+  room = others.bytes + F64(request.bytes) + missing + extra_room
 
-  var back_by: Reading = 0
-  for group in @waiting { back_by = max(back_by, group.back_by) }
+  var away_until: Reading = 0
+  for group in @waiting { away_until = max(away_until, group.away_until) }
   until = @end_after(last, burst)
   Deferral {
     room: room.to_int_clamped(0, burst / 2) + tie_break,
-    not_before: min(back_by + credit_for(tie_break), until),
+    not_before: min(away_until + credit_for(tie_break), until),
     until,
   }
+}
+
+// A lead has no limit, so it's squeezed into a fraction that's half way at this many bursts. Any
+// number here keeps borrowers in the same order. It only sets which leads are furthest apart.
+const half_way_lead = 4.0
+
+// Extra room is up to a quarter of a burst. That's half of what a full bucket has to spare, which
+// leaves the other half for the waiting datagrams.
+const extra_room_divisor = 4
+
+// A full bucket or a saving would end everyone's wait at once, so a tie break goes on after those.
+// The tunnel may be overflowing by then, so it's only up to a hundredth of a burst.
+const tie_break_divisor = 100
+
+// If none of those that are entitled comes, the borrower that's least ahead should go first, and
+// that needn't be the one that's missing the fewest bytes. So each waits longer the larger its
+// `lead` is, which is how much the whole line has to borrow before it's entitled. Returns the extra
+// room that it waits for and its tie break, in bytes.
+fn handicap(lead: F64, burst: Burst) -> (F64, Int) {
+  claim 0 <= result.1 <= burst / tie_break_divisor
+
+  fraction = lead / (lead + half_way_lead * F64(burst))
+  longest_tie_break = burst / tie_break_divisor
+  tie_break = (fraction * F64(longest_tie_break)).to_int_clamped(0, longest_tie_break)
+  (fraction * F64(burst / extra_room_divisor), tie_break)
 }
 
 // Returns a position from the current origin, or none if its flow hasn't asked for too long.
@@ -278,15 +306,15 @@ fn Totals.plus(self, other: Totals) -> Totals {
 // quiet is entitled to nothing yet, or going away and coming back would pay.
 fn Totals.settle(self, position: F64?, request: Request, burst: Burst) -> F64? {
   if @shares == 0.0 { return position }
-  own = position else return @position_if_owed(-@advance(request, burst), request)
+  own = position else return @position_if_owed(-@head_start(request, burst), request)
   max(own, @position_if_owed(2.0 * (@bytes + F64(request.bytes)) + F64(burst), request))
 }
 
 // Returns how many bytes of its datagram a borrower isn't entitled to, beside these others. It's
-// entitled to an advance, and to what it's owed, which would bring it level with them.
+// entitled to a head start, and to what it's owed, which would bring it level with them.
 fn Totals.missing(self, position: F64, request: Request, burst: Burst) -> F64 {
   owed = (@average_position() - position) * @shares * @part(request)
-  F64(request.bytes) - (owed + @advance(request, burst))
+  F64(request.bytes) - (owed + @head_start(request, burst))
 }
 
 fn Totals.position_if_owed(self, owed: F64, request: Request) -> F64 {
@@ -295,7 +323,7 @@ fn Totals.position_if_owed(self, owed: F64, request: Request) -> F64 {
 
 // What they're all owed adds up to 0, so with this on top, some borrower is always entitled to its
 // datagram. Without the half burst they'd take strict turns, and a late one would idle the tunnel.
-fn Totals.advance(self, request: Request, burst: Burst) -> F64 {
+fn Totals.head_start(self, request: Request, burst: Burst) -> F64 {
   @part(request) * (@bytes + F64(request.bytes) + F64(burst) / 2.0)
 }
 
@@ -325,9 +353,9 @@ fn Group.add(edit self, request: Request, position: F64, sign: Sign) {
   @totals.bytes += F64(sign * request.bytes)
   @totals.weighted_positions += F64(sign) * F64(request.share) * position
 
-  // Rounding may have left something behind. `back_by` stays, since others may be waiting for it,
-  // and one that no longer had to would get ahead of them.
-  if @shares == 0 { self = Group { back_by: @back_by } }
+  // Rounding may have left something behind. `away_until` stays, since others may be waiting for
+  // it, and one that no longer had to would get ahead of them.
+  if @shares == 0 { self = Group { away_until: @away_until } }
 }
 
 fn Group.move_origin(edit self, shift: F64) { @totals.weighted_positions -= @totals.shares * shift }
@@ -337,7 +365,7 @@ fn Group.move_origin(edit self, shift: F64) { @totals.weighted_positions -= @tot
 pub spec fn Line.is_valid_at(self, burst: Burst, reading: Int) -> Bool {
   limit = reading + 3 * burst * credit_per_byte
   @start <= reading
-    and @returning.back_by <= limit
+    and @returning_until <= limit
     and if @last_answer is some((_, some(deferral))) { deferral.until <= limit }
 }
 
@@ -352,17 +380,16 @@ pub spec fn Line.stands_as(self, before: Line) -> Bool {
   identical(self, Line {
     ..before,
     waiting: @waiting,
-    returning: @returning,
+    returning_until: @returning_until,
     last_answer: @last_answer,
   })
     and (@last_answer is none or @last_answer == before.last_answer)
-    and @returning.stands_as(before.returning)
-    and @returning.back_by <= before.returning.back_by
+    and @returning_until <= before.returning_until
     and every index in 0..group_count { @waiting[index].stands_as(before.waiting[index]) }
 }
 
 spec fn Group.stands_as(self, before: Group) -> Bool {
-  identical(self, Group { ..before, back_by: @back_by })
+  identical(self, Group { ..before, away_until: @away_until })
 }
 
 // Only the claims use these. They return what `ask` would, and change nothing.
