@@ -8,7 +8,9 @@ pub module
 must be proved
 must only panic explicitly
 
-part proofs/pacer, terms/former_names
+// The claims are written in the terms of these parts, which are never compiled.
+part terms/allowances, terms/receipts, terms/former_names
+part proofs/pacer
 
 import idmap { Groups, Id, IdMap }
 import ./bucket { Bucket, Tick, credit_for, credit_per_byte, last_tick, tick_after }
@@ -835,41 +837,6 @@ spec fn only_time_moved(before: Pacer, after: Pacer) -> Bool {
   identical(after, Pacer { ..before, clock: after.clock })
 }
 
-// A flow's part of its tunnel's rate, worked out from nothing but what a caller can read.
-pub spec fn Pacer.fair_rate(self, flow: FlowId) -> Int {
-  home = @tunnel_of(flow) else return 0
-  rate.part_of(@tunnel_rate(home) else 0, @share_of(flow), @total_shares(home))
-}
-
-pub spec fn Pacer.total_shares(self, tunnel: TunnelId) -> Int {
-  @flows_of(tunnel).sum(flow => @share_of(flow))
-}
-
-pub spec fn Pacer.share_of(self, flow: FlowId) -> Int { @flow_config(flow)?.share else 0 }
-
-// What a flow's bucket holds at the pacer's time, in millionths of a byte.
-pub spec fn Pacer.flow_allowance(self, id: FlowId) -> Int {
-  flow = @flows.get(id) else return 0
-  home = @tunnel_of(id) else return 0
-  tunnel = @tunnels.get(home) else return 0
-  flow.bucket.level_at(tunnel.meter_for(flow.share), @clock)
-}
-
-pub spec fn Pacer.peak_of(self, id: FlowId) -> Rate? { @flow_config(id)?.peak }
-
-// What a flow's peak bucket holds, or 0 if it has none.
-pub spec fn Pacer.peak_allowance(self, id: FlowId) -> Int {
-  flow = @flows.get(id) else return 0
-  peak = flow.peak else return 0
-  peak.allowance(@clock)
-}
-
-// True if a flow's own bucket holds `bytes`, and so does any peak's.
-spec fn Pacer.flow_holds(self, id: FlowId, bytes: Size) -> Bool {
-  bytes * credit_per_byte <= @flow_allowance(id)
-    and (@peak_of(id) is none or bytes * credit_per_byte <= @peak_allowance(id))
-}
-
 // True if a datagram that went at this time would be a loan: its flow has a peak, and its own
 // bucket wouldn't hold it.
 pub spec fn Pacer.would_borrow(self, id: FlowId, bytes: Size, time: Int) -> Bool {
@@ -878,11 +845,6 @@ pub spec fn Pacer.would_borrow(self, id: FlowId, bytes: Size, time: Int) -> Bool
   tunnel = @tunnels.get(home) else return false
   flow.peak is not none
     and bytes * credit_per_byte > flow.bucket.level_at(tunnel.meter_for(flow.share), time)
-}
-
-pub spec fn Pacer.tunnel_allowance(self, id: TunnelId) -> Int {
-  tunnel = @tunnels.get(id) else return 0
-  tunnel.allowance(@clock)
 }
 
 // What a tunnel is saving up for at the pacer's time, if anything.
@@ -977,182 +939,4 @@ pub spec fn Pacer.has_room(self, id: FlowId, bytes: Size, time: Int) -> Bool {
   }
 
   bytes * credit_per_byte <= own and tunnel.has_room(datagram, time)
-}
-
-// True if what a flow sent in a call, and what it has left, came out of its bucket and its refill.
-pub spec fn flow_is_paced(before: Pacer, after: Pacer, flow: FlowId, sent: Int) -> Bool {
-  rate = before.flow_rate(flow) else return sent == 0
-  config = before.flow_config(flow) else return sent == 0
-  held = before.flow_allowance(flow) + rate * (after.time() - before.time())
-  sent * credit_per_byte + after.flow_allowance(flow) <= min(held, config.burst * credit_per_byte)
-}
-
-// The same, for its peak's bucket if it had one.
-pub spec fn peak_is_paced(before: Pacer, after: Pacer, flow: FlowId, sent: Int) -> Bool {
-  config = before.flow_config(flow) else return true
-  peak = config.peak else return true
-  held = before.peak_allowance(flow) + peak * (after.time() - before.time())
-  sent * credit_per_byte + after.peak_allowance(flow) <= min(held, config.burst * credit_per_byte)
-}
-
-// The same, for all that a tunnel sent.
-pub spec fn tunnel_is_paced(before: Pacer, after: Pacer, tunnel: TunnelId, sent: Int) -> Bool {
-  rate = before.tunnel_rate(tunnel) else return sent == 0
-  config = before.tunnel_config(tunnel) else return sent == 0
-  held = before.tunnel_allowance(tunnel) + rate * (after.time() - before.time())
-  sent * credit_per_byte + after.tunnel_allowance(tunnel)
-    <= min(held, config.burst * credit_per_byte)
-}
-
-// True if a flow that stayed on its tunnel sent or kept all of its allowance and its refill, as far
-// as those fit in its bucket.
-spec fn flow_loses_nothing(before: Pacer, after: Pacer, flow: FlowId, sent: Int) -> Bool {
-  if after.tunnel_of(flow) != before.tunnel_of(flow) { return true }
-  rate = before.flow_rate(flow) else return true
-  was = before.flow_config(flow) else return true
-  config = after.flow_config(flow) else return true
-  held = before.flow_allowance(flow) + rate * (after.time() - before.time())
-  sent * credit_per_byte + after.flow_allowance(flow)
-    >= min(held, min(was.burst, config.burst) * credit_per_byte)
-}
-
-// The same, for its peak's bucket if it kept one.
-spec fn peak_loses_nothing(before: Pacer, after: Pacer, flow: FlowId, sent: Int) -> Bool {
-  if after.tunnel_of(flow) != before.tunnel_of(flow) or after.peak_of(flow) is none { return true }
-  was = before.flow_config(flow) else return true
-  peak = was.peak else return true
-  config = after.flow_config(flow) else return true
-  held = before.peak_allowance(flow) + peak * (after.time() - before.time())
-  sent * credit_per_byte + after.peak_allowance(flow)
-    >= min(held, min(was.burst, config.burst) * credit_per_byte)
-}
-
-// The same, for a tunnel.
-spec fn tunnel_loses_nothing(before: Pacer, after: Pacer, tunnel: TunnelId, sent: Int) -> Bool {
-  rate = before.tunnel_rate(tunnel) else return true
-  was = before.tunnel_config(tunnel) else return true
-  config = after.tunnel_config(tunnel) else return true
-  held = before.tunnel_allowance(tunnel) + rate * (after.time() - before.time())
-  sent * credit_per_byte + after.tunnel_allowance(tunnel)
-    >= min(held, min(was.burst, config.burst) * credit_per_byte)
-}
-
-// The tunnel that has the receipt for a flow's last datagram, if that can still be given back.
-pub spec fn Pacer.charged_tunnel(self, id: FlowId) -> TunnelId? {
-  flow = try @flows.get(id)
-  holder = match flow.receipt_at {
-    :own_tunnel => @tunnel_of(id)
-    :left_on(former) => some(former)
-    :nowhere | :stranded(_) => none
-  }
-
-  tunnel = try holder
-  if @tunnels.get(tunnel)?.receipt?.flow == id { tunnel } else { none }
-}
-
-// The size of the datagram that a flow can give back, or 0 if there's none.
-pub spec fn Pacer.returnable(self, id: FlowId) -> Int {
-  if @flows.get(id)?.receipt_at is some(:stranded(bytes)) { return bytes }
-  tunnel = @charged_tunnel(id) else return 0
-  @tunnels.get(tunnel)?.receipt?.bytes else 0
-}
-
-// True if a flow can give back just what it could before, and to the same tunnel if that's there.
-spec fn keeps_datagram(before: Pacer, after: Pacer, flow: FlowId) -> Bool {
-  after.returnable(flow) == before.returnable(flow) and match before.charged_tunnel(flow) {
-    some(tunnel) if after.has_tunnel(tunnel) => after.charged_tunnel(flow) == tunnel
-    else => after.charged_tunnel(flow) is none
-  }
-}
-
-spec fn Pacer.own_receipt(self, id: FlowId) -> Receipt? {
-  flow = try @flows.get(id)
-  home = try @tunnel_of(id)
-  tunnel = try @tunnels.get(home)
-  if flow.receipt_at is :own_tunnel { tunnel.receipt_of(id) } else { none }
-}
-
-// The most that giving back would put into each kind of bucket, in millionths of a byte.
-
-pub spec fn Pacer.flow_refund(self, id: FlowId) -> Int { Int(@own_receipt(id)?.own else 0) }
-
-pub spec fn Pacer.peak_refund(self, id: FlowId) -> Int {
-  if @peak_of(id) is none { 0 } else { Int(@own_receipt(id)?.peak else 0) }
-}
-
-pub spec fn Pacer.tunnel_refund(self, id: TunnelId) -> Int {
-  Int(@tunnels.get(id)?.receipt?.tunnel else 0)
-}
-
-// What each kind of bucket would hold if its last datagram were given back.
-
-pub spec fn Pacer.flow_uncharged(self, id: FlowId) -> Int {
-  config = @flow_config(id) else return 0
-  min(@flow_allowance(id) + @flow_refund(id), config.burst * credit_per_byte)
-}
-
-pub spec fn Pacer.peak_uncharged(self, id: FlowId) -> Int {
-  config = @flow_config(id) else return 0
-  min(@peak_allowance(id) + @peak_refund(id), config.burst * credit_per_byte)
-}
-
-pub spec fn Pacer.tunnel_uncharged(self, id: TunnelId) -> Int {
-  config = @tunnel_config(id) else return 0
-  min(@tunnel_allowance(id) + @tunnel_refund(id), config.burst * credit_per_byte)
-}
-
-// True if a flow's refund didn't grow, and only time added to what its bucket would hold with it.
-spec fn flow_refund_is_paced(before: Pacer, after: Pacer, flow: FlowId) -> Bool {
-  if after.flow_refund(flow) > before.flow_refund(flow) { return false }
-  rate = before.flow_rate(flow) else return true
-  config = before.flow_config(flow) else return true
-  held = before.flow_uncharged(flow) + rate * (after.time() - before.time())
-  after.flow_uncharged(flow) <= min(held, config.burst * credit_per_byte)
-}
-
-// The same, for its peak's bucket.
-spec fn peak_refund_is_paced(before: Pacer, after: Pacer, flow: FlowId) -> Bool {
-  if after.peak_refund(flow) > before.peak_refund(flow) { return false }
-  config = before.flow_config(flow) else return true
-  peak = config.peak else return true
-  held = before.peak_uncharged(flow) + peak * (after.time() - before.time())
-  after.peak_uncharged(flow) <= min(held, config.burst * credit_per_byte)
-}
-
-// The same, for a tunnel.
-spec fn tunnel_refund_is_paced(before: Pacer, after: Pacer, tunnel: TunnelId) -> Bool {
-  if after.tunnel_refund(tunnel) > before.tunnel_refund(tunnel) { return false }
-  rate = before.tunnel_rate(tunnel) else return true
-  config = before.tunnel_config(tunnel) else return true
-  held = before.tunnel_uncharged(tunnel) + rate * (after.time() - before.time())
-  after.tunnel_uncharged(tunnel) <= min(held, config.burst * credit_per_byte)
-}
-
-// True if a flow that stayed on its tunnel got its refund or kept it, as far as that fits.
-spec fn flow_refund_is_kept(before: Pacer, after: Pacer, flow: FlowId) -> Bool {
-  if after.tunnel_of(flow) != before.tunnel_of(flow) { return true }
-  rate = before.flow_rate(flow) else return true
-  was = before.flow_config(flow) else return true
-  config = after.flow_config(flow) else return true
-  held = before.flow_uncharged(flow) + rate * (after.time() - before.time())
-  after.flow_uncharged(flow) >= min(held, min(was.burst, config.burst) * credit_per_byte)
-}
-
-// The same, for its peak's bucket if it kept one.
-spec fn peak_refund_is_kept(before: Pacer, after: Pacer, flow: FlowId) -> Bool {
-  if after.tunnel_of(flow) != before.tunnel_of(flow) or after.peak_of(flow) is none { return true }
-  was = before.flow_config(flow) else return true
-  peak = was.peak else return true
-  config = after.flow_config(flow) else return true
-  held = before.peak_uncharged(flow) + peak * (after.time() - before.time())
-  after.peak_uncharged(flow) >= min(held, min(was.burst, config.burst) * credit_per_byte)
-}
-
-// The same, for a tunnel.
-spec fn tunnel_refund_is_kept(before: Pacer, after: Pacer, tunnel: TunnelId) -> Bool {
-  rate = before.tunnel_rate(tunnel) else return true
-  was = before.tunnel_config(tunnel) else return true
-  config = after.tunnel_config(tunnel) else return true
-  held = before.tunnel_uncharged(tunnel) + rate * (after.time() - before.time())
-  after.tunnel_uncharged(tunnel) >= min(held, min(was.burst, config.burst) * credit_per_byte)
 }

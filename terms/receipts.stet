@@ -1,0 +1,123 @@
+// The claims' terms for what can be given back, and into which buckets.
+
+part of pacer
+
+// The tunnel that has the receipt for a flow's last datagram, if that can still be given back.
+pub spec fn Pacer.charged_tunnel(self, id: FlowId) -> TunnelId? {
+  flow = try @flows.get(id)
+  holder = match flow.receipt_at {
+    :own_tunnel => @tunnel_of(id)
+    :left_on(former) => some(former)
+    :nowhere | :stranded(_) => none
+  }
+
+  tunnel = try holder
+  if @tunnels.get(tunnel)?.receipt?.flow == id { tunnel } else { none }
+}
+
+// The size of the datagram that a flow can give back, or 0 if there's none.
+pub spec fn Pacer.returnable(self, id: FlowId) -> Int {
+  if @flows.get(id)?.receipt_at is some(:stranded(bytes)) { return bytes }
+  tunnel = @charged_tunnel(id) else return 0
+  @tunnels.get(tunnel)?.receipt?.bytes else 0
+}
+
+// True if a flow can give back just what it could before, and to the same tunnel if that's there.
+spec fn keeps_datagram(before: Pacer, after: Pacer, flow: FlowId) -> Bool {
+  after.returnable(flow) == before.returnable(flow) and match before.charged_tunnel(flow) {
+    some(tunnel) if after.has_tunnel(tunnel) => after.charged_tunnel(flow) == tunnel
+    else => after.charged_tunnel(flow) is none
+  }
+}
+
+spec fn Pacer.own_receipt(self, id: FlowId) -> Receipt? {
+  flow = try @flows.get(id)
+  home = try @tunnel_of(id)
+  tunnel = try @tunnels.get(home)
+  if flow.receipt_at is :own_tunnel { tunnel.receipt_of(id) } else { none }
+}
+
+// The most that giving back would put into each kind of bucket, in millionths of a byte.
+
+pub spec fn Pacer.flow_refund(self, id: FlowId) -> Int { Int(@own_receipt(id)?.own else 0) }
+
+pub spec fn Pacer.peak_refund(self, id: FlowId) -> Int {
+  if @peak_of(id) is none { 0 } else { Int(@own_receipt(id)?.peak else 0) }
+}
+
+pub spec fn Pacer.tunnel_refund(self, id: TunnelId) -> Int {
+  Int(@tunnels.get(id)?.receipt?.tunnel else 0)
+}
+
+// What each kind of bucket would hold if its last datagram were given back.
+
+pub spec fn Pacer.flow_uncharged(self, id: FlowId) -> Int {
+  config = @flow_config(id) else return 0
+  min(@flow_allowance(id) + @flow_refund(id), config.burst * credit_per_byte)
+}
+
+pub spec fn Pacer.peak_uncharged(self, id: FlowId) -> Int {
+  config = @flow_config(id) else return 0
+  min(@peak_allowance(id) + @peak_refund(id), config.burst * credit_per_byte)
+}
+
+pub spec fn Pacer.tunnel_uncharged(self, id: TunnelId) -> Int {
+  config = @tunnel_config(id) else return 0
+  min(@tunnel_allowance(id) + @tunnel_refund(id), config.burst * credit_per_byte)
+}
+
+// True if a flow's refund didn't grow, and only time added to what its bucket would hold with it.
+spec fn flow_refund_is_paced(before: Pacer, after: Pacer, flow: FlowId) -> Bool {
+  if after.flow_refund(flow) > before.flow_refund(flow) { return false }
+  rate = before.flow_rate(flow) else return true
+  config = before.flow_config(flow) else return true
+  held = before.flow_uncharged(flow) + rate * (after.time() - before.time())
+  after.flow_uncharged(flow) <= min(held, config.burst * credit_per_byte)
+}
+
+// The same, for its peak's bucket.
+spec fn peak_refund_is_paced(before: Pacer, after: Pacer, flow: FlowId) -> Bool {
+  if after.peak_refund(flow) > before.peak_refund(flow) { return false }
+  config = before.flow_config(flow) else return true
+  peak = config.peak else return true
+  held = before.peak_uncharged(flow) + peak * (after.time() - before.time())
+  after.peak_uncharged(flow) <= min(held, config.burst * credit_per_byte)
+}
+
+// The same, for a tunnel.
+spec fn tunnel_refund_is_paced(before: Pacer, after: Pacer, tunnel: TunnelId) -> Bool {
+  if after.tunnel_refund(tunnel) > before.tunnel_refund(tunnel) { return false }
+  rate = before.tunnel_rate(tunnel) else return true
+  config = before.tunnel_config(tunnel) else return true
+  held = before.tunnel_uncharged(tunnel) + rate * (after.time() - before.time())
+  after.tunnel_uncharged(tunnel) <= min(held, config.burst * credit_per_byte)
+}
+
+// True if a flow that stayed on its tunnel got its refund or kept it, as far as that fits.
+spec fn flow_refund_is_kept(before: Pacer, after: Pacer, flow: FlowId) -> Bool {
+  if after.tunnel_of(flow) != before.tunnel_of(flow) { return true }
+  rate = before.flow_rate(flow) else return true
+  was = before.flow_config(flow) else return true
+  config = after.flow_config(flow) else return true
+  held = before.flow_uncharged(flow) + rate * (after.time() - before.time())
+  after.flow_uncharged(flow) >= min(held, min(was.burst, config.burst) * credit_per_byte)
+}
+
+// The same, for its peak's bucket if it kept one.
+spec fn peak_refund_is_kept(before: Pacer, after: Pacer, flow: FlowId) -> Bool {
+  if after.tunnel_of(flow) != before.tunnel_of(flow) or after.peak_of(flow) is none { return true }
+  was = before.flow_config(flow) else return true
+  peak = was.peak else return true
+  config = after.flow_config(flow) else return true
+  held = before.peak_uncharged(flow) + peak * (after.time() - before.time())
+  after.peak_uncharged(flow) >= min(held, min(was.burst, config.burst) * credit_per_byte)
+}
+
+// The same, for a tunnel.
+spec fn tunnel_refund_is_kept(before: Pacer, after: Pacer, tunnel: TunnelId) -> Bool {
+  rate = before.tunnel_rate(tunnel) else return true
+  was = before.tunnel_config(tunnel) else return true
+  config = after.tunnel_config(tunnel) else return true
+  held = before.tunnel_uncharged(tunnel) + rate * (after.time() - before.time())
+  after.tunnel_uncharged(tunnel) >= min(held, min(was.burst, config.burst) * credit_per_byte)
+}
