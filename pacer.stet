@@ -9,8 +9,8 @@ must be proved
 must only panic explicitly
 
 // The claims are written in the terms of these parts, which are never compiled.
-part terms/allowances, terms/receipts, terms/former_names
-part proofs/pacer
+part terms/state, terms/allowances, terms/waits, terms/savings, terms/loans, terms/receipts
+part terms/former_names, proofs/pacer
 
 import idmap { Groups, Id, IdMap }
 import ./bucket { Bucket, Tick, credit_for, credit_per_byte, last_tick, tick_after }
@@ -766,177 +766,3 @@ fn Pacer.advance(edit self, now: MonotonicTime) { @clock = max(@clock, tick_of(n
 fn tick_of(time: MonotonicTime) -> Tick { (time - MonotonicTime.distant_past()).micros() }
 
 fn time_of(tick: Tick) -> MonotonicTime { MonotonicTime.distant_past() + tick * 1us }
-
-// The claims are written in these terms, which are never compiled.
-
-pub spec fn Pacer.has_tunnel(self, tunnel: TunnelId) -> Bool { @tunnels.has(tunnel) }
-pub spec fn Pacer.has_flow(self, flow: FlowId) -> Bool { @flows.has(flow) }
-
-pub spec fn Pacer.was_removed(self, flow: FlowId) -> Bool {
-  @flow_ids.has(flow) and not @flows.has(flow)
-}
-
-spec fn same_rate_and_config(before: Pacer, after: Pacer, tunnel: TunnelId) -> Bool {
-  after.tunnel_rate(tunnel) == before.tunnel_rate(tunnel)
-    and after.tunnel_config(tunnel) == before.tunnel_config(tunnel)
-}
-
-spec fn stays_put(before: Pacer, after: Pacer, flow: FlowId) -> Bool {
-  after.has_flow(flow) == before.has_flow(flow) and after.tunnel_of(flow) == before.tunnel_of(flow)
-}
-
-// True if a tunnel is saving up for just what it was, unless that has gone or no longer fits.
-pub spec fn keeps_last_saving(before: Pacer, after: Pacer, id: TunnelId) -> Bool {
-  was = before.tunnels.get(id) else return true
-  tunnel = after.tunnels.get(id) else return true
-  tunnel.last_saved_for()
-    == if was.saving is some(saving)
-        and after.fits(saving.datagram.flow, saving.datagram.bytes, id) {
-          was.last_saved_for()
-        } else {
-          none
-        }
-}
-
-// True if a flow is on this tunnel, and neither's burst is too small for `bytes`.
-pub spec fn Pacer.fits(self, flow: FlowId, bytes: Size, tunnel: TunnelId) -> Bool {
-  @tunnel_of(flow) == tunnel
-    and bytes <= (@flow_config(flow)?.burst else 0)
-    and bytes <= (@tunnel_config(tunnel)?.burst else 0)
-}
-
-// True if a flow's tunnel last saved up for it, and that would have lapsed by this time.
-spec fn Pacer.is_late(self, id: FlowId, time: Int) -> Bool {
-  home = @tunnel_of(id) else return false
-  tunnel = @tunnels.get(home) else return false
-  tunnel.saving?.datagram.flow == id and not tunnel.saving_is_live(time)
-}
-
-// True if nothing about a flow has changed, apart from its place among its tunnel's borrowers, and
-// its turn if it was late.
-spec fn is_untouched(before: Pacer, after: Pacer, id: FlowId) -> Bool {
-  was = before.flows.get(id) else return not after.has_flow(id)
-  flow = after.flows.get(id) else return false
-  identical(flow, Flow { ..was, peak: flow.peak, queued_at: flow.queued_at })
-    and (flow.queued_at == was.queued_at or before.is_late(id, after.time()))
-    and identical(flow.peak?.meter, was.peak?.meter)
-    and identical(flow.peak?.bucket, was.peak?.bucket)
-}
-
-pub spec fn micros_of(time: MonotonicTime) -> Int { (time - MonotonicTime.distant_past()).micros() }
-
-// The pacer's own time, in microseconds.
-pub spec fn Pacer.time(self) -> Int { @clock }
-
-// True if a call acted at `now`, or at the pacer's own time if that was later.
-spec fn took_effect_at(before: Pacer, after: Pacer, now: MonotonicTime) -> Bool {
-  after.time() == max(before.time(), micros_of(now))
-}
-
-spec fn only_time_moved(before: Pacer, after: Pacer) -> Bool {
-  identical(after, Pacer { ..before, clock: after.clock })
-}
-
-// True if a datagram that went at this time would be a loan: its flow has a peak, and its own
-// bucket wouldn't hold it.
-pub spec fn Pacer.would_borrow(self, id: FlowId, bytes: Size, time: Int) -> Bool {
-  flow = @flows.get(id) else return false
-  home = @tunnel_of(id) else return false
-  tunnel = @tunnels.get(home) else return false
-  flow.peak is not none
-    and bytes * credit_per_byte > flow.bucket.level_at(tunnel.meter_for(flow.share), time)
-}
-
-// What a tunnel is saving up for at the pacer's time, if anything.
-spec fn Pacer.live_saving(self, id: TunnelId) -> Saving? {
-  tunnel = try @tunnels.get(id)
-  if tunnel.saving_is_live(@clock) { tunnel.saving } else { none }
-}
-
-// True if a flow's tunnel is saving up for this datagram, and `due` is within a burst. Or else it's
-// saving up for one that's no later, and `due` is within a burst of that one's.
-spec fn Pacer.waits_for_saving(self, id: FlowId, bytes: Size, due: Int) -> Bool {
-  home = @tunnel_of(id) else return false
-  tunnel = @tunnels.get(home) else return false
-  first = @live_saving(home) else return false
-  first.datagram.turn <= @turn_of(id, bytes)
-    and if first.datagram.flow == id {
-      first.datagram.bytes == bytes and first.due == due and tunnel.is_within_burst(@clock, due)
-    } else {
-      tunnel.is_within_burst(max(@clock, first.due), due)
-    }
-}
-
-// True if a wait is within the limit on giving way, or isn't a borrower's, or its peak needs it.
-spec fn Pacer.is_within_giving_way(self, id: FlowId, bytes: Size, now: Int, due: Int) -> Bool {
-  home = @tunnel_of(id) else return false
-  tunnel = @tunnels.get(home) else return false
-  flow = @flows.get(id) else return false
-  peak = flow.peak else return true
-  2 * bytes > tunnel.config.burst
-    or peak.allowance(due - 1) < bytes * credit_per_byte
-    or tunnel.is_within_giving_way(now, due)
-}
-
-// True if a flow's buckets hold `bytes`, and it's the flow that its tunnel is saving up for.
-pub spec fn Pacer.needs_only_its_saving(self, id: FlowId, bytes: Size) -> Bool {
-  home = @tunnel_of(id) else return false
-  @live_saving_is_for(home, id) and @flow_holds(id, bytes)
-}
-
-// True if a flow's tunnel is saving up for this datagram, will still be at `time`, and its buckets
-// will hold it then.
-pub spec fn Pacer.saved_datagram_can_go(self, id: FlowId, bytes: Size, time: Int) -> Bool {
-  home = @tunnel_of(id) else return false
-  tunnel = @tunnels.get(home) else return false
-  flow = @flows.get(id) else return false
-  cost = bytes * credit_per_byte
-  tunnel.saving_is_ready(Datagram { flow: id, bytes, turn: @turn_of(id, bytes) }, time)
-    and cost <= flow.bucket.level_at(tunnel.meter_for(flow.share), time)
-    and if flow.peak is some(peak) { cost <= peak.allowance(time) }
-}
-
-// True if a tunnel last saved up for this datagram, and told its sender this time.
-pub spec fn Pacer.last_saving_is_for(
-  self,
-  id: TunnelId,
-  flow: FlowId,
-  bytes: Size,
-  due: Int,
-) -> Bool {
-  saving = @tunnels.get(id)?.saving else return false
-  saving.datagram.flow == flow and saving.datagram.bytes == bytes and saving.due == due
-}
-
-pub spec fn Pacer.live_saving_is_for(self, id: TunnelId, flow: FlowId) -> Bool {
-  @live_saving(id)?.datagram.flow == flow
-}
-
-// The turn of a flow's next datagram, if it has this many bytes.
-pub spec fn Pacer.turn_of(self, id: FlowId, bytes: Size) -> i128 {
-  flow = @flows.get(id) else return 0
-  home = @tunnel_of(id) else return 0
-  tunnel = @tunnels.get(home) else return 0
-  turn_for(bytes, flow.queued_at, tunnel.meter_for(flow.share).rate, tunnel.rate())
-}
-
-// True if a flow's bucket and its tunnel would both have room for `bytes` at this time, if left
-// alone. With a peak, that bucket needs room too, and the tunnel may lend what the flow's own
-// lacks.
-pub spec fn Pacer.has_room(self, id: FlowId, bytes: Size, time: Int) -> Bool {
-  flow = @flows.get(id) else return false
-  home = @tunnel_of(id) else return false
-  tunnel = @tunnels.get(home) else return false
-  own = flow.bucket.level_at(tunnel.meter_for(flow.share), time)
-  datagram = Datagram { flow: id, bytes, turn: @turn_of(id, bytes) }
-  if bytes == 0 { return true }
-  if flow.peak is some(peak) {
-    if bytes * credit_per_byte > peak.allowance(time) { return false }
-    if bytes * credit_per_byte > own {
-      return 0 <= time <= last_tick
-        and tunnel.would_lend(peak.place, Request { flow: id, share: flow.share, bytes }, time)
-    }
-  }
-
-  bytes * credit_per_byte <= own and tunnel.has_room(datagram, time)
-}
