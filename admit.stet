@@ -1,4 +1,4 @@
-// The call that a gateway makes for each datagram.
+// The call that a gateway makes for each datagram. The terms of its claims are defined in terms/.
 
 part of pacer
 
@@ -10,147 +10,54 @@ part of pacer
 // loan when the flow's own bucket is short, if the tunnel has it to spare. Borrowers split that by
 // their shares.
 pub fn Pacer.admit(edit self, flow: FlowId, bytes: Size, now: MonotonicTime) -> Verdict {
-  claim (result is :no_such_flow) == not (old self).has_flow(flow)
+  // The answer. A datagram goes as soon as there's room, and being refused costs it nothing.
   claim took_effect_at(old self, self, now)
-
-  claim if @flow_config(flow) is some(own)
-      and @tunnel_of(flow) is some(home)
-      and @tunnel_config(home) is some(shared) {
-    (result is :too_large) == (bytes > own.burst or bytes > shared.burst)
-  }
-
-  // It goes as soon as there's room, and being refused costs it nothing.
-  claim (result is :send) == (old self).has_room(flow, bytes, @time())
   claim identical(self, Pacer { ..old self, tunnels: @tunnels, flows: @flows, clock: @clock })
+  claim (result is :no_such_flow) == not (old self).has_flow(flow)
+  claim if @tunnel_of(flow) is some(home) { (result is :too_large) == not @fits(flow, bytes, home) }
+  claim (result is :send) == (old self).has_room(flow, bytes, @time())
+  claim if bytes == 0 and @has_flow(flow) { result is :send }
+  claim if result is :wait_until(due) { @first_has_room_at(flow, bytes, due) }
   claim result is :send or every id: FlowId { is_untouched(old self, self, id) }
 
-  // No wait is too long. The only one that's too short is one that the end of the clock cuts off.
-  claim if result is :wait_until(due) {
-    not @has_room(flow, bytes, micros_of(due) - 1)
-      and (@has_room(flow, bytes, micros_of(due)) or due == MonotonicTime.distant_future())
-  } by {
-    // At the clock's last instant, the microsecond before `due` is in the past.
-    cases @time() == last_tick
-  }
-
-  // Nor is there room at any earlier time, and once there is, it stays.
-  claim if result is :wait_until(due) {
-    every later in @time()..=last_tick {
-      if later < micros_of(due) {
-        not @has_room(flow, bytes, later)
-      } else {
-        @has_room(flow, bytes, later) or due == MonotonicTime.distant_future()
-      }
-    }
-  }
-
-  claim if bytes == 0 and @has_flow(flow) { result is :send }
-
-  // If only its tunnel holds it back, the tunnel saves up for it or for one that's no later.
+  // Savings.
   claim if result is :wait_until(due) and @flow_holds(flow, bytes) {
-    @waits_for_saving(flow, bytes, micros_of(due))
+    @waits_for_saving(flow, bytes, micros_of(due)) and late_flow_lost_its_turn(old self, self, flow)
   }
 
-  // Apart from its peak and any saving, nothing keeps a borrower waiting for over three bursts.
-  claim if result is :wait_until(due) {
-    (old self).is_within_giving_way(flow, bytes, @time(), micros_of(due))
-  }
-
-  // A flow that let a saving go to waste is at the back of the queue before the next one starts.
-  claim every late: FlowId {
-    if result is :wait_until(_)
-        and @flow_holds(flow, bytes)
-        and @tunnel_of(late) == @tunnel_of(flow)
-        and (old self).is_late(late, @time()) {
-      @flows.get(late)?.queued_at == @time()
-    }
-  }
-
-  // What a tunnel saves for a datagram is there when it's due, unless an earlier turn takes it.
   claim if result is :wait_until(due) and @needs_only_its_saving(flow, bytes) {
     @saved_datagram_can_go(flow, bytes, micros_of(due)) or due == MonotonicTime.distant_future()
   }
 
-  claim every other: FlowId {
-    every size: Size {
-      every due: Int {
-        if other != flow
-            and @time() <= due
-            and (old self).saved_datagram_can_go(other, size, due)
-            and (@tunnel_of(other) != @tunnel_of(flow)
-              or (old self).turn_of(other, size) <= (old self).turn_of(flow, bytes)) {
-          @saved_datagram_can_go(other, size, due)
-            and @turn_of(other, size) == (old self).turn_of(other, size)
-        }
-      }
-    }
-  }
+  claim keeps_savings_ahead_of(old self, self, flow, bytes)
 
-  // A loan leaves half of the tunnel's burst, takes nothing that's saved, and keeps the flow's
-  // turn.
+  // Loans.
   spec is_loan =
     result is :send and (old self).would_borrow(flow, bytes, max(old @time(), micros_of(now)))
-  claim if is_loan and @tunnel_of(flow) is some(home) and @tunnel_config(home) is some(shared) {
-    2 * @tunnel_allowance(home) >= shared.burst * credit_per_byte
-      and not (old @tunnels).at(home).saving_is_live(@time())
-      and @turn_of(flow, bytes) == (old self).turn_of(flow, bytes)
+  claim if is_loan { loan_took_only_spare(old self, self, flow, bytes) }
+  claim if result is :wait_until(due) {
+    (old self).is_within_giving_way(flow, bytes, @time(), micros_of(due))
   }
 
-  // What's sent is charged to its tunnel, any peak, and its flow unless it's a loan. Nothing more
-  // is.
-  spec sent = if result is :send { bytes } else { 0 }
-  claim every id: FlowId {
-    charge = if id == flow { sent } else { 0 }
-    peak_is_paced(old self, self, id, charge) and peak_loses_nothing(old self, self, id, charge)
-  }
-
-  claim every id: FlowId {
-    charge = if id == flow and not is_loan { sent } else { 0 }
-    flow_is_paced(old self, self, id, charge) and flow_loses_nothing(old self, self, id, charge)
-  }
-
-  claim every id: TunnelId {
-    charge = if (old self).tunnel_of(flow) == id { sent } else { 0 }
-    tunnel_is_paced(old self, self, id, charge) and tunnel_loses_nothing(old self, self, id, charge)
-  }
-
-  // What's sent takes the place of its flow's last datagram and its tunnel's, and of no other.
-  // Just what it was charged can go back.
-  claim every id: FlowId {
-    if result is :send and id == flow {
-      @returnable(id) == bytes
-        and (bytes == 0 or @charged_tunnel(id) == @tunnel_of(id))
-        and @flow_refund(id) == (if is_loan { 0 } else { bytes * credit_per_byte })
-        and @peak_refund(id) == (if @peak_of(id) is none { 0 } else { bytes * credit_per_byte })
-    } else if result is :send and (old self).charged_tunnel(id) == @tunnel_of(flow) {
-      @returnable(id) == 0 and @flow_refund(id) == 0 and @peak_refund(id) == 0
-    } else {
-      keeps_datagram(old self, self, id)
-        and @flow_refund(id) == (old self).flow_refund(id)
-        and @peak_refund(id) == (old self).peak_refund(id)
-    }
-  }
-
-  claim every id: TunnelId {
-    is_charged = result is :send and @tunnel_of(flow) == id
-    @tunnel_refund(id)
-      == if is_charged { bytes * credit_per_byte } else { (old self).tunnel_refund(id) }
-  }
-
-  // Being told to wait doesn't make room, even at the clock's last instant.
-  claim result is not :wait_until(_) or not @has_room(flow, bytes, @time())
+  // Charges, and what can be given back.
+  spec sent = if result is :send { some(bytes) } else { none }
+  claim charges_exactly(old self, self, flow, sent else 0, is_loan)
+  claim receipts_match_charges(old self, self, flow, sent, is_loan)
 
   @advance(now)
   home = @routes.owner_of(flow) else return :no_such_flow
   edit tunnel = @tunnels.at(home)
   edit sender = @flows.at(flow)
   if bytes > min(sender.bucket.size, tunnel.config.burst) { return :too_large }
+
+  // An empty datagram costs nothing, but it's then too late to give back the one before.
   if bytes == 0 {
     tunnel.receipt = none
     sender.receipt_at = :nowhere
     return :send
   }
 
+  // It waits for its own bucket and its tunnel's, or for a loan if that's sooner, and for any peak.
   meter = tunnel.meter_for(sender.share)
   turn = turn_for(bytes, sender.queued_at, meter.rate, tunnel.rate())
   datagram = Datagram { flow, bytes, turn }
@@ -186,6 +93,8 @@ pub fn Pacer.admit(edit self, flow: FlowId, bytes: Size, now: MonotonicTime) -> 
 
 // Has a tunnel save up for a flow's datagram, unless it's saving for one that's ahead. If its last
 // saving went to waste, the flow that it was for loses its turn first.
+//
+// `due` is what the sender is being told. It's only here to prove that the saving has that time.
 fn Pacer.save_for(edit self, home: TunnelId, flow: FlowId, bytes: Size, due: ProofOnly<Tick>) {
   proved require @fits(flow, bytes, home)
   proved require @tunnels.at(home)
@@ -213,6 +122,8 @@ fn Pacer.save_for(edit self, home: TunnelId, flow: FlowId, bytes: Size, due: Pro
 
   edit tunnel = @tunnels.at(home)
   if tunnel.late_flow(@clock) is some(late) { @flows.at(late).queued_at = @clock }
+
+  // The late flow may be this one, so the turn that `admit` worked out may be out of date.
   sender = @flows.at(flow)
   turn = turn_for(bytes, sender.queued_at, tunnel.meter_for(sender.share).rate, tunnel.rate())
   tunnel.save_for(Datagram { flow, bytes, turn }, @clock)

@@ -99,3 +99,30 @@ spec fn tunnel_loses_nothing(before: Pacer, after: Pacer, tunnel: TunnelId, sent
   sent * credit_per_byte + after.tunnel_allowance(tunnel)
     >= min(held, min(was.burst, config.burst) * credit_per_byte)
 }
+
+// True if what a flow sent was charged to any peak, to its own bucket unless it was a loan, and to
+// its tunnel, and nothing more was charged to any bucket.
+spec fn charges_exactly(
+  before: Pacer,
+  after: Pacer,
+  flow: FlowId,
+  sent: Int,
+  is_loan: Bool,
+) -> Bool {
+  peaks = every id: FlowId {
+    charge = if id == flow { sent } else { 0 }
+    peak_is_paced(before, after, id, charge) and peak_loses_nothing(before, after, id, charge)
+  }
+
+  flows = every id: FlowId {
+    charge = if id == flow and not is_loan { sent } else { 0 }
+    flow_is_paced(before, after, id, charge) and flow_loses_nothing(before, after, id, charge)
+  }
+
+  tunnels = every id: TunnelId {
+    charge = if before.tunnel_of(flow) == id { sent } else { 0 }
+    tunnel_is_paced(before, after, id, charge) and tunnel_loses_nothing(before, after, id, charge)
+  }
+
+  peaks and flows and tunnels
+}

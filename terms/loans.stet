@@ -12,6 +12,17 @@ pub spec fn Pacer.would_borrow(self, id: FlowId, bytes: Size, time: Int) -> Bool
     and bytes * credit_per_byte > flow.bucket.level_at(tunnel.meter_for(flow.share), time)
 }
 
+// True if a loan left half of the tunnel's burst, didn't go during a saving, and kept its flow's
+// turn.
+spec fn loan_took_only_spare(before: Pacer, after: Pacer, flow: FlowId, bytes: Size) -> Bool {
+  home = after.tunnel_of(flow) else return false
+  config = after.tunnel_config(home) else return false
+  was = before.tunnels.get(home) else return false
+  2 * after.tunnel_allowance(home) >= config.burst * credit_per_byte
+    and not was.saving_is_live(after.time())
+    and after.turn_of(flow, bytes) == before.turn_of(flow, bytes)
+}
+
 // True if a wait is within the limit on giving way, or isn't a borrower's, or its peak needs it.
 spec fn Pacer.is_within_giving_way(self, id: FlowId, bytes: Size, now: Int, due: Int) -> Bool {
   home = @tunnel_of(id) else return false

@@ -121,3 +121,36 @@ spec fn tunnel_refund_is_kept(before: Pacer, after: Pacer, tunnel: TunnelId) -> 
   held = before.tunnel_uncharged(tunnel) + rate * (after.time() - before.time())
   after.tunnel_uncharged(tunnel) >= min(held, min(was.burst, config.burst) * credit_per_byte)
 }
+
+// True if any datagram that was sent took the place of its flow's last one and its tunnel's, and of
+// no other, and just what it was charged can go back.
+spec fn receipts_match_charges(
+  before: Pacer,
+  after: Pacer,
+  flow: FlowId,
+  sent: Size?,
+  is_loan: Bool,
+) -> Bool {
+  cost = (sent else 0) * credit_per_byte
+  flows = every id: FlowId {
+    if sent is some(bytes) and id == flow {
+      after.returnable(id) == bytes
+        and (bytes == 0 or after.charged_tunnel(id) == after.tunnel_of(id))
+        and after.flow_refund(id) == (if is_loan { 0 } else { cost })
+        and after.peak_refund(id) == (if after.peak_of(id) is none { 0 } else { cost })
+    } else if sent is not none and before.charged_tunnel(id) == after.tunnel_of(flow) {
+      after.returnable(id) == 0 and after.flow_refund(id) == 0 and after.peak_refund(id) == 0
+    } else {
+      keeps_datagram(before, after, id)
+        and after.flow_refund(id) == before.flow_refund(id)
+        and after.peak_refund(id) == before.peak_refund(id)
+    }
+  }
+
+  tunnels = every id: TunnelId {
+    is_charged = sent is not none and after.tunnel_of(flow) == id
+    after.tunnel_refund(id) == if is_charged { cost } else { before.tunnel_refund(id) }
+  }
+
+  flows and tunnels
+}

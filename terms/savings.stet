@@ -91,3 +91,31 @@ spec fn Pacer.waits_for_saving(self, id: FlowId, bytes: Size, due: Int) -> Bool 
       tunnel.is_within_burst(max(@clock, first.due), due)
     }
 }
+
+// True if any flow that had let a saving go to waste on this one's tunnel has now lost its turn.
+spec fn late_flow_lost_its_turn(before: Pacer, after: Pacer, flow: FlowId) -> Bool {
+  every late: FlowId {
+    if after.tunnel_of(late) == after.tunnel_of(flow) and before.is_late(late, after.time()) {
+      after.flows.get(late)?.queued_at == after.time()
+    }
+  }
+}
+
+// True if what was saved for another flow's datagram will still be there when it's due, unless this
+// flow's is on the same tunnel and has an earlier turn.
+spec fn keeps_savings_ahead_of(before: Pacer, after: Pacer, flow: FlowId, bytes: Size) -> Bool {
+  every other: FlowId {
+    every size: Size {
+      every due: Int {
+        if other != flow
+            and after.time() <= due
+            and before.saved_datagram_can_go(other, size, due)
+            and (after.tunnel_of(other) != after.tunnel_of(flow)
+              or before.turn_of(other, size) <= before.turn_of(flow, bytes)) {
+          after.saved_datagram_can_go(other, size, due)
+            and after.turn_of(other, size) == before.turn_of(other, size)
+        }
+      }
+    }
+  }
+}

@@ -23,6 +23,23 @@ pub spec fn Pacer.has_room(self, id: FlowId, bytes: Size, time: Int) -> Bool {
   bytes * credit_per_byte <= own and tunnel.has_room(datagram, time)
 }
 
+// True if there's no room for a datagram before `due`, and there is from then on. Only a wait that
+// the end of the clock cuts off may be too short.
+//
+// The first two conditions may look covered by the third. But they also rule out a wait that's over
+// already, and they apply at the clock's last instant, when no time is left before `due`.
+spec fn Pacer.first_has_room_at(self, id: FlowId, bytes: Size, due: MonotonicTime) -> Bool {
+  not @has_room(id, bytes, @time())
+    and not @has_room(id, bytes, micros_of(due) - 1)
+    and every later in @time()..=last_tick {
+      if later < micros_of(due) {
+        not @has_room(id, bytes, later)
+      } else {
+        @has_room(id, bytes, later) or due == MonotonicTime.distant_future()
+      }
+    }
+}
+
 // True if nothing about a flow has changed, apart from its place among its tunnel's borrowers, and
 // its turn if it was late.
 spec fn is_untouched(before: Pacer, after: Pacer, id: FlowId) -> Bool {
