@@ -65,7 +65,7 @@ pub fn Pacer.admit(edit self, flow: FlowId, bytes: Size, now: MonotonicTime) -> 
   own_wait = sender.bucket.wait_for(bytes, meter, @clock)
   peak_wait = sender.peak?.wait_for(bytes, @clock) else 0
   var wait = max(own_wait, tunnel.wait_for(datagram, @clock))
-  if tunnel.can_lend(bytes) and edit sender.peak is some(peak) {
+  if edit sender.peak is some(peak) and tunnel.can_lend(bytes) {
     if own_wait > 0 {
       wait = min(wait, tunnel.ask_to_borrow(edit peak, request, wait, @clock))
     } else {
@@ -84,7 +84,7 @@ pub fn Pacer.admit(edit self, flow: FlowId, bytes: Size, now: MonotonicTime) -> 
   sender.receipt_at = :own_tunnel
   sender.spend(bytes, meter, edit tunnel.line, @clock)
   tunnel.spend(datagram, @clock)
-  if tunnel.can_lend(bytes) and edit sender.peak is some(peak) {
+  if edit sender.peak is some(peak) and tunnel.can_lend(bytes) {
     tunnel.expect_back(edit peak, request, @clock)
   }
 

@@ -171,7 +171,8 @@ pub fn Line.leave(edit self, edit place: Place) {
 // Drops every borrower from the line, until it asks again.
 pub fn Line.clear(edit self, reading: Credit) {
   @waiting = [Group {}; group_count]
-  @drop_returning()
+  @returning = Group {}
+  @returning_until = 0
   @begin_period(reading)
   @last_answer = none
 }
@@ -188,7 +189,7 @@ fn Line.end_after(self, periods: Int, burst: Burst) -> i128 {
 }
 
 fn Line.advance(edit self, burst: Burst, reading: Credit) {
-  if reading >= @returning_until { @drop_returning() }
+  if reading >= @returning_until { @returning = Group {} }
   for _ in 0..group_count {
     end = @end_after(0, burst)
     if reading < end { return }
@@ -196,11 +197,6 @@ fn Line.advance(edit self, burst: Burst, reading: Credit) {
   }
 
   @start = reading  // Every group has gone, so the periods in between needn't be counted.
-}
-
-fn Line.drop_returning(edit self) {
-  @returning = Group {}
-  @returning_until = 0
 }
 
 fn Line.begin_period(edit self, start: Credit) {

@@ -13,7 +13,7 @@
 // - new settings leave a burst too small for its datagram. Its flow loses its turn then too.
 
 import idmap { Id }
-import ./bucket { Meter, Tick, credit_for }
+import ./bucket { Credit, Meter, Tick, credit_for }
 import ./config { Burst, Rate }
 import ./flow { Flow }
 
@@ -34,6 +34,8 @@ pub fn Saving.new(datagram: Datagram, due: Tick, meter: Meter, burst: Burst) -> 
 
   Saving { datagram, due, lapses_at: meter.reading(due) + credit_for(burst) }
 }
+
+pub fn Saving.is_live(self, reading: Credit) -> Bool { reading < @lapses_at }
 
 // Follows a change to the tunnel's rate or burst, which the datagram's sender knows nothing of.
 pub fn Saving.follow(edit self, meter: Meter, burst: Burst) {

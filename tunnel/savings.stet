@@ -49,25 +49,19 @@ internal fn Tunnel.end_saving_if_too_large(
   }
 }
 
-fn Tunnel.live_saving(self, now: Tick) -> Saving? {
-  proved require @is_valid_at(now)
-
-  saving = try @saving
-  if @meter.reading(now) < saving.lapses_at { saving } else { none }
-}
-
 fn Tunnel.saving_ahead_of(self, datagram: Datagram, now: Tick) -> Saving? {
   proved require @is_valid_at(now)
 
-  saving = try @live_saving(now)
-  if saving.is_ahead_of(datagram) { saving } else { none }
+  saving = try @saving
+  if saving.is_ahead_of(datagram) and saving.is_live(@meter.reading(now)) { saving } else { none }
 }
 
 // Returns the flow that the tunnel last saved up for, if it didn't come back in time.
 internal fn Tunnel.late_flow(self, now: Tick) -> Id<Flow>? {
   proved require @is_valid_at(now)
 
-  if @live_saving(now) is none { @saving?.datagram.flow } else { none }
+  saving = try @saving
+  if saving.is_live(@meter.reading(now)) { none } else { saving.datagram.flow }
 }
 
 // The claims are written in these terms, which are never compiled.
@@ -78,7 +72,7 @@ internal spec fn Tunnel.last_saved_for(self) -> (Datagram, Tick)? {
   (saving.datagram, saving.due)
 }
 
-// This doesn't call `live_saving`, so that a slip in one can't change both.
+// This doesn't call `Saving.is_live`, so that a slip in one can't change both.
 internal spec fn Tunnel.saving_is_live(self, time: Int) -> Bool {
   @saving is some(saving) and @meter.earned_by(time) < saving.lapses_at
 }
