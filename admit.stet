@@ -17,7 +17,7 @@ pub fn Pacer.admit(edit self, flow: FlowId, bytes: Size, now: MonotonicTime) -> 
   claim if @tunnel_of(flow) is some(home) { (result is :too_large) == not @fits(flow, bytes, home) }
   claim (result is :send) == (old self).has_room(flow, bytes, @time())
   claim if bytes == 0 and @has_flow(flow) { result is :send }
-  claim if result is :wait_until(due) { @first_has_room_at(flow, bytes, due) }
+  claim if result is :wait_until(due) { @first_has_room_at(flow, bytes, micros_of(due)) }
   claim result is :send or every id: FlowId { is_untouched(old self, self, id) }
 
   // Savings.
@@ -39,10 +39,16 @@ pub fn Pacer.admit(edit self, flow: FlowId, bytes: Size, now: MonotonicTime) -> 
     (old self).is_within_giving_way(flow, bytes, @time(), micros_of(due))
   }
 
-  // Charges, and what can be given back.
-  spec sent = if result is :send { some(bytes) } else { none }
-  claim charges_exactly(old self, self, flow, sent else 0, is_loan)
-  claim receipts_match_charges(old self, self, flow, sent, is_loan)
+  // What's sent is charged to its tunnel, any peak, and its flow unless it's a loan.
+  spec sent = if result is :send { bytes } else { 0 }
+  claim tunnel_was_charged(old self, self, flow, sent)
+  claim peak_was_charged(old self, self, flow, sent)
+  claim flow_was_charged(old self, self, flow, if is_loan { 0 } else { sent })
+
+  // Just what it was charged can be given back.
+  claim if result is :send { flow_has_receipt(old self, self, flow, bytes, is_loan) }
+  claim if result is :send { tunnel_has_receipt(old self, self, flow, bytes) }
+  claim result is :send or keeps_receipts(old self, self)
 
   @advance(now)
   home = @routes.owner_of(flow) else return :no_such_flow
@@ -76,6 +82,7 @@ pub fn Pacer.admit(edit self, flow: FlowId, bytes: Size, now: MonotonicTime) -> 
   wait = max(wait, peak_wait)
   if wait > 0 {
     due = tick_after(@clock, wait)
+    prove @first_has_room_at(flow, bytes, due)
     if own_wait == 0 and peak_wait == 0 { @save_for(home, flow, bytes, proof_only(due)) }
     return :wait_until(time_of(due))
   }
@@ -96,10 +103,17 @@ pub fn Pacer.admit(edit self, flow: FlowId, bytes: Size, now: MonotonicTime) -> 
 //
 // `due` is what the sender is being told. It's only here to prove that the saving has that time.
 fn Pacer.save_for(edit self, home: TunnelId, flow: FlowId, bytes: Size, due: ProofOnly<Tick>) {
-  proved require @fits(flow, bytes, home)
+  proved require @fits(flow, bytes, home) and @flow_holds(flow, bytes)
   proved require @tunnels.at(home)
     .is_due(Datagram { flow, bytes, turn: @turn_of(flow, bytes) }, @clock, due)
+
+  // These are its part of `admit`'s claims, which are too slow to prove there all at once.
   claim @waits_for_saving(flow, bytes, due)
+  claim late_flow_lost_its_turn(old self, self, flow)
+  claim keeps_savings_ahead_of(old self, self, flow, bytes)
+  claim if (old self).first_has_room_at(flow, bytes, due) { @first_has_room_at(flow, bytes, due) }
+
+  // Nothing else changes.
   claim identical(self, Pacer { ..old self, tunnels: @tunnels, flows: @flows })
   claim every id: TunnelId {
     id == home or identical(@tunnels.get(id), (old @tunnels).get(id))

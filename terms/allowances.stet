@@ -100,29 +100,26 @@ spec fn tunnel_loses_nothing(before: Pacer, after: Pacer, tunnel: TunnelId, sent
     >= min(held, min(was.burst, config.burst) * credit_per_byte)
 }
 
-// True if what a flow sent was charged to any peak, to its own bucket unless it was a loan, and to
-// its tunnel, and nothing more was charged to any bucket.
-spec fn charges_exactly(
-  before: Pacer,
-  after: Pacer,
-  flow: FlowId,
-  sent: Int,
-  is_loan: Bool,
-) -> Bool {
-  peaks = every id: FlowId {
-    charge = if id == flow { sent } else { 0 }
-    peak_is_paced(before, after, id, charge) and peak_loses_nothing(before, after, id, charge)
-  }
-
-  flows = every id: FlowId {
-    charge = if id == flow and not is_loan { sent } else { 0 }
+// True if a flow's own bucket was charged just this many bytes, and no other flow's was charged.
+spec fn flow_was_charged(before: Pacer, after: Pacer, flow: FlowId, bytes: Int) -> Bool {
+  every id: FlowId {
+    charge = if id == flow { bytes } else { 0 }
     flow_is_paced(before, after, id, charge) and flow_loses_nothing(before, after, id, charge)
   }
+}
 
-  tunnels = every id: TunnelId {
-    charge = if before.tunnel_of(flow) == id { sent } else { 0 }
+// The same, for its peak's bucket if it has one.
+spec fn peak_was_charged(before: Pacer, after: Pacer, flow: FlowId, bytes: Int) -> Bool {
+  every id: FlowId {
+    charge = if id == flow { bytes } else { 0 }
+    peak_is_paced(before, after, id, charge) and peak_loses_nothing(before, after, id, charge)
+  }
+}
+
+// The same, for its tunnel's.
+spec fn tunnel_was_charged(before: Pacer, after: Pacer, flow: FlowId, bytes: Int) -> Bool {
+  every id: TunnelId {
+    charge = if before.tunnel_of(flow) == id { bytes } else { 0 }
     tunnel_is_paced(before, after, id, charge) and tunnel_loses_nothing(before, after, id, charge)
   }
-
-  peaks and flows and tunnels
 }

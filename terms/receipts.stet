@@ -122,35 +122,51 @@ spec fn tunnel_refund_is_kept(before: Pacer, after: Pacer, tunnel: TunnelId) -> 
   after.tunnel_uncharged(tunnel) >= min(held, min(was.burst, config.burst) * credit_per_byte)
 }
 
-// True if any datagram that was sent took the place of its flow's last one and its tunnel's, and of
-// no other, and just what it was charged can go back.
-spec fn receipts_match_charges(
+// True if a flow can give back just what it could before, into the same buckets.
+spec fn keeps_receipt(before: Pacer, after: Pacer, id: FlowId) -> Bool {
+  keeps_datagram(before, after, id)
+    and after.flow_refund(id) == before.flow_refund(id)
+    and after.peak_refund(id) == before.peak_refund(id)
+}
+
+// The same, for every flow and tunnel.
+spec fn keeps_receipts(before: Pacer, after: Pacer) -> Bool {
+  (every id: FlowId { keeps_receipt(before, after, id) })
+    and every id: TunnelId { after.tunnel_refund(id) == before.tunnel_refund(id) }
+}
+
+// True if a flow can get back just what it was charged for a datagram. That has taken the place of
+// its last one and its tunnel's, and of no other.
+spec fn flow_has_receipt(
   before: Pacer,
   after: Pacer,
   flow: FlowId,
-  sent: Size?,
+  bytes: Size,
   is_loan: Bool,
 ) -> Bool {
-  cost = (sent else 0) * credit_per_byte
-  flows = every id: FlowId {
-    if sent is some(bytes) and id == flow {
+  cost = bytes * credit_per_byte
+  every id: FlowId {
+    if id == flow {
       after.returnable(id) == bytes
         and (bytes == 0 or after.charged_tunnel(id) == after.tunnel_of(id))
         and after.flow_refund(id) == (if is_loan { 0 } else { cost })
         and after.peak_refund(id) == (if after.peak_of(id) is none { 0 } else { cost })
-    } else if sent is not none and before.charged_tunnel(id) == after.tunnel_of(flow) {
+    } else if before.charged_tunnel(id) == after.tunnel_of(flow) {
       after.returnable(id) == 0 and after.flow_refund(id) == 0 and after.peak_refund(id) == 0
     } else {
-      keeps_datagram(before, after, id)
-        and after.flow_refund(id) == before.flow_refund(id)
-        and after.peak_refund(id) == before.peak_refund(id)
+      keeps_receipt(before, after, id)
     }
   }
+}
 
-  tunnels = every id: TunnelId {
-    is_charged = sent is not none and after.tunnel_of(flow) == id
-    after.tunnel_refund(id) == if is_charged { cost } else { before.tunnel_refund(id) }
+// True if a flow's tunnel can get back this many bytes, and every other just what it could before.
+spec fn tunnel_has_receipt(before: Pacer, after: Pacer, flow: FlowId, bytes: Size) -> Bool {
+  every id: TunnelId {
+    after.tunnel_refund(id)
+      == if after.tunnel_of(flow) == id {
+        bytes * credit_per_byte
+      } else {
+        before.tunnel_refund(id)
+      }
   }
-
-  flows and tunnels
 }

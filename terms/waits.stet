@@ -28,14 +28,14 @@ pub spec fn Pacer.has_room(self, id: FlowId, bytes: Size, time: Int) -> Bool {
 //
 // The first two conditions may look covered by the third. But they also rule out a wait that's over
 // already, and they apply at the clock's last instant, when no time is left before `due`.
-spec fn Pacer.first_has_room_at(self, id: FlowId, bytes: Size, due: MonotonicTime) -> Bool {
+spec fn Pacer.first_has_room_at(self, id: FlowId, bytes: Size, due: Int) -> Bool {
   not @has_room(id, bytes, @time())
-    and not @has_room(id, bytes, micros_of(due) - 1)
+    and not @has_room(id, bytes, due - 1)
     and every later in @time()..=last_tick {
-      if later < micros_of(due) {
+      if later < due {
         not @has_room(id, bytes, later)
       } else {
-        @has_room(id, bytes, later) or due == MonotonicTime.distant_future()
+        @has_room(id, bytes, later) or due == last_tick
       }
     }
 }

@@ -23,6 +23,7 @@ internal fn Tunnel.wait_for(self, datagram: Datagram, now: Tick) -> i128 {
 internal fn Tunnel.save_for(edit self, datagram: Datagram, now: Tick) {
   proved require @is_valid_at(now) and datagram.bytes <= @config.burst
   proved require @shares.has(datagram.flow)
+  claim identical(self, Tunnel { ..old self, saving: @saving })
   claim leaves_saved_room(old self, self, datagram, now)
 
   if @saving_ahead_of(datagram, now) is not none { return }
