@@ -158,6 +158,8 @@ test "busy borrowers get their shares, though other flows start and stop" (seed:
   gateway.expect_split_by_shares()
 }
 
+// This asks more than the README promises, since its datagrams can be over a quarter of the burst.
+// A very long search finds a few seeds that fail, such as 10975.
 test "busy borrowers get their shares, though other borrowers start and stop" (seed: u64) {
   var gateway = borrowing_gateway(seed, largest: 7500)
   gateway.add_flows_that_stop(largest: 7500, peak: 1_000_000)
