@@ -18,11 +18,11 @@ import idmap { Groups, Id, IdMap }
 import ./bucket { Bucket, Tick, credit_for, credit_per_byte, last_tick, tick_after }
 import ./config
 import ./flow { peak_for }
-import ./saving { Datagram, Saving, turn_for }
 import ./issued { IssuedIds }
 import ./line { Place, Request }
 import ./rate
 import ./receipt { Receipt }
+import ./saving { Datagram, Saving, turn_for }
 import ./tunnel
 
 pub type Rate = config.Rate

@@ -1,16 +1,16 @@
-fn limits() -> TunnelConfig { TunnelConfig(ceiling: 1000, floor: 100, step: 30, burst: 1) }
+fn rate_limits() -> TunnelConfig { TunnelConfig(ceiling: 1000, floor: 100, step: 30, burst: 1) }
 
 test "loss halves the rate, rounding down, but not below the floor" {
-  expect rate_after(:loss, 1000, limits()) == 500
-  expect rate_after(:loss, 999, limits()) == 499
-  expect rate_after(:loss, 202, limits()) == 101
-  expect rate_after(:loss, each(100, 199, 200, 201), limits()) == 100
+  expect rate_after(:loss, 1000, rate_limits()) == 500
+  expect rate_after(:loss, 999, rate_limits()) == 499
+  expect rate_after(:loss, 202, rate_limits()) == 101
+  expect rate_after(:loss, each(100, 199, 200, 201), rate_limits()) == 100
 }
 
 test "a clean report adds one step, but not above the ceiling" {
-  expect rate_after(:clean, 100, limits()) == 130
-  expect rate_after(:clean, 969, limits()) == 999
-  expect rate_after(:clean, each(970, 971, 1000), limits()) == 1000
+  expect rate_after(:clean, 100, rate_limits()) == 130
+  expect rate_after(:clean, 969, rate_limits()) == 999
+  expect rate_after(:clean, each(970, 971, 1000), rate_limits()) == 1000
 }
 
 test "the largest step doesn't overflow" {

@@ -9,16 +9,17 @@ import ./bucket {
 }
 import ./config { Burst, Rate, Share, TunnelConfig }
 import ./flow { Flow }
-import ./saving { Datagram, Saving }
 import ./line { Deferral, Line, Place, Request }
 import ./peak { Peak }
 import ./rate { Report, part_of, rate_after, rate_for_share }
 import ./receipt { Receipt }
+import ./saving { Datagram, Saving }
 
 pub type Tunnel {
   internal readonly config: TunnelConfig,
   internal readonly meter: Meter,
   internal readonly bucket: Bucket,
+  // Its last saving, which may have lapsed.
   internal readonly saving: Saving? = none,
   internal line: Line = Line(),
   // For the last datagram that it admitted, unless that was empty or has been given back.

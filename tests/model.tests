@@ -17,19 +17,20 @@ const end_of_time = (MonotonicTime.distant_future() - MonotonicTime.distant_past
 
 // What a tunnel is saving up for. Its sender is due in `due_in`, and it lapses when the tunnel has
 // earned `grace` more after that.
-data ModelHold { flow: FlowId, cost: i128, turn: i128, due_in: i128, grace: i128 }
+data ModelSaving { flow: FlowId, cost: i128, turn: i128, due_in: i128, grace: i128 }
 
 data ModelTunnel {
   config: TunnelConfig,
   rate: Int,
   level: i128,
   uncharged: i128 = 0,
-  hold: ModelHold? = none,
-  // A hold that has lapsed, until its flow loses its turn for that or sends.
-  lapsed: ModelHold? = none,
+  saving: ModelSaving? = none,
+  // A saving that has lapsed, until its flow loses its turn for that or sends.
+  lapsed: ModelSaving? = none,
   // The flows that may be in line, and the most that the tunnel can earn before each drops out.
   borrowers: Map<FlowId, i128> = Map(),
-  // The most that it can earn before those that a hold kept away, or have just sent, are too late.
+  // The most that it can earn before those that a saving kept away, or have just sent, are too
+  // late.
   awaited: i128 = 0,
   // The same for the last borrower that was admitted, which is cut short if it gives back.
   last_awaited: i128 = 0,
@@ -87,11 +88,11 @@ fn Model.reach(edit self, now: Int) {
     tunnel.awaited = max(tunnel.awaited - tunnel.rate * micros, 0)
     tunnel.all_due = max(tunnel.all_due - tunnel.rate * micros, 0)
     tunnel.last_awaited = max(tunnel.last_awaited - tunnel.rate * micros, 0)
-    if tunnel.hold is some(hold) {
-      due_in = hold.due_in - micros
-      grace = hold.grace - tunnel.rate * (-due_in).clamp(0, micros)
-      tunnel.hold = if grace > 0 { ModelHold { ..hold, due_in, grace } } else { none }
-      if grace <= 0 { tunnel.lapsed = hold }
+    if tunnel.saving is some(saving) {
+      due_in = saving.due_in - micros
+      grace = saving.grace - tunnel.rate * (-due_in).clamp(0, micros)
+      tunnel.saving = if grace > 0 { ModelSaving { ..saving, due_in, grace } } else { none }
+      if grace <= 0 { tunnel.lapsed = saving }
     }
   }
 
@@ -151,16 +152,16 @@ fn Model.charge(edit self, id: FlowId, bytes: Int, real: Verdict) -> Verdict {
   peak_wait = flow.config.peak.map(peak => micros_to_earn(cost - flow.peak_level, peak)) else 0
   is_own = cost <= flow.level
   var tunnel_wait = micros_to_earn(cost - tunnel.level, tunnel.rate)
-  if tunnel.hold is some(hold) and hold.flow != id and hold.turn <= flow.queued_at + delay {
-    var hold_wait = tunnel.time_to_lapse()
-    if cost + hold.cost <= tunnel.config.burst * million {
-      hold_wait = min(hold_wait, micros_to_earn(cost + hold.cost - tunnel.level, tunnel.rate))
+  if tunnel.saving is some(saving) and saving.flow != id and saving.turn <= flow.queued_at + delay {
+    var saving_wait = tunnel.time_to_lapse()
+    if cost + saving.cost <= tunnel.config.burst * million {
+      saving_wait = min(saving_wait, micros_to_earn(cost + saving.cost - tunnel.level, tunnel.rate))
     }
 
-    tunnel_wait = max(tunnel_wait, hold_wait)
+    tunnel_wait = max(tunnel_wait, saving_wait)
   } else if is_own and peak_wait <= 0 and cost > tunnel.level {
     if tunnel.lapsed.take() is some(lapsed) { @flows[lapsed.flow].queued_at = @micros }
-    tunnel.hold = ModelHold {
+    tunnel.saving = ModelSaving {
       flow: id,
       cost,
       turn: @flows[id].queued_at + delay,
@@ -209,7 +210,7 @@ fn Model.charge(edit self, id: FlowId, bytes: Int, real: Verdict) -> Verdict {
 }
 
 fn ModelTunnel.time_to_lapse(self) -> i128 {
-  @hold.map(hold => max(hold.due_in, 0) + micros_to_earn(hold.grace, @rate)) else 0
+  @saving.map(saving => max(saving.due_in, 0) + micros_to_earn(saving.grace, @rate)) else 0
 }
 
 // A loan has to leave half of the burst, and can't go while the tunnel is saving up.
@@ -221,7 +222,7 @@ fn ModelTunnel.loan_wait(self, cost: i128) -> i128? {
 
 // A borrower only gives way to another that may be in line, and not for long once the tunnel's
 // bucket is full and the others have had time to come back. It may also let others go first when
-// a hold ends.
+// a saving ends.
 fn ModelTunnel.longest_giving_way(self, id: FlowId) -> i128 {
   remaining = @borrowers.filter_map((other, left) => if other == id { none } else { left }).max()
     else return 0
@@ -235,7 +236,7 @@ fn ModelTunnel.longest_giving_way(self, id: FlowId) -> i128 {
 
 fn Model.release(edit self, id: FlowId) {
   for _, edit tunnel in @tunnels {
-    if tunnel.hold?.flow == id { tunnel.hold = none }
+    if tunnel.saving?.flow == id { tunnel.saving = none }
     if tunnel.lapsed?.flow == id { tunnel.lapsed = none }
     tunnel.borrowers.swap_remove(id)
   }
@@ -244,10 +245,10 @@ fn Model.release(edit self, id: FlowId) {
 // If new settings leave no room for the datagram that was being saved for, its flow loses its turn.
 fn Model.drop_misfit(edit self, id: TunnelId) {
   edit tunnel = @tunnels[id]
-  hold = (tunnel.hold else tunnel.lapsed) else return
-  edit flow = @flows[hold.flow]
-  if hold.cost <= min(tunnel.config.burst, flow.config.burst) * million { return }
-  tunnel.hold = none
+  saving = (tunnel.saving else tunnel.lapsed) else return
+  edit flow = @flows[saving.flow]
+  if saving.cost <= min(tunnel.config.burst, flow.config.burst) * million { return }
+  tunnel.saving = none
   tunnel.lapsed = none
   flow.queued_at = @micros
 }
@@ -367,9 +368,9 @@ fn Trial.configure_tunnel(edit self, id: TunnelId, config: TunnelConfig) {
   edit tunnel = @model.tunnels[id]
   if config.burst != tunnel.config.burst { tunnel.borrowers = Map() }
   tunnel.config = config
-  if edit tunnel.hold is some(hold) {
+  if edit tunnel.saving is some(saving) {
     full = config.burst * million
-    hold.grace = if hold.due_in >= 0 { full } else { min(hold.grace, full) }
+    saving.grace = if saving.due_in >= 0 { full } else { min(saving.grace, full) }
   }
 
   tunnel.rate = max(min(tunnel.rate, config.ceiling), config.floor)

@@ -81,7 +81,7 @@ test "a sender that comes back too late has lost its turn" {
   expect pacer.admit(second, bytes, start + 900ms) == :wait_until(start + due)
 }
 
-test "if the tunnel speeds up, a saving lasts until its sender is due and lapses sooner after that" {
+test "if the tunnel speeds up, a saving lasts until its sender is due and then lapses sooner" {
   var pacer = Pacer()
   (east, first, second) = saving_tunnel(edit pacer)
   for _ in 0..4 { pacer.report(east, :loss, start) }

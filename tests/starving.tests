@@ -1,4 +1,6 @@
-// A flow that asks again when it's told to keeps sending, whatever goes on around it.
+// A flow that asks again when it's told to keeps sending, whatever goes on around it. These
+// check that over long runs, beside late senders, reports and settings. churn.tests checks it as
+// flows come and go.
 
 import pacer { FlowConfig, Pacer, TunnelConfig }
 import random
