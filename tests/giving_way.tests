@@ -3,7 +3,7 @@
 
 import pacer { FlowConfig, FlowId, Pacer, TunnelId }
 import ./busy { Busy, run_until }
-import ./helpers { at, borrower, limits }
+import ./helpers { at, borrower, limits, plain_flow }
 
 // Returns a tunnel and two borrowers. The second, whose share is far larger, has been told to wait.
 // The first has asked at 9,000, when there was room for it, and is giving way.
@@ -115,4 +115,36 @@ test "a borrower gains nothing by being the only one to know that a saving has e
 
   // It allows the other half a burst for its timer, and waits 106 more for being so far ahead.
   expect pacer.admit(light, 1500, at(20_000)) == :wait_until(at(37_606))
+}
+
+// Returns two equal borrowers on a tunnel that they have emptied. The first is due at 9,000.
+fn first_in_line(edit pacer: Pacer) -> (FlowId, FlowId) {
+  tunnel = pacer.add_tunnel(limits())
+  first = pacer.add_flow(tunnel, borrower(1, peak: 2_000_000), at(0))
+  second = pacer.add_flow(tunnel, borrower(1, peak: 2_000_000), at(0))
+  booked = pacer.add_flow(tunnel, plain_flow(share: 98), at(0))
+  for (flow, bytes) in [(booked, 9000), (first, 3000), (second, 3000)] {
+    expect pacer.admit(flow, bytes, at(0)) == :send
+  }
+
+  expect pacer.admit(first, 1500, at(0)) == :wait_until(at(9000))
+  (first, second)
+}
+
+test "a borrower that's removed while it waits leaves its room to the next" {
+  var pacer = Pacer()
+  (first, second) = first_in_line(edit pacer)
+  pacer.remove_flow(first, at(1000))
+  expect pacer.admit(second, 1500, at(1000)) == :wait_until(at(9000))
+  expect pacer.admit(second, 1500, at(9000)) == :send
+  expect pacer.admit(first, 1500, at(9000)) == :no_such_flow
+}
+
+test "a borrower that waited and gave back can borrow that datagram again, and no more" {
+  var pacer = Pacer()
+  (first, _) = first_in_line(edit pacer)
+  expect pacer.admit(first, 1500, at(9000)) == :send
+  expect pacer.give_back(first, at(9000)) == 1500
+  expect pacer.admit(first, 1500, at(9000)) == :send
+  expect pacer.admit(first, 1500, at(9000)) == :wait_until(at(10_500))
 }
