@@ -31,8 +31,8 @@ pub type Place {
   comeback: Comeback = Comeback(),
 }
 
-// A borrower is in line for as long as the line has the group with this id.
-type Entry { request: Request, group: Size }
+// What a borrower added to a group. It's in line for as long as the line has a group with this id.
+type Entry { share: Share, bytes: Size, group: Size }
 
 type Totals { shares: F64 = 0.0, bytes: F64 = 0.0, weighted_positions: F64 = 0.0 }
 
@@ -162,9 +162,9 @@ pub fn Line.leave(edit self, edit place: Place) {
   @last_answer = none
   entry = place.entry.take() else return
   position = @position_of(place) else return
-  if @returning.id == entry.group { @returning.add(entry.request, position, -1) }
+  if @returning.id == entry.group { @returning.add(entry, position, -1) }
   for edit group in @waiting {
-    if group.id == entry.group { group.add(entry.request, position, -1) }
+    if group.id == entry.group { group.add(entry, position, -1) }
   }
 }
 
@@ -336,18 +336,19 @@ fn Group.enter(edit self, edit place: Place, request: Request, edit last_id: Siz
     @id = last_id
   }
 
-  place.entry = Entry { request, group: @id }
-  @add(request, place.position, 1)
+  entry = Entry { share: request.share, bytes: request.bytes, group: @id }
+  place.entry = entry
+  @add(entry, place.position, 1)
 }
 
 type Sign = Int where it == 1 or it == -1
 
-fn Group.add(edit self, request: Request, position: F64, sign: Sign) {
-  @shares = @shares.checked_add(i128(request.share) * sign)
-    else panic("a pacer holds fewer than 2^32 flows")
+fn Group.add(edit self, entry: Entry, position: F64, sign: Sign) {
+  @shares =
+    @shares.checked_add(i128(entry.share) * sign) else panic("a pacer holds fewer than 2^32 flows")
   @totals.shares = F64(@shares)
-  @totals.bytes += F64(sign * request.bytes)
-  @totals.weighted_positions += F64(sign) * F64(request.share) * position
+  @totals.bytes += F64(sign * entry.bytes)
+  @totals.weighted_positions += F64(sign) * F64(entry.share) * position
 
   // Rounding may have left something behind. `away_until` stays, since others may be waiting for
   // it, and one that no longer had to would get ahead of them.

@@ -5,6 +5,8 @@ import ./config { Burst, Rate }
 import ./line { Place }
 
 // The bucket has a meter to itself, since it refills at the peak whatever the tunnel does.
+//
+// With its place, a peak just fills a block of the heap. tests/memory.tests fails if it grows.
 pub type Peak {
   internal readonly meter: Meter,
   internal readonly bucket: Bucket,
