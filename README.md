@@ -161,6 +161,7 @@ Each of these is about one answer. A datagram can be told to wait again and agai
 - **Others can borrow what a flow gives back or leaves between batches.** Where that flow keeps needing loans itself, the random tests use only punctual timers.
 - Tests alone check how a turn is worked out, that a flow loses it when its datagram no longer fits, and just when a saving lapses.
 - They also check that ids are never used again, and which case of `ConfigError` or `NotFound` a call fails with. Whether it fails is proved.
+- The memory that a flow and its peak take is tested too. slow/memory.sh measures it on a million flows.
 
 A slow model also checks every answer on random runs of calls, with numbers from the tiny to the largest that the package accepts. While several flows want loans, it only checks that giving way keeps within its limits.
 
